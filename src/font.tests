@@ -1,0 +1,51 @@
+import ./lines { Mistake }
+
+const header = "em 1000\npixel 10\n"
+
+fn mistake_in(text: Str) -> Text {
+  _ = parse(text) catch Mistake(e) { return "{e.line else 0}: {e.message}" }
+  "none"
+}
+
+test "reads glyphs, past comments, blank lines and CR LF" {
+  font = parse(
+    "\u{feff}// A sample\r\n{header}\nglyph # width 40 left -1 top 2\r\n.#\r\n#.\r\n"
+      + "glyph space width 25 left 0 top 0"
+  )
+  expect font.em == 1000 and font.pixel == 10
+  expect font.glyphs.map(glyph => (glyph.name, glyph.width, glyph.left, glyph.top))
+    == [("#", 40, -1, 2), ("space", 25, 0, 0)]
+  expect font.glyphs[0].bitmap == [".#", "#."] and font.glyphs[1].bitmap.is_empty()
+  expect font.ids.get("space") == 1
+}
+
+test "a name is the same however its accent is typed" {
+  size = "width 1 left 0 top 0"
+  expect mistake_in("{header}glyph ď {size}\nglyph d\u{30c} {size}")
+    == "4: there's already a glyph ď"
+}
+
+test "each mistake is reported with its line" {
+  a = "glyph a width 5 left 0 top 1\n"
+  expect mistake_in("") == "0: there's no glyph line"
+  expect mistake_in("pixel 1\n{a}") == "0: there's no em line"
+  expect mistake_in("em 9\n{a}") == "2: the pixel line has to come before any glyph"
+  expect mistake_in("{header}em 9") == "3: em is given twice"
+  expect mistake_in("em") == "1: expected: em NUMBER"
+  expect mistake_in("pixel 0") == "1: pixel has to be a whole number from 1 to 32767, not 0"
+  expect mistake_in("{header}##") == "3: a bitmap has to follow a glyph line"
+  expect mistake_in("{header}{a}#x") == "4: expected em, pixel, glyph, or # and ."
+  expect mistake_in("{header}{a}##\n#") == "5: this row has 1 pixels, but the first of a has 2"
+  expect mistake_in("{header}glyph a 5").starts_with("3: expected: glyph NAME width")
+  expect mistake_in("{header}glyph a width -1 left 0 top 0")
+    == "3: width has to be a whole number from 0 to 32767, not -1"
+}
+
+test "a bitmap has to fit in 16-bit coordinates, on every side" {
+  fits = each("left 3275 top 0", "left -3276 top 0", "left 0 top 3276", "left 0 top -3275")
+  expect mistake_in("{header}glyph a width 1 {fits}\n#") == "none"
+
+  too_far = each("left 3276 top 0", "left -3277 top 0", "left 0 top 3277", "left 0 top -3276")
+  expect mistake_in("{header}glyph a width 1 {too_far}\n#")
+    == "4: a reaches more than 32767 font units from its origin"
+}
