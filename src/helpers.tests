@@ -1,0 +1,60 @@
+// Fonts for tests, and the plain calculation that the vector code has to equal.
+import sim
+import ./font { Glyph }
+import ./measure { Measure }
+
+pub fn between(low: Int, high: Int) -> Int { low + Sim.below(high - low + 1) }
+
+// A font file of small, ragged glyphs named g0, g1 and so on. They may be empty, have blank rows,
+// hang over their widths and miss each other's heights.
+pub fn any_font_file(glyph_count: Int) -> Text {
+  pixel = between(1, 12)
+  var text = "em {10 * pixel}\npixel {pixel}\n"
+  for id in 0..glyph_count {
+    text.add("glyph g{id} width {between(0, 6 * pixel)} left {between(-1, 1)}")
+    text.add(" top {between(-2, 6)}\n")
+    columns = between(1, 4)
+    for _ in 0..between(0, 5) {
+      pixels = Sim.below(1 << columns).to_radix(2, columns)
+      text.add("{pixels.replace("0", ".").replace("1", "#")}\n")
+    }
+  }
+
+  text
+}
+
+// The lower left corner of each pixel of ink, in font units, with the pen at `pen`.
+pub fn ink_corners(glyph: Glyph, pixel: Int, pen: Int) -> List<(Int, Int)> {
+  var corners = List<(Int, Int)>()
+  for row, pixels in glyph.bitmap {
+    for column, byte in pixels.bytes {
+      if byte != '#' { continue }
+      corners.push((pen + (glyph.left + column) * pixel, (glyph.top - row - 1) * pixel))
+    }
+  }
+
+  corners
+}
+
+// Compares every pixel of one glyph with every pixel of the other. It uses no profiles.
+pub fn plain_measure(
+  first: Glyph,
+  second: Glyph,
+  pixel: Int,
+  clearance: Int,
+  depth: Int,
+) -> Measure {
+  var gap: Int? = none, across = Map<Int, Int>()
+  second_ink = ink_corners(second, pixel, first.width)
+  for (x1, y1) in ink_corners(first, pixel, 0) {
+    for (x2, y2) in second_ink {
+      distance = x2 - (x1 + pixel)
+      if (y1 - y2).abs() - pixel < clearance { gap = min(gap else distance, distance) }
+      if y1 == y2 { across[y1] = min(across.get(y1) else distance, distance) }
+    }
+  }
+
+  closest = gap else return Measure { gap: none, shared_rows: 0, white: 0 }
+  white = across.values().sum(distance => min(distance, closest + depth))
+  Measure { gap: i32(closest), shared_rows: u16(across.size), white }
+}
