@@ -2,33 +2,65 @@
 import cli
 import io
 import system
-import ./font
+import ./font { Font }
 import ./lines { Mistake }
+import ./measure
+import ./rules { Rules }
 
-// Reads a font.
-data Options { font: cli.File }
+// Fixes accent collisions in a font, and compresses the adjustments into classes.
+data Options { command: Command }
 
-Options is cli.Cli { font as "FONT" }
+type Command =
+  | measure(font: cli.File, rules: cli.File)  // print each pair's gap and white space
+
+Options is cli.Cli { command as "COMMAND" }
 
 // Why a run stopped, in words for the user.
 data Failure { exit_code: u8, message: Text }
 
 const mistake_in_input: u8 = 1
 const cannot_start: u8 = 2
+const cannot_write: u8 = 3
 
 fn main() -> u8 {
   options = cli.read<Options>("accent-spacing") catch e { return cli.report(e) }
-  run(options) catch Failure(failure) {
+  run(options.command) catch Failure(failure) {
     return io.report(failure.exit_code, "accent-spacing: {system.unquoted_line(failure.message)}")
   }
 
   0
 }
 
-fn run(options: Options) {
-  text = read_text(options.font)
-  face = font.parse(text) catch e { fail blame(options.font, e) }
-  Console.print(face.glyphs.size.with_noun("glyph", "glyphs"))
+fn run(command: Command) {
+  match command {
+    :measure(font_file, rules_file) => print_measures(font_file, rules_file)
+  }
+}
+
+fn print_measures(font_file: cli.File, rules_file: cli.File) {
+  (face, wishes) = read_inputs(font_file, rules_file)
+  measures = measure.all_pairs(face, wishes.clearance, wishes.depth)
+  io.with_stdout(add => {
+    add("first\tsecond\tgap\theight\twhite\n")
+    for first, row in measures {
+      var text = ""
+      for second, pair in row {
+        text.add("{face.glyphs[first].name}\t{face.glyphs[second].name}\t")
+        if pair.gap is some(gap) { text.add_int(gap) } else { text.add("none") }
+        text.add("\t{Int(pair.shared_rows) * face.pixel}\t{pair.white * face.pixel}\n")
+      }
+
+      add(text)
+    }
+  }) catch e {
+    fail Failure { exit_code: cannot_write, message: "{e}" }
+  }
+}
+
+fn read_inputs(font_file: cli.File, rules_file: cli.File) -> (Font, Rules) {
+  face = font.parse(read_text(font_file)) catch Mistake(e) { fail blame(font_file, e) }
+  wishes = rules.parse(read_text(rules_file), face) catch Mistake(e) { fail blame(rules_file, e) }
+  (face, wishes)
 }
 
 fn read_text(file: cli.File) -> Text {
