@@ -1,18 +1,39 @@
 // The typesetter's wishes, and the file that they're read from. README.md describes its format.
-import ./font { Font, Length, max_units }
-import ./lines
+import ./font { Font, GlyphId, Length, Units, max_units }
+import ./lines { Line }
+
+pub type Pair = (GlyphId, GlyphId)
 
 pub data Rules {
-  clearance: Length,  // the least gap that a pair may have
-  depth: Length,      // how far beyond a pair's gap its white space counts
+  clearance: Length,           // the least gap that a pair may have
+  depth: Length,               // how far beyond a pair's gap its white space counts
+  limit: Length,               // the largest adjustment that's made just for evenness
+  tolerance: Length,           // how far grouping may move a pair
+  references: Map<Pair, Int>,  // the well-spaced pairs, each with the line that names it
+  locks: Map<Pair, Units>,     // adjustments that the typesetter has fixed
 }
 
 pub fn parse(text: Str, face: Font) -> Rules {
-  var clearance: Int? = none, depth: Int? = none
+  var clearance: Int? = none, depth: Int? = none, limit: Int? = none, tolerance: Int? = none
+  var references = Map<Pair, Int>(), locks = Map<Pair, Units>()
   for line in lines.split(text) {
     match line.words[0] {
       "clearance" => line.set_once(edit clearance, 0, max_units)
       "depth" => line.set_once(edit depth, 0, max_units)
+      "limit" => line.set_once(edit limit, 0, max_units)
+      "tolerance" => line.set_once(edit tolerance, 0, max_units)
+      "reference" => {
+        [_, first, second] = line.words else fail line.mistake("expected: reference FIRST SECOND")
+        references[(find(face, first, line), find(face, second, line))] = line.number
+      }
+      "lock" => {
+        [_, first, second, units] =
+          line.words else fail line.mistake("expected: lock FIRST SECOND UNITS")
+
+        pair = (find(face, first, line), find(face, second, line))
+        if locks.has(pair) { fail line.mistake("{first} {second} is locked twice") }
+        locks[pair] = line.integer("an adjustment", units, -max_units, max_units)
+      }
       else => fail line.mistake("there's no rule called {line.words[0]}")
     }
   }
@@ -20,5 +41,13 @@ pub fn parse(text: Str, face: Font) -> Rules {
   Rules {
     clearance: clearance else fail lines.missing("clearance"),
     depth: depth else face.em / 10,
+    limit: limit else face.em / 10,
+    tolerance: tolerance else face.em / 100,
+    references,
+    locks,
   }
+}
+
+fn find(face: Font, name: Str, line: Line) -> GlyphId {
+  face.ids.get(name) else fail line.mistake("the font has no glyph {name}")
 }

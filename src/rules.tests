@@ -13,14 +13,28 @@ fn mistake_in(text: Str) -> Text {
 }
 
 test "only the clearance has no default" {
-  expect parse("clearance 30", face) == Rules { clearance: 30, depth: 100 }
-  expect parse("depth 7\nclearance 0", face) == Rules { clearance: 0, depth: 7 }
+  usual = parse("clearance 30", face)
+  expect (usual.clearance, usual.depth, usual.limit, usual.tolerance) == (30, 100, 100, 10)
+  given = parse("depth 7\nclearance 0\nlimit 8\ntolerance 9", face)
+  expect (given.clearance, given.depth, given.limit, given.tolerance) == (0, 7, 8, 9)
   expect mistake_in("depth 7") == "0: there's no clearance line"
+}
+
+test "references and locks name their pairs in order" {
+  wishes = parse("clearance 1\nreference a ď\nlock d\u{30c} a -5", face)
+  expect wishes.references == Map.of_pairs([((0, 1), 2)])
+  expect wishes.locks == Map.of_pairs([((1, 0), -5)])
 }
 
 test "each mistake is reported with its line" {
   expect mistake_in("clearance 1\nclearance 1") == "2: clearance is given twice"
   expect mistake_in("clearence 1") == "1: there's no rule called clearence"
+  expect mistake_in("reference a") == "1: expected: reference FIRST SECOND"
+  expect mistake_in("reference a b") == "1: the font has no glyph b"
+  expect mistake_in("lock a a") == "1: expected: lock FIRST SECOND UNITS"
+  expect mistake_in("lock a a 1\nlock a a 2") == "2: a a is locked twice"
+  expect mistake_in("lock a a 1.5")
+    == "1: an adjustment has to be a whole number from -32767 to 32767, not 1.5"
   expect mistake_in("clearance -1")
     == "1: clearance has to be a whole number from 0 to 32767, not -1"
 }

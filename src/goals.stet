@@ -1,0 +1,66 @@
+// Derives each pair's adjustment, and how far grouping may stray from it.
+import ./font { Length }
+import ./lines { Mistake }
+import ./measure { Gap, Measure, Measures }
+import ./rules { Pair, Rules }
+
+// A table has to give the pair an adjustment in `low..=high`. Positive ones add room.
+pub data Goal { low: i32, ideal: i32, high: i32 } where low <= ideal <= high
+
+// `goals[first][second]`
+pub type Goals = List<List<Goal>>
+
+pub fn Goal.allows(self, adjustment: i32) -> Bool { @low <= adjustment <= @high }
+
+pub fn Goal.exactly(adjustment: i32) -> Goal {
+  Goal { low: adjustment, ideal: adjustment, high: adjustment }
+}
+
+// What a pair would get if it didn't have to keep the clearance. Only `about` may be rounded.
+pub type Wish = exactly(i32) | about(i32)
+
+// The range of mean white that the reference pairs have, and so counts as well spaced.
+pub data Band { tightest: Int, loosest: Int }
+
+pub fn Band.of(measures: Measures, wishes: Rules) -> Band {
+  var means = List<Int>()
+  for (first, second), line in wishes.references {
+    mean = mean_white(measures[first][second])
+      else fail Mistake { line, message: "a reference's glyphs need some ink at the same height" }
+
+    means.push(mean)
+  }
+
+  if means.min() is some(tightest) and means.max() is some(loosest) {
+    return Band { tightest, loosest }
+  }
+
+  fail lines.missing("reference")
+}
+
+// An adjustment changes this by exactly its own amount, since it moves the gap and every row alike.
+fn mean_white(pair: Measure) -> Int? {
+  if pair.shared_rows == 0 { none } else { pair.white.floor_div(pair.shared_rows) }
+}
+
+// The smallest adjustment that brings the pair into the band, or as near as `limit` allows.
+pub fn Band.evening(self, pair: Measure, limit: Length) -> i32 {
+  mean = mean_white(pair) else return 0
+  i32((mean.clamp(@tightest, @loosest) - mean).clamp(-limit, limit))
+}
+
+// A lock comes first, then the clearance, then a reference's own spacing, and last the wish.
+pub fn choose(pair: Pair, gap: Gap?, wish: Wish, wishes: Rules) -> Goal {
+  if wishes.locks.get(pair) is some(locked) { return Goal.exactly(i32(locked)) }
+
+  least = if gap is some(units) { i32(wishes.clearance) - units } else { i32.min_value() }
+  tolerance = i32(wishes.tolerance)
+  match if wishes.references.has(pair) { Wish.exactly(0) } else { wish } {
+    :exactly(adjustment) if adjustment >= least => Goal.exactly(adjustment)
+    :exactly(_) => Goal { low: least, ideal: least, high: least + tolerance }
+    :about(adjustment) => {
+      ideal = max(adjustment, least)
+      Goal { low: max(ideal - tolerance, least), ideal, high: ideal + tolerance }
+    }
+  }
+}
