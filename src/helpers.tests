@@ -1,6 +1,7 @@
 // Fonts for tests, and the plain calculation that the vector code has to equal.
 import sim
 import ./font { Glyph }
+import ./goals { Goal, Goals }
 import ./measure { Measure }
 
 pub fn between(low: Int, high: Int) -> Int { low + Sim.below(high - low + 1) }
@@ -21,6 +22,16 @@ pub fn any_font_file(glyph_count: Int) -> Text {
   }
 
   text
+}
+
+pub fn about(ideal: Int, tolerance: Int) -> Goal {
+  Goal { low: i32(ideal - tolerance), ideal: i32(ideal), high: i32(ideal + tolerance) }
+}
+
+pub fn any_goal() -> Goal { about(between(-9, 9), between(0, 3)) }
+
+pub fn any_goals(glyph_count: Int) -> Goals {
+  List.filled_by(glyph_count, _ => List.filled_by(glyph_count, _ => any_goal()))
 }
 
 // The lower left corner of each pixel of ink, in font units, with the pen at `pen`.
