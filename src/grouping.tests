@@ -1,0 +1,57 @@
+import ./helpers { about, any_goals, between }
+
+fn each_alone(glyph_count: Int) -> List<GlyphId> { List.filled_by(glyph_count, id => id) }
+
+fn compressed(wanted: Goals) -> Table {
+  compress(wanted, each_alone(wanted.size), Classes.of(each_alone(wanted.size)))
+}
+
+test "finds the classes behind noisy adjustments, and a stray pair is an exception" {
+  values = [[-40, 0, 70], [30, -90, 0]]
+  var wanted = List.filled_by(24, first => {
+    List.filled_by(24, second => about(values[first % 2][second % 3] + (first * second) % 5 - 2, 5))
+  })
+
+  wanted[9][13] = about(200, 5)
+  packed = compressed(wanted)
+  expect packed.firsts.class_of == List.filled_by(24, id => id % 2)
+  expect packed.seconds.class_of == List.filled_by(24, id => id % 3)
+  expect packed.class_pair_count() == 4 and packed.exceptions == Map.of_pairs([((9, 13), 200)])
+}
+
+test "an accented letter leaves its base's class only on the side where it differs a lot" {
+  // Glyphs 1 and 2 are accents of glyph 0. The first collides with one glyph, the second with
+  // eight.
+  var wanted = List.filled_by(16, first => {
+    List.filled_by(16, second => about((10 - first / 8 * 20) * (1 + second / 8), 0))
+  })
+
+  wanted[1][8] = about(80, 0)
+  for second in 8..16 { wanted[2][second] = about(80, 0) }
+  var bases = each_alone(16)
+  (bases[1], bases[2]) = (0, 0)
+  packed = compress(wanted, bases, Classes.of(each_alone(16).map(id => id / 8)))
+  expect packed.firsts.class_of[..4] == [0, 0, 1, 0]
+    and packed.seconds.class_of[..4] == [0, 0, 0, 0]
+  expect packed.exceptions == Map.of_pairs([((1, 8), 80)])
+}
+
+test "the table is never longer than a list of the pairs that need adjusting" (size: u8) {
+  wanted = any_goals(1 + size % 12)
+  expect compressed(wanted).entry_count()
+    <= wanted.sum(row => row.count(goal => not goal.allows(0)))
+}
+
+test "misses equals a plain count, across stretches" (_seed: u8) {
+  size = each(1, stretch - 1, stretch, 2 * stretch + 3)
+  values = List.filled_by(size, _ => i32(between(-2, 2)))
+  applicant = Applicant {
+    lows: List.filled(size, -1),
+    highs: List.filled(size, 1),
+    values: [],
+    entries: 0,
+  }
+
+  count = values.count(value => value.abs() == 2)
+  expect applicant.misses(values, count) == count and applicant.misses(values, count - 1) is none
+}
