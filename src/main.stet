@@ -5,15 +5,23 @@ import system
 import ./font { Font }
 import ./lines { Mistake }
 import ./measure
+import ./report
 import ./rules { Rules }
+import ./spacing
 
 // Fixes accent collisions in a font, and compresses the adjustments into classes.
 data Options { command: Command }
 
 type Command =
-  | measure(font: cli.File, rules: cli.File)  // print each pair's gap and white space
+  | space(font: cli.File, rules: cli.File, Outputs)  // write the table of adjustments
+  | measure(font: cli.File, rules: cli.File)         // print each pair's gap and white space
+
+data Outputs {
+  table: cli.File?,  // save the table here, instead of printing it
+}
 
 Options is cli.Cli { command as "COMMAND" }
+Outputs is cli.Cli
 
 // Why a run stopped, in words for the user.
 data Failure { exit_code: u8, message: Text }
@@ -33,8 +41,20 @@ fn main() -> u8 {
 
 fn run(command: Command) {
   match command {
+    :space(font_file, rules_file, outputs) => space(font_file, rules_file, outputs)
     :measure(font_file, rules_file) => print_measures(font_file, rules_file)
   }
+}
+
+fn space(font_file: cli.File, rules_file: cli.File, outputs: Outputs) {
+  (face, wishes) = read_inputs(font_file, rules_file)
+  if outputs.table is some(table_file) { refuse_overwriting(table_file, [font_file, rules_file]) }
+
+  measures = measure.all_pairs(face, wishes.clearance, wishes.depth)
+  packed = spacing.solve(face, measures, wishes) catch Mistake(e) { fail blame(rules_file, e) }
+  write(outputs.table, report.table_text(face, packed))
+  for warning in report.warnings(face, measures, wishes) { io.print_error("warning: {warning}") }
+  io.print_error(report.summary(packed))
 }
 
 fn print_measures(font_file: cli.File, rules_file: cli.File) {
@@ -65,6 +85,28 @@ fn read_inputs(font_file: cli.File, rules_file: cli.File) -> (Font, Rules) {
 
 fn read_text(file: cli.File) -> Text {
   io.read_text(file.path()) catch e { fail Failure { exit_code: cannot_start, message: "{e}" } }
+}
+
+fn refuse_overwriting(output: cli.File, others: [cli.File]) {
+  for other in others {
+    is_same = io.is_same_file(output.path(), other.path()) catch e {
+      fail Failure { exit_code: cannot_start, message: "{e}" }
+    }
+
+    if is_same {
+      fail Failure {
+        exit_code: cannot_start,
+        message: "{output.text()} would overwrite {other.text()}",
+      }
+    }
+  }
+}
+
+// Prints the text if there's no file.
+fn write(file: cli.File?, text: Str) {
+  io.save_or_print(file?.path(), add => add(text)) catch e {
+    fail Failure { exit_code: cannot_write, message: "{e}" }
+  }
 }
 
 fn blame(file: cli.File, mistake: Mistake) -> Failure {

@@ -1,5 +1,5 @@
 // These tests run the real main on a simulated machine.
-import server/scenarios { CommandResult, run_command, write_file }
+import server/scenarios { CommandResult, read_file, run_command, write_file }
 
 const font_file = """
   em 100
@@ -11,8 +11,10 @@ const font_file = """
   #
   """
 
+const rules_file = "clearance 5\nreference l l\n"
+
 fn with_tool(scene: fn()) {
-  files: [(Str, [u8]); 2] = [("font", font_file), ("rules", "clearance 5\n")]
+  files: [(Str, [u8]); 2] = [("font", font_file), ("rules", rules_file)]
   scenarios.run(main, autostart: false, files: files, scene)
 }
 
@@ -35,9 +37,41 @@ test "measure prints every pair" with scenarios {
   })
 }
 
+test "space prints the table, or saves it" with scenarios {
+  with_tool(() => {
+    text = "em 100\nfirst l ¹\nsecond l ¹\npair ¹ ¹ 10\n"
+    summary = "glyphs: 2, classes: 1 by 1, class pairs: 0, exceptions: 1\n"
+    expect run_command("space font rules") == CommandResult { stdout: text, stderr: summary }
+    expect run_command("space font rules --table out") == CommandResult { stderr: summary }
+    expect read_file("out") == text
+  })
+}
+
+test "a lock or a reference that's under the clearance gets a warning" with scenarios {
+  with_tool(() => {
+    write_file("rules", "clearance 21\nreference l l\nlock ¹ ¹ 20\nlock l ¹ 11")
+    expect run_command("space font rules").stderr.lines()[..2] == [
+      "warning: ¹ ¹ is locked at a gap of 20, under the clearance",
+      "warning: the reference l l has a gap of only 20, so it's opened",
+    ]
+  })
+}
+
+test "an input is never overwritten, and a failed save is reported" with scenarios {
+  with_tool(() => {
+    input = each("font", "rules")
+    expect run_command("space font rules --table ./{input}")
+      == refusal(2, "./{input} would overwrite {input}")
+    expect read_file("font") == font_file and read_file("rules") == rules_file
+    expect run_command("space font rules --table no/out").exit_code == 3
+  })
+}
+
 test "a file that's missing or wrong is named" with scenarios {
   with_tool(() => {
     expect run_command("measure x rules") == refusal(2, "\"x\": no such file or folder")
+    write_file("rules", "clearance 5")
+    expect run_command("space font rules") == refusal(1, "rules: there's no reference line")
     write_file("rules", "")
     expect run_command("measure font rules") == refusal(1, "rules: there's no clearance line")
     write_file("font", "em 100\nem 100")

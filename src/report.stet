@@ -1,0 +1,64 @@
+// The table as text, and what the typesetter is told about it.
+import ./font { Font }
+import ./kerning { Classes, Table }
+import ./measure { Measures }
+import ./rules { Pair, Rules }
+
+// README.md describes the format.
+pub fn table_text(face: Font, packed: Table) -> Text {
+  var text = "em {face.em}\n"
+  add_classes(edit text, "first", face, packed.firsts)
+  add_classes(edit text, "second", face, packed.seconds)
+  for first_class, row in packed.cells {
+    for second_class, cell in row {
+      if cell == 0 { continue }
+      leaders = (packed.firsts.members[first_class][0], packed.seconds.members[second_class][0])
+      text.add("class {pair_name(face, leaders)} {cell}\n")
+    }
+  }
+
+  for pair, adjustment in packed.exceptions {
+    text.add("pair {pair_name(face, pair)} {adjustment}\n")
+  }
+
+  text
+}
+
+fn add_classes(edit text: Text, side: Str, face: Font, classes: Classes) {
+  for members in classes.members {
+    text.add(side)
+    for id in members { text.add(" {face.glyphs[id].name}") }
+    text.add("\n")
+  }
+}
+
+pub fn pair_name(face: Font, pair: Pair) -> Text {
+  "{face.glyphs[pair.0].name} {face.glyphs[pair.1].name}"
+}
+
+// The places where a lock or a reference conflicts with the clearance.
+pub fn warnings(face: Font, measures: Measures, wishes: Rules) -> List<Text> {
+  var found = List<Text>()
+  for pair, locked in wishes.locks {
+    if measures[pair.0][pair.1].gap is some(gap) and Int(gap) + locked < wishes.clearance {
+      found.push(
+        "{pair_name(face, pair)} is locked at a gap of {Int(gap) + locked}, under the clearance"
+      )
+    }
+  }
+
+  for pair, _ in wishes.references {
+    if wishes.locks.has(pair) { continue }
+    if measures[pair.0][pair.1].gap is some(gap) and gap < wishes.clearance {
+      found.push("the reference {pair_name(face, pair)} has a gap of only {gap}, so it's opened")
+    }
+  }
+
+  found
+}
+
+pub fn summary(packed: Table) -> Text {
+  "glyphs: {packed.firsts.class_of.size}, "
+    + "classes: {packed.firsts.members.size} by {packed.seconds.members.size}, "
+    + "class pairs: {packed.class_pair_count()}, exceptions: {packed.exceptions.size}"
+}
