@@ -49,3 +49,31 @@ test "a bitmap has to fit in 16-bit coordinates, on every side" {
   expect mistake_in("{header}glyph a width 1 {too_far}\n#")
     == "4: a reaches more than 32767 font units from its origin"
 }
+
+fn with_glyphs(glyphs: [(Str, Str)]) -> Text {
+  header + glyphs.map(((name, base)) => "glyph {name} width 1 left 0 top 0 {base}\n").join("")
+}
+
+test "a base comes from Unicode, unless the file names one" {
+  font = parse(with_glyphs([
+    ("ď", ""),
+    ("d", ""),
+    ("ť", ""),
+    ("ǿ", "base ø"),
+    ("ø", "base o"),
+    ("o", ""),
+    ("ó", "base none"),
+    ("=", ""),
+    ("≠", ""),
+    ("do", ""),
+  ]))
+  expect font.bases.map(base => font.glyphs[base].name).join(" ") == "d d ť o o o ó = ≠ do"
+}
+
+test "a base has to exist, and can't lead back to its glyph" {
+  expect mistake_in(with_glyphs([("a", "base b")])) == "3: the font has no glyph b"
+  expect mistake_in(with_glyphs([("a", "base á"), ("á", "")]))
+    == "3: this glyph's bases go round in a circle"
+  expect mistake_in(with_glyphs([("a", each("base", "bass a", "base a a"))]))
+    .starts_with("3: expected: glyph NAME")
+}

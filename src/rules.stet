@@ -24,13 +24,13 @@ pub fn parse(text: Str, face: Font) -> Rules {
       "tolerance" => line.set_once(edit tolerance, 0, max_units)
       "reference" => {
         [_, first, second] = line.words else fail line.mistake("expected: reference FIRST SECOND")
-        references[(find(face, first, line), find(face, second, line))] = line.number
+        references[(face.find(first, line), face.find(second, line))] = line.number
       }
       "lock" => {
         [_, first, second, units] =
           line.words else fail line.mistake("expected: lock FIRST SECOND UNITS")
 
-        pair = (find(face, first, line), find(face, second, line))
+        pair = (face.find(first, line), face.find(second, line))
         if locks.has(pair) { fail line.mistake("{first} {second} is locked twice") }
         locks[pair] = line.integer("an adjustment", units, -max_units, max_units)
       }
@@ -46,8 +46,4 @@ pub fn parse(text: Str, face: Font) -> Rules {
     references,
     locks,
   }
-}
-
-fn find(face: Font, name: Str, line: Line) -> GlyphId {
-  face.ids.get(name) else fail line.mistake("the font has no glyph {name}")
 }
