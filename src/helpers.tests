@@ -7,13 +7,14 @@ import ./measure { Measure }
 pub fn between(low: Int, high: Int) -> Int { low + Sim.below(high - low + 1) }
 
 // A font file of small, ragged glyphs named g0, g1 and so on. They may be empty, have blank rows,
-// hang over their widths and miss each other's heights.
+// hang over their widths and miss each other's heights. About a third have a base.
 pub fn any_font_file(glyph_count: Int) -> Text {
   pixel = between(1, 12)
   var text = "em {10 * pixel}\npixel {pixel}\n"
   for id in 0..glyph_count {
     text.add("glyph g{id} width {between(0, 6 * pixel)} left {between(-1, 1)}")
-    text.add(" top {between(-2, 6)}\n")
+    text.add(" top {between(-2, 6)}")
+    text.add(if id > 0 and Sim.below(3) == 0 { " base g{Sim.below(id)}\n" } else { "\n" })
     columns = between(1, 4)
     for _ in 0..between(0, 5) {
       pixels = Sim.below(1 << columns).to_radix(2, columns)

@@ -7,9 +7,29 @@ import ./kerning { Classes, Table }
 import ./measure { Measures }
 import ./rules { Rules }
 
+// The unaccented glyphs are settled first, so that an accented letter can take exactly the value
+// that its base letter ends up with, and be tested against the clearance at that value.
 pub fn solve(face: Font, measures: Measures, wishes: Rules) -> Table {
+  ids = first_ids(face.glyphs.size)
+  unaccented = ids.filter(id => face.bases[id] == id)
+  base_table = solve_among(unaccented, measures, wishes)
+
+  // Where each glyph's base letter is in `base_table`.
+  places = face.bases.map(base => Size(unaccented.partition_point(id => id < base)))
+  wanted = parallel.map(ids, first => {
+    ids.map(second => {
+      inherited = base_table.adjustment(places[first], places[second])
+      goals.choose((first, second), measures[first][second].gap, :exactly(inherited), wishes)
+    })
+  })
+
+  seconds = Classes.of(places.map(place => base_table.seconds.class_of[place]))
+  grouping.compress(wanted, face.bases, seconds)
+}
+
+// Spaces each of these glyphs by its own shape. The table is indexed by position in `ids`.
+fn solve_among(ids: [GlyphId], measures: Measures, wishes: Rules) -> Table {
   band = Band.of(measures, wishes)
-  ids: List<GlyphId> = List.filled_by(face.glyphs.size, id => id)
   wanted = parallel.map(ids, first => {
     ids.map(second => {
       pair = measures[first][second]
@@ -17,5 +37,8 @@ pub fn solve(face: Font, measures: Measures, wishes: Rules) -> Table {
     })
   })
 
-  grouping.compress(wanted, ids, Classes.of(ids))
+  each_alone = first_ids(ids.size)
+  grouping.compress(wanted, each_alone, Classes.of(each_alone))
 }
+
+fn first_ids(count: Size) -> List<GlyphId> { List.filled_by(count, id => id) }

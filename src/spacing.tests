@@ -1,0 +1,142 @@
+// These tests judge the table as it's written, and work out what they expect from the bitmaps.
+import sim
+import ./helpers { any_font_file, between, ink_corners, plain_measure }
+import ./report
+
+// Reads a table's text as README.md describes it.
+fn written_adjustment(text: Str, first: Str, second: Str) -> Int {
+  rows = text.lines().map(line => line.words().list())
+  leaders = [("first", first), ("second", second)].map(((side, name)) => {
+    classes = rows.filter(words => words[0] == side and words[1..].has(name))
+    expect classes.size == 1
+    classes[0][1]
+  })
+
+  for key in [["pair", first, second], ["class", leaders[0], leaders[1]]] {
+    if rows.first_where(words => words.first_items(3) == key) is some(words) {
+      return words[3].to_int() else panic("not a number")
+    }
+  }
+
+  0
+}
+
+data Job { face: Font, wishes: Rules, table_text: Text }
+
+fn Job.of(font_file: Str, rules_file: Str) -> Job {
+  face = font.parse(font_file)
+  wishes = rules.parse(rules_file, face)
+  packed = solve(face, measure.all_pairs(face, wishes.clearance, wishes.depth), wishes)
+  Job { table_text: report.table_text(face, packed), face, wishes }
+}
+
+fn Job.adjustment(self, first: GlyphId, second: GlyphId) -> Int {
+  written_adjustment(@table_text, @face.glyphs[first].name, @face.glyphs[second].name)
+}
+
+fn Job.plain(self, first: GlyphId, second: GlyphId) -> measure.Measure {
+  plain_measure(
+    @face.glyphs[first],
+    @face.glyphs[second],
+    @face.pixel,
+    @wishes.clearance,
+    @wishes.depth,
+  )
+}
+
+fn any_job(glyph_count: Int) -> Job {
+  var rules_file = "clearance {between(0, 25)}\ndepth {between(0, 30)}\nlimit {between(0, 30)}\n"
+  rules_file.add("tolerance {between(0, 12)}\nreference l l\n")
+  for id in 0..glyph_count {
+    if Sim.below(3) == 0 {
+      rules_file.add("lock g{id} g{Sim.below(glyph_count)} {between(-40, 40)}\n")
+    }
+  }
+
+  Job.of("{any_font_file(glyph_count)}glyph l width {between(0, 40)} left 0 top 1\n#", rules_file)
+}
+
+test "no two specks of ink end up within the clearance, in any direction, unless locked" (
+  size: u8,
+) {
+  job = any_job(size % 10)
+  (pixel, clearance) = (job.face.pixel, job.wishes.clearance)
+  for first, first_glyph in job.face.glyphs {
+    for second, second_glyph in job.face.glyphs {
+      if job.wishes.locks.has((first, second)) { continue }
+      second_ink =
+        ink_corners(second_glyph, pixel, first_glyph.width + job.adjustment(first, second))
+      for (x1, y1) in ink_corners(first_glyph, pixel, 0) {
+        for (x2, y2) in second_ink {
+          expect max((x1 - x2).abs(), (y1 - y2).abs()) - pixel >= clearance
+        }
+      }
+    }
+  }
+}
+
+test "every pair gets what a plain model says, to within the tolerance" (size: u8) {
+  job = any_job(size % 10)
+  wishes = job.wishes
+  l = job.face.glyphs.size - 1
+  for first, first_base in job.face.bases {
+    for second, second_base in job.face.bases {
+      actual = job.adjustment(first, second)
+      pair = job.plain(first, second)
+      least = if pair.gap is some(gap) { wishes.clearance - gap } else { Int.min_value() }
+      if wishes.locks.get((first, second)) is some(locked) {
+        expect actual == locked
+      } else if (first, second) == (l, l) or (first, second) != (first_base, second_base) {
+        exact = if first == l and second == l { 0 } else { job.adjustment(first_base, second_base) }
+        expect if exact >= least {
+          actual == exact
+        } else {
+          least <= actual <= least + wishes.tolerance
+        }
+      } else {
+        shortfall = if pair.shared_rows == 0 {
+          0
+        } else {
+          job.plain(l, l).white - pair.white.floor_div(pair.shared_rows)
+        }
+
+        ideal = max(shortfall.clamp(-wishes.limit, wishes.limit), least)
+        expect actual >= least and (actual - ideal).abs() <= wishes.tolerance
+      }
+    }
+  }
+}
+
+const carons = """
+  em 100
+  pixel 10
+  glyph d width 30 left 1 top 5
+  #
+  #
+  #
+  #
+  #
+  glyph ď width 30 left 1 top 5
+  #.#
+  #..
+  #..
+  #..
+  #..
+  glyph a width 40 left 2 top 2
+  #
+  #
+  glyph ¹ width 10 left 0 top 6
+  #
+  """
+
+test "ď shares d's adjustment before a, but not before a tall letter or a footnote mark" {
+  job = Job.of(carons, "clearance 10\ntolerance 0\nreference d d")
+  expect [0, 2, 3].map(second => job.adjustment(0, second)) == [0, -10, 0]
+  expect [0, 2, 3].map(second => job.adjustment(1, second)) == [10, -10, 20]
+}
+
+test "a lock on a base pair doesn't free its accented pairs from the clearance" {
+  job = Job.of(carons, "clearance 10\ntolerance 0\nreference d d\nlock d ¹ -30\nlock d a -15")
+  expect (job.adjustment(0, 3), job.adjustment(1, 3)) == (-30, 20)
+  expect (job.adjustment(0, 2), job.adjustment(1, 2)) == (-15, -15)
+}
