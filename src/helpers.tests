@@ -70,3 +70,26 @@ pub fn plain_measure(
   white = across.values().sum(distance => min(distance, closest + depth))
   Measure { gap: i32(closest), shared_rows: u16(across.size), white }
 }
+
+// The caron of ď hangs over its width, one row below the footnote mark.
+pub const carons = """
+  em 100
+  pixel 10
+  glyph d width 30 left 1 top 5
+  #
+  #
+  #
+  #
+  #
+  glyph ď width 30 left 1 top 5
+  #.#
+  #..
+  #..
+  #..
+  #..
+  glyph a width 40 left 2 top 2
+  #
+  #
+  glyph ¹ width 10 left 0 top 6
+  #
+  """

@@ -1,21 +1,23 @@
 // The typesetter's wishes, and the file that they're read from. README.md describes its format.
+import unicode
 import ./font { Font, GlyphId, Length, Units, max_units }
 import ./lines { Line }
 
 pub type Pair = (GlyphId, GlyphId)
 
 pub data Rules {
-  clearance: Length,           // the least gap that a pair may have
-  depth: Length,               // how far beyond a pair's gap its white space counts
-  limit: Length,               // the largest adjustment that's made just for evenness
-  tolerance: Length,           // how far grouping may move a pair
-  references: Map<Pair, Int>,  // the well-spaced pairs, each with the line that names it
-  locks: Map<Pair, Units>,     // adjustments that the typesetter has fixed
+  clearance: Length,             // the least gap that a pair may have
+  depth: Length,                 // how far beyond a pair's gap its white space counts
+  limit: Length,                 // the largest adjustment that's made just for evenness
+  tolerance: Length,             // how far grouping may move a pair
+  references: Map<Pair, Int>,    // the well-spaced pairs, each with the line that names it
+  locks: Map<Pair, Units>,       // adjustments that the typesetter has fixed
+  samples: List<List<GlyphId>>,  // words to show on the proof sheet
 }
 
 pub fn parse(text: Str, face: Font) -> Rules {
   var clearance: Int? = none, depth: Int? = none, limit: Int? = none, tolerance: Int? = none
-  var references = Map<Pair, Int>(), locks = Map<Pair, Units>()
+  var references = Map<Pair, Int>(), locks = Map<Pair, Units>(), samples = List<List<GlyphId>>()
   for line in lines.split(text) {
     match line.words[0] {
       "clearance" => line.set_once(edit clearance, 0, max_units)
@@ -34,6 +36,9 @@ pub fn parse(text: Str, face: Font) -> Rules {
         if locks.has(pair) { fail line.mistake("{first} {second} is locked twice") }
         locks[pair] = line.integer("an adjustment", units, -max_units, max_units)
       }
+      "sample" => for word in line.words[1..] {
+        samples.push(unicode.graphemes(word).map(name => face.find(name, line)))
+      }
       else => fail line.mistake("there's no rule called {line.words[0]}")
     }
   }
@@ -45,5 +50,6 @@ pub fn parse(text: Str, face: Font) -> Rules {
     tolerance: tolerance else face.em / 100,
     references,
     locks,
+    samples,
   }
 }

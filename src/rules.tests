@@ -26,6 +26,11 @@ test "references and locks name their pairs in order" {
   expect wishes.locks == Map.of_pairs([((1, 0), -5)])
 }
 
+test "each character of a sample names a glyph" {
+  expect parse("clearance 1\nsample ďa aaď", face).samples == [[1, 0], [0, 0, 1]]
+  expect mistake_in("sample ab") == "1: the font has no glyph b"
+}
+
 test "each mistake is reported with its line" {
   expect mistake_in("clearance 1\nclearance 1") == "2: clearance is given twice"
   expect mistake_in("clearence 1") == "1: there's no rule called clearence"

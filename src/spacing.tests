@@ -1,6 +1,6 @@
 // These tests judge the table as it's written, and work out what they expect from the bitmaps.
 import sim
-import ./helpers { any_font_file, between, ink_corners, plain_measure }
+import ./helpers { any_font_file, between, carons, ink_corners, plain_measure }
 import ./report
 
 // Reads a table's text as README.md describes it.
@@ -106,28 +106,6 @@ test "every pair gets what a plain model says, to within the tolerance" (size: u
     }
   }
 }
-
-const carons = """
-  em 100
-  pixel 10
-  glyph d width 30 left 1 top 5
-  #
-  #
-  #
-  #
-  #
-  glyph ď width 30 left 1 top 5
-  #.#
-  #..
-  #..
-  #..
-  #..
-  glyph a width 40 left 2 top 2
-  #
-  #
-  glyph ¹ width 10 left 0 top 6
-  #
-  """
 
 test "ď shares d's adjustment before a, but not before a tall letter or a footnote mark" {
   job = Job.of(carons, "clearance 10\ntolerance 0\nreference d d")

@@ -1,0 +1,30 @@
+import ./helpers { carons }
+import ./spacing
+
+fn outline(rules_file: Str, most: Size) -> List<Text> {
+  face = font.parse(carons)
+  wishes = rules.parse("clearance 10\ntolerance 0\nreference d d\n{rules_file}", face)
+  measures = measure.all_pairs(face, wishes.clearance, wishes.depth)
+  sections(face, measures, wishes, spacing.solve(face, measures, wishes), most).map(section => {
+    cards =
+      section.cards.map(card => card.captions.join(", ") + if card.is_warning { "!" } else { "" })
+    "{section.title}: {cards.join("; ")}"
+  })
+}
+
+test "shows the largest change of each kind, and marks a lock that's too tight" {
+  expect outline("lock a a -25\nsample ďa", 1) == [
+    "Samples: ",
+    "Accents that need more room than their base letters (1 of 3): ď ¹ +20, gap -10 → 10",
+    "Other pairs that were under the clearance (1 of 1): ¹ ¹ +10, gap 0 → 10",
+    "Tightened for evenness (1 of 2): d a -10, gap 30 → 20",
+    "Locked: a a -25, gap 30 → 5!",
+    "References: d d 0, gap 20 → 20",
+  ]
+}
+
+test "a pair of classes is only shown once" {
+  // ď ď is left out, since it's in the same classes as ď d.
+  expect outline("lock ď ¹ 20", 9)[0]
+    == "Accents that need more room than their base letters (1 of 2): ď d +10, gap 0 → 10"
+}
