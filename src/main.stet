@@ -5,8 +5,10 @@ import system
 import ./font { Font }
 import ./lines { Mistake }
 import ./measure
+import ./proofing
 import ./report
 import ./rules { Rules }
+import ./sheet
 import ./spacing
 
 // Fixes accent collisions in a font, and compresses the adjustments into classes.
@@ -17,7 +19,9 @@ type Command =
   | measure(font: cli.File, rules: cli.File)         // print each pair's gap and white space
 
 data Outputs {
-  table: cli.File?,  // save the table here, instead of printing it
+  table: cli.File?,        // save the table here, instead of printing it
+  proof: cli.File?,        // save a proof sheet here, as SVG
+  proof_pairs: Size = 16,  // show this many pairs for each kind of change
 }
 
 Options is cli.Cli { command as "COMMAND" }
@@ -48,11 +52,16 @@ fn run(command: Command) {
 
 fn space(font_file: cli.File, rules_file: cli.File, outputs: Outputs) {
   (face, wishes) = read_inputs(font_file, rules_file)
-  if outputs.table is some(table_file) { refuse_overwriting(table_file, [font_file, rules_file]) }
+  refuse_overwriting([font_file, rules_file], outputs)
 
   measures = measure.all_pairs(face, wishes.clearance, wishes.depth)
   packed = spacing.solve(face, measures, wishes) catch Mistake(e) { fail blame(rules_file, e) }
   write(outputs.table, report.table_text(face, packed))
+  if outputs.proof is not none {
+    sections = proofing.sections(face, measures, wishes, packed, outputs.proof_pairs)
+    write(outputs.proof, sheet.draw(face, packed, wishes.clearance, sections))
+  }
+
   for warning in report.warnings(face, measures, wishes) { io.print_error("warning: {warning}") }
   io.print_error(report.summary(packed))
 }
@@ -87,18 +96,27 @@ fn read_text(file: cli.File) -> Text {
   io.read_text(file.path()) catch e { fail Failure { exit_code: cannot_start, message: "{e}" } }
 }
 
-fn refuse_overwriting(output: cli.File, others: [cli.File]) {
-  for other in others {
-    is_same = io.is_same_file(output.path(), other.path()) catch e {
-      fail Failure { exit_code: cannot_start, message: "{e}" }
-    }
-
-    if is_same {
-      fail Failure {
-        exit_code: cannot_start,
-        message: "{output.text()} would overwrite {other.text()}",
+fn refuse_overwriting(inputs: [cli.File], outputs: Outputs) {
+  var taken = copy inputs
+  for output in [outputs.table, outputs.proof] {
+    file = output else continue
+    for other in taken {
+      if is_same_place(file, other) {
+        fail Failure {
+          exit_code: cannot_start,
+          message: "{file.text()} would overwrite {other.text()}",
+        }
       }
     }
+
+    taken.push(file)
+  }
+}
+
+// `is_same_file` sees hard links, and `is_within` sees files that don't exist yet.
+fn is_same_place(a: cli.File, b: cli.File) -> Bool {
+  (io.is_same_file(a.path(), b.path()) or io.is_within(a.path(), b.path())) catch e {
+    fail Failure { exit_code: cannot_start, message: "{e}" }
   }
 }
 

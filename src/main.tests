@@ -47,6 +47,15 @@ test "space prints the table, or saves it" with scenarios {
   })
 }
 
+test "space saves a proof sheet if it's asked to" with scenarios {
+  with_tool(() => {
+    expect run_command("space font rules --proof proof.svg").stdout.ends_with("pair ¹ ¹ 10\n")
+    expect read_file("proof.svg") is some(svg) and svg.contains(">¹ ¹ +10<")
+    expect run_command("space font rules --proof proof.svg --proof-pairs 0").exit_code == 0
+    expect read_file("proof.svg") is some(short) and not short.contains(">¹ ¹ +10<")
+  })
+}
+
 test "a lock or a reference that's under the clearance gets a warning" with scenarios {
   with_tool(() => {
     write_file("rules", "clearance 21\nreference l l\nlock ¹ ¹ 20\nlock l ¹ 11")
@@ -60,10 +69,13 @@ test "a lock or a reference that's under the clearance gets a warning" with scen
 test "an input is never overwritten, and a failed save is reported" with scenarios {
   with_tool(() => {
     input = each("font", "rules")
-    expect run_command("space font rules --table ./{input}")
+    option = each("--table", "--proof")
+    expect run_command("space font rules {option} ./{input}")
       == refusal(2, "./{input} would overwrite {input}")
+    expect run_command("space font rules --table out --proof ./out")
+      == refusal(2, "./out would overwrite out")
     expect read_file("font") == font_file and read_file("rules") == rules_file
-    expect run_command("space font rules --table no/out").exit_code == 3
+    expect run_command("space font rules {option} no/out").exit_code == 3
   })
 }
 

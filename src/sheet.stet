@@ -1,0 +1,136 @@
+// Draws the proof sheet as an SVG picture, from the bitmaps that were measured.
+import markup
+import unicode
+import ./font { Font, Glyph, GlyphId }
+import ./kerning { Table }
+import ./proofing { Card, Section }
+
+// These are in the picture's pixels.
+const em_size = 64
+const page_width = 1000
+const margin = 24
+const caption_height = 15
+const caption_char_width = 7
+
+// A row of glyphs. Positions are in font units from the row's start.
+data Setting { pens: List<Int>, left: Int, right: Int }
+
+// A card that has been drawn with its top left corner at the origin.
+data Drawing { picture: Html, width: Int, height: Int }
+
+pub fn draw(face: Font, packed: Table, clearance: Int, sections: [Section]) -> Text {
+  var parts = List<Html>(), used = Set<GlyphId>(), width = page_width, y = margin + 42
+  for section in sections {
+    parts.push(
+      "<text x='{margin}' y='{y + 30}' font-size='15' font-weight='bold'>{section.title}</text>\n"
+    )
+    y += 44
+
+    // Cards fill each line from the left, and share their baselines.
+    heights = height_range(face, section.cards)
+    var x = margin, line_height = 0
+    for card in section.cards {
+      drawing = draw_card(face, packed, card, heights)
+      if x > margin and x + drawing.width > page_width - margin {
+        (x, y, line_height) = (margin, y + line_height + margin, 0)
+      }
+
+      parts.push("<g transform='translate({x} {y})'>{drawing.picture}</g>\n")
+      used.extend(card.glyphs)
+      x += drawing.width + margin
+      (width, line_height) = (max(width, x), max(line_height, drawing.height))
+    }
+
+    y += line_height
+  }
+
+  shapes: List<Html> = used.map(id => shape(face, id))
+  page: Html = """
+    <svg xmlns='http://www.w3.org/2000/svg' width='{width}' height='{y + margin}' font-family='sans-serif' font-size='12'>
+    <defs>{shapes}</defs>
+    <rect width='100%' height='100%' fill='white'/>
+    <text x='{margin}' y='{margin + 16}' font-size='20' font-weight='bold'>Spacing proof</text>
+    <text x='{margin}' y='{margin + 38}'>Gray is as supplied, and black is with the table. Numbers are in font units, {face.em} to the em. Red is under the clearance of {clearance}.</text>
+    {parts}</svg>
+
+    """
+  page.xml()
+}
+
+// The lowest and the highest point of these cards' glyphs, in font units.
+fn height_range(face: Font, cards: [Card]) -> (Int, Int) {
+  var bottom = 0, top = 0
+  for id in cards.flat_map(card => card.glyphs) {
+    glyph = face.glyphs[id]
+    (bottom, top) = (min(bottom, glyph.top - glyph.bitmap.size), max(top, glyph.top))
+  }
+
+  (bottom * face.pixel, top * face.pixel)
+}
+
+fn draw_card(face: Font, packed: Table, card: Card, heights: (Int, Int)) -> Drawing {
+  before = set(face, card.glyphs, (_, _) => 0)
+  after = set(face, card.glyphs, (first, second) => packed.adjustment(first, second))
+  left = min(before.left, after.left)
+  (bottom, top) = heights
+  line_pitch = top - bottom + face.em / 8
+  color = if card.is_warning { "#c00" } else { "black" }
+  rows: List<Html> = [
+    draw_row(card.glyphs, before, -left, top, "#999"),
+    draw_row(card.glyphs, after, -left, top + line_pitch, color),
+  ]
+
+  scale = F64(em_size) / F64(face.em)
+  var picture: Html = "<g transform='scale({scale.to_fixed(8)})'>{rows}</g>"
+  var width = ((max(before.right, after.right) - left) * em_size).ceil_div(face.em)
+  var height = (2 * line_pitch * em_size).ceil_div(face.em)
+  for caption in card.captions {
+    height += caption_height
+    width = max(width, unicode.display_width(caption) * caption_char_width)
+    picture.add("<text y='{height}' fill='{color}'>{caption}</text>")
+  }
+
+  Drawing { picture, width, height }
+}
+
+fn set(face: Font, ids: [GlyphId], adjustment: fn(GlyphId, GlyphId) -> Int) -> Setting {
+  var setting = Setting { pens: [], left: 0, right: 0 }, pen = 0
+  for i, id in ids {
+    if i > 0 { pen += adjustment(ids[i - 1], id) }
+    glyph = face.glyphs[id]
+    columns = glyph.bitmap.first()?.size else 0
+    setting.pens.push(pen)
+    setting.left = min(setting.left, pen + glyph.left * face.pixel)
+    setting.right = max(setting.right, pen + max(glyph.width, (glyph.left + columns) * face.pixel))
+    pen += glyph.width
+  }
+
+  setting
+}
+
+fn draw_row(ids: [GlyphId], setting: Setting, x: Int, baseline: Int, color: Str) -> Html {
+  var glyphs = List<Html>()
+  for i, id in ids {
+    glyphs.push("<use href='#g{id}' x='{x + setting.pens[i]}' y='{baseline}'/>")
+  }
+
+  "<g fill='{color}'>{glyphs}</g>"
+}
+
+fn shape(face: Font, id: GlyphId) -> Html {
+  "<path id='g{id}' transform='scale({face.pixel})' d='{outline(face.glyphs[id])}'/>\n"
+}
+
+// One rectangle for each run of ink, in the glyph's pixels. In SVG, y points down.
+fn outline(glyph: Glyph) -> Text {
+  var path = ""
+  for row, pixels in glyph.bitmap {
+    var x = glyph.left
+    for run in pixels.split('.') {
+      if not run.is_empty() { path.add("M{x} {row - glyph.top}h{run.size}v1h-{run.size}z") }
+      x += run.size + 1
+    }
+  }
+
+  path
+}
