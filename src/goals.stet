@@ -19,23 +19,25 @@ pub fn Goal.exactly(adjustment: i32) -> Goal {
 // What a pair would get if it didn't have to keep the clearance. Only `about` may be rounded.
 pub type Wish = exactly(i32) | about(i32)
 
-// The range of mean white that the reference pairs have, and so counts as well spaced.
-pub data Band { tightest: Int, loosest: Int }
+// The range of mean white that the reference pairs have, and so counts as well spaced. `rows` is
+// the fewest rows that one of them shares.
+pub data Band { tightest: Int, loosest: Int, rows: Int }
 
 pub fn Band.of(measures: Measures, wishes: Rules) -> Band {
-  var means = List<Int>()
+  if wishes.references.is_empty() { fail lines.missing("reference") }
+
+  var band = Band { tightest: Int.max_value(), loosest: Int.min_value(), rows: Int.max_value() }
   for (first, second), line in wishes.references {
-    mean = mean_white(measures[first][second])
+    pair = measures[first][second]
+    mean = mean_white(pair)
       else fail Mistake { line, message: "a reference's glyphs need some ink at the same height" }
 
-    means.push(mean)
+    band.tightest = min(band.tightest, mean)
+    band.loosest = max(band.loosest, mean)
+    band.rows = min(band.rows, pair.shared_rows)
   }
 
-  if means.min() is some(tightest) and means.max() is some(loosest) {
-    return Band { tightest, loosest }
-  }
-
-  fail lines.missing("reference")
+  band
 }
 
 // An adjustment changes this by exactly its own amount, since it moves the gap and every row alike.
@@ -44,9 +46,13 @@ fn mean_white(pair: Measure) -> Int? {
 }
 
 // The smallest adjustment that brings the pair into the band, or as near as `limit` allows.
+//
+// A pair that shares fewer rows than any reference gets only that part of it. Otherwise a quotation
+// mark would be pushed away from an r for the sake of the one row in which they meet.
 pub fn Band.evening(self, pair: Measure, limit: Length) -> i32 {
   mean = mean_white(pair) else return 0
-  i32((mean.clamp(@tightest, @loosest) - mean).clamp(-limit, limit))
+  shortfall = mean.clamp(@tightest, @loosest) - mean
+  i32((shortfall * min(Int(pair.shared_rows), @rows) / @rows).clamp(-limit, limit))
 }
 
 // A lock comes first, then the clearance, then a reference's own spacing, and last the wish.

@@ -13,16 +13,23 @@ fn with_mean(mean: Int) -> Measure { Measure { gap: 0, shared_rows: 4, white: 4 
 const apart = Measure { gap: none, shared_rows: 0, white: 0 }
 
 test "the references set the band" {
-  expect Band.of([[with_mean(120), with_mean(-3)]], wishes) == Band { tightest: -3, loosest: 120 }
+  expect Band.of([[with_mean(120), with_mean(-3)]], wishes)
+    == Band { tightest: -3, loosest: 120, rows: 4 }
   expect Band.of([[with_mean(120), apart]], wishes) fails Mistake { line: 8, .. }
   expect Band.of([], Rules { ..wishes, references: Map() }) fails Mistake { line: none, .. }
 }
 
 test "a pair moves to the nearer end of the band, within the limit" {
-  band = Band { tightest: 100, loosest: 120 }
+  band = Band { tightest: 100, loosest: 120, rows: 4 }
   expect [0, 99, 100, 110, 120, 121, 500].map(mean => band.evening(with_mean(mean), 50))
     == [50, 1, 0, 0, 0, -1, -50]
   expect band.evening(apart, 50) == 0
+}
+
+test "a pair that shares few rows is moved less" {
+  band = Band { tightest: 100, loosest: 120, rows: 16 }
+  expect [0, 99, 140, 500].map(mean => band.evening(with_mean(mean), 50)) == [25, 0, -5, -50]
+  expect Band { ..band, rows: 1 }.evening(with_mean(140), 50) == -20
 }
 
 test "the clearance cuts into the tolerance, and overrides a wish" {

@@ -17,7 +17,7 @@ test "shows the largest change of each kind, and marks a lock that's too tight" 
     "Samples: ",
     "Accents that need more room than their base letters (1 of 3): ď ¹ +20, gap -10 → 10",
     "Other pairs that were under the clearance (1 of 1): ¹ ¹ +10, gap 0 → 10",
-    "Tightened for evenness (1 of 2): d a -10, gap 30 → 20",
+    "Tightened for evenness (1 of 2): d a -4, gap 30 → 26",
     "Locked: a a -25, gap 30 → 5!",
     "References: d d 0, gap 20 → 20",
   ]

@@ -45,7 +45,7 @@ pub fn parse(text: Str, face: Font) -> Rules {
 
   Rules {
     clearance: clearance else fail lines.missing("clearance"),
-    depth: depth else face.em / 10,
+    depth: depth else face.em / 5,
     limit: limit else face.em / 10,
     tolerance: tolerance else face.em / 100,
     references,

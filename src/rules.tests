@@ -14,7 +14,7 @@ fn mistake_in(text: Str) -> Text {
 
 test "only the clearance has no default" {
   usual = parse("clearance 30", face)
-  expect (usual.clearance, usual.depth, usual.limit, usual.tolerance) == (30, 100, 100, 10)
+  expect (usual.clearance, usual.depth, usual.limit, usual.tolerance) == (30, 200, 100, 10)
   given = parse("depth 7\nclearance 0\nlimit 8\ntolerance 9", face)
   expect (given.clearance, given.depth, given.limit, given.tolerance) == (0, 7, 8, 9)
   expect mistake_in("depth 7") == "0: there's no clearance line"

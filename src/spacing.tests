@@ -53,7 +53,8 @@ fn any_job(glyph_count: Int) -> Job {
     }
   }
 
-  Job.of("{any_font_file(glyph_count)}glyph l width {between(0, 40)} left 0 top 1\n#", rules_file)
+  reference = "glyph l width {between(0, 40)} left 0 top 3\n#\n#\n#"
+  Job.of(any_font_file(glyph_count) + reference, rules_file)
 }
 
 test "no two specks of ink end up within the clearance, in any direction, unless locked" (
@@ -97,10 +98,11 @@ test "every pair gets what a plain model says, to within the tolerance" (size: u
         shortfall = if pair.shared_rows == 0 {
           0
         } else {
-          job.plain(l, l).white - pair.white.floor_div(pair.shared_rows)
+          job.plain(l, l).white / 3 - pair.white.floor_div(pair.shared_rows)
         }
 
-        ideal = max(shortfall.clamp(-wishes.limit, wishes.limit), least)
+        evening = shortfall * min(Int(pair.shared_rows), 3) / 3
+        ideal = max(evening.clamp(-wishes.limit, wishes.limit), least)
         expect actual >= least and (actual - ideal).abs() <= wishes.tolerance
       }
     }
@@ -109,8 +111,8 @@ test "every pair gets what a plain model says, to within the tolerance" (size: u
 
 test "ď shares d's adjustment before a, but not before a tall letter or a footnote mark" {
   job = Job.of(carons, "clearance 10\ntolerance 0\nreference d d")
-  expect [0, 2, 3].map(second => job.adjustment(0, second)) == [0, -10, 0]
-  expect [0, 2, 3].map(second => job.adjustment(1, second)) == [10, -10, 20]
+  expect [0, 2, 3].map(second => job.adjustment(0, second)) == [0, -4, 0]
+  expect [0, 2, 3].map(second => job.adjustment(1, second)) == [10, -4, 20]
 }
 
 test "a lock on a base pair doesn't free its accented pairs from the clearance" {
