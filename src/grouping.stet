@@ -8,29 +8,55 @@ import ./kerning { Cell, Classes, Table }
 // Which glyph of a pair is being grouped.
 type Side = first | second
 
-// Groups each side in turn, given the other side's classes, for as long as the table gets shorter.
-// It begins from `seconds`. A glyph stays in the class of its entry in `bases`, unless a class of
-// its own would take fewer entries.
+// Groups each side in turn given the other side's classes, beginning from `seconds`. Then it moves
+// glyphs between the classes that it found.
+//
+// A glyph stays in the class of its entry in `bases`, unless one of its own takes fewer entries.
 pub fn compress(wanted: Goals, bases: [GlyphId], seconds: Classes) -> Table {
-  var best = regroup_both(wanted, bases, seconds)
+  first_try = group_afresh(wanted, bases, seconds)
+  grouped = shorten(first_try, last => group_afresh(wanted, bases, last.seconds))
+  shorten(grouped, last => improve(wanted, bases, last))
+}
+
+// Repeats a step for as long as it saves more than a hundredth of the table.
+fn shorten(take start: Table, step: fn(Table) -> Table) -> Table {
+  var best = start
   loop {
-    next = regroup_both(wanted, bases, best.seconds)
-    if next.entry_count() >= best.entry_count() { return best }
-    best = next
+    next = step(best)
+    saved = best.entry_count() - next.entry_count()
+    if saved > 0 { best = next }
+    if saved * 100 <= best.entry_count() { return best }
   }
 }
 
-fn regroup_both(wanted: Goals, bases: [GlyphId], seconds: Classes) -> Table {
-  firsts = regroup(wanted, :first, bases, seconds)
-  kerning.pack(wanted, firsts, regroup(wanted, :second, bases, firsts))
+fn group_afresh(wanted: Goals, bases: [GlyphId], seconds: Classes) -> Table {
+  firsts = regroup(wanted, :first, bases, seconds, [])
+  kerning.pack(wanted, firsts, regroup(wanted, :second, bases, firsts, []))
 }
+
+// A class was founded on one glyph's values. This offers every glyph the values that the classes
+// ended up with.
+fn improve(wanted: Goals, bases: [GlyphId], start: Table) -> Table {
+  rows = start.cells.map(row => start.seconds.class_of.map(class => row[class]))
+  firsts = regroup(wanted, :first, bases, start.seconds, rows)
+
+  cells = kerning.best_cells(wanted, firsts, start.seconds)
+  columns = List.filled_by(start.seconds.members.size, column => {
+    firsts.class_of.map(class => cells[class][column])
+  })
+
+  kerning.pack(wanted, firsts, regroup(wanted, :second, bases, firsts, columns))
+}
+
+// The adjustments that a class gives its members, against each glyph on the other side.
+type Offer = List<i32>
 
 // One glyph's goals against every other glyph, laid out for vector code.
 data Applicant {
   lows: List<i32>,
   highs: List<i32>,
-  values: List<i32>,  // the adjustments that it would have in a class of its own
-  entries: Int,       // what that class would add to the table
+  values: Offer,  // what it would have in a class of its own
+  entries: Int,   // what that class would add to the table
 }
 
 fn Applicant.of(wanted: Goals, side: Side, glyph: GlyphId, others: Classes) -> Applicant {
@@ -51,34 +77,53 @@ fn Applicant.of(wanted: Goals, side: Side, glyph: GlyphId, others: Classes) -> A
 }
 
 // Each glyph joins the class that gives it the fewest exceptions, or founds one if that's cheaper.
-fn regroup(wanted: Goals, side: Side, bases: [GlyphId], others: Classes) -> Classes {
-  applicants = parallel.filled_by(wanted.size, glyph => Applicant.of(wanted, side, glyph, others))
+// `offers` has the classes that exist already.
+fn regroup(
+  wanted: Goals,
+  side: Side,
+  bases: [GlyphId],
+  others: Classes,
+  take offers: List<Offer>,
+) -> Classes {
+  // Base letters go first, so that their accents can follow them.
+  order = List.filled_by(wanted.size, id => id).sorted_by(id => bases[id] != id)
+  var labels: List<Size> = List.filled(wanted.size, 0)
+  for batch in order.chunks(batch_size) {
+    known = offers.size
+    searches = parallel.map(batch, glyph => {
+      applicant = Applicant.of(wanted, side, glyph, others)
+      choice = applicant.choose(offers, 0, Choice { class: none, most: applicant.entries })
+      (applicant, choice)
+    })
 
-  // A class is labeled by its founder. Base letters go first, so that their accents can follow.
-  var founders = List<GlyphId>(), labels: List<GlyphId> = List.filled(wanted.size, 0)
-  for glyph in List.filled_by(wanted.size, id => id).sorted_by(id => bases[id] != id) {
-    applicant = applicants[glyph]
-    base = bases[glyph]
-    if base != glyph
-        and applicant.misses(applicants[labels[base]].values, applicant.entries) is not none {
-      labels[glyph] = labels[base]
-      continue
+    for i, (applicant, choice) in searches {
+      (glyph, base) = (batch[i], bases[batch[i]])
+      if base != glyph and applicant.misses(offers[labels[base]], applicant.entries) is not none {
+        labels[glyph] = labels[base]
+      } else if applicant.choose(offers, known, choice).class is some(class) {
+        labels[glyph] = class
+      } else {
+        labels[glyph] = offers.size
+        offers.push(applicant.values)
+      }
     }
-
-    labels[glyph] = applicant.best_class(founders, applicants) else glyph
-    if labels[glyph] == glyph { founders.push(glyph) }
   }
 
   Classes.of(labels)
 }
 
-// Returns none if every class would take more entries than one of its own.
-fn Applicant.best_class(self, founders: [GlyphId], applicants: [Applicant]) -> GlyphId? {
-  var best: GlyphId? = none, most = @entries
-  for founder in founders {
-    if @misses(applicants[founder].values, most) is some(count) {
-      (best, most) = (founder, count - 1)
-    }
+// This many glyphs search the known classes at once, on all cores. Each then only has to look at
+// the classes that its batch has founded, so the result is as if they had gone one at a time.
+const batch_size = 64
+
+// The best class so far, and the most exceptions that a better one could cause.
+data Choice { class: Size?, most: Int }
+
+// Carries a search on through `offers[start..]`.
+fn Applicant.choose(self, offers: [Offer], start: Size, so_far: Choice) -> Choice {
+  var best = so_far
+  for class in start..offers.size {
+    if @misses(offers[class], best.most) is some(count) { best = Choice { class, most: count - 1 } }
   }
 
   best

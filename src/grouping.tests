@@ -55,3 +55,21 @@ test "misses equals a plain count, across stretches" (_seed: u8) {
   count = values.count(value => value.abs() == 2)
   expect applicant.misses(values, count) == count and applicant.misses(values, count - 1) is none
 }
+
+test "finds the same classes whichever batch founds them" {
+  // A new class begins every 25 glyphs, so some have members on both sides of a batch's end.
+  size = 2 * batch_size + 5
+  wanted = List.filled_by(size, first => {
+    List.filled_by(size, second => about(10 * (1 + first / 25) + second % 2 * 100, 0))
+  })
+
+  packed = compressed(wanted)
+  expect packed.firsts.class_of == List.filled_by(size, id => id / 25)
+  expect packed.entry_count() == 6 * 2
+}
+
+test "a glyph in the wrong class is moved" {
+  wanted = List.filled_by(8, first => List.filled(8, about(if first < 4 { 10 } else { 50 }, 0)))
+  start = kerning.pack(wanted, Classes.of([0, 0, 0, 1, 1, 1, 1, 1]), Classes.of(List.filled(8, 0)))
+  expect start.entry_count() == 10 and improve(wanted, each_alone(8), start).entry_count() == 2
+}

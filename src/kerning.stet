@@ -39,18 +39,7 @@ pub fn Table.entry_count(self) -> Int { @class_pair_count() + @exceptions.size }
 // Any classes will do, since a pair that its cell doesn't suit becomes an exception. Poor classes
 // only make the table longer.
 pub fn pack(wanted: Goals, take firsts: Classes, take seconds: Classes) -> Table {
-  cells = parallel.map(firsts.members, rows => {
-    var cell = Cell()
-    seconds.members.map(columns => {
-      cell.clear()
-      for first in rows {
-        for second in columns { cell.add(wanted[first][second]) }
-      }
-
-      cell.settle().value
-    })
-  })
-
+  cells = best_cells(wanted, firsts, seconds)
   var exceptions = Map<Pair, i32>()
   for first, row in wanted {
     for second, goal in row {
@@ -61,6 +50,20 @@ pub fn pack(wanted: Goals, take firsts: Classes, take seconds: Classes) -> Table
   }
 
   Table { firsts, seconds, cells, exceptions }
+}
+
+pub fn best_cells(wanted: Goals, firsts: Classes, seconds: Classes) -> List<List<i32>> {
+  parallel.map(firsts.members, rows => {
+    var cell = Cell()
+    seconds.members.map(columns => {
+      cell.clear()
+      for first in rows {
+        for second in columns { cell.add(wanted[first][second]) }
+      }
+
+      cell.settle().value
+    })
+  })
 }
 
 // The goals of the pairs that would share one value. It's cleared and reused, to save allocations.
