@@ -1,0 +1,31 @@
+#!/bin/sh
+# Runs the built program, $PROGRAM, on the example that README.md uses.
+set -eu
+
+example=$(dirname "$0")/../example
+cp "$example/czech.font" "$example/czech.rules" .
+
+expect_line() {
+  grep -qxF -- "$2" "$1" || { echo "expected the line '$2' in $1, but got: $(cat "$1")"; exit 1; }
+}
+
+"$PROGRAM" space czech.font czech.rules --table table --proof proof.svg 2> messages
+expect_line table 'pair ď k 161'
+expect_line table 'pair ď ¹ 97'
+expect_line messages 'warning: ď ? is locked at a gap of 31, under the clearance'
+python3 -c 'import xml.dom.minidom; xml.dom.minidom.parse("proof.svg")'
+
+"$PROGRAM" measure czech.font czech.rules | cut -f 1-3 | tr '\t' ' ' > gaps
+expect_line gaps 'ď k -97'
+
+# A link to an input is refused like the input itself.
+ln czech.font hard
+ln -s czech.rules soft
+for output in hard soft; do
+  code=0
+  "$PROGRAM" space czech.font czech.rules --table $output 2> messages || code=$?
+  [ $code = 2 ] || { echo "expected exit code 2 for $output, but got $code"; exit 1; }
+done
+
+cmp czech.font "$example/czech.font"
+cmp czech.rules "$example/czech.rules"
