@@ -1,0 +1,101 @@
+#!/usr/bin/env python3
+# Runs the built program on a font of 1,500 glyphs. The tests in src/ run vector code a lane at a
+# time, so this is what compares the real instructions with a plain calculation.
+import os
+import random
+import subprocess
+
+GLYPHS, PIXEL, CLEARANCE, DEPTH = 1500, 16, 40, 300
+LOCKS = {(0, 1): -900, (5, 5): 77}
+rng = random.Random(1)
+
+
+def letter():
+    """Returns a width, and the first and last columns of ink for each row that has any."""
+    columns, rows = rng.randint(20, 70), {}
+    start, end = 4, columns - 4
+    for y in range(rng.choice([0, 0, 0, -25, 55]), rng.choice([66, 66, 96])):
+        start = min(max(start + rng.randint(-2, 2), 0), columns // 2)
+        end = min(max(end + rng.randint(-2, 2), columns // 2), columns)
+        if rng.random() < 0.97:
+            rows[y] = (start, end)
+    return columns * PIXEL + rng.randint(0, 150), rows
+
+
+def with_caron(width, rows):
+    x = width // PIXEL + rng.randint(-20, 8)
+    return width, rows | {y: (rows.get(y, (x,))[0], max(x, rows.get(y, (0, 0))[1])) for y in range(75, 100)}
+
+
+glyphs, bases = [], []
+for i in range(GLYPHS):
+    bases.append(bases[rng.randrange(i)] if i > 10 and rng.random() < 0.4 else i)
+    glyphs.append(letter() if bases[i] == i else with_caron(*glyphs[bases[i]]))
+
+with open("font", "w") as font:
+    print(f"em 2048\npixel {PIXEL}", file=font)
+    for i, (width, rows) in enumerate(glyphs):
+        print(f"glyph {i} width {width} left 0 top {max(rows) + 1} base {bases[i]}", file=font)
+        for y in range(max(rows), min(rows) - 1, -1):
+            start, end = rows.get(y, (0, -1))
+            print(("." * start + "#" * (end + 1 - start)).ljust(90, "."), file=font)
+
+with open("rules", "w") as rules:
+    print(f"clearance {CLEARANCE}\ndepth {DEPTH}\nreference 2 2\nreference 3 3", file=rules)
+    for (first, second), units in LOCKS.items():
+        print(f"lock {first} {second} {units}", file=rules)
+
+
+def run(*arguments):
+    command = [os.environ["PROGRAM"], *arguments]
+    return subprocess.run(command, check=True, stdout=subprocess.PIPE, text=True).stdout.splitlines()
+
+
+def plain_measure(first, second):
+    (width, rights), (_, lefts) = glyphs[first], glyphs[second]
+
+    def across(y1, y2):
+        return width + (lefts[y2][0] - rights[y1][1] - 1) * PIXEL
+
+    near = [dy for dy in range(-9, 10) if (abs(dy) - 1) * PIXEL < CLEARANCE]
+    gap = min(across(y, y + dy) for y in rights for dy in near if y + dy in lefts)
+    whites = [min(across(y, y), gap + DEPTH) for y in rights if y in lefts]
+    return [first, second, gap, len(whites) * PIXEL, sum(whites) * PIXEL]
+
+
+measures = run("measure", "font", "rules")[1:]
+assert len(measures) == GLYPHS * GLYPHS
+for first in range(GLYPHS):
+    # Every glyph is tried on each side, and so in every lane of every block.
+    for second in [first, *rng.sample(range(GLYPHS), 10)]:
+        line = measures[first * GLYPHS + second]
+        assert list(map(int, line.split())) == plain_measure(first, second), line
+
+table = {"first": {}, "second": {}, "class": {}, "pair": {}}
+for line in run("space", "font", "rules", "--proof", "proof.svg")[1:]:
+    kind, *numbers = line.split()
+    numbers = list(map(int, numbers))
+    if kind in ("first", "second"):
+        table[kind].update((glyph, numbers[0]) for glyph in numbers)
+    else:
+        table[kind][numbers[0], numbers[1]] = numbers[2]
+
+
+def adjustment(first, second):
+    shared = table["class"].get((table["first"][first], table["second"][second]), 0)
+    return table["pair"].get((first, second), shared)
+
+
+collisions = 0
+for line in measures:
+    first, second, gap = map(int, line.split()[:3])
+    actual, inherited = adjustment(first, second), adjustment(bases[first], bases[second])
+    if (first, second) in LOCKS:
+        assert actual == LOCKS[first, second], line
+    else:
+        assert gap + actual >= CLEARANCE, line
+        assert actual == inherited or gap + inherited < CLEARANCE, line
+        collisions += actual != inherited
+
+assert collisions > 1000, "the font should have many accents that collide"
+assert len(table["class"]) + len(table["pair"]) < GLYPHS * GLYPHS / 4
