@@ -55,8 +55,33 @@ pub fn Band.evening(self, pair: Measure, limit: Length) -> i32 {
   i32((shortfall * min(Int(pair.shared_rows), @rows) / @rows).clamp(-limit, limit))
 }
 
+pub spec fn is_clear(gap: Gap?, adjustment: Int, wishes: Rules) -> Bool {
+  if gap is some(units) { units + adjustment >= wishes.clearance } else { true }
+}
+
+// Whether all that the goal allows is the pair's lock, or keeps the clearance if it has no lock.
+pub spec fn is_safe(goal: Goal, pair: Pair, gap: Gap?, wishes: Rules) -> Bool {
+  match wishes.locks.get(pair) {
+    some(locked) => goal.low == locked == goal.high
+    none => is_clear(gap, goal.low, wishes)
+  }
+}
+
 // A lock comes first, then the clearance, then a reference's own spacing, and last the wish.
 pub fn choose(pair: Pair, gap: Gap?, wish: Wish, wishes: Rules) -> Goal {
+  claim is_safe(result, pair, gap, wishes)
+
+  // A pair that's free to follow its wish does so, if that keeps the clearance.
+  claim if not wishes.locks.has(pair) and not wishes.references.has(pair) {
+    match wish {
+      :exactly(units) => if is_clear(gap, units, wishes) { result.low == units == result.high }
+      :about(units) => if is_clear(gap, units, wishes) { result.ideal == units }
+    }
+  }
+
+  claim result.ideal - result.low <= wishes.tolerance,
+    result.high - result.ideal <= wishes.tolerance
+
   if wishes.locks.get(pair) is some(locked) { return Goal.exactly(i32(locked)) }
 
   least = if gap is some(units) { i32(wishes.clearance) - units } else { i32.min_value() }

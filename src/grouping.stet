@@ -13,30 +13,39 @@ type Side = first | second
 //
 // A glyph stays in the class of its entry in `bases`, unless one of its own takes fewer entries.
 pub fn compress(wanted: Goals, bases: [GlyphId], seconds: Classes) -> Table {
-  first_try = group_afresh(wanted, bases, seconds)
-  grouped = shorten(first_try, last => group_afresh(wanted, bases, last.seconds))
-  shorten(grouped, last => improve(wanted, bases, last))
+  claim result.meets(wanted)
+
+  (firsts, next_seconds) = group_afresh(wanted, bases, seconds)
+  first_try = kerning.pack(wanted, firsts, next_seconds)
+  grouped = shorten(wanted, first_try, last => group_afresh(wanted, bases, last.seconds))
+  shorten(wanted, grouped, last => improve(wanted, bases, last))
 }
 
-// Repeats a step for as long as it saves more than a hundredth of the table.
-fn shorten(take start: Table, step: fn(Table) -> Table) -> Table {
+// Takes proposals for as long as each saves more than a hundredth of the table.
+fn shorten(wanted: Goals, take start: Table, propose: fn(Table) -> (Classes, Classes)) -> Table {
+  proved require start.meets(wanted)
+  claim result.meets(wanted)
+
   var best = start
   loop {
-    next = step(best)
+    invariant best.meets(wanted)
+
+    (firsts, seconds) = propose(best)
+    next = kerning.pack(wanted, firsts, seconds)
     saved = best.entry_count() - next.entry_count()
     if saved > 0 { best = next }
     if saved * 100 <= best.entry_count() { return best }
   }
 }
 
-fn group_afresh(wanted: Goals, bases: [GlyphId], seconds: Classes) -> Table {
+fn group_afresh(wanted: Goals, bases: [GlyphId], seconds: Classes) -> (Classes, Classes) {
   firsts = regroup(wanted, :first, bases, seconds, [])
-  kerning.pack(wanted, firsts, regroup(wanted, :second, bases, firsts, []))
+  (firsts, regroup(wanted, :second, bases, firsts, []))
 }
 
 // A class was founded on one glyph's values. This offers every glyph the values that the classes
 // ended up with.
-fn improve(wanted: Goals, bases: [GlyphId], start: Table) -> Table {
+fn improve(wanted: Goals, bases: [GlyphId], start: Table) -> (Classes, Classes) {
   rows = start.cells.map(row => start.seconds.class_of.map(class => row[class]))
   firsts = regroup(wanted, :first, bases, start.seconds, rows)
 
@@ -45,7 +54,7 @@ fn improve(wanted: Goals, bases: [GlyphId], start: Table) -> Table {
     firsts.class_of.map(class => cells[class][column])
   })
 
-  kerning.pack(wanted, firsts, regroup(wanted, :second, bases, firsts, columns))
+  (firsts, regroup(wanted, :second, bases, firsts, columns))
 }
 
 // The adjustments that a class gives its members, against each glyph on the other side.

@@ -71,5 +71,6 @@ test "finds the same classes whichever batch founds them" {
 test "a glyph in the wrong class is moved" {
   wanted = List.filled_by(8, first => List.filled(8, about(if first < 4 { 10 } else { 50 }, 0)))
   start = kerning.pack(wanted, Classes.of([0, 0, 0, 1, 1, 1, 1, 1]), Classes.of(List.filled(8, 0)))
-  expect start.entry_count() == 10 and improve(wanted, each_alone(8), start).entry_count() == 2
+  (firsts, seconds) = improve(wanted, each_alone(8), start)
+  expect start.entry_count() == 10 and kerning.pack(wanted, firsts, seconds).entry_count() == 2
 }

@@ -28,7 +28,33 @@ pub data Table {
 }
 
 pub fn Table.adjustment(self, first: GlyphId, second: GlyphId) -> i32 {
-  @exceptions.get((first, second)) else @cells[@firsts.class_of[first]][@seconds.class_of[second]]
+  claim @lookup(first, second) == some(result)
+
+  @exceptions.get((first, second)) else @cell(first, second)
+}
+
+fn Table.cell(self, first: GlyphId, second: GlyphId) -> i32 {
+  @cells[@firsts.class_of[first]][@seconds.class_of[second]]
+}
+
+// `adjustment` for claims, which is none where that would panic.
+pub spec fn Table.lookup(self, first: GlyphId, second: GlyphId) -> i32? {
+  if @exceptions.get((first, second)) is some(exception) { return exception }
+  row = try @cells.get(try @firsts.class_of.get(first))
+  row.get(try @seconds.class_of.get(second))
+}
+
+// Whether the table gives every pair an adjustment that its goal allows.
+pub spec fn Table.meets(self, wanted: Goals) -> Bool {
+  every first, row in wanted { @meets_row(first, row) }
+}
+
+spec fn Table.meets_row(self, first: GlyphId, row: [Goal]) -> Bool {
+  every second, goal in row { @meets_goal(first, second, goal) }
+}
+
+spec fn Table.meets_goal(self, first: GlyphId, second: GlyphId, goal: Goal) -> Bool {
+  @lookup(first, second) is some(value) and goal.low <= value <= goal.high
 }
 
 // A cell of 0 isn't written down.
@@ -39,17 +65,28 @@ pub fn Table.entry_count(self) -> Int { @class_pair_count() + @exceptions.size }
 // Any classes will do, since a pair that its cell doesn't suit becomes an exception. Poor classes
 // only make the table longer.
 pub fn pack(wanted: Goals, take firsts: Classes, take seconds: Classes) -> Table {
+  claim result.meets(wanted)
+
   cells = best_cells(wanted, firsts, seconds)
-  var exceptions = Map<Pair, i32>()
+  var packed = Table { firsts, seconds, cells, exceptions: Map() }
   for first, row in wanted {
+    invariant every done in 0..first { packed.meets_row(done, wanted[done]) }
+    invariant every pair, _ in packed.exceptions { pair.0 < first }
+
     for second, goal in row {
-      if not goal.allows(cells[firsts.class_of[first]][seconds.class_of[second]]) {
-        exceptions[(first, second)] = goal.ideal
+      invariant every done in 0..first { packed.meets_row(done, wanted[done]) }
+      invariant every done in 0..second { packed.meets_goal(first, done, row[done]) }
+      invariant every pair, _ in packed.exceptions {
+        pair.0 < first or (pair.0 == first and pair.1 < second)
+      }
+
+      if not goal.allows(packed.cell(first, second)) {
+        packed.exceptions[(first, second)] = goal.ideal
       }
     }
   }
 
-  Table { firsts, seconds, cells, exceptions }
+  packed
 }
 
 pub fn best_cells(wanted: Goals, firsts: Classes, seconds: Classes) -> List<List<i32>> {
