@@ -68,6 +68,8 @@ pub spec fn is_safe(goal: Goal, pair: Pair, gap: Gap?, wishes: Rules) -> Bool {
 }
 
 // A lock comes first, then the clearance, then a reference's own spacing, and last the wish.
+//
+// A reference's goal is a single value even if it's opened, so that its accents can rely on it.
 pub fn choose(pair: Pair, gap: Gap?, wish: Wish, wishes: Rules) -> Goal {
   claim is_safe(result, pair, gap, wishes)
 
@@ -86,7 +88,7 @@ pub fn choose(pair: Pair, gap: Gap?, wish: Wish, wishes: Rules) -> Goal {
 
   least = if gap is some(units) { i32(wishes.clearance) - units } else { i32.min_value() }
   tolerance = i32(wishes.tolerance)
-  match if wishes.references.has(pair) { Wish.exactly(0) } else { wish } {
+  match if wishes.references.has(pair) { Wish.exactly(max(least, 0)) } else { wish } {
     :exactly(adjustment) if adjustment >= least => Goal.exactly(adjustment)
     :exactly(_) => Goal { low: least, ideal: least, high: least + tolerance }
     :about(adjustment) => {

@@ -42,7 +42,7 @@ test "the clearance cuts into the tolerance, and overrides a wish" {
 
 test "a reference stays as it is if that's clear, and a lock always stays" {
   expect choose((0, 0), 30, :about(-20), wishes) == Goal.exactly(0)
-  expect choose((0, 0), 29, :about(-20), wishes) == Goal { low: 1, ideal: 1, high: 6 }
+  expect choose((0, 0), 29, :about(-20), wishes) == Goal.exactly(1)
   expect choose((1, 0), 0, :about(20), wishes) == Goal.exactly(-99)
   expect choose((0, 1), 0, :about(20), wishes) == Goal.exactly(3)
 }

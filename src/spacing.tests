@@ -54,7 +54,8 @@ fn any_job(glyph_count: Int) -> Job {
   }
 
   reference = "glyph l width {between(0, 40)} left 0 top 3\n#\n#\n#"
-  Job.of(any_font_file(glyph_count) + reference, rules_file)
+  accented = "glyph ĺ width {between(0, 60)} left 0 top 1\n#\n"
+  Job.of(any_font_file(glyph_count) + accented + reference, rules_file)
 }
 
 test "no two specks of ink end up within the clearance, in any direction, unless locked" (
@@ -88,7 +89,12 @@ test "every pair gets what a plain model says, to within the tolerance" (size: u
       if wishes.locks.get((first, second)) is some(locked) {
         expect actual == locked
       } else if (first, second) == (l, l) or (first, second) != (first_base, second_base) {
-        exact = if first == l and second == l { 0 } else { job.adjustment(first_base, second_base) }
+        exact = if first == l and second == l {
+          max(least, 0)
+        } else {
+          job.adjustment(first_base, second_base)
+        }
+
         expect if exact >= least {
           actual == exact
         } else {
@@ -119,4 +125,24 @@ test "a lock on a base pair doesn't free its accented pairs from the clearance" 
   job = Job.of(carons, "clearance 10\ntolerance 0\nreference d d\nlock d ¹ -30\nlock d a -15")
   expect (job.adjustment(0, 3), job.adjustment(1, 3)) == (-30, 20)
   expect (job.adjustment(0, 2), job.adjustment(1, 2)) == (-15, -15)
+}
+
+test "an accent shares the adjustment of a reference that had to be opened" {
+  // The reference shares a cell with pairs that need more room than it does.
+  job = Job.of(
+    """
+      em 100
+      pixel 10
+      glyph l width 15 left 0 top 1
+      #
+      glyph i width 13 left 0 top 1
+      #
+      glyph ĺ width 15 left 0 top 1
+      #
+      glyph í width 8 left 0 top 1
+      #
+      """,
+    "clearance 10\ntolerance {each(0..12)}\nreference l l",
+  )
+  expect job.adjustment(0, 0) == 5 and job.adjustment(2, 2) == 5 and job.adjustment(0, 2) == 5
 }
