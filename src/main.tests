@@ -90,3 +90,55 @@ test "a file that's missing or wrong is named" with scenarios {
     expect run_command("measure font rules") == refusal(1, "font:2: em is given twice")
   })
 }
+
+test "a damaged file is used or refused, and never crashes the program" (
+  is_font: Bool,
+  position: u8,
+  new_byte: u8?,
+) with scenarios {
+  var bytes = if is_font {
+    copy font_file.bytes
+  } else {
+    copy "{rules_file}lock l ¹ -3\nsample l¹".bytes
+  }
+
+  index = Int(position) % bytes.size
+  if new_byte is some(byte) { bytes[index] = byte } else { bytes.truncate(index) }
+  with_tool(() => {
+    write_file(if is_font { "font" } else { "rules" }, bytes)
+    code = run_command("space font rules --proof proof.svg").exit_code
+    expect if bytes.utf8() is none { code == 2 } else { code == 0 or code == 1 }
+  })
+}
+
+test "numbers at the ends of their ranges don't overflow" with scenarios {
+  with_tool(() => {
+    write_file(
+      "font",
+      """
+        em {each(1, 32_767)}
+        pixel 32767
+        glyph a width 0 left 0 top 1
+        #
+        glyph á width 32767 left -1 top 1
+        #
+        glyph b width 0 left -1 top 0
+        #
+        glyph c width 32767 left -32767 top 32767
+        """,
+    )
+    write_file(
+      "rules",
+      """
+        clearance 32767
+        depth 32767
+        limit 32767
+        tolerance {each(0, 32_767)}
+        reference á a
+        lock b b -32767
+        sample aábc
+        """,
+    )
+    expect run_command("space font rules --proof proof.svg").exit_code == 0
+  })
+}
