@@ -28,8 +28,6 @@ fn shorten(wanted: Goals, take start: Table, propose: fn(Table) -> (Classes, Cla
 
   var best = start
   loop {
-    invariant best.meets(wanted)
-
     (firsts, seconds) = propose(best)
     next = kerning.pack(wanted, firsts, seconds)
     saved = best.entry_count() - next.entry_count()

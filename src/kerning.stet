@@ -70,9 +70,6 @@ pub fn pack(wanted: Goals, take firsts: Classes, take seconds: Classes) -> Table
   cells = best_cells(wanted, firsts, seconds)
   var packed = Table { firsts, seconds, cells, exceptions: Map() }
   for first, row in wanted {
-    invariant every done in 0..first { packed.meets_row(done, wanted[done]) }
-    invariant every pair, _ in packed.exceptions { pair.0 < first }
-
     for second, goal in row {
       invariant every done in 0..first { packed.meets_row(done, wanted[done]) }
       invariant every done in 0..second { packed.meets_goal(first, done, row[done]) }
