@@ -113,9 +113,12 @@ fn refuse_overwriting(inputs: [cli.File], outputs: Outputs) {
   }
 }
 
-// `is_same_file` sees hard links, and `is_within` sees files that don't exist yet.
+// Only a file that doesn't exist yet is compared by its path, since a pipe has none to resolve.
 fn is_same_place(a: cli.File, b: cli.File) -> Bool {
-  (io.is_same_file(a.path(), b.path()) or io.is_within(a.path(), b.path())) catch e {
+  {
+    are_new = not io.exists(a.path()) and not io.exists(b.path())
+    if are_new { io.is_within(a.path(), b.path()) } else { io.is_same_file(a.path(), b.path()) }
+  } catch e {
     fail Failure { exit_code: cannot_start, message: "{e}" }
   }
 }

@@ -18,6 +18,10 @@ python3 -c 'import xml.dom.minidom; xml.dom.minidom.parse("proof.svg")'
 "$PROGRAM" measure czech.font czech.rules | cut -f 1-3 | tr '\t' ' ' > gaps
 expect_line gaps 'ď k -97'
 
+# A font can come from a pipe, as when another program renders it.
+bash -c '"$PROGRAM" space <(cat czech.font) czech.rules --table piped' 2> messages
+cmp table piped
+
 # A link to an input is refused like the input itself.
 ln czech.font hard
 ln -s czech.rules soft
