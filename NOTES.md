@@ -7,8 +7,8 @@
   only says where it may not. Here it does share, exactly, unless the font file says `base none`.
 - **Does a lock on a base pair free its accented pairs from the clearance?** Here it doesn't. They
   take the locked value where it's clear, and more room where it isn't.
-- **Which file formats do the typesetters use?** The spec names none, so all three are plain text
-  of this program's own.
+- **Which file formats do the typesetters use?** The spec names none, so the font, the rules and
+  the table are plain text of this program's own.
 
 ## Rules that must always hold
 1. Every pair's gap, in whole font units, is exactly what a plain calculation on the bitmaps gives.
@@ -17,3 +17,19 @@
 4. An accented letter shares its base letter's adjustment only where the clearance survives.
 5. Grouping never moves a pair further than my tolerance from the adjustment derived for it.
 6. A mistake in my files is reported, and a run never overwrites those files.
+
+## Other rules
+- Only neighbors are compared. In ď.¹ or across a space, the caron isn't measured against the third
+  glyph.
+- Every glyph is kept clear of its neighbors, so combining marks and joining letters should be left
+  out of the font or locked. Figures are adjusted like letters.
+- A pair with no ink at nearby heights has no gap, and only grouping or its base pair can move it.
+- A pair's base pair has both accents removed, so a lock on T á doesn't affect Ť á.
+- A reference keeps an adjustment of 0, even if it's accented. If it's under the clearance, it's
+  opened just enough, with a warning. A lock overrides both, but the range of good white space is
+  always measured at the glyphs' own widths.
+- A lock that's under the clearance gets a warning, and the run still succeeds.
+- Where ink overlaps, the gap is negative, and so is that row's white space.
+- Names are compared in Unicode's composed form (NFC), and are written that way.
+- The proof sheet shows one pair from each pair of classes, for each kind of change.
+- The table is saved before the proof sheet, and stays if that can't be saved.
