@@ -93,3 +93,40 @@ pub const carons = """
   glyph ¹ width 10 left 0 top 6
   #
   """
+
+// A font and its rules. The glyphs are near copies of a few shapes, so classes of all sizes form.
+// At a `scale` of 100, the numbers are too large for 16 bits.
+pub fn any_family(glyph_count: Int, scale: Int) -> (Text, Text) {
+  shapes = List.filled_by(between(1, 12), _ => {
+    rows = List.filled_by(between(0, 3), _ => sim.one_of(["#..", ".#.", "..#", "###", "..."]))
+    "left {between(-1, 1)} top {between(1, 3)}|{rows.join("\n")}"
+  })
+
+  var font_file = "em {100 * scale}\npixel {20 * scale}\n"
+  noise = between(0, 30)
+  for id in 0..glyph_count {
+    shape = shapes[min(Sim.below(shapes.size), Sim.below(shapes.size))]
+    base = if id > 0 and Sim.below(4) == 0 { " base g{Sim.below(id)}" } else { "" }
+    font_file.add("glyph g{id} width {(60 + between(0, noise)) * scale} ")
+    font_file.add("{shape.replace("|", "{base}\n")}\n")
+  }
+
+  font_file.add("glyph l width {50 * scale} left 0 top 3\n#\n#\n")
+  font_file.add("glyph ĺ width {between(0, 60) * scale} left 0 top 3\n#\n#\n#\n")
+  var rules_file = "reference l l\nreference {sim.one_of(["l l", "ĺ l", "ĺ ĺ"])}\n"
+  for (name, most) in [("clearance", 40), ("depth", 40), ("limit", 40), ("tolerance", 8)] {
+    rules_file.add("{name} {between(0, most) * scale}\n")
+  }
+
+  for id in 0..glyph_count {
+    if Sim.below(6) == 0 {
+      rules_file.add("lock g{id} g{Sim.below(glyph_count)} {between(-40, 40) * scale}\n")
+    }
+  }
+
+  if Sim.below(4) == 0 {
+    rules_file.add("lock {sim.one_of(["l l", "ĺ l"])} {between(-9, 9)}\n")
+  }
+
+  (font_file, rules_file)
+}

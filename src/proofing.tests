@@ -1,4 +1,5 @@
-import ./helpers { carons }
+import ./helpers { any_family, carons }
+import ./plain
 import ./spacing
 
 fn outline(rules_file: Str, most: Size) -> List<Text> {
@@ -27,4 +28,21 @@ test "a pair of classes is only shown once" {
   // ď ď is left out, since it's in the same classes as ď d.
   expect outline("lock ď ¹ 20", 9)[0]
     == "Accents that need more room than their base letters (1 of 2): ď d +10, gap 0 → 10"
+}
+
+test "shows the pairs that a plain search finds" (size: u8, most: u8, is_large: Bool) {
+  (font_file, rules_file) = any_family(size % 45, if is_large { 100 } else { 1 })
+  face = font.parse(font_file)
+  wishes = rules.parse(rules_file, face)
+  measures = measure.all_pairs(face, wishes.clearance, wishes.depth)
+  job = Job { face, measures, wishes, packed: spacing.solve(face, measures, wishes) }
+
+  measured = plain.measures(face, wishes)
+  expected = plain.changes(face, measured, wishes, plain.solve(face, measured, wishes))
+  for kind, section in job.changes(most % 20) {
+    (count, pairs) = expected[kind]
+    expect section.title.ends_with(" of {count})")
+    expect section.cards.map(card => (card.glyphs[0], card.glyphs[1]))
+      == pairs.first_items(most % 20)
+  }
 }

@@ -1,6 +1,7 @@
 // These tests judge the table as it's written, and work out what they expect from the bitmaps.
 import sim
-import ./helpers { any_font_file, between, carons, ink_corners, plain_measure }
+import ./helpers { any_family, any_font_file, between, carons, ink_corners, plain_measure }
+import ./plain
 import ./report
 
 // Reads a table's text as README.md describes it.
@@ -113,6 +114,13 @@ test "every pair gets what a plain model says, to within the tolerance" (size: u
       }
     }
   }
+}
+
+test "the table is exactly the plain one" (size: u8, is_large: Bool) {
+  (font_file, rules_file) = any_family(size % 70, if is_large { 100 } else { 1 })
+  job = Job.of(font_file, rules_file)
+  expected = plain.solve(job.face, plain.measures(job.face, job.wishes), job.wishes)
+  expect job.table_text == plain.table_text(job.face, expected)
 }
 
 test "ď shares d's adjustment before a, but not before a tall letter or a footnote mark" {

@@ -1,0 +1,222 @@
+// The plain way from a font to its table, a pair at a time. The program has to give exactly the
+// same answers.
+import ./font { Font, GlyphId }
+import ./goals { Band, Goal, Goals }
+import ./helpers { plain_measure }
+import ./measure { Measure }
+import ./rules { Pair, Rules }
+
+// `classes[glyph]`. Classes are numbered in order of their first glyphs.
+pub type Classes = List<Size>
+
+pub data Table {
+  firsts: Classes,
+  seconds: Classes,
+  cells: List<List<i32>>,
+  exceptions: Map<Pair, i32>,
+}
+
+pub fn Table.adjustment(self, first: GlyphId, second: GlyphId) -> i32 {
+  @exceptions.get((first, second)) else @cells[@firsts[first]][@seconds[second]]
+}
+
+pub fn Table.entry_count(self) -> Int {
+  @cells.sum(row => row.count(cell => cell != 0)) + @exceptions.size
+}
+
+pub fn measures(face: Font, wishes: Rules) -> List<List<Measure>> {
+  face.glyphs.map(first => {
+    face.glyphs.map(second => {
+      plain_measure(first, second, face.pixel, wishes.clearance, wishes.depth)
+    })
+  })
+}
+
+pub fn solve(face: Font, measured: List<List<Measure>>, wishes: Rules) -> Table {
+  ids = List.filled_by(face.glyphs.size, id => Size(id))
+  unaccented = ids.filter(id => face.bases[id] == id)
+  band = Band.of(measured, wishes)
+  by_shape = unaccented.map(first => {
+    unaccented.map(second => {
+      pair = measured[first][second]
+      goals.choose((first, second), pair.gap, :about(band.evening(pair, wishes.limit)), wishes)
+    })
+  })
+
+  each_alone = ids[..unaccented.size]
+  base_table = compress(by_shape, each_alone, each_alone)
+  places = face.bases.map(base => Size(unaccented.find(base) else panic("a base has a base")))
+  wanted = ids.map(first => {
+    ids.map(second => {
+      inherited = base_table.adjustment(places[first], places[second])
+      goals.choose((first, second), measured[first][second].gap, :exactly(inherited), wishes)
+    })
+  })
+
+  compress(wanted, face.bases, numbered(places.map(place => base_table.seconds[place])))
+}
+
+pub fn compress(wanted: Goals, bases: [GlyphId], seconds: [Size]) -> Table {
+  columns = List.filled_by(wanted.size, second => wanted.map(row => row[second]))
+  grouped = shorten(
+    group_afresh(wanted, columns, bases, seconds),
+    last => group_afresh(wanted, columns, bases, last.seconds),
+  )
+
+  shorten(grouped, last => {
+    rows = last.cells.map(row => last.seconds.map(class => row[class]))
+    firsts = regroup(wanted, bases, last.seconds, rows)
+    cells = pack(wanted, firsts, last.seconds).cells
+    offers = List.filled_by(cells[0].size, column => firsts.map(class => cells[class][column]))
+    pack(wanted, firsts, regroup(columns, bases, firsts, offers))
+  })
+}
+
+fn group_afresh(rows: Goals, columns: Goals, bases: [GlyphId], seconds: [Size]) -> Table {
+  firsts = regroup(rows, bases, seconds, [])
+  pack(rows, firsts, regroup(columns, bases, firsts, []))
+}
+
+fn shorten(take start: Table, propose: fn(Table) -> Table) -> Table {
+  var best = start
+  loop {
+    next = propose(best)
+    saved = best.entry_count() - next.entry_count()
+    if saved > 0 { best = next }
+    if saved * 100 <= best.entry_count() { return best }
+  }
+}
+
+// `lines[glyph]` has a glyph's goals, and each offer its values, against every glyph in `others`.
+pub fn regroup(
+  lines: Goals,
+  bases: [GlyphId],
+  others: [Size],
+  take offers: List<List<i32>>,
+) -> Classes {
+  var labels: List<Size> = List.filled(lines.size, 0)
+  groups = members_of(others)
+  for glyph in List.filled_by(lines.size, id => id).sorted_by(id => bases[id] != id) {
+    line = lines[glyph]
+    alone = groups.map(members => settle(members.map(other => line[other])))
+    entries = alone.sum(((_, count)) => count)
+    misses = offers.map(values => count_misses(line, values))
+    if bases[glyph] != glyph and misses[labels[bases[glyph]]] <= entries {
+      labels[glyph] = labels[bases[glyph]]
+    } else if misses.find_min_by(count => count) is some(class) and misses[class] <= entries {
+      labels[glyph] = class
+    } else {
+      labels[glyph] = offers.size
+      offers.push(others.map(class => alone[class].0))
+    }
+  }
+
+  numbered(labels)
+}
+
+fn count_misses(line: [Goal], values: [i32]) -> Int {
+  var count = 0
+  for i, goal in line { count += Int(not goal.allows(values[i])) }
+  count
+}
+
+pub fn pack(wanted: Goals, firsts: [Size], seconds: [Size]) -> Table {
+  groups = members_of(seconds)
+  cells = members_of(firsts).map(rows => {
+    groups.map(columns => settle(rows.flat_map(row => columns.map(at => wanted[row][at]))).0)
+  })
+
+  var exceptions = Map<Pair, i32>()
+  for first, row in wanted {
+    for second, goal in row {
+      if not goal.allows(cells[firsts[first]][seconds[second]]) {
+        exceptions[(first, second)] = goal.ideal
+      }
+    }
+  }
+
+  Table { firsts: copy firsts, seconds: copy seconds, cells, exceptions }
+}
+
+// Returns the value for a cell of pairs, and the entries that they then take.
+pub fn settle(cell: [Goal]) -> (i32, Int) {
+  zero_entries = cell.count(goal => not goal.allows(0))
+  if zero_entries <= 1 { return (0, zero_entries) }
+
+  lows = Set.of(cell.map(goal => goal.low)).keys()
+  low = lows.min_by(value => (-cell.count(goal => goal.allows(value)), value))
+    else panic("the cell has goals")
+
+  suited = cell.filter(goal => goal.allows(low))
+  entries = 1 + cell.size - suited.size
+  if entries >= zero_entries { return (0, zero_entries) }
+
+  high = suited.map(goal => goal.high).min() else panic("a goal allows its own low")
+  (i32((suited.sum(goal => Int(goal.ideal)) / suited.size).clamp(low, high)), entries)
+}
+
+pub fn numbered(labels: [Size]) -> Classes {
+  distinct = Set.of(labels).keys()
+  labels.map(label => Size(distinct.find(label) else panic("it's in the set")))
+}
+
+fn members_of(classes: [Size]) -> List<List<GlyphId>> {
+  List.filled_by(classes.size, id => Size(id)).group_by(id => classes[id]).values()
+}
+
+pub fn table_text(face: Font, packed: Table) -> Text {
+  names = face.glyphs.map(glyph => glyph.name)
+  (firsts, seconds) = (members_of(packed.firsts), members_of(packed.seconds))
+  var text = "em {face.em}\n"
+  for members in firsts { text.add("first {members.map(id => names[id]).join(" ")}\n") }
+  for members in seconds {
+    text.add("second {members.map(id => names[id]).join(" ")}\n")
+  }
+
+  for i, row in packed.cells {
+    for j, cell in row {
+      if cell != 0 {
+        text.add("class {names[firsts[i][0]]} {names[seconds[j][0]]} {cell}\n")
+      }
+    }
+  }
+
+  for (first, second), units in packed.exceptions {
+    text.add("pair {names[first]} {names[second]} {units}\n")
+  }
+
+  text
+}
+
+// For each kind of change on the proof sheet, how many pairs have it, and the largest one from each
+// pair of classes, in the order that they're shown.
+pub fn changes(
+  face: Font,
+  measured: List<List<Measure>>,
+  wishes: Rules,
+  packed: Table,
+) -> List<(Int, List<Pair>)> {
+  var kinds = List.filled(4, List<(Pair, Int)>())
+  for first, row in measured {
+    for second, pair in row {
+      if wishes.locks.has((first, second)) { continue }
+      bases = (face.bases[first], face.bases[second])
+      adjustment = Int(packed.adjustment(first, second))
+      inherited = Int(packed.adjustment(bases.0, bases.1))
+      least = if pair.gap is some(gap) { wishes.clearance - gap } else { Int.min_value() }
+      if bases != (first, second) and inherited < least {
+        kinds[0].push(((first, second), adjustment - inherited))
+      } else if least > 0 {
+        kinds[1].push(((first, second), adjustment))
+      } else if adjustment != 0 {
+        kinds[if adjustment > 0 { 2 } else { 3 }].push(((first, second), adjustment.abs()))
+      }
+    }
+  }
+
+  kinds.map(found => {
+    cells = found.group_by(((pair, _)) => (packed.firsts[pair.0], packed.seconds[pair.1])).values()
+    largest = cells.map(cell => cell.sorted_by(((_, amount)) => -amount)[0])
+    (found.size, largest.sorted_by(((_, amount)) => -amount).map(((pair, _)) => pair))
+  })
+}
