@@ -1,6 +1,7 @@
 // Glyphs, and the file that they're read from. README.md describes its format.
 import unicode
-import ./lines { Line }
+import ./bitmaps { Bitmap }
+import ./lines { Line, Mistake }
 
 // As in OpenType, a coordinate has 16 bits.
 pub const max_units = 32_767
@@ -12,14 +13,12 @@ pub type PositiveLength = Int where 1 <= it <= max_units
 // A glyph's position in `Font.glyphs`.
 pub type GlyphId = Size
 
-pub const ink: u8 = '#'
-
 pub data Glyph {
   name: Text,
-  width: Length,       // how far the pen advances, in font units
-  left: Units,         // pixels from the pen to the bitmap's first column
-  top: Units,          // pixels from the baseline up to the top of the bitmap
-  bitmap: List<Text>,  // rows of # and ., from the top down
+  width: Length,  // how far the pen advances, in font units
+  left: Units,    // pixels from the pen to the bitmap's first column
+  top: Units,     // pixels from the baseline up to the top of the bitmap
+  bitmap: Bitmap,
 }
 
 pub data Font {
@@ -30,45 +29,97 @@ pub data Font {
   bases: List<GlyphId>,  // each glyph's unaccented letter, which is itself if it has no accent
 }
 
-pub fn Font.find(self, name: Str, line: Line) -> GlyphId { find_id(@ids, name, line) }
+pub fn Font.find(self, name: Str, line: Line) -> GlyphId { find_id(@ids, name, line.number) }
 
-fn find_id(ids: Map<Text, GlyphId>, name: Str, line: Line) -> GlyphId {
-  ids.get(name) else fail line.mistake("the font has no glyph {name}")
+fn find_id(ids: Map<Text, GlyphId>, name: Str, line: Int) -> GlyphId {
+  ids.get(name) else fail Mistake { line, message: "the font has no glyph {name}" }
 }
 
 pub fn parse(text: Str) -> Font {
-  var em: Int? = none, pixel: Int? = none
-  var glyphs = List<Glyph>(), ids = Map<Text, GlyphId>(), headings = List<Line>()
-  for line in lines.split(text) {
-    match line.words[0] {
-      "em" => line.set_once(edit em, 1, max_units)
-      "pixel" => line.set_once(edit pixel, 1, max_units)
-      "glyph" => {
-        if pixel is none {
-          fail line.mistake("the pixel line has to come before any glyph")
-        }
+  var parser = Parser()
+  parser.add(text)
+  parser.finish()
+}
 
-        glyph = parse_heading(line)
-        if ids.has(glyph.name) { fail line.mistake("there's already a glyph {glyph.name}") }
-        ids[glyph.name] = glyphs.size
-        glyphs.push(glyph)
-        headings.push(line)
-      }
-      else => {
-        if not is_bitmap_row(line) { fail line.mistake("expected em, pixel, glyph, or # and .") }
-        if glyphs.is_empty() { fail line.mistake("a bitmap has to follow a glyph line") }
-        glyphs[glyphs.size - 1].add_row(line, pixel else panic("a glyph needs a pixel size"))
-      }
-    }
+// Reads a font a piece at a time, since its file is many times larger than its bitmaps.
+pub type Parser {
+  em: Int? = none,
+  pixel: Int? = none,
+  glyphs: List<Glyph> = [],
+  ids: Map<Text, GlyphId> = Map(),
+  headings: List<Heading> = [],
+  line_count: Int = 0,
+  partial_line: List<u8> = [],  // what the pieces so far have of a line that hasn't ended
+}
+
+// What's kept of a glyph's line until all the names are known.
+data Heading { line: Int, base: Text? }
+
+pub fn Parser.new() -> Parser { Parser {} }
+
+// A piece may end anywhere, even inside a character.
+pub fn Parser.add(edit self, piece: [u8]) {
+  var at: Size = 0
+  while piece[at..].find('\n') is some(length) {
+    @partial_line.extend(piece[at..at + length])
+    @end_line()
+    at += length + 1
+    at += @add_plain_rows(piece[at..])
   }
 
-  if glyphs.is_empty() { fail lines.missing("glyph") }
+  @partial_line.extend(piece[at..])
+}
+
+// Nearly all of a file is rows that need no more checking than this. Returns the bytes used.
+fn Parser.add_plain_rows(edit self, text: [u8]) -> Size {
+  edit glyph = @glyphs.last() else return 0
+  pixel = @pixel else panic("a glyph needs a pixel size")
+  old_rows = glyph.bitmap.rows
+  used = glyph.bitmap.add_plain_rows(text, glyph.top + max_units / pixel)
+  @line_count += glyph.bitmap.rows - old_rows
+  used
+}
+
+fn Parser.end_line(edit self) {
+  @line_count += 1
+  text = @partial_line.utf8() else fail Mistake { line: @line_count, message: "this isn't UTF-8" }
+  parsed = lines.parse(@line_count, text)
+  @partial_line.clear()
+  line = parsed else return
+  match line.words[0] {
+    "em" => line.set_once(edit @em, 1, max_units)
+    "pixel" => line.set_once(edit @pixel, 1, max_units)
+    "glyph" => @add_glyph(line)
+    else => {
+      if not is_bitmap_row(line) { fail line.mistake("expected em, pixel, glyph, or # and .") }
+      edit glyph = @glyphs.last() else fail line.mistake("a bitmap has to follow a glyph line")
+      glyph.add_row(line, @pixel else panic("a glyph needs a pixel size"))
+    }
+  }
+}
+
+fn Parser.add_glyph(edit self, line: Line) {
+  if @pixel is none {
+    fail line.mistake("the pixel line has to come before any glyph")
+  }
+
+  glyph = parse_heading(line)
+  if @ids.has(glyph.name) { fail line.mistake("there's already a glyph {glyph.name}") }
+  if edit @glyphs.last() is some(finished) { finished.bitmap.shrink() }
+  @ids[glyph.name] = @glyphs.size
+  @glyphs.push(glyph)
+  @headings.push(Heading { line: line.number, base: stated_base(line) })
+}
+
+pub fn Parser.finish(take self) -> Font {
+  @end_line()
+  if @glyphs.is_empty() { fail lines.missing("glyph") }
   Font {
-    em: em else fail lines.missing("em"),
-    pixel: pixel else panic("a glyph needs a pixel size"),
-    glyphs,
-    bases: find_bases(headings, ids),
-    ids,
+    em: @em else fail lines.missing("em"),
+    pixel: @pixel else panic("a glyph needs a pixel size"),
+    bases: @find_bases(),
+    glyphs: take @glyphs,
+    ids: take @ids,
   }
 }
 
@@ -82,7 +133,7 @@ fn parse_heading(line: Line) -> Glyph {
     width: line.integer("width", width, 0, max_units),
     left: line.integer("left", left, -max_units, max_units),
     top: line.integer("top", top, -max_units, max_units),
-    bitmap: [],
+    bitmap: Bitmap(),
   }
 }
 
@@ -91,23 +142,23 @@ fn stated_base(heading: Line) -> Str? {
 }
 
 // A base may have a base of its own, as ǿ has ø and ø has o. This follows each chain to its end.
-fn find_bases(headings: [Line], ids: Map<Text, GlyphId>) -> List<GlyphId> {
+fn Parser.find_bases(self) -> List<GlyphId> {
   var parents = List<GlyphId>()
-  for id, heading in headings {
-    parents.push(match stated_base(heading) {
+  for id, heading in @headings {
+    parents.push(match heading.base {
       some("none") => id
-      some(name) => find_id(ids, name, heading)
-      none => if unaccented(heading.words[1]) is some(name) { ids.get(name) else id } else { id }
+      some(name) => find_id(@ids, name, heading.line)
+      none => if unaccented(@glyphs[id].name) is some(name) { @ids.get(name) else id } else { id }
     })
   }
 
   var bases = List<GlyphId>()
-  for id, heading in headings {
+  for id, heading in @headings {
     var base = id, steps = 0
     while parents[base] != base {
       (base, steps) = (parents[base], steps + 1)
       if steps > parents.size {
-        fail heading.mistake("this glyph's bases go round in a circle")
+        fail Mistake { line: heading.line, message: "this glyph's bases go round in a circle" }
       }
     }
 
@@ -126,18 +177,16 @@ fn unaccented(name: Str) -> Text? {
   if is_accented { "{chars[0]}" } else { none }
 }
 
-fn is_bitmap_row(line: Line) -> Bool {
-  line.words.size == 1 and line.words[0].bytes.all(byte => byte == ink or byte == '.')
-}
+fn is_bitmap_row(line: Line) -> Bool { line.words.size == 1 and bitmaps.is_row(line.words[0]) }
 
 fn Glyph.add_row(edit self, line: Line, pixel: PositiveLength) {
-  row = line.words[0]
-  if @bitmap.first() is some(first) and first.size != row.size {
-    fail line.mistake("this row has {row.size} pixels, but the first of {@name} has {first.size}")
+  (row, columns) = (line.words[0], @bitmap.columns)
+  if @bitmap.rows > 0 and columns != row.size {
+    fail line.mistake("this row has {row.size} pixels, but the first of {@name} has {columns}")
   }
 
-  @bitmap.push(row)
-  sides = [@left, @left + row.size, @top, @top - @bitmap.size]
+  @bitmap.add_row(row)
+  sides = [@left, @left + row.size, @top, @top - @bitmap.rows]
   if sides.any(side => side.abs() > max_units / pixel) {
     fail line.mistake("{@name} reaches more than {max_units} font units from its origin")
   }

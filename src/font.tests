@@ -1,4 +1,4 @@
-import ./lines { Mistake }
+import ./helpers { rows_of }
 
 const header = "em 1000\npixel 10\n"
 
@@ -15,7 +15,7 @@ test "reads glyphs, past comments, blank lines and CR LF" {
   expect font.em == 1000 and font.pixel == 10
   expect font.glyphs.map(glyph => (glyph.name, glyph.width, glyph.left, glyph.top))
     == [("#", 40, -1, 2), ("space", 25, 0, 0)]
-  expect font.glyphs[0].bitmap == [".#", "#."] and font.glyphs[1].bitmap.is_empty()
+  expect rows_of(font.glyphs[0].bitmap) == [".#", "#."] and font.glyphs[1].bitmap.rows == 0
   expect font.ids.get("space") == 1
 }
 
@@ -48,6 +48,27 @@ test "a bitmap has to fit in 16-bit coordinates, on every side" {
   too_far = each("left 3276 top 0", "left -3277 top 0", "left 0 top 3277", "left 0 top -3276")
   expect mistake_in("{header}glyph a width 1 {too_far}\n#")
     == "4: a reaches more than 32767 font units from its origin"
+}
+
+// A piece of one byte is too short for vector code, so all of its lines are read word by word.
+fn outcome(text: Str, piece_size: Int) -> Text {
+  var parser = Parser()
+  {
+    for piece in text.bytes.chunks(piece_size) { parser.add(piece) }
+    "{parser.finish().glyphs.map(glyph => (glyph.name, rows_of(glyph.bitmap)))}"
+  } catch Mistake(e) {
+    "{e.line else 0}: {e.message}"
+  }
+}
+
+test "a font reads the same in pieces of any size" (piece_size: u8, odd_row: u8) {
+  odd_line = each("#.#", " #.#\t", "", "// #", "#.#\r", "#.", "#.##", "#x#", "#.# #.#", "em 1")
+  var rows = List.filled(60, "..#")
+  rows[odd_row % 60] = odd_line
+  top = each(9, -3250)
+  text = "{header}glyph ď width 1 left 0 top {top}\n{rows.join("\n")}\nglyph a width 1 left 0 top 0"
+  expect outcome(text, 1 + Int(piece_size)) == outcome(text, 1)
+  expect outcome(text, text.size) == outcome(text, 1)
 }
 
 fn with_glyphs(glyphs: [(Str, Str)]) -> Text {

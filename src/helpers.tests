@@ -1,10 +1,28 @@
 // Fonts for tests, and the plain calculation that the vector code has to equal.
 import sim
+import ./bitmaps { Bitmap }
 import ./font { Glyph }
 import ./goals { Goal, Goals }
 import ./measure { Measure }
 
 pub fn between(low: Int, high: Int) -> Int { low + Sim.below(high - low + 1) }
+
+pub fn bitmap_of(rows: [Str]) -> Bitmap {
+  var bitmap = Bitmap()
+  for row in rows { bitmap.add_row(row) }
+  bitmap
+}
+
+pub fn rows_of(bitmap: Bitmap) -> List<Text> {
+  List.filled_by(bitmap.rows, row => {
+    var text = ""
+    for column in 0..bitmap.columns {
+      text.push(if bitmap.has_ink(row, column) { '#' } else { '.' })
+    }
+
+    text
+  })
+}
 
 // A font file of small, ragged glyphs named g0, g1 and so on. They may be empty, have blank rows,
 // hang over their widths and miss each other's heights. About a third have a base.
@@ -38,7 +56,7 @@ pub fn any_goals(glyph_count: Int) -> Goals {
 // The lower left corner of each pixel of ink, in font units, with the pen at `pen`.
 pub fn ink_corners(glyph: Glyph, pixel: Int, pen: Int) -> List<(Int, Int)> {
   var corners = List<(Int, Int)>()
-  for row, pixels in glyph.bitmap {
+  for row, pixels in rows_of(glyph.bitmap) {
     for column, byte in pixels.bytes {
       if byte != '#' { continue }
       corners.push((pen + (glyph.left + column) * pixel, (glyph.top - row - 1) * pixel))

@@ -6,17 +6,23 @@ pub data Mistake { line: Int?, message: Text }
 
 pub data Line { number: Int, words: List<Text> } where words.size > 0
 
-// Returns the lines that aren't blank or comments. Words are normalized, so that ď is the same name
-// whether it's typed as one character or as two.
+// Returns the lines that aren't blank or comments.
 pub fn split(text: Str) -> List<Line> {
   var lines = List<Line>()
-  for index, line in text.trim_prefix("\u{feff}").lines() {
-    words = line.words().map(word => unicode.nfc(word))
-    if words.is_empty() or words[0].starts_with("//") { continue }
-    lines.push(Line { number: index + 1, words })
+  for index, content in text.lines() {
+    if parse(index + 1, content) is some(line) { lines.push(line) }
   }
 
   lines
+}
+
+// Returns none for a blank line or a comment. Words are normalized, so that ď is the same name
+// whether it's typed as one character or as two.
+pub fn parse(number: Int, text: Str) -> Line? {
+  content = if number == 1 { text.trim_prefix("\u{feff}") } else { text }
+  words = content.words().map(word => if word.is_ascii() { copy word } else { unicode.nfc(word) })
+  if words.is_empty() or words[0].starts_with("//") { return none }
+  Line { number, words }
 }
 
 pub fn Line.mistake(self, message: Str) -> Mistake { Mistake { line: @number, message } }

@@ -87,9 +87,27 @@ fn print_measures(font_file: cli.File, rules_file: cli.File) {
 }
 
 fn read_inputs(font_file: cli.File, rules_file: cli.File) -> (Font, Rules) {
-  face = font.parse(read_text(font_file)) catch Mistake(e) { fail blame(font_file, e) }
+  face = read_font(font_file)
   wishes = rules.parse(read_text(rules_file), face) catch Mistake(e) { fail blame(rules_file, e) }
   (face, wishes)
+}
+
+// A pipe is read whole. So is a file with anything wrong, which decides what to report first.
+fn read_font(file: cli.File) -> Font {
+  if (stream_font(file.path()) catch _ { none }) is some(face) { return face }
+  font.parse(read_text(file)) catch Mistake(e) { fail blame(file, e) }
+}
+
+// Returns none for anything but a regular file, without opening it.
+fn stream_font(path: Path) -> Font? {
+  if io.stat(path)?.kind != :file { return none }
+
+  file = io.open(path)
+  file.fail_if_changed(() => {
+    var parser = font.Parser()
+    file.read_with(piece => parser.add(piece))
+    parser.finish()
+  })
 }
 
 fn read_text(file: cli.File) -> Text {

@@ -16,16 +16,16 @@ pub data Profile { bottom: Int, edges: List<Edge> }
 pub fn Profile.top(self) -> Int { @bottom + @edges.size }
 
 pub fn left(glyph: Glyph, pixel: PositiveLength) -> Profile {
-  extract(glyph, row => (glyph.left + try row.bytes.find(font.ink)) * pixel)
+  extract(glyph, row => (glyph.left + try glyph.bitmap.first_ink(row)) * pixel)
 }
 
 pub fn right(glyph: Glyph, pixel: PositiveLength) -> Profile {
-  extract(glyph, row => glyph.width - (glyph.left + 1 + try row.bytes.find_last(font.ink)) * pixel)
+  extract(glyph, row => glyph.width - (glyph.left + 1 + try glyph.bitmap.last_ink(row)) * pixel)
 }
 
-fn extract(glyph: Glyph, edge_of: fn(Str) -> Int?) -> Profile {
+fn extract(glyph: Glyph, edge_of: fn(Size) -> Int?) -> Profile {
   var edges = List<Edge>()
-  for row in reverse glyph.bitmap { edges.push(i32(edge_of(row) else blank)) }
+  for row in reverse 0..glyph.bitmap.rows { edges.push(i32(edge_of(row) else blank)) }
   Profile { bottom: glyph.top - edges.size, edges }
 }
 

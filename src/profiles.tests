@@ -1,4 +1,12 @@
-const hook = Glyph { name: "j", width: 35, left: -1, top: 2, bitmap: ["...##", ".....", "##.#."] }
+import ./helpers { bitmap_of }
+
+const hook = Glyph {
+  name: "j",
+  width: 35,
+  left: -1,
+  top: 2,
+  bitmap: bitmap_of(["...##", ".....", "##.#."]),
+}
 
 test "edges are in font units, from the bottom up" {
   expect left(hook, 10) == Profile { bottom: -1, edges: [-10, blank, 20] }

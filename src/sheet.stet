@@ -62,7 +62,7 @@ fn height_range(face: Font, cards: [Card]) -> (Int, Int) {
   var bottom = 0, top = 0
   for id in cards.flat_map(card => card.glyphs) {
     glyph = face.glyphs[id]
-    (bottom, top) = (min(bottom, glyph.top - glyph.bitmap.size), max(top, glyph.top))
+    (bottom, top) = (min(bottom, glyph.top - glyph.bitmap.rows), max(top, glyph.top))
   }
 
   (bottom * face.pixel, top * face.pixel)
@@ -98,7 +98,7 @@ fn set(face: Font, ids: [GlyphId], adjustment: fn(GlyphId, GlyphId) -> Int) -> S
   for i, id in ids {
     if i > 0 { pen += adjustment(ids[i - 1], id) }
     glyph = face.glyphs[id]
-    columns = glyph.bitmap.first()?.size else 0
+    columns = glyph.bitmap.columns
     setting.pens.push(pen)
     setting.left = min(setting.left, pen + glyph.left * face.pixel)
     setting.right = max(setting.right, pen + max(glyph.width, (glyph.left + columns) * face.pixel))
@@ -124,11 +124,15 @@ fn shape(face: Font, id: GlyphId) -> Html {
 // One rectangle for each run of ink, in the glyph's pixels. In SVG, y points down.
 fn outline(glyph: Glyph) -> Text {
   var path = ""
-  for row, pixels in glyph.bitmap {
-    var x = glyph.left
-    for run in pixels.split('.') {
-      if not run.is_empty() { path.add("M{x} {row - glyph.top}h{run.size}v1h-{run.size}z") }
-      x += run.size + 1
+  for row in 0..glyph.bitmap.rows {
+    var run = 0
+    for column in 0..=glyph.bitmap.columns {
+      if column < glyph.bitmap.columns and glyph.bitmap.has_ink(row, column) {
+        run += 1
+      } else if run > 0 {
+        path.add("M{glyph.left + column - run} {row - glyph.top}h{run}v1h-{run}z")
+        run = 0
+      }
     }
   }
 

@@ -1,4 +1,4 @@
-import ./helpers { carons }
+import ./helpers { bitmap_of, carons }
 import ./measure
 import ./rules
 import ./spacing
@@ -11,7 +11,14 @@ fn drawn(font_file: Str, cards: List<Card>) -> Text {
 }
 
 test "an outline has a rectangle for each run of ink" {
-  glyph = Glyph { name: "j", width: 9, left: -1, top: 1, bitmap: ["#..##", ".....", ".#..."] }
+  glyph = Glyph {
+    name: "j",
+    width: 9,
+    left: -1,
+    top: 1,
+    bitmap: bitmap_of(["#..##", ".....", ".#..."]),
+  }
+
   expect outline(glyph) == "M-1 -1h1v1h-1zM2 -1h2v1h-2zM0 1h1v1h-1z"
 }
 
