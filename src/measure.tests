@@ -1,9 +1,14 @@
 import ./helpers { any_font_file, between, plain_measure }
 
 fn expect_plain_results(face: Font, clearance: Length, depth: Length) {
-  expect all_pairs(face, clearance, depth) == face.glyphs.map(first => {
+  expected = face.glyphs.map(first => {
     face.glyphs.map(second => plain_measure(first, second, face.pixel, clearance, depth))
   })
+
+  expect Ruler<i32>(face, clearance, depth).all_pairs() == expected
+  if fits<i16>(face, depth) {
+    expect Ruler<i16>(face, clearance, depth).all_pairs() == expected
+  }
 }
 
 test "a pair, worked by hand" {
@@ -53,12 +58,35 @@ test "so do glyphs at the ends of the coordinates" {
   expect_plain_results(font.parse(text), each(0, 32_767), each(0, 32_767))
 }
 
-test "the largest sum fits in a lane" {
-  rows = 2 * font.max_units
-  var edges: List<Edge> = List.filled(rows, 65_533)
-  edges[0] = 0
-  right = Profile { bottom: -font.max_units, edges }
-  left = Profile { ..right, edges: List.filled(rows, 0) }
-  expect against_blocks(right, right, [Block.of([left])], 32_767)[0]
-    == Measure { gap: 0, shared_rows: 65_534, white: 65_533 * 32_767 }
+test "so do glyphs at the ends of what fits in 16 bits" {
+  var text = "em 1\npixel 1\n"
+  for (width, left) in [(0, -3000), (0, 2999), (3000, -3000), (3000, 5999), (6000, 0)] {
+    for top in [1, 2, 4] {
+      text.add("glyph {width},{left},{top} width {width} left {left} top {top}\n#\n")
+    }
+  }
+
+  face = font.parse(text)
+  expect fits<i16>(face, 1000) and not fits<i16>(face, 1001)
+  expect_plain_results(face, each(0, 1, 2000), each(0, 1000))
+}
+
+test "an edge spreads to the rows that are less than the clearance away" {
+  face = font.parse("em 9\npixel 10\nglyph a width 10 left 0 top 20\n#\n{".\n".repeat(40)}")
+  clearance = each(0, 1, 10, 11, 20, 21, 31, 41, 91)
+  wide = Ruler<i16>(face, clearance, 0).block([0]).spread
+  for i, tier in wide.tiers {
+    for r, row in tier {
+      rows_between = ((wide.bottom + i) * tier_rows + r - 19).abs() - 1
+      expect row[0] == if rows_between * 10 < clearance { 0 } else { i16.blank() }
+    }
+  }
+}
+
+// The most rows, all at the gap, fall furthest short of the depth.
+test "the largest sums fit in a lane" {
+  face = font.parse("em 1\npixel 1\nglyph a width 1 left 0 top 32767\n{"#\n".repeat(65_534)}")
+  expected = Measure { gap: 0, shared_rows: 65_534, white: 0 }
+  expect Ruler<i32>(face, 0, 32_767).pair(0, 0) == expected
+  expect Ruler<i16>(face, 0, each(0, 1, 1000)).pair(0, 0) == expected
 }

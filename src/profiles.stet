@@ -1,44 +1,40 @@
 // A glyph's edges, with one number for each row of pixels.
-import ./font { Glyph, Length, PositiveLength }
+import ./font { Glyph, PositiveLength }
+import ./lanes { Lane }
 
-// The edge of a row with no ink. It's so far away that it never wins a minimum, which lets vector
-// code treat such rows like any other, and so near that two of them add up in 32 bits.
-pub const blank = 1 << 24
+// Vector code takes this many rows at a time, so that each step needn't wait for the last.
+pub const tier_rows = 4
 
-// The white between a row's ink and one side of the glyph's width, in font units. It's negative
-// where the ink hangs over that side.
-pub type Edge = i32 where -font.max_units <= it <= blank
+// `tiers[i][r]` is for the row that's `(bottom + i) * tier_rows + r` pixels above the baseline.
+pub data Profile<E> { bottom: Int, tiers: List<[E; tier_rows]> }
 
-// `edges[i]` is for the row that's `bottom + i` pixels above the baseline.
-pub data Profile { bottom: Int, edges: List<Edge> }
+// The first tier above the profile.
+pub fn Profile.top<E>(self) -> Int { @bottom + @tiers.size }
 
-// The first row above the profile.
-pub fn Profile.top(self) -> Int { @bottom + @edges.size }
-
-pub fn left(glyph: Glyph, pixel: PositiveLength) -> Profile {
-  extract(glyph, row => (glyph.left + try glyph.bitmap.first_ink(row)) * pixel)
+pub fn left<T: Lane>(glyph: Glyph, pixel: PositiveLength) -> Profile<T.Edge> {
+  extract<T>(glyph, row => (glyph.left + try glyph.bitmap.first_ink(row)) * pixel)
 }
 
-pub fn right(glyph: Glyph, pixel: PositiveLength) -> Profile {
-  extract(glyph, row => glyph.width - (glyph.left + 1 + try glyph.bitmap.last_ink(row)) * pixel)
+pub fn right<T: Lane>(glyph: Glyph, pixel: PositiveLength) -> Profile<T.Edge> {
+  extract<T>(glyph, row => glyph.width - (glyph.left + 1 + try glyph.bitmap.last_ink(row)) * pixel)
 }
 
-fn extract(glyph: Glyph, edge_of: fn(Size) -> Int?) -> Profile {
-  var edges = List<Edge>()
-  for row in reverse 0..glyph.bitmap.rows { edges.push(i32(edge_of(row) else blank)) }
-  Profile { bottom: glyph.top - edges.size, edges }
-}
-
-// Gives each row the outermost edge of all rows that are less than `clearance` above or below it.
-// Comparing that with a neighbor straight across also finds ink that's close diagonally.
-pub fn Profile.spread(self, clearance: Length, pixel: PositiveLength) -> Profile {
-  // Rows that are n apart have n - 1 pixels between them.
-  reach = clearance.ceil_div(pixel)
-
-  var edges: List<Edge> = List.filled(@edges.size + 2 * reach, blank)
-  for row, edge in @edges {
-    for edit near in edges[row..row + 2 * reach + 1] { near = min(near, edge) }
+inline fn extract<T: Lane>(glyph: Glyph, edge_of: fn(Size) -> Int?) -> Profile<T.Edge> {
+  bottom = (glyph.top - glyph.bitmap.rows).floor_div(tier_rows)
+  height = glyph.top - bottom * tier_rows
+  var tiers = List.filled(height.ceil_div(tier_rows), [T.blank(); tier_rows])
+  for row in 0..glyph.bitmap.rows {
+    y = Size(height - 1 - row)
+    if edge_of(row) is some(units) { tiers[y / tier_rows][y % tier_rows] = T.edge(units) }
   }
 
-  Profile { bottom: @bottom - reach, edges }
+  Profile { bottom, tiers }
+}
+
+// Whether both of the glyph's edges are sure to fit in a T.
+pub fn fits<T: Lane>(glyph: Glyph, pixel: PositiveLength) -> Bool {
+  (start, end) = (glyph.left * pixel, (glyph.left + glyph.bitmap.columns) * pixel)
+  glyph.bitmap.rows == 0 or [start, end, glyph.width - start, glyph.width - end].all(edge => {
+    -T.max_overhang() <= edge <= T.max_inset()
+  })
 }

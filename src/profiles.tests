@@ -9,13 +9,12 @@ const hook = Glyph {
 }
 
 test "edges are in font units, from the bottom up" {
-  expect left(hook, 10) == Profile { bottom: -1, edges: [-10, blank, 20] }
-  expect right(hook, 10) == Profile { bottom: -1, edges: [5, blank, -5] }
+  x = i16.blank()
+  expect left<i16>(hook, 10) == Profile { bottom: -1, tiers: [[x, x, x, -10], [x, 20, x, x]] }
+  expect right<i16>(hook, 10) == Profile { bottom: -1, tiers: [[x, x, x, 5], [x, -5, x, x]] }
 }
 
-test "an edge spreads to the rows that are less than the clearance away" {
-  edge = right(hook, 10)
-  expect edge.spread(0, 10) == edge
-  expect edge.spread(each(1, 10), 10) == Profile { bottom: -2, edges: [5, 5, -5, -5, -5] }
-  expect edge.spread(11, 10) == Profile { bottom: -3, edges: [5, 5, -5, -5, -5, -5, -5] }
+test "a glyph fits in 16 bits unless an edge could be too far in or out" {
+  expect [-300, -301].map(left => fits<i16>(Glyph { ..hook, left }, 10)) == [true, false]
+  expect [5990, 5991].map(width => fits<i16>(Glyph { ..hook, width }, 10)) == [true, false]
 }
