@@ -1,0 +1,73 @@
+// A table of numbers that vector code can read along either of its sides.
+import ./lanes { Lane, Row, filled, lanes }
+
+// Each strip has 32 of the `width` columns, one in each lane, and a Row for each of the grid's
+// rows. After those it has one more, of filler, for `picks` that have nothing else to name.
+pub data Grid<T> { width: Size, strips: List<List<Row<T>>> }
+
+// Some row numbers, one for each lane of a result.
+pub type Picks = Row<u32>
+
+pub fn picks_of(numbers: [Size], filler: Size) -> Picks {
+  require numbers.size <= lanes
+
+  var picks = [u32(filler); lanes]
+  for k, number in numbers { picks[k] = u32(number) }
+  picks
+}
+
+// Makes `strip` a strip of the transposed grid: `strip[column][k]` is from row `picks[k]`.
+pub simd fn Grid.turn<T: Lane>(self, picks: Picks, edit strip: List<Row<T>>) {
+  strip.grow_to(@strips.size * lanes + 1, filled<T>(0))
+  for i, rows in @strips {
+    edit tile = strip[i * lanes..i * lanes + lanes]
+    transpose<T>(k => rows[Int(picks[k])], (k, row) => { tile[k] = row })
+  }
+
+  strip[@width] = @strips[0][@strips[0].size - 1]
+}
+
+// Takes a strip's lanes apart. Lane k's line is `lines.chunk(k, picks.size)`, and has that lane's
+// numbers from the rows that `picks` names.
+pub simd fn separate<T: Lane>(strip: [Row<T>], picks: [Picks], edit lines: [Row<T>]) {
+  require lines.size == lanes * picks.size
+
+  for i, rows in picks {
+    transpose<T>(k => strip[Int(rows[k])], (k, row) => { lines[k * picks.size + i] = row })
+  }
+}
+
+// Five rounds of interleaving transpose 32 rows. They go in two stages, to stay in registers.
+pub inline fn transpose<T: Lane>(load: fn(Size) -> Row<T>, store: fn(Size, Row<T>)) {
+  var halfway = [filled<T>(0); lanes]
+  for group in 0..4 {
+    var rows = [filled<T>(0); 8]
+    for i in 0..8 { rows[i] = load(group + 4 * i) }
+    mixed = interleave(interleave(interleave(rows)))
+    for i in 0..8 { halfway[8 * group + i] = mixed[i] }
+  }
+
+  for group in 0..8 {
+    var rows = [filled<T>(0); 4]
+    for i in 0..4 { rows[i] = halfway[group + 8 * i] }
+    mixed = interleave(interleave(rows))
+    for i in 0..4 { store(4 * group + i, mixed[i]) }
+  }
+}
+
+// Shuffles the first half of the numbers with the second, like a deck of cards.
+inline fn interleave<T: Lane, n>(rows: [Row<T>; n]) -> [Row<T>; n] {
+  var mixed = rows
+  for i in 0..n / 2 {
+    (a, b) = (rows[i], rows[i + n / 2])
+    for k in 0..lanes {
+      mixed[2 * i][k] = if k % 2 == 0 { a[k / 2] } else { b[k / 2] }
+    }
+
+    for k in 0..lanes {
+      mixed[2 * i + 1][k] = if k % 2 == 0 { a[16 + k / 2] } else { b[16 + k / 2] }
+    }
+  }
+
+  mixed
+}
