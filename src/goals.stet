@@ -1,37 +1,111 @@
 // Derives each pair's adjustment, and how far grouping may stray from it.
+//
+// There are millions of goals, so each is kept as one number, its code. The functions on codes are
+// written for one pair, and vector loops run them in every lane.
 import ./font { Length }
+import ./lanes { Lane, Row, filled, lanes }
 import ./lines { Mistake }
-import ./measure { Gap, Measure, Measures }
+import ./measure { Gap, Measure, Measured }
 import ./rules { Pair, Rules }
 
 // A table has to give the pair an adjustment in `low..=high`. Positive ones add room.
-pub data Goal { low: i32, ideal: i32, high: i32 } where low <= ideal <= high
+pub data Goal<T = i32> { low: T, ideal: T, high: T }
 
 // `goals[first][second]`
 pub type Goals = List<List<Goal>>
 
-pub fn Goal.allows(self, adjustment: i32) -> Bool { @low <= adjustment <= @high }
-
-pub fn Goal.exactly(adjustment: i32) -> Goal {
-  Goal { low: adjustment, ideal: adjustment, high: adjustment }
+pub inline fn Goal.allows<T: Lane>(self, adjustment: T) -> Bool {
+  (@low <= adjustment) & (adjustment <= @high)
 }
 
-// What a pair would get if it didn't have to keep the clearance. Only `about` may be rounded.
-pub type Wish = exactly(i32) | about(i32)
+// A code that isn't negative is for a goal that may be rounded either way. Its low bits say how far
+// down, and the rest hold its ideal, which is less than `near` from 0.
+inline fn slack_bits<T: Lane>() -> Int {
+  if T.bits() == 16 { 6 } else { 15 }
+}
+
+inline fn near<T: Lane>() -> Int { 1 << (T.bits() - 2 - slack_bits<T>()) }
+
+// A negative code's goal can't be rounded down. Its lowest bit says whether it may be rounded up,
+// and the rest hold its ideal, which is less than `far` from 0.
+inline fn far<T: Lane>() -> Int { 1 << (T.bits() - 3) }
+
+pub inline fn max_tolerance<T: Lane>() -> Int { (1 << slack_bits<T>()) - 1 }
+
+// Whether every goal under these rules has a code in a T, if the font's edges fit in one.
+pub fn fits<T: Lane>(wishes: Rules) -> Bool {
+  wishes.tolerance <= max_tolerance<T>()
+    and wishes.limit < near<T>()
+    and wishes.clearance + 2 * T.max_overhang() + wishes.tolerance < far<T>()
+    and wishes.locks.all((_, units) => units.abs() < far<T>())
+}
+
+// No table has this adjustment. Spare lanes and rows are filled with a goal for it, which never
+// counts as allowing anything.
+pub inline fn nowhere<T: Lane>() -> T { T.of(-far<T>()) }
+pub inline fn filler<T: Lane>() -> T { exactly(nowhere<T>()) }
+
+pub inline fn exactly<T: Lane>(adjustment: T) -> T {
+  half = adjustment - T.of(far<T>())
+  half + half
+}
+
+inline fn opened<T: Lane>(least: T) -> T { exactly(least) + T.of(1) }
+
+pub inline fn decode<T: Lane>(code: T, tolerance: T) -> Goal<T> {
+  is_near = code >= 0
+  ideal = if is_near {
+    code.shift_right(slack_bits<T>()) - T.of(near<T>())
+  } else {
+    code.shift_right(1) + T.of(far<T>())
+  }
+
+  slack = if is_near { code.low_bits(slack_bits<T>()) } else { 0 }
+  is_exact = not is_near and code.low_bits(1) == 0
+  Goal { low: ideal - slack, ideal, high: if is_exact { ideal } else { ideal + tolerance } }
+}
+
+// The goal of a pair that's spaced by its own shape. `least` is what the clearance asks of it.
+pub inline fn about<T: Lane>(wish: T, least: T, tolerance: T) -> T {
+  slack = wish - max(wish - tolerance, min(least, wish))
+  rounded = (wish + T.of(near<T>())).shift_left(slack_bits<T>()) + slack
+  if wish >= least { rounded } else { opened(max(wish, least)) }
+}
+
+// The goal of a pair that takes its base pair's adjustment, unless the clearance asks for more.
+pub inline fn inheriting<T: Lane>(inherited: T, least: T) -> T {
+  exactly(max(inherited, least)) + if inherited >= least { 0 } else { T.of(1) }
+}
+
+// The adjustment of a pair that the rules name. A lock comes first, and a reference is only opened.
+//
+// A reference's goal is a single value even if it's opened, so that its accents can rely on it.
+pub fn pinned(pair: Pair, gap: Gap?, wishes: Rules) -> Int {
+  claim match wishes.locks.get(pair) {
+    some(locked) => result == locked
+    none => if gap is some(units) { units + result >= wishes.clearance } else { true }
+  }
+
+  if wishes.locks.get(pair) is some(locked) { return locked }
+  if gap is some(units) { max(wishes.clearance - units, 0) } else { 0 }
+}
 
 // The range of mean white that the reference pairs have, and so counts as well spaced. `rows` is
 // the fewest rows that one of them shares.
 pub data Band { tightest: Int, loosest: Int, rows: Int }
 
-pub fn Band.of(measures: Measures, wishes: Rules) -> Band {
+pub fn Band.of(wishes: Rules, measure_of: fn(Pair) -> Measure) -> Band {
   if wishes.references.is_empty() { fail lines.missing("reference") }
 
   var band = Band { tightest: Int.max_value(), loosest: Int.min_value(), rows: Int.max_value() }
-  for (first, second), line in wishes.references {
-    pair = measures[first][second]
-    mean = mean_white(pair)
-      else fail Mistake { line, message: "a reference's glyphs need some ink at the same height" }
+  for reference, line in wishes.references {
+    pair = measure_of(reference)
+    if pair.shared_rows == 0 {
+      fail Mistake { line, message: "a reference's glyphs need some ink at the same height" }
+    }
 
+    // An adjustment changes this by exactly its own amount, since it moves every row alike.
+    mean = pair.white.floor_div(pair.shared_rows)
     band.tightest = min(band.tightest, mean)
     band.loosest = max(band.loosest, mean)
     band.rows = min(band.rows, pair.shared_rows)
@@ -40,60 +114,25 @@ pub fn Band.of(measures: Measures, wishes: Rules) -> Band {
   band
 }
 
-// An adjustment changes this by exactly its own amount, since it moves the gap and every row alike.
-fn mean_white(pair: Measure) -> Int? {
-  if pair.shared_rows == 0 { none } else { pair.white.floor_div(pair.shared_rows) }
-}
-
-// The smallest adjustment that brings the pair into the band, or as near as `limit` allows.
+// The smallest adjustment that brings each pair into the band, or as near as `limit` allows.
 //
 // A pair that shares fewer rows than any reference gets only that part of it. Otherwise a quotation
 // mark would be pushed away from an r for the sake of the one row in which they meet.
-pub fn Band.evening(self, pair: Measure, limit: Length) -> i32 {
-  mean = mean_white(pair) else return 0
-  shortfall = mean.clamp(@tightest, @loosest) - mean
-  i32((shortfall * min(Int(pair.shared_rows), @rows) / @rows).clamp(-limit, limit))
-}
-
-pub spec fn is_clear(gap: Gap?, adjustment: Int, wishes: Rules) -> Bool {
-  if gap is some(units) { units + adjustment >= wishes.clearance } else { true }
-}
-
-// Whether all that the goal allows is the pair's lock, or keeps the clearance if it has no lock.
-pub spec fn is_safe(goal: Goal, pair: Pair, gap: Gap?, wishes: Rules) -> Bool {
-  match wishes.locks.get(pair) {
-    some(locked) => goal.low == locked == goal.high
-    none => is_clear(gap, goal.low, wishes)
-  }
-}
-
-// A lock comes first, then the clearance, then a reference's own spacing, and last the wish.
 //
-// A reference's goal is a single value even if it's opened, so that its accents can rely on it.
-pub fn choose(pair: Pair, gap: Gap?, wish: Wish, wishes: Rules) -> Goal {
-  claim is_safe(result, pair, gap, wishes)
+// Vectors can only divide floats. These all hold whole numbers far below 2^53, so it's still exact.
+pub inline fn Band.evening<T: Lane>(self, pairs: Measured<T>, limit: Length) -> Row<T> {
+  require limit < near<T>()
 
-  // A pair that's free to follow its wish does so, if that keeps the clearance.
-  claim if not wishes.locks.has(pair) and not wishes.references.has(pair) {
-    match wish {
-      :exactly(units) => if is_clear(gap, units, wishes) { result.low == units == result.high }
-      :about(units) => if is_clear(gap, units, wishes) { result.ideal == units }
-    }
+  (tightest, loosest, fewest_rows) = (F64(@tightest), F64(@loosest), F64(@rows))
+  var wishes = filled<T>(0)
+  for k in 0..lanes {
+    rows = F64(pairs.shared_rows[k])
+    short = F64(pairs.shortfalls[k]) / F64(max(pairs.shared_rows[k], 1))
+    mean = F64(pairs.gaps[k]) + F64(pairs.depth) - short.ceil()
+    target = if mean < tightest { tightest } else if mean > loosest { loosest } else { mean }
+    part = if rows < fewest_rows { rows } else { fewest_rows }
+    wishes[k] = T.of(((target - mean) * part / fewest_rows).to_int_clamped(-limit, limit))
   }
 
-  claim result.ideal - result.low <= wishes.tolerance,
-    result.high - result.ideal <= wishes.tolerance
-
-  if wishes.locks.get(pair) is some(locked) { return Goal.exactly(i32(locked)) }
-
-  least = if gap is some(units) { i32(wishes.clearance) - units } else { i32.min_value() }
-  tolerance = i32(wishes.tolerance)
-  match if wishes.references.has(pair) { Wish.exactly(max(least, 0)) } else { wish } {
-    :exactly(adjustment) if adjustment >= least => Goal.exactly(adjustment)
-    :exactly(_) => Goal { low: least, ideal: least, high: least + tolerance }
-    :about(adjustment) => {
-      ideal = max(adjustment, least)
-      Goal { low: max(ideal - tolerance, least), ideal, high: ideal + tolerance }
-    }
-  }
+  wishes
 }

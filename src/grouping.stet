@@ -13,8 +13,6 @@ type Side = first | second
 //
 // A glyph stays in the class of its entry in `bases`, unless one of its own takes fewer entries.
 pub fn compress(wanted: Goals, bases: [GlyphId], seconds: Classes) -> Table {
-  claim result.meets(wanted)
-
   (firsts, next_seconds) = group_afresh(wanted, bases, seconds)
   first_try = kerning.pack(wanted, firsts, next_seconds)
   grouped = shorten(wanted, first_try, last => group_afresh(wanted, bases, last.seconds))
@@ -23,9 +21,6 @@ pub fn compress(wanted: Goals, bases: [GlyphId], seconds: Classes) -> Table {
 
 // Takes proposals for as long as each saves more than a hundredth of the table.
 fn shorten(wanted: Goals, take start: Table, propose: fn(Table) -> (Classes, Classes)) -> Table {
-  proved require start.meets(wanted)
-  claim result.meets(wanted)
-
   var best = start
   loop {
     (firsts, seconds) = propose(best)

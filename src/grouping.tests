@@ -1,4 +1,4 @@
-import ./helpers { about, any_goals, between }
+import ./helpers { about, any_goals, between, exceptions_of }
 
 fn each_alone(glyph_count: Int) -> List<GlyphId> { List.filled_by(glyph_count, id => id) }
 
@@ -16,7 +16,7 @@ test "finds the classes behind noisy adjustments, and a stray pair is an excepti
   packed = compressed(wanted)
   expect packed.firsts.class_of == List.filled_by(24, id => id % 2)
   expect packed.seconds.class_of == List.filled_by(24, id => id % 3)
-  expect packed.class_pair_count() == 4 and packed.exceptions == Map.of_pairs([((9, 13), 200)])
+  expect packed.class_pair_count() == 4 and exceptions_of(packed) == [(9, 13, 200)]
 }
 
 test "an accented letter leaves its base's class only on the side where it differs a lot" {
@@ -33,7 +33,7 @@ test "an accented letter leaves its base's class only on the side where it diffe
   packed = compress(wanted, bases, Classes.of(each_alone(16).map(id => id / 8)))
   expect packed.firsts.class_of[..4] == [0, 0, 1, 0]
     and packed.seconds.class_of[..4] == [0, 0, 0, 0]
-  expect packed.exceptions == Map.of_pairs([((1, 8), 80)])
+  expect exceptions_of(packed) == [(1, 8, 80)]
 }
 
 test "the table is never longer than a list of the pairs that need adjusting" (size: u8) {

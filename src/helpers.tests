@@ -1,9 +1,12 @@
 // Fonts for tests, and the plain calculation that the vector code has to equal.
 import sim
 import ./bitmaps { Bitmap }
-import ./font { Glyph }
+import ./font { Font, Glyph }
 import ./goals { Goal, Goals }
-import ./measure { Measure }
+import ./kerning { Table }
+import ./measure { Measure, Ruler }
+import ./rules { Rules }
+import ./spacing
 
 pub fn between(low: Int, high: Int) -> Int { low + Sim.below(high - low + 1) }
 
@@ -41,6 +44,23 @@ pub fn any_font_file(glyph_count: Int) -> Text {
   }
 
   text
+}
+
+pub fn solved(face: Font, wishes: Rules) -> Table {
+  if spacing.fits<i16>(face, wishes) {
+    spacing.solve(Ruler<i16>(face, wishes.clearance, wishes.depth), wishes)
+  } else {
+    spacing.solve(Ruler<i32>(face, wishes.clearance, wishes.depth), wishes)
+  }
+}
+
+pub fn exceptions_of(packed: Table) -> List<(Int, Int, Int)> {
+  var found = List<(Int, Int, Int)>()
+  for first, row in packed.exceptions {
+    for exception in row { found.push((first, exception.second, exception.adjustment)) }
+  }
+
+  found
 }
 
 pub fn about(ideal: Int, tolerance: Int) -> Goal {

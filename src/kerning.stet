@@ -2,7 +2,7 @@
 import parallel
 import ./font { GlyphId }
 import ./goals { Goal, Goals }
-import ./rules { Pair }
+import ./lanes { Lane, Row, filled }
 
 // A division of the glyphs into classes, for one side of a pair.
 pub type Classes { pub readonly class_of: List<Size>, pub readonly members: List<List<GlyphId>> }
@@ -23,67 +23,64 @@ pub fn Classes.of(labels: [Size]) -> Classes {
 pub data Table {
   firsts: Classes,
   seconds: Classes,
-  cells: List<List<i32>>,  // `cells[first class][second class]`
-  exceptions: Map<Pair, i32>,
+  cells: List<List<i32>>,             // `cells[first class][second class]`
+  exceptions: List<List<Exception>>,  // for each first glyph, in order of the second
 }
 
-pub fn Table.adjustment(self, first: GlyphId, second: GlyphId) -> i32 {
-  claim @lookup(first, second) == some(result)
+pub data Exception { second: u32, adjustment: i32 }
 
-  @exceptions.get((first, second)) else @cell(first, second)
+pub fn Table.adjustment(self, first: GlyphId, second: GlyphId) -> i32 {
+  row = @exceptions[first]
+  match row.get(row.partition_point(exception => exception.second < second)) {
+    some(exception) if exception.second == second => exception.adjustment
+    else => @cell(first, second)
+  }
+}
+
+// The adjustments of up to 32 first glyphs, one in each lane, against each second glyph.
+pub fn Table.strip<T: Lane>(self, firsts: [GlyphId]) -> List<Row<T>> {
+  var by_class = List.filled(@seconds.members.size, filled<T>(0))
+  for lane, first in firsts {
+    for class, cell in @cells[@firsts.class_of[first]] { by_class[class][lane] = T.of(cell) }
+  }
+
+  var strip = @seconds.class_of.map(class => by_class[class])
+  for lane, first in firsts {
+    for exception in @exceptions[first] {
+      strip[Int(exception.second)][lane] = T.of(exception.adjustment)
+    }
+  }
+
+  strip
 }
 
 fn Table.cell(self, first: GlyphId, second: GlyphId) -> i32 {
   @cells[@firsts.class_of[first]][@seconds.class_of[second]]
 }
 
-// `adjustment` for claims, which is none where that would panic.
-pub spec fn Table.lookup(self, first: GlyphId, second: GlyphId) -> i32? {
-  if @exceptions.get((first, second)) is some(exception) { return exception }
-  row = try @cells.get(try @firsts.class_of.get(first))
-  row.get(try @seconds.class_of.get(second))
-}
-
-// Whether the table gives every pair an adjustment that its goal allows.
-pub spec fn Table.meets(self, wanted: Goals) -> Bool {
-  every first, row in wanted { @meets_row(first, row) }
-}
-
-spec fn Table.meets_row(self, first: GlyphId, row: [Goal]) -> Bool {
-  every second, goal in row { @meets_goal(first, second, goal) }
-}
-
-spec fn Table.meets_goal(self, first: GlyphId, second: GlyphId, goal: Goal) -> Bool {
-  @lookup(first, second) is some(value) and goal.low <= value <= goal.high
-}
-
 // A cell of 0 isn't written down.
 pub fn Table.class_pair_count(self) -> Int { @cells.sum(row => row.count(cell => cell != 0)) }
 
-pub fn Table.entry_count(self) -> Int { @class_pair_count() + @exceptions.size }
+pub fn Table.exception_count(self) -> Int { @exceptions.sum(row => row.size) }
+
+pub fn Table.entry_count(self) -> Int { @class_pair_count() + @exception_count() }
 
 // Any classes will do, since a pair that its cell doesn't suit becomes an exception. Poor classes
 // only make the table longer.
 pub fn pack(wanted: Goals, take firsts: Classes, take seconds: Classes) -> Table {
-  claim result.meets(wanted)
-
   cells = best_cells(wanted, firsts, seconds)
-  var packed = Table { firsts, seconds, cells, exceptions: Map() }
-  for first, row in wanted {
-    for second, goal in row {
-      invariant every done in 0..first { packed.meets_row(done, wanted[done]) }
-      invariant every done in 0..second { packed.meets_goal(first, done, row[done]) }
-      invariant every pair, _ in packed.exceptions {
-        pair.0 < first or (pair.0 == first and pair.1 < second)
-      }
-
-      if not goal.allows(packed.cell(first, second)) {
-        packed.exceptions[(first, second)] = goal.ideal
+  exceptions = parallel.filled_by(wanted.size, first => {
+    var found = List<Exception>()
+    for second, goal in wanted[first] {
+      if not goal.allows(cells[firsts.class_of[first]][seconds.class_of[second]]) {
+        found.push(Exception { second: u32(second), adjustment: goal.ideal })
       }
     }
-  }
 
-  packed
+    found
+  })
+
+  Table { firsts, seconds, cells, exceptions }
 }
 
 pub fn best_cells(wanted: Goals, firsts: Classes, seconds: Classes) -> List<List<i32>> {

@@ -27,6 +27,9 @@ pub trait Lane: Number + Plain {
   of(n: Int) -> Self
   int(self) -> Int
   wrapping_add(self, other: Self) -> Self
+  shift_left(self, count: Int) -> Self
+  shift_right(self, count: Int) -> Self
+  low_bits(self, count: Int) -> Self
 }
 
 type NarrowEdge = i16 where -3000 <= it <= 16_000
@@ -43,6 +46,9 @@ pub i16 is Lane {
   fn of(n: Int) -> i16 { i16(n) }
   fn int(self) -> Int { Int(self) }
   fn wrapping_add(self, other: i16) -> i16 { self +% other }
+  inline fn shift_left(self, count: Int) -> i16 { self << count }
+  inline fn shift_right(self, count: Int) -> i16 { self >> count }
+  inline fn low_bits(self, count: Int) -> i16 { self & i16((1 << count) - 1) }
 }
 
 type WideEdge = i32 where -32_767 <= it <= 1 << 24
@@ -59,6 +65,9 @@ pub i32 is Lane {
   fn of(n: Int) -> i32 { i32(n) }
   fn int(self) -> Int { Int(self) }
   fn wrapping_add(self, other: i32) -> i32 { self +% other }
+  inline fn shift_left(self, count: Int) -> i32 { self << count }
+  inline fn shift_right(self, count: Int) -> i32 { self >> count }
+  inline fn low_bits(self, count: Int) -> i32 { self & i32((1 << count) - 1) }
 }
 
 pub inline fn highest<T: Lane>() -> T { T.of((1 << (T.bits() - 1)) - 1) }

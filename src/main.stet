@@ -3,6 +3,7 @@ import cli
 import io
 import system
 import ./font { Font }
+import ./kerning
 import ./lines { Mistake }
 import ./measure
 import ./proofing
@@ -55,7 +56,7 @@ fn space(font_file: cli.File, rules_file: cli.File, outputs: Outputs) {
   refuse_overwriting([font_file, rules_file], outputs)
 
   measures = measure.all_pairs(face, wishes.clearance, wishes.depth)
-  packed = spacing.solve(face, measures, wishes) catch Mistake(e) { fail blame(rules_file, e) }
+  packed = solve(face, wishes) catch Mistake(e) { fail blame(rules_file, e) }
   write(outputs.table, report.table_text(face, packed))
   if outputs.proof is not none {
     sections = proofing.sections(face, measures, wishes, packed, outputs.proof_pairs)
@@ -64,6 +65,14 @@ fn space(font_file: cli.File, rules_file: cli.File, outputs: Outputs) {
 
   for warning in report.warnings(face, measures, wishes) { io.print_error("warning: {warning}") }
   io.print_error(report.summary(packed))
+}
+
+fn solve(face: Font, wishes: Rules) -> kerning.Table {
+  if spacing.fits<i16>(face, wishes) {
+    spacing.solve(measure.Ruler<i16>(face, wishes.clearance, wishes.depth), wishes)
+  } else {
+    spacing.solve(measure.Ruler<i32>(face, wishes.clearance, wishes.depth), wishes)
+  }
 }
 
 fn print_measures(font_file: cli.File, rules_file: cli.File) {

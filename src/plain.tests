@@ -1,9 +1,9 @@
 // The plain way from a font to its table, a pair at a time. The program has to give exactly the
 // same answers.
-import ./font { Font, GlyphId }
+import ./font { Font, GlyphId, Length }
 import ./goals { Band, Goal, Goals }
 import ./helpers { plain_measure }
-import ./measure { Measure }
+import ./measure { Gap, Measure }
 import ./rules { Pair, Rules }
 
 // `classes[glyph]`. Classes are numbered in order of their first glyphs.
@@ -32,14 +32,44 @@ pub fn measures(face: Font, wishes: Rules) -> List<List<Measure>> {
   })
 }
 
+pub fn evening(band: Band, pair: Measure, limit: Length) -> i32 {
+  if pair.shared_rows == 0 { return 0 }
+  mean = pair.white.floor_div(pair.shared_rows)
+  shortfall = mean.clamp(band.tightest, band.loosest) - mean
+  i32((shortfall * min(Int(pair.shared_rows), band.rows) / band.rows).clamp(-limit, limit))
+}
+
+pub fn exactly(adjustment: i32) -> Goal {
+  Goal { low: adjustment, ideal: adjustment, high: adjustment }
+}
+
+// What a pair would get if it didn't have to keep the clearance. Only `about` may be rounded.
+pub type Wish = exactly(i32) | about(i32)
+
+// A lock comes first, then the clearance, then a reference's own spacing, and last the wish.
+pub fn choose(pair: Pair, gap: Gap?, wish: Wish, wishes: Rules) -> Goal {
+  if wishes.locks.get(pair) is some(locked) { return exactly(i32(locked)) }
+
+  least = if gap is some(units) { i32(wishes.clearance) - units } else { i32.min_value() }
+  tolerance = i32(wishes.tolerance)
+  match if wishes.references.has(pair) { Wish.exactly(max(least, 0)) } else { wish } {
+    :exactly(adjustment) if adjustment >= least => exactly(adjustment)
+    :exactly(_) => Goal { low: least, ideal: least, high: least + tolerance }
+    :about(adjustment) => {
+      ideal = max(adjustment, least)
+      Goal { low: max(ideal - tolerance, least), ideal, high: ideal + tolerance }
+    }
+  }
+}
+
 pub fn solve(face: Font, measured: List<List<Measure>>, wishes: Rules) -> Table {
   ids = List.filled_by(face.glyphs.size, id => Size(id))
   unaccented = ids.filter(id => face.bases[id] == id)
-  band = Band.of(measured, wishes)
+  band = Band.of(wishes, ((first, second)) => measured[first][second])
   by_shape = unaccented.map(first => {
     unaccented.map(second => {
       pair = measured[first][second]
-      goals.choose((first, second), pair.gap, :about(band.evening(pair, wishes.limit)), wishes)
+      choose((first, second), pair.gap, :about(evening(band, pair, wishes.limit)), wishes)
     })
   })
 
@@ -49,7 +79,7 @@ pub fn solve(face: Font, measured: List<List<Measure>>, wishes: Rules) -> Table 
   wanted = ids.map(first => {
     ids.map(second => {
       inherited = base_table.adjustment(places[first], places[second])
-      goals.choose((first, second), measured[first][second].gap, :exactly(inherited), wishes)
+      choose((first, second), measured[first][second].gap, :exactly(inherited), wishes)
     })
   })
 

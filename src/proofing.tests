@@ -1,12 +1,11 @@
-import ./helpers { any_family, carons }
+import ./helpers { any_family, carons, solved }
 import ./plain
-import ./spacing
 
 fn outline(rules_file: Str, most: Size) -> List<Text> {
   face = font.parse(carons)
   wishes = rules.parse("clearance 10\ntolerance 0\nreference d d\n{rules_file}", face)
   measures = measure.all_pairs(face, wishes.clearance, wishes.depth)
-  sections(face, measures, wishes, spacing.solve(face, measures, wishes), most).map(section => {
+  sections(face, measures, wishes, solved(face, wishes), most).map(section => {
     cards =
       section.cards.map(card => card.captions.join(", ") + if card.is_warning { "!" } else { "" })
     "{section.title}: {cards.join("; ")}"
@@ -35,7 +34,7 @@ test "shows the pairs that a plain search finds" (size: u8, most: u8, is_large: 
   face = font.parse(font_file)
   wishes = rules.parse(rules_file, face)
   measures = measure.all_pairs(face, wishes.clearance, wishes.depth)
-  job = Job { face, measures, wishes, packed: spacing.solve(face, measures, wishes) }
+  job = Job { face, measures, wishes, packed: solved(face, wishes) }
 
   measured = plain.measures(face, wishes)
   expected = plain.changes(face, measured, wishes, plain.solve(face, measured, wishes))

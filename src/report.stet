@@ -17,8 +17,10 @@ pub fn table_text(face: Font, packed: Table) -> Text {
     }
   }
 
-  for pair, adjustment in packed.exceptions {
-    text.add("pair {pair_name(face, pair)} {adjustment}\n")
+  for first, row in packed.exceptions {
+    for exception in row {
+      text.add("pair {pair_name(face, (first, Size(exception.second)))} {exception.adjustment}\n")
+    }
   }
 
   text
@@ -60,5 +62,5 @@ pub fn warnings(face: Font, measures: Measures, wishes: Rules) -> List<Text> {
 pub fn summary(packed: Table) -> Text {
   "glyphs: {packed.firsts.class_of.size}, "
     + "classes: {packed.firsts.members.size} by {packed.seconds.members.size}, "
-    + "class pairs: {packed.class_pair_count()}, exceptions: {packed.exceptions.size}"
+    + "class pairs: {packed.class_pair_count()}, exceptions: {packed.exception_count()}"
 }

@@ -1,12 +1,10 @@
-import ./helpers { bitmap_of, carons }
-import ./measure
+import ./helpers { bitmap_of, carons, solved }
 import ./rules
-import ./spacing
 
 fn drawn(font_file: Str, cards: List<Card>) -> Text {
   face = font.parse(font_file)
   wishes = rules.parse("clearance 10\ntolerance 0\nreference d d", face)
-  packed = spacing.solve(face, measure.all_pairs(face, wishes.clearance, wishes.depth), wishes)
+  packed = solved(face, wishes)
   draw(face, packed, wishes.clearance, [Section { title: "Title", cards }])
 }
 

@@ -1,66 +1,151 @@
-// From the measures of every pair to the finished table.
+// From the glyphs' edges to the finished table.
 import parallel
-import ./font { Font, GlyphId }
+import ./font { Font, GlyphId, Length }
 import ./goals { Band }
+import ./grid { Grid }
 import ./grouping
 import ./kerning { Classes, Table }
-import ./measure { Measures }
-import ./rules { Rules }
+import ./lanes { Lane, Row, filled, lanes }
+import ./measure { Ruler }
+import ./rules { Pair, Rules }
+
+// Whether the whole job can be done in lanes of T.
+pub fn fits<T: Lane>(face: Font, wishes: Rules) -> Bool {
+  measure.fits<T>(face, wishes.depth) and goals.fits<T>(wishes)
+}
 
 // The unaccented glyphs are settled first, so that an accented letter can take exactly the value
 // that its base letter ends up with, and be tested against the clearance at that value.
-pub fn solve(face: Font, measures: Measures, wishes: Rules) -> Table {
-  claim if succeeds {
-    every first in 0..face.glyphs.size {
-      every second in 0..face.glyphs.size { is_respected(result, first, second, measures, wishes) }
+pub fn solve<T: Lane>(ruler: Ruler<T>, wishes: Rules) -> Table {
+  tested claim if succeeds { is_respected(result, ruler, wishes) }
+
+  band = Band.of(wishes, ((first, second)) => ruler.pair(first, second))
+  deriver = Deriver { ruler, wishes, pins: find_pins(ruler, wishes) }
+  bases = ruler.face.bases
+  ids = first_ids(bases.size)
+  unaccented = ids.filter(id => bases[id] == id)
+  each_alone = first_ids(unaccented.size)
+  by_shape = build_grid<T>(unaccented, firsts => deriver.by_shape(firsts, unaccented, band))
+  base_table = grouping.compress(deriver.unpack(by_shape), each_alone, Classes.of(each_alone))
+
+  // Where each glyph's base letter is in `base_table`.
+  places = bases.map(base => Size(unaccented.partition_point(id => id < base)))
+  wanted = build_grid<T>(ids, firsts => deriver.by_base(firsts, base_table, places))
+  seconds = Classes.of(places.map(place => base_table.seconds.class_of[place]))
+  grouping.compress(deriver.unpack(wanted), bases, seconds)
+}
+
+fn Deriver.unpack<T: Lane>(self, wanted: Grid<T>) -> goals.Goals {
+  parallel.filled_by(wanted.width, first => {
+    wanted.strips[first / lanes][..wanted.width].map(row => {
+      goal = goals.decode(row[first % lanes], T.of(@wishes.tolerance))
+      goals.Goal {
+        low: i32(goal.low.int()),
+        ideal: i32(goal.ideal.int()),
+        high: i32(goal.high.int()),
+      }
+    })
+  })
+}
+
+// Whether every pair has exactly its lock, or keeps the clearance if it has none.
+fn is_respected<T: Lane>(packed: Table, ruler: Ruler<T>, wishes: Rules) -> Bool {
+  for firsts in first_ids(ruler.face.glyphs.size).chunks(lanes) {
+    for lane, row in ruler.rows(firsts) {
+      for second, pair in row {
+        adjustment = Int(packed.adjustment(firsts[lane], second))
+        if wishes.locks.get((firsts[lane], second)) is some(locked) {
+          if adjustment != locked { return false }
+        } else if pair.gap is some(gap) and gap + adjustment < wishes.clearance {
+          return false
+        }
+      }
     }
   }
 
-  ids = first_ids(face.glyphs.size)
-  unaccented = ids.filter(id => face.bases[id] == id)
-  base_table = solve_among(unaccented, measures, wishes)
-
-  // Where each glyph's base letter is in `base_table`.
-  places = face.bases.map(base => Size(unaccented.partition_point(id => id < base)))
-  wanted = parallel.map(ids, first => {
-    ids.map(second => {
-      inherited = base_table.adjustment(places[first], places[second])
-      goals.choose((first, second), measures[first][second].gap, :exactly(inherited), wishes)
-    })
-  })
-
-  seconds = Classes.of(places.map(place => base_table.seconds.class_of[place]))
-  grouping.compress(wanted, face.bases, seconds)
+  true
 }
 
-// Whether the pair has exactly its lock, or keeps the clearance if it has none.
-spec fn is_respected(
-  packed: Table,
-  first: GlyphId,
-  second: GlyphId,
-  measures: Measures,
-  wishes: Rules,
-) -> Bool {
-  adjustment = packed.lookup(first, second) else return false
-  if wishes.locks.get((first, second)) is some(locked) { return adjustment == locked }
+// For each first glyph, the second glyphs of its locks and references, and their adjustments.
+type Pins = List<List<(GlyphId, Int)>>
 
-  row = measures.get(first) else return false
-  pair = row.get(second) else return false
-  if pair.gap is some(gap) { gap + adjustment >= wishes.clearance } else { true }
+data Deriver<T: Lane> { ruler: read Ruler<T>, wishes: read Rules, pins: Pins }
+
+fn find_pins<T: Lane>(ruler: Ruler<T>, wishes: Rules) -> Pins {
+  var pins: Pins = List.filled(ruler.face.glyphs.size, [])
+  for pair in wishes.locks.keys() + wishes.references.keys() {
+    gap = if wishes.locks.has(pair) { none } else { ruler.pair(pair.0, pair.1).gap }
+    pins[pair.0].push((pair.1, goals.pinned(pair, gap, wishes)))
+  }
+
+  pins
 }
 
-// Spaces each of these glyphs by its own shape. The table is indexed by position in `ids`.
-fn solve_among(ids: [GlyphId], measures: Measures, wishes: Rules) -> Table {
-  band = Band.of(measures, wishes)
-  wanted = parallel.map(ids, first => {
-    ids.map(second => {
-      pair = measures[first][second]
-      goals.choose((first, second), pair.gap, :about(band.evening(pair, wishes.limit)), wishes)
-    })
-  })
+// A grid of goals has a column for each first glyph, and a row for each second glyph.
+fn build_grid<T: Lane>(ids: [GlyphId], strip_for: pure fn([GlyphId]) -> List<Row<T>>) -> Grid<T> {
+  Grid { width: ids.size, strips: parallel.map(ids.chunks(lanes).list(), strip_for) }
+}
 
-  each_alone = first_ids(ids.size)
-  grouping.compress(wanted, each_alone, Classes.of(each_alone))
+fn new_strip<T: Lane>(glyph_count: Size) -> List<Row<T>> {
+  List.filled(glyph_count + 1, [goals.filler<T>(); lanes])
+}
+
+// The goals of pairs that are each spaced by their own shapes.
+simd fn Deriver.by_shape<T: Lane>(
+  self,
+  firsts: [GlyphId],
+  seconds: [GlyphId],
+  band: Band,
+) -> List<Row<T>> {
+  (clearance, tolerance) = (T.of(@wishes.clearance), T.of(@wishes.tolerance))
+  block = @ruler.block(firsts)
+  var strip = new_strip<T>(seconds.size)
+  for i, second in seconds {
+    pairs = @ruler.measure(block, second)
+    evening = band.evening(pairs, @wishes.limit)
+    var codes = filled<T>(0)
+    for k in 0..lanes {
+      codes[k] = goals.about(evening[k], clearance - pairs.gaps[k], tolerance)
+    }
+
+    strip[i] = codes
+  }
+
+  for lane, first in firsts {
+    for (second, adjustment) in @pins[first] {
+      i = seconds.partition_point(id => id < second)
+      if seconds.get(i) == second { strip[i][lane] = goals.exactly(T.of(adjustment)) }
+    }
+  }
+
+  strip
+}
+
+// The goals of pairs that each follow their base pair.
+simd fn Deriver.by_base<T: Lane>(
+  self,
+  firsts: [GlyphId],
+  base_table: Table,
+  places: [Size],
+) -> List<Row<T>> {
+  clearance = T.of(@wishes.clearance)
+  block = @ruler.block(firsts)
+  inherited = base_table.strip<T>(firsts.map(first => places[first]))
+  var strip = new_strip<T>(places.size)
+  for second, place in places {
+    (wish, gaps) = (inherited[place], @ruler.gaps(block, second))
+    var codes = filled<T>(0)
+    for k in 0..lanes { codes[k] = goals.inheriting(wish[k], clearance - gaps[k]) }
+    strip[second] = codes
+  }
+
+  for lane, first in firsts {
+    for (second, adjustment) in @pins[first] {
+      strip[second][lane] = goals.exactly(T.of(adjustment))
+    }
+  }
+
+  strip
 }
 
 fn first_ids(count: Size) -> List<GlyphId> { List.filled_by(count, id => id) }

@@ -1,6 +1,6 @@
 // These tests judge the table as it's written, and work out what they expect from the bitmaps.
 import sim
-import ./helpers { any_family, any_font_file, between, carons, ink_corners, plain_measure }
+import ./helpers { any_family, any_font_file, between, carons, ink_corners, plain_measure, solved }
 import ./plain
 import ./report
 
@@ -27,7 +27,7 @@ data Job { face: Font, wishes: Rules, table_text: Text }
 fn Job.of(font_file: Str, rules_file: Str) -> Job {
   face = font.parse(font_file)
   wishes = rules.parse(rules_file, face)
-  packed = solve(face, measure.all_pairs(face, wishes.clearance, wishes.depth), wishes)
+  packed = solved(face, wishes)
   Job { table_text: report.table_text(face, packed), face, wishes }
 }
 
