@@ -16,6 +16,12 @@ pub fn picks_of(numbers: [Size], filler: Size) -> Picks {
   picks
 }
 
+pub fn consecutive(first: Size) -> Picks {
+  var picks = [u32(0); lanes]
+  for k in 0..lanes { picks[k] = u32(first + k) }
+  picks
+}
+
 // Makes `strip` a strip of the transposed grid: `strip[column][k]` is from row `picks[k]`.
 pub simd fn Grid.turn<T: Lane>(self, picks: Picks, edit strip: List<Row<T>>) {
   strip.grow_to(@strips.size * lanes + 1, filled<T>(0))

@@ -4,6 +4,7 @@ import ./bitmaps { Bitmap }
 import ./font { Font, Glyph }
 import ./goals { Goal, Goals }
 import ./kerning { Table }
+import ./lanes { Lane }
 import ./measure { Measure, Ruler }
 import ./rules { Rules }
 import ./spacing
@@ -61,6 +62,21 @@ pub fn exceptions_of(packed: Table) -> List<(Int, Int, Int)> {
   }
 
   found
+}
+
+// The code of any kind of goal, whose ideal is within `spread` of `middle`.
+pub fn any_code<T: Lane>(middle: Int, spread: Int, tolerance: Int) -> T {
+  (wish, least) = (middle + between(-spread, spread), middle + between(-4 * spread, spread))
+  if Sim.below(4) == 0 {
+    goals.inheriting(T.of(wish), T.of(least))
+  } else {
+    goals.about(T.of(wish), T.of(least), T.of(tolerance))
+  }
+}
+
+pub fn goal_of<T: Lane>(code: T, tolerance: Int) -> Goal {
+  goal = goals.decode(code, T.of(tolerance))
+  Goal { low: i32(goal.low.int()), ideal: i32(goal.ideal.int()), high: i32(goal.high.int()) }
 }
 
 pub fn about(ideal: Int, tolerance: Int) -> Goal {

@@ -73,3 +73,15 @@ pub i32 is Lane {
 pub inline fn highest<T: Lane>() -> T { T.of((1 << (T.bits() - 1)) - 1) }
 
 pub inline fn filled<T: Lane>(n: Int) -> Row<T> { [T.of(n); lanes] }
+
+pub inline fn least_of<T: Lane>(row: Row<T>) -> T {
+  var least = row[0]
+  for k in 0..lanes { least = min(least, row[k]) }
+  least
+}
+
+pub inline fn greatest_of<T: Lane>(row: Row<T>) -> T {
+  var greatest = row[0]
+  for k in 0..lanes { greatest = max(greatest, row[k]) }
+  greatest
+}
