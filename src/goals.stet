@@ -3,6 +3,7 @@
 // There are millions of goals, so each is kept as one number, its code. The functions on codes are
 // written for one pair, and vector loops run them in every lane.
 import ./font { Length }
+import ./grid { Grid }
 import ./lanes { Lane, Row, filled, lanes }
 import ./lines { Mistake }
 import ./measure { Gap, Measure, Measured }
@@ -11,8 +12,8 @@ import ./rules { Pair, Rules }
 // A table has to give the pair an adjustment in `low..=high`. Positive ones add room.
 pub data Goal<T = i32> { low: T, ideal: T, high: T }
 
-// `goals[first][second]`
-pub type Goals = List<List<Goal>>
+// The grid has a column for each first glyph, and a row for each second glyph.
+pub data Goals<T> { codes: Grid<T>, tolerance: T }
 
 pub inline fn Goal.allows<T: Lane>(self, adjustment: T) -> Bool {
   (@low <= adjustment) & (adjustment <= @high)

@@ -1,9 +1,13 @@
 // Finds classes of glyphs that behave alike. This only decides how long the table is: whatever it
-// proposes, `kerning.pack` keeps every pair within its goal.
+// proposes, `packing` keeps every pair within its goal.
 import parallel
 import ./font { GlyphId }
 import ./goals { Goals }
-import ./kerning { Cell, Classes, Table }
+import ./grid { Grid }
+import ./kerning { Classes, Table }
+import ./lanes { Lane, lanes }
+import ./packing { Draft }
+import ./settling { Stack }
 
 // Which glyph of a pair is being grouped.
 type Side = first | second
@@ -12,42 +16,49 @@ type Side = first | second
 // glyphs between the classes that it found.
 //
 // A glyph stays in the class of its entry in `bases`, unless one of its own takes fewer entries.
-pub fn compress(wanted: Goals, bases: [GlyphId], seconds: Classes) -> Table {
-  (firsts, next_seconds) = group_afresh(wanted, bases, seconds)
-  first_try = kerning.pack(wanted, firsts, next_seconds)
-  grouped = shorten(wanted, first_try, last => group_afresh(wanted, bases, last.seconds))
-  shorten(wanted, grouped, last => improve(wanted, bases, last))
+pub fn compress<T: Lane>(wanted: Goals<T>, bases: [GlyphId], seconds: Classes) -> Table {
+  first_try = group_afresh(wanted, bases, seconds)
+  grouped = shorten(first_try, last => group_afresh(wanted, bases, last.seconds))
+  shorten(grouped, last => improve(wanted, bases, last)).finish(wanted)
 }
 
 // Takes proposals for as long as each saves more than a hundredth of the table.
-fn shorten(wanted: Goals, take start: Table, propose: fn(Table) -> (Classes, Classes)) -> Table {
+fn shorten<T: Lane>(take start: Draft<T>, propose: fn(Draft<T>) -> Draft<T>) -> Draft<T> {
   var best = start
   loop {
-    (firsts, seconds) = propose(best)
-    next = kerning.pack(wanted, firsts, seconds)
-    saved = best.entry_count() - next.entry_count()
+    next = propose(best)
+    saved = best.entries - next.entries
     if saved > 0 { best = next }
-    if saved * 100 <= best.entry_count() { return best }
+    if saved * 100 <= best.entries { return best }
   }
 }
 
-fn group_afresh(wanted: Goals, bases: [GlyphId], seconds: Classes) -> (Classes, Classes) {
+fn group_afresh<T: Lane>(wanted: Goals<T>, bases: [GlyphId], seconds: Classes) -> Draft<T> {
   firsts = regroup(wanted, :first, bases, seconds, [])
-  (firsts, regroup(wanted, :second, bases, firsts, []))
+  next_seconds = regroup(wanted, :second, bases, firsts, [])
+  packing.draft(wanted, firsts, next_seconds)
 }
 
 // A class was founded on one glyph's values. This offers every glyph the values that the classes
 // ended up with.
-fn improve(wanted: Goals, bases: [GlyphId], start: Table) -> (Classes, Classes) {
-  rows = start.cells.map(row => start.seconds.class_of.map(class => row[class]))
-  firsts = regroup(wanted, :first, bases, start.seconds, rows)
-
-  cells = kerning.best_cells(wanted, firsts, start.seconds)
-  columns = List.filled_by(start.seconds.members.size, column => {
-    firsts.class_of.map(class => cells[class][column])
+fn improve<T: Lane>(wanted: Goals<T>, bases: [GlyphId], start: Draft<T>) -> Draft<T> {
+  rows = List.filled_by(start.cells.width, first => {
+    start.seconds.class_of.map(second => at(start.cells, first, second))
   })
 
-  (firsts, regroup(wanted, :second, bases, firsts, columns))
+  firsts =
+    regroup(wanted, :first, bases, start.seconds, rows.map(row => row.map(n => i32(n.int()))))
+  cells = packing.draft(wanted, firsts, start.seconds).cells
+  columns = List.filled_by(start.seconds.members.size, second => {
+    firsts.class_of.map(first => i32(at(cells, first, second).int()))
+  })
+
+  seconds = regroup(wanted, :second, bases, firsts, columns)
+  packing.draft(wanted, firsts, seconds)
+}
+
+fn at<T: Lane>(numbers: Grid<T>, column: Size, row: Size) -> T {
+  numbers.strips[column / lanes][row][column % lanes]
 }
 
 // The adjustments that a class gives its members, against each glyph on the other side.
@@ -61,35 +72,49 @@ data Applicant {
   entries: Int,   // what that class would add to the table
 }
 
-fn Applicant.of(wanted: Goals, side: Side, glyph: GlyphId, others: Classes) -> Applicant {
-  line = if side is :first { wanted[glyph] } else { wanted.map(row => row[glyph]) }
-  var cell = Cell()
-  settlements = others.members.map(members => {
-    cell.clear()
-    for other in members { cell.add(line[other]) }
-    cell.settle()
+fn Applicant.of<T: Lane>(
+  wanted: Goals<T>,
+  side: Side,
+  glyph: GlyphId,
+  others: Classes,
+) -> Applicant {
+  codes = List.filled_by(wanted.codes.width, other => {
+    if side is :first { at(wanted.codes, glyph, other) } else { at(wanted.codes, other, glyph) }
   })
 
+  var stack = Stack(wanted.tolerance)
+  settlements = others.members.map(members => {
+    stack.clear()
+    for part in members.chunks(lanes) {
+      var row = [goals.filler<T>(); lanes]
+      for k, other in part { row[k] = codes[other] }
+      stack.push(row)
+    }
+
+    stack.settle_together()
+  })
+
+  line = codes.map(code => goals.decode(code, wanted.tolerance))
   Applicant {
-    lows: line.map(goal => goal.low),
-    highs: line.map(goal => goal.high),
-    values: others.class_of.map(class => settlements[class].value),
+    lows: line.map(goal => i32(goal.low.int())),
+    highs: line.map(goal => i32(goal.high.int())),
+    values: others.class_of.map(class => i32(settlements[class].value.int())),
     entries: settlements.sum(settlement => settlement.entries),
   }
 }
 
 // Each glyph joins the class that gives it the fewest exceptions, or founds one if that's cheaper.
 // `offers` has the classes that exist already.
-fn regroup(
-  wanted: Goals,
+fn regroup<T: Lane>(
+  wanted: Goals<T>,
   side: Side,
   bases: [GlyphId],
   others: Classes,
   take offers: List<Offer>,
 ) -> Classes {
   // Base letters go first, so that their accents can follow them.
-  order = List.filled_by(wanted.size, id => id).sorted_by(id => bases[id] != id)
-  var labels: List<Size> = List.filled(wanted.size, 0)
+  order = List.filled_by(bases.size, id => id).sorted_by(id => bases[id] != id)
+  var labels: List<Size> = List.filled(bases.size, 0)
   for batch in order.chunks(batch_size) {
     known = offers.size
     searches = parallel.map(batch, glyph => {

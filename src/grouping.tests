@@ -1,19 +1,20 @@
-import ./helpers { about, any_goals, between, exceptions_of }
+import ./helpers { about, any_goals, between, exceptions_of, goals_of, unpacked }
 
 fn each_alone(glyph_count: Int) -> List<GlyphId> { List.filled_by(glyph_count, id => id) }
 
-fn compressed(wanted: Goals) -> Table {
-  compress(wanted, each_alone(wanted.size), Classes.of(each_alone(wanted.size)))
+fn compressed(wanted: Goals<i16>) -> Table {
+  compress(wanted, each_alone(wanted.codes.width), Classes.of(each_alone(wanted.codes.width)))
 }
+
+fn entry_count(packed: Table) -> Int { packed.class_pair_count() + packed.exception_count() }
 
 test "finds the classes behind noisy adjustments, and a stray pair is an exception" {
   values = [[-40, 0, 70], [30, -90, 0]]
-  var wanted = List.filled_by(24, first => {
-    List.filled_by(24, second => about(values[first % 2][second % 3] + (first * second) % 5 - 2, 5))
-  })
+  packed = compressed(goals_of<i16>(24, 5, (first, second) => {
+    usual = values[first % 2][second % 3] + (first * second) % 5 - 2
+    about(if (first, second) == (9, 13) { 200 } else { usual }, 5)
+  }))
 
-  wanted[9][13] = about(200, 5)
-  packed = compressed(wanted)
   expect packed.firsts.class_of == List.filled_by(24, id => id % 2)
   expect packed.seconds.class_of == List.filled_by(24, id => id % 3)
   expect packed.class_pair_count() == 4 and exceptions_of(packed) == [(9, 13, 200)]
@@ -22,12 +23,11 @@ test "finds the classes behind noisy adjustments, and a stray pair is an excepti
 test "an accented letter leaves its base's class only on the side where it differs a lot" {
   // Glyphs 1 and 2 are accents of glyph 0. The first collides with one glyph, the second with
   // eight.
-  var wanted = List.filled_by(16, first => {
-    List.filled_by(16, second => about((10 - first / 8 * 20) * (1 + second / 8), 0))
+  wanted = goals_of<i16>(16, 0, (first, second) => {
+    collides = (first == 1 and second == 8) or (first == 2 and second >= 8)
+    about(if collides { 80 } else { (10 - first / 8 * 20) * (1 + second / 8) }, 0)
   })
 
-  wanted[1][8] = about(80, 0)
-  for second in 8..16 { wanted[2][second] = about(80, 0) }
   var bases = each_alone(16)
   (bases[1], bases[2]) = (0, 0)
   packed = compress(wanted, bases, Classes.of(each_alone(16).map(id => id / 8)))
@@ -37,9 +37,9 @@ test "an accented letter leaves its base's class only on the side where it diffe
 }
 
 test "the table is never longer than a list of the pairs that need adjusting" (size: u8) {
-  wanted = any_goals(1 + size % 12)
-  expect compressed(wanted).entry_count()
-    <= wanted.sum(row => row.count(goal => not goal.allows(0)))
+  wanted = any_goals<i16>(1 + size % 12, 1)
+  expect entry_count(compressed(wanted))
+    <= unpacked(wanted).sum(row => row.count(goal => not goal.allows(0)))
 }
 
 test "misses equals a plain count, across stretches" (_seed: u8) {
@@ -59,18 +59,16 @@ test "misses equals a plain count, across stretches" (_seed: u8) {
 test "finds the same classes whichever batch founds them" {
   // A new class begins every 25 glyphs, so some have members on both sides of a batch's end.
   size = 2 * batch_size + 5
-  wanted = List.filled_by(size, first => {
-    List.filled_by(size, second => about(10 * (1 + first / 25) + second % 2 * 100, 0))
-  })
+  packed = compressed(goals_of<i16>(size, 0, (first, second) => {
+    about(10 * (1 + first / 25) + second % 2 * 100, 0)
+  }))
 
-  packed = compressed(wanted)
   expect packed.firsts.class_of == List.filled_by(size, id => id / 25)
-  expect packed.entry_count() == 6 * 2
+  expect entry_count(packed) == 6 * 2
 }
 
 test "a glyph in the wrong class is moved" {
-  wanted = List.filled_by(8, first => List.filled(8, about(if first < 4 { 10 } else { 50 }, 0)))
-  start = kerning.pack(wanted, Classes.of([0, 0, 0, 1, 1, 1, 1, 1]), Classes.of(List.filled(8, 0)))
-  (firsts, seconds) = improve(wanted, each_alone(8), start)
-  expect start.entry_count() == 10 and kerning.pack(wanted, firsts, seconds).entry_count() == 2
+  wanted = goals_of<i16>(8, 0, (first, _) => about(if first < 4 { 10 } else { 50 }, 0))
+  start = packing.draft(wanted, Classes.of([0, 0, 0, 1, 1, 1, 1, 1]), Classes.of(List.filled(8, 0)))
+  expect start.entries == 10 and improve(wanted, each_alone(8), start).entries == 2
 }

@@ -3,8 +3,9 @@ import sim
 import ./bitmaps { Bitmap }
 import ./font { Font, Glyph }
 import ./goals { Goal, Goals }
+import ./grid { Grid }
 import ./kerning { Table }
-import ./lanes { Lane }
+import ./lanes { Lane, lanes }
 import ./measure { Measure, Ruler }
 import ./rules { Rules }
 import ./spacing
@@ -79,14 +80,37 @@ pub fn goal_of<T: Lane>(code: T, tolerance: Int) -> Goal {
   Goal { low: i32(goal.low.int()), ideal: i32(goal.ideal.int()), high: i32(goal.high.int()) }
 }
 
-pub fn about(ideal: Int, tolerance: Int) -> Goal {
-  Goal { low: i32(ideal - tolerance), ideal: i32(ideal), high: i32(ideal + tolerance) }
+pub fn about(ideal: Int, tolerance: Int) -> i16 { goals.about(i16(ideal), -999, i16(tolerance)) }
+
+pub fn goals_of<T: Lane>(glyph_count: Int, tolerance: Int, code_of: fn(Int, Int) -> T) -> Goals<T> {
+  var strips = List.filled(
+    glyph_count.ceil_div(lanes),
+    List.filled(glyph_count + 1, [goals.filler<T>(); lanes]),
+  )
+  for first in 0..glyph_count {
+    for second in 0..glyph_count {
+      strips[first / lanes][second][first % lanes] = code_of(first, second)
+    }
+  }
+
+  Goals { codes: Grid { width: glyph_count, strips }, tolerance: T.of(tolerance) }
 }
 
-pub fn any_goal() -> Goal { about(between(-9, 9), between(0, 3)) }
+// The glyphs are of a few kinds or of many, and those of a kind have much the same goals.
+pub fn any_goals<T: Lane>(glyph_count: Int, scale: Int) -> Goals<T> {
+  (kind_count, spread, tolerance) = (between(1, glyph_count), between(0, 3), between(0, 3) * scale)
+  middles = List.filled_by(kind_count * kind_count, _ => between(-9, 9) * scale)
+  kinds = List.filled_by(glyph_count, _ => between(0, between(0, kind_count - 1)))
+  goals_of(glyph_count, tolerance, (first, second) => {
+    any_code<T>(middles[kinds[first] * kind_count + kinds[second]], spread * scale, tolerance)
+  })
+}
 
-pub fn any_goals(glyph_count: Int) -> Goals {
-  List.filled_by(glyph_count, _ => List.filled_by(glyph_count, _ => any_goal()))
+pub fn unpacked<T: Lane>(wanted: Goals<T>) -> List<List<Goal>> {
+  List.filled_by(wanted.codes.width, first => {
+    rows = wanted.codes.strips[first / lanes][..wanted.codes.width]
+    rows.map(row => goal_of(row[first % lanes], wanted.tolerance.int()))
+  })
 }
 
 // The lower left corner of each pixel of ink, in font units, with the pen at `pen`.

@@ -1,7 +1,5 @@
 // The table of adjustments: one value for each pair of classes, and exceptions for single pairs.
-import parallel
 import ./font { GlyphId }
-import ./goals { Goal, Goals }
 import ./lanes { Lane, Row, filled }
 
 // A division of the glyphs into classes, for one side of a pair.
@@ -37,14 +35,20 @@ pub fn Table.adjustment(self, first: GlyphId, second: GlyphId) -> i32 {
   }
 }
 
-// The adjustments of up to 32 first glyphs, one in each lane, against each second glyph.
-pub fn Table.strip<T: Lane>(self, firsts: [GlyphId]) -> List<Row<T>> {
-  var by_class = List.filled(@seconds.members.size, filled<T>(0))
-  for lane, first in firsts {
-    for class, cell in @cells[@firsts.class_of[first]] { by_class[class][lane] = T.of(cell) }
+// The cells of up to 32 first classes, one in each lane, against each second class.
+pub fn Table.class_strip<T: Lane>(self, classes: [Size]) -> List<Row<T>> {
+  var strip = List.filled(@seconds.members.size, filled<T>(0))
+  for lane, first in classes {
+    for second, cell in @cells[first] { strip[second][lane] = T.of(cell) }
   }
 
-  var strip = @seconds.class_of.map(class => by_class[class])
+  strip
+}
+
+// The adjustments of up to 32 first glyphs, one in each lane, against each second glyph.
+pub fn Table.strip<T: Lane>(self, firsts: [GlyphId]) -> List<Row<T>> {
+  cells = @class_strip<T>(firsts.map(first => @firsts.class_of[first]))
+  var strip = @seconds.class_of.map(class => cells[class])
   for lane, first in firsts {
     for exception in @exceptions[first] {
       strip[Int(exception.second)][lane] = T.of(exception.adjustment)
@@ -62,92 +66,3 @@ fn Table.cell(self, first: GlyphId, second: GlyphId) -> i32 {
 pub fn Table.class_pair_count(self) -> Int { @cells.sum(row => row.count(cell => cell != 0)) }
 
 pub fn Table.exception_count(self) -> Int { @exceptions.sum(row => row.size) }
-
-pub fn Table.entry_count(self) -> Int { @class_pair_count() + @exception_count() }
-
-// Any classes will do, since a pair that its cell doesn't suit becomes an exception. Poor classes
-// only make the table longer.
-pub fn pack(wanted: Goals, take firsts: Classes, take seconds: Classes) -> Table {
-  cells = best_cells(wanted, firsts, seconds)
-  exceptions = parallel.filled_by(wanted.size, first => {
-    var found = List<Exception>()
-    for second, goal in wanted[first] {
-      if not goal.allows(cells[firsts.class_of[first]][seconds.class_of[second]]) {
-        found.push(Exception { second: u32(second), adjustment: goal.ideal })
-      }
-    }
-
-    found
-  })
-
-  Table { firsts, seconds, cells, exceptions }
-}
-
-pub fn best_cells(wanted: Goals, firsts: Classes, seconds: Classes) -> List<List<i32>> {
-  parallel.map(firsts.members, rows => {
-    var cell = Cell()
-    seconds.members.map(columns => {
-      cell.clear()
-      for first in rows {
-        for second in columns { cell.add(wanted[first][second]) }
-      }
-
-      cell.settle().value
-    })
-  })
-}
-
-// The goals of the pairs that would share one value. It's cleared and reused, to save allocations.
-pub type Cell { goals: List<Goal> = [], lows: List<i32> = [], highs: List<i32> = [] }
-
-// `entries` counts the exceptions, and the value itself unless it's 0.
-pub data Settlement { value: i32, entries: Int }
-
-pub fn Cell.new() -> Cell { Cell {} }
-
-pub fn Cell.clear(edit self) { @goals.clear() }
-
-pub fn Cell.add(edit self, goal: Goal) { @goals.push(goal) }
-
-// Finds the value that takes the fewest entries. Among equals it prefers 0, and then one near the
-// mean of what the pairs would like.
-pub fn Cell.settle(edit self) -> Settlement {
-  zero = Settlement { value: 0, entries: @goals.count(goal => not goal.allows(0)) }
-  if zero.entries <= 1 { return zero }
-
-  (low, high) = @most_allowed_range()
-  var suited = 0, total = 0
-  for goal in @goals {
-    if goal.allows(low) { (suited, total) = (suited + 1, total + goal.ideal) }
-  }
-
-  entries = 1 + @goals.size - suited
-  if entries >= zero.entries { return zero }
-  Settlement { value: i32((total / suited).clamp(low, high)), entries }
-}
-
-// Returns a range whose every value is allowed by as many goals as any value is.
-fn Cell.most_allowed_range(edit self) -> (i32, i32) {
-  // Usually the goals all overlap, and nothing has to be sorted.
-  var low = i32.min_value(), high = i32.max_value()
-  for goal in @goals { (low, high) = (max(low, goal.low), min(high, goal.high)) }
-  if low <= high { return (low, high) }
-
-  @lows.clear()
-  @highs.clear()
-  for goal in @goals {
-    @lows.push(goal.low)
-    @highs.push(goal.high)
-  }
-
-  @lows.sort()
-  @highs.sort()
-  var ended = 0, most = 0
-  for started, start in @lows {
-    while @highs[ended] < start { ended += 1 }
-    open = started + 1 - ended
-    if open > most { (most, low, high) = (open, start, @highs[ended]) }
-  }
-
-  (low, high)
-}

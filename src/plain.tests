@@ -1,10 +1,13 @@
 // The plain way from a font to its table, a pair at a time. The program has to give exactly the
 // same answers.
 import ./font { Font, GlyphId, Length }
-import ./goals { Band, Goal, Goals }
+import ./goals { Band, Goal }
 import ./helpers { plain_measure }
 import ./measure { Gap, Measure }
 import ./rules { Pair, Rules }
+
+// `goals[first][second]`
+pub type Goals = List<List<Goal>>
 
 // `classes[glyph]`. Classes are numbered in order of their first glyphs.
 pub type Classes = List<Size>

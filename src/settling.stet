@@ -22,6 +22,8 @@ pub inline fn Stack.clear<T: Lane>(edit self) { @codes.clear() }
 
 pub inline fn Stack.push<T: Lane>(edit self, codes: Row<T>) { @codes.push(codes) }
 
+pub inline fn Stack.extend<T: Lane>(edit self, codes: [Row<T>]) { @codes.extend(codes) }
+
 // - `entries` counts the exceptions, and the value itself unless it's 0.
 // - No value suits more than `suited` of the `pairs`, and none outside `low..=high` suits any.
 pub data Settlement<V, N> { value: V, entries: N, pairs: N, suited: N, low: V, high: V }

@@ -1,5 +1,5 @@
 import ./goals { Goal }
-import ./helpers { any_code, between, goal_of }
+import ./helpers { about, any_code, between, goal_of }
 import ./plain
 
 // The other lanes have fillers.
@@ -15,8 +15,6 @@ fn settled(codes: [i16], tolerance: i16) -> (Int, Int) {
   expect together.value == apart.value[3] and together.entries == apart.entries[3]
   (together.value, together.entries)
 }
-
-fn about(ideal: i16, tolerance: i16) -> i16 { goals.about(ideal, -999, tolerance) }
 
 test "a cell takes the mean of its pairs, as far as they allow it" {
   expect settled([about(20, 9), about(26, 9), about(90, 9)], 9) == (23, 2)

@@ -1,13 +1,13 @@
 // From the glyphs' edges to the finished table.
 import parallel
-import ./font { Font, GlyphId, Length }
-import ./goals { Band }
+import ./font { Font, GlyphId }
+import ./goals { Band, Goals }
 import ./grid { Grid }
 import ./grouping
 import ./kerning { Classes, Table }
 import ./lanes { Lane, Row, filled, lanes }
 import ./measure { Ruler }
-import ./rules { Pair, Rules }
+import ./rules { Rules }
 
 // Whether the whole job can be done in lanes of T.
 pub fn fits<T: Lane>(face: Font, wishes: Rules) -> Bool {
@@ -25,27 +25,14 @@ pub fn solve<T: Lane>(ruler: Ruler<T>, wishes: Rules) -> Table {
   ids = first_ids(bases.size)
   unaccented = ids.filter(id => bases[id] == id)
   each_alone = first_ids(unaccented.size)
-  by_shape = build_grid<T>(unaccented, firsts => deriver.by_shape(firsts, unaccented, band))
-  base_table = grouping.compress(deriver.unpack(by_shape), each_alone, Classes.of(each_alone))
+  by_shape = deriver.build(unaccented, firsts => deriver.by_shape(firsts, unaccented, band))
+  base_table = grouping.compress(by_shape, each_alone, Classes.of(each_alone))
 
   // Where each glyph's base letter is in `base_table`.
   places = bases.map(base => Size(unaccented.partition_point(id => id < base)))
-  wanted = build_grid<T>(ids, firsts => deriver.by_base(firsts, base_table, places))
+  wanted = deriver.build(ids, firsts => deriver.by_base(firsts, base_table, places))
   seconds = Classes.of(places.map(place => base_table.seconds.class_of[place]))
-  grouping.compress(deriver.unpack(wanted), bases, seconds)
-}
-
-fn Deriver.unpack<T: Lane>(self, wanted: Grid<T>) -> goals.Goals {
-  parallel.filled_by(wanted.width, first => {
-    wanted.strips[first / lanes][..wanted.width].map(row => {
-      goal = goals.decode(row[first % lanes], T.of(@wishes.tolerance))
-      goals.Goal {
-        low: i32(goal.low.int()),
-        ideal: i32(goal.ideal.int()),
-        high: i32(goal.high.int()),
-      }
-    })
-  })
+  grouping.compress(wanted, bases, seconds)
 }
 
 // Whether every pair has exactly its lock, or keeps the clearance if it has none.
@@ -81,9 +68,13 @@ fn find_pins<T: Lane>(ruler: Ruler<T>, wishes: Rules) -> Pins {
   pins
 }
 
-// A grid of goals has a column for each first glyph, and a row for each second glyph.
-fn build_grid<T: Lane>(ids: [GlyphId], strip_for: pure fn([GlyphId]) -> List<Row<T>>) -> Grid<T> {
-  Grid { width: ids.size, strips: parallel.map(ids.chunks(lanes).list(), strip_for) }
+fn Deriver.build<T: Lane>(
+  self,
+  ids: [GlyphId],
+  strip_for: pure fn([GlyphId]) -> List<Row<T>>,
+) -> Goals<T> {
+  strips = parallel.map(ids.chunks(lanes).list(), strip_for)
+  Goals { codes: Grid { width: ids.size, strips }, tolerance: T.of(@wishes.tolerance) }
 }
 
 fn new_strip<T: Lane>(glyph_count: Size) -> List<Row<T>> {

@@ -1,0 +1,37 @@
+import ./helpers { any_goals, between, exceptions_of, unpacked }
+import ./plain
+
+// Some classes are far larger than others.
+fn any_classes(glyph_count: Int) -> Classes {
+  most = between(0, glyph_count)
+  Classes.of(List.filled_by(glyph_count, _ => Size(between(0, between(0, most)))))
+}
+
+fn expect_plain_table<T: Lane>(glyph_count: Int, scale: Int) {
+  wanted = any_goals<T>(glyph_count, scale)
+  (firsts, seconds) = (any_classes(glyph_count), any_classes(glyph_count))
+  rows = unpacked(wanted)
+  expected = plain.pack(rows, firsts.class_of, seconds.class_of)
+
+  drafted = draft(wanted, firsts, seconds)
+  expect drafted.entries == expected.entry_count()
+  packed = drafted.finish(wanted)
+  expect packed.cells == expected.cells
+  expect exceptions_of(packed)
+    == expected.exceptions.map((pair, units) => (Int(pair.0), Int(pair.1), Int(units)))
+
+  for first, row in rows {
+    for second, goal in row {
+      expect goal.low <= packed.adjustment(first, second) <= goal.high
+    }
+  }
+}
+
+test "any classes give the plain table, in which every pair has what its goal allows" (size: u8) {
+  expect_plain_table<i16>(1 + size % 100, 1)
+  expect_plain_table<i32>(1 + size % 40, 800)
+}
+
+test "so do classes that fill their strips exactly" (_seed: u8) {
+  expect_plain_table<i16>(each(lanes, 2 * lanes, 2 * lanes + 1), 1)
+}
