@@ -5,6 +5,9 @@ import ./lanes { Lane, Row, filled, lanes }
 // rows. After those it has one more, of filler, for `picks` that have nothing else to name.
 pub data Grid<T> { width: Size, strips: List<List<Row<T>>> }
 
+// Which glyph of a pair, or which of its classes. The first picks a column, and the second a row.
+pub type Side = first | second
+
 // Some row numbers, one for each lane of a result.
 pub type Picks = Row<u32>
 
@@ -19,6 +22,13 @@ pub fn picks_of(numbers: [Size], filler: Size) -> Picks {
 pub fn consecutive(first: Size) -> Picks {
   var picks = [u32(0); lanes]
   for k in 0..lanes { picks[k] = u32(first + k) }
+  picks
+}
+
+// The rows from `number * lanes` onward.
+pub fn Grid.block<T: Lane>(self, number: Size) -> Picks {
+  var picks = consecutive(number * lanes)
+  for edit pick in picks { pick = min(pick, u32(@strips[0].size - 1)) }
   picks
 }
 

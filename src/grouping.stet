@@ -1,16 +1,14 @@
 // Finds classes of glyphs that behave alike. This only decides how long the table is: whatever it
 // proposes, `packing` keeps every pair within its goal.
 import parallel
+import ./applicants { Applicant, Match, Panel }
 import ./font { GlyphId }
 import ./goals { Goals }
-import ./grid { Grid }
+import ./grid { Grid, Side }
 import ./kerning { Classes, Table }
-import ./lanes { Lane, lanes }
+import ./lanes { Lane, Row, lanes }
+import ./offers { Offers, Plan }
 import ./packing { Draft }
-import ./settling { Stack }
-
-// Which glyph of a pair is being grouped.
-type Side = first | second
 
 // Groups each side in turn given the other side's classes, beginning from `seconds`. Then it moves
 // glyphs between the classes that it found.
@@ -34,147 +32,166 @@ fn shorten<T: Lane>(take start: Draft<T>, propose: fn(Draft<T>) -> Draft<T>) -> 
 }
 
 fn group_afresh<T: Lane>(wanted: Goals<T>, bases: [GlyphId], seconds: Classes) -> Draft<T> {
-  firsts = regroup(wanted, :first, bases, seconds, [])
-  next_seconds = regroup(wanted, :second, bases, firsts, [])
+  firsts = found_classes(wanted, :first, bases, seconds)
+  next_seconds = found_classes(wanted, :second, bases, firsts)
   packing.draft(wanted, firsts, next_seconds)
 }
 
 // A class was founded on one glyph's values. This offers every glyph the values that the classes
 // ended up with.
 fn improve<T: Lane>(wanted: Goals<T>, bases: [GlyphId], start: Draft<T>) -> Draft<T> {
-  rows = List.filled_by(start.cells.width, first => {
-    start.seconds.class_of.map(second => at(start.cells, first, second))
-  })
-
-  firsts =
-    regroup(wanted, :first, bases, start.seconds, rows.map(row => row.map(n => i32(n.int()))))
-  cells = packing.draft(wanted, firsts, start.seconds).cells
-  columns = List.filled_by(start.seconds.members.size, second => {
-    firsts.class_of.map(first => i32(at(cells, first, second).int()))
-  })
-
-  seconds = regroup(wanted, :second, bases, firsts, columns)
+  firsts = move_glyphs(wanted, :first, bases, start)
+  seconds = move_glyphs(wanted, :second, bases, packing.draft(wanted, firsts, start.seconds))
   packing.draft(wanted, firsts, seconds)
 }
 
-fn at<T: Lane>(numbers: Grid<T>, column: Size, row: Size) -> T {
-  numbers.strips[column / lanes][row][column % lanes]
-}
-
-// The adjustments that a class gives its members, against each glyph on the other side.
-type Offer = List<i32>
-
-// One glyph's goals against every other glyph, laid out for vector code.
-data Applicant {
-  lows: List<i32>,
-  highs: List<i32>,
-  values: Offer,  // what it would have in a class of its own
-  entries: Int,   // what that class would add to the table
-}
-
-fn Applicant.of<T: Lane>(
-  wanted: Goals<T>,
-  side: Side,
-  glyph: GlyphId,
-  others: Classes,
-) -> Applicant {
-  codes = List.filled_by(wanted.codes.width, other => {
-    if side is :first { at(wanted.codes, glyph, other) } else { at(wanted.codes, other, glyph) }
-  })
-
-  var stack = Stack(wanted.tolerance)
-  settlements = others.members.map(members => {
-    stack.clear()
-    for part in members.chunks(lanes) {
-      var row = [goals.filler<T>(); lanes]
-      for k, other in part { row[k] = codes[other] }
-      stack.push(row)
-    }
-
-    stack.settle_together()
-  })
-
-  line = codes.map(code => goals.decode(code, wanted.tolerance))
-  Applicant {
-    lows: line.map(goal => i32(goal.low.int())),
-    highs: line.map(goal => i32(goal.high.int())),
-    values: others.class_of.map(class => i32(settlements[class].value.int())),
-    entries: settlements.sum(settlement => settlement.entries),
-  }
-}
-
-// Each glyph joins the class that gives it the fewest exceptions, or founds one if that's cheaper.
-// `offers` has the classes that exist already.
-fn regroup<T: Lane>(
+// A glyph's own value against a class of one is always 0, since an exception is no longer.
+fn found_classes<T: Lane>(
   wanted: Goals<T>,
   side: Side,
   bases: [GlyphId],
   others: Classes,
-  take offers: List<Offer>,
 ) -> Classes {
-  // Base letters go first, so that their accents can follow them.
-  order = List.filled_by(bases.size, id => id).sorted_by(id => bases[id] != id)
-  var labels: List<Size> = List.filled(bases.size, 0)
-  for batch in order.chunks(batch_size) {
-    known = offers.size
-    searches = parallel.map(batch, glyph => {
-      applicant = Applicant.of(wanted, side, glyph, others)
-      choice = applicant.choose(offers, 0, Choice { class: none, most: applicant.entries })
-      (applicant, choice)
-    })
+  plan = Plan.of(others, has_lone: false)
+  Round { wanted, side, bases, plan }.regroup(Offers<T>(plan))
+}
 
-    for i, (applicant, choice) in searches {
-      (glyph, base) = (batch[i], bases[batch[i]])
-      if base != glyph and applicant.misses(offers[labels[base]], applicant.entries) is not none {
-        labels[glyph] = labels[base]
-      } else if applicant.choose(offers, known, choice).class is some(class) {
-        labels[glyph] = class
-      } else {
-        labels[glyph] = offers.size
-        offers.push(applicant.values)
-      }
+fn move_glyphs<T: Lane>(
+  wanted: Goals<T>,
+  side: Side,
+  bases: [GlyphId],
+  start: Draft<T>,
+) -> Classes {
+  plan = Plan.of(if side is :first { start.seconds } else { start.firsts }, has_lone: true)
+  count = if side is :first { start.firsts.members.size } else { start.seconds.members.size }
+  known = Offers.of<T>(plan, count, block => {
+    if side is :first { return start.cells.strips[block] }
+    var strip = List<Row<T>>()
+    start.cells.turn(start.cells.block(block), edit strip)
+    strip
+  })
+
+  Round { wanted, side, bases, plan }.regroup(known)
+}
+
+// The grouping of one side, given the classes of the other.
+data Round<T> { wanted: read Goals<T>, side: Side, bases: [GlyphId], plan: read Plan }
+
+// This many panels search the known classes at once, on all cores.
+const batch_size = 8
+
+// One panel's part in a batch.
+data Desk<T: Lane> { panel: Panel<T>, applicant: Applicant<T>, cases: List<Case> = [] }
+
+data Case {
+  glyph: GlyphId,
+  best: Match?,              // among the classes from before the batch
+  is_final: Bool,            // whether it follows its base, whatever else there is
+  rivals: List<Match> = [],  // the better offers of glyphs that are ahead of it in the batch
+}
+
+// Each glyph in turn joins the class that gives it the fewest exceptions, or founds one if that's
+// cheaper. `known` has the classes that exist already.
+fn Round.regroup<T: Lane>(self, take known: Offers<T>) -> Classes {
+  ids = List.filled_by(@bases.size, id => Size(id))
+  var labels: List<Size> = List.filled(ids.size, 0)
+  var desks = parallel.filled_by(min(batch_size, ids.size.ceil_div(lanes)), _ => {
+    Desk { panel: Panel(@wanted.tolerance, @plan), applicant: Applicant<T>() }
+  })
+
+  // Base letters go first, so that their accents can follow them.
+  for is_accented in [false, true] {
+    glyphs = ids.filter(id => (@bases[id] != id) == is_accented)
+    for batch in glyphs.chunks_by(id => id / lanes).chunks(batch_size) {
+      edit in_use = desks[..batch.size]
+      in_use.parallel_each((i, edit desk) => @search(edit desk, batch[i], known, labels))
+      @find_rivals(edit in_use)
+      decide(in_use, edit known, edit labels)
     }
   }
 
   Classes.of(labels)
 }
 
-// This many glyphs search the known classes at once, on all cores. Each then only has to look at
-// the classes that its batch has founded, so the result is as if they had gone one at a time.
-const batch_size = 64
+// The glyphs are all from one block of 32.
+fn Round.search<T: Lane>(
+  self,
+  edit desk: Desk<T>,
+  glyphs: [GlyphId],
+  known: Offers<T>,
+  labels: [Size],
+) {
+  desk.panel.load(@wanted, @side, glyphs[0] / lanes, @plan)
+  desk.cases.clear()
+  for glyph in glyphs {
+    desk.applicant.load(desk.panel, glyph % lanes)
+    if @bases[glyph] != glyph {
+      offer = labels[@bases[glyph]]
+      misses = desk.applicant.misses(known.values_of(offer), @plan)
+      if misses <= desk.applicant.entries {
+        desk.cases.push(Case { glyph, best: Match { misses, offer }, is_final: true })
+        continue
+      }
+    }
 
-// The best class so far, and the most exceptions that a better one could cause.
-data Choice { class: Size?, most: Int }
-
-// Carries a search on through `offers[start..]`.
-fn Applicant.choose(self, offers: [Offer], start: Size, so_far: Choice) -> Choice {
-  var best = so_far
-  for class in start..offers.size {
-    if @misses(offers[class], best.most) is some(count) { best = Choice { class, most: count - 1 } }
+    desk.cases.push(Case { glyph, best: desk.applicant.best_match(known, @plan), is_final: false })
   }
 
-  best
+  if desk.cases.any(case => case.best is none) { desk.panel.make_offers(@plan) }
 }
 
-// Most classes are a poor match, so the count is tested after this many glyphs, and given up early.
-const stretch = 256
-
-// Counts the exceptions that a class's values would cause, or returns none if that's above `most`.
-simd fn Applicant.misses(self, values: [i32], most: Int) -> Int? {
-  var count = 0
-  for start in 0..values.size by stretch {
-    end = min(start + stretch, values.size)
-    count += count_outside(values[start..end], @lows[start..end], @highs[start..end])
-    if count > most { return none }
+// The offers of the glyphs that found no class. Each founds one, unless an earlier one suits it.
+fn hopeful_offers<T: Lane>(desks: [Desk<T>]) -> List<[Row<T>]> {
+  var found = List<[Row<T>]>()
+  for desk in desks {
+    for case in desk.cases {
+      if case.best is none { found.push(desk.panel.own_offer(case.glyph % lanes)) }
+    }
   }
 
-  count
+  found
 }
 
-inline fn count_outside(values: [i32], lows: [i32], highs: [i32]) -> u32 {
-  require values.size <= stretch, lows.size == values.size, highs.size == values.size
+// Compares each glyph with every class that might be founded before its turn comes.
+fn Round.find_rivals<T: Lane>(self, edit desks: [Desk<T>]) {
+  var hopefuls = Offers<T>(@plan)
+  hopefuls.add_all(hopeful_offers(desks))
+  if hopefuls.count == 0 { return }
 
-  var count: u32 = 0
-  for i, value in values { count += u32((value < lows[i]) | (value > highs[i])) }
-  count
+  counts = desks.map(desk => desk.cases.count(case => case.best is none))
+  desks.parallel_each((i, edit desk) => {
+    var ahead = counts[..i].sum()
+    for edit case in desk.cases {
+      if ahead > 0 and not case.is_final {
+        desk.applicant.load(desk.panel, case.glyph % lanes)
+        most = if case.best is some(best) { best.misses - 1 } else { desk.applicant.entries }
+        case.rivals = desk.applicant.matches(hopefuls, ahead, most, @plan)
+      }
+
+      ahead += Int(case.best is none)
+    }
+  })
+}
+
+// Takes the batch's glyphs in order, so the result is as if they had searched one at a time.
+fn decide<T: Lane>(desks: [Desk<T>], edit known: Offers<T>, edit labels: [Size]) {
+  var founded = List<[Row<T>]>(), label_of_hopeful = List<Size?>()
+  for desk in desks {
+    for case in desk.cases {
+      var best = case.best
+      for rival in case.rivals {
+        label = label_of_hopeful[rival.offer] else continue
+        if best is some(found) and found.misses <= rival.misses { continue }
+        best = Match { ..rival, offer: label }
+      }
+
+      labels[case.glyph] = best?.offer else (known.count + founded.size)
+      if best is none { founded.push(desk.panel.own_offer(case.glyph % lanes)) }
+      if case.best is none {
+        label_of_hopeful.push(if best is none { labels[case.glyph] } else { none })
+      }
+    }
+  }
+
+  known.add_all(founded)
 }

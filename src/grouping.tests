@@ -1,4 +1,5 @@
 import ./helpers { about, any_goals, between, exceptions_of, goals_of, unpacked }
+import ./plain
 
 fn each_alone(glyph_count: Int) -> List<GlyphId> { List.filled_by(glyph_count, id => id) }
 
@@ -42,29 +43,35 @@ test "the table is never longer than a list of the pairs that need adjusting" (s
     <= unpacked(wanted).sum(row => row.count(goal => not goal.allows(0)))
 }
 
-test "misses equals a plain count, across stretches" (_seed: u8) {
-  size = each(1, stretch - 1, stretch, 2 * stretch + 3)
-  values = List.filled_by(size, _ => i32(between(-2, 2)))
-  applicant = Applicant {
-    lows: List.filled(size, -1),
-    highs: List.filled(size, 1),
-    values: [],
-    entries: 0,
+fn expect_plain_classes<T: Lane>(glyph_count: Int, scale: Int) {
+  wanted = any_goals<T>(glyph_count, scale)
+  var bases = each_alone(glyph_count)
+  for id in 0..glyph_count {
+    base = between(0, glyph_count - 1)
+    if between(0, 3) == 0 and bases.count(other => other == id) == 1 { bases[id] = bases[base] }
   }
 
-  count = values.count(value => value.abs() == 2)
-  expect applicant.misses(values, count) == count and applicant.misses(values, count - 1) is none
+  most = between(0, glyph_count)
+  seconds = Classes.of(bases.map(_ => Size(between(0, most))))
+  expected = plain.compress(unpacked(wanted), bases, seconds.class_of)
+  packed = compress(wanted, bases, seconds)
+  expect packed.firsts.class_of == expected.firsts and packed.seconds.class_of == expected.seconds
+}
+
+test "finds exactly the classes that the plain version does" (size: u8) {
+  expect_plain_classes<i16>(1 + size % 80, 1)
+  expect_plain_classes<i32>(1 + size % 20, 800)
 }
 
 test "finds the same classes whichever batch founds them" {
   // A new class begins every 25 glyphs, so some have members on both sides of a batch's end.
-  size = 2 * batch_size + 5
+  size = batch_size * lanes + 30
   packed = compressed(goals_of<i16>(size, 0, (first, second) => {
-    about(10 * (1 + first / 25) + second % 2 * 100, 0)
+    about(10 * (1 + first / 25) + second % 2 * 125, 0)
   }))
 
   expect packed.firsts.class_of == List.filled_by(size, id => id / 25)
-  expect entry_count(packed) == 6 * 2
+  expect entry_count(packed) == 12 * 2
 }
 
 test "a glyph in the wrong class is moved" {

@@ -1,0 +1,236 @@
+// Compares glyphs' goals with the offers of classes.
+//
+// Counting an offer's misses takes a pass over the whole font. Most offers never need one, since
+// their values for the key classes already show that they'd miss too many.
+import masks
+import ./goals { Goals }
+import ./grid { Side }
+import ./lanes { Lane, Row, filled, highest, lanes, least_of }
+import ./offers { Offers, Plan, max_key_classes, sheaf_rows, sheaf_size }
+import ./settling { Stack }
+
+// An offer, and how many of an applicant's pairs it would make into exceptions.
+pub data Match { misses: Int, offer: Size }
+
+// A value outside `low..=high` misses at least `weight` more of a key class than it has to.
+data Hull<T> { low: T, high: T, weight: u8 }
+
+// Up to 32 glyphs that are looking for classes. It's reused for the next 32, to save allocations.
+pub type Panel<T: Lane> {
+  tolerance: T,
+  entries: Row<i32> = [0; lanes],   // what a class of its own would add to the table
+  floors: Row<i32> = [0; lanes],    // no offer has fewer misses
+  ceilings: Row<i32> = [0; lanes],  // the misses of an offer that suits nothing in the layout
+  hulls: List<(Row<T>, Row<T>, Row<u8>)> = [],
+  values: List<Row<T>> = [],      // what each would have, against each class on the other side
+  own_offers: List<Row<T>> = [],  // the same, with the lanes taken apart
+  lines: List<Row<T>> = [],       // each one's codes, in the plan's layout
+  strip: List<Row<T>> = [],
+  stack: Stack<T>,
+}
+
+pub fn Panel.new<T: Lane>(tolerance: T, plan: Plan) -> Panel<T> {
+  Panel {
+    tolerance,
+    stack: Stack(tolerance),
+    values: List.filled(plan.shared.size + plan.lone.size + 1, filled<T>(0)),
+    lines: List.filled(lanes * plan.layout.slots.size, filled<T>(0)),
+  }
+}
+
+// Takes on the glyphs from `block * lanes` onward.
+pub simd fn Panel.load<T: Lane>(edit self, wanted: Goals<T>, side: Side, block: Size, plan: Plan) {
+  tolerance = @tolerance
+  require_tolerance(tolerance)
+  if side is :second { wanted.codes.turn(wanted.codes.block(block), edit @strip) }
+  strip = if side is :first { wanted.codes.strips[block][..] } else { @strip[..] }
+
+  var lone_misses = [i32(0); lanes]
+  for glyph in plan.lone {
+    codes = strip[glyph]
+    for k in 0..lanes {
+      lone_misses[k] += if goals.decode(codes[k], tolerance).allows(0) { 0 } else { 1 }
+    }
+  }
+
+  var entries = lone_misses, floors = if plan.has_lone { [i32(0); lanes] } else { lone_misses }
+  laid_out = i32(plan.glyph_count - if plan.has_lone { 0 } else { plan.lone.size })
+  for k in 0..lanes { @ceilings[k] = floors[k] + laid_out }
+
+  @hulls.clear()
+  for i, piece in plan.shared {
+    @stack.clear()
+    for glyph in piece.glyphs { @stack.push(strip[glyph]) }
+    cells = @stack.settle_lanes()
+    @values[piece.class] = cells.value
+    for k in 0..lanes {
+      entries[k] += cells.entries[k]
+      floors[k] += cells.pairs[k] - cells.suited[k]
+    }
+
+    if i < plan.key_count {
+      var weights = [u8(0); lanes]
+      for k in 0..lanes { weights[k] = u8(cells.suited[k].clamp(0, 255)) }
+      @hulls.push((cells.low, cells.high, weights))
+    }
+  }
+
+  (@entries, @floors) = (entries, floors)
+  grid.separate(strip, plan.layout.slots, edit @lines)
+}
+
+// Works out the offer that each glyph would make, if it founded a class.
+pub fn Panel.make_offers<T: Lane>(edit self, plan: Plan) {
+  @own_offers.grow_to(lanes * plan.layout.groups.size, filled<T>(0))
+  grid.separate(@values, plan.layout.groups, edit @own_offers)
+}
+
+pub fn Panel.own_offer<T: Lane>(self, lane: Size) -> [Row<T>] {
+  @own_offers.chunk(lane, @own_offers.size / lanes)
+}
+
+// One glyph of a panel. It's reused too.
+pub type Applicant<T: Lane> {
+  pub readonly entries: Int = 0,
+  floor: Int = 0,
+  ceiling: Int = 0,
+  hulls: List<Hull<T>> = [],
+  goals: List<(Row<T>, Row<T>)> = [],  // the lows and the highs of each slot
+  penalties: List<Row<T>> = [],        // for each offer, the weights of the hulls that it's outside
+}
+
+pub fn Applicant.new<T: Lane>() -> Applicant<T> { Applicant {} }
+
+pub simd fn Applicant.load<T: Lane>(edit self, panel: Panel<T>, lane: masks.Lane32) {
+  tolerance = panel.tolerance
+  require_tolerance(tolerance)
+  (@entries, @floor, @ceiling) = (panel.entries[lane], panel.floors[lane], panel.ceilings[lane])
+  @hulls.clear()
+  for (lows, highs, weights) in panel.hulls {
+    @hulls.push(Hull { low: lows[lane], high: highs[lane], weight: weights[lane] })
+  }
+
+  line = panel.lines.chunk(lane, panel.lines.size / lanes)
+  @goals.grow_to(line.size, (filled<T>(0), filled<T>(0)))
+  edit decoded = @goals[..line.size]
+  for i, codes in line {
+    var lows = filled<T>(0), highs = filled<T>(0)
+    for k in 0..lanes {
+      goal = goals.decode(codes[k], tolerance)
+      (lows[k], highs[k]) = (goal.low, goal.high)
+    }
+
+    decoded[i] = (lows, highs)
+  }
+}
+
+// Counts the exceptions that an offer would cause.
+pub simd fn Applicant.misses<T: Lane>(self, values: [Row<T>], plan: Plan) -> Int {
+  groups = plan.layout.group_of_slot[..@goals.size]
+  var suited = 0
+  for i, (lows, highs) in @goals {
+    row = values[Int(groups[i])]
+    suited += masks.bitmask_x32(k => (lows[k] <= row[k]) & (row[k] <= highs[k])).count_ones()
+  }
+
+  @ceiling - suited
+}
+
+// Sets the penalties of the first `count` offers, and returns one of those with the least.
+inline fn Applicant.screen<T: Lane>(edit self, known: Offers<T>, count: Size) -> Size {
+  require @hulls.size <= max_key_classes
+
+  @penalties.clear()
+  for sheaf in 0..count.ceil_div(sheaf_size) {
+    keys = known.keys_of(sheaf)[..@hulls.size]
+    var sums = [filled<T>(0); sheaf_rows]
+    for i, hull in @hulls {
+      weight = T.of(hull.weight)
+      for r in 0..sheaf_rows {
+        for k in 0..lanes {
+          value = keys[i][r][k]
+          sums[r][k] += if (hull.low <= value) & (value <= hull.high) { 0 } else { weight }
+        }
+      }
+    }
+
+    for r in 0..sheaf_rows { @penalties.push(sums[r]) }
+  }
+
+  @penalties.truncate(count.ceil_div(lanes))
+  if count % lanes != 0 {
+    @penalties[count / lanes][count % lanes..].fill(highest<T>())
+  }
+
+  var least = [highest<T>(); lanes]
+  for row in @penalties {
+    for k in 0..lanes { least[k] = min(least[k], row[k]) }
+  }
+
+  target = least_of(least)
+  for i, row in @penalties {
+    found = masks.bitmask_x32(k => row[k] == target)
+    if found != 0 { return i * lanes + found.trailing_zeros() }
+  }
+
+  0
+}
+
+// A bit for each offer in a Row that could have at most `most` misses.
+inline fn Applicant.passing<T: Lane>(self, row: Size, most: Int) -> u64 {
+  allowance = T.of((most - @floor).clamp(-1, 255 * max_key_classes))
+  penalties = @penalties[row]
+  masks.bitmask_x32(k => penalties[k] <= allowance)
+}
+
+// The first offer with the fewest misses, unless a class of its own would take fewer entries.
+pub simd fn Applicant.best_match<T: Lane>(edit self, known: Offers<T>, plan: Plan) -> Match? {
+  if known.count == 0 { return none }
+
+  // The likeliest offer goes first, since a good match rules out most others.
+  likeliest = @screen(known, known.count)
+  var best = Match { misses: @misses(known.values_of(likeliest), plan), offer: likeliest }
+  for row in 0..@penalties.size {
+    var passed = @passing(row, min(best.misses, @entries))
+    while passed != 0 {
+      offer = row * lanes + masks.first_set_bit(passed)
+      passed = masks.clear_first_set_bit(passed)
+      if offer == likeliest { continue }
+
+      misses = @misses(known.values_of(offer), plan)
+      if (misses, offer) < (best.misses, best.offer) {
+        best = Match { misses, offer }
+        passed &= @passing(row, misses)
+      }
+    }
+  }
+
+  if best.misses <= @entries { best } else { none }
+}
+
+// All of the first `count` offers that have at most `most` misses.
+pub simd fn Applicant.matches<T: Lane>(
+  edit self,
+  known: Offers<T>,
+  count: Size,
+  most: Int,
+  plan: Plan,
+) -> List<Match> {
+  _ = @screen(known, count)
+  var found = List<Match>()
+  for row in 0..@penalties.size {
+    var passed = @passing(row, most)
+    while passed != 0 {
+      offer = row * lanes + masks.first_set_bit(passed)
+      passed = masks.clear_first_set_bit(passed)
+      misses = @misses(known.values_of(offer), plan)
+      if misses <= most { found.push(Match { misses, offer }) }
+    }
+  }
+
+  found
+}
+
+inline fn require_tolerance<T: Lane>(tolerance: T) {
+  if not (0 <= tolerance.int() <= goals.max_tolerance<T>()) { panic("the tolerance doesn't fit") }
+}
