@@ -50,9 +50,9 @@ pub fn any_font_file(glyph_count: Int) -> Text {
 
 pub fn solved(face: Font, wishes: Rules) -> Table {
   if spacing.fits<i16>(face, wishes) {
-    spacing.solve(Ruler<i16>(face, wishes.clearance, wishes.depth), wishes)
+    spacing.solve(Ruler<i16>(face, wishes.clearance, wishes.depth), wishes).packed
   } else {
-    spacing.solve(Ruler<i32>(face, wishes.clearance, wishes.depth), wishes)
+    spacing.solve(Ruler<i32>(face, wishes.clearance, wishes.depth), wishes).packed
   }
 }
 

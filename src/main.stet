@@ -1,11 +1,12 @@
 // The command line, and all reading and writing of files.
 import cli
 import io
+import parallel
 import system
 import ./font { Font }
-import ./kerning
+import ./lanes { Lane, lanes }
 import ./lines { Mistake }
-import ./measure
+import ./measure { Ruler }
 import ./proofing
 import ./report
 import ./rules { Rules }
@@ -47,7 +48,7 @@ fn main() -> u8 {
 fn run(command: Command) {
   match command {
     :space(font_file, rules_file, outputs) => space(font_file, rules_file, outputs)
-    :measure(font_file, rules_file) => print_measures(font_file, rules_file)
+    :measure(font_file, rules_file) => measure_all(font_file, rules_file)
   }
 }
 
@@ -55,40 +56,44 @@ fn space(font_file: cli.File, rules_file: cli.File, outputs: Outputs) {
   (face, wishes) = read_inputs(font_file, rules_file)
   refuse_overwriting([font_file, rules_file], outputs)
 
-  measures = measure.all_pairs(face, wishes.clearance, wishes.depth)
-  packed = solve(face, wishes) catch Mistake(e) { fail blame(rules_file, e) }
-  write(outputs.table, report.table_text(face, packed))
+  {
+    if spacing.fits<i16>(face, wishes) {
+      write_outputs(Ruler<i16>(face, wishes.clearance, wishes.depth), wishes, outputs)
+    } else {
+      write_outputs(Ruler<i32>(face, wishes.clearance, wishes.depth), wishes, outputs)
+    }
+  } catch Mistake(e) {
+    fail blame(rules_file, e)
+  }
+}
+
+fn write_outputs<T: Lane>(ruler: Ruler<T>, wishes: Rules, outputs: Outputs) {
+  solution = spacing.solve(ruler, wishes)
+  write(outputs.table, report.table_text(ruler.face, solution.packed))
   if outputs.proof is not none {
-    sections = proofing.sections(face, measures, wishes, packed, outputs.proof_pairs)
-    write(outputs.proof, sheet.draw(face, packed, wishes.clearance, sections))
+    sections = proofing.sections(ruler, wishes, solution, outputs.proof_pairs)
+    write(outputs.proof, sheet.draw(ruler.face, solution.packed, wishes.clearance, sections))
   }
 
-  for warning in report.warnings(face, measures, wishes) { io.print_error("warning: {warning}") }
-  io.print_error(report.summary(packed))
+  for warning in report.warnings(ruler, wishes) { io.print_error("warning: {warning}") }
+  io.print_error(report.summary(solution.packed))
 }
 
-fn solve(face: Font, wishes: Rules) -> kerning.Table {
-  if spacing.fits<i16>(face, wishes) {
-    spacing.solve(measure.Ruler<i16>(face, wishes.clearance, wishes.depth), wishes)
-  } else {
-    spacing.solve(measure.Ruler<i32>(face, wishes.clearance, wishes.depth), wishes)
-  }
-}
-
-fn print_measures(font_file: cli.File, rules_file: cli.File) {
+fn measure_all(font_file: cli.File, rules_file: cli.File) {
   (face, wishes) = read_inputs(font_file, rules_file)
-  measures = measure.all_pairs(face, wishes.clearance, wishes.depth)
-  io.with_stdout(add => {
-    add("first\tsecond\tgap\theight\twhite\n")
-    for first, row in measures {
-      var text = ""
-      for second, pair in row {
-        text.add("{face.glyphs[first].name}\t{face.glyphs[second].name}\t")
-        if pair.gap is some(gap) { text.add_int(gap) } else { text.add("none") }
-        text.add("\t{Int(pair.shared_rows) * face.pixel}\t{pair.white * face.pixel}\n")
-      }
+  if measure.fits<i16>(face, wishes.depth) {
+    print_measures(Ruler<i16>(face, wishes.clearance, wishes.depth))
+  } else {
+    print_measures(Ruler<i32>(face, wishes.clearance, wishes.depth))
+  }
+}
 
-      add(text)
+fn print_measures<T: Lane>(ruler: Ruler<T>) {
+  ids = List.filled_by(ruler.face.glyphs.size, id => Size(id))
+  io.with_stdout(add => {
+    add(report.measures_heading)
+    for batch in ids.chunks(lanes).list().chunks(4) {
+      for text in parallel.map(batch, firsts => report.measures_text(ruler, firsts)) { add(text) }
     }
   }) catch e {
     fail Failure { exit_code: cannot_write, message: "{e}" }

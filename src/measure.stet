@@ -24,22 +24,6 @@ pub data Measure {
   white: Int,
 }
 
-// `measures[first][second]`, by GlyphId.
-pub type Measures = List<List<Measure>>
-
-pub fn all_pairs(face: Font, clearance: Length, depth: Length) -> Measures {
-  if fits<i16>(face, depth) {
-    Ruler<i16>(face, clearance, depth).all_pairs()
-  } else {
-    Ruler<i32>(face, clearance, depth).all_pairs()
-  }
-}
-
-fn Ruler.all_pairs<T: Lane>(self) -> Measures {
-  ids = List.filled_by(@lefts.size, id => Size(id))
-  parallel.map(ids.chunks(lanes).list(), firsts => @rows(firsts)).flatten()
-}
-
 // Measures any pairs of one font. That's quicker than storing and fetching millions of them.
 pub type Ruler<T: Lane> {
   pub readonly face: read Font,
@@ -216,6 +200,14 @@ pub simd fn Ruler.rows<T: Lane>(self, firsts: [GlyphId]) -> List<List<Measure>> 
   }
 
   rows
+}
+
+// The gaps between up to `lanes` first glyphs and every glyph. `gap_of` reads them.
+pub simd fn Ruler.gap_strip<T: Lane>(self, firsts: [GlyphId]) -> List<Row<T>> {
+  block = @block(firsts)
+  var strip = List.filled(@lefts.size, filled<T>(0))
+  for second, edit row in strip { row = @gaps(block, second) }
+  strip
 }
 
 pub simd fn Ruler.pair<T: Lane>(self, first: GlyphId, second: GlyphId) -> Measure {

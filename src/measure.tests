@@ -1,5 +1,9 @@
 import ./helpers { any_font_file, between, plain_measure }
 
+fn Ruler.all_pairs<T: Lane>(self) -> List<List<Measure>> {
+  List.filled_by(@lefts.size, id => Size(id)).chunks(lanes).list().flat_map(firsts => @rows(firsts))
+}
+
 fn expect_plain_results(face: Font, clearance: Length, depth: Length) {
   expected = face.glyphs.map(first => {
     face.glyphs.map(second => plain_measure(first, second, face.pixel, clearance, depth))
@@ -29,11 +33,11 @@ test "a pair, worked by hand" {
     """)
 
   // The rows are 15, 45 and 25 across, and the middle one only counts for 15 + 20.
-  expect all_pairs(face, 10, 20)[0][1] == Measure { gap: 15, shared_rows: 3, white: 75 }
+  expect Ruler<i16>(face, 10, 20).pair(0, 1) == Measure { gap: 15, shared_rows: 3, white: 75 }
 
   // The star is 10 units above the c.
-  expect all_pairs(face, 10, 20)[0][2] == Measure { gap: none, shared_rows: 0, white: 0 }
-  expect all_pairs(face, 11, 20)[0][2] == Measure { gap: 5, shared_rows: 0, white: 0 }
+  expect Ruler<i16>(face, 10, 20).pair(0, 2) == Measure { gap: none, shared_rows: 0, white: 0 }
+  expect Ruler<i16>(face, 11, 20).pair(0, 2) == Measure { gap: 5, shared_rows: 0, white: 0 }
 }
 
 test "every pair equals the plain calculation" (size: u8) {

@@ -1,37 +1,32 @@
 // Chooses what the proof sheet shows. A font has far too many pairs to look at them all.
-import ./font { Font, GlyphId }
+import parallel
+import ./census { Census, Change }
+import ./font { GlyphId }
 import ./kerning { Table }
-import ./measure { Measures }
+import ./lanes { Lane, lanes }
+import ./measure { Gap, Ruler }
 import ./report
 import ./rules { Pair, Rules }
+import ./spacing { Solution }
 
 // Glyphs in a row, which are drawn without and with the table.
 pub data Card { glyphs: List<GlyphId>, captions: List<Text>, is_warning: Bool = false }
 
 pub data Section { title: Text, cards: List<Card> }
 
-// The kinds of change that a typesetter should look at, in the order that they're shown.
-table Change       | title: Str {
-  accent_collision | "Accents that need more room than their base letters"
-  collision        | "Other pairs that were under the clearance"
-  opened           | "Opened for evenness"
-  tightened        | "Tightened for evenness"
-}
-
-data Job { face: read Font, measures: read Measures, wishes: read Rules, packed: read Table }
+data Job<T: Lane> { ruler: read Ruler<T>, wishes: read Rules, packed: read Table }
 
 // Shows up to `most` pairs for each kind of change, and every sample, lock and reference.
-pub fn sections(
-  face: Font,
-  measures: Measures,
+pub fn sections<T: Lane>(
+  ruler: Ruler<T>,
   wishes: Rules,
-  packed: Table,
+  solution: Solution,
   most: Size,
 ) -> List<Section> {
-  job = Job { face, measures, wishes, packed }
+  job = Job { ruler, wishes, packed: solution.packed }
   samples = wishes.samples.map(word => Card { glyphs: word, captions: [] })
   var found: List<Section> = [Section { title: "Samples", cards: samples }]
-  found.append(job.changes(most))
+  found.append(job.changes(solution.census, most))
   found.push(Section { title: "Locked", cards: wishes.locks.map((pair, _) => job.card(pair)) })
   found.push(Section {
     title: "References",
@@ -42,59 +37,113 @@ pub fn sections(
   found
 }
 
-// The pairs that have one kind of change, with the largest one from each pair of classes.
-data Tally { count: Int = 0, largest: Map<(Size, Size), (Int, Pair)> = Map() }
+fn Job.changes<T: Lane>(self, take counted: Census, most: Size) -> List<Section> {
+  var all = counted
+  for pair, _ in @wishes.references {
+    if @wishes.locks.has(pair) { continue }
+    bases = (@ruler.face.bases[pair.0], @ruler.face.bases[pair.1])
+    (change, amount) = classify(
+      adjustment: @packed.adjustment(pair.0, pair.1),
+      inherited: @packed.adjustment(bases.0, bases.1),
+      least: @least(@ruler.pair(pair.0, pair.1).gap),
+    ) else continue
 
-fn Job.changes(self, most: Size) -> List<Section> {
-  var tallies = Change.all.map(_ => Tally {})
-  for first, first_class in @packed.firsts.class_of {
-    for second, second_class in @packed.seconds.class_of {
-      (change, amount) = @change((first, second)) else continue
-      edit tally = tallies[Int(change)]
-      tally.count += 1
-      edit largest =
-        tally.largest.get_or_insert((first_class, second_class), (amount, (first, second)))
-      if amount > largest.0 { largest = (amount, (first, second)) }
-    }
+    all.counts[Int(change)] += 1
+    edit ceiling = all.ceilings[pair.0][Int(change)]
+    ceiling = max(ceiling, amount)
   }
 
-  Change.all.map(change => {
-    tally = tallies[Int(change)]
-    var ranked = tally.largest.values()
-    ranked.sort_by_int(((amount, _)) => -amount)
-    cards = ranked.first_items(most).map(((_, pair)) => @card(pair))
-    Section { title: "{change.title} ({cards.size} of {tally.count})", cards }
+  parallel.map(Change.all, change => {
+    ceilings = all.ceilings.map(sizes => sizes[Int(change)])
+    cards = @largest(change, ceilings, most).map(example => @card(example.pair))
+    Section { title: "{change.title} ({cards.size} of {all.counts[Int(change)]})", cards }
   })
 }
 
-// Returns what the table does to a pair that isn't locked, and by how much.
-fn Job.change(self, pair: Pair) -> (Change, Int)? {
-  if @wishes.locks.has(pair) { return none }
+// The first of the pairs with the largest change in one pair of classes.
+data Example { pair: Pair, amount: Int, earliest: Pair }
 
-  adjustment = Int(@packed.adjustment(pair.0, pair.1))
-  if @measures[pair.0][pair.1].gap is some(gap) {
-    bases = (@face.bases[pair.0], @face.bases[pair.1])
-    if bases != pair {
-      inherited = Int(@packed.adjustment(bases.0, bases.1))
-      if inherited + gap < @wishes.clearance { return (:accent_collision, adjustment - inherited) }
+// Ties go to the classes whose first pair with this kind of change comes first.
+fn Example.rank(self) -> (Int, Pair) { (-@amount, @earliest) }
+
+// Looks at the most promising first classes, until no other could have one of the `most` largest.
+// `ceilings` has the most that each first glyph could have.
+fn Job.largest<T: Lane>(self, change: Change, ceilings: [Int], most: Size) -> List<Example> {
+  var hopes = @packed.firsts.members.map(members => {
+    amount = members.map(first => ceilings[first]).max() else panic("a class has members")
+    Example { pair: (members[0], 0), amount, earliest: (members[0], 0) }
+  })
+
+  hopes.sort_by_int(hope => -hope.amount)
+  var found = List<Example>(), sorted_size = 0
+  for hope in hopes {
+    if hope.amount == 0 or most == 0 { break }
+    if sorted_size == most and found[most - 1].rank() < hope.rank() { break }
+
+    members = @packed.firsts.members[@packed.firsts.class_of[hope.pair.0]]
+    found.append(@examples(change, members.filter(first => ceilings[first] > 0)))
+    if found.size >= most + sorted_size {
+      found.sort_by(example => example.rank())
+      found.truncate(most)
+      sorted_size = most
     }
-
-    if gap < @wishes.clearance { return (:collision, adjustment) }
   }
 
+  found.sort_by(example => example.rank())
+  found.truncate(most)
+  found
+}
+
+// One example for each second class, if any has this change with these glyphs of one first class.
+fn Job.examples<T: Lane>(self, change: Change, members: [GlyphId]) -> List<Example> {
+  bases = @ruler.face.bases
+  var found: List<Example?> = List.filled(@packed.seconds.members.size, none)
+  for firsts in members.chunks(lanes) {
+    gaps = @ruler.gap_strip(firsts)
+    adjustments = @packed.strip<T>(firsts)
+    inherited = @packed.strip<T>(firsts.map(first => bases[first]))
+    for lane, first in firsts {
+      for second, class in @packed.seconds.class_of {
+        (kind, amount) = classify(
+          adjustment: adjustments[second][lane].int(),
+          inherited: inherited[bases[second]][lane].int(),
+          least: @least(measure.gap_of(gaps[second][lane])),
+        ) else continue
+
+        if kind != change or amount <= (found[class]?.amount else 0) { continue }
+        pair = (first, Size(second))
+        if @wishes.locks.has(pair) { continue }
+        found[class] = Example { pair, amount, earliest: found[class]?.earliest else pair }
+      }
+    }
+  }
+
+  found.filter_map(example => example)
+}
+
+// The least adjustment that keeps the clearance.
+fn Job.least<T: Lane>(self, gap: Gap?) -> Int {
+  if gap is some(units) { @wishes.clearance - units } else { Int.min_value() }
+}
+
+// Returns what the table does to a pair that isn't locked, and by how much, which is more than 0.
+// `inherited` is its base pair's adjustment, which is its own if it has no accent.
+inline fn classify(adjustment: Int, inherited: Int, least: Int) -> (Change, Int)? {
+  if inherited < least { return (:accent_collision, adjustment - inherited) }
+  if least > 0 { return (:collision, adjustment) }
   if adjustment == 0 { return none }
   (if adjustment > 0 { Change.opened } else { Change.tightened }, adjustment.abs())
 }
 
-fn Job.card(self, pair: Pair) -> Card {
+fn Job.card<T: Lane>(self, pair: Pair) -> Card {
   adjustment = Int(@packed.adjustment(pair.0, pair.1))
   sign = if adjustment > 0 { "+" } else { "" }
   var card = Card {
     glyphs: [pair.0, pair.1],
-    captions: ["{report.pair_name(@face, pair)} {sign}{adjustment}"],
+    captions: ["{report.pair_name(@ruler.face, pair)} {sign}{adjustment}"],
   }
 
-  if @measures[pair.0][pair.1].gap is some(gap) {
+  if @ruler.pair(pair.0, pair.1).gap is some(gap) {
     card.captions.push("gap {gap} → {adjustment + gap}")
     card.is_warning = adjustment + gap < @wishes.clearance
   }

@@ -1,11 +1,11 @@
-import ./helpers { any_family, carons, solved }
+import ./helpers { any_family, carons }
 import ./plain
 
 fn outline(rules_file: Str, most: Size) -> List<Text> {
   face = font.parse(carons)
   wishes = rules.parse("clearance 10\ntolerance 0\nreference d d\n{rules_file}", face)
-  measures = measure.all_pairs(face, wishes.clearance, wishes.depth)
-  sections(face, measures, wishes, solved(face, wishes), most).map(section => {
+  ruler = Ruler<i16>(face, wishes.clearance, wishes.depth)
+  sections(ruler, wishes, spacing.solve(ruler, wishes), most).map(section => {
     cards =
       section.cards.map(card => card.captions.join(", ") + if card.is_warning { "!" } else { "" })
     "{section.title}: {cards.join("; ")}"
@@ -29,19 +29,28 @@ test "a pair of classes is only shown once" {
     == "Accents that need more room than their base letters (1 of 2): ď d +10, gap 0 → 10"
 }
 
-test "shows the pairs that a plain search finds" (size: u8, most: u8, is_large: Bool) {
-  (font_file, rules_file) = any_family(size % 45, if is_large { 100 } else { 1 })
+fn expect_plain_pairs<T: Lane>(glyph_count: Int, scale: Int, most: Size) {
+  (font_file, rules_file) = any_family(glyph_count, scale)
   face = font.parse(font_file)
   wishes = rules.parse(rules_file, face)
-  measures = measure.all_pairs(face, wishes.clearance, wishes.depth)
-  job = Job { face, measures, wishes, packed: solved(face, wishes) }
+  ruler = Ruler<T>(face, wishes.clearance, wishes.depth)
+  solution = spacing.solve(ruler, wishes)
 
   measured = plain.measures(face, wishes)
   expected = plain.changes(face, measured, wishes, plain.solve(face, measured, wishes))
-  for kind, section in job.changes(most % 20) {
+  for kind, section in Job { ruler, wishes, packed: solution.packed }.changes(
+    solution.census, most,
+  ) {
     (count, pairs) = expected[kind]
     expect section.title.ends_with(" of {count})")
-    expect section.cards.map(card => (card.glyphs[0], card.glyphs[1]))
-      == pairs.first_items(most % 20)
+    expect section.cards.map(card => (card.glyphs[0], card.glyphs[1])) == pairs.first_items(most)
+  }
+}
+
+test "shows the pairs that a plain search finds" (size: u8, most: u8, is_large: Bool) {
+  if is_large {
+    expect_plain_pairs<i32>(size % 45, 100, most % 20)
+  } else {
+    expect_plain_pairs<i16>(size % 45, 1, most % 20)
   }
 }

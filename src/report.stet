@@ -1,7 +1,8 @@
 // The table as text, and what the typesetter is told about it.
-import ./font { Font }
+import ./font { Font, GlyphId }
 import ./kerning { Classes, Table }
-import ./measure { Measures }
+import ./lanes { Lane }
+import ./measure { Ruler }
 import ./rules { Pair, Rules }
 
 // README.md describes the format.
@@ -38,11 +39,29 @@ pub fn pair_name(face: Font, pair: Pair) -> Text {
   "{face.glyphs[pair.0].name} {face.glyphs[pair.1].name}"
 }
 
+pub const measures_heading = "first\tsecond\tgap\theight\twhite\n"
+
+// A line for each pair that begins with one of these glyphs, of which there are at most 32.
+pub fn measures_text<T: Lane>(ruler: Ruler<T>, firsts: [GlyphId]) -> Text {
+  face = ruler.face
+  var text = ""
+  for lane, row in ruler.rows(firsts) {
+    for second, pair in row {
+      text.add("{face.glyphs[firsts[lane]].name}\t{face.glyphs[second].name}\t")
+      if pair.gap is some(gap) { text.add_int(gap) } else { text.add("none") }
+      text.add("\t{Int(pair.shared_rows) * face.pixel}\t{pair.white * face.pixel}\n")
+    }
+  }
+
+  text
+}
+
 // The places where a lock or a reference conflicts with the clearance.
-pub fn warnings(face: Font, measures: Measures, wishes: Rules) -> List<Text> {
+pub fn warnings<T: Lane>(ruler: Ruler<T>, wishes: Rules) -> List<Text> {
+  face = ruler.face
   var found = List<Text>()
   for pair, locked in wishes.locks {
-    if measures[pair.0][pair.1].gap is some(gap) and Int(gap) + locked < wishes.clearance {
+    if ruler.pair(pair.0, pair.1).gap is some(gap) and Int(gap) + locked < wishes.clearance {
       found.push(
         "{pair_name(face, pair)} is locked at a gap of {Int(gap) + locked}, under the clearance"
       )
@@ -51,7 +70,7 @@ pub fn warnings(face: Font, measures: Measures, wishes: Rules) -> List<Text> {
 
   for pair, _ in wishes.references {
     if wishes.locks.has(pair) { continue }
-    if measures[pair.0][pair.1].gap is some(gap) and gap < wishes.clearance {
+    if ruler.pair(pair.0, pair.1).gap is some(gap) and gap < wishes.clearance {
       found.push("the reference {pair_name(face, pair)} has a gap of only {gap}, so it's opened")
     }
   }

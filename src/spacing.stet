@@ -1,5 +1,6 @@
 // From the glyphs' edges to the finished table.
 import parallel
+import ./census { Census, Tally }
 import ./font { Font, GlyphId }
 import ./goals { Band, Goals }
 import ./grid { Grid }
@@ -14,25 +15,47 @@ pub fn fits<T: Lane>(face: Font, wishes: Rules) -> Bool {
   measure.fits<T>(face, wishes.depth) and goals.fits<T>(wishes)
 }
 
+pub data Solution { packed: Table, census: Census }
+
 // The unaccented glyphs are settled first, so that an accented letter can take exactly the value
 // that its base letter ends up with, and be tested against the clearance at that value.
-pub fn solve<T: Lane>(ruler: Ruler<T>, wishes: Rules) -> Table {
-  tested claim if succeeds { is_respected(result, ruler, wishes) }
+pub fn solve<T: Lane>(ruler: Ruler<T>, wishes: Rules) -> Solution {
+  tested claim if succeeds { is_respected(result.packed, ruler, wishes) }
 
   band = Band.of(wishes, ((first, second)) => ruler.pair(first, second))
   deriver = Deriver { ruler, wishes, pins: find_pins(ruler, wishes) }
   bases = ruler.face.bases
-  ids = first_ids(bases.size)
-  unaccented = ids.filter(id => bases[id] == id)
-  each_alone = first_ids(unaccented.size)
-  by_shape = deriver.build(unaccented, firsts => deriver.by_shape(firsts, unaccented, band))
-  base_table = grouping.compress(by_shape, each_alone, Classes.of(each_alone))
+  unaccented = first_ids(bases.size).filter(id => bases[id] == id)
+  (wanted, found, seconds) = deriver.inherit(deriver.solve_among(unaccented, band), unaccented)
+  Solution { packed: grouping.compress(wanted, bases, seconds), census: found }
+}
 
+// Spaces each of these glyphs by its own shape. The table is indexed by position in `ids`.
+fn Deriver.solve_among<T: Lane>(self, ids: [GlyphId], band: Band) -> Table {
+  strips = parallel.map(ids.chunks(lanes).list(), firsts => @by_shape(firsts, ids, band))
+  each_alone = first_ids(ids.size)
+  grouping.compress(@goals_of(ids.size, strips), each_alone, Classes.of(each_alone))
+}
+
+// Returns the goals of all pairs, and each glyph's base letter's second class to begin from.
+fn Deriver.inherit<T: Lane>(
+  self,
+  base_table: Table,
+  unaccented: [GlyphId],
+) -> (Goals<T>, Census, Classes) {
   // Where each glyph's base letter is in `base_table`.
-  places = bases.map(base => Size(unaccented.partition_point(id => id < base)))
-  wanted = deriver.build(ids, firsts => deriver.by_base(firsts, base_table, places))
+  places = @ruler.face.bases.map(base => Size(unaccented.partition_point(id => id < base)))
+  ids = first_ids(places.size)
+  parts = parallel.map(ids.chunks(lanes).list(), firsts => @by_base(firsts, base_table, places))
+
+  var strips = List<List<Row<T>>>(), found = Census {}
+  for (strip, counted) in take parts {
+    strips.push(strip)
+    found.append(counted)
+  }
+
   seconds = Classes.of(places.map(place => base_table.seconds.class_of[place]))
-  grouping.compress(wanted, bases, seconds)
+  (@goals_of(ids.size, strips), found, seconds)
 }
 
 // Whether every pair has exactly its lock, or keeps the clearance if it has none.
@@ -68,13 +91,8 @@ fn find_pins<T: Lane>(ruler: Ruler<T>, wishes: Rules) -> Pins {
   pins
 }
 
-fn Deriver.build<T: Lane>(
-  self,
-  ids: [GlyphId],
-  strip_for: pure fn([GlyphId]) -> List<Row<T>>,
-) -> Goals<T> {
-  strips = parallel.map(ids.chunks(lanes).list(), strip_for)
-  Goals { codes: Grid { width: ids.size, strips }, tolerance: T.of(@wishes.tolerance) }
+fn Deriver.goals_of<T: Lane>(self, width: Size, take strips: List<List<Row<T>>>) -> Goals<T> {
+  Goals { codes: Grid { width, strips }, tolerance: T.of(@wishes.tolerance) }
 }
 
 fn new_strip<T: Lane>(glyph_count: Size) -> List<Row<T>> {
@@ -118,16 +136,30 @@ simd fn Deriver.by_base<T: Lane>(
   firsts: [GlyphId],
   base_table: Table,
   places: [Size],
-) -> List<Row<T>> {
+) -> (List<Row<T>>, Census) {
   clearance = T.of(@wishes.clearance)
   block = @ruler.block(firsts)
   inherited = base_table.strip<T>(firsts.map(first => places[first]))
-  var strip = new_strip<T>(places.size)
+  var pinned_lanes = List.filled(places.size, u32(0))
+  for lane, first in firsts {
+    for (second, _) in @pins[first] { pinned_lanes[second] |= u32(1) << lane }
+  }
+
+  var strip = new_strip<T>(places.size), tally = Tally<T>()
   for second, place in places {
-    (wish, gaps) = (inherited[place], @ruler.gaps(block, second))
-    var codes = filled<T>(0)
-    for k in 0..lanes { codes[k] = goals.inheriting(wish[k], clearance - gaps[k]) }
+    gaps = @ruler.gaps(block, second)
+    var wish = inherited[place], least = filled<T>(0), codes = filled<T>(0)
+    for k in 0..lanes {
+      least[k] = clearance - gaps[k]
+      codes[k] = goals.inheriting(wish[k], least[k])
+    }
+
     strip[second] = codes
+    if pinned_lanes[second] != 0 {
+      (wish, least) = (without(wish, pinned_lanes[second]), without(least, pinned_lanes[second]))
+    }
+
+    tally.add(wish, least)
   }
 
   for lane, first in firsts {
@@ -136,7 +168,17 @@ simd fn Deriver.by_base<T: Lane>(
     }
   }
 
-  strip
+  (strip, tally.finish(firsts.size, @wishes.tolerance))
+}
+
+// Sets each lane that has a bit in the mask to 0.
+inline fn without<T: Lane>(row: Row<T>, mask: u32) -> Row<T> {
+  var rest = filled<T>(0)
+  for k in 0..lanes {
+    rest[k] = if (mask >> k) & 1 == 0 { row[k] } else { 0 }
+  }
+
+  rest
 }
 
 fn first_ids(count: Size) -> List<GlyphId> { List.filled_by(count, id => id) }
