@@ -3,9 +3,10 @@
 // Counting an offer's misses takes a pass over the whole font. Most offers never need one, since
 // their values for the key classes already show that they'd miss too many.
 import masks
+import ./font { GlyphId }
 import ./goals { Goals }
 import ./grid { Side }
-import ./lanes { Lane, Row, filled, highest, lanes, least_of }
+import ./lanes { Lane, Row, filled, highest, lanes, least_of, one_if }
 import ./offers { Offers, Plan, max_key_classes, sheaf_rows, sheaf_size }
 import ./settling { Stack }
 
@@ -14,6 +15,10 @@ pub data Match { misses: Int, offer: Size }
 
 // A value outside `low..=high` misses at least `weight` more of a key class than it has to.
 data Hull<T> { low: T, high: T, weight: u8 }
+
+inline fn Hull.penalty<T: Lane>(self, value: T) -> T {
+  if (@low <= value) & (value <= @high) { 0 } else { T.of(@weight) }
+}
 
 // Up to 32 glyphs that are looking for classes. It's reused for the next 32, to save allocations.
 pub type Panel<T: Lane> {
@@ -42,15 +47,13 @@ pub fn Panel.new<T: Lane>(tolerance: T, plan: Plan) -> Panel<T> {
 pub simd fn Panel.load<T: Lane>(edit self, wanted: Goals<T>, side: Side, block: Size, plan: Plan) {
   tolerance = @tolerance
   require_tolerance(tolerance)
-  if side is :second { wanted.codes.turn(wanted.codes.block(block), edit @strip) }
-  strip = if side is :first { wanted.codes.strips[block][..] } else { @strip[..] }
+  wanted.codes.read_strip(side, block, edit @strip)
+  strip = @strip[..]
 
   var lone_misses = [i32(0); lanes]
-  for glyph in plan.lone {
-    codes = strip[glyph]
-    for k in 0..lanes {
-      lone_misses[k] += if goals.decode(codes[k], tolerance).allows(0) { 0 } else { 1 }
-    }
+  for glyphs in plan.lone.chunks(stretch) {
+    misses = zero_misses(strip, glyphs, tolerance)
+    for k in 0..lanes { lone_misses[k] += i32(misses[k].int()) }
   }
 
   var entries = lone_misses, floors = if plan.has_lone { [i32(0); lanes] } else { lone_misses }
@@ -77,6 +80,24 @@ pub simd fn Panel.load<T: Lane>(edit self, wanted: Goals<T>, side: Side, block: 
 
   (@entries, @floors) = (entries, floors)
   grid.separate(strip, plan.layout.slots, edit @lines)
+}
+
+// This many can be counted in any lane.
+const stretch = 32_767
+
+// In each lane, how many of these glyphs' goals don't allow 0.
+inline fn zero_misses<T: Lane>(strip: [Row<T>], glyphs: [GlyphId], tolerance: T) -> Row<T> {
+  require glyphs.size <= stretch
+
+  var misses = filled<T>(0)
+  for i in 0..glyphs.size {
+    codes = strip[glyphs[i]]
+    for k in 0..lanes {
+      misses[k] += one_if<T>(not goals.decode(codes[k], tolerance).allows(0))
+    }
+  }
+
+  misses
 }
 
 // Works out the offer that each glyph would make, if it founded a class.
@@ -143,18 +164,16 @@ inline fn Applicant.screen<T: Lane>(edit self, known: Offers<T>, count: Size) ->
   @penalties.clear()
   for sheaf in 0..count.ceil_div(sheaf_size) {
     keys = known.keys_of(sheaf)[..@hulls.size]
-    var sums = [filled<T>(0); sheaf_rows]
-    for i, hull in @hulls {
-      weight = T.of(hull.weight)
-      for r in 0..sheaf_rows {
-        for k in 0..lanes {
-          value = keys[i][r][k]
-          sums[r][k] += if (hull.low <= value) & (value <= hull.high) { 0 } else { weight }
-        }
-      }
+    var a = filled<T>(0), b = filled<T>(0), c = filled<T>(0), d = filled<T>(0)
+    for i in 0..keys.size {
+      hull = @hulls[i]
+      for k in 0..lanes { a[k] += hull.penalty(keys[i][0][k]) }
+      for k in 0..lanes { b[k] += hull.penalty(keys[i][1][k]) }
+      for k in 0..lanes { c[k] += hull.penalty(keys[i][2][k]) }
+      for k in 0..lanes { d[k] += hull.penalty(keys[i][3][k]) }
     }
 
-    for r in 0..sheaf_rows { @penalties.push(sums[r]) }
+    @penalties.extend([a, b, c, d])
   }
 
   @penalties.truncate(count.ceil_div(lanes))

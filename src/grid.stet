@@ -25,8 +25,15 @@ pub fn consecutive(first: Size) -> Picks {
   picks
 }
 
-// The rows from `number * lanes` onward.
-pub fn Grid.block<T: Lane>(self, number: Size) -> Picks {
+// Makes `strip` the numbers of one side's 32 columns or rows from `block * lanes` onward. Even
+// where that's a plain copy, it's quicker than reading the grid's memory out of order.
+pub fn Grid.read_strip<T: Lane>(self, side: Side, block: Size, edit strip: List<Row<T>>) {
+  if side is :second { return @turn(@block(block), edit strip) }
+  strip.clear()
+  strip.extend(@strips[block])
+}
+
+fn Grid.block<T: Lane>(self, number: Size) -> Picks {
   var picks = consecutive(number * lanes)
   for edit pick in picks { pick = min(pick, u32(@strips[0].size - 1)) }
   picks
@@ -36,6 +43,10 @@ pub fn Grid.block<T: Lane>(self, number: Size) -> Picks {
 pub simd fn Grid.turn<T: Lane>(self, picks: Picks, edit strip: List<Row<T>>) {
   strip.grow_to(@strips.size * lanes + 1, filled<T>(0))
   for i, rows in @strips {
+    if @strips.get(i + 2) is some(later) {
+      for pick in picks { later.prefetch(Int(pick)) }
+    }
+
     edit tile = strip[i * lanes..i * lanes + lanes]
     transpose<T>(k => rows[Int(picks[k])], (k, row) => { tile[k] = row })
   }

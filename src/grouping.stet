@@ -65,9 +65,8 @@ fn move_glyphs<T: Lane>(
   plan = Plan.of(if side is :first { start.seconds } else { start.firsts }, has_lone: true)
   count = if side is :first { start.firsts.members.size } else { start.seconds.members.size }
   known = Offers.of<T>(plan, count, block => {
-    if side is :first { return start.cells.strips[block] }
     var strip = List<Row<T>>()
-    start.cells.turn(start.cells.block(block), edit strip)
+    start.cells.read_strip(side, block, edit strip)
     strip
   })
 

@@ -74,6 +74,10 @@ pub inline fn highest<T: Lane>() -> T { T.of((1 << (T.bits() - 1)) - 1) }
 
 pub inline fn filled<T: Lane>(n: Int) -> Row<T> { [T.of(n); lanes] }
 
+pub inline fn one_if<T: Lane>(is_so: Bool) -> T {
+  if is_so { T.of(1) } else { 0 }
+}
+
 pub inline fn least_of<T: Lane>(row: Row<T>) -> T {
   var least = row[0]
   for k in 0..lanes { least = min(least, row[k]) }

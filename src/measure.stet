@@ -2,6 +2,7 @@
 //
 // The right edges of a block of first glyphs, one in each vector lane, are compared with one second
 // glyph's left edge at once. Nothing is ever added up across lanes.
+import hint
 import parallel
 import ./font { Font, GlyphId, Length }
 import ./lanes { Lane, Row, filled, highest, lanes }
@@ -122,7 +123,8 @@ inline fn facing<A, B>(a: Profile<A>, b: Profile<B>) -> ([[A; tier_rows]], [[B; 
 }
 
 // A lane with no ink near the second glyph's gets a number above any gap.
-pub inline fn Ruler.gaps<T: Lane>(self, block: Block<T>, second: GlyphId) -> Row<T> {
+pub simd fn Ruler.gaps<T: Lane>(self, block: Block<T>, second: GlyphId) -> Row<T> {
+  hint.no_inline()
   (rights, lefts) = facing(block.spread, @lefts[second])
   var gaps = [T.of_edge(T.blank()); lanes]
   for i, left in lefts {
@@ -148,9 +150,10 @@ pub data Measured<T> { gaps: Row<T>, shared_rows: Row<i32>, shortfalls: Row<i32>
 // The wrapping additions never wrap, and only spare the vector loop its guards. A row falls short
 // by at most `depth`, and the sums move to 32 bits before a T could overflow. A glyph has at most
 // 65,534 rows, so they stay below 2^31.
-pub inline fn Ruler.measure<T: Lane>(self, block: Block<T>, second: GlyphId) -> Measured<T> {
+pub simd fn Ruler.measure<T: Lane>(self, block: Block<T>, second: GlyphId) -> Measured<T> {
   require @depth <= max_depth<T>()
 
+  hint.no_inline()
   gaps = @gaps(block, second)
   (depth, widest) = (T.of(@depth), T.of(max_gap<T>()))
   var caps = filled<T>(0), shared_rows = [i32(0); lanes], shortfalls = [i32(0); lanes]

@@ -5,7 +5,7 @@
 import masks
 import ./goals { filler, nowhere }
 import ./grid
-import ./lanes { Lane, Row, filled, greatest_of, highest, lanes, least_of }
+import ./lanes { Lane, Row, filled, greatest_of, highest, lanes, least_of, one_if }
 
 // Codes of goals, where any may be a filler. It's cleared and reused, to save allocations.
 pub type Stack<T: Lane> {
@@ -108,21 +108,28 @@ inline fn most_allowed<T: Lane>(lows: [Row<T>], highs: [Row<T>]) -> (Row<T>, Row
 
   var starts = filled<T>(0), most = filled<T>(0)
   for first in 0..highs.size by tries {
-    var values = [filled<T>(0); tries], counts = [filled<T>(0); tries]
-    for t in 0..tries { values[t] = lows[first + t] }
+    values = [lows[first], lows[first + 1], lows[first + 2], lows[first + 3]]
+    var a = filled<T>(0), b = filled<T>(0), c = filled<T>(0), d = filled<T>(0)
     for i, high in highs {
       low = lows[i]
-      for t in 0..tries {
-        for k in 0..lanes {
-          counts[t][k] += if (low[k] <= values[t][k]) & (values[t][k] <= high[k]) {
-            T.of(1)
-          } else {
-            0
-          }
-        }
+      for k in 0..lanes {
+        a[k] += one_if<T>((low[k] <= values[0][k]) & (values[0][k] <= high[k]))
+      }
+
+      for k in 0..lanes {
+        b[k] += one_if<T>((low[k] <= values[1][k]) & (values[1][k] <= high[k]))
+      }
+
+      for k in 0..lanes {
+        c[k] += one_if<T>((low[k] <= values[2][k]) & (values[2][k] <= high[k]))
+      }
+
+      for k in 0..lanes {
+        d[k] += one_if<T>((low[k] <= values[3][k]) & (values[3][k] <= high[k]))
       }
     }
 
+    counts = [a, b, c, d]
     for t in 0..tries {
       for k in 0..lanes {
         (value, count) = (values[t][k], counts[t][k])
