@@ -73,7 +73,10 @@ pub simd fn Panel.load<T: Lane>(edit self, wanted: Goals<T>, side: Side, block: 
 
     if i < plan.key_count {
       var weights = [u8(0); lanes]
-      for k in 0..lanes { weights[k] = u8(cells.suited[k].clamp(0, 255)) }
+      for k in 0..lanes {
+        weights[k] = u8((cells.suited[k] - (cells.pairs[k] - cells.suited[k])).clamp(0, 255))
+      }
+
       @hulls.push((cells.low, cells.high, weights))
     }
   }

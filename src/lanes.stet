@@ -78,6 +78,12 @@ pub inline fn one_if<T: Lane>(is_so: Bool) -> T {
   if is_so { T.of(1) } else { 0 }
 }
 
+pub inline fn widened<T: Lane>(row: Row<T>) -> Row<i32> {
+  var wide = [i32(0); lanes]
+  for k in 0..lanes { wide[k] = i32(row[k].int()) }
+  wide
+}
+
 pub inline fn least_of<T: Lane>(row: Row<T>) -> T {
   var least = row[0]
   for k in 0..lanes { least = min(least, row[k]) }

@@ -5,7 +5,7 @@
 import masks
 import ./goals { filler, nowhere }
 import ./grid
-import ./lanes { Lane, Row, filled, greatest_of, highest, lanes, least_of, one_if }
+import ./lanes { Lane, Row, filled, greatest_of, highest, lanes, least_of, one_if, widened }
 
 // Codes of goals, where any may be a filler. It's cleared and reused, to save allocations.
 pub type Stack<T: Lane> {
@@ -25,16 +25,14 @@ pub inline fn Stack.push<T: Lane>(edit self, codes: Row<T>) { @codes.push(codes)
 pub inline fn Stack.extend<T: Lane>(edit self, codes: [Row<T>]) { @codes.extend(codes) }
 
 // - `entries` counts the exceptions, and the value itself unless it's 0.
-// - No value suits more than `suited` of the `pairs`, and none outside `low..=high` suits any.
+// - No value suits more than `suited` of the `pairs`, and none outside `low..=high` suits more than
+//   the rest of them.
 pub data Settlement<V, N> { value: V, entries: N, pairs: N, suited: N, low: V, high: V }
 
 pub type Settlements<T> = Settlement<Row<T>, Row<i32>>
 
-// Up to this many pairs, it's quickest to try each one's lowest value on all the others.
-const small_cell = 160
-
-// That tries this many at once.
-const tries = 4
+// Up to this many pairs, it's quickest to try their lowest values one by one, in all lanes at once.
+const small_cell = 250
 
 // Settles a cell in each lane.
 pub inline fn Stack.settle_lanes<T: Lane>(edit self) -> Settlements<T> {
@@ -58,112 +56,122 @@ simd fn settle_small<T: Lane>(
 ) -> Settlements<T> {
   require codes.size <= small_cell, 0 <= tolerance.int() <= goals.max_tolerance<T>()
 
-  low_space.grow_to(small_cell + tries, filled<T>(0))
-  high_space.grow_to(small_cell, filled<T>(0))
-  edit lows = low_space[..small_cell + tries]
-  edit highs = high_space[..small_cell]
-  (size, one) = (codes.size, T.of(1))
-
-  var pairs = filled<T>(0), zeros = filled<T>(0)
-  var lowest = [highest<T>(); lanes], top = [nowhere<T>(); lanes]
+  low_space.grow_to(small_cell + 1, filled<T>(0))
+  high_space.grow_to(small_cell + 1, filled<T>(0))
+  edit lows = low_space[..small_cell + 1]
+  edit highs = high_space[..small_cell + 1]
+  var pairs = filled<T>(0), zeros = filled<T>(0), top = [nowhere<T>(); lanes]
   for i, row in codes {
     var row_lows = filled<T>(0), row_highs = filled<T>(0)
     for k in 0..lanes {
       goal = goals.decode(row[k], tolerance)
-      (row_lows[k], row_highs[k]) = (goal.low, goal.high)
-      pairs[k] += if row[k] != filler<T>() { one } else { 0 }
-      zeros[k] += if goal.allows(0) { one } else { 0 }
-      lowest[k] = min(lowest[k], if row[k] != filler<T>() { goal.low } else { highest<T>() })
-      top[k] = max(top[k], goal.high)
+      is_pair = row[k] != filler<T>()
+      row_lows[k] = if is_pair { goal.low } else { highest<T>() }
+      row_highs[k] = if is_pair { goal.high } else { highest<T>() }
+      pairs[k] += one_if<T>(is_pair)
+      zeros[k] += one_if<T>(goal.allows(0))
+      top[k] = max(top[k], goal.low)
     }
 
     (lows[i], highs[i]) = (row_lows, row_highs)
   }
 
   // A value has to suit two more pairs than 0 does, to be worth its own entry.
-  var values = filled<T>(0), suited = pairs
-  if masks.bitmask_x32(k => pairs[k] - zeros[k] > one) != 0 {
-    for t in 0..tries { lows[size + t] = [nowhere<T>(); lanes] }
-    (starts, counts) = most_allowed(lows, highs[..size])
-    means = mean_ideals(lows[..size], highs[..size], tolerance, starts, counts)
-    for k in 0..lanes {
-      values[k] = if counts[k] - zeros[k] > one { means[k] } else { 0 }
-    }
-
-    suited = counts
+  var best = Choice {
+    value: filled<T>(0),
+    suited: pairs,
+    low: [nowhere<T>(); lanes],
+    high: [highest<T>(); lanes],
   }
 
-  var entries = [i32(0); lanes], all = [i32(0); lanes], most = [i32(0); lanes]
+  if masks.bitmask_x32(k => pairs[k] - zeros[k] > T.of(1)) != 0 {
+    (lows[codes.size], highs[codes.size]) = ([highest<T>(); lanes], [highest<T>(); lanes])
+    (starts, counts) = most_allowed(lows, highs, (codes.size + 1) / 2, top, pairs)
+    best = choose(lows[..codes.size], highs[..codes.size], tolerance, starts, counts)
+  }
+
+  var values = filled<T>(0), entries = filled<T>(0)
   for k in 0..lanes {
-    (all[k], most[k]) = (i32(pairs[k].int()), i32(suited[k].int()))
-    entries[k] = all[k] - max(i32(zeros[k].int()), most[k] - 1)
+    is_worth_it = best.suited[k] > zeros[k] + T.of(1)
+    values[k] = if is_worth_it { best.value[k] } else { 0 }
+    entries[k] = pairs[k] - if is_worth_it { best.suited[k] - T.of(1) } else { zeros[k] }
   }
 
-  Settlement { value: values, entries, pairs: all, suited: most, low: lowest, high: top }
+  Settlement {
+    value: values,
+    entries: widened(entries),
+    pairs: widened(pairs),
+    suited: widened(best.suited),
+    low: best.low,
+    high: best.high,
+  }
 }
 
 // In each lane, the lowest value that's allowed by as many goals as any is, and how many that is.
-inline fn most_allowed<T: Lane>(lows: [Row<T>], highs: [Row<T>]) -> (Row<T>, Row<T>) {
-  require highs.size <= small_cell, lows.size == small_cell + tries
+//
+// It has to be some goal's low. This tries them from the `top` down, until too few goals begin any
+// lower. It takes the goals two at a time, and a filler's low and high are above everything.
+inline fn most_allowed<T: Lane>(
+  lows: [Row<T>],
+  highs: [Row<T>],
+  couples: Size,
+  top: Row<T>,
+  pairs: Row<T>,
+) -> (Row<T>, Row<T>) {
+  require couples <= small_cell / 2, lows.size == small_cell + 1, highs.size == small_cell + 1
 
-  var starts = filled<T>(0), most = filled<T>(0)
-  for first in 0..highs.size by tries {
-    values = [lows[first], lows[first + 1], lows[first + 2], lows[first + 3]]
-    var a = filled<T>(0), b = filled<T>(0), c = filled<T>(0), d = filled<T>(0)
-    for i, high in highs {
-      low = lows[i]
+  var value = top, begun = pairs, starts = top, most = filled<T>(0)
+  loop {
+    var below = filled<T>(0), ended = filled<T>(0), next = [nowhere<T>(); lanes]
+    var below_too = filled<T>(0), ended_too = filled<T>(0), next_too = [nowhere<T>(); lanes]
+    for i in 0..couples {
       for k in 0..lanes {
-        a[k] += one_if<T>((low[k] <= values[0][k]) & (values[0][k] <= high[k]))
-      }
-
-      for k in 0..lanes {
-        b[k] += one_if<T>((low[k] <= values[1][k]) & (values[1][k] <= high[k]))
-      }
-
-      for k in 0..lanes {
-        c[k] += one_if<T>((low[k] <= values[2][k]) & (values[2][k] <= high[k]))
-      }
-
-      for k in 0..lanes {
-        d[k] += one_if<T>((low[k] <= values[3][k]) & (values[3][k] <= high[k]))
-      }
-    }
-
-    counts = [a, b, c, d]
-    for t in 0..tries {
-      for k in 0..lanes {
-        (value, count) = (values[t][k], counts[t][k])
-        is_better =
-          (value != nowhere<T>()) & ((count > most[k]) | ((count == most[k]) & (value < starts[k])))
-        starts[k] = if is_better { value } else { starts[k] }
-        most[k] = if is_better { count } else { most[k] }
+        (low, other) = (lows[2 * i][k], lows[2 * i + 1][k])
+        below[k] += one_if<T>(low < value[k])
+        next[k] = if low < value[k] { max(next[k], low) } else { next[k] }
+        ended[k] += one_if<T>(highs[2 * i][k] < value[k])
+        below_too[k] += one_if<T>(other < value[k])
+        next_too[k] = if other < value[k] { max(next_too[k], other) } else { next_too[k] }
+        ended_too[k] += one_if<T>(highs[2 * i + 1][k] < value[k])
       }
     }
+
+    for k in 0..lanes {
+      count = max(begun[k], ended[k] + ended_too[k]) - (ended[k] + ended_too[k])
+      starts[k] = if count >= most[k] { value[k] } else { starts[k] }
+      most[k] = max(most[k], count)
+      (value[k], begun[k]) = (max(next[k], next_too[k]), below[k] + below_too[k])
+    }
+
+    if masks.bitmask_x32(k => begun[k] >= max(most[k], T.of(1))) == 0 { return (starts, most) }
   }
-
-  (starts, most)
 }
 
 // A goal that's exact has no room above its ideal, and any other has the whole tolerance.
 inline fn ideal_of<T: Lane>(low: T, high: T, tolerance: T) -> T { max(low, high - tolerance) }
 
-// In each lane, the mean ideal of the goals that allow `starts`, as far as they all allow it.
-inline fn mean_ideals<T: Lane>(
+// A value, how many goals it suits, and the ends of all that those allow.
+data Choice<T> { value: Row<T>, suited: Row<T>, low: Row<T>, high: Row<T> }
+
+// In each lane, takes the mean ideal of the goals that allow `starts`, as far as they all allow it.
+inline fn choose<T: Lane>(
   lows: [Row<T>],
   highs: [Row<T>],
   tolerance: T,
   starts: Row<T>,
-  counts: Row<T>,
-) -> Row<T> {
+  suited: Row<T>,
+) -> Choice<T> {
   require lows.size == highs.size
 
-  var sums = filled<T>(0), ends = [highest<T>(); lanes]
-  for i, low in lows {
+  var sums = filled<T>(0), ends = [highest<T>(); lanes], bottoms = starts, tops = starts
+  for i, row in lows {
     for k in 0..lanes {
-      high = highs[i][k]
-      is_suited = (low[k] <= starts[k]) & (starts[k] <= high)
-      sums[k] += if is_suited { ideal_of(low[k], high, tolerance) - starts[k] } else { 0 }
-      ends[k] = min(ends[k], if is_suited { high } else { highest<T>() })
+      (low, high) = (row[k], highs[i][k])
+      is_suited = (low <= starts[k]) & (starts[k] <= high)
+      sums[k] += if is_suited { ideal_of(low, high, tolerance) - starts[k] } else { 0 }
+      ends[k] = if is_suited { min(ends[k], high) } else { ends[k] }
+      bottoms[k] = if is_suited { min(bottoms[k], low) } else { bottoms[k] }
+      tops[k] = if is_suited { max(tops[k], high) } else { tops[k] }
     }
   }
 
@@ -171,13 +179,13 @@ inline fn mean_ideals<T: Lane>(
   // them toward 0 exactly as whole numbers would.
   var means = filled<T>(0)
   for k in 0..lanes {
-    (start, above) = (F32(starts[k]), F32(sums[k]) / F32(max(counts[k], T.of(1))))
+    (start, above) = (F32(starts[k]), F32(sums[k]) / F32(max(suited[k], T.of(1))))
     mean = start + if start + above.floor() < 0.0 { above.ceil() } else { above.floor() }
     whole = T.of(mean.to_int_clamped(nowhere<T>().int(), -nowhere<T>().int()))
     means[k] = min(max(whole, starts[k]), ends[k])
   }
 
-  means
+  Choice { value: means, suited, low: bottoms, high: tops }
 }
 
 fn Stack.settle_large_lanes<T: Lane>(edit self) -> Settlements<T> {
@@ -244,19 +252,24 @@ simd fn settle_large<T: Lane>(
   if zero.entries <= 1 { return zero }
 
   (start, suited) = search(lows, highs, low, high, fillers: codes.size * lanes - pairs)
-  if suited <= zeros + 1 { return Settlement { ..zero, suited } }
-
-  var totals = [0; lanes], ends = [highest<T>(); lanes]
-  for i, row_lows in lows {
+  var totals = [0; lanes]
+  var ends = [highest<T>(); lanes]
+  var bottoms = [start; lanes]
+  var ceilings = [start; lanes]
+  for i, row in lows {
     for k in 0..lanes {
-      is_suited = (row_lows[k] <= start) & (start <= highs[i][k])
-      totals[k] += (if is_suited { ideal_of(row_lows[k], highs[i][k], tolerance) } else { 0 }).int()
+      is_suited = (row[k] <= start) & (start <= highs[i][k])
+      totals[k] += (if is_suited { ideal_of(row[k], highs[i][k], tolerance) } else { 0 }).int()
       ends[k] = min(ends[k], if is_suited { highs[i][k] } else { highest<T>() })
+      bottoms[k] = min(bottoms[k], if is_suited { row[k] } else { start })
+      ceilings[k] = max(ceilings[k], if is_suited { highs[i][k] } else { start })
     }
   }
 
+  best = Settlement { ..zero, suited, low: least_of(bottoms), high: greatest_of(ceilings) }
+  if suited <= zeros + 1 { return best }
   value = T.of((totals.sum() / suited).clamp(start.int(), least_of(ends).int()))
-  Settlement { ..zero, value, entries: 1 + pairs - suited, suited }
+  Settlement { ..best, value, entries: 1 + pairs - suited }
 }
 
 // Some values, and how many goals begin by the last of them, and end before the first.

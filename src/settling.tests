@@ -59,8 +59,11 @@ fn expect_plain_cells<T: Lane>(size: Int, scale: Int) {
     expect (i32(all.value[k].int()), Int(all.entries[k])) == plain.settle(cell)
     expect all.pairs[k] == cell.size
     for goal in cell {
-      expect all.low[k].int() <= goal.low and goal.high <= all.high[k].int()
-      expect cell.count(other => other.allows(goal.low)) <= all.suited[k]
+      for value in [goal.low, goal.high] {
+        count = cell.count(other => other.allows(value))
+        expect count <= all.suited[k]
+        expect all.low[k].int() <= value <= all.high[k].int() or count <= cell.size - all.suited[k]
+      }
     }
   }
 }
