@@ -6,19 +6,20 @@ import masks
 import ./font { GlyphId }
 import ./goals { Goals }
 import ./grid { Side }
-import ./lanes { Lane, Row, filled, highest, lanes, least_of, one_if }
-import ./offers { Offers, Plan, max_key_classes, sheaf_rows, sheaf_size }
+import ./lanes { Lane, Row, filled, lanes, one_if }
+import ./offers { Offers, Plan, keys_of, sheaf_size, vector_size }
 import ./settling { Stack }
 
 // An offer, and how many of an applicant's pairs it would make into exceptions.
 pub data Match { misses: Int, offer: Size }
 
-// A value outside `low..=high` misses at least `weight` more of a key class than it has to.
-data Hull<T> { low: T, high: T, weight: u8 }
+// In each lane, a key outside `lows..=highs` gives at least `weights` more misses in one key class
+// than the best value does.
+data Hull { lows: Row<i8>, highs: Row<i8>, weights: Row<u8> }
 
-inline fn Hull.penalty<T: Lane>(self, value: T) -> T {
-  if (@low <= value) & (value <= @high) { 0 } else { T.of(@weight) }
-}
+// Weights add up in a byte. Where an offer could have more misses than that and still be chosen,
+// they're halved this many times.
+fn halvings(entries: Int, floor: Int) -> Int { ((entries - floor) / 255).bit_width() }
 
 // Up to 32 glyphs that are looking for classes. It's reused for the next 32, to save allocations.
 pub type Panel<T: Lane> {
@@ -26,7 +27,7 @@ pub type Panel<T: Lane> {
   entries: Row<i32> = [0; lanes],   // what a class of its own would add to the table
   floors: Row<i32> = [0; lanes],    // no offer has fewer misses
   ceilings: Row<i32> = [0; lanes],  // the misses of an offer that suits nothing in the layout
-  hulls: List<(Row<T>, Row<T>, Row<u8>)> = [],
+  hulls: List<Hull> = [],
   values: List<Row<T>> = [],      // what each would have, against each class on the other side
   own_offers: List<Row<T>> = [],  // the same, with the lanes taken apart
   lines: List<Row<T>> = [],       // each one's codes, in the plan's layout
@@ -74,10 +75,19 @@ pub simd fn Panel.load<T: Lane>(edit self, wanted: Goals<T>, side: Side, block: 
     if i < plan.key_count {
       var weights = [u8(0); lanes]
       for k in 0..lanes {
-        weights[k] = u8((cells.suited[k] - (cells.pairs[k] - cells.suited[k])).clamp(0, 255))
+        weights[k] = u8((2 * cells.suited[k] - cells.pairs[k]).clamp(0, 255))
       }
 
-      @hulls.push((cells.low, cells.high, weights))
+      (lows, highs) = (keys_of(cells.low, plan.coarseness), keys_of(cells.high, plan.coarseness))
+      @hulls.push(Hull { lows, highs, weights })
+    }
+  }
+
+  var shifts = [u16(0); lanes]
+  for k in 0..lanes { shifts[k] = u16(halvings(entries[k], floors[k])) }
+  for edit hull in @hulls {
+    for k in 0..lanes {
+      hull.weights[k] = u8(u16(hull.weights[k]) >> Int(min(shifts[k], 8)))
     }
   }
 
@@ -116,11 +126,12 @@ pub fn Panel.own_offer<T: Lane>(self, lane: Size) -> [Row<T>] {
 // One glyph of a panel. It's reused too.
 pub type Applicant<T: Lane> {
   pub readonly entries: Int = 0,
+  lane: masks.Lane32 = 0,
   floor: Int = 0,
   ceiling: Int = 0,
-  hulls: List<Hull<T>> = [],
+  halvings: Int = 0,
   goals: List<(Row<T>, Row<T>)> = [],  // the lows and the highs of each slot
-  penalties: List<Row<T>> = [],        // for each offer, the weights of the hulls that it's outside
+  penalties: List<Penalties> = [],     // for each offer, the weights of the hulls that it's outside
 }
 
 pub fn Applicant.new<T: Lane>() -> Applicant<T> { Applicant {} }
@@ -129,10 +140,7 @@ pub simd fn Applicant.load<T: Lane>(edit self, panel: Panel<T>, lane: masks.Lane
   tolerance = panel.tolerance
   require_tolerance(tolerance)
   (@entries, @floor, @ceiling) = (panel.entries[lane], panel.floors[lane], panel.ceilings[lane])
-  @hulls.clear()
-  for (lows, highs, weights) in panel.hulls {
-    @hulls.push(Hull { low: lows[lane], high: highs[lane], weight: weights[lane] })
-  }
+  (@lane, @halvings) = (lane, halvings(@entries, @floor))
 
   line = panel.lines.chunk(lane, panel.lines.size / lanes)
   @goals.grow_to(line.size, (filled<T>(0), filled<T>(0)))
@@ -160,69 +168,86 @@ pub simd fn Applicant.misses<T: Lane>(self, values: [Row<T>], plan: Plan) -> Int
   @ceiling - suited
 }
 
-// Sets the penalties of the first `count` offers, and returns one of those with the least.
-inline fn Applicant.screen<T: Lane>(edit self, known: Offers<T>, count: Size) -> Size {
-  require @hulls.size <= max_key_classes
+type Penalties = [u8; vector_size]
 
+// Sets the penalties of the first `count` offers. Any more get 255, which never passes.
+simd fn Applicant.screen<T: Lane>(edit self, hulls: [Hull], known: Offers<T>, count: Size) {
+  lane = @lane
   @penalties.clear()
   for sheaf in 0..count.ceil_div(sheaf_size) {
-    keys = known.keys_of(sheaf)[..@hulls.size]
-    var a = filled<T>(0), b = filled<T>(0), c = filled<T>(0), d = filled<T>(0)
-    for i in 0..keys.size {
-      hull = @hulls[i]
-      for k in 0..lanes { a[k] += hull.penalty(keys[i][0][k]) }
-      for k in 0..lanes { b[k] += hull.penalty(keys[i][1][k]) }
-      for k in 0..lanes { c[k] += hull.penalty(keys[i][2][k]) }
-      for k in 0..lanes { d[k] += hull.penalty(keys[i][3][k]) }
+    keys = known.sheaf(sheaf)[..hulls.size]
+    var sums = [[u8(0); vector_size]; 4]
+    for i, hull in hulls {
+      (low, high, weight) = (hull.lows[lane], hull.highs[lane], hull.weights[lane])
+      for v in 0..4 {
+        for k in 0..vector_size {
+          key = keys[i][v * vector_size + k]
+          sums[v][k] = if (low <= key) & (key <= high) {
+            sums[v][k]
+          } else {
+            sums[v][k].saturating_add(weight)
+          }
+        }
+      }
     }
 
-    @penalties.extend([a, b, c, d])
+    for v in 0..4 { @penalties.push(sums[v]) }
   }
 
-  @penalties.truncate(count.ceil_div(lanes))
-  if count % lanes != 0 {
-    @penalties[count / lanes][count % lanes..].fill(highest<T>())
+  @penalties.truncate(count.ceil_div(vector_size))
+  if count % vector_size != 0 {
+    @penalties[count / vector_size][count % vector_size..].fill(255)
   }
-
-  var least = [highest<T>(); lanes]
-  for row in @penalties {
-    for k in 0..lanes { least[k] = min(least[k], row[k]) }
-  }
-
-  target = least_of(least)
-  for i, row in @penalties {
-    found = masks.bitmask_x32(k => row[k] == target)
-    if found != 0 { return i * lanes + found.trailing_zeros() }
-  }
-
-  0
 }
 
-// A bit for each offer in a Row that could have at most `most` misses.
-inline fn Applicant.passing<T: Lane>(self, row: Size, most: Int) -> u64 {
-  allowance = T.of((most - @floor).clamp(-1, 255 * max_key_classes))
-  penalties = @penalties[row]
-  masks.bitmask_x32(k => penalties[k] <= allowance)
+// The first offer with the least penalty.
+inline fn Applicant.likeliest<T: Lane>(self) -> Size {
+  var lowest = [u8(255); vector_size], least: u8 = 255
+  for row in @penalties {
+    for k in 0..vector_size { lowest[k] = min(lowest[k], row[k]) }
+  }
+
+  for k in 0..vector_size { least = min(least, lowest[k]) }
+  for i, row in @penalties {
+    found = masks.bitmask_x64(k => row[k] == least)
+    if found != 0 { return i * vector_size + found.trailing_zeros() }
+  }
+
+  panic("there's an offer")
+}
+
+// A bit for each offer in a vector that could have at most `most` misses.
+inline fn Applicant.passing<T: Lane>(self, vector: Size, most: Int) -> u64 {
+  if most < @floor { return 0 }
+  allowance = u8((most - @floor) >> @halvings)
+  penalties = @penalties[vector]
+  masks.bitmask_x64(k => penalties[k] <= allowance)
 }
 
 // The first offer with the fewest misses, unless a class of its own would take fewer entries.
-pub simd fn Applicant.best_match<T: Lane>(edit self, known: Offers<T>, plan: Plan) -> Match? {
+pub simd fn Applicant.best_match<T: Lane>(
+  edit self,
+  panel: Panel<T>,
+  known: Offers<T>,
+  plan: Plan,
+) -> Match? {
   if known.count == 0 { return none }
 
   // The likeliest offer goes first, since a good match rules out most others.
-  likeliest = @screen(known, known.count)
+  @screen(panel.hulls, known, known.count)
+  likeliest = @likeliest()
   var best = Match { misses: @misses(known.values_of(likeliest), plan), offer: likeliest }
-  for row in 0..@penalties.size {
-    var passed = @passing(row, min(best.misses, @entries))
+  for vector in 0..@penalties.size {
+    var passed = @passing(vector, min(best.misses, @entries))
     while passed != 0 {
-      offer = row * lanes + masks.first_set_bit(passed)
+      offer = vector * vector_size + masks.first_set_bit(passed)
       passed = masks.clear_first_set_bit(passed)
       if offer == likeliest { continue }
 
       misses = @misses(known.values_of(offer), plan)
       if (misses, offer) < (best.misses, best.offer) {
         best = Match { misses, offer }
-        passed &= @passing(row, misses)
+        passed &= @passing(vector, min(misses, @entries))
       }
     }
   }
@@ -233,17 +258,18 @@ pub simd fn Applicant.best_match<T: Lane>(edit self, known: Offers<T>, plan: Pla
 // All of the first `count` offers that have at most `most` misses.
 pub simd fn Applicant.matches<T: Lane>(
   edit self,
+  panel: Panel<T>,
   known: Offers<T>,
   count: Size,
   most: Int,
   plan: Plan,
 ) -> List<Match> {
-  _ = @screen(known, count)
+  @screen(panel.hulls, known, count)
   var found = List<Match>()
-  for row in 0..@penalties.size {
-    var passed = @passing(row, most)
+  for vector in 0..@penalties.size {
+    var passed = @passing(vector, most)
     while passed != 0 {
-      offer = row * lanes + masks.first_set_bit(passed)
+      offer = vector * vector_size + masks.first_set_bit(passed)
       passed = masks.clear_first_set_bit(passed)
       misses = @misses(known.values_of(offer), plan)
       if misses <= most { found.push(Match { misses, offer }) }

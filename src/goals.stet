@@ -13,7 +13,8 @@ import ./rules { Pair, Rules }
 pub data Goal<T = i32> { low: T, ideal: T, high: T }
 
 // The grid has a column for each first glyph, and a row for each second glyph.
-pub data Goals<T> { codes: Grid<T>, tolerance: T }
+// Most adjustments are within `limit` of 0.
+pub data Goals<T> { codes: Grid<T>, tolerance: T, limit: Length }
 
 pub inline fn Goal.allows<T: Lane>(self, adjustment: T) -> Bool {
   (@low <= adjustment) & (adjustment <= @high)

@@ -52,7 +52,7 @@ fn found_classes<T: Lane>(
   bases: [GlyphId],
   others: Classes,
 ) -> Classes {
-  plan = Plan.of(others, has_lone: false)
+  plan = Plan.of(others, wanted.limit, has_lone: false)
   Round { wanted, side, bases, plan }.regroup(Offers<T>(plan))
 }
 
@@ -62,7 +62,8 @@ fn move_glyphs<T: Lane>(
   bases: [GlyphId],
   start: Draft<T>,
 ) -> Classes {
-  plan = Plan.of(if side is :first { start.seconds } else { start.firsts }, has_lone: true)
+  plan =
+    Plan.of(if side is :first { start.seconds } else { start.firsts }, wanted.limit, has_lone: true)
   count = if side is :first { start.firsts.members.size } else { start.seconds.members.size }
   known = Offers.of<T>(plan, count, block => {
     var strip = List<Row<T>>()
@@ -133,7 +134,11 @@ fn Round.search<T: Lane>(
       }
     }
 
-    desk.cases.push(Case { glyph, best: desk.applicant.best_match(known, @plan), is_final: false })
+    desk.cases.push(Case {
+      glyph,
+      best: desk.applicant.best_match(desk.panel, known, @plan),
+      is_final: false,
+    })
   }
 
   if desk.cases.any(case => case.best is none) { desk.panel.make_offers(@plan) }
@@ -164,7 +169,7 @@ fn Round.find_rivals<T: Lane>(self, edit desks: [Desk<T>]) {
       if ahead > 0 and not case.is_final {
         desk.applicant.load(desk.panel, case.glyph % lanes)
         most = if case.best is some(best) { best.misses - 1 } else { desk.applicant.entries }
-        case.rivals = desk.applicant.matches(hopefuls, ahead, most, @plan)
+        case.rivals = desk.applicant.matches(desk.panel, hopefuls, ahead, most, @plan)
       }
 
       ahead += Int(case.best is none)

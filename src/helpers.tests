@@ -93,7 +93,11 @@ pub fn goals_of<T: Lane>(glyph_count: Int, tolerance: Int, code_of: fn(Int, Int)
     }
   }
 
-  Goals { codes: Grid { width: glyph_count, strips }, tolerance: T.of(tolerance) }
+  Goals {
+    codes: Grid { width: glyph_count, strips },
+    tolerance: T.of(tolerance),
+    limit: min(10 * tolerance, font.max_units),
+  }
 }
 
 // The glyphs are of a few kinds or of many, and those of a kind have much the same goals.

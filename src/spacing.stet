@@ -92,7 +92,7 @@ fn find_pins<T: Lane>(ruler: Ruler<T>, wishes: Rules) -> Pins {
 }
 
 fn Deriver.goals_of<T: Lane>(self, width: Size, take strips: List<List<Row<T>>>) -> Goals<T> {
-  Goals { codes: Grid { width, strips }, tolerance: T.of(@wishes.tolerance) }
+  Goals { codes: Grid { width, strips }, tolerance: T.of(@wishes.tolerance), limit: @wishes.limit }
 }
 
 fn new_strip<T: Lane>(glyph_count: Size) -> List<Row<T>> {
