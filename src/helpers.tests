@@ -6,6 +6,7 @@ import ./goals { Goal, Goals }
 import ./grid { Grid }
 import ./kerning { Table }
 import ./lanes { Lane, lanes }
+import ./listing
 import ./measure { Measure, Ruler }
 import ./rules { Rules }
 import ./spacing
@@ -54,6 +55,12 @@ pub fn solved(face: Font, wishes: Rules) -> Table {
   } else {
     spacing.solve(Ruler<i32>(face, wishes.clearance, wishes.depth), wishes).packed
   }
+}
+
+pub fn table_text(face: Font, packed: Table) -> Text {
+  var bytes = List<u8>()
+  listing.write_table(face, packed, piece => bytes.extend(piece))
+  bytes.into_text() else panic("the table isn't UTF-8")
 }
 
 pub fn exceptions_of(packed: Table) -> List<(Int, Int, Int)> {

@@ -3,15 +3,17 @@ import cli
 import io
 import parallel
 import system
+import tasks
 import ./font { Font }
 import ./lanes { Lane, lanes }
 import ./lines { Mistake }
+import ./listing
 import ./measure { Ruler }
 import ./proofing
 import ./report
 import ./rules { Rules }
 import ./sheet
-import ./spacing
+import ./spacing { Solution }
 
 // Fixes accent collisions in a font, and compresses the adjustments into classes.
 data Options { command: Command }
@@ -69,14 +71,21 @@ fn space(font_file: cli.File, rules_file: cli.File, outputs: Outputs) {
 
 fn write_outputs<T: Lane>(ruler: Ruler<T>, wishes: Rules, outputs: Outputs) {
   solution = spacing.solve(ruler, wishes)
-  write(outputs.table, report.table_text(ruler.face, solution.packed))
-  if outputs.proof is not none {
-    sections = proofing.sections(ruler, wishes, solution, outputs.proof_pairs)
-    write(outputs.proof, sheet.draw(ruler.face, solution.packed, wishes.clearance, sections))
-  }
 
+  // The last task starts first, so the proof sheet is drawn while the table waits for the disk.
+  (picture, _) = tasks.all(
+    () => outputs.proof.map(_ => draw_proof(ruler, wishes, solution, outputs.proof_pairs)),
+    () => write(outputs.table, add => listing.write_table(ruler.face, solution.packed, add)),
+  )
+
+  if picture is some(svg) { write(outputs.proof, add => add(svg)) }
   for warning in report.warnings(ruler, wishes) { io.print_error("warning: {warning}") }
   io.print_error(report.summary(solution.packed))
+}
+
+fn draw_proof<T: Lane>(ruler: Ruler<T>, wishes: Rules, solution: Solution, most: Size) -> Text {
+  sections = proofing.sections(ruler, wishes, solution, most)
+  sheet.draw(ruler.face, solution.packed, wishes.clearance, sections)
 }
 
 fn measure_all(font_file: cli.File, rules_file: cli.File) {
@@ -156,8 +165,8 @@ fn is_same_place(a: cli.File, b: cli.File) -> Bool {
 }
 
 // Prints the text if there's no file.
-fn write(file: cli.File?, text: Str) {
-  io.save_or_print(file?.path(), add => add(text)) catch e {
+fn write(file: cli.File?, fill: fn(fn([u8]) fails io.Error) fails io.Error) {
+  io.save_or_print(file?.path(), fill) catch e {
     fail Failure { exit_code: cannot_write, message: "{e}" }
   }
 }

@@ -1,39 +1,9 @@
-// The table as text, and what the typesetter is told about it.
+// The measures as text, and what the typesetter is told about the table.
 import ./font { Font, GlyphId }
-import ./kerning { Classes, Table }
+import ./kerning { Table }
 import ./lanes { Lane }
 import ./measure { Ruler }
 import ./rules { Pair, Rules }
-
-// README.md describes the format.
-pub fn table_text(face: Font, packed: Table) -> Text {
-  var text = "em {face.em}\n"
-  add_classes(edit text, "first", face, packed.firsts)
-  add_classes(edit text, "second", face, packed.seconds)
-  for first_class, row in packed.cells {
-    for second_class, cell in row {
-      if cell == 0 { continue }
-      leaders = (packed.firsts.members[first_class][0], packed.seconds.members[second_class][0])
-      text.add("class {pair_name(face, leaders)} {cell}\n")
-    }
-  }
-
-  for first, row in packed.exceptions {
-    for exception in row {
-      text.add("pair {pair_name(face, (first, Size(exception.second)))} {exception.adjustment}\n")
-    }
-  }
-
-  text
-}
-
-fn add_classes(edit text: Text, side: Str, face: Font, classes: Classes) {
-  for members in classes.members {
-    text.add(side)
-    for id in members { text.add(" {face.glyphs[id].name}") }
-    text.add("\n")
-  }
-}
 
 pub fn pair_name(face: Font, pair: Pair) -> Text {
   "{face.glyphs[pair.0].name} {face.glyphs[pair.1].name}"

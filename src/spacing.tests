@@ -1,8 +1,9 @@
 // These tests judge the table as it's written, and work out what they expect from the bitmaps.
 import sim
-import ./helpers { any_family, any_font_file, between, carons, ink_corners, plain_measure, solved }
+import ./helpers {
+  any_family, any_font_file, between, carons, ink_corners, plain_measure, solved, table_text,
+}
 import ./plain
-import ./report
 
 // Reads a table's text as README.md describes it.
 fn written_adjustment(text: Str, first: Str, second: Str) -> Int {
@@ -28,7 +29,7 @@ fn Job.of(font_file: Str, rules_file: Str) -> Job {
   face = font.parse(font_file)
   wishes = rules.parse(rules_file, face)
   packed = solved(face, wishes)
-  Job { table_text: report.table_text(face, packed), face, wishes }
+  Job { table_text: table_text(face, packed), face, wishes }
 }
 
 fn Job.adjustment(self, first: GlyphId, second: GlyphId) -> Int {

@@ -1,0 +1,29 @@
+import ./helpers { between, table_text }
+import ./kerning { Exception }
+import ./plain
+
+test "names and numbers of any length are written as the plain version writes them" (_seed: u8) {
+  count = each(1, 5, pieces_at_once * rows_in_piece + 1)
+  glyphs =
+    List.filled_by(count, id => "glyph {"ď".repeat(between(0, 20))}{id} width 0 left 0 top 0")
+  face = font.parse("em 1\npixel 1\n{glyphs.join("\n")}")
+  numbers = [0, 7, -7, 999, -999, 1000, -1000, 131_068, i32.min_value()]
+  firsts = List.filled_by(count, id => Size(id))
+  seconds = firsts.map(id => Size(id % 3))
+  cells = firsts.map(_ => List.filled_by(min(count, 3), _ => numbers[between(0, 8)]))
+  strays = firsts.map(_ => Exception {
+    second: u32(between(0, count - 1)),
+    adjustment: numbers[between(0, 8)],
+  })
+
+  packed = Table {
+    firsts: Classes.of(firsts),
+    seconds: Classes.of(seconds),
+    cells,
+    exceptions: strays.map(stray => [stray].list()),
+  }
+
+  exceptions = Map.of(firsts, id => ((id, Size(strays[id].second)), strays[id].adjustment))
+  expected = plain.Table { firsts, seconds, cells, exceptions }
+  expect table_text(face, packed) == plain.table_text(face, expected)
+}
