@@ -27,6 +27,7 @@ pub type Panel<T: Lane> {
   entries: Row<i32> = [0; lanes],   // what a class of its own would add to the table
   floors: Row<i32> = [0; lanes],    // no offer has fewer misses
   ceilings: Row<i32> = [0; lanes],  // the misses of an offer that suits nothing in the layout
+  unsuited: Row<i32> = [0; lanes],  // the misses that no class could avoid
   hulls: List<Hull> = [],
   values: List<Row<T>> = [],      // what each would have, against each class on the other side
   own_offers: List<Row<T>> = [],  // the same, with the lanes taken apart
@@ -61,6 +62,7 @@ pub simd fn Panel.load<T: Lane>(edit self, wanted: Goals<T>, side: Side, block: 
   laid_out = i32(plan.glyph_count - if plan.has_lone { 0 } else { plan.lone.size })
   for k in 0..lanes { @ceilings[k] = floors[k] + laid_out }
 
+  var unsuited = [i32(0); lanes]
   @hulls.clear()
   for i, piece in plan.shared {
     @stack.clear()
@@ -69,7 +71,7 @@ pub simd fn Panel.load<T: Lane>(edit self, wanted: Goals<T>, side: Side, block: 
     @values[piece.class] = cells.value
     for k in 0..lanes {
       entries[k] += cells.entries[k]
-      floors[k] += cells.pairs[k] - cells.suited[k]
+      unsuited[k] += cells.pairs[k] - cells.suited[k]
     }
 
     if i < plan.key_count {
@@ -83,6 +85,7 @@ pub simd fn Panel.load<T: Lane>(edit self, wanted: Goals<T>, side: Side, block: 
     }
   }
 
+  for k in 0..lanes { floors[k] += unsuited[k] }
   var shifts = [u16(0); lanes]
   for k in 0..lanes { shifts[k] = u16(halvings(entries[k], floors[k])) }
   for edit hull in @hulls {
@@ -91,7 +94,7 @@ pub simd fn Panel.load<T: Lane>(edit self, wanted: Goals<T>, side: Side, block: 
     }
   }
 
-  (@entries, @floors) = (entries, floors)
+  (@entries, @floors, @unsuited) = (entries, floors, unsuited)
   grid.separate(strip, plan.layout.slots, edit @lines)
 }
 
@@ -112,6 +115,8 @@ inline fn zero_misses<T: Lane>(strip: [Row<T>], glyphs: [GlyphId], tolerance: T)
 
   misses
 }
+
+pub fn Panel.unsuited_in<T: Lane>(self, lane: Size) -> Int { @unsuited[lane] }
 
 // Works out the offer that each glyph would make, if it founded a class.
 pub fn Panel.make_offers<T: Lane>(edit self, plan: Plan) {

@@ -1,40 +1,61 @@
 // Finds classes of glyphs that behave alike. This only decides how long the table is: whatever it
 // proposes, `packing` keeps every pair within its goal.
-import parallel
-import ./applicants { Applicant, Match, Panel }
 import ./font { GlyphId }
 import ./goals { Goals }
-import ./grid { Grid, Side }
 import ./kerning { Classes, Table }
-import ./lanes { Lane, Row, lanes }
-import ./offers { Offers, Plan }
+import ./lanes { Lane }
 import ./packing { Draft }
+import ./regrouping { found_classes, move_glyphs }
 
 // Groups each side in turn given the other side's classes, beginning from `seconds`. Then it moves
 // glyphs between the classes that it found.
 //
 // A glyph stays in the class of its entry in `bases`, unless one of its own takes fewer entries.
 pub fn compress<T: Lane>(wanted: Goals<T>, bases: [GlyphId], seconds: Classes) -> Table {
-  first_try = group_afresh(wanted, bases, seconds)
-  grouped = shorten(first_try, last => group_afresh(wanted, bases, last.seconds))
-  shorten(grouped, last => improve(wanted, bases, last)).finish(wanted)
+  shorten(group_afresh(wanted, bases, seconds), last => improve(wanted, bases, last)).finish(wanted)
 }
 
-// Takes proposals for as long as each saves more than a hundredth of the table.
-fn shorten<T: Lane>(take start: Draft<T>, propose: fn(Draft<T>) -> Draft<T>) -> Draft<T> {
+// Takes proposals for as long as each saves enough.
+fn shorten<T: Lane>(take start: Draft<T>, propose: fn(Draft<T>) -> Draft<T>?) -> Draft<T> {
   var best = start
   loop {
-    next = propose(best)
-    saved = best.entries - next.entries
-    if saved > 0 { best = next }
-    if saved * 100 <= best.entries { return best }
+    next = propose(best) else return best
+    if next.entries >= best.entries { return best }
+    if not saves_enough(best.entries, next.entries) { return next }
+    best = next
   }
 }
 
-fn group_afresh<T: Lane>(wanted: Goals<T>, bases: [GlyphId], seconds: Classes) -> Draft<T> {
-  firsts = found_classes(wanted, :first, bases, seconds)
-  next_seconds = found_classes(wanted, :second, bases, firsts)
-  packing.draft(wanted, firsts, next_seconds)
+// Another round is only worth trying if this one saved more than a hundredth of the table.
+fn saves_enough(before: Int, after: Int) -> Bool { (before - after) * 100 > after }
+
+fn group_afresh<T: Lane>(wanted: Goals<T>, bases: [GlyphId], start: Classes) -> Draft<T> {
+  firsts = found_classes(wanted, :first, bases, start).classes
+  seconds = found_classes(wanted, :second, bases, firsts)
+  next = group_again(wanted, bases, firsts, seconds.classes)
+    else return packing.draft(wanted, firsts, seconds.classes)
+
+  // The first try is often so poor that its floor shows it, and its huge cells needn't be settled.
+  if not saves_enough(seconds.floor, next.entries) {
+    first_try = packing.draft(wanted, firsts, seconds.classes)
+    if next.entries >= first_try.entries { return first_try }
+    if not saves_enough(first_try.entries, next.entries) { return next }
+  }
+
+  shorten(next, last => group_again(wanted, bases, last.firsts, last.seconds))
+}
+
+// Returns none if the first classes come out as before, since the second ones then would too.
+fn group_again<T: Lane>(
+  wanted: Goals<T>,
+  bases: [GlyphId],
+  firsts: Classes,
+  seconds: Classes,
+) -> Draft<T>? {
+  next_firsts = found_classes(wanted, :first, bases, seconds).classes
+  if next_firsts.class_of == firsts.class_of { return none }
+  next_seconds = found_classes(wanted, :second, bases, next_firsts).classes
+  packing.draft(wanted, next_firsts, next_seconds)
 }
 
 // A class was founded on one glyph's values. This offers every glyph the values that the classes
@@ -43,159 +64,4 @@ fn improve<T: Lane>(wanted: Goals<T>, bases: [GlyphId], start: Draft<T>) -> Draf
   firsts = move_glyphs(wanted, :first, bases, start)
   seconds = move_glyphs(wanted, :second, bases, packing.draft(wanted, firsts, start.seconds))
   packing.draft(wanted, firsts, seconds)
-}
-
-// A glyph's own value against a class of one is always 0, since an exception is no longer.
-fn found_classes<T: Lane>(
-  wanted: Goals<T>,
-  side: Side,
-  bases: [GlyphId],
-  others: Classes,
-) -> Classes {
-  plan = Plan.of(others, wanted.limit, has_lone: false)
-  Round { wanted, side, bases, plan }.regroup(Offers<T>(plan))
-}
-
-fn move_glyphs<T: Lane>(
-  wanted: Goals<T>,
-  side: Side,
-  bases: [GlyphId],
-  start: Draft<T>,
-) -> Classes {
-  plan =
-    Plan.of(if side is :first { start.seconds } else { start.firsts }, wanted.limit, has_lone: true)
-  count = if side is :first { start.firsts.members.size } else { start.seconds.members.size }
-  known = Offers.of<T>(plan, count, block => {
-    var strip = List<Row<T>>()
-    start.cells.read_strip(side, block, edit strip)
-    strip
-  })
-
-  Round { wanted, side, bases, plan }.regroup(known)
-}
-
-// The grouping of one side, given the classes of the other.
-data Round<T> { wanted: read Goals<T>, side: Side, bases: [GlyphId], plan: read Plan }
-
-// This many panels search the known classes at once, on all cores.
-const batch_size = 8
-
-// One panel's part in a batch.
-data Desk<T: Lane> { panel: Panel<T>, applicant: Applicant<T>, cases: List<Case> = [] }
-
-data Case {
-  glyph: GlyphId,
-  best: Match?,              // among the classes from before the batch
-  is_final: Bool,            // whether it follows its base, whatever else there is
-  rivals: List<Match> = [],  // the better offers of glyphs that are ahead of it in the batch
-}
-
-// Each glyph in turn joins the class that gives it the fewest exceptions, or founds one if that's
-// cheaper. `known` has the classes that exist already.
-fn Round.regroup<T: Lane>(self, take known: Offers<T>) -> Classes {
-  ids = List.filled_by(@bases.size, id => Size(id))
-  var labels: List<Size> = List.filled(ids.size, 0)
-  var desks = parallel.filled_by(min(batch_size, ids.size.ceil_div(lanes)), _ => {
-    Desk { panel: Panel(@wanted.tolerance, @plan), applicant: Applicant<T>() }
-  })
-
-  // Base letters go first, so that their accents can follow them.
-  for is_accented in [false, true] {
-    glyphs = ids.filter(id => (@bases[id] != id) == is_accented)
-    for batch in glyphs.chunks_by(id => id / lanes).chunks(batch_size) {
-      edit in_use = desks[..batch.size]
-      in_use.parallel_each((i, edit desk) => @search(edit desk, batch[i], known, labels))
-      @find_rivals(edit in_use)
-      decide(in_use, edit known, edit labels)
-    }
-  }
-
-  Classes.of(labels)
-}
-
-// The glyphs are all from one block of 32.
-fn Round.search<T: Lane>(
-  self,
-  edit desk: Desk<T>,
-  glyphs: [GlyphId],
-  known: Offers<T>,
-  labels: [Size],
-) {
-  desk.panel.load(@wanted, @side, glyphs[0] / lanes, @plan)
-  desk.cases.clear()
-  for glyph in glyphs {
-    desk.applicant.load(desk.panel, glyph % lanes)
-    if @bases[glyph] != glyph {
-      offer = labels[@bases[glyph]]
-      misses = desk.applicant.misses(known.values_of(offer), @plan)
-      if misses <= desk.applicant.entries {
-        desk.cases.push(Case { glyph, best: Match { misses, offer }, is_final: true })
-        continue
-      }
-    }
-
-    desk.cases.push(Case {
-      glyph,
-      best: desk.applicant.best_match(desk.panel, known, @plan),
-      is_final: false,
-    })
-  }
-
-  if desk.cases.any(case => case.best is none) { desk.panel.make_offers(@plan) }
-}
-
-// The offers of the glyphs that found no class. Each founds one, unless an earlier one suits it.
-fn hopeful_offers<T: Lane>(desks: [Desk<T>]) -> List<[Row<T>]> {
-  var found = List<[Row<T>]>()
-  for desk in desks {
-    for case in desk.cases {
-      if case.best is none { found.push(desk.panel.own_offer(case.glyph % lanes)) }
-    }
-  }
-
-  found
-}
-
-// Compares each glyph with every class that might be founded before its turn comes.
-fn Round.find_rivals<T: Lane>(self, edit desks: [Desk<T>]) {
-  var hopefuls = Offers<T>(@plan)
-  hopefuls.add_all(hopeful_offers(desks))
-  if hopefuls.count == 0 { return }
-
-  counts = desks.map(desk => desk.cases.count(case => case.best is none))
-  desks.parallel_each((i, edit desk) => {
-    var ahead = counts[..i].sum()
-    for edit case in desk.cases {
-      if ahead > 0 and not case.is_final {
-        desk.applicant.load(desk.panel, case.glyph % lanes)
-        most = if case.best is some(best) { best.misses - 1 } else { desk.applicant.entries }
-        case.rivals = desk.applicant.matches(desk.panel, hopefuls, ahead, most, @plan)
-      }
-
-      ahead += Int(case.best is none)
-    }
-  })
-}
-
-// Takes the batch's glyphs in order, so the result is as if they had searched one at a time.
-fn decide<T: Lane>(desks: [Desk<T>], edit known: Offers<T>, edit labels: [Size]) {
-  var founded = List<[Row<T>]>(), label_of_hopeful = List<Size?>()
-  for desk in desks {
-    for case in desk.cases {
-      var best = case.best
-      for rival in case.rivals {
-        label = label_of_hopeful[rival.offer] else continue
-        if best is some(found) and found.misses <= rival.misses { continue }
-        best = Match { ..rival, offer: label }
-      }
-
-      labels[case.glyph] = best?.offer else (known.count + founded.size)
-      if best is none { founded.push(desk.panel.own_offer(case.glyph % lanes)) }
-      if case.best is none {
-        label_of_hopeful.push(if best is none { labels[case.glyph] } else { none })
-      }
-    }
-  }
-
-  known.add_all(founded)
 }

@@ -1,5 +1,7 @@
 import ./helpers { about, any_goals, between, exceptions_of, goals_of, unpacked }
+import ./lanes { lanes }
 import ./plain
+import ./regrouping { batch_size }
 
 fn each_alone(glyph_count: Int) -> List<GlyphId> { List.filled_by(glyph_count, id => id) }
 
