@@ -1,4 +1,5 @@
 // A table of numbers that vector code can read along either of its sides.
+import parallel
 import ./lanes { Lane, Row, filled, lanes }
 
 // Each strip has 32 of the `width` columns, one in each lane, and a Row for each of the grid's
@@ -31,6 +32,18 @@ pub fn Grid.read_strip<T: Lane>(self, side: Side, block: Size, edit strip: List<
   if side is :second { return @turn(@block(block), edit strip) }
   strip.clear()
   strip.extend(@strips[block])
+}
+
+pub fn Grid.transposed<T: Lane>(self) -> Grid<T> {
+  height = @strips[0].size - 1
+  strips = parallel.filled_by(height.ceil_div(lanes), block => {
+    var strip = List<Row<T>>()
+    @turn(@block(block), edit strip)
+    strip.truncate(@width + 1)
+    strip
+  })
+
+  Grid { width: height, strips }
 }
 
 fn Grid.block<T: Lane>(self, number: Size) -> Picks {

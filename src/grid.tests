@@ -33,6 +33,18 @@ test "any rows can be turned into a strip" (_seed: u8) {
   expect_turned<i32>(width)
 }
 
+test "a grid that's transposed twice is as it was" {
+  (width, height) = (each(1, 32, 33), each(1, 32, 65))
+  once = numbered<i16>(width, height).transposed()
+  expect once.width == height and once.strips[0][width - 1][0] == width - 1
+  twice = once.transposed()
+  for row in 0..height {
+    for column in 0..width {
+      expect twice.strips[column / lanes][row][column % lanes] == 100 * row + column
+    }
+  }
+}
+
 test "a strip's lanes can be taken apart in any order" (_seed: u8) {
   rows = List.filled_by(2 * lanes, _ => Size(Sim.below(50)))
   var lines = List.filled(2 * lanes, filled<i16>(0))

@@ -11,7 +11,7 @@ import ./regrouping { found_classes, move_glyphs }
 // glyphs between the classes that it found.
 //
 // A glyph stays in the class of its entry in `bases`, unless one of its own takes fewer entries.
-pub fn compress<T: Lane>(wanted: Goals<T>, bases: [GlyphId], seconds: Classes) -> Table {
+pub fn compress<T: Lane>(wanted: Goals<T>, bases: [GlyphId], seconds: Classes) -> Table<T> {
   shorten(group_afresh(wanted, bases, seconds), last => improve(wanted, bases, last)).finish(wanted)
 }
 

@@ -5,11 +5,11 @@ import ./regrouping { batch_size }
 
 fn each_alone(glyph_count: Int) -> List<GlyphId> { List.filled_by(glyph_count, id => id) }
 
-fn compressed(wanted: Goals<i16>) -> Table {
+fn compressed(wanted: Goals<i16>) -> Table<i16> {
   compress(wanted, each_alone(wanted.codes.width), Classes.of(each_alone(wanted.codes.width)))
 }
 
-fn entry_count(packed: Table) -> Int { packed.class_pair_count() + packed.exception_count() }
+fn entry_count(packed: Table<i16>) -> Int { packed.class_pair_count() + packed.exception_count() }
 
 test "finds the classes behind noisy adjustments, and a stray pair is an exception" {
   values = [[-40, 0, 70], [30, -90, 0]]

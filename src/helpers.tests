@@ -49,21 +49,17 @@ pub fn any_font_file(glyph_count: Int) -> Text {
   text
 }
 
-pub fn solved(face: Font, wishes: Rules) -> Table {
-  if spacing.fits<i16>(face, wishes) {
-    spacing.solve(Ruler<i16>(face, wishes.clearance, wishes.depth), wishes).packed
-  } else {
-    spacing.solve(Ruler<i32>(face, wishes.clearance, wishes.depth), wishes).packed
-  }
+pub fn solved<T: Lane>(face: Font, wishes: Rules) -> Table<T> {
+  spacing.solve(Ruler<T>(face, wishes.clearance, wishes.depth), wishes).packed
 }
 
-pub fn table_text(face: Font, packed: Table) -> Text {
+pub fn table_text<T: Lane>(face: Font, packed: Table<T>) -> Text {
   var bytes = List<u8>()
   listing.write_table(face, packed, piece => bytes.extend(piece))
   bytes.into_text() else panic("the table isn't UTF-8")
 }
 
-pub fn exceptions_of(packed: Table) -> List<(Int, Int, Int)> {
+pub fn exceptions_of<T: Lane>(packed: Table<T>) -> List<(Int, Int, Int)> {
   var found = List<(Int, Int, Int)>()
   for first, row in packed.exceptions {
     for exception in row { found.push((first, exception.second, exception.adjustment)) }

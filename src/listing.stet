@@ -1,9 +1,11 @@
 // Writes the table as text, which may be hundreds of thousands of lines.
+import masks
 import ./font { Font }
 import ./kerning { Classes, Table }
+import ./lanes { Lane, lanes }
 
 // Passes the table's text to `add`, a piece at a time. README.md describes the format.
-pub fn write_table<E>(face: Font, packed: Table, add: fn([u8]) fails E) {
+pub fn write_table<T: Lane, E>(face: Font, packed: Table<T>, add: fn([u8]) fails E) {
   var heading = "em {face.em}\n"
   add_classes(edit heading, "first", face, packed.firsts)
   add_classes(edit heading, "second", face, packed.seconds)
@@ -12,10 +14,16 @@ pub fn write_table<E>(face: Font, packed: Table, add: fn([u8]) fails E) {
   names = face.glyphs.map(glyph => Word.of(glyph.name))
   leaders = packed.seconds.members.map(members => names[members[0]])
   var pieces = List.filled(pieces_at_once, Piece {})
-  write_rows(edit pieces, packed.cells.size, add, (class, edit piece) => {
+  write_rows(edit pieces, packed.firsts.members.size, add, (class, edit piece) => {
     start = Word.of("class {face.glyphs[packed.firsts.members[class][0]].name}")
-    for second, cell in packed.cells[class] {
-      if cell != 0 { piece.add_line(start, leaders[second], cell) }
+    for i, strip in packed.cells.strips {
+      cells = strip[class]
+      var in_use = u64(masks.bitmask_x32(k => cells[k] != 0))
+      while in_use != 0 {
+        k = masks.first_set_bit(in_use)
+        piece.add_line(start, leaders[i * lanes + k], i32(cells[k].int()))
+        in_use = masks.clear_first_set_bit(in_use)
+      }
     }
   })
 

@@ -1,6 +1,13 @@
+import ./grid { Grid }
 import ./helpers { between, table_text }
 import ./kerning { Exception }
 import ./plain
+
+fn row_of(numbers: [i32]) -> [i32; lanes] {
+  var row = [i32(0); lanes]
+  row[..numbers.size].copy_from(numbers)
+  row
+}
 
 test "names and numbers of any length are written as the plain version writes them" (_seed: u8) {
   count = each(1, 5, pieces_at_once * rows_in_piece + 1)
@@ -19,7 +26,7 @@ test "names and numbers of any length are written as the plain version writes th
   packed = Table {
     firsts: Classes.of(firsts),
     seconds: Classes.of(seconds),
-    cells,
+    cells: Grid { width: min(count, 3), strips: [cells.map(row => row_of(row))] },
     exceptions: strays.map(stray => [stray].list()),
   }
 

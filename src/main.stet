@@ -83,7 +83,7 @@ fn write_outputs<T: Lane>(ruler: Ruler<T>, wishes: Rules, outputs: Outputs) {
   io.print_error(report.summary(solution.packed))
 }
 
-fn draw_proof<T: Lane>(ruler: Ruler<T>, wishes: Rules, solution: Solution, most: Size) -> Text {
+fn draw_proof<T: Lane>(ruler: Ruler<T>, wishes: Rules, solution: Solution<T>, most: Size) -> Text {
   sections = proofing.sections(ruler, wishes, solution, most)
   sheet.draw(ruler.face, solution.packed, wishes.clearance, sections)
 }

@@ -151,11 +151,8 @@ inline fn total(counts: Row<i32>) -> Int {
   sum
 }
 
-pub fn Draft.finish<T: Lane>(take self, wanted: Goals<T>) -> Table {
-  cells = parallel.filled_by(@cells.width, class => {
-    @cells.strips[class / lanes][..@seconds.members.size].map(row => i32(row[class % lanes].int()))
-  })
-
+pub fn Draft.finish<T: Lane>(take self, wanted: Goals<T>) -> Table<T> {
+  cells = @cells.transposed()
   var packed = Table { firsts: take @firsts, seconds: take @seconds, cells, exceptions: [] }
   found = parallel.filled_by(wanted.codes.strips.size, i => find_exceptions(packed, wanted, i))
   for rows in take found { packed.exceptions.append(rows) }
@@ -164,12 +161,12 @@ pub fn Draft.finish<T: Lane>(take self, wanted: Goals<T>) -> Table {
 
 // Returns the exceptions of each first glyph in one strip.
 simd fn find_exceptions<T: Lane>(
-  packed: Table,
+  packed: Table<T>,
   wanted: Goals<T>,
   strip: Size,
 ) -> List<List<Exception>> {
   classes = packed.firsts.class_of.chunk_up_to(strip, lanes)
-  cells = packed.class_strip<T>(classes)
+  cells = packed.class_strip(classes)
   in_use = u64.max_value() >> (64 - classes.size)
   var found = classes.map(_ => List<Exception>())
   for second, class in packed.seconds.class_of {

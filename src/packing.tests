@@ -16,7 +16,11 @@ fn expect_plain_table<T: Lane>(glyph_count: Int, scale: Int) {
   drafted = draft(wanted, firsts, seconds)
   expect drafted.entries == expected.entry_count()
   packed = drafted.finish(wanted)
-  expect packed.cells == expected.cells
+  for i, row in expected.cells {
+    for j, cell in row { expect packed.cell(i, j) == cell }
+  }
+
+  expect packed.class_pair_count() + packed.exception_count() == expected.entry_count()
   expect exceptions_of(packed)
     == expected.exceptions.map((pair, units) => (Int(pair.0), Int(pair.1), Int(units)))
 

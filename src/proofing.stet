@@ -14,13 +14,13 @@ pub data Card { glyphs: List<GlyphId>, captions: List<Text>, is_warning: Bool = 
 
 pub data Section { title: Text, cards: List<Card> }
 
-data Job<T: Lane> { ruler: read Ruler<T>, wishes: read Rules, packed: read Table }
+data Job<T: Lane> { ruler: read Ruler<T>, wishes: read Rules, packed: read Table<T> }
 
 // Shows up to `most` pairs for each kind of change, and every sample, lock and reference.
 pub fn sections<T: Lane>(
   ruler: Ruler<T>,
   wishes: Rules,
-  solution: Solution,
+  solution: Solution<T>,
   most: Size,
 ) -> List<Section> {
   job = Job { ruler, wishes, packed: solution.packed }
@@ -100,8 +100,8 @@ fn Job.examples<T: Lane>(self, change: Change, members: [GlyphId]) -> List<Examp
   var found: List<Example?> = List.filled(@packed.seconds.members.size, none)
   for firsts in members.chunks(lanes) {
     gaps = @ruler.gap_strip(firsts)
-    adjustments = @packed.strip<T>(firsts)
-    inherited = @packed.strip<T>(firsts.map(first => bases[first]))
+    adjustments = @packed.strip(firsts)
+    inherited = @packed.strip(firsts.map(first => bases[first]))
     for lane, first in firsts {
       for second, class in @packed.seconds.class_of {
         (kind, amount) = classify(

@@ -48,7 +48,7 @@ pub fn warnings<T: Lane>(ruler: Ruler<T>, wishes: Rules) -> List<Text> {
   found
 }
 
-pub fn summary(packed: Table) -> Text {
+pub fn summary<T: Lane>(packed: Table<T>) -> Text {
   "glyphs: {packed.firsts.class_of.size}, "
     + "classes: {packed.firsts.members.size} by {packed.seconds.members.size}, "
     + "class pairs: {packed.class_pair_count()}, exceptions: {packed.exception_count()}"

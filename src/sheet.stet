@@ -3,6 +3,7 @@ import markup
 import unicode
 import ./font { Font, Glyph, GlyphId }
 import ./kerning { Table }
+import ./lanes { Lane }
 import ./proofing { Card, Section }
 
 // These are in the picture's pixels.
@@ -18,7 +19,7 @@ data Setting { pens: List<Int>, left: Int, right: Int }
 // A card that has been drawn with its top left corner at the origin.
 data Drawing { picture: Html, width: Int, height: Int }
 
-pub fn draw(face: Font, packed: Table, clearance: Int, sections: [Section]) -> Text {
+pub fn draw<T: Lane>(face: Font, packed: Table<T>, clearance: Int, sections: [Section]) -> Text {
   var parts = List<Html>(), used = Set<GlyphId>(), width = page_width, y = margin + 42
   for section in sections {
     parts.push(
@@ -68,7 +69,7 @@ fn height_range(face: Font, cards: [Card]) -> (Int, Int) {
   (bottom * face.pixel, top * face.pixel)
 }
 
-fn draw_card(face: Font, packed: Table, card: Card, heights: (Int, Int)) -> Drawing {
+fn draw_card<T: Lane>(face: Font, packed: Table<T>, card: Card, heights: (Int, Int)) -> Drawing {
   before = set(face, card.glyphs, (_, _) => 0)
   after = set(face, card.glyphs, (first, second) => packed.adjustment(first, second))
   left = min(before.left, after.left)

@@ -4,7 +4,7 @@ import ./rules
 fn drawn(font_file: Str, cards: List<Card>) -> Text {
   face = font.parse(font_file)
   wishes = rules.parse("clearance 10\ntolerance 0\nreference d d", face)
-  packed = solved(face, wishes)
+  packed = solved<i16>(face, wishes)
   draw(face, packed, wishes.clearance, [Section { title: "Title", cards }])
 }
 

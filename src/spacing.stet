@@ -15,11 +15,11 @@ pub fn fits<T: Lane>(face: Font, wishes: Rules) -> Bool {
   measure.fits<T>(face, wishes.depth) and goals.fits<T>(wishes)
 }
 
-pub data Solution { packed: Table, census: Census }
+pub data Solution<T> { packed: Table<T>, census: Census }
 
 // The unaccented glyphs are settled first, so that an accented letter can take exactly the value
 // that its base letter ends up with, and be tested against the clearance at that value.
-pub fn solve<T: Lane>(ruler: Ruler<T>, wishes: Rules) -> Solution {
+pub fn solve<T: Lane>(ruler: Ruler<T>, wishes: Rules) -> Solution<T> {
   tested claim if succeeds { is_respected(result.packed, ruler, wishes) }
 
   band = Band.of(wishes, ((first, second)) => ruler.pair(first, second))
@@ -31,7 +31,7 @@ pub fn solve<T: Lane>(ruler: Ruler<T>, wishes: Rules) -> Solution {
 }
 
 // Spaces each of these glyphs by its own shape. The table is indexed by position in `ids`.
-fn Deriver.solve_among<T: Lane>(self, ids: [GlyphId], band: Band) -> Table {
+fn Deriver.solve_among<T: Lane>(self, ids: [GlyphId], band: Band) -> Table<T> {
   strips = parallel.map(ids.chunks(lanes).list(), firsts => @by_shape(firsts, ids, band))
   each_alone = first_ids(ids.size)
   grouping.compress(@goals_of(ids.size, strips), each_alone, Classes.of(each_alone))
@@ -40,7 +40,7 @@ fn Deriver.solve_among<T: Lane>(self, ids: [GlyphId], band: Band) -> Table {
 // Returns the goals of all pairs, and each glyph's base letter's second class to begin from.
 fn Deriver.inherit<T: Lane>(
   self,
-  base_table: Table,
+  base_table: Table<T>,
   unaccented: [GlyphId],
 ) -> (Goals<T>, Census, Classes) {
   // Where each glyph's base letter is in `base_table`.
@@ -59,7 +59,7 @@ fn Deriver.inherit<T: Lane>(
 }
 
 // Whether every pair has exactly its lock, or keeps the clearance if it has none.
-fn is_respected<T: Lane>(packed: Table, ruler: Ruler<T>, wishes: Rules) -> Bool {
+fn is_respected<T: Lane>(packed: Table<T>, ruler: Ruler<T>, wishes: Rules) -> Bool {
   for firsts in first_ids(ruler.face.glyphs.size).chunks(lanes) {
     for lane, row in ruler.rows(firsts) {
       for second, pair in row {
@@ -134,12 +134,12 @@ simd fn Deriver.by_shape<T: Lane>(
 simd fn Deriver.by_base<T: Lane>(
   self,
   firsts: [GlyphId],
-  base_table: Table,
+  base_table: Table<T>,
   places: [Size],
 ) -> (List<Row<T>>, Census) {
   clearance = T.of(@wishes.clearance)
   block = @ruler.block(firsts)
-  inherited = base_table.strip<T>(firsts.map(first => places[first]))
+  inherited = base_table.strip(firsts.map(first => places[first]))
   var pinned_lanes = List.filled(places.size, u32(0))
   for lane, first in firsts {
     for (second, _) in @pins[first] { pinned_lanes[second] |= u32(1) << lane }

@@ -28,8 +28,13 @@ data Job { face: Font, wishes: Rules, table_text: Text }
 fn Job.of(font_file: Str, rules_file: Str) -> Job {
   face = font.parse(font_file)
   wishes = rules.parse(rules_file, face)
-  packed = solved(face, wishes)
-  Job { table_text: table_text(face, packed), face, wishes }
+  text = if fits<i16>(face, wishes) {
+    table_text(face, solved<i16>(face, wishes))
+  } else {
+    table_text(face, solved<i32>(face, wishes))
+  }
+
+  Job { table_text: text, face, wishes }
 }
 
 fn Job.adjustment(self, first: GlyphId, second: GlyphId) -> Int {
