@@ -111,6 +111,33 @@ fn Parser.add_glyph(edit self, line: Line) {
   @headings.push(Heading { line: line.number, base: stated_base(line) })
 }
 
+// A parser for a later part of the file, which has to begin with a glyph line. It can't know its
+// line numbers, so its mistakes, and any from `join` or `finish` after that, aren't for showing.
+pub fn Parser.fork(self) -> Parser { Parser { pixel: @pixel, line_count: @line_count } }
+
+// Carries on from where a forked parser stopped. Its part has to come next in the file.
+pub fn Parser.join(edit self, take later: Parser) {
+  require @partial_line.is_empty()
+
+  if @em is not none and later.em is not none {
+    fail Mistake { line: none, message: "two em lines" }
+  }
+
+  @em = @em else later.em
+  if edit @glyphs.last() is some(finished) { finished.bitmap.shrink() }
+  for name, id in later.ids {
+    if @ids.has(name) {
+      fail Mistake { line: none, message: "there's already a glyph {name}" }
+    }
+
+    @ids[name] = @glyphs.size + id
+  }
+
+  @glyphs.append(take later.glyphs)
+  @headings.append(take later.headings)
+  @partial_line = take later.partial_line
+}
+
 pub fn Parser.finish(take self) -> Font {
   @end_line()
   if @glyphs.is_empty() { fail lines.missing("glyph") }

@@ -30,6 +30,14 @@ pub fn rows_of(bitmap: Bitmap) -> List<Text> {
   })
 }
 
+// Everything about a font, to compare it with another.
+pub fn described(face: Font) -> Text {
+  glyphs = face.glyphs.map(
+    glyph => (glyph.name, glyph.width, glyph.left, glyph.top, rows_of(glyph.bitmap))
+  )
+  "{face.em} {face.pixel} {glyphs} {face.ids} {face.bases}"
+}
+
 // A font file of small, ragged glyphs named g0, g1 and so on. They may be empty, have blank rows,
 // hang over their widths and miss each other's heights. About a third have a base.
 pub fn any_font_file(glyph_count: Int) -> Text {

@@ -1,4 +1,4 @@
-// The command line, and all reading and writing of files.
+// The command line, and the files that it names.
 import cli
 import io
 import parallel
@@ -8,6 +8,7 @@ import ./font { Font }
 import ./lanes { Lane, lanes }
 import ./lines { Mistake }
 import ./listing
+import ./loading
 import ./measure { Ruler }
 import ./proofing
 import ./report
@@ -115,22 +116,9 @@ fn read_inputs(font_file: cli.File, rules_file: cli.File) -> (Font, Rules) {
   (face, wishes)
 }
 
-// A pipe is read whole. So is a file with anything wrong, which decides what to report first.
 fn read_font(file: cli.File) -> Font {
-  if (stream_font(file.path()) catch _ { none }) is some(face) { return face }
+  if loading.try_read(file.path()) is some(face) { return face }
   font.parse(read_text(file)) catch Mistake(e) { fail blame(file, e) }
-}
-
-// Returns none for anything but a regular file, without opening it.
-fn stream_font(path: Path) -> Font? {
-  if io.stat(path)?.kind != :file { return none }
-
-  file = io.open(path)
-  file.fail_if_changed(() => {
-    var parser = font.Parser()
-    file.read_with(piece => parser.add(piece))
-    parser.finish()
-  })
 }
 
 fn read_text(file: cli.File) -> Text {
