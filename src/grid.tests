@@ -1,14 +1,13 @@
-import arrays
 import sim
 
 // Each number is 100 times its row, plus its column. The filler is -1.
 fn numbered<T: Lane>(width: Size, height: Size) -> Grid<T> {
   strips = List.filled_by(width.ceil_div(lanes), i => {
-    var rows = List.filled_by(
-      height,
-      row => arrays.filled_by<lanes, T>(k => T.of(100 * row + i * lanes + k)),
-    )
-    rows.push(filled<T>(-1))
+    var rows = List.filled(height + 1, filled<T>(-1))
+    for row in 0..height {
+      for k in 0..lanes { rows[row][k] = T.of(100 * row + i * lanes + k) }
+    }
+
     rows
   })
 

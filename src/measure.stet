@@ -2,7 +2,6 @@
 //
 // The right edges of a block of first glyphs, one in each vector lane, are compared with one second
 // glyph's left edge at once. Nothing is ever added up across lanes.
-import hint
 import parallel
 import ./font { Font, GlyphId, Length }
 import ./lanes { Lane, Row, filled, highest, lanes }
@@ -124,7 +123,6 @@ inline fn facing<A, B>(a: Profile<A>, b: Profile<B>) -> ([[A; tier_rows]], [[B; 
 
 // A lane with no ink near the second glyph's gets a number above any gap.
 pub simd fn Ruler.gaps<T: Lane>(self, block: Block<T>, second: GlyphId) -> Row<T> {
-  hint.no_inline()
   (rights, lefts) = facing(block.spread, @lefts[second])
   var gaps = [T.of_edge(T.blank()); lanes]
   for i, left in lefts {
@@ -153,7 +151,6 @@ pub data Measured<T> { gaps: Row<T>, shared_rows: Row<i32>, shortfalls: Row<i32>
 pub simd fn Ruler.measure<T: Lane>(self, block: Block<T>, second: GlyphId) -> Measured<T> {
   require @depth <= max_depth<T>()
 
-  hint.no_inline()
   gaps = @gaps(block, second)
   (depth, widest) = (T.of(@depth), T.of(max_gap<T>()))
   var caps = filled<T>(0), shared_rows = [i32(0); lanes], shortfalls = [i32(0); lanes]
