@@ -8,7 +8,7 @@ import ./goals { Goals }
 import ./grid { Side }
 import ./lanes { Lane, Row, filled, lanes, one_if }
 import ./offers { Offers, Plan, keys_of, sheaf_size, vector_size }
-import ./settling { Stack }
+import ./settling { Settlements, Stack }
 
 // An offer, and how many of an applicant's pairs it would make into exceptions.
 pub data Match { misses: Int, offer: Size }
@@ -16,6 +16,20 @@ pub data Match { misses: Int, offer: Size }
 // In each lane, a key outside `lows..=highs` gives at least `weights` more misses in one key class
 // than the best value does.
 data Hull { lows: Row<i8>, highs: Row<i8>, weights: Row<u8> }
+
+// A weight that's too large for a byte is cut down, since a smaller one is just a weaker bound.
+inline fn Hull.of<T: Lane>(cells: Settlements<T>, plan: Plan) -> Hull {
+  var weights = [u8(0); lanes]
+  for k in 0..lanes {
+    weights[k] = u8((2 * cells.suited[k] - cells.pairs[k]).clamp(0, 255))
+  }
+
+  Hull {
+    lows: keys_of(cells.low, plan.coarseness),
+    highs: keys_of(cells.high, plan.coarseness),
+    weights,
+  }
+}
 
 // Weights add up in a byte. Where an offer could have more misses than that and still be chosen,
 // they're halved this many times.
@@ -74,28 +88,23 @@ pub simd fn Panel.load<T: Lane>(edit self, wanted: Goals<T>, side: Side, block: 
       unsuited[k] += cells.pairs[k] - cells.suited[k]
     }
 
-    if i < plan.key_count {
-      var weights = [u8(0); lanes]
-      for k in 0..lanes {
-        weights[k] = u8((2 * cells.suited[k] - cells.pairs[k]).clamp(0, 255))
-      }
-
-      (lows, highs) = (keys_of(cells.low, plan.coarseness), keys_of(cells.high, plan.coarseness))
-      @hulls.push(Hull { lows, highs, weights })
-    }
+    if i < plan.key_count { @hulls.push(Hull.of(cells, plan)) }
   }
 
   for k in 0..lanes { floors[k] += unsuited[k] }
+  (@entries, @floors, @unsuited) = (entries, floors, unsuited)
+  grid.separate(strip, plan.layout.slots, edit @lines)
+  @halve_weights()
+}
+
+inline fn Panel.halve_weights<T: Lane>(edit self) {
   var shifts = [u16(0); lanes]
-  for k in 0..lanes { shifts[k] = u16(halvings(entries[k], floors[k])) }
+  for k in 0..lanes { shifts[k] = u16(halvings(@entries[k], @floors[k])) }
   for edit hull in @hulls {
     for k in 0..lanes {
       hull.weights[k] = u8(u16(hull.weights[k]) >> Int(min(shifts[k], 8)))
     }
   }
-
-  (@entries, @floors, @unsuited) = (entries, floors, unsuited)
-  grid.separate(strip, plan.layout.slots, edit @lines)
 }
 
 // This many can be counted in any lane.
@@ -284,6 +293,7 @@ pub simd fn Applicant.matches<T: Lane>(
   found
 }
 
+// Testing this once spares the vector loops a guard on every goal.
 inline fn require_tolerance<T: Lane>(tolerance: T) {
   if not (0 <= tolerance.int() <= goals.max_tolerance<T>()) { panic("the tolerance doesn't fit") }
 }

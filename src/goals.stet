@@ -69,6 +69,14 @@ pub inline fn decode<T: Lane>(code: T, tolerance: T) -> Goal<T> {
 
 // The goal of a pair that's spaced by its own shape. `least` is what the clearance asks of it.
 pub inline fn about<T: Lane>(wish: T, least: T, tolerance: T) -> T {
+  claim if 0 <= tolerance.int() <= max_tolerance<T>()
+      and wish.int().abs() < near<T>()
+      and least.int() < far<T>() {
+    ideal = max(wish, least)
+    decode(result, tolerance)
+      == Goal { low: max(ideal - tolerance, least), ideal, high: ideal + tolerance }
+  }
+
   slack = wish - max(wish - tolerance, min(least, wish))
   rounded = (wish + T.of(near<T>())).shift_left(slack_bits<T>()) + slack
   if wish >= least { rounded } else { opened(max(wish, least)) }
@@ -76,6 +84,14 @@ pub inline fn about<T: Lane>(wish: T, least: T, tolerance: T) -> T {
 
 // The goal of a pair that takes its base pair's adjustment, unless the clearance asks for more.
 pub inline fn inheriting<T: Lane>(inherited: T, least: T) -> T {
+  claim every tolerance: T {
+    ideal = max(inherited, least)
+    if 0 <= tolerance.int() <= max_tolerance<T>() and ideal.int() < far<T>() {
+      high = if inherited >= least { ideal } else { ideal + tolerance }
+      decode(result, tolerance) == Goal { low: ideal, ideal, high }
+    }
+  }
+
   exactly(max(inherited, least)) + if inherited >= least { 0 } else { T.of(1) }
 }
 

@@ -32,6 +32,7 @@ pub data Settlement<V, N> { value: V, entries: N, pairs: N, suited: N, low: V, h
 pub type Settlements<T> = Settlement<Row<T>, Row<i32>>
 
 // Up to this many pairs, it's quickest to try their lowest values one by one, in all lanes at once.
+// The sums in `choose` rely on it being at most 256.
 const small_cell = 250
 
 // Settles a cell in each lane.

@@ -1,6 +1,7 @@
 #!/usr/bin/env python3
 # Runs the built program on a font of 1,500 glyphs. The tests in src/ run vector code a lane at a
 # time, so this is what compares the real instructions with a plain calculation.
+import hashlib
 import os
 import random
 import subprocess
@@ -99,3 +100,24 @@ for line in measures:
 
 assert collisions > 1000, "the font should have many accents that collide"
 assert len(table["class"]) + len(table["pair"]) < GLYPHS * GLYPHS / 4
+
+
+def digest(more_rules):
+    with open("rules") as rules, open("other.rules", "w") as other:
+        other.write(rules.read() + more_rules)
+    lines = run("space", "font", "other.rules", "--proof", "proof.svg")
+    with open("proof.svg", "rb") as proof:
+        return hashlib.sha256("\n".join(lines).encode() + proof.read()).hexdigest()[:16]
+
+
+# These came from the program as it was before it was tuned, which went a pair at a time like
+# src/plain.tests. Only a font this large has more classes than the search has keys for.
+for more_rules, expected in [
+    ("", "f685a8bd1b761490"),
+    ("tolerance 0", "ef847e53a93a79a9"),
+    ("tolerance 63", "a40d432d707614d7"),  # the most that fits in 16-bit lanes
+    ("tolerance 64\nlimit 900", "f43fd125cf654915"),
+    ("limit 0", "e35684385a50c3fd"),
+    ("tolerance 900", "ca9720d2b457336c"),  # a few huge classes
+]:
+    assert digest(more_rules) == expected, more_rules
