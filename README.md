@@ -70,21 +70,36 @@ of its two classes, or else it's 0. A positive one adds room.
    otherwise opened until it does.
 5. Glyphs that behave alike are grouped, and a pair that its classes don't suit is an exception.
 
-On four cores, 400 glyphs at 128 pixels to the em take 0.1 s. 2,800 take 5 to 7 s and 360 MB.
+## Speed
+On four cores, a font of 3,000 glyphs at 128 pixels to the em (22 MB, 9 million pairs) takes about
+0.13 s and 45 MB. `bench/make_load.py` renders four such fonts, and `bench/time_load.py` times them.
+
+Usually a pair takes 16 bits. The same code runs on 32, at about twice the time and memory, if the
+`tolerance` is over 63, the `depth` over 1,000 or the `limit` over 255, as it is by default from
+2,560 units to the em. So it does if a glyph, a lock or the clearance runs to thousands of units.
 
 ## What's proved, and what's tested
-**Proved,** for any table that's produced, given the gaps as measured and the rules as read:
-- Every pair that isn't locked keeps the clearance after grouping. That includes accented letters,
-  so none shares an adjustment that would break it.
-- Every locked pair has exactly its adjustment.
+**Proved,** for one pair at a time, given its gap as measured and the adjustment wished for it:
+- The range that grouping may choose from never goes under the clearance, or further than the
+  tolerance from the pair's derived adjustment.
+- An accented pair's range is exactly its base pair's adjustment if that keeps the clearance.
+- A locked pair is assigned its lock, and a reference that isn't locked keeps the clearance.
+
+The first two hold for numbers that fit the 16 or 32 bits in use. Choosing between those is only
+tested, and so is keeping the finished table within the ranges.
 
 **Only tested:**
+- In the finished table, every pair that isn't locked keeps the clearance, accented ones included,
+  and every locked pair has exactly its adjustment. This is the `tested claim` in src/spacing.stet.
+  It was proved before the program was tuned, and has yet to be proved again.
 - Gaps and white space equal a plain calculation. Generated fonts are compared pixel by pixel, and
   the built program row by row, on 16,500 pairs of a font of 1,500 glyphs.
+- The table, and the pairs on the proof sheet, are exactly those of the plain version in
+  src/plain.tests. On the large font, the built program writes what it did before it was tuned.
 - An accented letter does share its base's adjustment wherever that's clear.
 - Every pair ends within the tolerance of what the steps above derive.
 - Reading the files, writing the table as text, the proof sheet, and not overwriting an input.
 - That the table is short. It isn't always the shortest possible.
 
 Indexes and arithmetic that aren't proved safe are checked at run time, apart from the sums in the
-vector loop, which are tested at their largest.
+vector loop for white space, which are tested at their largest.
