@@ -39,6 +39,10 @@ const mistake_in_input: u8 = 1
 const cannot_start: u8 = 2
 const cannot_write: u8 = 3
 
+// The only way to change a file is `write`, and only `space` calls it.
+claim never uses files except [files.read, write]
+claim never uses write except [space]
+
 fn main() -> u8 {
   options = cli.read<Options>("accent-spacing") catch e { return cli.report(e) }
   run(options.command) catch Failure(failure) {
@@ -56,6 +60,17 @@ fn run(command: Command) {
 }
 
 fn space(font_file: cli.File, rules_file: cli.File, outputs: Outputs) {
+  // Nothing is written until both inputs have been read without a mistake.
+  claim before write(_, _) { read_inputs(font_file, rules_file) returned _ }
+
+  // A file is only saved once it's been found to be neither of them.
+  claim before write(file, _) {
+    if file is some(output) {
+      is_same_place(output, font_file) returned false
+        and is_same_place(output, rules_file) returned false
+    }
+  }
+
   (face, wishes) = read_inputs(font_file, rules_file)
   refuse_overwriting([font_file, rules_file], outputs)
 
@@ -144,6 +159,10 @@ fn refuse_overwriting(inputs: [cli.File], outputs: Outputs) {
 
 // Only a file that doesn't exist yet is compared by its path, since a pipe has none to resolve.
 fn is_same_place(a: cli.File, b: cli.File) -> Bool {
+  claim if succeeds and not result {
+    io.exists(b.path()) returned false or io.is_same_file(a.path(), b.path()) returned false
+  }
+
   {
     are_new = not io.exists(a.path()) and not io.exists(b.path())
     if are_new { io.is_within(a.path(), b.path()) } else { io.is_same_file(a.path(), b.path()) }
@@ -154,6 +173,9 @@ fn is_same_place(a: cli.File, b: cli.File) -> Bool {
 
 // Prints the text if there's no file.
 fn write(file: cli.File?, fill: fn(fn([u8]) fails io.Error) fails io.Error) {
+  claim never uses files except [io.save_or_print, fill]
+  claim before io.save_or_print(path, _) { path == file?.path() }
+
   io.save_or_print(file?.path(), fill) catch e {
     fail Failure { exit_code: cannot_write, message: "{e}" }
   }

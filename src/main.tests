@@ -91,6 +91,23 @@ test "a file that's missing or wrong is named" with scenarios {
   })
 }
 
+test "after a mistake, the last run's table and proof sheet are still there" with scenarios {
+  with_tool(() => {
+    write_file("table", "old table")
+    write_file("proof", "old proof")
+    (name, text) = each(
+      ("font", "{font_file}\n##"),
+      ("rules", "{rules_file}lock l x 1"),
+      ("rules", "clearance 5\nreference l ¹"),  // This one is only found by measuring.
+    )
+
+    write_file(name, text)
+    expect run_command("space font rules --table table --proof proof").exit_code == 1
+    expect read_file("table") == "old table" and read_file("proof") == "old proof"
+    expect read_file(name) == text
+  })
+}
+
 test "a damaged file is used or refused, and never crashes the program" (
   is_font: Bool,
   position: u8,
