@@ -10,7 +10,16 @@ import ./measure { Gap, Measure, Measured }
 import ./rules { Pair, Rules }
 
 // A table has to give the pair an adjustment in `low..=high`. Positive ones add room.
-pub data Goal<T = i32> { low: T, ideal: T, high: T }
+pub data Goal<T: Lane = i32> { low: T, ideal: T, high: T } where low <= ideal <= high
+
+// The same for claims, in numbers of any size.
+pub spec data Range { low: Int, ideal: Int, high: Int }
+
+pub spec fn Range.has(self, adjustment: Int) -> Bool { @low <= adjustment <= @high }
+
+pub spec fn only(adjustment: Int) -> Range {
+  Range { low: adjustment, ideal: adjustment, high: adjustment }
+}
 
 // The grid has a column for each first glyph, and a row for each second glyph.
 // Most adjustments are within `limit` of 0.
@@ -26,13 +35,25 @@ inline fn slack_bits<T: Lane>() -> Int {
   if T.bits() == 16 { 6 } else { 15 }
 }
 
-inline fn near<T: Lane>() -> Int { 1 << (T.bits() - 2 - slack_bits<T>()) }
+pub inline fn near<T: Lane>() -> Int { 1 << (T.bits() - 2 - slack_bits<T>()) }
 
 // A negative code's goal can't be rounded down. Its lowest bit says whether it may be rounded up,
 // and the rest hold its ideal, which is less than `far` from 0.
-inline fn far<T: Lane>() -> Int { 1 << (T.bits() - 3) }
+pub inline fn far<T: Lane>() -> Int { 1 << (T.bits() - 3) }
 
 pub inline fn max_tolerance<T: Lane>() -> Int { (1 << slack_bits<T>()) - 1 }
+
+// The goal that a code stands for.
+pub spec fn range_of<T: Lane>(code: T, tolerance: Int) -> Range {
+  (n, steps) = (code.int(), max_tolerance<T>() + 1)
+  if n >= 0 {
+    ideal = n / steps - near<T>()
+    Range { low: ideal - n % steps, ideal, high: ideal + tolerance }
+  } else {
+    ideal = n.floor_div(2) + far<T>()
+    Range { low: ideal, ideal, high: if n.floor_mod(2) == 0 { ideal } else { ideal + tolerance } }
+  }
+}
 
 // Whether every goal under these rules has a code in a T, if the font's edges fit in one.
 pub fn fits<T: Lane>(wishes: Rules) -> Bool {
@@ -42,12 +63,19 @@ pub fn fits<T: Lane>(wishes: Rules) -> Bool {
     and wishes.locks.all((_, units) => units.abs() < far<T>())
 }
 
+// No rules are too large for 32 bits.
+pub proof fn any_rules_fit(wishes: Rules) { claim fits<i32>(wishes) }
+
 // No table has this adjustment. Spare lanes and rows are filled with a goal for it, which never
 // counts as allowing anything.
 pub inline fn nowhere<T: Lane>() -> T { T.of(-far<T>()) }
 pub inline fn filler<T: Lane>() -> T { exactly(nowhere<T>()) }
 
 pub inline fn exactly<T: Lane>(adjustment: T) -> T {
+  claim every tolerance: Length {
+    if adjustment.int() < far<T>() { range_of(result, tolerance) == only(adjustment.int()) }
+  }
+
   half = adjustment - T.of(far<T>())
   half + half
 }
@@ -55,6 +83,9 @@ pub inline fn exactly<T: Lane>(adjustment: T) -> T {
 inline fn opened<T: Lane>(least: T) -> T { exactly(least) + T.of(1) }
 
 pub inline fn decode<T: Lane>(code: T, tolerance: T) -> Goal<T> {
+  claim range_of(code, tolerance.int())
+    == Range { low: result.low.int(), ideal: result.ideal.int(), high: result.high.int() }
+
   is_near = code >= 0
   ideal = if is_near {
     code.shift_right(slack_bits<T>()) - T.of(near<T>())
@@ -68,13 +99,16 @@ pub inline fn decode<T: Lane>(code: T, tolerance: T) -> Goal<T> {
 }
 
 // The goal of a pair that's spaced by its own shape. `least` is what the clearance asks of it.
+pub spec fn rounding(wish: Int, least: Int, tolerance: Int) -> Range {
+  ideal = max(wish, least)
+  Range { low: max(ideal - tolerance, least), ideal, high: ideal + tolerance }
+}
+
 pub inline fn about<T: Lane>(wish: T, least: T, tolerance: T) -> T {
   claim if 0 <= tolerance.int() <= max_tolerance<T>()
       and wish.int().abs() < near<T>()
       and least.int() < far<T>() {
-    ideal = max(wish, least)
-    decode(result, tolerance)
-      == Goal { low: max(ideal - tolerance, least), ideal, high: ideal + tolerance }
+    range_of(result, tolerance.int()) == rounding(wish.int(), least.int(), tolerance.int())
   }
 
   slack = wish - max(wish - tolerance, min(least, wish))
@@ -83,12 +117,15 @@ pub inline fn about<T: Lane>(wish: T, least: T, tolerance: T) -> T {
 }
 
 // The goal of a pair that takes its base pair's adjustment, unless the clearance asks for more.
+pub spec fn following(inherited: Int, least: Int, tolerance: Int) -> Range {
+  if inherited >= least { return only(inherited) }
+  Range { low: least, ideal: least, high: least + tolerance }
+}
+
 pub inline fn inheriting<T: Lane>(inherited: T, least: T) -> T {
-  claim every tolerance: T {
-    ideal = max(inherited, least)
-    if 0 <= tolerance.int() <= max_tolerance<T>() and ideal.int() < far<T>() {
-      high = if inherited >= least { ideal } else { ideal + tolerance }
-      decode(result, tolerance) == Goal { low: ideal, ideal, high }
+  claim every tolerance: Length {
+    if max(inherited, least).int() < far<T>() {
+      range_of(result, tolerance) == following(inherited.int(), least.int(), tolerance)
     }
   }
 
@@ -101,7 +138,11 @@ pub inline fn inheriting<T: Lane>(inherited: T, least: T) -> T {
 pub fn pinned(pair: Pair, gap: Gap?, wishes: Rules) -> Int {
   claim match wishes.locks.get(pair) {
     some(locked) => result == locked
-    none => if gap is some(units) { units + result >= wishes.clearance } else { true }
+    none => if gap is some(units) and units < wishes.clearance {
+      units + result == wishes.clearance
+    } else {
+      result == 0
+    }
   }
 
   if wishes.locks.get(pair) is some(locked) { return locked }
