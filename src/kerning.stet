@@ -6,9 +6,17 @@ import ./lanes { Lane, Row, lanes }
 
 // A division of the glyphs into classes, for one side of a pair.
 pub type Classes { pub readonly class_of: List<Size>, pub readonly members: List<List<GlyphId>> }
+  // Each glyph is listed in its own class and in no other, and no class is empty.
+  claim every glyph, class in @class_of { class < @members.size and @members[class].has(glyph) }
+  claim every class, glyphs in @members {
+    glyphs.size > 0
+      and every glyph in glyphs { glyph < @class_of.size and @class_of[glyph] == class }
+  }
 
 // Glyphs with the same label share a class. Classes are numbered in order of their first glyphs.
 pub fn Classes.of(labels: [Size]) -> Classes {
+  claim result.class_of.size == labels.size
+
   var numbers = Map<Size, Size>(), class_of = List<Size>(), members = List<List<GlyphId>>()
   for glyph, label in labels {
     class = numbers.get_or_insert(label, members.size)
@@ -29,7 +37,49 @@ pub data Table<T> {
 
 pub data Exception { second: u32, adjustment: i32 }
 
+// Whether the table is for a font of this many glyphs, and has no two exceptions for one pair.
+pub spec fn Table.covers<T: Lane>(self, glyph_count: Int) -> Bool {
+  @firsts.class_of.size == glyph_count
+    and @seconds.class_of.size == glyph_count
+    and @exceptions.size == glyph_count
+    and @cells.has_shape(@seconds.members.size, @firsts.members.size)
+    and every row in @exceptions { is_in_order(row, glyph_count) }
+}
+
+// Whether the second glyphs rise, and are all below `end`.
+pub spec fn is_in_order(row: [Exception], end: Int) -> Bool {
+  every j in 0..row.size {
+    row[j].second < end and every i in 0..j { row[i].second < row[j].second }
+  }
+}
+
+// What the table gives a pair: its exception if it has one, and otherwise its classes' cell.
+pub spec fn Table.value<T: Lane>(self, first: Int, second: Int) -> Int {
+  row = @exceptions.get(first) else return 0
+  listed(row, second) else @class_value(first, second)
+}
+
+pub spec fn Table.class_value<T: Lane>(self, first: Int, second: Int) -> Int {
+  first_class = @firsts.class_of.get(first) else return 0
+  second_class = @seconds.class_of.get(second) else return 0
+  @cells.at(second_class, first_class).int()
+}
+
+pub spec fn listed(row: [Exception], second: Int) -> Int? {
+  claim if result is some(units) {
+    any exception in row { exception.second == second and exception.adjustment == units }
+  } else {
+    every exception in row { exception.second != second }
+  }
+
+  if row.size == 0 { return none }
+  last = row[row.size - 1]
+  if last.second == second { Int(last.adjustment) } else { listed(row[..row.size - 1], second) }
+}
+
 pub fn Table.adjustment<T: Lane>(self, first: GlyphId, second: GlyphId) -> i32 {
+  claim if @covers(@exceptions.size) { result == @value(first, second) }
+
   row = @exceptions[first]
   match row.get(row.partition_point(exception => exception.second < second)) {
     some(exception) if exception.second == second => exception.adjustment
@@ -39,6 +89,11 @@ pub fn Table.adjustment<T: Lane>(self, first: GlyphId, second: GlyphId) -> i32 {
 
 // The cells of up to 32 first classes, one in each lane, against each second class.
 pub fn Table.class_strip<T: Lane>(self, classes: [Size]) -> List<Row<T>> {
+  claim result.size > @cells.strips.size * lanes
+  claim every column in 0..min(@cells.width, @cells.strips.size * lanes) {
+    every k in 0..min(classes.size, lanes) { result[column][k] == @cells.at(column, classes[k]) }
+  }
+
   var strip = List<Row<T>>()
   @cells.turn(grid.picks_of(classes, @firsts.members.size), edit strip)
   strip
@@ -46,15 +101,52 @@ pub fn Table.class_strip<T: Lane>(self, classes: [Size]) -> List<Row<T>> {
 
 // The adjustments of up to 32 first glyphs, one in each lane, against each second glyph.
 pub fn Table.strip<T: Lane>(self, firsts: [GlyphId]) -> List<Row<T>> {
-  cells = @class_strip(firsts.map(first => @firsts.class_of[first]))
-  var strip = @seconds.class_of.map(class => cells[class])
-  for lane, first in firsts {
-    for exception in @exceptions[first] {
-      strip[Int(exception.second)][lane] = T.of(exception.adjustment)
+  claim result.size == @seconds.class_of.size, firsts.size <= lanes
+  claim if @covers(result.size) {
+    every second in 0..result.size {
+      every k in 0..firsts.size { result[second][k].int() == @value(firsts[k], second) }
     }
   }
 
+  cells = @class_strip(firsts.map(first => @firsts.class_of[first]))
+  var strip = @seconds.class_of.map(class => cells[class])
+  for lane, first in firsts {
+    invariant strip.size == @seconds.class_of.size
+    invariant if @covers(strip.size) {
+      every second in 0..strip.size {
+        every k in 0..firsts.size {
+          strip[second][k].int()
+            == if k < lane { @value(firsts[k], second) } else { @class_value(firsts[k], second) }
+        }
+      }
+    }
+
+    write_lane(edit strip, lane, @exceptions[first])
+  }
+
   strip
+}
+
+// Writes one glyph's exceptions over its lane, and leaves the rest of the strip alone.
+pub inline fn write_lane<T: Lane>(edit strip: [Row<T>], lane: Size, row: [Exception]) {
+  claim every second in 0..strip.size {
+    every k in 0..lanes {
+      before = (old strip)[second][k].int()
+      strip[second][k].int() == if k == lane { listed(row, second) else before } else { before }
+    }
+  }
+
+  for done, exception in row {
+    invariant every second in 0..strip.size {
+      every k in 0..lanes {
+        before = (old strip)[second][k].int()
+        strip[second][k].int()
+          == if k == lane { listed(row[..done], second) else before } else { before }
+      }
+    }
+
+    strip[Int(exception.second)][lane] = T.of(exception.adjustment)
+  }
 }
 
 pub fn Table.cell<T: Lane>(self, first_class: Size, second_class: Size) -> i32 {
