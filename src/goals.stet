@@ -55,6 +55,10 @@ pub spec fn range_of<T: Lane>(code: T, tolerance: Int) -> Range {
   }
 }
 
+pub spec fn Goals.range<T: Lane>(self, first: Int, second: Int) -> Range {
+  range_of(@codes.at(first, second), @tolerance.int())
+}
+
 // Whether every goal under these rules has a code in a T, if the font's edges fit in one.
 pub fn fits<T: Lane>(wishes: Rules) -> Bool {
   wishes.tolerance <= max_tolerance<T>()

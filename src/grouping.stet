@@ -12,6 +12,8 @@ import ./regrouping { found_classes, move_glyphs }
 //
 // A glyph stays in the class of its entry in `bases`, unless one of its own takes fewer entries.
 pub fn compress<T: Lane>(wanted: Goals<T>, bases: [GlyphId], seconds: Classes) -> Table<T> {
+  claim packing.meets(result, wanted)
+
   shorten(group_afresh(wanted, bases, seconds), last => improve(wanted, bases, last)).finish(wanted)
 }
 

@@ -7,18 +7,19 @@ import parallel
 import ./font { GlyphId }
 import ./goals { Goals }
 import ./grid { Grid }
-import ./kerning { Classes, Exception, Table }
+import ./kerning { Classes, Exception, Table, is_in_order, listed }
 import ./lanes { Lane, Row, filled, lanes }
 import ./layout { Layout, Piece, small_class }
 import ./settling { Stack }
 
 // A table whose exceptions have been counted, but not listed.
-pub data Draft<T> {
-  firsts: Classes,
-  seconds: Classes,
-  cells: Grid<T>,  // a column for each first class, and a row for each second class
-  entries: Int,
+pub type Draft<T: Lane> {
+  pub readonly firsts: Classes,
+  pub readonly seconds: Classes,
+  pub readonly cells: Grid<T>,  // a column for each first class, and a row for each second class
+  pub readonly entries: Int,
 }
+  claim @cells.has_shape(@firsts.members.size, @seconds.members.size)
 
 // What every job needs to know about the first classes.
 data Firsts { classes: read Classes, large: [Piece], small: Layout }
@@ -32,6 +33,8 @@ pub fn draft<T: Lane>(wanted: Goals<T>, take firsts: Classes, take seconds: Clas
 }
 
 fn settle_cells<T: Lane>(wanted: Goals<T>, firsts: Classes, seconds: Classes) -> (Grid<T>, Int) {
+  claim result.0.has_shape(firsts.members.size, seconds.members.size)
+
   (first_pieces, second_pieces) = (layout.by_size(firsts), layout.by_size(seconds))
   (large_firsts, small_firsts) = split_by_size(first_pieces)
   across = Firsts { classes: firsts, large: large_firsts, small: Layout.of(small_firsts, firsts) }
@@ -46,9 +49,17 @@ fn settle_cells<T: Lane>(wanted: Goals<T>, firsts: Classes, seconds: Classes) ->
     }
   })
 
-  length = firsts.members.size.ceil_div(lanes)
+  cells = gather(jobs, results, firsts.members.size, seconds.members.size)
+  (cells, results.sum(result => result.entries))
+}
+
+// Puts each job's lines in the rows of its second classes.
+fn gather<T: Lane>(jobs: [[Piece]], results: [Settled<T>], width: Size, height: Size) -> Grid<T> {
+  claim result.has_shape(width, height)
+
+  length = width.ceil_div(lanes)
   strips = parallel.filled_by(length, i => {
-    var strip = List.filled(seconds.members.size + 1, filled<T>(0))
+    var strip = List.filled(height + 1, filled<T>(0))
     for job, pieces in jobs {
       for k, piece in pieces { strip[piece.class] = results[job].lines[k * length + i] }
     }
@@ -56,7 +67,7 @@ fn settle_cells<T: Lane>(wanted: Goals<T>, firsts: Classes, seconds: Classes) ->
     strip
   })
 
-  (Grid { width: firsts.members.size, strips }, results.sum(result => result.entries))
+  Grid { width, strips }
 }
 
 fn split_by_size(pieces: [Piece]) -> ([Piece], [Piece]) {
@@ -151,12 +162,76 @@ inline fn total(counts: Row<i32>) -> Int {
   sum
 }
 
+// Whether the table gives every pair an adjustment that its goal allows.
+pub spec fn meets<T: Lane>(packed: Table<T>, wanted: Goals<T>) -> Bool {
+  packed.covers(wanted.codes.width) and every first in 0..wanted.codes.width {
+    every second in 0..wanted.codes.width {
+      wanted.range(first, second).has(packed.value(first, second))
+    }
+  }
+}
+
 pub fn Draft.finish<T: Lane>(take self, wanted: Goals<T>) -> Table<T> {
+  require @firsts.class_of.size == wanted.codes.width, @seconds.class_of.size == wanted.codes.width
+  claim meets(result, wanted)
+
   cells = @cells.transposed()
-  var packed = Table { firsts: take @firsts, seconds: take @seconds, cells, exceptions: [] }
-  found = parallel.filled_by(wanted.codes.strips.size, i => find_exceptions(packed, wanted, i))
-  for rows in take found { packed.exceptions.append(rows) }
+  Draft { firsts, seconds, .. } = take self
+  var packed = Table { firsts, seconds, cells, exceptions: [] }
+  packed.exceptions = all_exceptions(packed, wanted)
   packed
+}
+
+// Whether a first glyph's pairs before `end` all meet their goals, given these exceptions.
+spec fn mends<T: Lane>(
+  row: [Exception],
+  packed: Table<T>,
+  wanted: Goals<T>,
+  first: Int,
+  end: Int,
+) -> Bool {
+  is_in_order(row, end) and every second in 0..end {
+    wanted.range(first, second).has(listed(row, second) else packed.class_value(first, second))
+  }
+}
+
+proof fn mends_one_more<T: Lane>(
+  row: [Exception],
+  packed: Table<T>,
+  wanted: Goals<T>,
+  first: Int,
+  second: u32,
+  value: T,
+) {
+  require mends(row, packed, wanted, first, second), wanted.tolerance >= 0
+  require value.int() == packed.class_value(first, second)
+
+  spec more = row + exception_for(second, wanted.codes.at(first, second), value, wanted.tolerance)
+  claim mends(more, packed, wanted, first, second + 1)
+
+  prove every earlier in 0..Int(second) { listed(more, earlier) == listed(row, earlier) }
+}
+
+fn all_exceptions<T: Lane>(packed: Table<T>, wanted: Goals<T>) -> List<List<Exception>> {
+  proved require packed.cells.has_shape(packed.seconds.members.size, packed.firsts.members.size)
+  claim result.size == packed.firsts.class_of.size
+  claim every first, row in result {
+    mends(row, packed, wanted, first, packed.seconds.class_of.size)
+  }
+
+  glyph_count = packed.firsts.class_of.size
+  found = parallel.filled_by(glyph_count.ceil_div(lanes), i => find_exceptions(packed, wanted, i))
+  var all = List<List<Exception>>()
+  for i, rows in take found {
+    invariant all.size == min(i * lanes, glyph_count)
+    invariant every first, row in all {
+      mends(row, packed, wanted, first, packed.seconds.class_of.size)
+    }
+
+    all.append(rows)
+  }
+
+  all
 }
 
 // Returns the exceptions of each first glyph in one strip.
@@ -165,23 +240,83 @@ simd fn find_exceptions<T: Lane>(
   wanted: Goals<T>,
   strip: Size,
 ) -> List<List<Exception>> {
+  require 0 <= wanted.tolerance.int() <= goals.max_tolerance<T>()
+  proved require packed.cells.has_shape(packed.seconds.members.size, packed.firsts.members.size)
+  claim result.size == min(packed.firsts.class_of.size - strip * lanes, lanes)
+  claim every k, row in result {
+    mends(row, packed, wanted, strip * lanes + k, packed.seconds.class_of.size)
+  }
+
   classes = packed.firsts.class_of.chunk_up_to(strip, lanes)
   cells = packed.class_strip(classes)
-  in_use = u64.max_value() >> (64 - classes.size)
   var found = classes.map(_ => List<Exception>())
   for second, class in packed.seconds.class_of {
+    invariant found.size == classes.size
+    invariant every k, row in found { mends(row, packed, wanted, strip * lanes + k, second) }
+
     (codes, values) = (wanted.codes.strips[strip][second], cells[class])
-    var ideals = filled<T>(0)
-    for k in 0..lanes { ideals[k] = goals.decode(codes[k], wanted.tolerance).ideal }
-    var missed = in_use
-      & ~u64(masks.bitmask_x32(k => goals.decode(codes[k], wanted.tolerance).allows(values[k])))
-    while missed != 0 {
-      k = masks.first_set_bit(missed)
-      found[k].push(Exception { second: u32(second), adjustment: i32(ideals[k].int()) })
-      missed = masks.clear_first_set_bit(missed)
+    prove every k in 0..found.size {
+      codes[k] == wanted.codes.at(strip * lanes + k, second)
+        and values[k].int() == packed.class_value(strip * lanes + k, second)
+    }
+
+    spec before = found
+    add_exceptions(edit found, u32(second), codes, values, wanted.tolerance)
+    prove every k in 0..found.size {
+      mends(found[k], packed, wanted, strip * lanes + k, second + 1)
+    } by {
+      mends_one_more(before[k], packed, wanted, strip * lanes + k, u32(second), values[k])
     }
   }
 
   for edit row in found { row.shrink_to_fit() }
   found
+}
+
+// Gives a pair its ideal as an exception, in each lane whose goal doesn't allow its value.
+inline fn add_exceptions<T: Lane>(
+  edit found: [List<Exception>],
+  second: u32,
+  codes: Row<T>,
+  values: Row<T>,
+  tolerance: T,
+) {
+  require found.size <= lanes
+  claim every k in 0..found.size {
+    found[k] == (old found)[k] + exception_for(second, codes[k], values[k], tolerance)
+  }
+
+  var ideals = filled<T>(0)
+  for k in 0..lanes { ideals[k] = goals.decode(codes[k], tolerance).ideal }
+  in_use = (u64(1) << found.size) - 1
+  var missed =
+    in_use & ~u64(masks.bitmask_x32(k => goals.decode(codes[k], tolerance).allows(values[k])))
+  prove every k in 0..64 {
+    has_bit(missed, k)
+      == (k < found.size and not goals.range_of(codes[k], tolerance.int()).has(values[k].int()))
+  }
+
+  spec all_missed = missed
+  while missed != 0 {
+    invariant every k in 0..64 {
+      if has_bit(missed, k) { has_bit(all_missed, k) }
+    }
+
+    invariant every k in 0..found.size {
+      if has_bit(missed, k) {
+        found[k] == (old found)[k]
+      } else {
+        found[k] == (old found)[k] + exception_for(second, codes[k], values[k], tolerance)
+      }
+    }
+
+    k = masks.first_set_bit(missed)
+    found[k].push(Exception { second, adjustment: i32(ideals[k].int()) })
+    missed = masks.clear_first_set_bit(missed)
+  }
+}
+
+spec fn exception_for<T: Lane>(second: u32, code: T, value: T, tolerance: T) -> [Exception] {
+  range = goals.range_of(code, tolerance.int())
+  if range.has(value.int()) { [] } else { [Exception { second, adjustment: i32(range.ideal) }] }
 }
