@@ -68,8 +68,37 @@ pub fn Bitmap.shrink(edit self) {
   @bits.shrink_to_fit()
 }
 
+// What the bits mean. There's no ink outside the bitmap.
+pub spec fn Bitmap.is_ink(self, row: Int, column: Int) -> Bool {
+  0 <= row < @rows
+    and 0 <= column < @columns
+    and @bits.get(row * ((@columns + 7) / 8) + column / 8) is some(byte)
+    and has_bit(byte, column % 8)
+}
+
+// A row's first column of ink from `start` onward.
+pub spec fn Bitmap.ink_from(self, row: Int, start: Int) -> Int? {
+  decreases @columns - start
+  claim if result is some(column) { start <= column and @is_ink(row, column) }
+  claim every column in start..(result else @columns) { not @is_ink(row, column) }
+
+  if start >= @columns { return none }
+  if @is_ink(row, start) { start } else { @ink_from(row, start + 1) }
+}
+
+// A row's last column of ink before `end`.
+pub spec fn Bitmap.ink_before(self, row: Int, end: Int) -> Int? {
+  decreases end
+  claim if result is some(column) { column < end and @is_ink(row, column) }
+  claim every column in (result else -1) + 1..end { not @is_ink(row, column) }
+
+  if end <= 0 { return none }
+  if @is_ink(row, end - 1) { end - 1 } else { @ink_before(row, end - 1) }
+}
+
 pub fn Bitmap.has_ink(self, row: Size, column: Size) -> Bool {
   require row < @rows, column < @columns
+  claim result == @is_ink(row, column)
 
   (@bits[row * @row_bytes() + column / 8] >> (column % 8)) & 1 == 1
 }
@@ -77,6 +106,9 @@ pub fn Bitmap.has_ink(self, row: Size, column: Size) -> Bool {
 // Up to 64 pixels of a row, from a column that's a multiple of 64. The first is the lowest bit.
 inline fn Bitmap.pixels(self, row: Size, column: Size) -> u64 {
   require column < @columns
+  claim if row < @rows and column % 64 == 0 {
+    every k in 0..64 { has_bit(result, k) == @is_ink(row, column + k) }
+  }
 
   in_row = u64.max_value() >> max(column + 64 - @columns, 0)
   @bits.load_le64(row * @row_bytes() + column / 8) & in_row
@@ -84,7 +116,13 @@ inline fn Bitmap.pixels(self, row: Size, column: Size) -> u64 {
 
 // The column of a row's first pixel of ink.
 pub inline fn Bitmap.first_ink(self, row: Size) -> Int? {
+  claim if row < @rows { result == @ink_from(row, 0) }
+
   for column in 0..@columns by 64 {
+    invariant if row < @rows {
+      every earlier in 0..column { not @is_ink(row, earlier) }
+    }
+
     ink = @pixels(row, column)
     if ink != 0 { return column + ink.trailing_zeros() }
   }
@@ -93,10 +131,23 @@ pub inline fn Bitmap.first_ink(self, row: Size) -> Int? {
 }
 
 pub inline fn Bitmap.last_ink(self, row: Size) -> Int? {
+  claim if row < @rows { result == @ink_before(row, @columns) }
+
   for word in reverse 0..(@columns + 63) / 64 {
+    invariant if row < @rows {
+      every later in 64 * word..@columns { not @is_ink(row, later) }
+    }
+
     ink = @pixels(row, 64 * word)
-    if ink != 0 { return 64 * word + 63 - ink.leading_zeros() }
+    if ink != 0 { return 64 * word + last_set_bit(ink) }
   }
 
   none
+}
+
+inline fn last_set_bit(mask: u64) -> Int {
+  require mask != 0
+  claim has_bit(mask, result), every k in result + 1..64 { not has_bit(mask, k) }
+
+  63 - mask.leading_zeros()
 }

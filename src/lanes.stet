@@ -70,6 +70,9 @@ pub i32 is Lane {
   inline fn low_bits(self, count: Int) -> i32 { self & i32((1 << count) - 1) }
 }
 
+pub spec fn units_of<T: Lane>(edge: T.Edge) -> Int { T.of_edge(edge).int() }
+pub spec fn blank_units<T: Lane>() -> Int { units_of<T>(T.blank()) }
+
 pub inline fn highest<T: Lane>() -> T { T.of((1 << (T.bits() - 1)) - 1) }
 
 pub inline fn filled<T: Lane>(n: Int) -> Row<T> { [T.of(n); lanes] }
