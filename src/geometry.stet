@@ -18,3 +18,98 @@ pub spec fn right_edge(glyph: Glyph, pixel: Int, y: Int) -> Int? {
   column = glyph.bitmap.ink_before(glyph.top - 1 - y, glyph.bitmap.columns) else return none
   glyph.width - (glyph.left + column + 1) * pixel
 }
+
+// Whether two rows are less than the clearance apart. Neighbors have no pixel between them.
+pub spec fn is_near(y1: Int, y2: Int, pixel: Int, clearance: Int) -> Bool {
+  ((y1 - y2).abs() - 1) * pixel < clearance
+}
+
+// The distance from the first glyph's ink in one row to the second's in another, if both have any.
+pub spec fn across(first: Glyph, second: Glyph, pixel: Int, y1: Int, y2: Int) -> Int? {
+  right = right_edge(first, pixel, y1) else return none
+  left = left_edge(second, pixel, y2) else return none
+  right + left
+}
+
+// The same, but only for rows that are less than the clearance apart.
+pub spec fn near_across(pair: Setting, y1: Int, y2: Int) -> Int? {
+  if not is_near(y1, y2, pair.pixel, pair.clearance) { return none }
+  across(pair.first, pair.second, pair.pixel, y1, y2)
+}
+
+// Two glyphs side by side, at their own widths.
+pub spec data Setting { first: Glyph, second: Glyph, pixel: Int, clearance: Int }
+
+pub spec fn lowest_row(glyph: Glyph) -> Int { glyph.top - glyph.bitmap.rows }
+
+// The shortest of those distances, or none if there aren't any.
+pub spec fn Setting.gap(self) -> Int? {
+  opaque
+
+  claim is_gap(self, result)
+
+  gap_below(self, @second.top)
+}
+
+pub spec fn is_gap(pair: Setting, gap: Int?) -> Bool {
+  (every y1 in lowest_row(pair.first)..pair.first.top {
+    every y2 in lowest_row(pair.second)..pair.second.top {
+      is_at_most(gap, near_across(pair, y1, y2))
+    }
+  })
+    and (gap is none or any y1 in lowest_row(pair.first)..pair.first.top {
+      any y2 in lowest_row(pair.second)..pair.second.top { gap == near_across(pair, y1, y2) }
+    })
+}
+
+// No distance at all counts as longer than any.
+pub spec fn is_at_most(a: Int?, b: Int?) -> Bool {
+  if b is some(other) { a is some(units) and units <= other } else { true }
+}
+
+spec fn shorter(a: Int?, b: Int?) -> Int? {
+  if is_at_most(a, b) { a } else { b }
+}
+
+// The gap to the second glyph's rows below `end`.
+spec fn gap_below(pair: Setting, end: Int) -> Int? {
+  decreases end - lowest_row(pair.second)
+  claim every y2 in lowest_row(pair.second)..end {
+    is_at_most(result, gap_to_row(pair, y2, pair.first.top))
+  }
+
+  claim result is none
+    or any y2 in lowest_row(pair.second)..end { result == gap_to_row(pair, y2, pair.first.top) }
+
+  if end <= lowest_row(pair.second) { return none }
+  shorter(gap_below(pair, end - 1), gap_to_row(pair, end - 1, pair.first.top))
+}
+
+// The gap from the first glyph's rows below `end` to one row of the second.
+spec fn gap_to_row(pair: Setting, y2: Int, end: Int) -> Int? {
+  decreases end - lowest_row(pair.first)
+  claim every y1 in lowest_row(pair.first)..end { is_at_most(result, near_across(pair, y1, y2)) }
+  claim result is none
+    or any y1 in lowest_row(pair.first)..end { result == near_across(pair, y1, y2) }
+
+  if end <= lowest_row(pair.first) { return none }
+  shorter(gap_to_row(pair, y2, end - 1), near_across(pair, end - 1, y2))
+}
+
+// With this adjustment, no pixel of the second glyph's ink is less than the clearance to the right
+// of one of the first's, unless they're at least the clearance apart in height.
+pub spec fn keeps_ink_apart(pair: Setting, adjustment: Int) -> Bool {
+  every x1: Int, y1: Int, x2: Int, y2: Int {
+    if is_ink(pair.first, x1, y1) and is_ink(pair.second, x2, y2) {
+      beside = pair.first.width + adjustment + (x2 - x1 - 1) * pair.pixel
+      above = ((y1 - y2).abs() - 1) * pair.pixel
+      beside >= pair.clearance or above >= pair.clearance
+    }
+  }
+}
+
+pub proof fn a_clear_gap_keeps_ink_apart(pair: Setting, adjustment: Int) {
+  require pair.pixel > 0
+  require if pair.gap() is some(gap) { gap + adjustment >= pair.clearance }
+  claim keeps_ink_apart(pair, adjustment)
+}

@@ -2,10 +2,13 @@
 //
 // The right edges of a block of first glyphs, one in each vector lane, are compared with one second
 // glyph's left edge at once. Nothing is ever added up across lanes.
+part proofs/gaps
+
 import parallel
-import ./font { Font, GlyphId, Length }
-import ./lanes { Lane, Row, filled, highest, lanes }
-import ./profiles { Profile, tier_rows }
+import ./font { Font, Glyph, GlyphId, Length }
+import ./geometry { Setting, is_at_most, is_near, lowest_row, near_across, right_edge }
+import ./lanes { Lane, Row, blank_units, filled, highest, lanes, units_of }
+import ./profiles { Profile, edge_at, has_small_edges, is_left, tier_rows }
 
 // The widest gap spans a full width, with each glyph's ink as far from the other as it can be.
 pub type Gap = i32 where -2 * font.max_units <= it <= 3 * font.max_units
@@ -27,9 +30,44 @@ pub data Measure {
 // Measures any pairs of one font. That's quicker than storing and fetching millions of them.
 pub type Ruler<T: Lane> {
   pub readonly face: read Font,
+  pub readonly clearance: Length,
+  pub readonly depth: Length,
   lefts: List<Profile<T.Edge>>,
   reach: Size,  // how many rows up and down the clearance looks
-  depth: Length,
+}
+  claim @depth <= max_depth<T>()
+  claim every glyph in @face.glyphs { has_small_edges<T>(glyph, @face.pixel) }
+  claim @lefts.size == @face.glyphs.size
+  claim every id, glyph in @face.glyphs { is_left<T>(@lefts[id], glyph, @face.pixel) }
+  claim every first in @face.glyphs {
+    every second in @face.glyphs {
+      is_reach(@reach, Setting { first, second, pixel: @face.pixel, clearance: @clearance })
+    }
+  }
+
+pub spec fn Ruler.setting<T: Lane>(self, first: Int, second: Int) -> Setting {
+  require 0 <= first < @face.glyphs.size, 0 <= second < @face.glyphs.size
+
+  Setting {
+    first: @face.glyphs[first],
+    second: @face.glyphs[second],
+    pixel: @face.pixel,
+    clearance: @clearance,
+  }
+}
+
+// A pair's gap by the plain calculation.
+pub spec fn Ruler.plain_gap<T: Lane>(self, first: Int, second: Int) -> Int? {
+  is_pair = 0 <= first < @face.glyphs.size and 0 <= second < @face.glyphs.size
+  if is_pair { @setting(first, second).gap() } else { none }
+}
+
+// Whether a lane's number stands for this gap.
+pub spec fn is_gap_in_lane<T: Lane>(units: T, gap: Int?) -> Bool {
+  match gap {
+    some(exact) => units.int() == exact and -2 * T.max_overhang() <= exact <= max_gap<T>()
+    none => blank_units<T>() - T.max_overhang() <= units.int() <= blank_units<T>()
+  }
 }
 
 // Anything above this is a distance to a blank row.
@@ -46,16 +84,21 @@ pub fn fits<T: Lane>(face: Font, depth: Length) -> Bool {
 
 pub fn Ruler.new<T: Lane>(face: Font, clearance: Length, depth: Length) -> Ruler<T> {
   require fits<T>(face, depth)
+  claim identical(result.face, face), result.clearance == clearance, result.depth == depth
 
   lefts = parallel.map(face.glyphs, glyph => profiles.left<T>(glyph, face.pixel))
   (bottom, top) = extent(lefts)
 
   // Rows that are n apart have n - 1 pixels between them. None are further apart than the extent.
   reach = min(clearance.ceil_div(face.pixel), (top - bottom) * tier_rows)
-  Ruler { face, lefts, reach, depth }
+  Ruler { face, clearance, depth, lefts, reach }
 }
 
 fn extent<E>(shapes: [Profile<E>]) -> (Int, Int) {
+  claim every shape in shapes {
+    result.0 <= shape.bottom and shape.bottom + shape.tiers.size <= result.1
+  }
+
   var bottom = shapes[0].bottom, top = shapes[0].top()
   for shape in shapes {
     (bottom, top) = (min(bottom, shape.bottom), max(top, shape.top()))
@@ -65,41 +108,122 @@ fn extent<E>(shapes: [Profile<E>]) -> (Int, Int) {
 }
 
 // The right edges of up to `lanes` first glyphs. Any lanes that are left over are blank.
-pub type Block<T: Lane> { rights: Profile<Row<T.Edge>>, spread: Profile<Row<T.Edge>> }
+pub type Block<T: Lane> {
+  pub readonly firsts: ProofOnly<List<GlyphId>>,
+  rights: Profile<Row<T.Edge>>,
+  spread: Profile<Row<T.Edge>>,
+}
+
+// Whether the block has the edges of its `firsts` in this ruler's font.
+pub spec fn Ruler.has_block<T: Lane>(self, block: Block<T>) -> Bool {
+  opaque
+  block.firsts.size <= lanes
+    and is_spread<T>(block.spread, block.rights, @reach)
+    and every k, first in block.firsts {
+      first < @face.glyphs.size and has_right<T>(block.rights, k, @face.glyphs[first], @face.pixel)
+    }
+}
 
 pub fn Ruler.block<T: Lane>(self, firsts: [GlyphId]) -> Block<T> {
   require 1 <= firsts.size <= lanes
+  claim result.firsts == firsts, @has_block(result)
+  claim every first in firsts { first < @face.glyphs.size }
 
   shapes = firsts.map(id => profiles.right<T>(@face.glyphs[id], @face.pixel))
+  rights = side_by_side<T>(shapes)
+  Block { firsts: proof_only(firsts), spread: spread<T>(rights, @reach), rights }
+}
+
+// Puts each profile in a lane.
+fn side_by_side<T: Lane>(shapes: [Profile<T.Edge>]) -> Profile<Row<T.Edge>> {
+  require shapes.size <= lanes
+  claim every k, shape in shapes {
+    every y: Int { lane_at<T>(result, k, y) == edge_at<T>(shape, y) }
+  }
+
   (bottom, top) = extent(shapes)
   var tiers = List.filled(top - bottom, [[T.blank(); lanes]; tier_rows])
   for lane, shape in shapes {
-    for i, edges in shape.tiers {
-      edit tier = tiers[shape.bottom - bottom + i]
-      for r in 0..tier_rows { tier[r][lane] = edges[r] }
+    invariant tiers.size == top - bottom
+    invariant every k in 0..shapes.size {
+      every i in 0..tiers.size {
+        every r in 0..tier_rows {
+          units_of<T>(tiers[i][r][k])
+            == if k < lane {
+              edge_at<T>(shapes[k], (bottom + i) * tier_rows + r)
+            } else {
+              blank_units<T>()
+            }
+        }
+      }
+    }
+
+    fill_lane<T>(edit tiers, lane, shape.tiers, shape.bottom - bottom)
+  }
+
+  Profile { bottom, tiers }
+}
+
+inline fn fill_lane<T: Lane>(
+  edit tiers: [[Row<T.Edge>; tier_rows]],
+  lane: Size,
+  edges: [[T.Edge; tier_rows]],
+  start: Int,
+) {
+  claim every i in 0..tiers.size {
+    every r in 0..tier_rows {
+      every k in 0..lanes {
+        is_new = k == lane and start <= i < start + edges.size
+        units_of<T>(tiers[i][r][k])
+          == units_of<T>(if is_new { edges[i - start][r] } else { (old tiers)[i][r][k] })
+      }
     }
   }
 
-  rights = Profile { bottom, tiers }
-  Block { spread: spread<T>(rights, @reach), rights }
+  for done, tier in edges {
+    invariant every i in 0..tiers.size {
+      every r in 0..tier_rows {
+        every k in 0..lanes {
+          is_new = k == lane and start <= i < start + done
+          units_of<T>(tiers[i][r][k])
+            == units_of<T>(if is_new { edges[i - start][r] } else { (old tiers)[i][r][k] })
+        }
+      }
+    }
+
+    edit rows = tiers[start + done]
+    for r in 0..tier_rows { rows[r][lane] = tier[r] }
+  }
 }
 
 // Gives each row the outermost edge of all rows within `reach` of it. Comparing that with a
 // neighbor straight across also finds ink that's close diagonally.
 simd fn spread<T: Lane>(rights: Profile<Row<T.Edge>>, reach: Size) -> Profile<Row<T.Edge>> {
+  claim is_spread<T>(result, rights, reach)
+
   margin = reach.ceil_div(tier_rows)
-  var rows = List.filled(margin * tier_rows + reach, [T.blank(); lanes])
-  for tier in rights.tiers { rows.extend(tier) }
-  rows.grow_by(margin * tier_rows + reach, [T.blank(); lanes])
+  var rows = padded<T>(rights, margin * tier_rows + reach)
+  spec low = (rights.bottom - margin) * tier_rows - reach
+  spec size = rows.size
 
   // Each row stands for itself and those above it, `covered` in all, which doubles in each pass.
   var covered = 1
   while covered <= 2 * reach {
+    invariant 1 <= covered <= 2 * reach + 1, rows.size == size
+    invariant every y in 0..size - covered + 1 {
+      every k in 0..lanes {
+        units_of<T>(rows[y][k]) == outermost<T>(rights, k, low + y, low + y + covered)
+      }
+    }
+
     step = min(covered, 2 * reach + 1 - covered)
-    for y in 0..rows.size - step {
-      var row = rows[y]
-      for k in 0..lanes { row[k] = T.nearer(row[k], rows[y + step][k]) }
-      rows[y] = row
+    take_nearer<T>(edit rows, step)
+    prove every y in 0..size - covered - step + 1 {
+      every k in 0..lanes {
+        units_of<T>(rows[y][k]) == outermost<T>(rights, k, low + y, low + y + covered + step)
+      }
+    } by {
+      outermost_of_both<T>(rights, k, low + y, covered, step)
     }
 
     covered += step
@@ -112,9 +236,56 @@ simd fn spread<T: Lane>(rights: Profile<Row<T.Edge>>, reach: Size) -> Profile<Ro
   Profile { bottom: rights.bottom - margin, tiers }
 }
 
+// The rows from the bottom up, with `padding` blank ones at each end.
+inline fn padded<T: Lane>(rights: Profile<Row<T.Edge>>, padding: Size) -> List<Row<T.Edge>> {
+  claim result.size == rights.tiers.size * tier_rows + 2 * padding
+  claim every y in 0..result.size {
+    every k in 0..lanes {
+      units_of<T>(result[y][k]) == lane_at<T>(rights, k, rights.bottom * tier_rows - padding + y)
+    }
+  }
+
+  var rows = List.filled(padding, [T.blank(); lanes])
+  for i, tier in rights.tiers {
+    invariant rows.size == padding + i * tier_rows
+    invariant every y in 0..rows.size {
+      every k in 0..lanes {
+        units_of<T>(rows[y][k]) == lane_at<T>(rights, k, rights.bottom * tier_rows - padding + y)
+      }
+    }
+
+    rows.extend(tier)
+  }
+
+  rows.grow_by(padding, [T.blank(); lanes])
+  rows
+}
+
+// Each row takes the edge of the one that's `step` above it, where that's further out.
+inline fn take_nearer<T: Lane>(edit rows: [Row<T.Edge>], step: Size) {
+  claim every y in 0..rows.size - step {
+    every k in 0..lanes {
+      units_of<T>(rows[y][k])
+        == min(units_of<T>((old rows)[y][k]), units_of<T>((old rows)[y + step][k]))
+    }
+  }
+
+  for y in 0..rows.size - step {
+    var row = rows[y]
+    for k in 0..lanes { row[k] = T.nearer(row[k], rows[y + step][k]) }
+    rows[y] = row
+  }
+}
+
 // Returns the parts of two profiles that are at the same heights.
 inline fn facing<A, B>(a: Profile<A>, b: Profile<B>) -> ([[A; tier_rows]], [[B; tier_rows]]) {
-  claim result.0.size == result.1.size
+  spec start = max(a.bottom, b.bottom)
+  spec size = max(min(a.bottom + a.tiers.size, b.bottom + b.tiers.size) - start, 0)
+  claim result.0.size == size, result.1.size == size
+  claim every i in 0..size {
+    identical(result.0[i], a.tiers[start - a.bottom + i])
+      and identical(result.1[i], b.tiers[start - b.bottom + i])
+  }
 
   (bottom, top) = (max(a.bottom, b.bottom), min(a.top(), b.top()))
   if bottom >= top { return (a.tiers[..0], b.tiers[..0]) }
@@ -123,16 +294,62 @@ inline fn facing<A, B>(a: Profile<A>, b: Profile<B>) -> ([[A; tier_rows]], [[B; 
 
 // A lane with no ink near the second glyph's gets a number above any gap.
 pub simd fn Ruler.gaps<T: Lane>(self, block: Block<T>, second: GlyphId) -> Row<T> {
-  (rights, lefts) = facing(block.spread, @lefts[second])
+  proved require @has_block(block)
+  claim every k, first in block.firsts { is_gap_in_lane(result[k], @plain_gap(first, second)) }
+
+  gaps = least_sums<T>(block.spread, @lefts[second])
+  prove every k, first in block.firsts { is_gap_in_lane(gaps[k], @plain_gap(first, second)) } by {
+    least_sum_is_gap<T>(@setting(first, second), block, @lefts[second], @reach, k, gaps[k])
+  }
+
+  gaps
+}
+
+inline fn least_sums<T: Lane>(wide: Profile<Row<T.Edge>>, shape: Profile<T.Edge>) -> Row<T> {
+  spec low = shared_start(wide, shape)
+  claim every k in 0..lanes {
+    result[k].int() == least_sum<T>(wide, shape, k, low, shared_end(wide, shape))
+  }
+
+  (rights, lefts) = facing(wide, shape)
   var gaps = [T.of_edge(T.blank()); lanes]
   for i, left in lefts {
-    for k in 0..lanes {
-      a = T.of_edge(rights[i][0][k]) + T.of_edge(left[0])
-      b = T.of_edge(rights[i][1][k]) + T.of_edge(left[1])
-      c = T.of_edge(rights[i][2][k]) + T.of_edge(left[2])
-      d = T.of_edge(rights[i][3][k]) + T.of_edge(left[3])
-      gaps[k] = min(gaps[k], min(min(a, b), min(c, d)))
+    invariant every k in 0..lanes {
+      gaps[k].int() == least_sum<T>(wide, shape, k, low, low + i * tier_rows)
     }
+
+    spec before = gaps
+    gaps = lesser_sums<T>(gaps, rights[i], left)
+    prove every k in 0..lanes {
+      gaps[k].int() == least_sum<T>(wide, shape, k, low, low + i * tier_rows + tier_rows)
+    } by {
+      unfold least_sum<T>(wide, shape, k, low, low + i * tier_rows + tier_rows) 4
+    }
+  }
+
+  gaps
+}
+
+inline fn lesser_sums<T: Lane>(
+  so_far: Row<T>,
+  right: [Row<T.Edge>; tier_rows],
+  left: [T.Edge; tier_rows],
+) -> Row<T> {
+  claim every k in 0..lanes {
+    a = units_of<T>(right[0][k]) + units_of<T>(left[0])
+    b = units_of<T>(right[1][k]) + units_of<T>(left[1])
+    c = units_of<T>(right[2][k]) + units_of<T>(left[2])
+    d = units_of<T>(right[3][k]) + units_of<T>(left[3])
+    result[k].int() == min(so_far[k].int(), min(min(a, b), min(c, d)))
+  }
+
+  var gaps = so_far
+  for k in 0..lanes {
+    a = T.of_edge(right[0][k]) + T.of_edge(left[0])
+    b = T.of_edge(right[1][k]) + T.of_edge(left[1])
+    c = T.of_edge(right[2][k]) + T.of_edge(left[2])
+    d = T.of_edge(right[3][k]) + T.of_edge(left[3])
+    gaps[k] = min(gaps[k], min(min(a, b), min(c, d)))
   }
 
   gaps
@@ -150,6 +367,7 @@ pub data Measured<T> { gaps: Row<T>, shared_rows: Row<i32>, shortfalls: Row<i32>
 // 65,534 rows, so they stay below 2^31.
 pub simd fn Ruler.measure<T: Lane>(self, block: Block<T>, second: GlyphId) -> Measured<T> {
   require @depth <= max_depth<T>()
+  proved require @has_block(block)
 
   gaps = @gaps(block, second)
   (depth, widest) = (T.of(@depth), T.of(max_gap<T>()))
