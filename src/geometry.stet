@@ -96,6 +96,40 @@ spec fn gap_to_row(pair: Setting, y2: Int, end: Int) -> Int? {
   shorter(gap_to_row(pair, y2, end - 1), near_across(pair, end - 1, y2))
 }
 
+// How many rows have ink in both glyphs.
+pub spec fn Setting.shared_rows(self) -> Int {
+  opaque
+
+  claim 0 <= result <= @second.bitmap.rows
+
+  shared_in(self, lowest_row(@second), @second.top)
+}
+
+// The sum of the distances across those rows, each up to `depth` beyond the gap.
+pub spec fn Setting.white(self, depth: Int) -> Int {
+  opaque
+  gap = @gap() else return 0
+  white_in(self, gap + depth, lowest_row(@second), @second.top)
+}
+
+pub spec fn shared_in(pair: Setting, low: Int, end: Int) -> Int {
+  decreases end - low
+  claim 0 <= result <= max(end - low, 0)
+
+  if end <= low { return 0 }
+  shared_in(pair, low, end - 1) + if pair.straight_across(end - 1) is none { 0 } else { 1 }
+}
+
+pub spec fn white_in(pair: Setting, most: Int, low: Int, end: Int) -> Int {
+  decreases end - low
+
+  if end <= low { return 0 }
+  white_in(pair, most, low, end - 1)
+    + if pair.straight_across(end - 1) is some(units) { min(units, most) } else { 0 }
+}
+
+pub spec fn Setting.straight_across(self, y: Int) -> Int? { across(@first, @second, @pixel, y, y) }
+
 // With this adjustment, no pixel of the second glyph's ink is less than the clearance to the right
 // of one of the first's, unless they're at least the clearance apart in height.
 pub spec fn keeps_ink_apart(pair: Setting, adjustment: Int) -> Bool {

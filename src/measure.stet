@@ -2,11 +2,13 @@
 //
 // The right edges of a block of first glyphs, one in each vector lane, are compared with one second
 // glyph's left edge at once. Nothing is ever added up across lanes.
-part proofs/gaps
+part proofs/gaps, proofs/white
 
 import parallel
 import ./font { Font, Glyph, GlyphId, Length }
-import ./geometry { Setting, is_at_most, is_near, lowest_row, near_across, right_edge }
+import ./geometry {
+  Setting, is_at_most, is_near, lowest_row, near_across, right_edge, shared_in, white_in,
+}
 import ./lanes { Lane, Row, blank_units, filled, highest, lanes, units_of }
 import ./profiles { Profile, edge_at, has_small_edges, is_left, tier_rows }
 
@@ -362,45 +364,136 @@ pub inline fn gap_of<T: Lane>(units: T) -> Gap? {
 // A Measure in each lane. The white is `(gap + depth) * shared_rows - shortfall`.
 pub data Measured<T> { gaps: Row<T>, shared_rows: Row<i32>, shortfalls: Row<i32>, depth: Length }
 
-// The wrapping additions never wrap, and only spare the vector loop its guards. A row falls short
-// by at most `depth`, and the sums move to 32 bits before a T could overflow. A glyph has at most
-// 65,534 rows, so they stay below 2^31.
+// Whether a lane has what the plain calculation gives for this pair.
+pub spec fn Measured.is_plain<T: Lane>(self, k: Int, pair: Setting) -> Bool {
+  0 <= k < lanes
+    and is_gap_in_lane(@gaps[k], pair.gap())
+    and @shared_rows[k] == pair.shared_rows()
+    and (@gaps[k].int() + @depth) * @shared_rows[k] - @shortfalls[k] == pair.white(@depth)
+}
+
 pub simd fn Ruler.measure<T: Lane>(self, block: Block<T>, second: GlyphId) -> Measured<T> {
   require @depth <= max_depth<T>()
   proved require @has_block(block)
+  claim second < @face.glyphs.size, result.depth == @depth
+  claim every k, first in block.firsts { result.is_plain(k, @setting(first, second)) }
 
   gaps = @gaps(block, second)
   (depth, widest) = (T.of(@depth), T.of(max_gap<T>()))
-  var caps = filled<T>(0), shared_rows = [i32(0); lanes], shortfalls = [i32(0); lanes]
+  var caps = filled<T>(0)
   for k in 0..lanes { caps[k] = min(gaps[k], widest) + depth }
 
-  (rights, lefts) = facing(block.rights, @lefts[second])
-  stretch = highest<T>().int() / (tier_rows * max(@depth, 1))
-  for start in 0..lefts.size by stretch {
-    var counts = filled<T>(0), sums = filled<T>(0)
-    for i in start..min(start + stretch, lefts.size) {
-      for k in 0..lanes {
-        var count: T = 0, sum: T = 0
-        for r in 0..tier_rows {
-          across = T.of_edge(rights[i][r][k]) + T.of_edge(lefts[i][r])
-          count += if across <= widest { T.of(1) } else { 0 }
-          sum = sum.wrapping_add(caps[k] - min(across, caps[k]))
-        }
-
-        (counts[k], sums[k]) = (counts[k].wrapping_add(count), sums[k].wrapping_add(sum))
-      }
-    }
-
-    for k in 0..lanes {
-      shared_rows[k] += i32(counts[k].int())
-      shortfalls[k] += i32(sums[k].int())
-    }
+  (shared_rows, shortfalls) = add_up<T>(block.rights, @lefts[second], caps, @depth)
+  measured = Measured { gaps, shared_rows, shortfalls, depth: @depth }
+  spec job = Summing { shapes: block.rights, shape: @lefts[second], caps, depth: @depth }
+  prove every k, first in block.firsts { measured.is_plain(k, @setting(first, second)) } by {
+    sums_are_plain<T>(job, @setting(first, second), k, gaps[k])
   }
 
-  Measured { gaps, shared_rows, shortfalls, depth: @depth }
+  measured
+}
+
+// In each lane, counts the rows that have ink on both sides, and adds up how far they fall short of
+// the cap. If none does so by more than `depth`, the sums move to 32 bits before a T could
+// overflow.
+inline fn add_up<T: Lane>(
+  shapes: Profile<Row<T.Edge>>,
+  shape: Profile<T.Edge>,
+  caps: Row<T>,
+  depth: Length,
+) -> (Row<i32>, Row<i32>) {
+  require depth <= max_depth<T>()
+  spec job = Summing { shapes, shape, caps, depth }
+  claim every k in 0..lanes {
+    job.has_sums(k, result.0[k], result.1[k], 0, job.tier_count())
+  }
+
+  var shared_rows = [i32(0); lanes], shortfalls = [i32(0); lanes]
+  (rights, lefts) = facing(shapes, shape)
+  stretch = highest<T>().int() / (tier_rows * max(depth, 1))
+  var start: Size = 0
+  while start < lefts.size {
+    invariant start <= lefts.size
+    invariant every k in 0..lanes { job.has_sums(k, shared_rows[k], shortfalls[k], 0, start) }
+
+    stop = min(start + stretch, lefts.size)
+    var counts = filled<T>(0), sums = filled<T>(0)
+    for i in start..stop {
+      invariant every k in 0..lanes { job.has_sums(k, counts[k].int(), sums[k].int(), start, i) }
+
+      prove (i + 1 - start) * tier_rows * max(depth, 1) <= highest<T>().int()
+      prove every k in 0..lanes { job.is_next_tier(k, start, i, rights[i], lefts[i]) } by {
+        next_tier<T>(job, k, start, i, rights[i], lefts[i])
+      }
+
+      (counts, sums) = add_tier<T>(counts, sums, rights[i], lefts[i], caps)
+    }
+
+    prove every k in 0..lanes {
+      job.has_sums(k, shared_rows[k] + counts[k].int(), shortfalls[k] + sums[k].int(), 0, stop)
+    } by {
+      sums_join<T>(job, k, job.height(0), job.height(start), job.height(stop))
+    }
+
+    (shared_rows, shortfalls) = (plus(shared_rows, counts), plus(shortfalls, sums))
+    start = stop
+  }
+
+  (shared_rows, shortfalls)
+}
+
+// The wrapping additions only spare the vector loop its guards. `add_up` proves that none wraps.
+inline fn add_tier<T: Lane>(
+  old_counts: Row<T>,
+  old_sums: Row<T>,
+  right: [Row<T.Edge>; tier_rows],
+  left: [T.Edge; tier_rows],
+  caps: Row<T>,
+) -> (Row<T>, Row<T>) {
+  claim every k in 0..lanes {
+    count = old_counts[k].int() + count_in_tier<T>(right, left, k)
+    if count <= highest<T>().int() { result.0[k].int() == count }
+  }
+
+  claim every k in 0..lanes {
+    sum = old_sums[k].int() + shortfall_in_tier<T>(right, left, k, caps[k].int())
+    if old_sums[k] >= 0 and sum <= highest<T>().int() { result.1[k].int() == sum }
+  }
+
+  widest = T.of(max_gap<T>())
+  var counts = old_counts, sums = old_sums
+  for k in 0..lanes {
+    var count: T = 0, sum: T = 0
+    for r in 0..tier_rows {
+      across = T.of_edge(right[r][k]) + T.of_edge(left[r])
+      count += if across <= widest { T.of(1) } else { 0 }
+      sum = sum.wrapping_add(caps[k] - min(across, caps[k]))
+    }
+
+    (counts[k], sums[k]) = (counts[k].wrapping_add(count), sums[k].wrapping_add(sum))
+  }
+
+  (counts, sums)
+}
+
+inline fn plus<T: Lane>(totals: Row<i32>, more: Row<T>) -> Row<i32> {
+  claim every k in 0..lanes { result[k] == totals[k] + more[k].int() }
+
+  var sums = totals
+  for k in 0..lanes { sums[k] += i32(more[k].int()) }
+  sums
+}
+
+// Whether it's exactly what the plain calculation gives for this pair.
+pub spec fn Measure.is_plain(self, pair: Setting, depth: Int) -> Bool {
+  @gap == pair.gap() and @shared_rows == pair.shared_rows() and @white == pair.white(depth)
 }
 
 fn Measured.in_lane<T: Lane>(self, k: Size) -> Measure {
+  claim k < lanes
+  claim result.gap == gap_of(@gaps[k]), result.shared_rows == @shared_rows[k]
+  claim result.white == (@gaps[k].int() + @depth) * @shared_rows[k] - @shortfalls[k]
+
   Measure {
     gap: gap_of(@gaps[k]),
     shared_rows: u16(@shared_rows[k]),
@@ -410,9 +503,21 @@ fn Measured.in_lane<T: Lane>(self, k: Size) -> Measure {
 
 // Measures each of up to `lanes` first glyphs against every glyph.
 pub simd fn Ruler.rows<T: Lane>(self, firsts: [GlyphId]) -> List<List<Measure>> {
+  claim result.size == firsts.size
+  claim every k, row in result {
+    row.size == @face.glyphs.size
+      and every second, pair in row { pair.is_plain(@setting(firsts[k], second), @depth) }
+  }
+
   block = @block(firsts)
   var rows = firsts.map(_ => List<Measure>())
   for second in 0..@lefts.size {
+    invariant rows.size == firsts.size
+    invariant every k, row in rows {
+      row.size == second
+        and every earlier, pair in row { pair.is_plain(@setting(firsts[k], earlier), @depth) }
+    }
+
     measured = @measure(block, second)
     for lane, edit row in rows { row.push(measured.in_lane(lane)) }
   }
@@ -429,5 +534,8 @@ pub simd fn Ruler.gap_strip<T: Lane>(self, firsts: [GlyphId]) -> List<Row<T>> {
 }
 
 pub simd fn Ruler.pair<T: Lane>(self, first: GlyphId, second: GlyphId) -> Measure {
+  claim first < @face.glyphs.size, second < @face.glyphs.size
+  claim result.is_plain(@setting(first, second), @depth)
+
   @measure(@block([first]), second).in_lane(0)
 }
