@@ -155,20 +155,53 @@ pub fn pinned(pair: Pair, gap: Gap?, wishes: Rules) -> Int {
 
 // The range of mean white that the reference pairs have, and so counts as well spaced. `rows` is
 // the fewest rows that one of them shares.
-pub data Band { tightest: Int, loosest: Int, rows: Int }
+pub data Band { tightest: Mean, loosest: Mean, rows: RowCount }
 
-pub fn Band.of(wishes: Rules, measure_of: fn(Pair) -> Measure) -> Band {
-  if wishes.references.is_empty() { fail lines.missing("reference") }
+// A pair's white for each row that it shares, in font units.
+type Mean = Int where -max_mean <= it <= max_mean
 
-  var band = Band { tightest: Int.max_value(), loosest: Int.min_value(), rows: Int.max_value() }
-  for reference, line in wishes.references {
-    pair = measure_of(reference)
+const max_mean = 4 * font.max_units
+
+type RowCount = Int where 1 <= it <= u16.max_value()
+
+// Whether the band is just wide enough for these pairs.
+pub spec fn Band.is_of(self, pairs: [Measure]) -> Bool {
+  (every pair in pairs {
+    pair.shared_rows >= @rows and @tightest <= mean_white(pair.white, pair.shared_rows) <= @loosest
+  })
+    and (any pair in pairs { mean_white(pair.white, pair.shared_rows) == @tightest })
+    and (any pair in pairs { mean_white(pair.white, pair.shared_rows) == @loosest })
+    and (any pair in pairs { pair.shared_rows == @rows })
+}
+
+pub spec fn mean_white(white: Int, shared_rows: Int) -> Int {
+  if shared_rows > 0 { white.floor_div(shared_rows) } else { 0 }
+}
+
+// `measures` has one for each reference, in order.
+pub fn Band.of(wishes: Rules, measures: [Measure]) -> Band {
+  require measures.size == wishes.references.size
+  claim succeeds == (measures.size > 0 and every pair in measures { pair.shared_rows > 0 })
+  claim if succeeds { result.is_of(measures) }
+
+  if measures.is_empty() { fail lines.missing("reference") }
+
+  var band = Band { tightest: max_mean, loosest: -max_mean, rows: u16.max_value() }
+  for i, pair in measures {
+    invariant every earlier in measures[..i] { earlier.shared_rows > 0 }
+    invariant if i == 0 {
+      band == Band { tightest: max_mean, loosest: -max_mean, rows: u16.max_value() }
+    } else {
+      band.is_of(measures[..i])
+    }
+
     if pair.shared_rows == 0 {
+      line = wishes.references.values()[i]
       fail Mistake { line, message: "a reference's glyphs need some ink at the same height" }
     }
 
     // An adjustment changes this by exactly its own amount, since it moves every row alike.
-    mean = pair.white.floor_div(pair.shared_rows)
+    mean: Mean = pair.white.floor_div(pair.shared_rows)
     band.tightest = min(band.tightest, mean)
     band.loosest = max(band.loosest, mean)
     band.rows = min(band.rows, pair.shared_rows)
@@ -177,25 +210,94 @@ pub fn Band.of(wishes: Rules, measure_of: fn(Pair) -> Measure) -> Band {
   band
 }
 
-// The smallest adjustment that brings each pair into the band, or as near as `limit` allows.
+// The smallest adjustment that brings a pair into the band, or as near as `limit` allows.
 //
 // A pair that shares fewer rows than any reference gets only that part of it. Otherwise a quotation
 // mark would be pushed away from an r for the sake of the one row in which they meet.
-//
-// Vectors can only divide floats. These all hold whole numbers far below 2^53, so it's still exact.
+pub spec fn Band.wish(self, white: Int, shared_rows: Int, limit: Int) -> Int {
+  opaque
+
+  claim result.abs() <= max(limit, 0)
+
+  if shared_rows <= 0 or limit <= 0 { return 0 }
+  mean = mean_white(white, shared_rows)
+  target = if mean < @tightest { @tightest } else { min(mean, @loosest) }
+  ((target - mean) * min(shared_rows, @rows) / @rows).clamp(-limit, limit)
+}
+
+// That wish, for the pair in each lane.
 pub inline fn Band.evening<T: Lane>(self, pairs: Measured<T>, limit: Length) -> Row<T> {
   require limit < near<T>()
+  claim every k in 0..lanes {
+    if pairs.is_in_range(k) {
+      result[k].int() == @wish(pairs.white(k), pairs.shared_rows[k], limit)
+    }
+  }
 
-  (tightest, loosest, fewest_rows) = (F64(@tightest), F64(@loosest), F64(@rows))
   var wishes = filled<T>(0)
   for k in 0..lanes {
-    rows = F64(pairs.shared_rows[k])
-    short = F64(pairs.shortfalls[k]) / F64(max(pairs.shared_rows[k], 1))
-    mean = F64(pairs.gaps[k]) + F64(pairs.depth) - short.ceil()
-    target = if mean < tightest { tightest } else if mean > loosest { loosest } else { mean }
-    part = if rows < fewest_rows { rows } else { fewest_rows }
-    wishes[k] = T.of(((target - mean) * part / fewest_rows).to_int_clamped(-limit, limit))
+    cap = i32.wrap(pairs.gaps[k].int() + pairs.depth)
+    wishes[k] = T.of(@even_out(cap, pairs.shared_rows[k], pairs.shortfalls[k], limit))
   }
 
   wishes
+}
+
+// The pair's white is `cap * rows - shortfall`. Nothing wraps for numbers that the claim covers.
+inline fn Band.even_out(self, cap: i32, rows: i32, shortfall: i32, limit: Length) -> Int {
+  spec is_pair = cap.abs() <= 1 << 25
+    and 0 <= rows <= u16.max_value()
+    and 0 <= shortfall <= rows * font.max_units
+  claim -limit <= result <= limit
+  claim if is_pair { result == @wish(cap * rows - shortfall, rows, limit) }
+
+  mean = cap -% i32(divide_up(shortfall, max(rows, 1)))
+  prove if is_pair and rows > 0 { mean == mean_white(cap * rows - shortfall, rows) }
+  target = if mean < @tightest { i32(@tightest) } else { min(mean, i32(@loosest)) }
+  (distance, part) = (max(target, mean) -% min(target, mean), min(rows, i32(@rows)))
+  prove if is_pair { distance == (target - mean).abs() and distance <= 1 << 26 }
+  size = part_of(distance, part, @rows, limit)
+  proof if is_pair { sign_comes_last(target - mean, part, @rows, limit) }
+  if target < mean { -size } else { size }
+}
+
+proof fn sign_comes_last(amount: Int, part: Int, whole: Int, limit: Int) {
+  require part >= 0, whole > 0, limit >= 0
+
+  spec size = min(amount.abs() * part / whole, limit)
+  claim (amount * part / whole).clamp(-limit, limit) == if amount < 0 { -size } else { size }
+}
+
+inline fn divide_up(total: i32, count: i32) -> Length {
+  claim if 1 <= count <= u16.max_value() and 0 <= total <= count * font.max_units {
+    result * count - count < total <= result * count
+  }
+
+  quotient(F64(total) + F64(count) - 0.5, count, font.max_units, proof_only(total + count - 1))
+}
+
+inline fn part_of(amount: i32, part: i32, whole: RowCount, most: Length) -> Length {
+  claim result <= most
+  claim if 0 <= amount <= 1 << 26 and 0 <= part <= whole {
+    result == min(amount * part / whole, most)
+  }
+
+  padded = F64(amount) * F64(part) + 0.5
+  prove if 0 <= amount <= 1 << 26 and 0 <= part <= whole { is_padded(padded, amount * part) }
+  quotient(padded, i32(whole), most, proof_only(amount * part))
+}
+
+// Vectors can only divide floats. So `total` comes with a half added, which keeps the quotient so
+// far from a whole number that rounding can't carry it past one.
+inline fn quotient(padded: F64, divisor: i32, most: Length, total: ProofOnly<Int>) -> Length {
+  spec is_exact = is_padded(padded, total) and 1 <= divisor <= u16.max_value()
+  claim result <= most
+  claim if is_exact { result * divisor <= total }
+  claim if is_exact and result < most { total < result * divisor + divisor }
+
+  (padded / F64(divisor)).to_int_clamped(0, most)
+}
+
+spec fn is_padded(padded: F64, total: Int) -> Bool {
+  0 <= total <= 1 << 42 and (padded - F64(total) - 0.5).abs() <= 0.01
 }

@@ -15,10 +15,6 @@ fn with_mean(mean: Int) -> Measure { Measure { gap: 0, shared_rows: 4, white: 4 
 
 const apart = Measure { gap: none, shared_rows: 0, white: 0 }
 
-fn band_of(measured: [Measure], given: Rules) -> Band {
-  Band.of(given, ((_, second)) => measured[second])
-}
-
 fn Band.even_one<T: Lane>(self, pair: Measure, limit: Length) -> Int {
   (gap, depth) = (Int(pair.gap else 13_000), 1000)
   pairs = Measured {
@@ -32,10 +28,10 @@ fn Band.even_one<T: Lane>(self, pair: Measure, limit: Length) -> Int {
 }
 
 test "the references set the band" {
-  expect band_of([with_mean(120), with_mean(-3)], wishes)
+  expect Band.of(wishes, [with_mean(120), with_mean(-3)])
     == Band { tightest: -3, loosest: 120, rows: 4 }
-  expect band_of([with_mean(120), apart], wishes) fails Mistake { line: 8, .. }
-  expect band_of([], Rules { ..wishes, references: Map() }) fails Mistake { line: none, .. }
+  expect Band.of(wishes, [with_mean(120), apart]) fails Mistake { line: 8, .. }
+  expect Band.of(Rules { ..wishes, references: Map() }, []) fails Mistake { line: none, .. }
 }
 
 test "a pair moves to the nearer end of the band, within the limit" {

@@ -39,6 +39,7 @@ pub type Ruler<T: Lane> {
 }
   claim @depth <= max_depth<T>()
   claim every glyph in @face.glyphs { has_small_edges<T>(glyph, @face.pixel) }
+  claim every glyph in @face.glyphs { glyph.bitmap.rows <= u16.max_value() }
   claim @lefts.size == @face.glyphs.size
   claim every id, glyph in @face.glyphs { is_left<T>(@lefts[id], glyph, @face.pixel) }
   claim every first in @face.glyphs {
@@ -364,12 +365,26 @@ pub inline fn gap_of<T: Lane>(units: T) -> Gap? {
 // A Measure in each lane. The white is `(gap + depth) * shared_rows - shortfall`.
 pub data Measured<T> { gaps: Row<T>, shared_rows: Row<i32>, shortfalls: Row<i32>, depth: Length }
 
+pub spec fn Measured.white<T: Lane>(self, k: Int) -> Int {
+  require 0 <= k < lanes
+
+  (@gaps[k].int() + @depth) * @shared_rows[k] - @shortfalls[k]
+}
+
+// Whether a lane's numbers are ones that a pair could have.
+pub spec fn Measured.is_in_range<T: Lane>(self, k: Int) -> Bool {
+  0 <= k < lanes
+    and @gaps[k].int().abs() <= blank_units<T>()
+    and 0 <= @shared_rows[k] <= u16.max_value()
+    and 0 <= @shortfalls[k] <= @shared_rows[k] * @depth
+}
+
 // Whether a lane has what the plain calculation gives for this pair.
 pub spec fn Measured.is_plain<T: Lane>(self, k: Int, pair: Setting) -> Bool {
-  0 <= k < lanes
+  @is_in_range(k)
     and is_gap_in_lane(@gaps[k], pair.gap())
     and @shared_rows[k] == pair.shared_rows()
-    and (@gaps[k].int() + @depth) * @shared_rows[k] - @shortfalls[k] == pair.white(@depth)
+    and @white(k) == pair.white(@depth)
 }
 
 pub simd fn Ruler.measure<T: Lane>(self, block: Block<T>, second: GlyphId) -> Measured<T> {

@@ -68,7 +68,7 @@ pub fn choose(pair: Pair, gap: Gap?, wish: Wish, wishes: Rules) -> Goal {
 pub fn solve(face: Font, measured: List<List<Measure>>, wishes: Rules) -> Table {
   ids = List.filled_by(face.glyphs.size, id => Size(id))
   unaccented = ids.filter(id => face.bases[id] == id)
-  band = Band.of(wishes, ((first, second)) => measured[first][second])
+  band = Band.of(wishes, wishes.references.keys().map(pair => measured[pair.0][pair.1]))
   by_shape = unaccented.map(first => {
     unaccented.map(second => {
       pair = measured[first][second]

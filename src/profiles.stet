@@ -97,10 +97,13 @@ inline fn extract<T: Lane>(glyph: Glyph, pixel: PositiveLength, side: Side) -> P
   Profile { bottom, tiers }
 }
 
-// Whether both of the glyph's edges are sure to fit in a T.
+// Whether both of the glyph's edges are sure to fit in a T, and its rows can be counted in 16 bits.
 pub fn fits<T: Lane>(glyph: Glyph, pixel: PositiveLength) -> Bool {
-  claim if result { has_small_edges<T>(glyph, pixel) }
+  claim if result {
+    has_small_edges<T>(glyph, pixel) and glyph.bitmap.rows <= u16.max_value()
+  }
 
+  if glyph.bitmap.rows > u16.max_value() { return false }
   (start, end) = (glyph.left * pixel, (glyph.left + glyph.bitmap.columns) * pixel)
   glyph.bitmap.rows == 0 or [start, end, glyph.width - start, glyph.width - end].all(edge => {
     -T.max_overhang() <= edge <= T.max_inset()

@@ -22,7 +22,7 @@ pub data Solution<T> { packed: Table<T>, census: Census }
 pub fn solve<T: Lane>(ruler: Ruler<T>, wishes: Rules) -> Solution<T> {
   tested claim if succeeds { is_respected(result.packed, ruler, wishes) }
 
-  band = Band.of(wishes, ((first, second)) => ruler.pair(first, second))
+  band = Band.of(wishes, wishes.references.keys().map(pair => ruler.pair(pair.0, pair.1)))
   deriver = Deriver { ruler, wishes, pins: find_pins(ruler, wishes) }
   bases = ruler.face.bases
   unaccented = first_ids(bases.size).filter(id => bases[id] == id)

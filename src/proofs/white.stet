@@ -177,6 +177,7 @@ proof fn sums_are_plain<T: Lane>(job: Summing<T>, pair: Setting, k: Int, gap: T)
   require is_left<T>(job.shape, pair.second, pair.pixel)
   require is_gap_in_lane(gap, pair.gap()), cap == min(gap.int(), max_gap<T>()) + job.depth
 
+  claim job.shortfall(k, low, end) <= pair.shared_rows() * job.depth
   claim job.is_shallow(k), job.count(k, low, end) == pair.shared_rows()
   claim (gap.int() + job.depth) * pair.shared_rows() - job.shortfall(k, low, end)
     == pair.white(job.depth)
@@ -215,11 +216,13 @@ proof fn sum_is_straight<T: Lane>(
 
 proof fn sums_agree<T: Lane>(job: Summing<T>, pair: Setting, k: Int, low: Int, end: Int) {
   require job.cap(k) <= blank_units<T>() - T.max_overhang()
+  require if pair.gap() is some(gap) { job.cap(k) == gap + job.depth }
   require every y in low..end { is_straight<T>(pair, job.across(k, y), y) }
   decreases end - low
   claim job.count(k, low, end) == shared_in(pair, low, end)
   claim job.cap(k) * shared_in(pair, low, end) - job.shortfall(k, low, end)
     == white_in(pair, job.cap(k), low, end)
+  claim job.depth < 0 or job.shortfall(k, low, end) <= shared_in(pair, low, end) * job.depth
 
   if low < end { sums_agree<T>(job, pair, k, low, end - 1) }
 }
