@@ -15,6 +15,7 @@ inline fn Bitmap.row_bytes(self) -> Size { (@columns + 7) / 8 }
 
 pub fn Bitmap.add_row(edit self, row: [u8]) {
   require @rows == 0 or row.size == @columns
+  claim @rows == old @rows + 1, @columns == row.size
 
   @columns = row.size
   start = @rows * @row_bytes()
@@ -27,6 +28,9 @@ pub fn Bitmap.add_row(edit self, row: [u8]) {
 // Adds the lines at the start of `text` for as long as they're rows like the first and nothing
 // else, up to `most_rows` in all. It may stop sooner near the end. Returns the bytes that it used.
 pub simd fn Bitmap.add_plain_rows(edit self, text: [u8], most_rows: Int) -> Size {
+  claim @columns == old @columns
+  claim @rows == old @rows or (old @rows > 0 and @rows <= most_rows)
+
   if @rows == 0 { return 0 }
 
   (columns, row_bytes) = (@columns, @row_bytes())

@@ -21,13 +21,30 @@ pub data Glyph {
   bitmap: Bitmap,
 }
 
-pub data Font {
-  em: PositiveLength,     // font units in an em
-  pixel: PositiveLength,  // font units in a pixel
-  glyphs: List<Glyph>,
-  ids: Map<Text, GlyphId>,
-  bases: List<GlyphId>,  // each glyph's unaccented letter, which is itself if it has no accent
+// Whether all of the bitmap is within `max_units` of the glyph's origin.
+pub spec fn Glyph.is_in_bounds(self, pixel: PositiveLength) -> Bool {
+  most = max_units / pixel
+  @bitmap.rows == 0
+    or (-most <= @left
+      and @left + @bitmap.columns <= most
+      and -most <= @top - @bitmap.rows
+      and @top <= most)
 }
+
+pub type Font {
+  pub readonly em: PositiveLength,     // font units in an em
+  pub readonly pixel: PositiveLength,  // font units in a pixel
+  pub readonly glyphs: List<Glyph>,
+  pub readonly ids: Map<Text, GlyphId>,
+  // each glyph's unaccented letter, or itself if it has no accent
+  pub readonly bases: List<GlyphId>,
+}
+  claim every glyph in @glyphs { glyph.is_in_bounds(@pixel) }
+  // No two glyphs have the same name.
+  claim every id, glyph in @glyphs { @ids.get(glyph.name) == id }
+  // A base letter is its own base.
+  claim @bases.size == @glyphs.size
+  claim every base in @bases { base < @bases.size and @bases[base] == base }
 
 pub fn Font.find(self, name: Str, line: Line) -> GlyphId { find_id(@ids, name, line.number) }
 
@@ -51,6 +68,10 @@ pub type Parser {
   line_count: Int = 0,
   partial_line: List<u8> = [],  // what the pieces so far have of a line that hasn't ended
 }
+  claim if @pixel is some(units) { 1 <= units <= max_units }
+  claim every glyph in @glyphs { @pixel is some(units) and glyph.is_in_bounds(units) }
+  claim every id, glyph in @glyphs { @ids.get(glyph.name) == id }
+  claim @headings.size == @glyphs.size
 
 // What's kept of a glyph's line until all the names are known.
 data Heading { line: Int, base: Text? }
@@ -123,14 +144,19 @@ pub fn Parser.join(edit self, take later: Parser) {
     fail Mistake { line: none, message: "two em lines" }
   }
 
+  if later.pixel != @pixel { fail Mistake { line: none, message: "two pixel sizes" } }
+
   @em = @em else later.em
   if edit @glyphs.last() is some(finished) { finished.bitmap.shrink() }
-  for name, id in later.ids {
-    if @ids.has(name) {
-      fail Mistake { line: none, message: "there's already a glyph {name}" }
+  for i, glyph in later.glyphs {
+    invariant every id, earlier in @glyphs { @ids.get(earlier.name) == id }
+    invariant every j in 0..i { @ids.get(later.glyphs[j].name) == @glyphs.size + j }
+
+    if @ids.has(glyph.name) {
+      fail Mistake { line: none, message: "there's already a glyph {glyph.name}" }
     }
 
-    @ids[name] = @glyphs.size + id
+    @ids[glyph.name] = @glyphs.size + i
   }
 
   @glyphs.append(take later.glyphs)
@@ -170,6 +196,11 @@ fn stated_base(heading: Line) -> Str? {
 
 // A base may have a base of its own, as ǿ has ø and ø has o. This follows each chain to its end.
 fn Parser.find_bases(self) -> List<GlyphId> {
+  claim if succeeds {
+    result.size == @glyphs.size
+      and every base in result { base < result.size and result[base] == base }
+  }
+
   var parents = List<GlyphId>()
   for id, heading in @headings {
     parents.push(match heading.base {
@@ -181,8 +212,16 @@ fn Parser.find_bases(self) -> List<GlyphId> {
 
   var bases = List<GlyphId>()
   for id, heading in @headings {
+    invariant bases.size == id
+    invariant every base in bases { base < parents.size and parents[base] == base }
+    invariant every earlier in 0..id {
+      if parents[earlier] == earlier { bases[earlier] == earlier }
+    }
+
     var base = id, steps = 0
     while parents[base] != base {
+      invariant if parents[id] == id { base == id }
+
       (base, steps) = (parents[base], steps + 1)
       if steps > parents.size {
         fail Mistake { line: heading.line, message: "this glyph's bases go round in a circle" }
@@ -207,14 +246,18 @@ fn unaccented(name: Str) -> Text? {
 fn is_bitmap_row(line: Line) -> Bool { line.words.size == 1 and bitmaps.is_row(line.words[0]) }
 
 fn Glyph.add_row(edit self, line: Line, pixel: PositiveLength) {
+  claim @name == old @name
+  claim if (old self).is_in_bounds(pixel) { @is_in_bounds(pixel) }
+
   (row, columns) = (line.words[0], @bitmap.columns)
   if @bitmap.rows > 0 and columns != row.size {
     fail line.mistake("this row has {row.size} pixels, but the first of {@name} has {columns}")
   }
 
-  @bitmap.add_row(row)
-  sides = [@left, @left + row.size, @top, @top - @bitmap.rows]
+  sides = [@left, @left + row.size, @top, @top - @bitmap.rows - 1]
   if sides.any(side => side.abs() > max_units / pixel) {
     fail line.mistake("{@name} reaches more than {max_units} font units from its origin")
   }
+
+  @bitmap.add_row(row)
 }

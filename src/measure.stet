@@ -39,7 +39,6 @@ pub type Ruler<T: Lane> {
 }
   claim @depth <= max_depth<T>()
   claim every glyph in @face.glyphs { has_small_edges<T>(glyph, @face.pixel) }
-  claim every glyph in @face.glyphs { glyph.bitmap.rows <= u16.max_value() }
   claim @lefts.size == @face.glyphs.size
   claim every id, glyph in @face.glyphs { is_left<T>(@lefts[id], glyph, @face.pixel) }
   claim every first in @face.glyphs {

@@ -97,13 +97,11 @@ inline fn extract<T: Lane>(glyph: Glyph, pixel: PositiveLength, side: Side) -> P
   Profile { bottom, tiers }
 }
 
-// Whether both of the glyph's edges are sure to fit in a T, and its rows can be counted in 16 bits.
+// Whether both of the glyph's edges are sure to fit in a T.
 pub fn fits<T: Lane>(glyph: Glyph, pixel: PositiveLength) -> Bool {
-  claim if result {
-    has_small_edges<T>(glyph, pixel) and glyph.bitmap.rows <= u16.max_value()
-  }
+  claim if result { has_small_edges<T>(glyph, pixel) }
+  claim not glyph.is_in_bounds(pixel) or T.max_overhang() < font.max_units or result
 
-  if glyph.bitmap.rows > u16.max_value() { return false }
   (start, end) = (glyph.left * pixel, (glyph.left + glyph.bitmap.columns) * pixel)
   glyph.bitmap.rows == 0 or [start, end, glyph.width - start, glyph.width - end].all(edge => {
     -T.max_overhang() <= edge <= T.max_inset()

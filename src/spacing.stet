@@ -15,6 +15,13 @@ pub fn fits<T: Lane>(face: Font, wishes: Rules) -> Bool {
   measure.fits<T>(face, wishes.depth) and goals.fits<T>(wishes)
 }
 
+// Whatever doesn't fit in 16 bits does in 32.
+pub proof fn any_job_fits(face: Font, wishes: Rules) {
+  claim fits<i32>(face, wishes)
+
+  goals.any_rules_fit(wishes)
+}
+
 pub data Solution<T> { packed: Table<T>, census: Census }
 
 // The unaccented glyphs are settled first, so that an accented letter can take exactly the value
