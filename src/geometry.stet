@@ -133,6 +133,7 @@ pub spec fn Setting.straight_across(self, y: Int) -> Int? { across(@first, @seco
 // With this adjustment, no pixel of the second glyph's ink is less than the clearance to the right
 // of one of the first's, unless they're at least the clearance apart in height.
 pub spec fn keeps_ink_apart(pair: Setting, adjustment: Int) -> Bool {
+  opaque
   every x1: Int, y1: Int, x2: Int, y2: Int {
     if is_ink(pair.first, x1, y1) and is_ink(pair.second, x2, y2) {
       beside = pair.first.width + adjustment + (x2 - x1 - 1) * pair.pixel

@@ -60,15 +60,21 @@ pub spec fn Goals.range<T: Lane>(self, first: Int, second: Int) -> Range {
 }
 
 // Whether every goal under these rules has a code in a T, if the font's edges fit in one.
+pub spec fn has_room<T: Lane>(wishes: Rules) -> Bool {
+  wishes.tolerance <= max_tolerance<T>()
+    and wishes.limit < near<T>()
+    and wishes.clearance + 2 * T.max_overhang() + wishes.tolerance < far<T>()
+    and every _, units in wishes.locks { units.abs() < far<T>() }
+}
+
 pub fn fits<T: Lane>(wishes: Rules) -> Bool {
+  claim result == has_room<T>(wishes)
+
   wishes.tolerance <= max_tolerance<T>()
     and wishes.limit < near<T>()
     and wishes.clearance + 2 * T.max_overhang() + wishes.tolerance < far<T>()
     and wishes.locks.all((_, units) => units.abs() < far<T>())
 }
-
-// No rules are too large for 32 bits.
-pub proof fn any_rules_fit(wishes: Rules) { claim fits<i32>(wishes) }
 
 // No table has this adjustment. Spare lanes and rows are filled with a goal for it, which never
 // counts as allowing anything.

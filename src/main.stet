@@ -86,6 +86,8 @@ fn space(font_file: cli.File, rules_file: cli.File, outputs: Outputs) {
 }
 
 fn write_outputs<T: Lane>(ruler: Ruler<T>, wishes: Rules, outputs: Outputs) {
+  proved require spacing.is_ready(ruler, wishes)
+
   solution = spacing.solve(ruler, wishes)
 
   // The last task starts first, so the proof sheet is drawn while the table waits for the disk.

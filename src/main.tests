@@ -129,7 +129,6 @@ test "a damaged file is used or refused, and never crashes the program" (
 }
 
 test "numbers at the ends of their ranges don't overflow" with scenarios {
-  set_max_claim_steps(20_000_000)
   with_tool(() => {
     write_file(
       "font",

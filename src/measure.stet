@@ -64,6 +64,10 @@ pub spec fn Ruler.plain_gap<T: Lane>(self, first: Int, second: Int) -> Int? {
   if is_pair { @setting(first, second).gap() } else { none }
 }
 
+pub proof fn gap_is_small<T: Lane>(ruler: Ruler<T>, first: Int, second: Int) {
+  claim if ruler.plain_gap(first, second) is some(gap) { gap >= -2 * T.max_overhang() }
+}
+
 // Whether a lane's number stands for this gap.
 pub spec fn is_gap_in_lane<T: Lane>(units: T, gap: Int?) -> Bool {
   match gap {

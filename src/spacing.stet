@@ -1,101 +1,262 @@
 // From the glyphs' edges to the finished table.
+part proofs/spacing
+
 import parallel
 import ./census { Census, Tally }
 import ./font { Font, GlyphId }
-import ./goals { Band, Goals }
+import ./geometry { keeps_ink_apart }
+import ./goals { Band, Goals, Range, far, range_of }
 import ./grid { Grid }
 import ./grouping
-import ./kerning { Classes, Table }
-import ./lanes { Lane, Row, filled, lanes }
-import ./measure { Ruler }
+import ./kerning { Classes, Exception, Table, listed }
+import ./lanes { Lane, Row, blank_units, filled, lanes }
+import ./measure { Block, Ruler, is_gap_in_lane }
+import ./packing { meets }
+import ./promises { Inputs }
 import ./rules { Rules }
 
 // Whether the whole job can be done in lanes of T.
 pub fn fits<T: Lane>(face: Font, wishes: Rules) -> Bool {
+  claim if result { goals.has_room<T>(wishes) }
+
   measure.fits<T>(face, wishes.depth) and goals.fits<T>(wishes)
 }
 
 // Whatever doesn't fit in 16 bits does in 32.
-pub proof fn any_job_fits(face: Font, wishes: Rules) {
-  claim fits<i32>(face, wishes)
+pub proof fn any_job_fits(face: Font, wishes: Rules) { claim fits<i32>(face, wishes) }
 
-  goals.any_rules_fit(wishes)
-}
-
-pub data Solution<T> { packed: Table<T>, census: Census }
+pub data Solution<T> { packed: Table<T>, census: Census, band: ProofOnly<Band> }
 
 // The unaccented glyphs are settled first, so that an accented letter can take exactly the value
 // that its base letter ends up with, and be tested against the clearance at that value.
 pub fn solve<T: Lane>(ruler: Ruler<T>, wishes: Rules) -> Solution<T> {
-  tested claim if succeeds { is_respected(result.packed, ruler, wishes) }
+  spec inputs = Inputs { face: ruler.face, wishes }
+  spec count = ruler.face.glyphs.size
+  proved require is_ready(ruler, wishes)
 
-  band = Band.of(wishes, wishes.references.keys().map(pair => ruler.pair(pair.0, pair.1)))
-  deriver = Deriver { ruler, wishes, pins: find_pins(ruler, wishes) }
-  bases = ruler.face.bases
-  unaccented = first_ids(bases.size).filter(id => bases[id] == id)
-  (wanted, found, seconds) = deriver.inherit(deriver.solve_among(unaccented, band), unaccented)
-  Solution { packed: grouping.compress(wanted, bases, seconds), census: found }
-}
+  // There's a table for every font, unless a reference is missing or useless.
+  claim succeeds == inputs.has_references()
+  claim if succeeds { result.packed.covers(count) and inputs.has_band(result.band) }
 
-// Spaces each of these glyphs by its own shape. The table is indexed by position in `ids`.
-fn Deriver.solve_among<T: Lane>(self, ids: [GlyphId], band: Band) -> Table<T> {
-  strips = parallel.map(ids.chunks(lanes).list(), firsts => @by_shape(firsts, ids, band))
-  each_alone = first_ids(ids.size)
-  grouping.compress(@goals_of(ids.size, strips), each_alone, Classes.of(each_alone))
-}
-
-// Returns the goals of all pairs, and each glyph's base letter's second class to begin from.
-fn Deriver.inherit<T: Lane>(
-  self,
-  base_table: Table<T>,
-  unaccented: [GlyphId],
-) -> (Goals<T>, Census, Classes) {
-  // Where each glyph's base letter is in `base_table`.
-  places = @ruler.face.bases.map(base => Size(unaccented.partition_point(id => id < base)))
-  ids = first_ids(places.size)
-  parts = parallel.map(ids.chunks(lanes).list(), firsts => @by_base(firsts, base_table, places))
-
-  var strips = List<List<Row<T>>>(), found = Census {}
-  for (strip, counted) in take parts {
-    strips.push(strip)
-    found.append(counted)
-  }
-
-  seconds = Classes.of(places.map(place => base_table.seconds.class_of[place]))
-  (@goals_of(ids.size, strips), found, seconds)
-}
-
-// Whether every pair has exactly its lock, or keeps the clearance if it has none.
-fn is_respected<T: Lane>(packed: Table<T>, ruler: Ruler<T>, wishes: Rules) -> Bool {
-  for firsts in first_ids(ruler.face.glyphs.size).chunks(lanes) {
-    for lane, row in ruler.rows(firsts) {
-      for second, pair in row {
-        adjustment = Int(packed.adjustment(firsts[lane], second))
-        if wishes.locks.get((firsts[lane], second)) is some(locked) {
-          if adjustment != locked { return false }
-        } else if pair.gap is some(gap) and gap + adjustment < wishes.clearance {
-          return false
+  // A locked pair has exactly its lock.
+  claim if succeeds {
+    every first in 0..count {
+      every second in 0..count {
+        if wishes.locks.get((first, second)) is some(locked) {
+          result.packed.value(first, second) == locked
         }
       }
     }
   }
 
-  true
+  // Any other pair keeps the clearance, and so does each pixel of its ink.
+  claim if succeeds {
+    every first in 0..count {
+      every second in 0..count {
+        adjustment = result.packed.value(first, second)
+        if not wishes.locks.has((first, second)) {
+          inputs.is_clear(first, second, adjustment)
+            and keeps_ink_apart(inputs.setting(first, second), adjustment)
+        }
+      }
+    }
+  }
+
+  // A reference that isn't locked stays at 0 if that's clear, and is otherwise opened just enough.
+  claim if succeeds {
+    every first in 0..count {
+      every second in 0..count {
+        if wishes.references.has((first, second)) and not wishes.locks.has((first, second)) {
+          result.packed.value(first, second) == inputs.opened(first, second, 0)
+        }
+      }
+    }
+  }
+
+  // Any other accented pair has exactly its base pair's adjustment, wherever that's clear.
+  claim if succeeds {
+    every first in 0..count {
+      every second in 0..count {
+        inherited = result.packed.value(inputs.base(first), inputs.base(second))
+        if inputs.pin(first, second) is none and inputs.is_clear(first, second, inherited) {
+          result.packed.value(first, second) == inherited
+        }
+      }
+    }
+  }
+
+  // Every pair that the rules don't name is within the tolerance of what's derived for it.
+  claim if succeeds {
+    every first in 0..count {
+      every second in 0..count {
+        wish = if inputs.is_accented(first, second) {
+          result.packed.value(inputs.base(first), inputs.base(second))
+        } else {
+          inputs.evening(result.band, first, second)
+        }
+
+        moved = result.packed.value(first, second) - inputs.opened(first, second, wish)
+        if inputs.pin(first, second) is none { moved.abs() <= wishes.tolerance }
+      }
+    }
+  }
+
+  band = find_band(ruler, wishes)
+  deriver = Deriver { ruler, wishes, pins: find_pins(ruler, wishes) }
+  bases = ruler.face.bases
+  (unaccented, places) = find_unaccented(ruler.face)
+  base_table = deriver.solve_among(unaccented, band)
+  proof base_table_is_small<T>(ruler, wishes, band, base_table, unaccented)
+  (wanted, found) = deriver.inherit(base_table, places)
+  seconds = Classes.of(places.map(place => base_table.seconds.class_of[place]))
+  packed = grouping.compress(wanted, bases, seconds)
+  prove every first in 0..count {
+    every second in 0..count { is_settled(inputs, band, packed, first, second) }
+  } by {
+    both_rounds<T>(inputs, band, base_table, packed, unaccented, places, first, second)
+  }
+
+  prove every first in 0..count {
+    every second in 0..count {
+      if inputs.is_clear(first, second, packed.value(first, second)) {
+        keeps_ink_apart(inputs.setting(first, second), packed.value(first, second))
+      }
+    }
+  } by {
+    geometry.a_clear_gap_keeps_ink_apart(inputs.setting(first, second), packed.value(first, second))
+  }
+
+  Solution { packed, census: found, band: proof_only(band) }
+}
+
+// Whether the ruler was made for these rules, and their goals fit in its lanes.
+pub spec fn is_ready<T: Lane>(ruler: Ruler<T>, wishes: Rules) -> Bool {
+  ruler.clearance == wishes.clearance and ruler.depth == wishes.depth and goals.has_room<T>(wishes)
+}
+
+fn find_band<T: Lane>(ruler: Ruler<T>, wishes: Rules) -> Band {
+  spec inputs = Inputs { face: ruler.face, wishes }
+  proved require is_ready(ruler, wishes)
+  claim succeeds == inputs.has_references()
+  claim if succeeds { inputs.has_band(result) }
+
+  pairs = wishes.references.keys()
+  measures = pairs.map(pair => ruler.pair(pair.0, pair.1))
+  prove every i, pair in pairs {
+    measures[i].shared_rows == inputs.shared_rows(pair.0, pair.1)
+      and measures[i].white == inputs.white(pair.0, pair.1)
+  }
+
+  Band.of(wishes, measures)
+}
+
+// Returns the glyphs that are their own bases, and where each glyph's base is among them.
+fn find_unaccented(face: Font) -> (List<GlyphId>, List<Size>) {
+  claim are_places(face, result.0, result.1)
+
+  var unaccented = List<GlyphId>(), own_places = List<Size>()
+  for id, base in face.bases {
+    invariant own_places.size == id, rise(unaccented)
+    invariant every earlier in unaccented { earlier < id }
+    invariant every earlier in 0..id {
+      if face.bases[earlier] == earlier { unaccented.get(own_places[earlier]) == earlier }
+    }
+
+    own_places.push(unaccented.size)
+    if base == id { unaccented.push(id) }
+  }
+
+  (unaccented, face.bases.map(base => own_places[base]))
 }
 
 // For each first glyph, the second glyphs of its locks and references, and their adjustments.
-type Pins = List<List<(GlyphId, Int)>>
+type Pins = List<List<Exception>>
 
-data Deriver<T: Lane> { ruler: read Ruler<T>, wishes: read Rules, pins: Pins }
+type Deriver<T: Lane> { ruler: read Ruler<T>, wishes: read Rules, pins: Pins }
+  claim is_ready(@ruler, @wishes), are_pins(Inputs { face: @ruler.face, wishes: @wishes }, @pins)
 
 fn find_pins<T: Lane>(ruler: Ruler<T>, wishes: Rules) -> Pins {
+  spec inputs = Inputs { face: ruler.face, wishes }
+  proved require is_ready(ruler, wishes)
+  claim are_pins(inputs, result)
+
   var pins: Pins = List.filled(ruler.face.glyphs.size, [])
-  for pair in wishes.locks.keys() + wishes.references.keys() {
+  pairs = wishes.locks.keys() + wishes.references.keys()
+  for i, pair in pairs {
+    invariant pins.size == ruler.face.glyphs.size
+    invariant every first in 0..pins.size {
+      every second in 0..pins.size {
+        listed(pins[first], second)
+          == if pairs[..i].has((first, second)) { inputs.pin(first, second) } else { none }
+      }
+    }
+
     gap = if wishes.locks.has(pair) { none } else { ruler.pair(pair.0, pair.1).gap }
-    pins[pair.0].push((pair.1, goals.pinned(pair, gap, wishes)))
+    adjustment = i32(goals.pinned(pair, gap, wishes))
+    prove if inputs.has_pair(pair.0, pair.1) { inputs.pin(pair.0, pair.1) == adjustment }
+    pins[pair.0].push(Exception { second: u32(pair.1), adjustment })
   }
 
   pins
+}
+
+// Spaces each of these glyphs by its own shape. The table is indexed by position in `ids`.
+fn Deriver.solve_among<T: Lane>(self, ids: [GlyphId], band: Band) -> Table<T> {
+  proved require rise(ids), every id in ids { id < @ruler.face.glyphs.size }
+  claim is_by_shape(@inputs(), band, result, ids)
+
+  strips = parallel.filled_by(ids.size.ceil_div(lanes), i => {
+    @by_shape(ids.chunk_up_to(i, lanes), ids, band)
+  })
+
+  wanted = @goals_of(ids.size, strips)
+  prove every i in 0..ids.size {
+    every j in 0..ids.size {
+      wanted.range(i, j) == shape_goal(@inputs(), band, ids[i], ids[j])
+    }
+  }
+
+  each_alone = first_ids(ids.size)
+  grouping.compress(wanted, each_alone, Classes.of(each_alone))
+}
+
+// Returns the goals of all pairs. `places` says where each glyph's base letter is in `base_table`.
+fn Deriver.inherit<T: Lane>(self, base_table: Table<T>, places: [Size]) -> (Goals<T>, Census) {
+  proved require @can_inherit(base_table, places)
+  claim result.0.codes.width == places.size
+  claim every first in 0..places.size {
+    every second in 0..places.size {
+      inherited = base_table.value(places[first], places[second])
+      result.0.range(first, second) == base_goal(@inputs(), inherited, first, second)
+    }
+  }
+
+  ids = first_ids(places.size)
+  parts = parallel.filled_by(ids.size.ceil_div(lanes), i => {
+    @by_base(ids.chunk_up_to(i, lanes), base_table, places)
+  })
+
+  spec all = parts
+  prove every first in 0..places.size {
+    every second in 0..places.size {
+      inherited = base_table.value(places[first], places[second])
+      all[first / lanes].0.size == places.size + 1
+        and @range(all[first / lanes].0[second][first % lanes])
+          == base_goal(@inputs(), inherited, first, second)
+    }
+  } by {
+    prove ids.chunk_up_to(first / lanes, lanes)[first % lanes] == first
+  }
+
+  var strips = List<List<Row<T>>>(), found = Census {}
+  for i, (strip, counted) in take parts {
+    invariant strips.size == i, every j in 0..i { strips[j] == all[j].0 }
+
+    strips.push(strip)
+    found.append(counted)
+  }
+
+  (@goals_of(ids.size, strips), found)
 }
 
 fn Deriver.goals_of<T: Lane>(self, width: Size, take strips: List<List<Row<T>>>) -> Goals<T> {
@@ -113,28 +274,83 @@ simd fn Deriver.by_shape<T: Lane>(
   seconds: [GlyphId],
   band: Band,
 ) -> List<Row<T>> {
-  (clearance, tolerance) = (T.of(@wishes.clearance), T.of(@wishes.tolerance))
+  spec inputs = @inputs()
+  proved require rise(seconds), every id in seconds { id < @ruler.face.glyphs.size }
+  claim result.size == seconds.size + 1, firsts.size <= lanes
+  claim every i, second in seconds {
+    every k, first in firsts {
+      @range(result[i][k]) == shape_goal(inputs, band, first, second)
+    }
+  }
+
   block = @ruler.block(firsts)
   var strip = new_strip<T>(seconds.size)
   for i, second in seconds {
-    pairs = @ruler.measure(block, second)
-    evening = band.evening(pairs, @wishes.limit)
-    var codes = filled<T>(0)
-    for k in 0..lanes {
-      codes[k] = goals.about(evening[k], clearance - pairs.gaps[k], tolerance)
+    invariant strip.size == seconds.size + 1
+    invariant every j in 0..i {
+      every k, first in firsts {
+        @range(strip[j][k]) == rounded_goal(inputs, band, first, seconds[j])
+      }
     }
 
-    strip[i] = codes
+    strip[i] = @shape_codes(block, second, band)
   }
 
-  for lane, first in firsts {
-    for (second, adjustment) in @pins[first] {
-      i = seconds.partition_point(id => id < second)
-      if seconds.get(i) == second { strip[i][lane] = goals.exactly(T.of(adjustment)) }
-    }
-  }
-
+  @pin(edit strip, firsts, seconds)
   strip
+}
+
+inline fn Deriver.shape_codes<T: Lane>(
+  self,
+  block: Block<T>,
+  second: GlyphId,
+  band: Band,
+) -> Row<T> {
+  proved require @ruler.has_block(block)
+  claim every k, first in block.firsts {
+    @range(result[k]) == rounded_goal(@inputs(), band, first, second)
+  }
+
+  (clearance, tolerance) = (T.of(@wishes.clearance), T.of(@wishes.tolerance))
+  pairs = @ruler.measure(block, second)
+  evening = band.evening(pairs, @wishes.limit)
+  prove every k, first in block.firsts {
+    evening[k].int() == @inputs().evening(band, first, second)
+      and is_gap_in_lane(pairs.gaps[k], @inputs().gap(first, second))
+  }
+
+  codes_about(evening, least_allowed(clearance, pairs.gaps), tolerance)
+}
+
+inline fn least_allowed<T: Lane>(clearance: T, gaps: Row<T>) -> Row<T> {
+  claim every k in 0..lanes { result[k].int() == clearance.int() - gaps[k].int() }
+
+  var least = filled<T>(0)
+  for k in 0..lanes { least[k] = clearance - gaps[k] }
+  least
+}
+
+inline fn codes_about<T: Lane>(wishes: Row<T>, least: Row<T>, tolerance: T) -> Row<T> {
+  claim every k in 0..lanes { result[k] == goals.about(wishes[k], least[k], tolerance) }
+
+  var codes = filled<T>(0)
+  for k in 0..lanes { codes[k] = goals.about(wishes[k], least[k], tolerance) }
+  codes
+}
+
+inline fn codes_inheriting<T: Lane>(inherited: Row<T>, least: Row<T>) -> Row<T> {
+  claim every k in 0..lanes {
+    every tolerance: font.Length {
+      if max(inherited[k], least[k]).int() < far<T>() {
+        range_of(result[k], tolerance)
+          == goals.following(inherited[k].int(), least[k].int(), tolerance)
+      }
+    }
+  }
+
+  var codes = filled<T>(0)
+  for k in 0..lanes { codes[k] = goals.inheriting(inherited[k], least[k]) }
+  codes
 }
 
 // The goals of pairs that each follow their base pair.
@@ -144,21 +360,38 @@ simd fn Deriver.by_base<T: Lane>(
   base_table: Table<T>,
   places: [Size],
 ) -> (List<Row<T>>, Census) {
+  spec inputs = @inputs()
+  proved require @can_inherit(base_table, places), every first in firsts { first < places.size }
+  claim result.0.size == places.size + 1, firsts.size <= lanes
+  claim every second, place in places {
+    every k, first in firsts {
+      @range(result.0[second][k])
+        == base_goal(inputs, base_table.value(places[first], place), first, second)
+    }
+  }
+
   clearance = T.of(@wishes.clearance)
   block = @ruler.block(firsts)
   inherited = base_table.strip(firsts.map(first => places[first]))
-  var pinned_lanes = List.filled(places.size, u32(0))
-  for lane, first in firsts {
-    for (second, _) in @pins[first] { pinned_lanes[second] |= u32(1) << lane }
-  }
-
+  pinned_lanes = @pinned_lanes(firsts)
   var strip = new_strip<T>(places.size), tally = Tally<T>()
   for second, place in places {
-    gaps = @ruler.gaps(block, second)
-    var wish = inherited[place], least = filled<T>(0), codes = filled<T>(0)
-    for k in 0..lanes {
-      least[k] = clearance - gaps[k]
-      codes[k] = goals.inheriting(wish[k], least[k])
+    invariant strip.size == places.size + 1
+    invariant every earlier in 0..second {
+      every k, first in firsts {
+        @range(strip[earlier][k])
+          == followed_goal(inputs, base_table.value(places[first], places[earlier]), first, earlier)
+      }
+    }
+
+    var wish = inherited[place], least = least_allowed(clearance, @ruler.gaps(block, second))
+    codes = codes_inheriting(wish, least)
+    prove every k, first in firsts {
+      @range(codes[k])
+        == followed_goal(inputs, base_table.value(places[first], place), first, second)
+    } by {
+      prove wish[k].int() == base_table.value(places[first], place)
+      prove is_small<T>(inputs, wish[k].int())
     }
 
     strip[second] = codes
@@ -169,13 +402,92 @@ simd fn Deriver.by_base<T: Lane>(
     tally.add(wish, least)
   }
 
+  @pin(edit strip, firsts, first_ids(places.size))
+  (strip, tally.finish(firsts.size, @wishes.tolerance))
+}
+
+// For each second glyph, a bit for each of these first glyphs whose pair with it is pinned.
+fn Deriver.pinned_lanes<T: Lane>(self, firsts: [GlyphId]) -> List<u32> {
+  var masks = List.filled(@pins.size, u32(0))
   for lane, first in firsts {
-    for (second, adjustment) in @pins[first] {
-      strip[second][lane] = goals.exactly(T.of(adjustment))
+    for pin in @pins[first] { masks[Int(pin.second)] |= u32(1) << lane }
+  }
+
+  masks
+}
+
+// Gives the locks and references in a strip their goals, in place of those that they had.
+fn Deriver.pin<T: Lane>(self, edit strip: [Row<T>], firsts: [GlyphId], seconds: [GlyphId]) {
+  proved require firsts.size <= lanes, seconds.size <= strip.size
+  proved require rise(seconds), every id in seconds { id < @ruler.face.glyphs.size }
+  claim every i, second in seconds {
+    every k, first in firsts {
+      @range(strip[i][k]) == unless_pinned(@inputs().pin(first, second), @range((old strip)[i][k]))
     }
   }
 
-  (strip, tally.finish(firsts.size, @wishes.tolerance))
+  for lane, first in firsts {
+    invariant every i, second in seconds {
+      every k in 0..firsts.size {
+        pin = if k < lane { @inputs().pin(firsts[k], second) } else { none }
+        @range(strip[i][k]) == unless_pinned(pin, @range((old strip)[i][k]))
+      }
+    }
+
+    prove every second in seconds {
+      if @inputs().pin(first, second) is some(units) { units < far<T>() }
+    } by {
+      pin_is_small<T>(@ruler, @wishes, first, second)
+    }
+
+    pin_lane(edit strip, lane, @pins[first], seconds, proof_only(@wishes.tolerance))
+  }
+}
+
+fn pin_lane<T: Lane>(
+  edit strip: [Row<T>],
+  lane: Size,
+  pins: [Exception],
+  seconds: [GlyphId],
+  tolerance: ProofOnly<font.Length>,
+) {
+  proved require rise(seconds), seconds.size <= strip.size
+  claim every i, second in seconds {
+    every k in 0..lanes {
+      is_pinned(
+        strip[i][k],
+        (old strip)[i][k],
+        if k == lane { listed(pins, second) } else { none },
+        tolerance,
+      )
+    }
+  }
+
+  for done, pin in pins {
+    invariant every i, second in seconds {
+      every k in 0..lanes {
+        is_pinned(
+          strip[i][k],
+          (old strip)[i][k],
+          if k == lane { listed(pins[..done], second) } else { none },
+          tolerance,
+        )
+      }
+    }
+
+    if position(seconds, Size(pin.second)) is some(i) {
+      strip[i][lane] = goals.exactly(T.of(pin.adjustment))
+    }
+  }
+}
+
+fn position(ids: [GlyphId], id: GlyphId) -> Int? {
+  proved require rise(ids)
+  claim every i in 0..ids.size { (result == i) == (ids[i] == id) }
+  claim if result is some(i) { 0 <= i < ids.size }
+
+  i = ids.partition_point(other => other < id)
+  if ids.get(i) == id { i } else { none }
 }
 
 // Sets each lane that has a bit in the mask to 0.

@@ -1,0 +1,164 @@
+// Why two rounds of goals and packing keep the promises that `solve` makes.
+part of spacing
+
+spec fn Deriver.inputs<T: Lane>(self) -> Inputs { Inputs { face: @ruler.face, wishes: @wishes } }
+
+spec fn Deriver.range<T: Lane>(self, code: T) -> Range { range_of(code, @wishes.tolerance) }
+
+spec fn rise(ids: [GlyphId]) -> Bool {
+  every j in 0..ids.size {
+    every i in 0..j { ids[i] < ids[j] }
+  }
+}
+
+spec fn are_places(face: Font, unaccented: [GlyphId], places: [Size]) -> Bool {
+  rise(unaccented)
+    and (every id in unaccented { id < face.glyphs.size })
+    and places.size == face.bases.size
+    and every id, place in places {
+      place < unaccented.size and unaccented[place] == face.bases[id]
+    }
+}
+
+spec fn are_pins(inputs: Inputs, pins: [[Exception]]) -> Bool {
+  pins.size == inputs.face.glyphs.size and every first in 0..pins.size {
+    every second in 0..pins.size { listed(pins[first], second) == inputs.pin(first, second) }
+  }
+}
+
+spec fn unless_pinned(pin: Int?, otherwise: Range) -> Range {
+  if pin is some(units) { goals.only(units) } else { otherwise }
+}
+
+// Whether `code` is for the pin if there is one, and otherwise is as it was.
+spec fn is_pinned<T: Lane>(code: T, before: T, pin: Int?, tolerance: Int) -> Bool {
+  match pin {
+    some(units) => units >= far<T>() or range_of(code, tolerance) == goals.only(units)
+    none => code == before
+  }
+}
+
+// The goals of the first round, before the pins and with them.
+spec fn rounded_goal(inputs: Inputs, band: Band, first: Int, second: Int) -> Range {
+  ideal = inputs.opened(first, second, inputs.evening(band, first, second))
+  low = inputs.opened(first, second, ideal - inputs.wishes.tolerance)
+  Range { low, ideal, high: ideal + inputs.wishes.tolerance }
+}
+
+spec fn shape_goal(inputs: Inputs, band: Band, first: Int, second: Int) -> Range {
+  unless_pinned(inputs.pin(first, second), rounded_goal(inputs, band, first, second))
+}
+
+// Those of the second round.
+spec fn followed_goal(inputs: Inputs, inherited: Int, first: Int, second: Int) -> Range {
+  goals.following(inherited, inputs.opened(first, second, inherited), inputs.wishes.tolerance)
+}
+
+spec fn base_goal(inputs: Inputs, inherited: Int, first: Int, second: Int) -> Range {
+  unless_pinned(inputs.pin(first, second), followed_goal(inputs, inherited, first, second))
+}
+
+spec fn is_by_shape<T: Lane>(inputs: Inputs, band: Band, packed: Table<T>, ids: [GlyphId]) -> Bool {
+  packed.covers(ids.size) and every i in 0..ids.size {
+    every j in 0..ids.size {
+      shape_goal(inputs, band, ids[i], ids[j]).has(packed.value(i, j))
+    }
+  }
+}
+
+// Whether an adjustment has a code, and is clear by a lane that stands for no gap.
+spec fn is_small<T: Lane>(inputs: Inputs, adjustment: Int) -> Bool {
+  inputs.wishes.clearance - (blank_units<T>() - T.max_overhang()) <= adjustment < far<T>()
+}
+
+spec fn has_small_values<T: Lane>(inputs: Inputs, packed: Table<T>) -> Bool {
+  count = packed.exceptions.size
+  packed.covers(count) and every i in 0..count {
+    every j in 0..count { is_small<T>(inputs, packed.value(i, j)) }
+  }
+}
+
+spec fn Deriver.can_inherit<T: Lane>(self, base_table: Table<T>, places: [Size]) -> Bool {
+  has_small_values(@inputs(), base_table)
+    and places.size == @ruler.face.glyphs.size
+    and every place in places { place < base_table.exceptions.size }
+}
+
+proof fn pin_is_small<T: Lane>(ruler: Ruler<T>, wishes: Rules, first: Int, second: Int) {
+  spec inputs = Inputs { face: ruler.face, wishes }
+
+  require is_ready(ruler, wishes)
+
+  claim if inputs.pin(first, second) is some(units) { is_small<T>(inputs, units) }
+
+  measure.gap_is_small<T>(ruler, first, second)
+}
+
+proof fn base_table_is_small<T: Lane>(
+  ruler: Ruler<T>,
+  wishes: Rules,
+  band: Band,
+  packed: Table<T>,
+  ids: [GlyphId],
+) {
+  spec inputs = Inputs { face: ruler.face, wishes }
+
+  require is_ready(ruler, wishes), is_by_shape(inputs, band, packed, ids)
+
+  claim has_small_values(inputs, packed)
+
+  prove every i in 0..ids.size {
+    every j in 0..ids.size { is_small<T>(inputs, packed.value(i, j)) }
+  } by {
+    prove shape_goal(inputs, band, ids[i], ids[j]).has(packed.value(i, j))
+    pin_is_small<T>(ruler, wishes, ids[i], ids[j])
+    measure.gap_is_small<T>(ruler, ids[i], ids[j])
+  }
+}
+
+// A pair meets the second round's goal for its base pair's final adjustment, and the first round's
+// too if it has no accent.
+spec fn is_settled<T: Lane>(
+  inputs: Inputs,
+  band: Band,
+  packed: Table<T>,
+  first: Int,
+  second: Int,
+) -> Bool {
+  (value, inherited) =
+    (packed.value(first, second), packed.value(inputs.base(first), inputs.base(second)))
+  base_goal(inputs, inherited, first, second).has(value)
+    and (inputs.is_accented(first, second) or shape_goal(inputs, band, first, second).has(value))
+}
+
+// The first round leaves each base pair clear or pinned, so the second can't move it.
+proof fn both_rounds<T: Lane>(
+  inputs: Inputs,
+  band: Band,
+  base_table: Table<T>,
+  packed: Table<T>,
+  unaccented: [GlyphId],
+  places: [Size],
+  first: Int,
+  second: Int,
+) {
+  require are_places(inputs.face, unaccented, places),
+    is_by_shape(inputs, band, base_table, unaccented)
+  require inputs.has_pair(first, second)
+  require every i in 0..places.size {
+    every j in 0..places.size {
+      base_goal(inputs, base_table.value(places[i], places[j]), i, j).has(packed.value(i, j))
+    }
+  }
+
+  claim is_settled(inputs, band, packed, first, second)
+
+  (a, b) = (inputs.base(first), inputs.base(second))
+  inherited = base_table.value(places[first], places[second])
+  prove unaccented[places[a]] == unaccented[places[first]],
+    unaccented[places[b]] == unaccented[places[second]]
+  prove places[a] == places[first], places[b] == places[second]
+  prove shape_goal(inputs, band, a, b).has(inherited)
+  prove base_goal(inputs, inherited, a, b).has(packed.value(a, b))
+  prove packed.value(a, b) == inherited
+}
