@@ -3,9 +3,15 @@ import masks
 import ./font { Font }
 import ./kerning { Classes, Table }
 import ./lanes { Lane, lanes }
+import ./wording
 
 // Passes the table's text to `add`, a piece at a time. README.md describes the format.
 pub fn write_table<T: Lane, E>(face: Font, packed: Table<T>, add: fn([u8]) fails E) {
+  // The lines that it's meant to write give each pair the table's adjustment.
+  claim if packed.covers(face.glyphs.size) { wording.reads_back(packed) } by {
+    wording.lines_read_back(packed)
+  }
+
   var heading = "em {face.em}\n"
   add_classes(edit heading, "first", face, packed.firsts)
   add_classes(edit heading, "second", face, packed.seconds)

@@ -1,0 +1,143 @@
+// Why a table's lines give each pair its adjustment.
+part of wording
+
+// Whether the line is one that the table calls for.
+spec fn is_due<T: Lane>(packed: Table<T>, line: Line) -> Bool {
+  match line {
+    :first(members) => any class in 0..packed.firsts.members.size {
+      members == packed.firsts.members[class]
+    }
+    :second(members) => any class in 0..packed.seconds.members.size {
+      members == packed.seconds.members[class]
+    }
+    :class(_, _, _) => any class in 0..packed.firsts.members.size {
+      any other in 0..packed.seconds.members.size { line == class_line(packed, class, other) }
+    }
+    :pair(a, b, units) => 0 <= a < packed.exceptions.size
+      and any exception in packed.exceptions[a] {
+        exception.second == b and exception.adjustment == units
+      }
+  }
+}
+
+proof fn class_lines_are_due<T: Lane>(packed: Table<T>, class: Int, end: Int) {
+  require 0 <= class < packed.firsts.members.size, end <= packed.seconds.members.size
+  decreases end
+  claim every line in class_lines(packed, class, end) { is_due(packed, line) }
+  claim every other in 0..end {
+    packed.cells.at(other, class) == 0
+      or class_lines(packed, class, end).has(class_line(packed, class, other))
+  }
+
+  if end > 0 { class_lines_are_due(packed, class, end - 1) }
+}
+
+proof fn rows_are_due<T: Lane>(packed: Table<T>, section: Section, end: Int) {
+  require section is :pairs or end <= packed.firsts.members.size
+  decreases end
+  claim every line in rows(packed, section, 0, end) { is_due(packed, line) }
+
+  if end > 0 {
+    rows_are_due(packed, section, end - 1)
+    if section is :classes {
+      class_lines_are_due(packed, end - 1, packed.seconds.members.size)
+    }
+
+    prove every line in row(packed, section, end - 1) { is_due(packed, line) }
+  }
+}
+
+proof fn lines_are_due<T: Lane>(packed: Table<T>) {
+  claim every line in lines_of(packed) { is_due(packed, line) }
+
+  rows_are_due(packed, :classes, packed.firsts.members.size)
+  rows_are_due(packed, :pairs, packed.exceptions.size)
+}
+
+proof fn rows_have<T: Lane>(packed: Table<T>, section: Section, number: Int, end: Int, line: Line) {
+  require 0 <= number < end, row(packed, section, number).has(line)
+  decreases end
+  claim rows(packed, section, 0, end).has(line)
+
+  if number < end - 1 { rows_have(packed, section, number, end - 1, line) }
+}
+
+proof fn pair_lines_agree<T: Lane>(packed: Table<T>, first: Size, second: Size) {
+  require packed.covers(packed.exceptions.size), first < packed.exceptions.size
+
+  spec found = listed(packed.exceptions[first], second)
+  claim if found is some(units) { lines_of(packed).has(:pair(first, second, units)) }
+  claim every line in lines_of(packed) {
+    if line is :pair(a, b, units) and a == first and b == second { found == units }
+  }
+
+  lines_are_due(packed)
+  if found is some(units) {
+    rows_have(packed, :pairs, first, packed.exceptions.size, :pair(first, second, units))
+  }
+}
+
+proof fn leaders_differ(classes: Classes, class: Size) {
+  require class < classes.members.size
+  claim every other in 0..classes.members.size {
+    other == class or leader(classes, other) != leader(classes, class)
+  }
+}
+
+proof fn class_lines_agree<T: Lane>(packed: Table<T>, class: Size, other: Size) {
+  require class < packed.firsts.members.size, other < packed.seconds.members.size
+  claim classes_give(
+    lines_of(packed),
+    leader(packed.firsts, class),
+    leader(packed.seconds, other),
+    packed.cells.at(other, class).int(),
+  )
+
+  lines_are_due(packed)
+  leaders_differ(packed.firsts, class)
+  leaders_differ(packed.seconds, other)
+  class_lines_are_due(packed, class, packed.seconds.members.size)
+  if packed.cells.at(other, class) != 0 {
+    rows_have(packed, :classes, class, packed.firsts.members.size, class_line(packed, class, other))
+  }
+}
+
+proof fn member_lines_agree<T: Lane>(packed: Table<T>, first: Size, second: Size) {
+  require first < packed.firsts.class_of.size, second < packed.seconds.class_of.size
+
+  spec lines = lines_of(packed)
+  claim any line in lines { line is :first(members) and members.any(id => id == first) }
+  claim any line in lines { line is :second(members) and members.any(id => id == second) }
+  claim every line in lines {
+    if line is :first(members) and members.any(id => id == first) {
+      members[0] == leader(packed.firsts, packed.firsts.class_of[first])
+    }
+  }
+
+  claim every line in lines {
+    if line is :second(members) and members.any(id => id == second) {
+      members[0] == leader(packed.seconds, packed.seconds.class_of[second])
+    }
+  }
+
+  lines_are_due(packed)
+  (class, other) = (packed.firsts.class_of[first], packed.seconds.class_of[second])
+  prove lines[class] == :first(packed.firsts.members[class])
+  prove lines[packed.firsts.members.size + other] == :second(packed.seconds.members[other])
+}
+
+proof fn pair_reads_back<T: Lane>(packed: Table<T>, first: Size, second: Size) {
+  spec count = packed.exceptions.size
+
+  require packed.covers(count), first < count, second < count
+
+  claim gives(lines_of(packed), first, second, packed.value(first, second))
+
+  lines = lines_of(packed)
+  (class, other) = (packed.firsts.class_of[first], packed.seconds.class_of[second])
+  pair_lines_agree(packed, first, second)
+  class_lines_agree(packed, class, other)
+  member_lines_agree(packed, first, second)
+  prove packed.class_value(first, second) == packed.cells.at(other, class).int()
+  cases listed(packed.exceptions[first], second) is none
+}
