@@ -63,7 +63,7 @@ pub fn solved<T: Lane>(face: Font, wishes: Rules) -> Table<T> {
 
 pub fn table_text<T: Lane>(face: Font, packed: Table<T>) -> Text {
   var bytes = List<u8>()
-  listing.write_table(face, packed, piece => bytes.extend(piece))
+  _ = listing.write_table(face, packed, piece => bytes.extend(piece))
   bytes.into_text() else panic("the table isn't UTF-8")
 }
 

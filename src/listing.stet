@@ -2,43 +2,81 @@
 import masks
 import ./font { Font }
 import ./kerning { Classes, Table }
-import ./lanes { Lane, lanes }
-import ./wording
+import ./lanes { Lane, Row, lanes }
+import ./wording { Line, Section, class_line, class_lines, entry, leader, name, spelled }
 
 // Passes the table's text to `add`, a piece at a time. README.md describes the format.
-pub fn write_table<T: Lane, E>(face: Font, packed: Table<T>, add: fn([u8]) fails E) {
-  // The lines that it's meant to write give each pair the table's adjustment.
-  claim if packed.covers(face.glyphs.size) { wording.reads_back(packed) } by {
-    wording.lines_read_back(packed)
+// For proofs, it returns all that it passed.
+pub fn write_table<T: Lane, E>(face: Font, packed: Table<T>, add: fn([u8]) fails E) -> Sent {
+  // The text is exactly the table's lines, and those give each pair the table's adjustment.
+  claim if succeeds and packed.covers(face.glyphs.size) {
+    result == wording.table_text(face, packed) and wording.reads_back(packed)
   }
 
-  var heading = "em {face.em}\n"
+  proof if packed.covers(face.glyphs.size) { wording.lines_read_back(packed) }
+  var heading = "em {face.em}\n", sent: Sent = proof_only([])
   add_classes(edit heading, "first", face, packed.firsts)
   add_classes(edit heading, "second", face, packed.seconds)
-  add(heading)
+  send(heading, add, edit sent)
 
-  names = face.glyphs.map(glyph => Word.of(glyph.name))
-  leaders = packed.seconds.members.map(members => names[members[0]])
+  lister = Lister(face, packed)
   var pieces = List.filled(pieces_at_once, Piece {})
-  write_rows(edit pieces, packed.firsts.members.size, add, (class, edit piece) => {
-    start = Word.of("class {face.glyphs[packed.firsts.members[class][0]].name}")
-    for i, strip in packed.cells.strips {
-      cells = strip[class]
-      var in_use = u64(masks.bitmask_x32(k => cells[k] != 0))
-      while in_use != 0 {
-        k = masks.first_set_bit(in_use)
-        piece.add_line(start, leaders[i * lanes + k], i32(cells[k].int()))
-        in_use = masks.clear_first_set_bit(in_use)
-      }
-    }
-  })
+  lister.write_rows(:classes, packed.firsts.members.size, edit pieces, add, edit sent)
+  lister.write_rows(:pairs, packed.exceptions.size, edit pieces, add, edit sent)
+  proof wording.text_in_order(face, packed)
+  sent
+}
 
-  write_rows(edit pieces, packed.exceptions.size, add, (first, edit piece) => {
-    start = Word.of("pair {face.glyphs[first].name}")
-    for exception in packed.exceptions[first] {
-      piece.add_line(start, names[Int(exception.second)], exception.adjustment)
+pub type Sent = ProofOnly<List<u8>>
+
+// Proofs can't see what `add` is given, so every call of it has to go through here.
+inline fn send<E>(bytes: [u8], add: fn([u8]) fails E, edit sent: Sent) {
+  claim if succeeds { sent == old sent + bytes }
+
+  add(bytes)
+  sent = proof_only(sent + bytes)
+}
+
+fn add_classes(edit text: Text, side: Str, face: Font, classes: Classes) {
+  claim text.bytes == (old text).bytes + wording.member_text(side, face, classes.members)
+
+  for i, members in classes.members {
+    invariant text.bytes == (old text).bytes + wording.member_text(side, face, classes.members[..i])
+
+    text.add(side)
+    spec start = text.bytes
+    for j, id in members {
+      invariant text.bytes == start + wording.names(face, members[..j])
+
+      text.add(" {face.glyphs[id].name}")
     }
-  })
+
+    text.add("\n")
+  }
+}
+
+type Lister<T: Lane> {
+  face: read Font,
+  packed: read Table<T>,
+  names: List<Word>,    // of each glyph
+  leaders: List<Word>,  // of each second class's first member
+}
+  claim every id, word in @names { word.spells(name(@face, id)) }
+  claim @leaders.size == @packed.seconds.members.size
+  claim every class, word in @leaders { word.spells(name(@face, leader(@packed.seconds, class))) }
+
+fn Lister.new<T: Lane>(face: Font, packed: Table<T>) -> Lister<T> {
+  names = face.glyphs.map(glyph => Word.of(glyph.name))
+  Lister { face, packed, leaders: packed.seconds.members.map(members => names[members[0]]), names }
+}
+
+spec fn Lister.text<T: Lane>(self, section: Section, start: Int, end: Int) -> [u8] {
+  spelled(@face, wording.rows(@packed, section, start, end))
+}
+
+// Whether every second class has a column of cells.
+spec fn Lister.has_cells<T: Lane>(self) -> Bool {
+  @packed.seconds.members.size <= @packed.cells.strips.size * lanes
 }
 
 // The pieces are made on all cores, and are small enough to stay in the cache until they're
@@ -46,22 +84,158 @@ pub fn write_table<T: Lane, E>(face: Font, packed: Table<T>, add: fn([u8]) fails
 const pieces_at_once = 8
 const rows_in_piece = 24
 
-fn write_rows<E>(
-  edit pieces: [Piece],
+fn Lister.write_rows<T: Lane, E>(
+  self,
+  section: Section,
   count: Size,
+  edit pieces: [Piece],
   add: fn([u8]) fails E,
-  add_row: pure fn(Size, edit Piece),
+  edit sent: Sent,
 ) {
-  for batch in 0..count by pieces_at_once * rows_in_piece {
-    pieces.parallel_each((i, edit piece) => {
-      piece.size = 0
-      start = batch + i * rows_in_piece
-      for row in start..min(start + rows_in_piece, count) { add_row(row, edit piece) }
-    })
+  require pieces.size == pieces_at_once
+  claim if succeeds and @has_cells() { sent == old sent + @text(section, 0, count) }
 
-    for piece in pieces {
-      if piece.size > 0 { add(piece.bytes[..piece.size]) }
+  for batch in 0..count.ceil_div(pieces_at_once * rows_in_piece) {
+    invariant if @has_cells() {
+      sent == old sent + @text(section, 0, row_of(batch * pieces_at_once, count))
     }
+
+    first = batch * pieces_at_once
+    @fill_pieces(edit pieces, section, first, count)
+    for i, piece in pieces {
+      invariant if @has_cells() {
+        sent == old sent + @text(section, 0, row_of(first + i, count))
+      }
+
+      if piece.size > 0 { send(piece.bytes[..piece.size], add, edit sent) }
+      proof wording.rows_join(
+        @face,
+        @packed,
+        section,
+        row_of(first + i, count),
+        row_of(first + i + 1, count),
+      )
+    }
+  }
+}
+
+// The row at which a section's nth piece begins.
+spec fn row_of(n: Int, count: Int) -> Int { min(n * rows_in_piece, count) }
+
+fn Lister.fill_pieces<T: Lane>(
+  self,
+  edit pieces: [Piece],
+  section: Section,
+  first: Size,
+  count: Size,
+) {
+  claim every i, piece in pieces {
+    not @has_cells()
+      or piece.text() == @text(section, row_of(first + i, count), row_of(first + i + 1, count))
+  }
+
+  pieces.parallel_each((i, edit piece) => {
+    invariant every j in 0..i {
+      not @has_cells()
+        or pieces[j].text()
+          == @text(section, row_of(first + j, count), row_of(first + j + 1, count))
+    }
+
+    start = min((first + i) * rows_in_piece, count)
+    @fill(edit piece, section, start, min(start + rows_in_piece, count))
+  })
+}
+
+fn Lister.fill<T: Lane>(self, edit piece: Piece, section: Section, start: Size, end: Size) {
+  claim if @has_cells() { piece.text() == @text(section, start, end) }
+
+  piece.size = 0
+  for row in start..end {
+    invariant if @has_cells() { piece.text() == @text(section, start, row) }
+
+    match section {
+      :classes => @add_class_lines(edit piece, row)
+      :pairs => @add_pair_lines(edit piece, row)
+    }
+
+    proof wording.spelled_join(
+      @face,
+      wording.rows(@packed, section, start, row),
+      wording.row(@packed, section, row),
+    )
+  }
+}
+
+fn Lister.add_class_lines<T: Lane>(self, edit piece: Piece, class: Size) {
+  claim if @has_cells() {
+    piece.text() == (old piece).text() + spelled(@face, wording.row(@packed, :classes, class))
+  }
+
+  start = Word.of("class {@face.glyphs[@packed.firsts.members[class][0]].name}")
+  for i, strip in @packed.cells.strips {
+    invariant piece.text() == (old piece).text() + @cell_text(class, i * lanes)
+
+    @add_cells(edit piece, start, strip[class], i * lanes, proof_only(class))
+  }
+}
+
+// The text of a first class's cells before the column `end`.
+spec fn Lister.cell_text<T: Lane>(self, class: Int, end: Int) -> [u8] {
+  spelled(@face, class_lines(@packed, class, min(end, @leaders.size)))
+}
+
+// Adds a line for each of these cells that isn't 0. The first is for the second class `column`.
+inline fn Lister.add_cells<T: Lane>(
+  self,
+  edit piece: Piece,
+  start: Word,
+  cells: Row<T>,
+  column: Size,
+  class: ProofOnly<Size>,
+) {
+  proved require start.spells("class ".bytes + name(@face, leader(@packed.firsts, class)))
+  proved require every k in 0..lanes { cells[k] == @packed.cells.at(column + k, class) }
+  claim every before: ProofOnly<List<u8>> {
+    if (old piece).text() == before + @cell_text(class, column) {
+      piece.text() == before + @cell_text(class, column + lanes)
+    }
+  }
+
+  var in_use = u64(masks.bitmask_x32(k => cells[k] != 0))
+  spec var from = 0
+  spec var added: List<u8> = []
+  while in_use != 0 {
+    invariant 0 <= from <= lanes
+    invariant every k in 0..64 { has_bit(in_use, k) == (from <= k < lanes and cells[k] != 0) }
+    invariant piece.text() == (old piece).text() + added
+    invariant @cell_text(class, column + from) == @cell_text(class, column) + added
+
+    k = masks.first_set_bit(in_use)
+    piece.add_line(start, @leaders[column + k], i32(cells[k].int()))
+    in_use = masks.clear_first_set_bit(in_use)
+    proof wording.zeros_have_no_lines(@packed, class, column + from, column + k)
+    spec added = added + class_line(@packed, class, column + k).text(@face)
+    spec from = k + 1
+  }
+
+  proof wording.zeros_have_no_lines(
+    @packed,
+    class,
+    min(column + from, @leaders.size),
+    min(column + lanes, @leaders.size),
+  )
+}
+
+fn Lister.add_pair_lines<T: Lane>(self, edit piece: Piece, first: Size) {
+  claim piece.text() == (old piece).text() + spelled(@face, wording.row(@packed, :pairs, first))
+
+  start = Word.of("pair {@face.glyphs[first].name}")
+  exceptions = @packed.exceptions[first]
+  for i, exception in exceptions {
+    invariant piece.text()
+      == (old piece).text() + spelled(@face, wording.pair_lines(first, exceptions[..i]))
+
+    piece.add_line(start, @names[Int(exception.second)], exception.adjustment)
   }
 }
 
@@ -69,33 +243,80 @@ fn write_rows<E>(
 const block_size = 16
 
 // Some text and a space after it, in whole blocks.
-data Word { size: Size, blocks: List<[u8; block_size]> }
+type Word { size: Size, blocks: List<[u8; block_size]>, text: ProofOnly<List<u8>> }
+  claim @size == @text.size + 1, @size <= @blocks.size * block_size
+  claim every i in 0..@size {
+    @blocks[i / block_size][i % block_size] == (@text.get(i) else ' ')
+  }
+
+spec fn Word.spells(self, text: [u8]) -> Bool { @text == text }
 
 fn Word.of(text: Str) -> Word {
+  claim result.spells(text.bytes)
+
   var blocks = List.filled(text.size / block_size + 1, [u8(' '); block_size])
-  for i, byte in text.bytes { blocks[i / block_size][i % block_size] = byte }
-  Word { size: text.size + 1, blocks }
+  for i, byte in text.bytes {
+    invariant blocks.size == text.size / block_size + 1
+    invariant every j in 0..text.size + 1 {
+      blocks[j / block_size][j % block_size] == if j < i { text.bytes[j] } else { ' ' }
+    }
+
+    blocks[i / block_size][i % block_size] = byte
+  }
+
+  Word { size: text.size + 1, blocks, text: proof_only(text.bytes) }
 }
 
 // The first `size` of the bytes are text.
-data Piece { bytes: List<u8> = [], size: Size = 0 }
+type Piece { bytes: List<u8> = [], size: Size = 0 }
+  claim @size <= @bytes.size
+
+spec fn Piece.text(self) -> [u8] { @bytes[..@size] }
 
 // Most adjustments have at most three digits. Each of those has its text and a line break in the
 // low bytes of a number, and their size in the top byte.
 const max_short = 999
 
-const short_numbers: List<u64> = List.filled_by(2 * max_short + 1, i => {
-  text = "{i - max_short}\n"
+type ShortNumbers { packed: List<u64> }
+  claim every i, packed in @packed { is_short_number(packed, i - max_short) }
+
+const short_numbers = ShortNumbers.new()
+
+fn ShortNumbers.new() -> ShortNumbers {
+  ShortNumbers { packed: List.filled_by(2 * max_short + 1, i => short_number(i - max_short)) }
+}
+
+fn short_number(number: Int) -> u64 {
+  require -max_short <= number <= max_short
+  claim is_short_number(result, number)
+
+  text = "{number}\n"
   text.bytes.load_le64_padded() | (u64(text.size) << 56)
-})
+}
+
+spec fn is_short_number(packed: u64, number: Int) -> Bool {
+  text = signed_decimal(number) + ['\n']
+  text.size < 8
+    and packed >> 56 == text.size
+    and every k in 0..text.size { byte_of(packed, k) == text[k] }
+}
 
 inline fn Piece.add_line(edit self, first: Word, second: Word, number: i32) {
+  claim @text() == (old self).text() + entry(first.text, second.text, number)
+
   room = @size + first.size + second.size + 2 * block_size
   if @bytes.size < room { @bytes.grow_to(2 * room, 0) }
   @add_word(first)
   @add_word(second)
+  @add_number(number)
+}
+
+inline fn Piece.add_number(edit self, number: i32) {
+  claim @text() == (old self).text() + signed_decimal(number) + ['\n']
+
   if -max_short <= number <= max_short {
-    packed = short_numbers[number + max_short]
+    packed = short_numbers.packed[number + max_short]
+    prove is_short_number(packed, number)
     @bytes.store_le64(@size, packed)
     @size += Int(packed >> 56)
   } else {
@@ -106,17 +327,17 @@ inline fn Piece.add_line(edit self, first: Word, second: Word, number: i32) {
 }
 
 inline fn Piece.add_word(edit self, word: Word) {
+  claim @text() == (old self).text() + word.text + [' ']
+
   for i, block in word.blocks {
+    invariant @size == old @size, @size + i * block_size <= @bytes.size
+    invariant every j in 0..@size { @bytes[j] == (old @bytes)[j] }
+    invariant every j in 0..i * block_size {
+      @bytes[@size + j] == word.blocks[j / block_size][j % block_size]
+    }
+
     @bytes[@size + i * block_size..][..block_size].copy_from(block)
   }
 
   @size += word.size
-}
-
-fn add_classes(edit text: Text, side: Str, face: Font, classes: Classes) {
-  for members in classes.members {
-    text.add(side)
-    for id in members { text.add(" {face.glyphs[id].name}") }
-    text.add("\n")
-  }
 }

@@ -93,7 +93,9 @@ fn write_outputs<T: Lane>(ruler: Ruler<T>, wishes: Rules, outputs: Outputs) {
   // The last task starts first, so the proof sheet is drawn while the table waits for the disk.
   (picture, _) = tasks.all(
     () => outputs.proof.map(_ => draw_proof(ruler, wishes, solution, outputs.proof_pairs)),
-    () => write(outputs.table, add => listing.write_table(ruler.face, solution.packed, add)),
+    () => write(outputs.table, add => {
+      _ = listing.write_table(ruler.face, solution.packed, add)
+    }),
   )
 
   if picture is some(svg) { write(outputs.proof, add => add(svg)) }

@@ -141,3 +141,62 @@ proof fn pair_reads_back<T: Lane>(packed: Table<T>, first: Size, second: Size) {
   prove packed.class_value(first, second) == packed.cells.at(other, class).int()
   cases listed(packed.exceptions[first], second) is none
 }
+
+pub proof fn spelled_join(face: Font, a: [Line], b: [Line]) {
+  claim spelled(face, a + b) == spelled(face, a) + spelled(face, b)
+}
+
+pub proof fn rows_join<T: Lane>(
+  face: Font,
+  packed: Table<T>,
+  section: Section,
+  middle: Int,
+  end: Int,
+) {
+  require 0 <= middle <= end
+  decreases end - middle
+  claim rows(packed, section, 0, end)
+    == rows(packed, section, 0, middle) + rows(packed, section, middle, end)
+  claim spelled(face, rows(packed, section, 0, end))
+    == spelled(face, rows(packed, section, 0, middle))
+      + spelled(face, rows(packed, section, middle, end))
+
+  if middle < end { rows_join(face, packed, section, middle, end - 1) }
+  spelled_join(face, rows(packed, section, 0, middle), rows(packed, section, middle, end))
+}
+
+pub proof fn zeros_have_no_lines<T: Lane>(packed: Table<T>, class: Int, start: Int, end: Int) {
+  require 0 <= start <= end, every column in start..end { packed.cells.at(column, class) == 0 }
+  decreases end - start
+  claim class_lines(packed, class, end) == class_lines(packed, class, start)
+
+  if start < end { zeros_have_no_lines(packed, class, start, end - 1) }
+}
+
+pub spec fn member_text(side: [u8], face: Font, classes: [[GlyphId]]) -> [u8] {
+  classes.flat_map(members => side + names(face, members) + ['\n'])
+}
+
+pub proof fn text_in_order<T: Lane>(face: Font, packed: Table<T>) {
+  claim spelled(face, lines_of(packed))
+    == member_text("first", face, packed.firsts.members)
+      + member_text("second", face, packed.seconds.members)
+      + spelled(face, rows(packed, :classes, 0, packed.firsts.members.size))
+      + spelled(face, rows(packed, :pairs, 0, packed.exceptions.size))
+
+  firsts = packed.firsts.members.map(members => Line.first(members))
+  seconds = packed.seconds.members.map(members => Line.second(members))
+  classes = rows(packed, :classes, 0, packed.firsts.members.size)
+  member_lines_are_spelled(face, packed.firsts.members)
+  member_lines_are_spelled(face, packed.seconds.members)
+  spelled_join(face, firsts, seconds)
+  spelled_join(face, firsts + seconds, classes)
+  spelled_join(face, firsts + seconds + classes, rows(packed, :pairs, 0, packed.exceptions.size))
+}
+
+proof fn member_lines_are_spelled(face: Font, classes: [[GlyphId]]) {
+  claim spelled(face, classes.map(members => Line.first(members)))
+    == member_text("first", face, classes)
+  claim spelled(face, classes.map(members => Line.second(members)))
+    == member_text("second", face, classes)
+}
