@@ -88,6 +88,15 @@ fn space(font_file: cli.File, rules_file: cli.File, outputs: Outputs) {
 fn write_outputs<T: Lane>(ruler: Ruler<T>, wishes: Rules, outputs: Outputs) {
   proved require spacing.is_ready(ruler, wishes)
 
+  // The table that's written is the one that was solved, for this font and these rules.
+  claim before listing.write_table<T>(face, packed, _) {
+    identical(face, ruler.face) and any spacing.solve<T>(_, given) returned solution {
+      identical(given, wishes) and identical(solution.packed, packed)
+    }
+  }
+
+  claim if succeeds { listing.write_table returned _ }
+
   solution = spacing.solve(ruler, wishes)
 
   // The last task starts first, so the proof sheet is drawn while the table waits for the disk.
