@@ -129,6 +129,36 @@ test "the table is exactly the plain one" (size: u8, is_large: Bool) {
   expect job.table_text == plain.table_text(job.face, expected)
 }
 
+// The claims don't cover a run that panics, and an overflow is likeliest where 16 bits run out.
+test "so it is at the ends of what fits in 16 bits, and just beyond them" (size: u8, beyond: u8) {
+  var font_file = "em 2048\npixel 1000\nglyph l width 1000 left 0 top 1\n#\n"
+  for id in 0..size % 12 {
+    (width, left) = sim.one_of([(0, -3), (0, 2), (3000, -3), (3000, 5), (6000, 0), (1001, 0)])
+    base = if id > 0 and Sim.below(3) == 0 { " base g{Sim.below(id)}" } else { "" }
+    font_file.add("glyph g{id} width {width} left {left} top {sim.one_of([1, 1, 2, 9])}{base}\n#\n")
+  }
+
+  // At most one of these is too large.
+  most = [
+    ("clearance", 2128),
+    ("depth", 1000),
+    ("limit", 255),
+    ("tolerance", 63),
+    ("lock l l", 8191),
+  ]
+  var rules_file = "reference l l\n"
+  for i, (rule, units) in most { rules_file.add("{rule} {units + Int(i == beyond % 10)}\n") }
+
+  for id in 0..size % 12 {
+    rules_file.add("lock g{id} g{Sim.below(size % 12)} {sim.one_of([-8191, 8191])}\n")
+  }
+
+  job = Job.of(font_file, rules_file)
+  expect fits<i16>(job.face, job.wishes) == (beyond % 10 >= most.size)
+  expected = plain.solve(job.face, plain.measures(job.face, job.wishes), job.wishes)
+  expect job.table_text == plain.table_text(job.face, expected)
+}
+
 test "ď shares d's adjustment before a, but not before a tall letter or a footnote mark" {
   job = Job.of(carons, "clearance 10\ntolerance 0\nreference d d")
   expect [0, 2, 3].map(second => job.adjustment(0, second)) == [0, -4, 0]
