@@ -37,6 +37,22 @@ test "measure prints every pair" with scenarios {
   })
 }
 
+test "measure prints the same gaps when it needs 32 bits" with scenarios {
+  with_tool(() => {
+    narrow = run_command("measure font rules")
+    write_file("rules", "{rules_file}depth 1001")
+    expect narrow.exit_code == 0 and run_command("measure font rules") == narrow
+  })
+}
+
+test "a wrong command line is refused" with scenarios {
+  with_tool(() => {
+    outcome =
+      run_command(each("space font", "kern font rules", "space font rules --proof-pairs -1"))
+    expect outcome.exit_code == 2 and outcome.stdout == ""
+  })
+}
+
 test "space prints the table, or saves it" with scenarios {
   with_tool(() => {
     text = "em 100\nfirst l ¹\nsecond l ¹\npair ¹ ¹ 10\n"
@@ -63,6 +79,22 @@ test "a lock or a reference that's under the clearance gets a warning" with scen
       "warning: ¹ ¹ is locked at a gap of 20, under the clearance",
       "warning: the reference l l has a gap of only 20, so it's opened",
     ]
+  })
+}
+
+test "a reference that's locked isn't opened, and isn't said to be" with scenarios {
+  with_tool(() => {
+    write_file("rules", "clearance 21\nreference l l\nlock l l 0")
+    outcome = run_command("space font rules")
+    expect outcome.stderr.lines().filter(line => line.starts_with("warning"))
+      == ["warning: l l is locked at a gap of 20, under the clearance"]
+  })
+}
+
+test "the table stays if the proof sheet can't be saved" with scenarios {
+  with_tool(() => {
+    expect run_command("space font rules --table out --proof no/proof.svg").exit_code == 3
+    expect read_file("out") == run_command("space font rules").stdout
   })
 }
 

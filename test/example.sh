@@ -9,6 +9,14 @@ expect_line() {
   grep -qxF -- "$2" "$1" || { echo "expected the line '$2' in $1, but got: $(cat "$1")"; exit 1; }
 }
 
+expect_code() {
+  expected=$1
+  shift
+  code=0
+  "$@" 2> messages || code=$?
+  [ $code = "$expected" ] || { echo "expected exit code $expected, but got $code: $*" >&2; exit 1; }
+}
+
 "$PROGRAM" space czech.font czech.rules --table table --proof proof.svg 2> messages
 expect_line table 'pair ď k 161'
 expect_line table 'pair ď ¹ 97'
@@ -25,11 +33,21 @@ cmp table piped
 # A link to an input is refused like the input itself.
 ln czech.font hard
 ln -s czech.rules soft
-for output in hard soft; do
-  code=0
-  "$PROGRAM" space czech.font czech.rules --table $output 2> messages || code=$?
-  [ $code = 2 ] || { echo "expected exit code 2 for $output, but got $code"; exit 1; }
+mkdir folder
+for output in hard soft folder/../czech.font; do
+  for option in --table --proof; do
+    expect_code 2 "$PROGRAM" space czech.font czech.rules $option $output
+  done
 done
+
+# So is the file behind an input that's named by a link.
+expect_code 2 "$PROGRAM" space czech.font soft --table czech.rules
+
+# Output that's lost is reported.
+if [ -w /dev/full ]; then
+  expect_code 3 "$PROGRAM" space czech.font czech.rules > /dev/full
+  expect_code 3 "$PROGRAM" measure czech.font czech.rules > /dev/full
+fi
 
 cmp czech.font "$example/czech.font"
 cmp czech.rules "$example/czech.rules"
