@@ -32,4 +32,4 @@
 - Where ink overlaps, the gap is negative, and so is that row's white space.
 - Names are compared in Unicode's composed form (NFC), and are written that way.
 - The proof sheet shows one pair from each pair of classes, for each kind of change.
-- The table is saved before the proof sheet, and stays if that can't be saved.
+- The table is saved before the proof sheet, and stays if that can't be saved, or would replace it.

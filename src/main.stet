@@ -107,7 +107,12 @@ fn write_outputs<T: Lane>(ruler: Ruler<T>, wishes: Rules, outputs: Outputs) {
     }),
   )
 
-  if picture is some(svg) { write(outputs.proof, add => add(svg)) }
+  if picture is some(svg) {
+    // A link to a new table can only be followed now that the table is there.
+    refuse_overwriting([], outputs)
+    write(outputs.proof, add => add(svg))
+  }
+
   for warning in report.warnings(ruler, wishes) { io.print_error("warning: {warning}") }
   io.print_error(report.summary(solution.packed))
 }

@@ -43,6 +43,11 @@ done
 # So is the file behind an input that's named by a link.
 expect_code 2 "$PROGRAM" space czech.font soft --table czech.rules
 
+# The proof sheet can't replace the table by a link that leads nowhere until the table is saved.
+ln -s new.table early
+expect_code 2 "$PROGRAM" space czech.font czech.rules --table new.table --proof early
+cmp table new.table
+
 # Output that's lost is reported.
 if [ -w /dev/full ]; then
   expect_code 3 "$PROGRAM" space czech.font czech.rules > /dev/full
