@@ -123,10 +123,6 @@ pub inline fn Bitmap.first_ink(self, row: Size) -> Int? {
   claim if row < @rows { result == @ink_from(row, 0) }
 
   for column in 0..@columns by 64 {
-    invariant if row < @rows {
-      every earlier in 0..column { not @is_ink(row, earlier) }
-    }
-
     ink = @pixels(row, column)
     if ink != 0 { return column + ink.trailing_zeros() }
   }

@@ -149,7 +149,6 @@ pub fn Parser.join(edit self, take later: Parser) {
   @em = @em else later.em
   if edit @glyphs.last() is some(finished) { finished.bitmap.shrink() }
   for i, glyph in later.glyphs {
-    invariant every id, earlier in @glyphs { @ids.get(earlier.name) == id }
     invariant every j in 0..i { @ids.get(later.glyphs[j].name) == @glyphs.size + j }
 
     if @ids.has(glyph.name) {
@@ -220,8 +219,6 @@ fn Parser.find_bases(self) -> List<GlyphId> {
 
     var base = id, steps = 0
     while parents[base] != base {
-      invariant if parents[id] == id { base == id }
-
       (base, steps) = (parents[base], steps + 1)
       if steps > parents.size {
         fail Mistake { line: heading.line, message: "this glyph's bases go round in a circle" }

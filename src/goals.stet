@@ -194,7 +194,6 @@ pub fn Band.of(wishes: Rules, measures: [Measure]) -> Band {
 
   var band = Band { tightest: max_mean, loosest: -max_mean, rows: u16.max_value() }
   for i, pair in measures {
-    invariant every earlier in measures[..i] { earlier.shared_rows > 0 }
     invariant if i == 0 {
       band == Band { tightest: max_mean, loosest: -max_mean, rows: u16.max_value() }
     } else {
@@ -261,7 +260,6 @@ inline fn Band.even_out(self, cap: i32, rows: i32, shortfall: i32, limit: Length
   prove if is_pair and rows > 0 { mean == mean_white(cap * rows - shortfall, rows) }
   target = if mean < @tightest { i32(@tightest) } else { min(mean, i32(@loosest)) }
   (distance, part) = (max(target, mean) -% min(target, mean), min(rows, i32(@rows)))
-  prove if is_pair { distance == (target - mean).abs() and distance <= 1 << 26 }
   size = part_of(distance, part, @rows, limit)
   proof if is_pair { sign_comes_last(target - mean, part, @rows, limit) }
   if target < mean { -size } else { size }

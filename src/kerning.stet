@@ -111,7 +111,6 @@ pub fn Table.strip<T: Lane>(self, firsts: [GlyphId]) -> List<Row<T>> {
   cells = @class_strip(firsts.map(first => @firsts.class_of[first]))
   var strip = @seconds.class_of.map(class => cells[class])
   for lane, first in firsts {
-    invariant strip.size == @seconds.class_of.size
     invariant if @covers(strip.size) {
       every second in 0..strip.size {
         every k in 0..firsts.size {
@@ -136,15 +135,7 @@ pub inline fn write_lane<T: Lane>(edit strip: [Row<T>], lane: Size, row: [Except
     }
   }
 
-  for done, exception in row {
-    invariant every second in 0..strip.size {
-      every k in 0..lanes {
-        before = (old strip)[second][k].int()
-        strip[second][k].int()
-          == if k == lane { listed(row[..done], second) else before } else { before }
-      }
-    }
-
+  for exception in row {
     strip[Int(exception.second)][lane] = T.of(exception.adjustment)
   }
 }

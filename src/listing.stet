@@ -40,9 +40,7 @@ inline fn send<E>(bytes: [u8], add: fn([u8]) fails E, edit sent: Sent) {
 fn add_classes(edit text: Text, side: Str, face: Font, classes: Classes) {
   claim text.bytes == (old text).bytes + wording.member_text(side, face, classes.members)
 
-  for i, members in classes.members {
-    invariant text.bytes == (old text).bytes + wording.member_text(side, face, classes.members[..i])
-
+  for members in classes.members {
     text.add(side)
     spec start = text.bytes
     for j, id in members {
@@ -135,12 +133,6 @@ fn Lister.fill_pieces<T: Lane>(
   }
 
   pieces.parallel_each((i, edit piece) => {
-    invariant every j in 0..i {
-      not @has_cells()
-        or pieces[j].text()
-          == @text(section, row_of(first + j, count), row_of(first + j + 1, count))
-    }
-
     start = min((first + i) * rows_in_piece, count)
     @fill(edit piece, section, start, min(start + rows_in_piece, count))
   })
@@ -151,18 +143,10 @@ fn Lister.fill<T: Lane>(self, edit piece: Piece, section: Section, start: Size, 
 
   piece.size = 0
   for row in start..end {
-    invariant if @has_cells() { piece.text() == @text(section, start, row) }
-
     match section {
       :classes => @add_class_lines(edit piece, row)
       :pairs => @add_pair_lines(edit piece, row)
     }
-
-    proof wording.spelled_join(
-      @face,
-      wording.rows(@packed, section, start, row),
-      wording.row(@packed, section, row),
-    )
   }
 }
 
@@ -255,14 +239,7 @@ fn Word.of(text: Str) -> Word {
   claim result.spells(text.bytes)
 
   var blocks = List.filled(text.size / block_size + 1, [u8(' '); block_size])
-  for i, byte in text.bytes {
-    invariant blocks.size == text.size / block_size + 1
-    invariant every j in 0..text.size + 1 {
-      blocks[j / block_size][j % block_size] == if j < i { text.bytes[j] } else { ' ' }
-    }
-
-    blocks[i / block_size][i % block_size] = byte
-  }
+  for i, byte in text.bytes { blocks[i / block_size][i % block_size] = byte }
 
   Word { size: text.size + 1, blocks, text: proof_only(text.bytes) }
 }
@@ -316,7 +293,6 @@ inline fn Piece.add_number(edit self, number: i32) {
 
   if -max_short <= number <= max_short {
     packed = short_numbers.packed[number + max_short]
-    prove is_short_number(packed, number)
     @bytes.store_le64(@size, packed)
     @size += Int(packed >> 56)
   } else {
@@ -330,8 +306,6 @@ inline fn Piece.add_word(edit self, word: Word) {
   claim @text() == (old self).text() + word.text + [' ']
 
   for i, block in word.blocks {
-    invariant @size == old @size, @size + i * block_size <= @bytes.size
-    invariant every j in 0..@size { @bytes[j] == (old @bytes)[j] }
     invariant every j in 0..i * block_size {
       @bytes[@size + j] == word.blocks[j / block_size][j % block_size]
     }

@@ -150,7 +150,6 @@ fn side_by_side<T: Lane>(shapes: [Profile<T.Edge>]) -> Profile<Row<T.Edge>> {
   (bottom, top) = extent(shapes)
   var tiers = List.filled(top - bottom, [[T.blank(); lanes]; tier_rows])
   for lane, shape in shapes {
-    invariant tiers.size == top - bottom
     invariant every k in 0..shapes.size {
       every i in 0..tiers.size {
         every r in 0..tier_rows {
@@ -187,16 +186,6 @@ inline fn fill_lane<T: Lane>(
   }
 
   for done, tier in edges {
-    invariant every i in 0..tiers.size {
-      every r in 0..tier_rows {
-        every k in 0..lanes {
-          is_new = k == lane and start <= i < start + done
-          units_of<T>(tiers[i][r][k])
-            == units_of<T>(if is_new { edges[i - start][r] } else { (old tiers)[i][r][k] })
-        }
-      }
-    }
-
     edit rows = tiers[start + done]
     for r in 0..tier_rows { rows[r][lane] = tier[r] }
   }
@@ -224,14 +213,6 @@ simd fn spread<T: Lane>(rights: Profile<Row<T.Edge>>, reach: Size) -> Profile<Ro
 
     step = min(covered, 2 * reach + 1 - covered)
     take_nearer<T>(edit rows, step)
-    prove every y in 0..size - covered - step + 1 {
-      every k in 0..lanes {
-        units_of<T>(rows[y][k]) == outermost<T>(rights, k, low + y, low + y + covered + step)
-      }
-    } by {
-      outermost_of_both<T>(rights, k, low + y, covered, step)
-    }
-
     covered += step
   }
 
@@ -252,17 +233,7 @@ inline fn padded<T: Lane>(rights: Profile<Row<T.Edge>>, padding: Size) -> List<R
   }
 
   var rows = List.filled(padding, [T.blank(); lanes])
-  for i, tier in rights.tiers {
-    invariant rows.size == padding + i * tier_rows
-    invariant every y in 0..rows.size {
-      every k in 0..lanes {
-        units_of<T>(rows[y][k]) == lane_at<T>(rights, k, rights.bottom * tier_rows - padding + y)
-      }
-    }
-
-    rows.extend(tier)
-  }
-
+  for tier in rights.tiers { rows.extend(tier) }
   rows.grow_by(padding, [T.blank(); lanes])
   rows
 }
@@ -324,7 +295,6 @@ inline fn least_sums<T: Lane>(wide: Profile<Row<T.Edge>>, shape: Profile<T.Edge>
       gaps[k].int() == least_sum<T>(wide, shape, k, low, low + i * tier_rows)
     }
 
-    spec before = gaps
     gaps = lesser_sums<T>(gaps, rights[i], left)
     prove every k in 0..lanes {
       gaps[k].int() == least_sum<T>(wide, shape, k, low, low + i * tier_rows + tier_rows)
@@ -431,7 +401,6 @@ inline fn add_up<T: Lane>(
   stretch = highest<T>().int() / (tier_rows * max(depth, 1))
   var start: Size = 0
   while start < lefts.size {
-    invariant start <= lefts.size
     invariant every k in 0..lanes { job.has_sums(k, shared_rows[k], shortfalls[k], 0, start) }
 
     stop = min(start + stretch, lefts.size)
@@ -439,18 +408,11 @@ inline fn add_up<T: Lane>(
     for i in start..stop {
       invariant every k in 0..lanes { job.has_sums(k, counts[k].int(), sums[k].int(), start, i) }
 
-      prove (i + 1 - start) * tier_rows * max(depth, 1) <= highest<T>().int()
       prove every k in 0..lanes { job.is_next_tier(k, start, i, rights[i], lefts[i]) } by {
         next_tier<T>(job, k, start, i, rights[i], lefts[i])
       }
 
       (counts, sums) = add_tier<T>(counts, sums, rights[i], lefts[i], caps)
-    }
-
-    prove every k in 0..lanes {
-      job.has_sums(k, shared_rows[k] + counts[k].int(), shortfalls[k] + sums[k].int(), 0, stop)
-    } by {
-      sums_join<T>(job, k, job.height(0), job.height(start), job.height(stop))
     }
 
     (shared_rows, shortfalls) = (plus(shared_rows, counts), plus(shortfalls, sums))
@@ -530,7 +492,6 @@ pub simd fn Ruler.rows<T: Lane>(self, firsts: [GlyphId]) -> List<List<Measure>> 
   block = @block(firsts)
   var rows = firsts.map(_ => List<Measure>())
   for second in 0..@lefts.size {
-    invariant rows.size == firsts.size
     invariant every k, row in rows {
       row.size == second
         and every earlier, pair in row { pair.is_plain(@setting(firsts[k], earlier), @depth) }

@@ -195,23 +195,6 @@ spec fn mends<T: Lane>(
   }
 }
 
-proof fn mends_one_more<T: Lane>(
-  row: [Exception],
-  packed: Table<T>,
-  wanted: Goals<T>,
-  first: Int,
-  second: u32,
-  value: T,
-) {
-  require mends(row, packed, wanted, first, second), wanted.tolerance >= 0
-  require value.int() == packed.class_value(first, second)
-
-  spec more = row + exception_for(second, wanted.codes.at(first, second), value, wanted.tolerance)
-  claim mends(more, packed, wanted, first, second + 1)
-
-  prove every earlier in 0..Int(second) { listed(more, earlier) == listed(row, earlier) }
-}
-
 fn all_exceptions<T: Lane>(packed: Table<T>, wanted: Goals<T>) -> List<List<Exception>> {
   proved require packed.cells.has_shape(packed.seconds.members.size, packed.firsts.members.size)
   claim result.size == packed.firsts.class_of.size
@@ -224,9 +207,6 @@ fn all_exceptions<T: Lane>(packed: Table<T>, wanted: Goals<T>) -> List<List<Exce
   var all = List<List<Exception>>()
   for i, rows in take found {
     invariant all.size == min(i * lanes, glyph_count)
-    invariant every first, row in all {
-      mends(row, packed, wanted, first, packed.seconds.class_of.size)
-    }
 
     all.append(rows)
   }
@@ -251,22 +231,11 @@ simd fn find_exceptions<T: Lane>(
   cells = packed.class_strip(classes)
   var found = classes.map(_ => List<Exception>())
   for second, class in packed.seconds.class_of {
-    invariant found.size == classes.size
     invariant every k, row in found { mends(row, packed, wanted, strip * lanes + k, second) }
 
     (codes, values) = (wanted.codes.strips[strip][second], cells[class])
-    prove every k in 0..found.size {
-      codes[k] == wanted.codes.at(strip * lanes + k, second)
-        and values[k].int() == packed.class_value(strip * lanes + k, second)
-    }
 
-    spec before = found
     add_exceptions(edit found, u32(second), codes, values, wanted.tolerance)
-    prove every k in 0..found.size {
-      mends(found[k], packed, wanted, strip * lanes + k, second + 1)
-    } by {
-      mends_one_more(before[k], packed, wanted, strip * lanes + k, u32(second), values[k])
-    }
   }
 
   for edit row in found { row.shrink_to_fit() }

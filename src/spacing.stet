@@ -157,7 +157,6 @@ fn find_unaccented(face: Font) -> (List<GlyphId>, List<Size>) {
   var unaccented = List<GlyphId>(), own_places = List<Size>()
   for id, base in face.bases {
     invariant own_places.size == id, rise(unaccented)
-    invariant every earlier in unaccented { earlier < id }
     invariant every earlier in 0..id {
       if face.bases[earlier] == earlier { unaccented.get(own_places[earlier]) == earlier }
     }
@@ -183,7 +182,6 @@ fn find_pins<T: Lane>(ruler: Ruler<T>, wishes: Rules) -> Pins {
   var pins: Pins = List.filled(ruler.face.glyphs.size, [])
   pairs = wishes.locks.keys() + wishes.references.keys()
   for i, pair in pairs {
-    invariant pins.size == ruler.face.glyphs.size
     invariant every first in 0..pins.size {
       every second in 0..pins.size {
         listed(pins[first], second)
@@ -244,8 +242,6 @@ fn Deriver.inherit<T: Lane>(self, base_table: Table<T>, places: [Size]) -> (Goal
         and @range(all[first / lanes].0[second][first % lanes])
           == base_goal(@inputs(), inherited, first, second)
     }
-  } by {
-    prove ids.chunk_up_to(first / lanes, lanes)[first % lanes] == first
   }
 
   var strips = List<List<Row<T>>>(), found = Census {}
@@ -286,7 +282,6 @@ simd fn Deriver.by_shape<T: Lane>(
   block = @ruler.block(firsts)
   var strip = new_strip<T>(seconds.size)
   for i, second in seconds {
-    invariant strip.size == seconds.size + 1
     invariant every j in 0..i {
       every k, first in firsts {
         @range(strip[j][k]) == rounded_goal(inputs, band, first, seconds[j])
@@ -314,11 +309,6 @@ inline fn Deriver.shape_codes<T: Lane>(
   (clearance, tolerance) = (T.of(@wishes.clearance), T.of(@wishes.tolerance))
   pairs = @ruler.measure(block, second)
   evening = band.evening(pairs, @wishes.limit)
-  prove every k, first in block.firsts {
-    evening[k].int() == @inputs().evening(band, first, second)
-      and is_gap_in_lane(pairs.gaps[k], @inputs().gap(first, second))
-  }
-
   codes_about(evening, least_allowed(clearance, pairs.gaps), tolerance)
 }
 
@@ -376,7 +366,6 @@ simd fn Deriver.by_base<T: Lane>(
   pinned_lanes = @pinned_lanes(firsts)
   var strip = new_strip<T>(places.size), tally = Tally<T>()
   for second, place in places {
-    invariant strip.size == places.size + 1
     invariant every earlier in 0..second {
       every k, first in firsts {
         @range(strip[earlier][k])

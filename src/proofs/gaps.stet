@@ -36,20 +36,6 @@ spec fn outermost<T: Lane>(shapes: Profile<Row<T.Edge>>, k: Int, low: Int, end: 
   min(outermost<T>(shapes, k, low, end - 1), lane_at<T>(shapes, k, end - 1))
 }
 
-proof fn outermost_of_both<T: Lane>(
-  shapes: Profile<Row<T.Edge>>,
-  k: Int,
-  low: Int,
-  covered: Int,
-  step: Int,
-) {
-  require 0 <= step <= covered
-  claim outermost<T>(shapes, k, low, low + covered + step) == min(
-    outermost<T>(shapes, k, low, low + covered),
-    outermost<T>(shapes, k, low + step, low + step + covered),
-  )
-}
-
 spec fn is_spread<T: Lane>(
   wide: Profile<Row<T.Edge>>,
   rights: Profile<Row<T.Edge>>,
@@ -121,12 +107,7 @@ proof fn least_sum_is_gap<T: Lane>(
     }
   } by {
     if near_across(pair, y1, y2) is some(distance) {
-      prove y2 - reach <= y1 <= y2 + reach
-      prove lane_at<T>(block.rights, k, y1) + edge_at<T>(left, y2) == distance
       prove lane_at<T>(wide, k, y2) <= lane_at<T>(block.rights, k, y1) <= T.max_inset()
-      prove edge_at<T>(left, y2) <= T.max_inset()
-      prove low <= y2 < end
-      prove units.int() <= sum_at<T>(wide, left, k, y2)
     }
   }
 
@@ -158,9 +139,7 @@ proof fn sum_is_distance<T: Lane>(
   claim total >= blank_units<T>() - T.max_overhang() or is_at_most(pair.gap(), total)
 
   if total < blank_units<T>() - T.max_overhang() {
-    prove edge_at<T>(left, y2) < blank_units<T>(), lane_at<T>(wide, k, y2) < blank_units<T>()
     prove lowest_row(pair.second) <= y2 < pair.second.top
-    prove lane_at<T>(wide, k, y2) == outermost<T>(block.rights, k, y2 - reach, y2 + reach + 1)
     prove every y1 in y2 - reach..y2 + reach + 1 {
       if lane_at<T>(block.rights, k, y1) == lane_at<T>(wide, k, y2) {
         is_at_most(pair.gap(), total)

@@ -90,8 +90,6 @@ proof fn pin_is_small<T: Lane>(ruler: Ruler<T>, wishes: Rules, first: Int, secon
   require is_ready(ruler, wishes)
 
   claim if inputs.pin(first, second) is some(units) { is_small<T>(inputs, units) }
-
-  measure.gap_is_small<T>(ruler, first, second)
 }
 
 proof fn base_table_is_small<T: Lane>(
@@ -155,10 +153,9 @@ proof fn both_rounds<T: Lane>(
 
   (a, b) = (inputs.base(first), inputs.base(second))
   inherited = base_table.value(places[first], places[second])
-  prove unaccented[places[a]] == unaccented[places[first]],
-    unaccented[places[b]] == unaccented[places[second]]
-  prove places[a] == places[first], places[b] == places[second]
   prove shape_goal(inputs, band, a, b).has(inherited)
   prove base_goal(inputs, inherited, a, b).has(packed.value(a, b))
+
+  // So what an accent took from the first round is what its base pair has in the end.
   prove packed.value(a, b) == inherited
 }

@@ -135,8 +135,6 @@ proof fn next_tier<T: Lane>(
 
   if job.is_shallow(k) {
     shortfall_is_small<T>(job, k, job.height(start), job.height(i + 1))
-    unfold job.count(k, job.height(start), job.height(i + 1)) 4
-    unfold job.shortfall(k, job.height(start), job.height(i + 1)) 4
   }
 }
 
@@ -147,15 +145,6 @@ proof fn shortfall_is_small<T: Lane>(job: Summing<T>, k: Int, low: Int, end: Int
   claim job.shortfall(k, low, end) <= (end - low) * job.depth
 
   if low < end { shortfall_is_small<T>(job, k, low, end - 1) }
-}
-
-proof fn sums_join<T: Lane>(job: Summing<T>, k: Int, low: Int, middle: Int, end: Int) {
-  require low <= middle <= end
-  decreases end - middle
-  claim job.count(k, low, end) == job.count(k, low, middle) + job.count(k, middle, end)
-  claim job.shortfall(k, low, end) == job.shortfall(k, low, middle) + job.shortfall(k, middle, end)
-
-  if middle < end { sums_join<T>(job, k, low, middle, end - 1) }
 }
 
 // Whether a lane's sum at a height is the distance straight across, or else too far to count.
@@ -190,10 +179,8 @@ proof fn sums_are_plain<T: Lane>(job: Summing<T>, pair: Setting, k: Int, gap: T)
 
   // Rows that either profile leaves out have nothing to add.
   (bottom, top) = (lowest_row(pair.second), pair.second.top)
-  prove every y in bottom..top { low <= y < end or pair.straight_across(y) is none }
   same_rows(pair, cap, bottom, top, low, end)
   if pair.gap() is none { no_rows(pair, cap, bottom, top) }
-  unfold pair.shared_rows()
   unfold pair.white(job.depth)
 }
 
@@ -254,8 +241,5 @@ proof fn no_rows(pair: Setting, cap: Int, low: Int, end: Int) {
   decreases end - low
   claim shared_in(pair, low, end) == 0, white_in(pair, cap, low, end) == 0
 
-  if low < end {
-    prove near_across(pair, end - 1, end - 1) == pair.straight_across(end - 1)
-    no_rows(pair, cap, low, end - 1)
-  }
+  if low < end { no_rows(pair, cap, low, end - 1) }
 }

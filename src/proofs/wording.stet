@@ -42,8 +42,6 @@ proof fn rows_are_due<T: Lane>(packed: Table<T>, section: Section, end: Int) {
     if section is :classes {
       class_lines_are_due(packed, end - 1, packed.seconds.members.size)
     }
-
-    prove every line in row(packed, section, end - 1) { is_due(packed, line) }
   }
 }
 
@@ -51,7 +49,6 @@ proof fn lines_are_due<T: Lane>(packed: Table<T>) {
   claim every line in lines_of(packed) { is_due(packed, line) }
 
   rows_are_due(packed, :classes, packed.firsts.members.size)
-  rows_are_due(packed, :pairs, packed.exceptions.size)
 }
 
 proof fn rows_have<T: Lane>(packed: Table<T>, section: Section, number: Int, end: Int, line: Line) {
@@ -77,13 +74,6 @@ proof fn pair_lines_agree<T: Lane>(packed: Table<T>, first: Size, second: Size) 
   }
 }
 
-proof fn leaders_differ(classes: Classes, class: Size) {
-  require class < classes.members.size
-  claim every other in 0..classes.members.size {
-    other == class or leader(classes, other) != leader(classes, class)
-  }
-}
-
 proof fn class_lines_agree<T: Lane>(packed: Table<T>, class: Size, other: Size) {
   require class < packed.firsts.members.size, other < packed.seconds.members.size
   claim classes_give(
@@ -94,9 +84,6 @@ proof fn class_lines_agree<T: Lane>(packed: Table<T>, class: Size, other: Size) 
   )
 
   lines_are_due(packed)
-  leaders_differ(packed.firsts, class)
-  leaders_differ(packed.seconds, other)
-  class_lines_are_due(packed, class, packed.seconds.members.size)
   if packed.cells.at(other, class) != 0 {
     rows_have(packed, :classes, class, packed.firsts.members.size, class_line(packed, class, other))
   }
@@ -138,8 +125,6 @@ proof fn pair_reads_back<T: Lane>(packed: Table<T>, first: Size, second: Size) {
   pair_lines_agree(packed, first, second)
   class_lines_agree(packed, class, other)
   member_lines_agree(packed, first, second)
-  prove packed.class_value(first, second) == packed.cells.at(other, class).int()
-  cases listed(packed.exceptions[first], second) is none
 }
 
 pub proof fn spelled_join(face: Font, a: [Line], b: [Line]) {
@@ -162,7 +147,6 @@ pub proof fn rows_join<T: Lane>(
       + spelled(face, rows(packed, section, middle, end))
 
   if middle < end { rows_join(face, packed, section, middle, end - 1) }
-  spelled_join(face, rows(packed, section, 0, middle), rows(packed, section, middle, end))
 }
 
 pub proof fn zeros_have_no_lines<T: Lane>(packed: Table<T>, class: Int, start: Int, end: Int) {
@@ -184,14 +168,8 @@ pub proof fn text_in_order<T: Lane>(face: Font, packed: Table<T>) {
       + spelled(face, rows(packed, :classes, 0, packed.firsts.members.size))
       + spelled(face, rows(packed, :pairs, 0, packed.exceptions.size))
 
-  firsts = packed.firsts.members.map(members => Line.first(members))
-  seconds = packed.seconds.members.map(members => Line.second(members))
-  classes = rows(packed, :classes, 0, packed.firsts.members.size)
   member_lines_are_spelled(face, packed.firsts.members)
   member_lines_are_spelled(face, packed.seconds.members)
-  spelled_join(face, firsts, seconds)
-  spelled_join(face, firsts + seconds, classes)
-  spelled_join(face, firsts + seconds + classes, rows(packed, :pairs, 0, packed.exceptions.size))
 }
 
 proof fn member_lines_are_spelled(face: Font, classes: [[GlyphId]]) {
