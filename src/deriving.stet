@@ -1,0 +1,325 @@
+// Works out every pair's goal, 32 first glyphs at a time, for each of `solve`'s two rounds.
+part of spacing
+
+// For each first glyph, the second glyphs of its locks and references, and their adjustments.
+type Pins = List<List<Exception>>
+
+type Deriver<T: Lane> { ruler: read Ruler<T>, wishes: read Rules, pins: Pins }
+  claim is_ready(@ruler, @wishes), are_pins(Inputs { face: @ruler.face, wishes: @wishes }, @pins)
+
+fn find_pins<T: Lane>(ruler: Ruler<T>, wishes: Rules) -> Pins {
+  spec inputs = Inputs { face: ruler.face, wishes }
+  proved require is_ready(ruler, wishes)
+  claim are_pins(inputs, result)
+
+  var pins: Pins = List.filled(ruler.face.glyphs.size, [])
+  pairs = wishes.locks.keys() + wishes.references.keys()
+  for i, pair in pairs {
+    invariant every first in 0..pins.size {
+      every second in 0..pins.size {
+        listed(pins[first], second)
+          == if pairs[..i].has((first, second)) { inputs.pin(first, second) } else { none }
+      }
+    }
+
+    gap = if wishes.locks.has(pair) { none } else { ruler.pair(pair.0, pair.1).gap }
+    adjustment = i32(goals.pinned(pair, gap, wishes))
+    prove if inputs.has_pair(pair.0, pair.1) { inputs.pin(pair.0, pair.1) == adjustment }
+    pins[pair.0].push(Exception { second: u32(pair.1), adjustment })
+  }
+
+  pins
+}
+
+// Spaces each of these glyphs by its own shape. The table is indexed by position in `ids`.
+fn Deriver.solve_among<T: Lane>(self, ids: [GlyphId], band: Band) -> Table<T> {
+  proved require rise(ids), every id in ids { id < @ruler.face.glyphs.size }
+  claim is_by_shape(@inputs(), band, result, ids)
+
+  strips = parallel.filled_by(ids.size.ceil_div(lanes), i => {
+    @by_shape(ids.chunk_up_to(i, lanes), ids, band)
+  })
+
+  wanted = @goals_of(ids.size, strips)
+  prove every i in 0..ids.size {
+    every j in 0..ids.size {
+      wanted.range(i, j) == shape_goal(@inputs(), band, ids[i], ids[j])
+    }
+  }
+
+  each_alone = first_ids(ids.size)
+  grouping.compress(wanted, each_alone, Classes.of(each_alone))
+}
+
+// Returns the goals of all pairs. `places` says where each glyph's base letter is in `base_table`.
+fn Deriver.inherit<T: Lane>(self, base_table: Table<T>, places: [Size]) -> (Goals<T>, Census) {
+  proved require @can_inherit(base_table, places)
+  claim result.0.codes.width == places.size
+  claim every first in 0..places.size {
+    every second in 0..places.size {
+      inherited = base_table.value(places[first], places[second])
+      result.0.range(first, second) == base_goal(@inputs(), inherited, first, second)
+    }
+  }
+
+  ids = first_ids(places.size)
+  parts = parallel.filled_by(ids.size.ceil_div(lanes), i => {
+    @by_base(ids.chunk_up_to(i, lanes), base_table, places)
+  })
+
+  spec all = parts
+  prove every first in 0..places.size {
+    every second in 0..places.size {
+      inherited = base_table.value(places[first], places[second])
+      all[first / lanes].0.size == places.size + 1
+        and @range(all[first / lanes].0[second][first % lanes])
+          == base_goal(@inputs(), inherited, first, second)
+    }
+  }
+
+  var strips = List<List<Row<T>>>(), found = Census {}
+  for i, (strip, counted) in take parts {
+    invariant strips.size == i, every j in 0..i { strips[j] == all[j].0 }
+
+    strips.push(strip)
+    found.append(counted)
+  }
+
+  (@goals_of(ids.size, strips), found)
+}
+
+fn Deriver.goals_of<T: Lane>(self, width: Size, take strips: List<List<Row<T>>>) -> Goals<T> {
+  Goals { codes: Grid { width, strips }, tolerance: T.of(@wishes.tolerance), limit: @wishes.limit }
+}
+
+fn new_strip<T: Lane>(glyph_count: Size) -> List<Row<T>> {
+  List.filled(glyph_count + 1, [goals.filler<T>(); lanes])
+}
+
+// The goals of pairs that are each spaced by their own shapes.
+simd fn Deriver.by_shape<T: Lane>(
+  self,
+  firsts: [GlyphId],
+  seconds: [GlyphId],
+  band: Band,
+) -> List<Row<T>> {
+  spec inputs = @inputs()
+  proved require rise(seconds), every id in seconds { id < @ruler.face.glyphs.size }
+  claim result.size == seconds.size + 1, firsts.size <= lanes
+  claim every i, second in seconds {
+    every k, first in firsts {
+      @range(result[i][k]) == shape_goal(inputs, band, first, second)
+    }
+  }
+
+  block = @ruler.block(firsts)
+  var strip = new_strip<T>(seconds.size)
+  for i, second in seconds {
+    invariant every j in 0..i {
+      every k, first in firsts {
+        @range(strip[j][k]) == rounded_goal(inputs, band, first, seconds[j])
+      }
+    }
+
+    strip[i] = @shape_codes(block, second, band)
+  }
+
+  @pin(edit strip, firsts, seconds)
+  strip
+}
+
+inline fn Deriver.shape_codes<T: Lane>(
+  self,
+  block: Block<T>,
+  second: GlyphId,
+  band: Band,
+) -> Row<T> {
+  proved require @ruler.has_block(block)
+  claim every k, first in block.firsts {
+    @range(result[k]) == rounded_goal(@inputs(), band, first, second)
+  }
+
+  (clearance, tolerance) = (T.of(@wishes.clearance), T.of(@wishes.tolerance))
+  pairs = @ruler.measure(block, second)
+  evening = band.evening(pairs, @wishes.limit)
+  codes_about(evening, least_allowed(clearance, pairs.gaps), tolerance)
+}
+
+inline fn least_allowed<T: Lane>(clearance: T, gaps: Row<T>) -> Row<T> {
+  claim every k in 0..lanes { result[k].int() == clearance.int() - gaps[k].int() }
+
+  var least = filled<T>(0)
+  for k in 0..lanes { least[k] = clearance - gaps[k] }
+  least
+}
+
+inline fn codes_about<T: Lane>(wishes: Row<T>, least: Row<T>, tolerance: T) -> Row<T> {
+  claim every k in 0..lanes { result[k] == goals.about(wishes[k], least[k], tolerance) }
+
+  var codes = filled<T>(0)
+  for k in 0..lanes { codes[k] = goals.about(wishes[k], least[k], tolerance) }
+  codes
+}
+
+inline fn codes_inheriting<T: Lane>(inherited: Row<T>, least: Row<T>) -> Row<T> {
+  claim every k in 0..lanes {
+    every tolerance: font.Length {
+      if max(inherited[k], least[k]).int() < far<T>() {
+        range_of(result[k], tolerance)
+          == goals.following(inherited[k].int(), least[k].int(), tolerance)
+      }
+    }
+  }
+
+  var codes = filled<T>(0)
+  for k in 0..lanes { codes[k] = goals.inheriting(inherited[k], least[k]) }
+  codes
+}
+
+// The goals of pairs that each follow their base pair.
+simd fn Deriver.by_base<T: Lane>(
+  self,
+  firsts: [GlyphId],
+  base_table: Table<T>,
+  places: [Size],
+) -> (List<Row<T>>, Census) {
+  spec inputs = @inputs()
+  proved require @can_inherit(base_table, places), every first in firsts { first < places.size }
+  claim result.0.size == places.size + 1, firsts.size <= lanes
+  claim every second, place in places {
+    every k, first in firsts {
+      @range(result.0[second][k])
+        == base_goal(inputs, base_table.value(places[first], place), first, second)
+    }
+  }
+
+  clearance = T.of(@wishes.clearance)
+  block = @ruler.block(firsts)
+  inherited = base_table.strip(firsts.map(first => places[first]))
+  pinned_lanes = @pinned_lanes(firsts)
+  var strip = new_strip<T>(places.size), tally = Tally<T>()
+  for second, place in places {
+    invariant every earlier in 0..second {
+      every k, first in firsts {
+        @range(strip[earlier][k])
+          == followed_goal(inputs, base_table.value(places[first], places[earlier]), first, earlier)
+      }
+    }
+
+    var wish = inherited[place], least = least_allowed(clearance, @ruler.gaps(block, second))
+    codes = codes_inheriting(wish, least)
+    prove every k, first in firsts {
+      @range(codes[k])
+        == followed_goal(inputs, base_table.value(places[first], place), first, second)
+    } by {
+      prove wish[k].int() == base_table.value(places[first], place)
+      prove is_small<T>(inputs, wish[k].int())
+    }
+
+    strip[second] = codes
+    if pinned_lanes[second] != 0 {
+      (wish, least) = (without(wish, pinned_lanes[second]), without(least, pinned_lanes[second]))
+    }
+
+    tally.add(wish, least)
+  }
+
+  @pin(edit strip, firsts, first_ids(places.size))
+  (strip, tally.finish(firsts.size, @wishes.tolerance))
+}
+
+// For each second glyph, a bit for each of these first glyphs whose pair with it is pinned.
+fn Deriver.pinned_lanes<T: Lane>(self, firsts: [GlyphId]) -> List<u32> {
+  var masks = List.filled(@pins.size, u32(0))
+  for lane, first in firsts {
+    for pin in @pins[first] { masks[Int(pin.second)] |= u32(1) << lane }
+  }
+
+  masks
+}
+
+// Gives the locks and references in a strip their goals, in place of those that they had.
+fn Deriver.pin<T: Lane>(self, edit strip: [Row<T>], firsts: [GlyphId], seconds: [GlyphId]) {
+  proved require firsts.size <= lanes, seconds.size <= strip.size
+  proved require rise(seconds), every id in seconds { id < @ruler.face.glyphs.size }
+  claim every i, second in seconds {
+    every k, first in firsts {
+      @range(strip[i][k]) == unless_pinned(@inputs().pin(first, second), @range((old strip)[i][k]))
+    }
+  }
+
+  for lane, first in firsts {
+    invariant every i, second in seconds {
+      every k in 0..firsts.size {
+        pin = if k < lane { @inputs().pin(firsts[k], second) } else { none }
+        @range(strip[i][k]) == unless_pinned(pin, @range((old strip)[i][k]))
+      }
+    }
+
+    prove every second in seconds {
+      if @inputs().pin(first, second) is some(units) { units < far<T>() }
+    } by {
+      pin_is_small<T>(@ruler, @wishes, first, second)
+    }
+
+    pin_lane(edit strip, lane, @pins[first], seconds, proof_only(@wishes.tolerance))
+  }
+}
+
+fn pin_lane<T: Lane>(
+  edit strip: [Row<T>],
+  lane: Size,
+  pins: [Exception],
+  seconds: [GlyphId],
+  tolerance: ProofOnly<font.Length>,
+) {
+  proved require rise(seconds), seconds.size <= strip.size
+  claim every i, second in seconds {
+    every k in 0..lanes {
+      is_pinned(
+        strip[i][k],
+        (old strip)[i][k],
+        if k == lane { listed(pins, second) } else { none },
+        tolerance,
+      )
+    }
+  }
+
+  for done, pin in pins {
+    invariant every i, second in seconds {
+      every k in 0..lanes {
+        is_pinned(
+          strip[i][k],
+          (old strip)[i][k],
+          if k == lane { listed(pins[..done], second) } else { none },
+          tolerance,
+        )
+      }
+    }
+
+    if position(seconds, Size(pin.second)) is some(i) {
+      strip[i][lane] = goals.exactly(T.of(pin.adjustment))
+    }
+  }
+}
+
+fn position(ids: [GlyphId], id: GlyphId) -> Int? {
+  proved require rise(ids)
+  claim every i in 0..ids.size { (result == i) == (ids[i] == id) }
+  claim if result is some(i) { 0 <= i < ids.size }
+
+  i = ids.partition_point(other => other < id)
+  if ids.get(i) == id { i } else { none }
+}
+
+// Sets each lane that has a bit in the mask to 0.
+inline fn without<T: Lane>(row: Row<T>, mask: u32) -> Row<T> {
+  var rest = filled<T>(0)
+  for k in 0..lanes {
+    rest[k] = if (mask >> k) & 1 == 0 { row[k] } else { 0 }
+  }
+
+  rest
+}
+
+fn first_ids(count: Size) -> List<GlyphId> { List.filled_by(count, id => id) }
