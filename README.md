@@ -79,27 +79,39 @@ Usually a pair takes 16 bits. The same code runs on 32, at about twice the time 
 2,560 units to the em. So it does if a glyph, a lock or the clearance runs to thousands of units.
 
 ## What's proved, and what's tested
-**Proved,** for one pair at a time, given its gap as measured and the adjustment wished for it:
-- The range that grouping may choose from never goes under the clearance, or further than the
-  tolerance from the pair's derived adjustment.
-- An accented pair's range is exactly its base pair's adjustment if that keeps the clearance.
-- A locked pair is assigned its lock, and a reference that isn't locked keeps the clearance.
+**Proved,** for any font and rules as they were read, in 16 bits and in 32:
+- Every pair's gap, shared height and white space are exactly those of the plain calculation on the
+  bitmaps in src/geometry.stet. No sum wraps around.
+- In the finished table (`solve`, in src/spacing.stet):
+  - A locked pair has exactly its lock.
+  - Every other pair keeps the clearance, between any pixel of one glyph and any of the other.
+  - A reference that isn't locked has 0 if that's clear, and is otherwise opened just enough.
+  - Any other accented pair has exactly its base pair's adjustment wherever that's clear.
+  - Every pair but the locks and references is within the tolerance of what steps 3 and 4 derive.
+- A table is only refused if there's no reference, or one has no ink at the same height.
+- The text that's handed over to be saved is exactly that table's lines (src/wording.stet), and
+  looking a pair up in those lines, as described above, gives its adjustment.
+- 16 bits are only used if every pair's numbers fit, and any font and rules fit in 32.
+- Only `space` changes a file. It first reads both inputs, and has the system confirm that the output
+  is neither of them. The code that loads a font can only read (package.stet).
 
-The first two hold for numbers that fit the 16 or 32 bits in use. Choosing between those is only
-tested, and so is keeping the finished table within the ranges.
+**Where the proofs stop.** They begin with the glyphs, bases and rules in memory, and end at the one
+call in src/listing.stet that hands over the text. They don't say that a run finishes, and one that
+panics isn't covered. They take the system's word about which files are the same, so they don't
+cover a file that's moved or linked during a run.
 
 **Only tested:**
-- In the finished table, every pair that isn't locked keeps the clearance, accented ones included,
-  and every locked pair has exactly its adjustment. This is the `tested claim` in src/spacing.stet.
-  It was proved before the program was tuned, and has yet to be proved again.
-- Gaps and white space equal a plain calculation. Generated fonts are compared pixel by pixel, and
-  the built program row by row, on 16,500 pairs of a font of 1,500 glyphs.
-- The table, and the pairs on the proof sheet, are exactly those of the plain version in
-  src/plain.tests. On the large font, the built program writes what it did before it was tuned.
-- An accented letter does share its base's adjustment wherever that's clear.
-- Every pair ends within the tolerance of what the steps above derive.
-- Reading the files, writing the table as text, the proof sheet, and not overwriting an input.
-- That the table is short. It isn't always the shortest possible.
+- Reading your files: that the pixels, locks and other numbers are the ones that you wrote, finding
+  each letter's base, and reporting each mistake with its line.
+- Saving the text, and that it splits back into its lines and names. The tests read it as a
+  typesetter would.
+- How `measure` prints its numbers, the warnings, the proof sheet, and that it can't replace the
+  table.
+- Which classes are chosen. They, and the pairs on the proof sheet, are exactly those of the plain
+  version in src/plain.tests. The table is short, but isn't always the shortest possible.
+- That no input makes the program panic, up to the ends of what fits in 16 and in 32 bits.
+- The built program's vector instructions. On a font of 1,500 glyphs, 16,500 pairs are measured row
+  by row, every pair's adjustment is checked, and it writes what it did before it was tuned.
 
-Indexes and arithmetic that aren't proved safe are checked at run time, apart from the sums in the
-vector loop for white space, which are tested at their largest.
+**Checked at run time:** that the classes cover the font, and any index or arithmetic that isn't
+proved safe. If one of those fails, the program stops with a panic.
