@@ -48,6 +48,31 @@ ln -s new.table early
 expect_code 2 "$PROGRAM" space czech.font czech.rules --table new.table --proof early
 cmp table new.table
 
+# What's printed is an output too, so it can't go into an input, or be replaced by the proof sheet.
+for command in space measure; do
+  for input in czech.font czech.rules hard soft; do
+    expect_code 2 "$PROGRAM" $command czech.font czech.rules 1<> $input
+    expect_code 2 "$PROGRAM" $command czech.font czech.rules >> $input
+  done
+done
+
+expect_code 2 "$PROGRAM" space czech.font czech.rules --proof printed > printed
+expect_code 0 "$PROGRAM" space czech.font czech.rules --proof proof.svg > printed
+cmp table printed
+
+# Standard output is free for the proof sheet if the table goes elsewhere.
+expect_code 0 "$PROGRAM" space czech.font czech.rules --table table --proof /dev/stdout > printed
+cmp proof.svg printed
+
+# A terminal can be both an input and the output, since printing there overwrites nothing.
+python3 - <<'END'
+import os, pty, subprocess
+keyboard, terminal = pty.openpty()
+os.write(keyboard, b"clearance 64\nreference n n\n\4")
+command = [os.environ["PROGRAM"], "space", "czech.font", "/dev/stdin"]
+subprocess.run(command, stdin=terminal, stdout=terminal, stderr=subprocess.DEVNULL, check=True, timeout=60)
+END
+
 # Output that's lost is reported.
 if [ -w /dev/full ]; then
   expect_code 3 "$PROGRAM" space czech.font czech.rules > /dev/full
