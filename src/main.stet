@@ -39,9 +39,21 @@ const mistake_in_input: u8 = 1
 const cannot_start: u8 = 2
 const cannot_write: u8 = 3
 
+const standard_output: Path = "/dev/stdout"
+
 // The only way to change a file is `write`, and only `space` calls it.
 claim never uses files except [files.read, write]
 claim never uses write except [space]
+
+// Printing changes a file too, if it's redirected there.
+claim never uses Stdout except [write, print_measures, cli.read, cli.report]
+claim never uses print_measures except [measure_all]
+
+// Whether the system has said that printing can't change this file.
+spec fn is_safe_from_printing(file: cli.File) -> Bool {
+  io.is_same_file(standard_output, file.path()) returned false
+    or any io.stat(path) returned found { path == file.path() and found?.kind != :file }
+}
 
 fn main() -> u8 {
   options = cli.read<Options>("accent-spacing") catch e { return cli.report(e) }
@@ -68,6 +80,15 @@ fn space(font_file: cli.File, rules_file: cli.File, outputs: Outputs) {
     if file is some(output) {
       is_same_place(output, font_file) returned false
         and is_same_place(output, rules_file) returned false
+    }
+  }
+
+  // The table is only printed once that's been found to spare them, and the proof sheet's file.
+  claim before write(file, _) {
+    if file is none {
+      is_safe_from_printing(font_file)
+        and is_safe_from_printing(rules_file)
+        and if outputs.proof is some(sheet_file) { is_safe_from_printing(sheet_file) }
     }
   }
 
@@ -123,6 +144,10 @@ fn draw_proof<T: Lane>(ruler: Ruler<T>, wishes: Rules, solution: Solution<T>, mo
 }
 
 fn measure_all(font_file: cli.File, rules_file: cli.File) {
+  claim before io.with_stdout(_) {
+    is_safe_from_printing(font_file) and is_safe_from_printing(rules_file)
+  }
+
   (face, wishes) = read_inputs(font_file, rules_file)
   if measure.fits<i16>(face, wishes.depth) {
     print_measures(Ruler<i16>(face, wishes.clearance, wishes.depth))
