@@ -33,3 +33,5 @@
 - Names are compared in Unicode's composed form (NFC), and are written that way.
 - The proof sheet shows one pair from each pair of classes, for each kind of change.
 - The table is saved before the proof sheet, and stays if that can't be saved, or would replace it.
+- A run that would print is refused if its standard output is redirected to an input or to the proof
+  sheet's file.

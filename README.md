@@ -92,13 +92,15 @@ Usually a pair takes 16 bits. The same code runs on 32, at about twice the time 
 - The text that's handed over to be saved is exactly that table's lines (src/wording.stet), and
   looking a pair up in those lines, as described above, gives its adjustment.
 - 16 bits are only used if every pair's numbers fit, and any font and rules fit in 32.
-- Only `space` changes a file. It first reads both inputs, and has the system confirm that the output
-  is neither of them. The code that loads a font can only read (package.stet).
+- Only `space` saves a file, and it first reads both inputs.
+- No table, proof sheet or measures are saved or printed until the system has confirmed that they
+  won't go into either input. The code that loads a font can only read (package.stet).
 
 **Where the proofs stop.** They begin with the glyphs, bases and rules in memory, and end at the one
 call in src/listing.stet that hands over the text. They don't say that a run finishes, and one that
 panics isn't covered. They take the system's word about which files are the same, so they don't
-cover a file that's moved or linked during a run.
+cover a file that's moved or linked during a run. Nothing protects a file that the shell's `>`
+empties before the run starts, or that you redirect the warnings to.
 
 **Only tested:**
 - Reading your files: that the pixels, locks and other numbers are the ones that you wrote, finding

@@ -94,6 +94,11 @@ fn space(font_file: cli.File, rules_file: cli.File, outputs: Outputs) {
 
   (face, wishes) = read_inputs(font_file, rules_file)
   refuse_overwriting([font_file, rules_file], outputs)
+  if outputs.table is none {
+    refuse_printing_to(font_file)
+    refuse_printing_to(rules_file)
+    if outputs.proof is some(sheet_file) { refuse_printing_to(sheet_file) }
+  }
 
   {
     if spacing.fits<i16>(face, wishes) {
@@ -128,10 +133,10 @@ fn write_outputs<T: Lane>(ruler: Ruler<T>, wishes: Rules, outputs: Outputs) {
     }),
   )
 
-  if picture is some(svg) {
+  if outputs.proof is some(sheet_file) and picture is some(svg) {
     // A link to a new table can only be followed now that the table is there.
     refuse_overwriting([], outputs)
-    write(outputs.proof, add => add(svg))
+    write(sheet_file, add => add(svg))
   }
 
   for warning in report.warnings(ruler, wishes) { io.print_error("warning: {warning}") }
@@ -149,6 +154,8 @@ fn measure_all(font_file: cli.File, rules_file: cli.File) {
   }
 
   (face, wishes) = read_inputs(font_file, rules_file)
+  refuse_printing_to(font_file)
+  refuse_printing_to(rules_file)
   if measure.fits<i16>(face, wishes.depth) {
     print_measures(Ruler<i16>(face, wishes.clearance, wishes.depth))
   } else {
@@ -211,6 +218,24 @@ fn is_same_place(a: cli.File, b: cli.File) -> Bool {
     if are_new { io.is_within(a.path(), b.path()) } else { io.is_same_file(a.path(), b.path()) }
   } catch e {
     fail Failure { exit_code: cannot_start, message: "{e}" }
+  }
+}
+
+// Only a regular file is refused, since a terminal can be both read and printed to.
+fn refuse_printing_to(file: cli.File) {
+  claim if succeeds { is_safe_from_printing(file) }
+
+  is_printed_to = {
+    io.stat(file.path())?.kind == :file and io.is_same_file(standard_output, file.path())
+  } catch e {
+    fail Failure { exit_code: cannot_start, message: "{e}" }
+  }
+
+  if is_printed_to {
+    fail Failure {
+      exit_code: cannot_start,
+      message: "what's printed can't go to the same file as {file.text()}",
+    }
   }
 }
 
