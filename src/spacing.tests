@@ -190,3 +190,18 @@ test "an accent shares the adjustment of a reference that had to be opened" {
   )
   expect job.adjustment(0, 0) == 5 and job.adjustment(2, 2) == 5 and job.adjustment(0, 2) == 5
 }
+
+test "carons that collide with tall letters share a class, in a font that's otherwise well spaced" {
+  (size, is_accented) = ("width 30 left 1 top", each(false, true))
+  var font_file = "em 100\npixel 10\n"
+  for i in 0..12 { font_file.add("glyph n{i} {size} 1\n#\n") }
+  for i in 0..4 {
+    font_file.add("glyph l{i} {size} 4\n#\n#\n#\n#\n")
+    base = if is_accented { "l{i}" } else { "none" }
+    font_file.add("glyph ľ{i} {size} 4 base {base}\n#.#\n#..\n#..\n#..\n")
+  }
+
+  text = Job.of(font_file, "clearance 5\nreference n0 n0").table_text
+  expect text.lines().filter(line => line.starts_with("class") or line.starts_with("pair"))
+    == ["class ľ0 l0 5"]
+}
