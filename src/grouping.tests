@@ -45,16 +45,42 @@ test "the table is never longer than a list of the pairs that need adjusting" (s
     <= unpacked(wanted).sum(row => row.count(goal => not goal.allows(0)))
 }
 
-fn expect_plain_classes<T: Lane>(glyph_count: Int, scale: Int) {
-  wanted = any_goals<T>(glyph_count, scale)
+fn any_bases(glyph_count: Int) -> List<GlyphId> {
   var bases = each_alone(glyph_count)
   for id in 0..glyph_count {
     base = between(0, glyph_count - 1)
     if between(0, 3) == 0 and bases.count(other => other == id) == 1 { bases[id] = bases[base] }
   }
 
+  bases
+}
+
+fn any_classes(glyph_count: Int) -> Classes {
   most = between(0, glyph_count)
-  seconds = Classes.of(bases.map(_ => Size(between(0, most))))
+  Classes.of(List.filled_by(glyph_count, _ => Size(between(0, most))))
+}
+
+test "glyphs of a few kinds take at most an entry for each pair of kinds that needs one" (
+  size: u8,
+) {
+  (count, rarity, tolerance) = (1 + size % 70, between(0, 9), between(0, 5))
+  (firsts, seconds) = (any_classes(count), any_classes(count))
+  needs = firsts.members.map(_ => {
+    seconds.members.map(_ => if between(0, rarity) == 0 { between(-5, 5) * 10 } else { 0 })
+  })
+
+  wanted = goals_of<i16>(count, tolerance, (first, second) => {
+    need = needs[firsts.class_of[first]][seconds.class_of[second]]
+    about(if need == 0 { between(-tolerance, tolerance) } else { need }, tolerance)
+  })
+
+  expect entry_count(compress(wanted, any_bases(count), any_classes(count)))
+    <= needs.sum(row => row.count(need => need != 0))
+}
+
+fn expect_plain_classes<T: Lane>(glyph_count: Int, scale: Int) {
+  wanted = any_goals<T>(glyph_count, scale)
+  (bases, seconds) = (any_bases(glyph_count), any_classes(glyph_count))
   expected = plain.compress(unpacked(wanted), bases, seconds.class_of)
   packed = compress(wanted, bases, seconds)
   expect packed.firsts.class_of == expected.firsts and packed.seconds.class_of == expected.seconds
