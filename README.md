@@ -110,10 +110,11 @@ empties before the run starts, or that you redirect the warnings to.
 - How `measure` prints its numbers, the warnings, the proof sheet, and that it can't replace the
   table.
 - Which classes are chosen. They, and the pairs on the proof sheet, are exactly those of the plain
-  version in src/plain.tests. The table is short, but isn't always the shortest possible.
+  version in src/plain.tests. The table is never longer than if only glyphs that need exactly the
+  same adjustments were grouped, but it isn't always the shortest possible.
 - That no input makes the program panic, up to the ends of what fits in 16 and in 32 bits.
 - The built program's vector instructions. On a font of 1,500 glyphs, 16,500 pairs are measured row
-  by row, every pair's adjustment is checked, and it writes what it did before it was tuned.
+  by row, every pair's adjustment is checked, and the output is compared with a recorded one.
 
 **Checked at run time:** that the classes cover the font, and any index or arithmetic that isn't
 proved safe. If one of those fails, the program stops with a panic.

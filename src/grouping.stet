@@ -6,6 +6,7 @@ import ./kerning { Classes, Table }
 import ./lanes { Lane }
 import ./packing { Draft }
 import ./regrouping { found_classes, move_glyphs }
+import ./twins { Twins }
 
 // Groups each side in turn given the other side's classes, beginning from `seconds`. Then it moves
 // glyphs between the classes that it found.
@@ -14,7 +15,24 @@ import ./regrouping { found_classes, move_glyphs }
 pub fn compress<T: Lane>(wanted: Goals<T>, bases: [GlyphId], seconds: Classes) -> Table<T> {
   claim packing.meets(result, wanted)
 
-  shorten(group_afresh(wanted, bases, seconds), last => improve(wanted, bases, last)).finish(wanted)
+  found = refine(wanted, bases, group_afresh(wanted, bases, seconds))
+
+  // Where most pairs can stay at 0, so can every cell of a few huge classes, and then no single
+  // glyph gains by leaving its class. Beginning again from the twins gets past that.
+  alike = twins.find(wanted)
+  best = if alike.entries < found.entries { group_twins(wanted, bases, alike) } else { found }
+  best.finish(wanted)
+}
+
+// The result has no more entries than the twins' own classes need.
+fn group_twins<T: Lane>(wanted: Goals<T>, bases: [GlyphId], alike: Twins) -> Draft<T> {
+  merged = packing.draft(wanted, alike.firsts, alike.seconds)
+  regrouped = group_afresh(wanted, bases, alike.seconds)
+  refine(wanted, bases, if regrouped.entries < merged.entries { regrouped } else { merged })
+}
+
+fn refine<T: Lane>(wanted: Goals<T>, bases: [GlyphId], take start: Draft<T>) -> Draft<T> {
+  shorten(start, last => improve(wanted, bases, last))
 }
 
 // Takes proposals for as long as each saves enough.

@@ -91,12 +91,34 @@ pub fn solve(face: Font, measured: List<List<Measure>>, wishes: Rules) -> Table 
 
 pub fn compress(wanted: Goals, bases: [GlyphId], seconds: [Size]) -> Table {
   columns = List.filled_by(wanted.size, second => wanted.map(row => row[second]))
-  grouped = shorten(
-    group_afresh(wanted, columns, bases, seconds),
-    last => group_afresh(wanted, columns, bases, last.seconds),
-  )
+  found = refine(wanted, columns, bases, group(wanted, columns, bases, seconds))
 
-  shorten(grouped, last => {
+  (first_twins, second_twins) = (twins_of(wanted), twins_of(columns))
+  needed = members_of(first_twins).sum(rows => {
+    members_of(second_twins).count(others => not wanted[rows[0]][others[0]].allows(0))
+  })
+
+  if found.entry_count() <= needed { return found }
+  merged = pack(wanted, first_twins, second_twins)
+  regrouped = group(wanted, columns, bases, second_twins)
+  start = if regrouped.entry_count() < merged.entry_count() { regrouped } else { merged }
+  refine(wanted, columns, bases, start)
+}
+
+fn twins_of(lines: Goals) -> Classes {
+  needs = lines.map(line => line.map(goal => if goal.allows(0) { 0 } else { goal.ideal }))
+  numbered(needs.map(line => Size(needs.find(line) else panic("it's in the list"))))
+}
+
+fn group(rows: Goals, columns: Goals, bases: [GlyphId], seconds: [Size]) -> Table {
+  shorten(
+    group_afresh(rows, columns, bases, seconds),
+    last => group_afresh(rows, columns, bases, last.seconds),
+  )
+}
+
+fn refine(wanted: Goals, columns: Goals, bases: [GlyphId], take start: Table) -> Table {
+  shorten(start, last => {
     rows = last.cells.map(row => last.seconds.map(class => row[class]))
     firsts = regroup(wanted, bases, last.seconds, rows)
     cells = pack(wanted, firsts, last.seconds).cells
