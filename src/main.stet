@@ -149,8 +149,15 @@ fn draw_proof<T: Lane>(ruler: Ruler<T>, wishes: Rules, solution: Solution<T>, mo
 }
 
 fn measure_all(font_file: cli.File, rules_file: cli.File) {
-  claim before io.with_stdout(_) {
+  claim before print_measures(_) {
     is_safe_from_printing(font_file) and is_safe_from_printing(rules_file)
+  }
+
+  // The pairs are measured with the clearance and the depth that were read.
+  claim before Ruler.new(_, clearance, depth) {
+    any read_inputs(_, _) returned (_, given) {
+      clearance == given.clearance and depth == given.depth
+    }
   }
 
   (face, wishes) = read_inputs(font_file, rules_file)
