@@ -9,6 +9,11 @@
   take the locked value where it's clear, and more room where it isn't.
 - **Which file formats do the typesetters use?** The spec names none, so the font, the rules and
   the table are plain text of this program's own.
+- **Should a font file have to say where it ends?** Here it doesn't, so one that's cut short at the
+  end of a row is spaced without a warning, as if the missing rows and glyphs weren't in the font.
+  An `end` line would catch that, but every existing file would need one.
+- **Should a sample word be red if a locked pair in it is under the clearance?** Here it's black, as
+  teď? is in the example. The pair is only red among the locks.
 
 ## Rules that must always hold
 1. Every pair's gap, in whole font units, is exactly what a plain calculation on the bitmaps gives.

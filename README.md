@@ -14,7 +14,7 @@ default), without and with the table. `measure` prints every pair's gap, the hei
 glyphs have ink, and the white space between them in square font units.
 
 The exit code is 1 for a mistake in a file, 2 for a wrong command line or a file that can't be
-read, and 3 if output couldn't be written.
+read or isn't UTF-8, and 3 if output couldn't be written.
 
 ## The files
 All are UTF-8 text. In your two, a line that begins with `//` is a comment.
@@ -91,16 +91,17 @@ Usually a pair takes 16 bits. The same code runs on 32, at about twice the time 
 - A table is only refused if there's no reference, or one has no ink at the same height.
 - The text that's handed over to be saved is exactly that table's lines (src/wording.stet), and
   looking a pair up in those lines, as described above, gives its adjustment.
-- 16 bits are only used if every pair's numbers fit, and any font and rules fit in 32.
+- 16 bits are only used if the glyphs' edges and the rules' numbers fit, and they always fit in 32.
 - Only `space` saves a file, and it first reads both inputs.
 - No table, proof sheet or measures are saved or printed until the system has confirmed that they
-  won't go into either input. The code that loads a font can only read (package.stet).
+  won't go into either input file. The code that loads a font can only read (package.stet).
 
 **Where the proofs stop.** They begin with the glyphs, bases and rules in memory, and end at the one
-call in src/listing.stet that hands over the text. They don't say that a run finishes, and one that
-panics isn't covered. They take the system's word about which files are the same, so they don't
-cover a file that's moved or linked during a run. Nothing protects a file that the shell's `>`
-empties before the run starts, or that you redirect the warnings to.
+call in src/listing.stet that hands over the text. They're about pairs, so in ď.¹ they say nothing
+of the caron and the footnote mark. They don't say that a run finishes, and one that panics isn't
+covered. They take the system's word about which files are the same, so they don't cover a file
+that's moved or linked during a run. Nothing protects a file that the shell's `>` empties before the
+run starts, or that you redirect the warnings to.
 
 **Only tested:**
 - Reading your files: that the pixels, locks and other numbers are the ones that you wrote, finding
