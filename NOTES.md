@@ -1,31 +1,23 @@
 # Notes
 
 ## Open questions
-- **Is a gap only measured straight across?** The spec doesn't say. An accent can touch a footnote
-  mark that's one row higher, so ink in rows less than the clearance apart counts too.
-- **Does an accented letter have to share its base letter's adjustment wherever it can?** The spec
-  only says where it may not. Here it does share, exactly, unless the font file says `base none`.
-- **Does a lock on a base pair free its accented pairs from the clearance?** Here it doesn't. They
-  take the locked value where it's clear, and more room where it isn't.
-- **Which file formats do the typesetters use?** The spec names none, so the font, the rules and
-  the table are plain text of this program's own.
-- **Should a font file have to say where it ends?** Here it doesn't, so one that's cut short at the
-  end of a row is spaced without a warning, as if the missing rows and glyphs weren't in the font.
-  An `end` line would catch that, but every existing file would need one.
 - **Should a sample word be red if a locked pair in it is under the clearance?** Here it's black, as
   teď? is in the example. The pair is only red among the locks.
 
 ## Rules that must always hold
 1. Every pair's gap, in whole font units, is exactly what a plain calculation on the bitmaps gives.
-2. With the finished table, no pair is closer than the clearance, unless I locked that pair.
+2. With the finished table, no pair is closer than the clearance, across or diagonally, unless I
+   locked that pair. A lock on a base pair doesn't free its accented pairs.
 3. A pair that I locked gets exactly the adjustment that I gave it.
-4. An accented letter shares its base letter's adjustment only where the clearance survives.
+4. An accented pair shares its base pair's adjustment exactly, wherever that's clear, and nowhere
+   else. One that I locked or gave as a reference keeps its own.
 5. Grouping never moves a pair further than my tolerance from the adjustment derived for it.
 6. A mistake in my files is reported, and a run never overwrites those files.
 
 ## Other rules
 - Only neighbors are compared. In ď.¹ or across a space, the caron isn't measured against the third
   glyph.
+- The font and the rules are plain text, with no `end` line.
 - Every glyph is kept clear of its neighbors, so combining marks and joining letters should be left
   out of the font or locked. Figures are adjusted like letters.
 - A pair with no ink at nearby heights has no gap, and only grouping or its base pair can move it.

@@ -35,6 +35,8 @@ All are UTF-8 text. In your two, a line that begins with `//` is a comment.
 top left corner. A name is any word, and a space is a glyph with no rows. As in OpenType,
 coordinates go up to 32,767 font units. An accented letter's base is found by Unicode, if the font
 has it. To choose one, end the line with `base l`, or with `base none` to space it by its own shape.
+There's no `end` line, so a font that's cut short at the end of a row isn't noticed. It's spaced as
+if the missing rows and glyphs weren't in it.
 
 **The rules** have a line for each of these. Numbers are in font units.
 
