@@ -63,6 +63,48 @@ test "space prints the table, or saves it" with scenarios {
   })
 }
 
+// Four carons meet four tall letters, and need from 101 to 110 units. No two are exactly alike.
+const carons_file = """
+  em 1000
+  pixel 2
+  glyph n width 500 left 100 top 100\n#
+  glyph ď width 500 left 299 top 350 base none\n#
+  glyph ť width 501 left 299 top 350 base none\n#
+  glyph ľ width 502 left 299 top 350 base none\n#
+  glyph Ľ width 503 left 299 top 350 base none\n#
+  glyph b width 500 left 20 top 350\n#
+  glyph h width 500 left 21 top 350\n#
+  glyph k width 500 left 22 top 350\n#
+  glyph l width 500 left 23 top 350\n#
+
+  """
+
+const collisions_file = "clearance 50\nlimit 0\ntolerance 20\nreference n n\n"
+
+test "collisions that are alike within the tolerance share a class line" with scenarios {
+  var more = ""
+  for name in "a c e o m r s u v x z".words() {
+    more.add("glyph {name} width 500 left 100 top 100\n#\n")
+  }
+
+  for i, name in ["¹", "²", "³"] {
+    more.add("glyph {name} width 500 left {50 + i} top 350\n#\n")
+  }
+
+  with_tool(() => {
+    (more_glyphs, more_rules, counts) = each(
+      ("", "", "class pairs: 1, exceptions: 0"),
+      (more[..], "", "class pairs: 2, exceptions: 0"),
+      ("", "lock ď b 70", "class pairs: 1, exceptions: 1"),
+    )
+
+    write_file("font", "{carons_file}{more_glyphs}")
+    write_file("rules", "{collisions_file}{more_rules}")
+    outcome = run_command("space font rules --table out")
+    expect outcome.exit_code == 0 and outcome.stderr.ends_with("{counts}\n")
+  })
+}
+
 test "space saves a proof sheet if it's asked to" with scenarios {
   with_tool(() => {
     expect run_command("space font rules --proof proof.svg").stdout.ends_with("pair ¹ ¹ 10\n")
