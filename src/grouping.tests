@@ -78,6 +78,31 @@ test "glyphs of a few kinds take at most an entry for each pair of kinds that ne
     <= needs.sum(row => row.count(need => need != 0))
 }
 
+// One value suits all the pairs of two kinds, though each pair has a goal of its own. Different
+// values are too far apart for one goal to allow both. Returns how many of the values aren't 0.
+fn noisy_kinds(firsts: Classes, seconds: Classes, rarity: Int) -> (Goals<i16>, Int) {
+  tolerance = between(1, 10)
+  needs = firsts.members.map(_ => {
+    seconds.members.map(_ => {
+      if between(0, rarity) == 0 { between(-5, 5) * (4 * tolerance + 1) } else { 0 }
+    })
+  })
+
+  wanted = goals_of<i16>(firsts.class_of.size, tolerance, (first, second) => {
+    need = needs[firsts.class_of[first]][seconds.class_of[second]]
+    (wish, least) = (need + between(-tolerance, tolerance), need - between(0, 3 * tolerance))
+    goals.about(i16(wish), i16(least), i16(tolerance))
+  })
+
+  (wanted, needs.sum(row => row.count(need => need != 0)))
+}
+
+test "so do kinds whose glyphs are only alike within the tolerance" (size: u8) {
+  count = 1 + size % 70
+  (wanted, needed) = noisy_kinds(any_classes(count), any_classes(count), between(0, 9))
+  expect entry_count(compress(wanted, any_bases(count), any_classes(count))) <= needed
+}
+
 fn expect_plain_classes<T: Lane>(glyph_count: Int, scale: Int) {
   wanted = any_goals<T>(glyph_count, scale)
   (bases, seconds) = (any_bases(glyph_count), any_classes(glyph_count))
