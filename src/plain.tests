@@ -110,6 +110,92 @@ fn twins_of(lines: Goals) -> Classes {
   numbered(needs.map(line => Size(needs.find(line) else panic("it's in the list"))))
 }
 
+data Cell { needs: Int, misses: Int, low: i32, high: i32 }
+
+// A class, with a cell for each class on the other side.
+data Group { members: List<GlyphId>, cells: List<Cell> }
+
+fn Group.entries(self) -> Int { @cells.sum(cell => min(cell.needs, 1 + cell.misses)) }
+
+pub fn merge(
+  wanted: Goals,
+  firsts: [Size],
+  seconds: [Size],
+  batch_size: Size,
+) -> (Classes, Classes) {
+  var lines = copy wanted, others = members_of(seconds)
+  var groups = members_of(firsts).map(members => {
+    Group { members, cells: others.map(theirs => first_pair_cell(lines, members, theirs)) }
+  })
+
+  for percent in [100, 100, 75, 75, 50, 50, 25, 25, 0, 0] {
+    batches = groups.sorted_by(one => one.entries())
+    merged = batches.chunks(batch_size)
+      .list()
+      .flat_map(batch => merge_batch(lines, batch, others, percent))
+    groups = List.filled_by(others.size, i => {
+      Group { members: others[i], cells: merged.map(one => one.cells[i]) }
+    })
+
+    others = merged.map(one => one.members)
+    lines = List.filled_by(lines.size, other => lines.map(line => line[other]))
+  }
+
+  (classes_of(groups.map(one => one.members)), classes_of(others))
+}
+
+fn first_pair_cell(lines: Goals, members: [GlyphId], theirs: [GlyphId]) -> Cell {
+  goal = lines[members[0]][theirs[0]]
+  needs = if goal.allows(0) { 0 } else { members.size * theirs.size }
+  Cell { needs, misses: 0, low: goal.low, high: goal.high }
+}
+
+fn merge_batch(lines: Goals, batch: [Group], others: [List<GlyphId>], percent: Int) -> List<Group> {
+  var hosts = List<Group>()
+  for guest in batch {
+    unions = hosts.map(host => united(lines, host, guest, others))
+    saved =
+      List.filled_by(hosts.size, i => hosts[i].entries() + guest.entries() - unions[i].entries())
+    best = saved.find_max_by(count => count)
+    if best is some(i) and saved[i] > 0 and saved[i] * 100 >= guest.entries() * percent {
+      hosts[i] = unions[i]
+    } else {
+      hosts.push(guest)
+    }
+  }
+
+  hosts
+}
+
+fn united(lines: Goals, host: Group, guest: Group, others: [List<GlyphId>]) -> Group {
+  cells = List.filled_by(others.size, i => {
+    (a, b) = (host.cells[i], guest.cells[i])
+    needs = a.needs + b.needs
+    if needs == 0 { return first_pair_cell(lines, host.members, others[i]) }
+    if a.low <= b.high and b.low <= a.high {
+      return Cell {
+        needs,
+        misses: a.misses + b.misses,
+        low: max(a.low, b.low),
+        high: min(a.high, b.high),
+      }
+    }
+
+    suited_a = host.members.size * others[i].size - a.misses
+    suited_b = guest.members.size * others[i].size - b.misses
+    misses = (host.members.size + guest.members.size) * others[i].size - max(suited_a, suited_b)
+    if suited_a >= suited_b { Cell { ..a, needs, misses } } else { Cell { ..b, needs, misses } }
+  })
+
+  Group { members: host.members + guest.members, cells }
+}
+
+fn classes_of(groups: [List<GlyphId>]) -> Classes {
+  numbered(List.filled_by(groups.sum(members => members.size), glyph => {
+    Size(groups.find_where(members => members.has(glyph)) else panic("it's in a class"))
+  }))
+}
+
 fn group(rows: Goals, columns: Goals, bases: [GlyphId], seconds: [Size]) -> Table {
   shorten(
     group_afresh(rows, columns, bases, seconds),
