@@ -70,11 +70,14 @@ of its two classes, or else it's 0. A positive one adds room.
    opened as far as the clearance needs.
 4. An accented pair takes its base pair's final adjustment if that keeps the clearance, and is
    otherwise opened until it does.
-5. Glyphs that behave alike are grouped, and a pair that its classes don't suit is an exception.
+5. Glyphs whose needs are alike within the `tolerance` are grouped, even if most pairs need nothing,
+   as with `limit 0`. A pair that its classes don't suit is an exception. The table is short, but
+   it isn't always the shortest possible.
 
 ## Speed
 On four cores, a font of 3,000 glyphs at 128 pixels to the em (22 MB, 9 million pairs) takes about
 0.13 s and 45 MB. `bench/make_load.py` renders four such fonts, and `bench/time_load.py` times them.
+With `limit 0` it takes about twice as long, since classes are then also found by merging glyphs.
 
 Usually a pair takes 16 bits. The same code runs on 32, at about twice the time and memory, if the
 `tolerance` is over 63, the `depth` over 1,000 or the `limit` over 255, as it is by default from
@@ -114,7 +117,8 @@ run starts, or that you redirect the warnings to.
   table.
 - Which classes are chosen. They, and the pairs on the proof sheet, are exactly those of the plain
   version in src/plain.tests. The table is never longer than if only glyphs that need exactly the
-  same adjustments were grouped, but it isn't always the shortest possible.
+  same adjustments were grouped. Nor, in fonts of up to 70 glyphs, than if distinct kinds of glyphs
+  that are alike within the tolerance were.
 - That no input makes the program panic, up to the ends of what fits in 16 and in 32 bits.
 - The built program's vector instructions. On a font of 1,500 glyphs, 16,500 pairs are measured row
   by row, every pair's adjustment is checked, and the output is compared with a recorded one.

@@ -4,6 +4,7 @@ import ./font { GlyphId }
 import ./goals { Goals }
 import ./kerning { Classes, Table }
 import ./lanes { Lane }
+import ./merging
 import ./packing { Draft }
 import ./regrouping { found_classes, move_glyphs }
 import ./twins { Twins }
@@ -18,17 +19,33 @@ pub fn compress<T: Lane>(wanted: Goals<T>, bases: [GlyphId], seconds: Classes) -
   found = refine(wanted, bases, group_afresh(wanted, bases, seconds))
 
   // Where most pairs can stay at 0, so can every cell of a few huge classes, and then no single
-  // glyph gains by leaving its class. Beginning again from the twins gets past that.
+  // glyph gains by leaving its class. Merging small classes into larger ones gets past that.
   alike = twins.find(wanted)
-  best = if alike.entries < found.entries { group_twins(wanted, bases, alike) } else { found }
+  if not is_worth_merging(found, alike) { return found.finish(wanted) }
+  merged = refine(wanted, bases, merge_twins(wanted, alike))
+  best = if merged.entries < found.entries { merged } else { found }
   best.finish(wanted)
 }
 
-// The result has no more entries than the twins' own classes need.
-fn group_twins<T: Lane>(wanted: Goals<T>, bases: [GlyphId], alike: Twins) -> Draft<T> {
-  merged = packing.draft(wanted, alike.firsts, alike.seconds)
-  regrouped = group_afresh(wanted, bases, alike.seconds)
-  refine(wanted, bases, if regrouped.entries < merged.entries { regrouped } else { merged })
+// Merging takes time for each of the twins' entries. So it's tried where those are few, where it's
+// sure to help, and where the table has far more entries than its classes have cells.
+fn is_worth_merging<T: Lane>(found: Draft<T>, alike: Twins) -> Bool {
+  cells = found.firsts.members.size * found.seconds.members.size
+  alike.entries <= few_entries * found.firsts.class_of.size
+    or alike.entries < found.entries
+    or alike.entries < 4 * (found.entries - cells)
+}
+
+// This many for each glyph take little time to merge. Any font of 256 glyphs has fewer, if most of
+// its pairs need nothing.
+const few_entries = 128
+
+// The result has no more entries than the twins' own classes need, even if merging misjudged.
+fn merge_twins<T: Lane>(wanted: Goals<T>, alike: Twins) -> Draft<T> {
+  (firsts, seconds) = merging.merge(wanted, alike.firsts, alike.seconds)
+  merged = packing.draft(wanted, firsts, seconds)
+  if merged.entries <= alike.entries { return merged }
+  packing.draft(wanted, alike.firsts, alike.seconds)
 }
 
 fn refine<T: Lane>(wanted: Goals<T>, bases: [GlyphId], take start: Draft<T>) -> Draft<T> {

@@ -103,6 +103,31 @@ test "so do kinds whose glyphs are only alike within the tolerance" (size: u8) {
   expect entry_count(compress(wanted, any_bases(count), any_classes(count))) <= needed
 }
 
+test "classes don't collapse in a large font, where each glyph has many needs" {
+  // There are 12 kinds on each side, and a third of their pairs have needs. No glyph has a twin.
+  wanted = goals_of<i16>(4 * few_entries, 5, (first, second) => {
+    (a, b) = (first % 12, second % 12)
+    need = if (a + b) % 3 == 0 { 20 * (1 + (a + 5 * b) % 11) } else { 0 }
+    about(need + first * second % 1009 % 11 - 5, 5)
+  })
+
+  expect twins.find(wanted).entries > few_entries * wanted.codes.width
+  expect entry_count(compressed(wanted)) <= 12 * 12 / 3
+}
+
+test "twins stay apart if their first member made a merge look better than it is" {
+  // Glyphs 0 to 2 are twins, but only glyph 0 could take the others' 54.
+  wanted = goals_of<i16>(6, 5, (first, _) => {
+    if first == 0 {
+      about(50, 5)
+    } else {
+      goals.exactly(i16(if first < 3 { 50 } else { 54 }))
+    }
+  })
+
+  expect merge_twins(wanted, twins.find(wanted)).entries == 2
+}
+
 fn expect_plain_classes<T: Lane>(glyph_count: Int, scale: Int) {
   wanted = any_goals<T>(glyph_count, scale)
   (bases, seconds) = (any_bases(glyph_count), any_classes(glyph_count))

@@ -98,11 +98,17 @@ pub fn compress(wanted: Goals, bases: [GlyphId], seconds: [Size]) -> Table {
     members_of(second_twins).count(others => not wanted[rows[0]][others[0]].allows(0))
   })
 
-  if found.entry_count() <= needed { return found }
-  merged = pack(wanted, first_twins, second_twins)
-  regrouped = group(wanted, columns, bases, second_twins)
-  start = if regrouped.entry_count() < merged.entry_count() { regrouped } else { merged }
-  refine(wanted, columns, bases, start)
+  cells = members_of(found.firsts).size * members_of(found.seconds).size
+  is_tried = needed <= 128 * wanted.size
+    or needed < found.entry_count()
+    or needed < 4 * (found.entry_count() - cells)
+  if not is_tried { return found }
+
+  (firsts, merged_seconds) = merge(wanted, first_twins, second_twins, 256)
+  var start = pack(wanted, firsts, merged_seconds)
+  if start.entry_count() > needed { start = pack(wanted, first_twins, second_twins) }
+  merged = refine(wanted, columns, bases, start)
+  if merged.entry_count() < found.entry_count() { merged } else { found }
 }
 
 fn twins_of(lines: Goals) -> Classes {

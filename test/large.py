@@ -110,14 +110,15 @@ def digest(more_rules):
         return hashlib.sha256("\n".join(lines).encode() + proof.read()).hexdigest()[:16]
 
 
-# All but the last came from the program as it was before it was tuned, which went a pair at a time
-# like src/plain.tests. Only a font this large has more classes than the search has keys for.
+# The first two came from the program as it was before it was tuned, which went a pair at a time
+# like src/plain.tests. Only a font this large has more classes than the search has keys for. In the
+# rest, classes are merged in several batches.
 for more_rules, expected in [
     ("", "f685a8bd1b761490"),
     ("tolerance 0", "ef847e53a93a79a9"),
-    ("tolerance 63", "a40d432d707614d7"),  # the most that fits in 16-bit lanes
-    ("tolerance 64\nlimit 900", "f43fd125cf654915"),
-    ("limit 0", "e35684385a50c3fd"),
-    ("tolerance 900", "159edd702be709ce"),  # a few huge classes, which are found from the twins
+    ("tolerance 63", "140d66d6dc9d59e7"),  # the most that fits in 16-bit lanes
+    ("tolerance 64\nlimit 900", "b362d126133726b6"),
+    ("limit 0", "6e47ae5005aae64f"),
+    ("tolerance 900", "b2e06cad58e9300e"),  # a few huge classes
 ]:
     assert digest(more_rules) == expected, more_rules
