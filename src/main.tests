@@ -140,6 +140,23 @@ test "the table stays if the proof sheet can't be saved" with scenarios {
   })
 }
 
+const tight_lock_report = """
+  warning: ď b is locked at a gap of 10, under the clearance
+  glyphs: 9, classes: 2 by 2, class pairs: 1, exceptions: 1
+
+  """
+
+test "a table comes with its warnings if the proof sheet can't be saved" with scenarios {
+  with_tool(() => {
+    write_file("font", carons_file)
+    write_file("rules", "{collisions_file}lock ď b 70")
+    outcome = run_command("space font rules {each("--table out ", "")}--proof missing/a.svg")
+    expect outcome.exit_code == 3
+    expect outcome.stderr
+      == "{tight_lock_report}accent-spacing: \"missing/a.svg\": no such file or folder\n"
+  })
+}
+
 test "an input is never overwritten, and a failed save is reported" with scenarios {
   with_tool(() => {
     input = each("font", "rules")

@@ -21,6 +21,7 @@ expect_code() {
 expect_line table 'pair ď k 161'
 expect_line table 'pair ď ¹ 97'
 expect_line messages 'warning: ď ? is locked at a gap of 31, under the clearance'
+cp messages report
 python3 -c 'import xml.dom.minidom; xml.dom.minidom.parse("proof.svg")'
 
 "$PROGRAM" measure czech.font czech.rules | cut -f 1-3 | tr '\t' ' ' > gaps
@@ -44,9 +45,11 @@ done
 expect_code 2 "$PROGRAM" space czech.font soft --table czech.rules
 
 # The proof sheet can't replace the table by a link that leads nowhere until the table is saved.
+# The table's warnings and summary come before the refusal.
 ln -s new.table early
 expect_code 2 "$PROGRAM" space czech.font czech.rules --table new.table --proof early
 cmp table new.table
+{ cat report; echo 'accent-spacing: early would overwrite new.table'; } | diff - messages
 
 # What's printed is an output too, so it can't go into an input, or be replaced by the proof sheet.
 for command in space measure; do
