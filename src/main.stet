@@ -55,6 +55,13 @@ spec fn is_safe_from_printing(file: cli.File) -> Bool {
     or any io.stat(path) returned found { path == file.path() and found?.kind != :file }
 }
 
+// Whether all the warnings that were found have been given, and the summary too.
+spec fn has_reported<T: Lane>() -> Bool {
+  (any report.warnings<T>(_, _) returned found {
+    every warning in found { io.print_error("warning: {warning}") called }
+  }) and any report.summary<T>(_) returned line { io.print_error(line) called }
+}
+
 fn main() -> u8 {
   options = cli.read<Options>("accent-spacing") catch e { return cli.report(e) }
   run(options.command) catch Failure(failure) {
@@ -122,6 +129,12 @@ fn write_outputs<T: Lane>(ruler: Ruler<T>, wishes: Rules, outputs: Outputs) {
   }
 
   claim if succeeds { listing.write_table returned _ }
+
+  // Once anything is written, its warnings and summary are given, before any other file is tried.
+  claim not write returned _ or has_reported<T>()
+  claim before write(_, _) {
+    if write returned _ { has_reported<T>() }
+  }
 
   solution = spacing.solve(ruler, wishes)
 

@@ -157,6 +157,22 @@ test "a table comes with its warnings if the proof sheet can't be saved" with sc
   })
 }
 
+test "wherever the disk fails, the warnings are given just if the table is there" with scenarios {
+  with_tool(() => {
+    write_file("font", carons_file)
+    write_file("rules", "{collisions_file}lock ď b 70")
+    text = run_command("space font rules").stdout
+    if each(false, true) { write_file("out", "old table") }
+
+    changes = each(0..16)
+    scenarios.main_host().edit_disk(disk => { disk.failing_changes = [changes] })
+    outcome = run_command("space font rules --table out --proof proof.svg")
+    given = if read_file("out") == text { tight_lock_report } else { "" }
+    expect outcome.stderr.strip_prefix(given) is some(rest)
+      and if outcome.exit_code == 0 { rest == "" } else { rest.starts_with("accent-spacing: ") }
+  })
+}
+
 test "an input is never overwritten, and a failed save is reported" with scenarios {
   with_tool(() => {
     input = each("font", "rules")
