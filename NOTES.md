@@ -13,6 +13,7 @@
    else. One that I locked or gave as a reference keeps its own.
 5. Grouping never moves a pair further than my tolerance from the adjustment derived for it.
 6. A mistake in my files is reported, and a run never overwrites those files.
+7. Whenever I get a whole table, saved or printed, I get its warnings and its summary line.
 
 ## Other rules
 - Only neighbors are compared. In ď.¹ or across a space, the caron isn't measured against the third
@@ -30,5 +31,8 @@
 - Names are compared in Unicode's composed form (NFC), and are written that way.
 - The proof sheet shows one pair from each pair of classes, for each kind of change.
 - The table is saved before the proof sheet, and stays if that can't be saved, or would replace it.
+  The message about that comes after the table's warnings and summary.
+- If a save fails once the new table is in place, the warnings and the summary come before the
+  error. A table that wasn't saved has neither.
 - A run that would print is refused if its standard output is redirected to an input or to the proof
   sheet's file.

@@ -98,6 +98,9 @@ Usually a pair takes 16 bits. The same code runs on 32, at about twice the time 
   looking a pair up in those lines, as described above, gives its adjustment.
 - 16 bits are only used if the glyphs' edges and the rules' numbers fit, and they always fit in 32.
 - Only `space` saves a file, and it first reads both inputs.
+- Once the table has been saved or printed without an error, the warnings that were found and the
+  summary line are sent to standard error. That's before the proof sheet is saved, and even if it
+  can't be.
 - No table, proof sheet or measures are saved or printed until the system has confirmed that they
   won't go into either input file. The code that loads a font can only read (package.stet).
 
@@ -113,8 +116,8 @@ run starts, or that you redirect the warnings to.
   each letter's base, and reporting each mistake with its line.
 - Saving the text, and that it splits back into its lines and names. The tests read it as a
   typesetter would.
-- How `measure` prints its numbers, the warnings, the proof sheet, and that it can't replace the
-  table.
+- How `measure` prints its numbers, the proof sheet, and that it can't replace the table.
+- Finding the warnings, and giving them if a save fails once the new table is in place.
 - Which classes are chosen. They, and the pairs on the proof sheet, are exactly those of the plain
   version in src/plain.tests. The table is never longer than if only glyphs that need exactly the
   same adjustments were grouped. Nor, in fonts of up to 70 glyphs, than if distinct kinds of glyphs

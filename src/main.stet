@@ -5,6 +5,7 @@ import parallel
 import system
 import tasks
 import ./font { Font }
+import ./kerning { Table }
 import ./lanes { Lane, lanes }
 import ./lines { Mistake }
 import ./listing
@@ -137,6 +138,7 @@ fn write_outputs<T: Lane>(ruler: Ruler<T>, wishes: Rules, outputs: Outputs) {
   }
 
   solution = spacing.solve(ruler, wishes)
+  earlier_table = identity_of(outputs.table)
 
   // The last task starts first, so the proof sheet is drawn while the table waits for the disk.
   (picture, _) = tasks.all(
@@ -144,16 +146,37 @@ fn write_outputs<T: Lane>(ruler: Ruler<T>, wishes: Rules, outputs: Outputs) {
     () => write(outputs.table, add => {
       _ = listing.write_table(ruler.face, solution.packed, add)
     }),
-  )
+  ) catch Failure(failure) {
+    // A save can still fail once the new table is in place, while it waits for the disk.
+    if identity_of(outputs.table) != earlier_table { give_report(ruler, wishes, solution.packed) }
+    fail failure
+  }
 
+  give_report(ruler, wishes, solution.packed)
   if outputs.proof is some(sheet_file) and picture is some(svg) {
     // A link to a new table can only be followed now that the table is there.
     refuse_overwriting([], outputs)
     write(sheet_file, add => add(svg))
   }
+}
 
-  for warning in report.warnings(ruler, wishes) { io.print_error("warning: {warning}") }
-  io.print_error(report.summary(solution.packed))
+fn give_report<T: Lane>(ruler: Ruler<T>, wishes: Rules, packed: Table<T>) {
+  claim has_reported<T>()
+
+  warnings = report.warnings(ruler, wishes)
+  for i, warning in warnings {
+    invariant every j in 0..i { io.print_error("warning: {warnings[j]}") called }
+
+    io.print_error("warning: {warning}")
+  }
+
+  io.print_error(report.summary(packed))
+}
+
+// Saving gives a file a new identity. It has none if it can't be found.
+fn identity_of(file: cli.File?) -> (Int, Int)? {
+  found = try (io.stat((try file).path()) catch _ { none })
+  (found.device, found.inode)
 }
 
 fn draw_proof<T: Lane>(ruler: Ruler<T>, wishes: Rules, solution: Solution<T>, most: Size) -> Text {
