@@ -223,3 +223,28 @@ pub fn any_family(glyph_count: Int, scale: Int) -> (Text, Text) {
 
   (font_file, rules_file)
 }
+
+pub data Drawn { glyph: Size, x: Int, color: Text }
+
+// Reads a proof sheet's cards as a viewer would. Each has its gray row, and then its adjusted one.
+pub fn drawn_cards(svg: Str) -> List<List<List<Drawn>>> {
+  cards =
+    svg.replace("\"", "'").lines().filter(line => line.contains("<use")).map(line => copy line)
+  cards.map(card => {
+    card.split_text("<g fill='").list()[1..].map(row => {
+      row.split_text("<use").list()[1..].map(rest => {
+        tag = rest.cut('>').0
+        Drawn {
+          glyph: Size(number_after(tag, "href='#g")),
+          x: number_after(tag, " x='"),
+          color: (tag.cut_text("fill='").1 else row).cut('\'').0,
+        }
+      })
+    })
+  })
+}
+
+fn number_after(tag: Str, start: Str) -> Int {
+  rest = tag.cut_text(start).1 else panic("the tag lacks an attribute")
+  rest.cut('\'').0.to_int() else panic("not a number")
+}

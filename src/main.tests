@@ -1,5 +1,6 @@
 // These tests run the real main on a simulated machine.
 import server/scenarios { CommandResult, read_file, run_command, write_file }
+import ./helpers { drawn_cards }
 
 const font_file = """
   em 100
@@ -111,6 +112,27 @@ test "space saves a proof sheet if it's asked to" with scenarios {
     expect read_file("proof.svg") is some(svg) and svg.contains(">¹ ¹ +10<")
     expect run_command("space font rules --proof proof.svg --proof-pairs 0").exit_code == 0
     expect read_file("proof.svg") is some(short) and not short.contains(">¹ ¹ +10<")
+  })
+}
+
+// The colors of each row of the first `count` cards on the proof sheet, which are the samples.
+fn sample_colors(more_rules: Str, count: Size) -> List<List<Text>> {
+  write_file("font", carons_file)
+  write_file("rules", "{collisions_file}{more_rules}")
+  expect run_command("space font rules --table out --proof proof.svg").exit_code == 0
+  cards = drawn_cards(read_file("proof.svg") else panic("there's no proof sheet"))
+  cards[..count].map(rows => rows.map(row => row.map(drawn => drawn.color).join(" ")))
+}
+
+test "in a sample, just the glyphs of a pair that's under the clearance are red" with scenarios {
+  with_tool(() => {
+    gray = "#999 #999 #999 #999"
+    expect sample_colors("lock ď b 70\nsample nďbn nďkn", 2)
+      == [[gray, "black #c00 #c00 black"], [gray, "black black black black"]]
+
+    // This leaves a gap of exactly the clearance.
+    expect sample_colors("lock ď b 110\nsample nďbn", 1) == [[gray, "black black black black"]]
+    expect read_file("proof.svg") is some(svg) and not svg.contains("#c00")
   })
 }
 
