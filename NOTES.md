@@ -1,8 +1,7 @@
 # Notes
 
 ## Open questions
-- **Should a sample word be red if a locked pair in it is under the clearance?** Here it's black, as
-  teď? is in the example. The pair is only red among the locks.
+None.
 
 ## Rules that must always hold
 1. Every pair's gap, in whole font units, is exactly what a plain calculation on the bitmaps gives.
@@ -14,6 +13,7 @@
 5. Grouping never moves a pair further than my tolerance from the adjustment derived for it.
 6. A mistake in my files is reported, and a run never overwrites those files.
 7. Whenever I get a whole table, saved or printed, I get its warnings and its summary line.
+8. In a sample's adjusted row, a glyph is red exactly when it's under the clearance with a neighbor.
 
 ## Other rules
 - Only neighbors are compared. In ď.¹ or across a space, the caron isn't measured against the third

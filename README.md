@@ -10,8 +10,9 @@ writes the adjustments as a table of classes and exceptions, with a proof sheet.
 
 `space` writes the table, to standard output if there's no `--table`. The proof sheet shows your
 samples, locks and references, and the largest changes of each kind (`--proof-pairs N`, 16 by
-default), without and with the table. `measure` prints every pair's gap, the height at which both
-glyphs have ink, and the white space between them in square font units.
+default), without and with the table. With it, both glyphs of any neighboring pair that's under the
+clearance are red. `measure` prints every pair's gap, the height at which both glyphs have ink, and
+the white space between them in square font units.
 
 The exit code is 1 for a mistake in a file, 2 for a wrong command line or a file that can't be
 read or isn't UTF-8, and 3 if output couldn't be written.
@@ -116,7 +117,7 @@ run starts, or that you redirect the warnings to.
   each letter's base, and reporting each mistake with its line.
 - Saving the text, and that it splits back into its lines and names. The tests read it as a
   typesetter would.
-- How `measure` prints its numbers, the proof sheet, and that it can't replace the table.
+- How `measure` prints its numbers, the proof sheet and its colors, and that it can't replace the table.
 - Finding the warnings, and giving them if a save fails once the new table is in place.
 - Which classes are chosen. They, and the pairs on the proof sheet, are exactly those of the plain
   version in src/plain.tests. The table is never longer than if only glyphs that need exactly the

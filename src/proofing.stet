@@ -9,8 +9,9 @@ import ./report
 import ./rules { Pair, Rules }
 import ./spacing { Solution }
 
-// Glyphs in a row, which are drawn without and with the table.
-pub data Card { glyphs: List<GlyphId>, captions: List<Text>, is_warning: Bool = false }
+// Glyphs in a row, which are drawn without and with the table. With it, those at the positions in
+// `too_close` are under the clearance with a neighbor.
+pub data Card { glyphs: List<GlyphId>, captions: List<Text>, too_close: Set<Size> }
 
 pub data Section { title: Text, cards: List<Card> }
 
@@ -24,7 +25,7 @@ pub fn sections<T: Lane>(
   most: Size,
 ) -> List<Section> {
   job = Job { ruler, wishes, packed: solution.packed }
-  samples = wishes.samples.map(word => Card { glyphs: word, captions: [] })
+  samples = wishes.samples.map(word => job.word_card(word))
   var found: List<Section> = [Section { title: "Samples", cards: samples }]
   found.append(job.changes(solution.census, most))
   found.push(Section { title: "Locked", cards: wishes.locks.map((pair, _) => job.card(pair)) })
@@ -135,17 +136,25 @@ inline fn classify(adjustment: Int, inherited: Int, least: Int) -> (Change, Int)
   (if adjustment > 0 { Change.opened } else { Change.tightened }, adjustment.abs())
 }
 
+fn Job.word_card<T: Lane>(self, glyphs: [GlyphId]) -> Card {
+  var too_close = Set<Size>()
+  for i in 1..glyphs.size {
+    (first, second) = (glyphs[i - 1], glyphs[i])
+    if @packed.adjustment(first, second) < @least(@ruler.pair(first, second).gap) {
+      too_close.extend([i - 1, i])
+    }
+  }
+
+  Card { glyphs, captions: [], too_close }
+}
+
 fn Job.card<T: Lane>(self, pair: Pair) -> Card {
   adjustment = Int(@packed.adjustment(pair.0, pair.1))
   sign = if adjustment > 0 { "+" } else { "" }
-  var card = Card {
-    glyphs: [pair.0, pair.1],
-    captions: ["{report.pair_name(@ruler.face, pair)} {sign}{adjustment}"],
-  }
-
+  var card = @word_card([pair.0, pair.1])
+  card.captions.push("{report.pair_name(@ruler.face, pair)} {sign}{adjustment}")
   if @ruler.pair(pair.0, pair.1).gap is some(gap) {
     card.captions.push("gap {gap} → {adjustment + gap}")
-    card.is_warning = adjustment + gap < @wishes.clearance
   }
 
   card

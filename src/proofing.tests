@@ -6,8 +6,9 @@ fn outline(rules_file: Str, most: Size) -> List<Text> {
   wishes = rules.parse("clearance 10\ntolerance 0\nreference d d\n{rules_file}", face)
   ruler = Ruler<i16>(face, wishes.clearance, wishes.depth)
   sections(ruler, wishes, spacing.solve(ruler, wishes), most).map(section => {
-    cards =
-      section.cards.map(card => card.captions.join(", ") + if card.is_warning { "!" } else { "" })
+    cards = section.cards.map(
+      card => card.captions.join(", ") + if card.too_close.size > 0 { "!" } else { "" }
+    )
     "{section.title}: {cards.join("; ")}"
   })
 }

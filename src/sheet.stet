@@ -13,6 +13,8 @@ const margin = 24
 const caption_height = 15
 const caption_char_width = 7
 
+const red = "#c00"
+
 // A row of glyphs. Positions are in font units from the row's start.
 data Setting { pens: List<Int>, left: Int, right: Int }
 
@@ -75,10 +77,10 @@ fn draw_card<T: Lane>(face: Font, packed: Table<T>, card: Card, heights: (Int, I
   left = min(before.left, after.left)
   (bottom, top) = heights
   line_pitch = top - bottom + face.em / 8
-  color = if card.is_warning { "#c00" } else { "black" }
+  color = if card.too_close.size == card.glyphs.size { red } else { "black" }
   rows: List<Html> = [
-    draw_row(card.glyphs, before, -left, top, "#999"),
-    draw_row(card.glyphs, after, -left, top + line_pitch, color),
+    draw_row(card.glyphs, before, -left, top, "#999", Set()),
+    draw_row(card.glyphs, after, -left, top + line_pitch, color, card.too_close),
   ]
 
   scale = F64(em_size) / F64(face.em)
@@ -109,10 +111,23 @@ fn set(face: Font, ids: [GlyphId], adjustment: fn(GlyphId, GlyphId) -> Int) -> S
   setting
 }
 
-fn draw_row(ids: [GlyphId], setting: Setting, x: Int, baseline: Int, color: Str) -> Html {
+// The glyphs have the row's color, except that those at the positions in `too_close` are red.
+fn draw_row(
+  ids: [GlyphId],
+  setting: Setting,
+  x: Int,
+  baseline: Int,
+  color: Str,
+  too_close: Set<Size>,
+) -> Html {
   var glyphs = List<Html>()
   for i, id in ids {
-    glyphs.push("<use href='#g{id}' x='{x + setting.pens[i]}' y='{baseline}'/>")
+    pen = x + setting.pens[i]
+    if too_close.has(i) and color != red {
+      glyphs.push("<use href='#g{id}' x='{pen}' y='{baseline}' fill='{red}'/>")
+    } else {
+      glyphs.push("<use href='#g{id}' x='{pen}' y='{baseline}'/>")
+    }
   }
 
   "<g fill='{color}'>{glyphs}</g>"

@@ -23,13 +23,13 @@ test "an outline has a rectangle for each run of ink" {
 }
 
 test "a pair is drawn at its widths, and then with its adjustment" {
-  svg = drawn(carons, [Card { glyphs: [1, 3], captions: [] }]).replace("\"", "'")
+  svg = drawn(carons, [Card { glyphs: [1, 3], captions: [], too_close: Set() }]).replace("\"", "'")
   expect svg.contains("href='#g3' x='30' y='60'") and svg.contains("href='#g3' x='50' y='132'")
   expect svg.count("<path") == 2
 }
 
 test "a glyph's name can't become markup" {
-  svg = drawn(carons, [Card { glyphs: [0], captions: ["<b> &"] }])
+  svg = drawn(carons, [Card { glyphs: [0], captions: ["<b> &"], too_close: Set() }])
   expect svg.contains("&lt;b&gt; &amp;") and not svg.contains("<b>")
 }
 
