@@ -212,7 +212,6 @@ fn Parser.find_bases(self) -> List<GlyphId> {
   var bases = List<GlyphId>()
   for id, heading in @headings {
     invariant bases.size == id
-    invariant every base in bases { base < parents.size and parents[base] == base }
     invariant every earlier in 0..id {
       if parents[earlier] == earlier { bases[earlier] == earlier }
     }

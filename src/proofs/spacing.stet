@@ -154,7 +154,6 @@ proof fn both_rounds<T: Lane>(
   (a, b) = (inputs.base(first), inputs.base(second))
   inherited = base_table.value(places[first], places[second])
   prove shape_goal(inputs, band, a, b).has(inherited)
-  prove base_goal(inputs, inherited, a, b).has(packed.value(a, b))
 
   // So what an accent took from the first round is what its base pair has in the end.
   prove packed.value(a, b) == inherited

@@ -181,7 +181,6 @@ proof fn sums_are_plain<T: Lane>(job: Summing<T>, pair: Setting, k: Int, gap: T)
   (bottom, top) = (lowest_row(pair.second), pair.second.top)
   same_rows(pair, cap, bottom, top, low, end)
   if pair.gap() is none { no_rows(pair, cap, bottom, top) }
-  unfold pair.white(job.depth)
 }
 
 proof fn sum_is_straight<T: Lane>(
