@@ -79,6 +79,8 @@ of its two classes, or else it's 0. A positive one adds room.
 On four cores, a font of 3,000 glyphs at 128 pixels to the em (22 MB, 9 million pairs) takes about
 0.13 s and 45 MB. `bench/make_load.py` renders four such fonts, and `bench/time_load.py` times them.
 With `limit 0` it takes about twice as long, since classes are then also found by merging glyphs.
+Merging is left out where it would cost too much. So a font can still get too few classes if hardly
+any two glyphs are exactly alike, and the average one needs adjusting against over 1,024 others.
 
 Usually a pair takes 16 bits. The same code runs on 32, at about twice the time and memory, if the
 `tolerance` is over 63, the `depth` over 1,000 or the `limit` over 255, as it is by default from

@@ -20,32 +20,36 @@ pub fn compress<T: Lane>(wanted: Goals<T>, bases: [GlyphId], seconds: Classes) -
 
   // Where most pairs can stay at 0, so can every cell of a few huge classes, and then no single
   // glyph gains by leaving its class. Merging small classes into larger ones gets past that.
-  alike = twins.find(wanted)
-  if not is_worth_merging(found, alike) { return found.finish(wanted) }
-  merged = refine(wanted, bases, merge_twins(wanted, alike))
-  best = if merged.entries < found.entries { merged } else { found }
+  start = from_twins(wanted, twins.find(wanted), found) else return found.finish(wanted)
+  other = refine(wanted, bases, start)
+  best = if other.entries < found.entries { other } else { found }
   best.finish(wanted)
 }
 
-// Merging takes time for each of the twins' entries. So it's tried where those are few, where it's
-// sure to help, and where the table has far more entries than its classes have cells.
-fn is_worth_merging<T: Lane>(found: Draft<T>, alike: Twins) -> Bool {
-  cells = found.firsts.members.size * found.seconds.members.size
-  alike.entries <= few_entries * found.firsts.class_of.size
-    or alike.entries < found.entries
-    or alike.entries < 4 * (found.entries - cells)
+// If the twins' own classes would beat `found`, the result is no longer than those.
+fn from_twins<T: Lane>(wanted: Goals<T>, alike: Twins, found: Draft<T>) -> Draft<T>? {
+  if is_worth_merging(alike, found) {
+    (firsts, seconds) = merging.merge(wanted, alike.firsts, alike.seconds)
+    merged = packing.draft(wanted, firsts, seconds)
+    if merged.entries <= alike.entries { return merged }
+  }
+
+  if alike.entries >= found.entries { return none }
+  packing.draft(wanted, alike.firsts, alike.seconds)
 }
 
-// This many for each glyph take little time to merge. Any font of 256 glyphs has fewer, if most of
-// its pairs need nothing.
+// Merging takes time and memory for each of the twins' entries, so these are the most for each
+// glyph. A real font with `limit 0` has about 30, and one of 3,000 glyphs that's evened out
+// has 600.
 const few_entries = 128
+const many_entries = 1024
 
-// The result has no more entries than the twins' own classes need, even if merging misjudged.
-fn merge_twins<T: Lane>(wanted: Goals<T>, alike: Twins) -> Draft<T> {
-  (firsts, seconds) = merging.merge(wanted, alike.firsts, alike.seconds)
-  merged = packing.draft(wanted, firsts, seconds)
-  if merged.entries <= alike.entries { return merged }
-  packing.draft(wanted, alike.firsts, alike.seconds)
+// More is spent if the classes have collapsed, which leaves far more entries than there are cells.
+fn is_worth_merging<T: Lane>(alike: Twins, found: Draft<T>) -> Bool {
+  cells = found.firsts.members.size * found.seconds.members.size
+  has_collapsed = alike.entries < max(found.entries, 4 * (found.entries - cells))
+  most = if has_collapsed { many_entries } else { few_entries }
+  alike.entries <= most * found.firsts.class_of.size
 }
 
 fn refine<T: Lane>(wanted: Goals<T>, bases: [GlyphId], take start: Draft<T>) -> Draft<T> {

@@ -125,7 +125,9 @@ test "twins stay apart if their first member made a merge look better than it is
     }
   })
 
-  expect merge_twins(wanted, twins.find(wanted)).entries == 2
+  together = Classes.of(List.filled(6, 0))
+  found = packing.draft(wanted, together, together)
+  expect from_twins(wanted, twins.find(wanted), found)?.entries == 2
 }
 
 fn expect_plain_classes<T: Lane>(glyph_count: Int, scale: Int) {

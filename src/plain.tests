@@ -99,16 +99,17 @@ pub fn compress(wanted: Goals, bases: [GlyphId], seconds: [Size]) -> Table {
   })
 
   cells = members_of(found.firsts).size * members_of(found.seconds).size
-  is_tried = needed <= 128 * wanted.size
-    or needed < found.entry_count()
-    or needed < 4 * (found.entry_count() - cells)
-  if not is_tried { return found }
+  has_collapsed = needed < found.entry_count() or needed < 4 * (found.entry_count() - cells)
+  var start: Table? = none
+  if needed < found.entry_count() { start = pack(wanted, first_twins, second_twins) }
+  if needed <= wanted.size * if has_collapsed { 1024 } else { 128 } {
+    (firsts, merged_seconds) = merge(wanted, first_twins, second_twins, 256)
+    merged = pack(wanted, firsts, merged_seconds)
+    if merged.entry_count() <= needed { start = merged }
+  }
 
-  (firsts, merged_seconds) = merge(wanted, first_twins, second_twins, 256)
-  var start = pack(wanted, firsts, merged_seconds)
-  if start.entry_count() > needed { start = pack(wanted, first_twins, second_twins) }
-  merged = refine(wanted, columns, bases, start)
-  if merged.entry_count() < found.entry_count() { merged } else { found }
+  other = refine(wanted, columns, bases, start else return found)
+  if other.entry_count() < found.entry_count() { other } else { found }
 }
 
 fn twins_of(lines: Goals) -> Classes {
