@@ -119,7 +119,8 @@ run starts, or that you redirect the warnings to.
   each letter's base, and reporting each mistake with its line.
 - Saving the text, and that it splits back into its lines and names. The tests read it as a
   typesetter would.
-- How `measure` prints its numbers, the proof sheet and its colors, and that it can't replace the table.
+- How `measure` prints its numbers, the proof sheet and its colors, and that it can't replace the
+  table.
 - Finding the warnings, and giving them if a save fails once the new table is in place.
 - Which classes are chosen. They, and the pairs on the proof sheet, are exactly those of the plain
   version in src/plain.tests. The table is never longer than if only glyphs that need exactly the
