@@ -14,6 +14,11 @@ None.
 6. A mistake in my files is reported, and a run never overwrites those files.
 7. Whenever I get a whole table, saved or printed, I get its warnings and its summary line.
 8. In a sample's adjusted row, a glyph is red exactly when it's under the clearance with a neighbor.
+9. Every pair gets exactly the table's adjustment from the feature file, read as OpenType reads it:
+   the pair's own line, or else its classes' line in the first subtable that has its first glyph, or
+   else 0.
+10. No two glyphs are ever exported under one name.
+11. A refused export changes no file.
 
 ## Other rules
 - Only neighbors are compared. In ď.¹ or across a space, the caron isn't measured against the third
@@ -36,3 +41,12 @@ None.
   error. A table that wasn't saved has neither.
 - A run that would print is refused if its standard output is redirected to an input or to the proof
   sheet's file.
+- Every rule here about saving or printing the table covers the feature file too.
+- An export is refused for the first of these that applies: glyphs with no export name, which are
+  all listed; the first two glyphs that share one; the table's first line that a font can't hold,
+  where `class` lines come before `pair` lines. The message names the rules file, and there are no
+  warnings or summary.
+- A glyph needs an export name of its own even if no line of the feature file would mention it.
+- A second `name` line for a glyph is a mistake even if it gives the same name. Giving two glyphs
+  one name is only a mistake in an export.
+- A character that Unicode's composed form splits in two, such as U+0958, needs a `name` line.
