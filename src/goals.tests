@@ -9,6 +9,7 @@ const wishes = Rules {
   references: Map.of_pairs([((0, 0), 7), ((0, 1), 8)]),
   locks: Map.of_pairs([((1, 0), -99), ((0, 1), 3)]),
   samples: [],
+  names: Map(),
 }
 
 fn with_mean(mean: Int) -> Measure { Measure { gap: 0, shared_rows: 4, white: 4 * mean + 3 } }

@@ -220,6 +220,17 @@ test "a file that's missing or wrong is named" with scenarios {
   })
 }
 
+test "every command reports a wrong name line, and right ones change nothing" with scenarios {
+  with_tool(() => {
+    command = "{each("space", "measure")} font rules"
+    usual = run_command(command)
+    write_file("rules", "{rules_file}name ¹ x\nname l x")
+    expect usual.exit_code == 0 and run_command(command) == usual
+    write_file("rules", "{rules_file}name ¹ x\nname ¹ y")
+    expect run_command(command) == refusal(1, "rules:4: ¹ is named twice")
+  })
+}
+
 test "after a mistake, the last run's table and proof sheet are still there" with scenarios {
   with_tool(() => {
     write_file("table", "old table")

@@ -2,6 +2,7 @@
 import unicode
 import ./font { Font, GlyphId, Length, Units, max_units }
 import ./lines { Line }
+import ./naming { Name, max_name_size }
 
 pub type Pair = (GlyphId, GlyphId)
 
@@ -13,11 +14,13 @@ pub data Rules {
   references: Map<Pair, Int>,    // the well-spaced pairs, each with the line that names it
   locks: Map<Pair, Units>,       // adjustments that the typesetter has fixed
   samples: List<List<GlyphId>>,  // words to show on the proof sheet
+  names: Map<GlyphId, Name>,     // export names that the typesetter has chosen
 }
 
 pub fn parse(text: Str, face: Font) -> Rules {
   var clearance: Int? = none, depth: Int? = none, limit: Int? = none, tolerance: Int? = none
   var references = Map<Pair, Int>(), locks = Map<Pair, Units>(), samples = List<List<GlyphId>>()
+  var names = Map<GlyphId, Name>()
   for line in lines.split(text) {
     match line.words[0] {
       "clearance" => line.set_once(edit clearance, 0, max_units)
@@ -39,6 +42,15 @@ pub fn parse(text: Str, face: Font) -> Rules {
       "sample" => for word in line.words[1..] {
         samples.push(unicode.graphemes(word).map(name => face.find(name, line)))
       }
+      "name" => {
+        [_, glyph, name] = line.words else fail line.mistake("expected: name GLYPH EXPORT_NAME")
+        id = face.find(glyph, line)
+        if names.has(id) { fail line.mistake("{glyph} is named twice") }
+        names[id] = Name.of(name) else fail line.mistake(
+          "an export name has to be .notdef, or up to {max_name_size} ASCII letters, digits, "
+            + "underscores and periods that begin with a letter or an underscore, not {name}"
+        )
+      }
       else => fail line.mistake("there's no rule called {line.words[0]}")
     }
   }
@@ -51,5 +63,6 @@ pub fn parse(text: Str, face: Font) -> Rules {
     references,
     locks,
     samples,
+    names,
   }
 }

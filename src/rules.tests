@@ -31,6 +31,20 @@ test "each character of a sample names a glyph" {
   expect mistake_in("sample ab") == "1: the font has no glyph b"
 }
 
+test "a name line gives a glyph its export name, which may be another's" {
+  names = parse("clearance 1\nname d\u{30c} d.alt\nname a d.alt", face).names
+  expect names.size == 2 and names.get(0) == "d.alt" and names.get(1) == "d.alt"
+}
+
+test "a wrong name line is reported with its line" {
+  expect mistake_in(each("name", "name a", "name a b c")) == "1: expected: name GLYPH EXPORT_NAME"
+  expect mistake_in("name b b") == "1: the font has no glyph b"
+  expect mistake_in("name ď x\nname d\u{30c} {each("x", "y")}") == "2: ď is named twice"
+  expect mistake_in("\nname a 1a")
+    == "2: an export name has to be .notdef, or up to 56 ASCII letters, digits, underscores and "
+      + "periods that begin with a letter or an underscore, not 1a"
+}
+
 test "each mistake is reported with its line" {
   expect mistake_in("clearance 1\nclearance 1") == "2: clearance is given twice"
   expect mistake_in("clearence 1") == "1: there's no rule called clearence"
