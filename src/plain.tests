@@ -336,6 +336,38 @@ pub fn table_text(face: Font, packed: Table) -> Text {
   text
 }
 
+// Retypes a table's text as a feature file, for glyphs whose export names are their own.
+pub fn feature_text(listed: Str) -> Text {
+  rows = listed.lines().map(line => line.words().list())
+  class_rows = rows.filter(words => words[0] == "class")
+  pair_rows = rows.filter(words => words[0] == "pair")
+  var text = "# em {rows[0][1]}\n"
+  if class_rows.is_empty() and pair_rows.is_empty() { return text }
+
+  firsts = Set.of(class_rows.map(words => words[1]))
+  seconds = Set.of(class_rows.map(words => words[2]))
+  for words in rows {
+    if (words[0] == "first" and firsts.has(words[1]))
+        or (words[0] == "second" and seconds.has(words[1])) {
+      text.add("@{words[0]}.{words[1]} = [{words[1..].map(name => "\\{name}").join(" ")}];\n")
+    }
+  }
+
+  text.add("feature kern \{\nlookup spacing useExtension \{\n")
+  for words in pair_rows { text.add("pos \\{words[1]} \\{words[2]} {words[3]};\n") }
+
+  var finished = 0
+  for i, words in class_rows {
+    text.add("pos @first.{words[1]} @second.{words[2]} {words[3]};\n")
+    if class_rows.get(i + 1) is some(next) and next[1] != words[1] {
+      finished += 1
+      if finished % max(16_000 / seconds.size, 1) == 0 { text.add("subtable;\n") }
+    }
+  }
+
+  text + "} spacing;\n} kern;\n"
+}
+
 // For each kind of change on the proof sheet, how many pairs have it, and the largest one from each
 // pair of classes, in the order that they're shown.
 pub fn changes(

@@ -1,0 +1,82 @@
+// The table as an OpenType feature file. README.md describes the format.
+import ./font { Font, GlyphId }
+import ./kerning { Classes, Table }
+import ./lanes { Lane }
+import ./naming { Name }
+
+// A table that's ready to be written. All that can refuse an export happens as this is made.
+pub type Export<T: Lane> {
+  em: Int,
+  packed: read Table<T>,
+  names: List<Name>,            // of each glyph
+  firsts: List<Size>,           // the first classes that have a `class` line
+  seconds: List<Size>,          // and the second ones
+  subtables: List<List<Size>>,  // the first classes in each
+}
+
+// OpenType limits a subtable's size, and it has a cell for every pair of its classes.
+const max_cells = 16_000
+
+pub fn Export.new<T: Lane>(face: Font, chosen: Map<GlyphId, Name>, packed: Table<T>) -> Export<T> {
+  names = naming.export_names(face, chosen)
+  (rows, columns) = (numbers_of(packed.firsts), numbers_of(packed.seconds))
+  firsts = rows.filter(class => columns.any(other => packed.cell(class, other) != 0))
+  seconds = columns.filter(other => rows.any(class => packed.cell(class, other) != 0))
+  Export { em: face.em, packed, names, subtables: split(firsts, seconds.size), firsts, seconds }
+}
+
+fn numbers_of(classes: Classes) -> List<Size> {
+  List.filled_by(classes.members.size, class => Size(class))
+}
+
+// Divides the first classes among the subtables.
+fn split(firsts: [Size], second_count: Size) -> List<List<Size>> {
+  if firsts.is_empty() { return [] }
+  firsts.chunks(max(max_cells / second_count, 1)).map(classes => copy classes)
+}
+
+// Passes the file's text to `add`, a piece at a time.
+pub fn Export.write<T: Lane, E>(self, add: fn([u8]) fails E) {
+  add("# em {@em}\n")
+  if @firsts.is_empty() and @packed.exceptions.all(row => row.is_empty()) { return }
+
+  for class in @firsts { add(@definition("first", @packed.firsts.members[class])) }
+  for other in @seconds { add(@definition("second", @packed.seconds.members[other])) }
+  add("feature kern \{\nlookup spacing useExtension \{\n")
+  for first in 0..@packed.exceptions.size { add(@pair_lines(first)) }
+  for i, classes in @subtables {
+    if i > 0 { add("subtable;\n") }
+    for class in classes { add(@class_lines(class)) }
+  }
+
+  add("} spacing;\n} kern;\n")
+}
+
+fn Export.definition<T: Lane>(self, side: Str, members: [GlyphId]) -> Text {
+  var text = "@{side}.{@names[members[0]]} = [\\{@names[members[0]]}"
+  for id in members[1..] { text.add(" \\{@names[id]}") }
+  text.add("];\n")
+  text
+}
+
+fn Export.pair_lines<T: Lane>(self, first: GlyphId) -> Text {
+  var text = ""
+  for exception in @packed.exceptions[first] {
+    text.add("pos \\{@names[first]} \\{@names[Int(exception.second)]} {exception.adjustment};\n")
+  }
+
+  text
+}
+
+fn Export.class_lines<T: Lane>(self, class: Size) -> Text {
+  first = @names[@packed.firsts.members[class][0]]
+  var text = ""
+  for other in @seconds {
+    units = @packed.cell(class, other)
+    if units != 0 {
+      text.add("pos @first.{first} @second.{@names[@packed.seconds.members[other][0]]} {units};\n")
+    }
+  }
+
+  text
+}
