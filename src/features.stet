@@ -2,7 +2,10 @@
 import ./font { Font, GlyphId }
 import ./kerning { Classes, Table }
 import ./lanes { Lane }
+import ./lines { Mistake }
 import ./naming { Name }
+import ./report { pair_name }
+import ./rules { Pair }
 
 // A table that's ready to be written. All that can refuse an export happens as this is made.
 pub type Export<T: Lane> {
@@ -19,10 +22,40 @@ const max_cells = 16_000
 
 pub fn Export.new<T: Lane>(face: Font, chosen: Map<GlyphId, Name>, packed: Table<T>) -> Export<T> {
   names = naming.export_names(face, chosen)
+  refuse_large_adjustments(face, packed)
   (rows, columns) = (numbers_of(packed.firsts), numbers_of(packed.seconds))
   firsts = rows.filter(class => columns.any(other => packed.cell(class, other) != 0))
   seconds = columns.filter(other => rows.any(class => packed.cell(class, other) != 0))
   Export { em: face.em, packed, names, subtables: split(firsts, seconds.size), firsts, seconds }
+}
+
+// This goes through the table's lines in their own order, where the `class` lines come first.
+fn refuse_large_adjustments<T: Lane>(face: Font, packed: Table<T>) {
+  for class, firsts in packed.firsts.members {
+    for other, seconds in packed.seconds.members {
+      units = packed.cell(class, other)
+      if i16.of(units) is none {
+        fail too_large("class", face, (firsts[0], seconds[0]), units)
+      }
+    }
+  }
+
+  for first, row in packed.exceptions {
+    for exception in row {
+      units = exception.adjustment
+      if i16.of(units) is none {
+        fail too_large("pair", face, (first, exception.second), units)
+      }
+    }
+  }
+}
+
+fn too_large(kind: Str, face: Font, pair: Pair, units: Int) -> Mistake {
+  line = "{kind} {pair_name(face, pair)} {units}"
+  Mistake {
+    line: none,
+    message: "a font only holds adjustments from -32768 to 32767, but the table has {line}",
+  }
 }
 
 fn numbers_of(classes: Classes) -> List<Size> {

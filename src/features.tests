@@ -82,6 +82,30 @@ test "a subtable has as many first classes as make 16,000 cells, and at least on
   expect split(singles(first_count), second_count).map(classes => classes.size) == sizes
 }
 
+// The line that an export is refused for.
+fn refused_line(packed: Table<i32>) -> Text {
+  start = "a font only holds adjustments from -32768 to 32767, but the table has "
+  _ = exported(packed) catch Mistake(e) { return e.message.trim_prefix(start) }
+  "none"
+}
+
+test "an adjustment has to fit in 16 bits" {
+  (units, fits) = each((32_767, true), (32_768, false), (-32_768, true), (-32_769, false))
+  expect refused_line(table_of([0, 0], [0, 1], (_, other) => other * units))
+    == if fits { "none" } else { "class g0 g1 {units}" }
+  expect refused_line(table_of([0, 0], [0, 1], (_, _) => 0, [(1, 0, units)]))
+    == if fits { "none" } else { "pair g1 g0 {units}" }
+}
+
+test "of several lines that don't fit, the table's first is given" {
+  cells = [[1, 2, 3], [4, 5, 40_001], [40_002, 6, 7]]
+  exceptions = [(0, 0, 8), (0, 3, 40_003), (1, 0, 40_004)]
+  labels: [Size; 4] = [0, 0, 1, 2]
+  expect refused_line(table_of(labels, labels, (class, other) => cells[class][other], exceptions))
+    == "class g2 g3 40001"
+  expect refused_line(table_of(labels, labels, (_, _) => 1, exceptions)) == "pair g0 g3 40003"
+}
+
 // About one class in `sparseness` is in no line.
 fn any_table(count: Int, class_count: Int, sparseness: Int) -> Table<i32> {
   numbers = [0, 1, -1, 70, -1000, 32_767, -32_768]
