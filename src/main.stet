@@ -4,6 +4,7 @@ import io
 import parallel
 import system
 import tasks
+import ./features { Export }
 import ./font { Font }
 import ./kerning { Table }
 import ./lanes { Lane, lanes }
@@ -25,13 +26,16 @@ type Command =
   | measure(font: cli.File, rules: cli.File)         // print each pair's gap and white space
 
 data Outputs {
-  table: cli.File?,        // save the table here, instead of printing it
-  proof: cli.File?,        // save a proof sheet here, as SVG
-  proof_pairs: Size = 16,  // show this many pairs for each kind of change
+  format: Format = :table,  // write the table plainly, or as an OpenType feature file
+  table: cli.File?,         // save the table here, instead of printing it
+  proof: cli.File?,         // save a proof sheet here, as SVG
+  proof_pairs: Size = 16,   // show this many pairs for each kind of change
 }
 
+type Format = table | features
+
 Options is cli.Cli { command as "COMMAND" }
-Outputs is cli.Cli
+Outputs is cli.Cli { format as "--format" }
 
 // Why a run stopped, in words for the user.
 data Failure { exit_code: u8, message: Text }
@@ -129,7 +133,12 @@ fn write_outputs<T: Lane>(ruler: Ruler<T>, wishes: Rules, outputs: Outputs) {
     }
   }
 
-  claim if succeeds { listing.write_table returned _ }
+  claim if succeeds {
+    match outputs.format {
+      :table => listing.write_table returned _
+      :features => Export.write returned _
+    }
+  }
 
   // Once anything is written, its warnings and summary are given, before any other file is tried.
   claim not write returned _ or has_reported<T>()
@@ -138,13 +147,21 @@ fn write_outputs<T: Lane>(ruler: Ruler<T>, wishes: Rules, outputs: Outputs) {
   }
 
   solution = spacing.solve(ruler, wishes)
+  feature_file: Export<T>? = match outputs.format {
+    :table => none
+    :features => Export(ruler.face, wishes.names, solution.packed)
+  }
+
   earlier_table = identity_of(outputs.table)
 
   // The last task starts first, so the proof sheet is drawn while the table waits for the disk.
   (picture, _) = tasks.all(
     () => outputs.proof.map(_ => draw_proof(ruler, wishes, solution, outputs.proof_pairs)),
     () => write(outputs.table, add => {
-      _ = listing.write_table(ruler.face, solution.packed, add)
+      match feature_file {
+        some(file) => file.write(add)
+        none => { _ = listing.write_table(ruler.face, solution.packed, add) }
+      }
     }),
   ) catch Failure(failure) {
     // A save can still fail once the new table is in place, while it waits for the disk.
