@@ -164,10 +164,16 @@ test "a reference that's locked isn't opened, and isn't said to be" with scenari
   })
 }
 
+const export_command = "space font rules --format features"
+
+// The rules about saving and printing hold for a feature file too.
+fn in_each_format() -> Str { each("space font rules", export_command) }
+
 test "the table stays if the proof sheet can't be saved" with scenarios {
   with_tool(() => {
-    expect run_command("space font rules --table out --proof no/proof.svg").exit_code == 3
-    expect read_file("out") == run_command("space font rules").stdout
+    command = in_each_format()
+    expect run_command("{command} --table out --proof no/proof.svg").exit_code == 3
+    expect read_file("out") == run_command(command).stdout
   })
 }
 
@@ -181,7 +187,7 @@ test "a table comes with its warnings if the proof sheet can't be saved" with sc
   with_tool(() => {
     write_file("font", carons_file)
     write_file("rules", "{collisions_file}lock ď b 70")
-    outcome = run_command("space font rules {each("--table out ", "")}--proof missing/a.svg")
+    outcome = run_command("{in_each_format()} {each("--table out ", "")}--proof missing/a.svg")
     expect outcome.exit_code == 3
     expect outcome.stderr
       == "{tight_lock_report}accent-spacing: \"missing/a.svg\": no such file or folder\n"
@@ -192,12 +198,13 @@ test "wherever the disk fails, the warnings are given just if the table is there
   with_tool(() => {
     write_file("font", carons_file)
     write_file("rules", "{collisions_file}lock ď b 70")
-    text = run_command("space font rules").stdout
+    command = in_each_format()
+    text = run_command(command).stdout
     if each(false, true) { write_file("out", "old table") }
 
     changes = each(0..16)
     scenarios.main_host().edit_disk(disk => { disk.failing_changes = [changes] })
-    outcome = run_command("space font rules --table out --proof proof.svg")
+    outcome = run_command("{command} --table out --proof proof.svg")
     given = if read_file("out") == text { tight_lock_report } else { "" }
     expect outcome.stderr.strip_prefix(given) is some(rest)
       and if outcome.exit_code == 0 { rest == "" } else { rest.starts_with("accent-spacing: ") }
@@ -206,14 +213,15 @@ test "wherever the disk fails, the warnings are given just if the table is there
 
 test "an input is never overwritten, and a failed save is reported" with scenarios {
   with_tool(() => {
+    command = in_each_format()
     input = each("font", "rules")
     option = each("--table", "--proof")
-    expect run_command("space font rules {option} ./{input}")
+    expect run_command("{command} {option} ./{input}")
       == refusal(2, "./{input} would overwrite {input}")
-    expect run_command("space font rules --table out --proof ./out")
+    expect run_command("{command} --table out --proof ./out")
       == refusal(2, "./out would overwrite out")
     expect read_file("font") == font_file and read_file("rules") == rules_file
-    expect run_command("space font rules {option} no/out").exit_code == 3
+    expect run_command("{command} {option} no/out").exit_code == 3
   })
 }
 
@@ -251,7 +259,7 @@ test "after a mistake, the last run's table and proof sheet are still there" wit
     )
 
     write_file(name, text)
-    expect run_command("space font rules --table table --proof proof").exit_code == 1
+    expect run_command("{in_each_format()} --table table --proof proof").exit_code == 1
     expect read_file("table") == "old table" and read_file("proof") == "old proof"
     expect read_file(name) == text
   })
@@ -265,14 +273,14 @@ test "a damaged file is used or refused, and never crashes the program" (
   var bytes = if is_font {
     copy font_file.bytes
   } else {
-    copy "{rules_file}lock l ¹ -3\nsample l¹".bytes
+    copy "{rules_file}lock l ¹ -3\nsample l¹\nname ¹ l1".bytes
   }
 
   index = Int(position) % bytes.size
   if new_byte is some(byte) { bytes[index] = byte } else { bytes.truncate(index) }
   with_tool(() => {
     write_file(if is_font { "font" } else { "rules" }, bytes)
-    code = run_command("space font rules --proof proof.svg").exit_code
+    code = run_command("{in_each_format()} --proof proof.svg").exit_code
     expect if bytes.utf8() is none { code == 2 } else { code == 0 or code == 1 }
   })
 }
@@ -308,8 +316,6 @@ test "numbers at the ends of their ranges don't overflow" with scenarios {
     expect run_command("space font rules --proof proof.svg").exit_code == 0
   })
 }
-
-const export_command = "space font rules --format features"
 
 test "space prints a feature file, or saves it, with the same report and sheet" with scenarios {
   with_tool(() => {

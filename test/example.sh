@@ -82,5 +82,15 @@ if [ -w /dev/full ]; then
   expect_code 3 "$PROGRAM" measure czech.font czech.rules > /dev/full
 fi
 
+# The feature file has the table's report, and is kept from the inputs in the same ways.
+features() { "$PROGRAM" space czech.font czech.rules --format features "$@"; }
+expect_code 0 features --table czech.fea
+expect_line czech.fea 'pos \dcaron \k 161;'
+cmp report messages
+expect_code 2 features --table hard
+expect_code 2 features >> soft
+expect_code 2 features --proof printed > printed
+if [ -w /dev/full ]; then expect_code 3 features > /dev/full; fi
+
 cmp czech.font "$example/czech.font"
 cmp czech.rules "$example/czech.rules"

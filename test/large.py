@@ -45,6 +45,8 @@ with open("rules", "w") as rules:
     print(f"clearance {CLEARANCE}\ndepth {DEPTH}\nreference 2 2\nreference 3 3", file=rules)
     for (first, second), units in LOCKS.items():
         print(f"lock {first} {second} {units}", file=rules)
+    for i in range(GLYPHS):
+        print(f"name {i} g{i}", file=rules)
 
 
 def run(*arguments):
@@ -100,6 +102,33 @@ for line in measures:
 
 assert collisions > 1000, "the font should have many accents that collide"
 assert len(table["class"]) + len(table["pair"]) < GLYPHS * GLYPHS / 4
+
+# Read as OpenType reads it, the feature file gives every pair the table's adjustment.
+classes, pairs, subtables = {}, {}, [{}]
+for line in run("space", "font", "rules", "--format", "features"):
+    kind, *words = line.rstrip(";").split()
+    if kind.startswith("@"):
+        classes[kind] = [word.strip("[]") for word in words[1:]]
+    elif kind == "subtable":
+        subtables.append({})
+    elif kind == "pos" and words[0].startswith("@"):
+        subtables[-1].setdefault(words[0], {}).setdefault(words[1], int(words[2]))
+    elif kind == "pos":
+        pairs.setdefault((words[0], words[1]), int(words[2]))
+
+rows = {}
+for subtable in subtables:
+    assert len(subtable) * sum(name.startswith("@second.") for name in classes) <= 16_000
+    for name, cells in subtable.items():
+        row = {second: units for other, units in cells.items() for second in classes[other]}
+        for first in classes[name]:
+            rows.setdefault(first, row)
+
+assert len(subtables) > 1, "the font should need several subtables"
+names = [f"\\g{i}" for i in range(GLYPHS)]
+for first, a in enumerate(names):
+    for second, b in enumerate(names):
+        assert pairs.get((a, b), rows.get(a, {}).get(b, 0)) == adjustment(first, second), (a, b)
 
 
 def digest(more_rules):
