@@ -15,9 +15,24 @@ fn is_valid(name: Str) -> Bool {
 
 // Returns each glyph's export name. Those that the rules give are in `chosen`.
 pub fn export_names(face: Font, chosen: Map<GlyphId, Name>) -> List<Name> {
+  // Each glyph has the first name that applies, and no two have the same.
+  claim if succeeds { are_names_of(face, chosen, result) and are_distinct(result) }
+
+  // It's only refused if there are no such names.
+  claim every others: ProofOnly<List<Name>> {
+    if are_names_of(face, chosen, others) and are_distinct(others) { succeeds }
+  }
+
   var names = List<Name>(), unnamed = List<Str>()
   for id, glyph in face.glyphs {
-    match chosen.get(id) else usual_name(glyph.name) {
+    invariant unnamed.is_empty() == (names.size == id), names.size <= id
+    invariant if unnamed.is_empty() {
+      every i in 0..id { name_of(face, chosen, i) == names[i] }
+    } else {
+      any i in 0..id { name_of(face, chosen, i) is none }
+    }
+
+    match name_of(face, chosen, id) {
       some(name) => names.push(name)
       none => unnamed.push(glyph.name)
     }
@@ -32,9 +47,24 @@ pub fn export_names(face: Font, chosen: Map<GlyphId, Name>) -> List<Name> {
   names
 }
 
+pub spec fn are_names_of(face: Font, chosen: Map<GlyphId, Name>, names: [Name]) -> Bool {
+  names.size == face.glyphs.size and every id, name in names { name_of(face, chosen, id) == name }
+}
+
+pub spec fn are_distinct(names: [Name]) -> Bool {
+  every j in 0..names.size {
+    every i in 0..j { names[i] != names[j] }
+  }
+}
+
 fn refuse_shared_names(face: Font, names: [Name]) {
+  claim succeeds == are_distinct(names)
+
   var owners = Map<Text, GlyphId>()
   for id, name in names {
+    invariant every known, owner in owners { owner < id and names[owner] == known }
+    invariant every i in 0..id { owners.get(names[i]) == i }
+
     if owners.get(name) is some(owner) {
       both = "{face.glyphs[owner].name} and {face.glyphs[id].name}"
       fail Mistake { line: none, message: "{both} have the same export name, {name}" }
@@ -51,9 +81,10 @@ const standard_names = Map.of(lines.split(standard_list), line => {
   (glyph, Name.of(name) else panic("a standard name is valid"))
 })
 
-// The export name of a glyph with no `name` line. Its own name was composed as it was read.
-fn usual_name(glyph: Str) -> Name? {
-  standard_names.get(glyph) else Name.of(glyph) else code_point_name(glyph)
+// The glyph's own name was composed as it was read.
+fn name_of(face: Font, chosen: Map<GlyphId, Name>, id: GlyphId) -> Name? {
+  own = face.glyphs[id].name
+  chosen.get(id) else standard_names.get(own) else Name.of(own) else code_point_name(own)
 }
 
 fn code_point_name(glyph: Str) -> Name? {
