@@ -16,11 +16,41 @@ pub type Export<T: Lane> {
   seconds: List<Size>,          // and the second ones
   subtables: List<List<Size>>,  // the first classes in each
 }
+  claim @packed.covers(@names.size)
+
+  // No two glyphs are exported under one name, and a font can hold every adjustment.
+  claim naming.are_distinct(@names), fits_a_font(@packed)
+
+// Whether all of the table's lines have adjustments that a font can hold.
+spec fn fits_a_font<T: Lane>(packed: Table<T>) -> Bool {
+  (every class in 0..packed.firsts.members.size {
+    every other in 0..packed.seconds.members.size {
+      -32_768 <= packed.cells.at(other, class).int() <= 32_767
+    }
+  })
+    and every row in packed.exceptions {
+      every exception in row { -32_768 <= exception.adjustment <= 32_767 }
+    }
+}
 
 // OpenType limits a subtable's size, and it has a cell for every pair of its classes.
 const max_cells = 16_000
 
 pub fn Export.new<T: Lane>(face: Font, chosen: Map<GlyphId, Name>, packed: Table<T>) -> Export<T> {
+  proved require packed.covers(face.glyphs.size)
+  claim if succeeds {
+    result.em == face.em
+      and identical(result.packed, packed)
+      and naming.are_names_of(face, chosen, result.names)
+  }
+
+  // There's no other reason to refuse.
+  claim every others: ProofOnly<List<Name>> {
+    if naming.are_names_of(face, chosen, others) and naming.are_distinct(others) {
+      succeeds == fits_a_font(packed)
+    }
+  }
+
   names = naming.export_names(face, chosen)
   refuse_large_adjustments(face, packed)
   (rows, columns) = (numbers_of(packed.firsts), numbers_of(packed.seconds))
@@ -31,6 +61,9 @@ pub fn Export.new<T: Lane>(face: Font, chosen: Map<GlyphId, Name>, packed: Table
 
 // This goes through the table's lines in their own order, where the `class` lines come first.
 fn refuse_large_adjustments<T: Lane>(face: Font, packed: Table<T>) {
+  proved require packed.covers(face.glyphs.size)
+  claim succeeds == fits_a_font(packed)
+
   for class, firsts in packed.firsts.members {
     for other, seconds in packed.seconds.members {
       units = packed.cell(class, other)

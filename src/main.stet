@@ -104,6 +104,9 @@ fn space(font_file: cli.File, rules_file: cli.File, outputs: Outputs) {
     }
   }
 
+  // After a mistake, such as a refused export, nothing has been printed or saved.
+  claim if fails Failure { exit_code: mistake_in_input, .. } { write never called }
+
   (face, wishes) = read_inputs(font_file, rules_file)
   refuse_overwriting([font_file, rules_file], outputs)
   if outputs.table is none {
@@ -132,6 +135,19 @@ fn write_outputs<T: Lane>(ruler: Ruler<T>, wishes: Rules, outputs: Outputs) {
       identical(given, wishes) and identical(solution.packed, packed)
     }
   }
+
+  // So is the one that's exported, with the names that these rules give.
+  claim before Export<T>.new(face, chosen, packed) {
+    identical(face, ruler.face)
+      and identical(chosen, wishes.names)
+      and any spacing.solve<T>(_, given) returned solution {
+        identical(given, wishes) and identical(solution.packed, packed)
+      }
+  }
+
+  // Nothing is written until the export has been accepted, and no mistake is found after that.
+  claim before write(_, _) { outputs.format is :table or Export.new returned _ }
+  claim if fails Mistake or fails Failure { exit_code: mistake_in_input, .. } { write never called }
 
   claim if succeeds {
     match outputs.format {
@@ -251,6 +267,8 @@ fn read_text(file: cli.File) -> Text {
 }
 
 fn refuse_overwriting(inputs: [cli.File], outputs: Outputs) {
+  claim never fails Failure { exit_code: mistake_in_input, .. }
+
   var taken = copy inputs
   for output in [outputs.table, outputs.proof] {
     file = output else continue
