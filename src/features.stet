@@ -1,11 +1,14 @@
 // The table as an OpenType feature file. README.md describes the format.
 import ./font { Font, GlyphId }
-import ./kerning { Classes, Table }
+import ./kerning { Classes, Exception, Table }
 import ./lanes { Lane }
 import ./lines { Mistake }
+import ./listing { Sent, send }
 import ./naming { Name }
+import ./opentype { File, Pos, class_text, pair_text }
 import ./report { pair_name }
 import ./rules { Pair }
+import ./wording { leader }
 
 // A table that's ready to be written. All that can refuse an export happens as this is made.
 pub type Export<T: Lane> {
@@ -101,43 +104,108 @@ fn split(firsts: [Size], second_count: Size) -> List<List<Size>> {
   firsts.chunks(max(max_cells / second_count, 1)).map(classes => copy classes)
 }
 
-// Passes the file's text to `add`, a piece at a time.
-pub fn Export.write<T: Lane, E>(self, add: fn([u8]) fails E) {
-  add("# em {@em}\n")
-  if @firsts.is_empty() and @packed.exceptions.all(row => row.is_empty()) { return }
+// Passes the file's text to `add`, a piece at a time. For proofs, it returns all that it passed.
+pub fn Export.write<T: Lane, E>(self, add: fn([u8]) fails E) -> Sent {
+  claim if succeeds { result == @file().text(@names) }
 
-  for class in @firsts { add(@definition("first", @packed.firsts.members[class])) }
-  for other in @seconds { add(@definition("second", @packed.seconds.members[other])) }
-  add("feature kern \{\nlookup spacing useExtension \{\n")
-  for first in 0..@packed.exceptions.size { add(@pair_lines(first)) }
-  for i, classes in @subtables {
-    if i > 0 { add("subtable;\n") }
-    for class in classes { add(@class_lines(class)) }
+  var sent: Sent = proof_only([])
+  send("# em {@em}\n", add, edit sent)
+  if @subtables.is_empty() and @packed.exceptions.all(row => row.is_empty()) { return sent }
+
+  @write_classes("first", @packed.firsts, @firsts, add, edit sent)
+  @write_classes("second", @packed.seconds, @seconds, add, edit sent)
+  send("feature kern \{\nlookup spacing useExtension \{\n", add, edit sent)
+  @write_pairs(add, edit sent)
+  @write_subtables(add, edit sent)
+  send("} spacing;\n} kern;\n", add, edit sent)
+  sent
+}
+
+fn Export.write_classes<T: Lane, E>(
+  self,
+  side: Str,
+  classes: Classes,
+  used: [Size],
+  add: fn([u8]) fails E,
+  edit sent: Sent,
+) {
+  claim if succeeds {
+    sent == old sent + opentype.definitions(@names, side, members_of(classes, used))
   }
 
-  add("} spacing;\n} kern;\n")
+  for i, class in used {
+    invariant sent == old sent + opentype.definitions(@names, side, members_of(classes, used[..i]))
+
+    send(@definition(side, classes.members[class]), add, edit sent)
+  }
 }
 
 fn Export.definition<T: Lane>(self, side: Str, members: [GlyphId]) -> Text {
+  claim result.bytes == opentype.definition(@names, side, members)
+
   var text = "@{side}.{@names[members[0]]} = [\\{@names[members[0]]}"
-  for id in members[1..] { text.add(" \\{@names[id]}") }
+  spec start = text.bytes
+  others = members[1..]
+  for i, id in others {
+    invariant text.bytes == start + opentype.glyph_list(@names, others[..i])
+
+    text.add(" \\{@names[id]}")
+  }
+
   text.add("];\n")
   text
 }
 
-fn Export.pair_lines<T: Lane>(self, first: GlyphId) -> Text {
+fn Export.write_pairs<T: Lane, E>(self, add: fn([u8]) fails E, edit sent: Sent) {
+  claim if succeeds { sent == old sent + pair_text(@names, @file().pairs) }
+
+  for first, row in @packed.exceptions {
+    invariant sent == old sent + pair_text(@names, pair_lines(@packed, first))
+
+    send(@pair_row(first, row), add, edit sent)
+  }
+}
+
+fn Export.pair_row<T: Lane>(self, first: GlyphId, row: [Exception]) -> Text {
+  claim result.bytes == pair_text(@names, exception_lines(first, row))
+
   var text = ""
-  for exception in @packed.exceptions[first] {
+  for i, exception in row {
+    invariant text.bytes == pair_text(@names, exception_lines(first, row[..i]))
+
     text.add("pos \\{@names[first]} \\{@names[Int(exception.second)]} {exception.adjustment};\n")
   }
 
   text
 }
 
-fn Export.class_lines<T: Lane>(self, class: Size) -> Text {
+fn Export.write_subtables<T: Lane, E>(self, add: fn([u8]) fails E, edit sent: Sent) {
+  spec subtables = @file().subtables
+  claim if succeeds {
+    sent == old sent + opentype.subtables_text(@names, subtables)
+  }
+
+  for i, classes in @subtables {
+    invariant sent == old sent + opentype.subtables_text(@names, subtables[..i])
+
+    if i > 0 { send("subtable;\n", add, edit sent) }
+    spec start = sent
+    for j, class in classes {
+      invariant sent == start + class_text(@names, @subtable_lines(classes[..j]))
+
+      send(@class_row(class), add, edit sent)
+    }
+  }
+}
+
+fn Export.class_row<T: Lane>(self, class: Size) -> Text {
+  claim result.bytes == class_text(@names, class_lines(@packed, class, @seconds))
+
   first = @names[@packed.firsts.members[class][0]]
   var text = ""
-  for other in @seconds {
+  for i, other in @seconds {
+    invariant text.bytes == class_text(@names, class_lines(@packed, class, @seconds[..i]))
+
     units = @packed.cell(class, other)
     if units != 0 {
       text.add("pos @first.{first} @second.{@names[@packed.seconds.members[other][0]]} {units};\n")
@@ -145,4 +213,50 @@ fn Export.class_lines<T: Lane>(self, class: Size) -> Text {
   }
 
   text
+}
+
+// The lines that an export's text has to spell.
+spec fn Export.file<T: Lane>(self) -> File {
+  File {
+    em: @em,
+    firsts: members_of(@packed.firsts, @firsts),
+    seconds: members_of(@packed.seconds, @seconds),
+    pairs: pair_lines(@packed, @packed.exceptions.size),
+    subtables: @subtables.map(classes => @subtable_lines(classes)),
+  }
+}
+
+spec fn members_of(classes: Classes, used: [Size]) -> [[GlyphId]] {
+  used.map(class => classes.members.get(class) else [])
+}
+
+// The lines of the first glyphs before `end`.
+spec fn pair_lines<T: Lane>(packed: Table<T>, end: Int) -> [Pos] {
+  decreases end
+
+  row = packed.exceptions.get(end - 1) else return []
+  pair_lines(packed, end - 1) + exception_lines(end - 1, row)
+}
+
+spec fn exception_lines(first: Int, row: [Exception]) -> [Pos] {
+  row.map(exception => Pos { first, second: exception.second, units: exception.adjustment })
+}
+
+spec fn Export.subtable_lines<T: Lane>(self, classes: [Size]) -> [Pos] {
+  classes.flat_map(class => class_lines(@packed, class, @seconds))
+}
+
+spec fn class_lines<T: Lane>(packed: Table<T>, class: Int, others: [Size]) -> [Pos] {
+  other = others.last() else return []
+  before = class_lines(packed, class, others[..others.size - 1])
+  if packed.cells.at(other, class) == 0 {
+    before
+  } else {
+    before + [class_line(packed, class, other)]
+  }
+}
+
+spec fn class_line<T: Lane>(packed: Table<T>, class: Int, other: Int) -> Pos {
+  units = packed.cells.at(other, class).int()
+  Pos { first: leader(packed.firsts, class), second: leader(packed.seconds, other), units }
 }

@@ -39,7 +39,7 @@ fn singles(count: Int) -> List<Size> { List.filled_by(count, id => Size(id)) }
 
 fn exported(packed: Table<i32>) -> Text {
   var bytes = List<u8>()
-  Export(font_of(packed.exceptions.size), Map(), packed).write(piece => bytes.extend(piece))
+  _ = Export(font_of(packed.exceptions.size), Map(), packed).write(piece => bytes.extend(piece))
   bytes.into_text() else panic("the file isn't UTF-8")
 }
 

@@ -30,7 +30,7 @@ pub fn write_table<T: Lane, E>(face: Font, packed: Table<T>, add: fn([u8]) fails
 pub type Sent = ProofOnly<List<u8>>
 
 // Proofs can't see what `add` is given, so every call of it has to go through here.
-inline fn send<E>(bytes: [u8], add: fn([u8]) fails E, edit sent: Sent) {
+pub inline fn send<E>(bytes: [u8], add: fn([u8]) fails E, edit sent: Sent) {
   claim if succeeds { sent == old sent + bytes }
 
   add(bytes)

@@ -174,9 +174,9 @@ fn write_outputs<T: Lane>(ruler: Ruler<T>, wishes: Rules, outputs: Outputs) {
   (picture, _) = tasks.all(
     () => outputs.proof.map(_ => draw_proof(ruler, wishes, solution, outputs.proof_pairs)),
     () => write(outputs.table, add => {
-      match feature_file {
+      _ = match feature_file {
         some(file) => file.write(add)
-        none => { _ = listing.write_table(ruler.face, solution.packed, add) }
+        none => listing.write_table(ruler.face, solution.packed, add)
       }
     }),
   ) catch Failure(failure) {
