@@ -1,11 +1,13 @@
 // The table as an OpenType feature file. README.md describes the format.
+part proofs/features
+
 import ./font { Font, GlyphId }
-import ./kerning { Classes, Exception, Table }
+import ./kerning { Classes, Exception, Table, listed }
 import ./lanes { Lane }
 import ./lines { Mistake }
 import ./listing { Sent, send }
 import ./naming { Name }
-import ./opentype { File, Pos, class_text, pair_text }
+import ./opentype { File, Pos, class_text, is_member, pair_text }
 import ./report { pair_name }
 import ./rules { Pair }
 import ./wording { leader }
@@ -23,6 +25,26 @@ pub type Export<T: Lane> {
 
   // No two glyphs are exported under one name, and a font can hold every adjustment.
   claim naming.are_distinct(@names), fits_a_font(@packed)
+
+  // Each `class` line's classes are defined, and its first class is in a subtable.
+  claim every class in @firsts { class < @packed.firsts.members.size }
+  claim every other in @seconds { other < @packed.seconds.members.size }
+  claim every class in 0..@packed.firsts.members.size {
+    every other in 0..@packed.seconds.members.size {
+      @packed.cells.at(other, class) == 0 or (@firsts.has(class) and @seconds.has(other))
+    }
+  }
+
+  claim divides(@subtables, @firsts)
+
+spec fn divides(subtables: [[Size]], firsts: [Size]) -> Bool {
+  (every class in firsts {
+    any classes in subtables { classes.has(class) }
+  })
+    and every classes in subtables {
+      every class in classes { firsts.has(class) }
+    }
+}
 
 // Whether all of the table's lines have adjustments that a font can hold.
 spec fn fits_a_font<T: Lane>(packed: Table<T>) -> Bool {
@@ -100,16 +122,21 @@ fn numbers_of(classes: Classes) -> List<Size> {
 
 // Divides the first classes among the subtables.
 fn split(firsts: [Size], second_count: Size) -> List<List<Size>> {
+  claim divides(result, firsts)
+
   if firsts.is_empty() { return [] }
   firsts.chunks(max(max_cells / second_count, 1)).map(classes => copy classes)
 }
 
 // Passes the file's text to `add`, a piece at a time. For proofs, it returns all that it passed.
 pub fn Export.write<T: Lane, E>(self, add: fn([u8]) fails E) -> Sent {
-  claim if succeeds { result == @file().text(@names) }
+  // The text is exactly the file's lines, and those give each pair the table's adjustment.
+  claim if succeeds { result == @file().text(@names) and @reads_back() }
 
+  proof file_reads_back(self)
   var sent: Sent = proof_only([])
   send("# em {@em}\n", add, edit sent)
+  proof no_pair_lines(@packed, @packed.exceptions.size)
   if @subtables.is_empty() and @packed.exceptions.all(row => row.is_empty()) { return sent }
 
   @write_classes("first", @packed.firsts, @firsts, add, edit sent)
@@ -213,6 +240,12 @@ fn Export.class_row<T: Lane>(self, class: Size) -> Text {
   }
 
   text
+}
+
+spec fn Export.reads_back<T: Lane>(self) -> Bool {
+  every first in 0..@names.size {
+    every second in 0..@names.size { @file().gives(first, second, @packed.value(first, second)) }
+  }
 }
 
 // The lines that an export's text has to spell.
