@@ -6,6 +6,7 @@ writes the adjustments as a table of classes and exceptions, with a proof sheet.
 
     stet build -o tmp/accent-spacing
     tmp/accent-spacing space example/czech.font example/czech.rules --table tmp/czech.table --proof tmp/proof.svg
+    tmp/accent-spacing space example/czech.font example/czech.rules --format features --table tmp/czech.fea
     tmp/accent-spacing measure example/czech.font example/czech.rules
 
 `space` writes the table, to standard output if there's no `--table`. The proof sheet shows your
@@ -14,8 +15,11 @@ default), without and with the table. With it, both glyphs of any neighboring pa
 clearance are red. `measure` prints every pair's gap, the height at which both glyphs have ink, and
 the white space between them in square font units.
 
-The exit code is 1 for a mistake in a file, 2 for a wrong command line or a file that can't be
-read or isn't UTF-8, and 3 if output couldn't be written.
+With `--format features`, the table is written as an OpenType feature file, for a font editor. The
+default is `--format table`. The warnings, the summary and the proof sheet are the same in both.
+
+The exit code is 1 for a mistake in a file or a refused export, 2 for a wrong command line or a file
+that can't be read or isn't UTF-8, and 3 if output couldn't be written.
 
 ## The files
 All are UTF-8 text. In your two, a line that begins with `//` is a comment.
@@ -50,6 +54,7 @@ if the missing rows and glyphs weren't in it.
 | `limit 200` | The largest adjustment to derive just for evenness | em / 10 |
 | `depth 400` | How far beyond a pair's gap its white space counts | em / 5 |
 | `sample loďka loď¹` | Words for the proof sheet | |
+| `name ¹ one.sups` | What this glyph is called in the feature file | see below |
 
 **The table** puts each glyph in one `first` class and one `second` class, each named after its
 first member. A pair's adjustment is on its `pair` line if it has one, or else on the `class` line
@@ -60,6 +65,44 @@ of its two classes, or else it's 0. A positive one adds room.
     second a á d ď e k l o
     class T a -204
     pair ď k 161
+
+## Exporting to a font
+`--format features` gives the same adjustments as a feature file:
+
+    # em 1000
+    @first.dcaron = [\dcaron \tcaron];
+    @second.b = [\b \k];
+    feature kern {
+    lookup spacing useExtension {
+    pos \dcaron \b 70;
+    pos @first.dcaron @second.b 109;
+    } spacing;
+    } kern;
+
+Include it in the font's features in place of the font's own kerning, with `include(czech.fea);`
+outside any feature block. Any kerning that's left in could be added to these adjustments. The font
+needs the same em, and the same glyph names.
+
+**No font compiler has tried this file,** since none was at hand. It was checked by proofs and by
+two readers of our own, which follow OpenType's rule for finding a pair (see the last section).
+
+A glyph's **export name** is the first of these that applies:
+1. The one on its `name` line.
+2. Its standard name, from src/standard.names, such as `dcaron` for ď.
+3. Its own name, if that's valid.
+4. For a single code point, once composed, a name such as `uni2074`, or above FFFF `u1D400`.
+
+A valid name is `.notdef`, or 1 to 56 ASCII letters, digits, underscores and periods, beginning with
+a letter or an underscore. Case matters. Every command reports a wrong `name` line.
+
+Each `pair` line becomes a `pos` line, and after those, so does each `class` line. Only the classes
+that those use are defined, and a table with neither kind of line gives only the `# em` line.
+OpenType limits a subtable's size, so a `subtable;` line comes after as many first classes as make
+at most 16,000 pairs with the second classes, or after each one if there are more than that.
+
+An export is **refused** if any glyph in the font has no export name, if two have the same one, or
+if an adjustment is outside -32,768 to 32,767. Then nothing is printed or saved, not even the proof
+sheet. A `name` line cures the first two.
 
 ## How pairs are spaced
 1. The **gap** is the shortest distance across from one glyph's ink to the next one's, among rows
@@ -78,6 +121,7 @@ of its two classes, or else it's 0. A positive one adds room.
 ## Speed
 On four cores, a font of 3,000 glyphs at 128 pixels to the em (22 MB, 9 million pairs) takes about
 0.13 s and 45 MB. `bench/make_load.py` renders four such fonts, and `bench/time_load.py` times them.
+A feature file takes about as long as the plain table.
 With `limit 0` it takes about twice as long, since classes are then also found by merging glyphs.
 Merging is left out where it would cost too much. So a font can still get too few classes if hardly
 any two glyphs are exactly alike, and the average one needs adjusting against over 1,024 others.
@@ -99,13 +143,21 @@ Usually a pair takes 16 bits. The same code runs on 32, at about twice the time 
 - A table is only refused if there's no reference, or one has no ink at the same height.
 - The text that's handed over to be saved is exactly that table's lines (src/wording.stet), and
   looking a pair up in those lines, as described above, gives its adjustment.
+- The same goes for the feature file (src/opentype.stet). Its lines give every pair exactly the
+  table's adjustment, read as OpenType reads them: the pair's own line, or else its classes' line in
+  the first subtable that has its first glyph, or else 0.
+- No two glyphs are exported under one name, and every exported adjustment fits in 16 bits. A table
+  is only kept from being exported by a name that's missing or shared, or an adjustment that doesn't
+  fit. Working out each glyph's name is only tested.
+- After a refused export, or a mistake in a file, no table or proof sheet has been printed or saved.
 - 16 bits are only used if the glyphs' edges and the rules' numbers fit, and they always fit in 32.
 - Only `space` saves a file, and it first reads both inputs.
-- Once the table has been saved or printed without an error, the warnings that were found and the
-  summary line are sent to standard error. That's before the proof sheet is saved, and even if it
-  can't be.
-- No table, proof sheet or measures are saved or printed until the system has confirmed that they
-  won't go into either input file. The code that loads a font can only read (package.stet).
+- Once the table has been saved or printed without an error, in either format, the warnings that
+  were found and the summary line are sent to standard error. That's before the proof sheet is
+  saved, and even if it can't be.
+- No table, feature file, proof sheet or measures are saved or printed until the system has
+  confirmed that they won't go into either input file. The code that loads a font can only read
+  (package.stet).
 
 **Where the proofs stop.** They begin with the glyphs, bases and rules in memory, and end at the one
 call in src/listing.stet that hands over the text. They're about pairs, so in ď.¹ they say nothing
@@ -119,6 +171,9 @@ run starts, or that you redirect the warnings to.
   each letter's base, and reporting each mistake with its line.
 - Saving the text, and that it splits back into its lines and names. The tests read it as a
   typesetter would.
+- The feature file's layout: the names, the order of its lines, which classes are left out, where
+  subtables end, and what a refusal says. Its text is compared with a plain retyping of the table,
+  and read back pair by pair, for generated tables and for the font of 1,500 glyphs below.
 - How `measure` prints its numbers, the proof sheet and its colors, and that it can't replace the
   table.
 - Finding the warnings, and giving them if a save fails once the new table is in place.
@@ -130,5 +185,5 @@ run starts, or that you redirect the warnings to.
 - The built program's vector instructions. On a font of 1,500 glyphs, 16,500 pairs are measured row
   by row, every pair's adjustment is checked, and the output is compared with a recorded one.
 
-**Checked at run time:** that the classes cover the font, and any index or arithmetic that isn't
-proved safe. If one of those fails, the program stops with a panic.
+**Checked at run time:** that the classes cover the font, that each export name is valid, and any
+index or arithmetic that isn't proved safe. If one of those fails, the program stops with a panic.
