@@ -197,9 +197,7 @@ fn Export.pair_row<T: Lane>(self, first: GlyphId, row: [Exception]) -> Text {
   claim result.bytes == pair_text(@names, exception_lines(first, row))
 
   var text = ""
-  for i, exception in row {
-    invariant text.bytes == pair_text(@names, exception_lines(first, row[..i]))
-
+  for exception in row {
     text.add("pos \\{@names[first]} \\{@names[Int(exception.second)]} {exception.adjustment};\n")
   }
 

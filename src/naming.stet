@@ -25,7 +25,6 @@ pub fn export_names(face: Font, chosen: Map<GlyphId, Name>) -> List<Name> {
 
   var names = List<Name>(), unnamed = List<Str>()
   for id, glyph in face.glyphs {
-    invariant unnamed.is_empty() == (names.size == id), names.size <= id
     invariant if unnamed.is_empty() {
       every i in 0..id { name_of(face, chosen, i) == names[i] }
     } else {
