@@ -140,7 +140,7 @@ Usually a pair takes 16 bits. The same code runs on 32, at about twice the time 
   - A reference that isn't locked has 0 if that's clear, and is otherwise opened just enough.
   - Any other accented pair has exactly its base pair's adjustment wherever that's clear.
   - Every pair but the locks and references is within the tolerance of what steps 3 and 4 derive.
-- A table is only refused if there's no reference, or one has no ink at the same height.
+- A plain table is only refused if there's no reference, or one has no ink at the same height.
 - The text that's handed over to be saved is exactly that table's lines (src/wording.stet), and
   looking a pair up in those lines, as described above, gives its adjustment.
 - The same goes for the feature file (src/opentype.stet). Its lines give every pair exactly the
@@ -172,8 +172,8 @@ run starts, or that you redirect the warnings to.
 - Saving the text, and that it splits back into its lines and names. The tests read it as a
   typesetter would.
 - The feature file's layout: the names, the order of its lines, which classes are left out, where
-  subtables end, and what a refusal says. Its text is compared with a plain retyping of the table,
-  and read back pair by pair, for generated tables and for the font of 1,500 glyphs below.
+  subtables end, and what a refusal says. For generated tables, its text is compared with a plain
+  retyping of the table. For those and the font of 1,500 glyphs below, every pair is read back.
 - How `measure` prints its numbers, the proof sheet and its colors, and that it can't replace the
   table.
 - Finding the warnings, and giving them if a save fails once the new table is in place.
