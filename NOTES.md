@@ -1,7 +1,15 @@
 # Notes
 
 ## Open questions
-None.
+The ticket for `tabular` gives every pair of two listed glyphs 0, and doesn't mention rules 2 to 4
+below. So they're kept where they clash with it. Is that what you want in each case?
+- A listed pair that's under the clearance is opened just enough, with a warning, which widens its
+  number (rule 2). To keep it at 0, lock it at 0.
+- A listed pair that's locked gets its lock (rule 3).
+- A listed pair with an accented glyph still shares its base pair's adjustment wherever that's clear
+  (rule 4), with a warning if that isn't 0. This is the least certain: if the base isn't listed, the
+  adjustment that it shares can come from evening out or grouping the base pair. To keep it at 0,
+  list the base too, or give the glyph `base none`.
 
 ## Rules that must always hold
 1. Every pair's gap, in whole font units, is exactly what a plain calculation on the bitmaps gives.
@@ -19,19 +27,26 @@ None.
    else 0.
 10. No two glyphs are ever exported under one name.
 11. A refused export changes no file.
+12. Neither evening out the white space nor grouping ever moves a pair of two glyphs that I listed as
+    `tabular`. It has exactly 0, unless rule 2, 3 or 4 gives it something else.
 
 ## Other rules
 - Only neighbors are compared. In ď.¹ or across a space, the caron isn't measured against the third
   glyph.
 - The font and the rules are plain text, with no `end` line.
 - Every glyph is kept clear of its neighbors, so combining marks and joining letters should be left
-  out of the font or locked. Figures are adjusted like letters.
+  out of the font or locked. Figures are adjusted like letters, unless both are `tabular`.
 - A pair with no ink at nearby heights has no gap, and only grouping or its base pair can move it.
 - A pair's base pair has both accents removed, so a lock on T á doesn't affect Ť á.
 - A reference keeps an adjustment of 0, even if it's accented. If it's under the clearance, it's
   opened just enough, with a warning. A lock overrides both, but the range of good white space is
   always measured at the glyphs' own widths.
 - A lock that's under the clearance gets a warning, and the run still succeeds.
+- A tabular pair with an accent, for which its base pair's adjustment isn't clear, has 0 if that's
+  clear, and is otherwise opened just enough.
+- A tabular pair that's also a reference is treated as a reference.
+- Each other tabular pair that isn't at 0 gets a warning, unless it's locked. Those come after the
+  other warnings, in the font's order.
 - Where ink overlaps, the gap is negative, and so is that row's white space.
 - Names are compared in Unicode's composed form (NFC), and are written that way.
 - The proof sheet shows one pair from each pair of classes, for each kind of change.
