@@ -8,6 +8,7 @@ const wishes = Rules {
   tolerance: 5,
   references: Map.of_pairs([((0, 0), 7), ((0, 1), 8)]),
   locks: Map.of_pairs([((1, 0), -99), ((0, 1), 3)]),
+  tabular: Set(),
   samples: [],
   names: Map(),
 }

@@ -273,7 +273,7 @@ test "a damaged file is used or refused, and never crashes the program" (
   var bytes = if is_font {
     copy font_file.bytes
   } else {
-    copy "{rules_file}lock l ¹ -3\nsample l¹\nname ¹ l1".bytes
+    copy "{rules_file}lock l ¹ -3\nsample l¹\nname ¹ l1\ntabular l ¹".bytes
   }
 
   index = Int(position) % bytes.size
@@ -474,5 +474,51 @@ test "so does an adjustment that a font can't hold" with scenarios {
     expect_refused_export(
       "a font only holds adjustments from -32768 to 32767, but the table has pair ď k 36002"
     )
+  })
+}
+
+// A glyph for each name, with one row of ink and `margin` pixels of white on each side.
+fn bars(names: Str, margin: Int) -> Text {
+  shape = "width 500 left {margin} top 5\n{"#".repeat(10 - 2 * margin)}\n"
+  names.words().map(name => "glyph {name} {shape}").join("")
+}
+
+// Left to themselves, the figures are tightened by 50 beside a letter, and by 100 beside a figure.
+const figures_file = "em 1000\npixel 50\n{bars("n m u", 1)}{bars("1 4 7", 2)}"
+const figures_rules = "clearance 50\ntolerance 0\nreference n n\n"
+
+test "every command reports a wrong tabular line" with scenarios {
+  with_tool(() => {
+    command = each("space font rules", export_command, "measure font rules")
+    write_file("font", figures_file)
+    write_file("rules", "{figures_rules}tabular 1 4\ntabular 7 9\n")
+    expect run_command(command) == refusal(1, "rules:5: the font has no glyph 9")
+    write_file("rules", "{figures_rules}tabular 1 4 7\ntabular\n")
+    expect run_command(command) == refusal(1, "rules:5: expected: tabular GLYPH...")
+  })
+}
+
+test "tabular pairs aren't references" with scenarios {
+  with_tool(() => {
+    write_file("font", figures_file)
+    write_file("rules", "clearance 50\ntabular 1 4 7\n")
+    expect run_command("space font rules") == refusal(1, "rules: there's no reference line")
+  })
+}
+
+test "a tabular line doesn't change what's measured" with scenarios {
+  with_tool(() => {
+    write_file("font", "em 1000\npixel 50\n{bars("n", 1)}{bars("1", 2)}")
+    write_file("rules", "{figures_rules}tabular 1\n")
+    expect run_command("measure font rules") == CommandResult {
+      stdout: """
+        first\tsecond\tgap\theight\twhite
+        n\tn\t100\t50\t5000
+        n\t1\t150\t50\t7500
+        1\tn\t150\t50\t7500
+        1\t1\t200\t50\t10000
+
+        """,
+    }
   })
 }

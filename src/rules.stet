@@ -13,6 +13,7 @@ pub data Rules {
   tolerance: Length,             // how far grouping may move a pair
   references: Map<Pair, Int>,    // the well-spaced pairs, each with the line that names it
   locks: Map<Pair, Units>,       // adjustments that the typesetter has fixed
+  tabular: Set<GlyphId>,         // glyphs that keep their own widths beside each other
   samples: List<List<GlyphId>>,  // words to show on the proof sheet
   names: Map<GlyphId, Name>,     // export names that the typesetter has chosen
 }
@@ -20,7 +21,7 @@ pub data Rules {
 pub fn parse(text: Str, face: Font) -> Rules {
   var clearance: Int? = none, depth: Int? = none, limit: Int? = none, tolerance: Int? = none
   var references = Map<Pair, Int>(), locks = Map<Pair, Units>(), samples = List<List<GlyphId>>()
-  var names = Map<GlyphId, Name>()
+  var tabular = Set<GlyphId>(), names = Map<GlyphId, Name>()
   for line in lines.split(text) {
     match line.words[0] {
       "clearance" => line.set_once(edit clearance, 0, max_units)
@@ -38,6 +39,10 @@ pub fn parse(text: Str, face: Font) -> Rules {
         pair = (face.find(first, line), face.find(second, line))
         if locks.has(pair) { fail line.mistake("{first} {second} is locked twice") }
         locks[pair] = line.integer("an adjustment", units, -max_units, max_units)
+      }
+      "tabular" => {
+        if line.words.size == 1 { fail line.mistake("expected: tabular GLYPH...") }
+        for name in line.words[1..] { tabular.add(face.find(name, line)) }
       }
       "sample" => for word in line.words[1..] {
         samples.push(unicode.graphemes(word).map(name => face.find(name, line)))
@@ -62,6 +67,7 @@ pub fn parse(text: Str, face: Font) -> Rules {
     tolerance: tolerance else face.em / 100,
     references,
     locks,
+    tabular,
     samples,
     names,
   }

@@ -26,6 +26,12 @@ test "references and locks name their pairs in order" {
   expect wishes.locks == Map.of_pairs([((1, 0), -5)])
 }
 
+test "tabular lines make one list, and may repeat a glyph" {
+  expect parse("clearance 1", face).tabular.is_empty()
+  expect parse("clearance 1\ntabular ď", face).tabular == Set.of([1])
+  expect parse("tabular d\u{30c} ď\nclearance 1\ntabular a ď", face).tabular == Set.of([0, 1])
+}
+
 test "each character of a sample names a glyph" {
   expect parse("clearance 1\nsample ďa aaď", face).samples == [[1, 0], [0, 0, 1]]
   expect mistake_in("sample ab") == "1: the font has no glyph b"
@@ -50,6 +56,8 @@ test "each mistake is reported with its line" {
   expect mistake_in("clearence 1") == "1: there's no rule called clearence"
   expect mistake_in("reference a") == "1: expected: reference FIRST SECOND"
   expect mistake_in("reference a b") == "1: the font has no glyph b"
+  expect mistake_in("tabular a\ntabular") == "2: expected: tabular GLYPH..."
+  expect mistake_in("tabular a aď") == "1: the font has no glyph aď"
   expect mistake_in("lock a a") == "1: expected: lock FIRST SECOND UNITS"
   expect mistake_in("lock a a 1\nlock a a 2") == "2: a a is locked twice"
   expect mistake_in("lock a a 1.5")
