@@ -113,6 +113,7 @@ simd fn Deriver.by_shape<T: Lane>(
   }
 
   block = @ruler.block(firsts)
+  is_tabular = @tabular_lanes(firsts)
   var strip = new_strip<T>(seconds.size)
   for i, second in seconds {
     invariant every j in 0..i {
@@ -121,7 +122,7 @@ simd fn Deriver.by_shape<T: Lane>(
       }
     }
 
-    strip[i] = @shape_codes(block, second, band)
+    strip[i] = @shape_codes(block, is_tabular, second, band)
   }
 
   @pin(edit strip, firsts, seconds)
@@ -131,6 +132,7 @@ simd fn Deriver.by_shape<T: Lane>(
 inline fn Deriver.shape_codes<T: Lane>(
   self,
   block: Block<T>,
+  is_tabular: Row<Bool>,
   second: GlyphId,
   band: Band,
 ) -> Row<T> {
@@ -142,7 +144,46 @@ inline fn Deriver.shape_codes<T: Lane>(
   (clearance, tolerance) = (T.of(@wishes.clearance), T.of(@wishes.tolerance))
   pairs = @ruler.measure(block, second)
   evening = band.evening(pairs, @wishes.limit)
-  codes_about(evening, least_allowed(clearance, pairs.gaps), tolerance)
+  least = least_allowed(clearance, pairs.gaps)
+  codes = codes_about(evening, least, tolerance)
+  if not @wishes.tabular.has(second) { return codes }
+  with_tabular(codes, is_tabular, filled<T>(0), least)
+}
+
+// Whether each of these first glyphs is on a `tabular` line.
+fn Deriver.tabular_lanes<T: Lane>(self, firsts: [GlyphId]) -> Row<Bool> {
+  var is_tabular = [false; lanes]
+  for lane, first in firsts { is_tabular[lane] = @wishes.tabular.has(first) }
+  is_tabular
+}
+
+// Gives each tabular pair a single value, which grouping can't round.
+inline fn with_tabular<T: Lane>(
+  codes: Row<T>,
+  is_tabular: Row<Bool>,
+  wishes: Row<T>,
+  least: Row<T>,
+) -> Row<T> {
+  var all = codes
+  for k in 0..lanes {
+    all[k] = if is_tabular[k] { goals.exactly(max(wishes[k], least[k])) } else { codes[k] }
+  }
+
+  all
+}
+
+// A tabular pair that can't follow its base pair is left at 0, so it's never given less than that.
+inline fn tabular_least<T: Lane>(
+  is_tabular: Row<Bool>,
+  inherited: Row<T>,
+  least: Row<T>,
+) -> Row<T> {
+  var raised = least
+  for k in 0..lanes {
+    raised[k] = if is_tabular[k] & (inherited[k] < least[k]) { max(least[k], 0) } else { least[k] }
+  }
+
+  raised
 }
 
 inline fn least_allowed<T: Lane>(clearance: T, gaps: Row<T>) -> Row<T> {
@@ -196,7 +237,7 @@ simd fn Deriver.by_base<T: Lane>(
   clearance = T.of(@wishes.clearance)
   block = @ruler.block(firsts)
   inherited = base_table.strip(firsts.map(first => places[first]))
-  pinned_lanes = @pinned_lanes(firsts)
+  (pinned_lanes, is_tabular) = (@pinned_lanes(firsts), @tabular_lanes(firsts))
   var strip = new_strip<T>(places.size), tally = Tally<T>()
   for second, place in places {
     invariant every earlier in 0..second {
@@ -207,7 +248,12 @@ simd fn Deriver.by_base<T: Lane>(
     }
 
     var wish = inherited[place], least = least_allowed(clearance, @ruler.gaps(block, second))
-    codes = codes_inheriting(wish, least)
+    var codes = codes_inheriting(wish, least)
+    if @wishes.tabular.has(second) {
+      least = tabular_least(is_tabular, wish, least)
+      codes = with_tabular(codes, is_tabular, wish, least)
+    }
+
     prove every k, first in firsts {
       @range(codes[k])
         == followed_goal(inputs, base_table.value(places[first], place), first, second)

@@ -221,7 +221,15 @@ pub fn any_family(glyph_count: Int, scale: Int) -> (Text, Text) {
     rules_file.add("lock {sim.one_of(["l l", "ĺ l"])} {between(-9, 9)}\n")
   }
 
-  (font_file, rules_file)
+  (font_file, rules_file + any_tabular_lines(glyph_count))
+}
+
+// Half the time there are none. Otherwise they list a few or most of l, ĺ, g0, g1 and so on.
+pub fn any_tabular_lines(glyph_count: Int) -> Text {
+  quarters = sim.one_of([0, 0, 1, 3])
+  names: List<Text> = ["l", "ĺ"]
+  listed = (names + List.filled_by(glyph_count, id => "g{id}")).filter(_ => Sim.below(4) < quarters)
+  listed.map(name => "tabular {name}\n").join("")
 }
 
 pub data Drawn { glyph: Size, x: Int, color: Text }

@@ -522,3 +522,82 @@ test "a tabular line doesn't change what's measured" with scenarios {
     }
   })
 }
+
+test "tabular figures are left alone beside each other, but not beside others" with scenarios {
+  with_tool(() => {
+    write_file("font", figures_file)
+    write_file("rules", "{figures_rules}tabular 1 4 7\n")
+    outcome = run_command("space font rules")
+    expect outcome.exit_code == 0 and outcome.stdout == """
+      em 1000
+      first n m u
+      first 1 4 7
+      second n m u
+      second 1 4 7
+      class n 1 -50
+      class 1 n -50
+
+      """
+  })
+}
+
+test "glyphs of the same shape that aren't tabular are still spaced" with scenarios {
+  with_tool(() => {
+    write_file("font", "{figures_file}{bars("¹ ² ³", 2)}")
+    write_file("rules", "{figures_rules}tabular 1 4 7\n")
+    outcome = run_command("space font rules")
+    expect outcome.exit_code == 0 and outcome.stdout == """
+      em 1000
+      first n m u
+      first 1 4 7
+      first ¹ ² ³
+      second n m u
+      second 1 4 7
+      second ¹ ² ³
+      class n 1 -50
+      class n ¹ -50
+      class 1 n -50
+      class 1 ¹ -100
+      class ¹ n -50
+      class ¹ 1 -100
+      class ¹ ¹ -100
+
+      """
+  })
+}
+
+test "the feature file and the proof sheet leave tabular figures alone too" with scenarios {
+  with_tool(() => {
+    write_file("font", figures_file)
+    write_file("rules", "tabular 7 1\n{figures_rules}tabular 4 7 4\nsample n147")
+    outcome = run_command("{export_command} --proof proof.svg")
+    expect outcome.exit_code == 0
+      and outcome.stdout.lines() == [
+        "# em 1000",
+        `@first.n = [\n \m \u];`,
+        `@first.one = [\one \four \seven];`,
+        `@second.n = [\n \m \u];`,
+        `@second.one = [\one \four \seven];`,
+        `feature kern {`,
+        `lookup spacing useExtension {`,
+        "pos @first.n @second.one -50;",
+        "pos @first.one @second.n -50;",
+        "} spacing;",
+        "} kern;",
+      ]
+
+    svg = read_file("proof.svg") else panic("there's no proof sheet")
+    expect drawn_cards(svg)[0][1].map(drawn => drawn.x) == [0, 450, 950, 1450]
+    expect svg.contains("Tightened for evenness (2 of 18)")
+  })
+}
+
+test "a comma and a space can be tabular, with widths of their own" with scenarios {
+  with_tool(() => {
+    others = "glyph , width 250 left 2 top 0\n#\nglyph space width 250 left 0 top 0\n"
+    write_file("font", "em 1000\npixel 50\n{bars("0", 2)}{bars("1", 4)}{bars("8", 1)}{others}")
+    write_file("rules", "clearance 50\nreference 0 0\ntabular 0 1 8 , space\n")
+    outcome = run_command(export_command)
+    expect outcome.exit_code == 0 and outcome.stdout == "# em 1000\n"
+  })
+}

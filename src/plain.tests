@@ -49,12 +49,18 @@ pub fn exactly(adjustment: i32) -> Goal {
 // What a pair would get if it didn't have to keep the clearance. Only `about` may be rounded.
 pub type Wish = exactly(i32) | about(i32)
 
-// A lock comes first, then the clearance, then a reference's own spacing, and last the wish.
+// A lock comes first, then the clearance, then a reference's own spacing, and last the wish. Two
+// tabular glyphs stay as near 0 as they can, unless they share their base pair's adjustment.
 pub fn choose(pair: Pair, gap: Gap?, wish: Wish, wishes: Rules) -> Goal {
   if wishes.locks.get(pair) is some(locked) { return exactly(i32(locked)) }
 
   least = if gap is some(units) { i32(wishes.clearance) - units } else { i32.min_value() }
   tolerance = i32(wishes.tolerance)
+  is_listed = [pair.0, pair.1].all(glyph => wishes.tabular.has(glyph))
+  if is_listed and not (wish is :exactly(shared) and shared >= least) {
+    return exactly(max(least, 0))
+  }
+
   match if wishes.references.has(pair) { Wish.exactly(max(least, 0)) } else { wish } {
     :exactly(adjustment) if adjustment >= least => exactly(adjustment)
     :exactly(_) => Goal { low: least, ideal: least, high: least + tolerance }

@@ -1,7 +1,8 @@
 // These tests judge the table as it's written, and work out what they expect from the bitmaps.
 import sim
 import ./helpers {
-  any_family, any_font_file, between, carons, ink_corners, plain_measure, solved, table_text,
+  any_family, any_font_file, any_tabular_lines, between, carons, ink_corners, plain_measure, solved,
+  table_text,
 }
 import ./plain
 
@@ -62,7 +63,10 @@ fn any_job(glyph_count: Int) -> Job {
 
   reference = "glyph l width {between(0, 40)} left 0 top 3\n#\n#\n#"
   accented = "glyph ĺ width {between(0, 60)} left 0 top 1\n#\n"
-  Job.of(any_font_file(glyph_count) + accented + reference, rules_file)
+  Job.of(
+    any_font_file(glyph_count) + accented + reference,
+    rules_file + any_tabular_lines(glyph_count),
+  )
 }
 
 test "no two specks of ink end up within the clearance, in any direction, unless locked" (
@@ -95,6 +99,10 @@ test "every pair gets what a plain model says, to within the tolerance" (size: u
       least = if pair.gap is some(gap) { wishes.clearance - gap } else { Int.min_value() }
       if wishes.locks.get((first, second)) is some(locked) {
         expect actual == locked
+      } else if wishes.tabular.has(first) and wishes.tabular.has(second) {
+        shared = job.adjustment(first_base, second_base)
+        is_shared = (first, second) != (first_base, second_base) and shared >= least
+        expect actual == if is_shared { shared } else { max(least, 0) }
       } else if (first, second) == (l, l) or (first, second) != (first_base, second_base) {
         exact = if first == l and second == l {
           max(least, 0)
@@ -153,7 +161,7 @@ test "so it is at the ends of what fits in 16 bits, and just beyond them" (size:
     rules_file.add("lock g{id} g{Sim.below(size % 12)} {sim.one_of([-8191, 8191])}\n")
   }
 
-  job = Job.of(font_file, rules_file)
+  job = Job.of(font_file, rules_file + any_tabular_lines(size % 12).replace("ĺ", "l"))
   expect fits<i16>(job.face, job.wishes) == (beyond % 10 >= most.size)
   expected = plain.solve(job.face, plain.measures(job.face, job.wishes), job.wishes)
   expect job.table_text == plain.table_text(job.face, expected)
@@ -204,4 +212,31 @@ test "carons that collide with tall letters share a class, in a font that's othe
   text = Job.of(font_file, "clearance 5\nreference n0 n0").table_text
   expect text.lines().filter(line => line.starts_with("class") or line.starts_with("pair"))
     == ["class ľ0 l0 5"]
+}
+
+// In `carons`, these are d, ď, a and ¹.
+fn caron_rows(more_rules: Str) -> List<List<Int>> {
+  job = Job.of(carons, "clearance 10\nreference d d\n{more_rules}")
+  [0, 1, 2, 3].map(first => [0, 1, 2, 3].map(second => job.adjustment(first, second)))
+}
+
+test "tabular pairs have 0 at any tolerance, and are only opened as far as the clearance needs" {
+  expect caron_rows("tolerance {each(0, 5, 63, 64)}\ntabular d ď a ¹")
+    == [[0, 0, 0, 0], [10, 10, 0, 20], [0, 0, 0, 0], [0, 0, 0, 10]]
+}
+
+test "a locked tabular pair has its lock, even under the clearance" {
+  rows = caron_rows("tabular a ¹\nlock a a -3\nlock ¹ ¹ 0")
+  expect rows[2][2] == -3 and rows[3][3] == 0
+}
+
+test "an accent shares its base pair's adjustment, whichever of them is tabular" {
+  expect caron_rows("tolerance 0\ntabular d a").map(row => row[2])[..2] == [0, 0]
+  expect caron_rows("tolerance 0\ntabular ď a").map(row => row[2])[..2] == [-4, -4]
+}
+
+test "a tabular accent that can't share it has 0, and so does one that's a reference" {
+  expect caron_rows("tolerance 5\nlock d a -25")[1][2] == -20
+  expect caron_rows("tolerance 5\nlock d a -25\ntabular ď a")[1][2] == 0
+  expect caron_rows("lock d a -4\nreference ď a\ntabular ď a")[1][2] == 0
 }
