@@ -62,7 +62,7 @@ spec fn is_safe_from_printing(file: cli.File) -> Bool {
 
 // Whether all the warnings that were found have been given, and the summary too.
 spec fn has_reported<T: Lane>() -> Bool {
-  (any report.warnings<T>(_, _) returned found {
+  (any report.warnings<T>(_, _, _) returned found {
     every warning in found { io.print_error("warning: {warning}") called }
   }) and any report.summary<T>(_) returned line { io.print_error(line) called }
 }
@@ -196,7 +196,7 @@ fn write_outputs<T: Lane>(ruler: Ruler<T>, wishes: Rules, outputs: Outputs) {
 fn give_report<T: Lane>(ruler: Ruler<T>, wishes: Rules, packed: Table<T>) {
   claim has_reported<T>()
 
-  warnings = report.warnings(ruler, wishes)
+  warnings = report.warnings(ruler, wishes, packed)
   for i, warning in warnings {
     invariant every j in 0..i { io.print_error("warning: {warnings[j]}") called }
 

@@ -1,6 +1,6 @@
 // These tests run the real main on a simulated machine.
 import server/scenarios { CommandResult, read_file, run_command, write_file }
-import ./helpers { drawn_cards }
+import ./helpers { carons, drawn_cards }
 
 const font_file = """
   em 100
@@ -599,5 +599,35 @@ test "a comma and a space can be tabular, with widths of their own" with scenari
     write_file("rules", "clearance 50\nreference 0 0\ntabular 0 1 8 , space\n")
     outcome = run_command(export_command)
     expect outcome.exit_code == 0 and outcome.stdout == "# em 1000\n"
+  })
+}
+
+fn warnings_for_carons(more_rules: Str) -> List<Text> {
+  write_file("font", carons)
+  write_file("rules", "clearance 10\ntolerance 0\nreference d d\n{more_rules}")
+  outcome = run_command("space font rules")
+  expect outcome.exit_code == 0
+  outcome.stderr.lines().filter_map(line => line.strip_prefix("warning: ").map(rest => copy rest))
+}
+
+test "a tabular pair that has to move gets a warning that says why" with scenarios {
+  with_tool(() => {
+    expect warnings_for_carons("tabular d a").is_empty()
+    expect warnings_for_carons("tabular ¹ a ď") == [
+      "the tabular pair ď ď is moved by 10, to keep the clearance",
+      "the tabular pair ď a is moved by -4, like its base pair d a",
+      "the tabular pair ď ¹ is moved by 20, to keep the clearance",
+      "the tabular pair ¹ ¹ is moved by 10, to keep the clearance",
+    ]
+  })
+}
+
+test "one that's locked or a reference only gets the warning for that" with scenarios {
+  with_tool(() => {
+    expect warnings_for_carons("tabular ¹\nlock ¹ ¹ 15").is_empty()
+    expect warnings_for_carons("tabular ¹\nlock ¹ ¹ 0")
+      == ["¹ ¹ is locked at a gap of 0, under the clearance"]
+    expect warnings_for_carons("tabular ¹\nreference ¹ ¹")
+      == ["the reference ¹ ¹ has a gap of only 0, so it's opened"]
   })
 }

@@ -26,8 +26,9 @@ pub fn measures_text<T: Lane>(ruler: Ruler<T>, firsts: [GlyphId]) -> Text {
   text
 }
 
-// The places where a lock or a reference conflicts with the clearance.
-pub fn warnings<T: Lane>(ruler: Ruler<T>, wishes: Rules) -> List<Text> {
+// The places where a lock or a reference conflicts with the clearance, and then the tabular pairs
+// that had to move.
+pub fn warnings<T: Lane>(ruler: Ruler<T>, wishes: Rules, packed: Table<T>) -> List<Text> {
   face = ruler.face
   var found = List<Text>()
   for pair, locked in wishes.locks {
@@ -42,6 +43,23 @@ pub fn warnings<T: Lane>(ruler: Ruler<T>, wishes: Rules) -> List<Text> {
     if wishes.locks.has(pair) { continue }
     if ruler.pair(pair.0, pair.1).gap is some(gap) and gap < wishes.clearance {
       found.push("the reference {pair_name(face, pair)} has a gap of only {gap}, so it's opened")
+    }
+  }
+
+  listed = wishes.tabular.keys().sorted()
+  for first in listed {
+    for second in listed {
+      pair = (first, second)
+      adjustment = packed.adjustment(first, second)
+      if adjustment == 0 or wishes.locks.has(pair) or wishes.references.has(pair) { continue }
+      bases = (face.bases[first], face.bases[second])
+      reason = if bases != pair and adjustment == packed.adjustment(bases.0, bases.1) {
+        "like its base pair {pair_name(face, bases)}"
+      } else {
+        "to keep the clearance"
+      }
+
+      found.push("the tabular pair {pair_name(face, pair)} is moved by {adjustment}, {reason}")
     }
   }
 
