@@ -137,6 +137,7 @@ inline fn Deriver.shape_codes<T: Lane>(
   band: Band,
 ) -> Row<T> {
   proved require @ruler.has_block(block)
+  proved require every k, first in block.firsts { is_tabular[k] == @wishes.tabular.has(first) }
   claim every k, first in block.firsts {
     @range(result[k]) == rounded_goal(@inputs(), band, first, second)
   }
@@ -152,6 +153,8 @@ inline fn Deriver.shape_codes<T: Lane>(
 
 // Whether each of these first glyphs is on a `tabular` line.
 fn Deriver.tabular_lanes<T: Lane>(self, firsts: [GlyphId]) -> Row<Bool> {
+  claim every k, first in firsts { result[k] == @wishes.tabular.has(first) }
+
   var is_tabular = [false; lanes]
   for lane, first in firsts { is_tabular[lane] = @wishes.tabular.has(first) }
   is_tabular
@@ -164,6 +167,13 @@ inline fn with_tabular<T: Lane>(
   wishes: Row<T>,
   least: Row<T>,
 ) -> Row<T> {
+  claim every k in 0..lanes {
+    every tolerance: font.Length {
+      units = max(wishes[k], least[k]).int()
+      is_pinned(result[k], codes[k], if is_tabular[k] { units } else { none }, tolerance)
+    }
+  }
+
   var all = codes
   for k in 0..lanes {
     all[k] = if is_tabular[k] { goals.exactly(max(wishes[k], least[k])) } else { codes[k] }
@@ -178,6 +188,11 @@ inline fn tabular_least<T: Lane>(
   inherited: Row<T>,
   least: Row<T>,
 ) -> Row<T> {
+  claim every k in 0..lanes {
+    is_raised = is_tabular[k] and inherited[k] < least[k]
+    result[k].int() == if is_raised { max(least[k].int(), 0) } else { least[k].int() }
+  }
+
   var raised = least
   for k in 0..lanes {
     raised[k] = if is_tabular[k] & (inherited[k] < least[k]) { max(least[k], 0) } else { least[k] }

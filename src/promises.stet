@@ -49,10 +49,25 @@ pub spec fn Inputs.pin(self, first: Int, second: Int) -> Int? {
   if @wishes.references.has((first, second)) { @opened(first, second, 0) } else { none }
 }
 
+pub spec fn Inputs.is_tabular(self, first: Int, second: Int) -> Bool {
+  @has_pair(first, second) and @wishes.tabular.has(first) and @wishes.tabular.has(second)
+}
+
 pub spec fn Inputs.base(self, glyph: Int) -> Int { @face.bases.get(glyph) else glyph }
 
 pub spec fn Inputs.is_accented(self, first: Int, second: Int) -> Bool {
   @base(first) != first or @base(second) != second
+}
+
+// Whether nothing stands in the way of leaving all the tabular pairs at 0.
+pub spec fn Inputs.can_line_up(self) -> Bool {
+  every first in @wishes.tabular {
+    @wishes.tabular.has(@base(first)) and every second in @wishes.tabular {
+      @has_pair(first, second)
+        and @is_clear(first, second, 0)
+        and not @wishes.locks.has((first, second))
+    }
+  }
 }
 
 // What a pair's own shape asks for, before the clearance is considered.

@@ -18,8 +18,6 @@ pub data Rules {
   names: Map<GlyphId, Name>,     // export names that the typesetter has chosen
 }
 
-pub fn Rules.is_tabular(self, pair: Pair) -> Bool { @tabular.has(pair.0) and @tabular.has(pair.1) }
-
 pub fn parse(text: Str, face: Font) -> Rules {
   var clearance: Int? = none, depth: Int? = none, limit: Int? = none, tolerance: Int? = none
   var references = Map<Pair, Int>(), locks = Map<Pair, Units>(), samples = List<List<GlyphId>>()

@@ -85,7 +85,30 @@ pub fn solve<T: Lane>(ruler: Ruler<T>, wishes: Rules) -> Solution<T> {
     }
   }
 
-  // Every pair that the rules don't name is within the tolerance of what's derived for it.
+  // A tabular pair that isn't locked has exactly 0 if that's clear, and is otherwise opened just
+  // enough, unless it has an accent and can share its base pair's adjustment.
+  claim if succeeds {
+    every first in 0..count {
+      every second in 0..count {
+        inherited = result.packed.value(inputs.base(first), inputs.base(second))
+        is_shared = inputs.is_accented(first, second) and inputs.is_clear(first, second, inherited)
+        if inputs.is_tabular(first, second) and not wishes.locks.has((first, second)) {
+          is_shared or result.packed.value(first, second) == inputs.opened(first, second, 0)
+        }
+      }
+    }
+  }
+
+  // So columns line up: if the tabular glyphs' bases are tabular too, and none of their pairs is
+  // locked or collides, then the table moves none of them.
+  claim if succeeds and inputs.can_line_up() {
+    every first in wishes.tabular {
+      every second in wishes.tabular { result.packed.value(first, second) == 0 }
+    }
+  }
+
+  // Every pair but the locks, references and tabular pairs, whose exact values are given above, is
+  // within the tolerance of what's derived for it.
   claim if succeeds {
     every first in 0..count {
       every second in 0..count {
@@ -96,7 +119,9 @@ pub fn solve<T: Lane>(ruler: Ruler<T>, wishes: Rules) -> Solution<T> {
         }
 
         moved = result.packed.value(first, second) - inputs.opened(first, second, wish)
-        if inputs.pin(first, second) is none { moved.abs() <= wishes.tolerance }
+        if inputs.pin(first, second) is none and not inputs.is_tabular(first, second) {
+          moved.abs() <= wishes.tolerance
+        }
       }
     }
   }

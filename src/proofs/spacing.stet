@@ -40,6 +40,7 @@ spec fn is_pinned<T: Lane>(code: T, before: T, pin: Int?, tolerance: Int) -> Boo
 
 // The goals of the first round, before the pins and with them.
 spec fn rounded_goal(inputs: Inputs, band: Band, first: Int, second: Int) -> Range {
+  if inputs.is_tabular(first, second) { return goals.only(inputs.opened(first, second, 0)) }
   ideal = inputs.opened(first, second, inputs.evening(band, first, second))
   low = inputs.opened(first, second, ideal - inputs.wishes.tolerance)
   Range { low, ideal, high: ideal + inputs.wishes.tolerance }
@@ -51,6 +52,10 @@ spec fn shape_goal(inputs: Inputs, band: Band, first: Int, second: Int) -> Range
 
 // Those of the second round.
 spec fn followed_goal(inputs: Inputs, inherited: Int, first: Int, second: Int) -> Range {
+  if inputs.is_tabular(first, second) and not inputs.is_clear(first, second, inherited) {
+    return goals.only(inputs.opened(first, second, 0))
+  }
+
   goals.following(inherited, inputs.opened(first, second, inherited), inputs.wishes.tolerance)
 }
 
