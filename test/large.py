@@ -74,17 +74,23 @@ for first in range(GLYPHS):
         line = measures[first * GLYPHS + second]
         assert list(map(int, line.split())) == plain_measure(first, second), line
 
-table = {"first": {}, "second": {}, "class": {}, "pair": {}}
-for line in run("space", "font", "rules", "--proof", "proof.svg")[1:]:
-    kind, *numbers = line.split()
-    numbers = list(map(int, numbers))
-    if kind in ("first", "second"):
-        table[kind].update((glyph, numbers[0]) for glyph in numbers)
-    else:
-        table[kind][numbers[0], numbers[1]] = numbers[2]
+
+def read_table(lines):
+    table = {"first": {}, "second": {}, "class": {}, "pair": {}}
+    for line in lines[1:]:
+        kind, *numbers = line.split()
+        numbers = list(map(int, numbers))
+        if kind in ("first", "second"):
+            table[kind].update((glyph, numbers[0]) for glyph in numbers)
+        else:
+            table[kind][numbers[0], numbers[1]] = numbers[2]
+    return table
 
 
-def adjustment(first, second):
+table = read_table(run("space", "font", "rules", "--proof", "proof.svg"))
+
+
+def adjustment(first, second, table=table):
     shared = table["class"].get((table["first"][first], table["second"][second]), 0)
     return table["pair"].get((first, second), shared)
 
@@ -151,3 +157,31 @@ for more_rules, expected in [
     ("tolerance 900", "b2e06cad58e9300e"),  # a few huge classes
 ]:
     assert digest(more_rules) == expected, more_rules
+
+# Most glyphs are made tabular, in 16-bit lanes and in 32. Some are listed without their bases.
+listed = set(rng.sample(range(GLYPHS), 1200)) | {0, 1, 5}
+pinned = {*LOCKS, (2, 2), (3, 3)}
+gaps = [int(line.split()[2]) for line in measures]
+for tolerance in [63, 64]:
+    with open("rules") as rules, open("other.rules", "w") as other:
+        print(rules.read(), f"tolerance {tolerance}\ntabular", *listed, file=other)
+    command = [os.environ["PROGRAM"], "space", "font", "other.rules", "--proof", "proof.svg"]
+    outcome = subprocess.run(command, check=True, capture_output=True, text=True)
+    tabular, moved = read_table(outcome.stdout.splitlines()), []
+    for i, gap in enumerate(gaps):
+        pair = first, second = divmod(i, GLYPHS)
+        base_pair = bases[first], bases[second]
+        actual, inherited = adjustment(*pair, tabular), adjustment(*base_pair, tabular)
+        if pair in LOCKS:
+            assert actual == LOCKS[pair], pair
+        elif pair != base_pair and gap + inherited >= CLEARANCE:
+            assert actual == inherited, pair
+        elif first in listed and second in listed:
+            assert actual == max(CLEARANCE - gap, 0), pair
+        else:
+            assert gap + actual >= CLEARANCE, pair
+        if actual and first in listed and second in listed and pair not in pinned:
+            moved.append(f"warning: the tabular pair {first} {second} is moved by {actual}")
+
+    warnings = [line.split(",")[0] for line in outcome.stderr.splitlines() if "tabular" in line]
+    assert warnings == moved
