@@ -27,8 +27,8 @@ below. So they're kept where they clash with it. Is that what you want in each c
    else 0.
 10. No two glyphs are ever exported under one name.
 11. A refused export changes no file.
-12. Neither evening out the white space nor grouping ever moves a pair of two glyphs that I listed as
-    `tabular`. It has exactly 0, unless rule 2, 3 or 4 gives it something else.
+12. Neither evening out the white space nor grouping ever moves a pair of two glyphs that I listed
+    as `tabular`. It has exactly 0, unless rule 2, 3 or 4 gives it something else.
 
 ## Other rules
 - Only neighbors are compared. In ď.¹ or across a space, the caron isn't measured against the third

@@ -50,11 +50,21 @@ if the missing rows and glyphs weren't in it.
 | `clearance 64` | The least gap that a pair may have | required |
 | `reference n o` | A pair that's well spaced as it is | at least one, for `space` |
 | `lock ď ? 64` | This pair gets exactly this adjustment, even if it's too close | |
+| `tabular 0 1 2 ,` | A pair of two of these glyphs is left at 0, so columns line up | |
 | `tolerance 32` | How far grouping may move a pair | em / 100 |
 | `limit 200` | The largest adjustment to derive just for evenness | em / 10 |
 | `depth 400` | How far beyond a pair's gap its white space counts | em / 5 |
 | `sample loďka loď¹` | Words for the proof sheet | |
 | `name ¹ one.sups` | What this glyph is called in the feature file | see below |
+
+Any glyphs may be **tabular**, and several lines make one list. Neither evening out nor grouping
+moves a pair of two of them, whatever the tolerance, but beside any other glyph they're spaced as
+usual. They aren't references. Three things still come first:
+- A lock.
+- The clearance. A pair that's under it is opened just enough, with a warning. Lock it at 0 if you'd
+  rather keep the column.
+- An accented pair's base pair, whose adjustment it shares wherever that's clear, with a warning if
+  that isn't 0. So list an accented glyph's base too, or give it `base none`.
 
 **The table** puts each glyph in one `first` class and one `second` class, each named after its
 first member. A pair's adjustment is on its `pair` line if it has one, or else on the `class` line
@@ -111,9 +121,9 @@ sheet. A `name` line cures the first two.
    beyond the gap. Vector code works out both for 32 pairs at a time.
 3. A pair whose mean white is within the references' range is left alone. Any other moves toward
    that range, by at most `limit`, and by less if it shares fewer rows than any reference. Then it's
-   opened as far as the clearance needs.
+   opened as far as the clearance needs. A tabular pair is only opened.
 4. An accented pair takes its base pair's final adjustment if that keeps the clearance, and is
-   otherwise opened until it does.
+   otherwise opened until it does. A tabular one is then opened from 0.
 5. Glyphs whose needs are alike within the `tolerance` are grouped, even if most pairs need nothing,
    as with `limit 0`. A pair that its classes don't suit is an exception. The table is short, but
    it isn't always the shortest possible.
@@ -125,6 +135,9 @@ A feature file takes about as long as the plain table.
 With `limit 0` it takes about twice as long, since classes are then also found by merging glyphs.
 Merging is left out where it would cost too much. So a font can still get too few classes if hardly
 any two glyphs are exactly alike, and the average one needs adjusting against over 1,024 others.
+
+Ten tabular figures cost no time. With all 3,000 glyphs tabular, a third of a million pairs get a
+warning, and the run takes about a second.
 
 Usually a pair takes 16 bits. The same code runs on 32, at about twice the time and memory, if the
 `tolerance` is over 63, the `depth` over 1,000 or the `limit` over 255, as it is by default from
@@ -139,7 +152,10 @@ Usually a pair takes 16 bits. The same code runs on 32, at about twice the time 
   - Every other pair keeps the clearance, between any pixel of one glyph and any of the other.
   - A reference that isn't locked has 0 if that's clear, and is otherwise opened just enough.
   - Any other accented pair has exactly its base pair's adjustment wherever that's clear.
-  - Every pair but the locks and references is within the tolerance of what steps 3 and 4 derive.
+  - Any other pair of two tabular glyphs has 0 if that's clear, and is otherwise opened just enough.
+    So they all have 0 if their glyphs' bases are tabular too, and none is locked or too close.
+  - Every pair but the locks, references and tabular pairs is within the tolerance of what steps 3
+    and 4 derive.
 - A plain table is only refused if there's no reference, or one has no ink at the same height.
 - The text that's handed over to be saved is exactly that table's lines (src/wording.stet), and
   looking a pair up in those lines, as described above, gives its adjustment.
@@ -167,8 +183,8 @@ that's moved or linked during a run. Nothing protects a file that the shell's `>
 run starts, or that you redirect the warnings to.
 
 **Only tested:**
-- Reading your files: that the pixels, locks and other numbers are the ones that you wrote, finding
-  each letter's base, and reporting each mistake with its line.
+- Reading your files: that the pixels, locks, tabular glyphs and numbers are the ones that you
+  wrote, finding each letter's base, and reporting each mistake with its line.
 - Saving the text, and that it splits back into its lines and names. The tests read it as a
   typesetter would.
 - The feature file's layout: the names, the order of its lines, which classes are left out, where
@@ -183,7 +199,8 @@ run starts, or that you redirect the warnings to.
   that are alike within the tolerance were.
 - That no input makes the program panic, up to the ends of what fits in 16 and in 32 bits.
 - The built program's vector instructions. On a font of 1,500 glyphs, 16,500 pairs are measured row
-  by row, every pair's adjustment is checked, and the output is compared with a recorded one.
+  by row, every pair's adjustment is checked, and the output is compared with a recorded one. Every
+  pair is checked again with most of the glyphs tabular.
 
 **Checked at run time:** that the classes cover the font, that each export name is valid, and any
 index or arithmetic that isn't proved safe. If one of those fails, the program stops with a panic.
