@@ -149,14 +149,21 @@ Usually a pair takes 16 bits. The same code runs on 32, at about twice the time 
   bitmaps in src/geometry.stet. No sum wraps around.
 - In the finished table (`solve`, in src/spacing.stet):
   - A locked pair has exactly its lock.
-  - Every other pair keeps the clearance, between any pixel of one glyph and any of the other.
+  - Every pair that isn't locked keeps the clearance, between any pixel of one glyph and any of the
+    other.
   - A reference that isn't locked has 0 if that's clear, and is otherwise opened just enough.
-  - Any other accented pair has exactly its base pair's adjustment wherever that's clear.
-  - Any other pair of two tabular glyphs has 0 if that's clear, and is otherwise opened just enough.
-    So they all have 0 if their glyphs' bases are tabular too, and none is locked or too close.
+  - An accented pair that isn't locked or a reference has exactly its base pair's adjustment
+    wherever that's clear. That goes for a tabular one too, so evening out or grouping can move it
+    if its base isn't tabular.
+  - A tabular pair that isn't locked, and doesn't share a base pair's adjustment, has 0 if that's
+    clear, and is otherwise opened just enough.
+  - So every tabular pair has 0, as long as none is locked or too close, and you've listed the base
+    of each accented glyph that you listed.
   - Every pair but the locks, references and tabular pairs is within the tolerance of what steps 3
-    and 4 derive.
-- A plain table is only refused if there's no reference, or one has no ink at the same height.
+    and 4 derive. For an accented pair, that counts from its base pair's final adjustment, which
+    grouping may already have moved.
+- A table is always found, unless there's no reference, or a reference's two glyphs have no ink at
+  the same height.
 - The text that's handed over to be saved is exactly that table's lines (src/wording.stet), and
   looking a pair up in those lines, as described above, gives its adjustment.
 - The same goes for the feature file (src/opentype.stet). Its lines give every pair exactly the
@@ -176,11 +183,13 @@ Usually a pair takes 16 bits. The same code runs on 32, at about twice the time 
   (package.stet).
 
 **Where the proofs stop.** They begin with the glyphs, bases and rules in memory, and end at the one
-call in src/listing.stet that hands over the text. They're about pairs, so in ď.¹ they say nothing
-of the caron and the footnote mark. They don't say that a run finishes, and one that panics isn't
-covered. They take the system's word about which files are the same, so they don't cover a file
-that's moved or linked during a run. Nothing protects a file that the shell's `>` empties before the
-run starts, or that you redirect the warnings to.
+call in src/listing.stet that hands over the text.
+- They're about pairs. In ď.¹, tightening the full stop can bring the caron into the footnote mark,
+  with no warning.
+- They don't say that a run finishes, and one that panics isn't covered.
+- They take the system's word about which files are the same. Nothing protects a file that's moved
+  or linked during a run, that you pipe in and also name as an output, that the shell's `>` empties
+  before the run starts, or that you redirect the warnings to.
 
 **Only tested:**
 - Reading your files: that the pixels, locks, tabular glyphs and numbers are the ones that you
@@ -194,9 +203,11 @@ run starts, or that you redirect the warnings to.
   table.
 - Finding the warnings, and giving them if a save fails once the new table is in place.
 - Which classes are chosen. They, and the pairs on the proof sheet, are exactly those of the plain
-  version in src/plain.tests. The table is never longer than if only glyphs that need exactly the
-  same adjustments were grouped. Nor, in fonts of up to 70 glyphs, than if distinct kinds of glyphs
-  that are alike within the tolerance were.
+  version in src/plain.tests.
+- The table's length. It should never be longer than if only glyphs that need exactly the same
+  adjustments were grouped. Nor, in fonts of up to 70 glyphs, than if distinct kinds of glyphs that
+  are alike within the tolerance were. Both are tested for one round of grouping, but a run has two,
+  and its table can come out longer (see REVIEWS.md).
 - That no input makes the program panic, up to the ends of what fits in 16 and in 32 bits.
 - The built program's vector instructions. On a font of 1,500 glyphs, 16,500 pairs are measured row
   by row, every pair's adjustment is checked, and the output is compared with a recorded one. Every
