@@ -631,3 +631,54 @@ test "one that's locked or a reference only gets the warning for that" with scen
       == ["the reference ¹ ¹ has a gap of only 0, so it's opened"]
   })
 }
+
+// A glyph for each name. Any two of them have a gap of 490.
+fn dots(names: Str) -> Text {
+  names.words().map(name => "glyph {name} width 500 left 10 top 5\n#\n").join("")
+}
+
+// Locks every pair of these glyphs at 10.
+fn locks_among(names: [Text]) -> Text {
+  names.flat_map(first => names.map(second => "lock {first} {second} 10\n")).join("")
+}
+
+test "with limit 0, a class line doesn't take in pairs that need nothing" with scenarios {
+  with_tool(() => {
+    write_file("font", "em 1000\npixel 10\n{dots("n o u W w")}")
+    write_file("rules", "{collisions_file}{locks_among(["W", "w"])}")
+    outcome = run_command(export_command)
+    expect outcome.exit_code == 0
+      and outcome.stdout.lines() == [
+        "# em 1000",
+        `@first.W = [\W \w];`,
+        `@second.W = [\W \w];`,
+        `feature kern {`,
+        `lookup spacing useExtension {`,
+        "pos @first.W @second.W 10;",
+        "} spacing;",
+        "} kern;",
+      ]
+  })
+}
+
+test "nor pairs that have no gap, though an accent still follows its base" with scenarios {
+  with_tool(() => {
+    write_file(
+      "font",
+      "em 1000\npixel 10\n{dots("n o d l ď")}glyph space width 500 left 10 top 0\n",
+    )
+    write_file("rules", "{collisions_file}{locks_among(["d", "l"])}")
+    outcome = run_command(export_command)
+    expect outcome.exit_code == 0
+      and outcome.stdout.lines() == [
+        "# em 1000",
+        `@first.d = [\d \l \dcaron];`,
+        `@second.d = [\d \l \dcaron];`,
+        `feature kern {`,
+        `lookup spacing useExtension {`,
+        "pos @first.d @second.d 10;",
+        "} spacing;",
+        "} kern;",
+      ]
+  })
+}
