@@ -36,6 +36,13 @@ pub spec fn Inputs.is_clear(self, first: Int, second: Int, adjustment: Int) -> B
   if @gap(first, second) is some(gap) { gap + adjustment >= @wishes.clearance } else { true }
 }
 
+// Whether the pair isn't locked, and is clear at 0 or has no gap.
+pub spec fn Inputs.needs_nothing(self, first: Int, second: Int) -> Bool {
+  @has_pair(first, second)
+    and not @wishes.locks.has((first, second))
+    and @is_clear(first, second, 0)
+}
+
 // The adjustment if it keeps the clearance, and otherwise the least that does.
 pub spec fn Inputs.opened(self, first: Int, second: Int, adjustment: Int) -> Int {
   gap = @gap(first, second) else return adjustment

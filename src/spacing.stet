@@ -107,6 +107,29 @@ pub fn solve<T: Lane>(ruler: Ruler<T>, wishes: Rules) -> Solution<T> {
     }
   }
 
+  // With `limit 0`, an unaccented pair that needs nothing has exactly 0, whatever the tolerance.
+  claim if succeeds and wishes.limit == 0 {
+    every first in 0..count {
+      every second in 0..count {
+        if not inputs.is_accented(first, second) and inputs.needs_nothing(first, second) {
+          result.packed.value(first, second) == 0
+        }
+      }
+    }
+  }
+
+  // So text only sets wider or narrower where a pair, or its base pair, collides or is locked.
+  claim if succeeds and wishes.limit == 0 {
+    every first in 0..count {
+      every second in 0..count {
+        if result.packed.value(first, second) != 0 {
+          not inputs.needs_nothing(first, second)
+            or not inputs.needs_nothing(inputs.base(first), inputs.base(second))
+        }
+      }
+    }
+  }
+
   // Every pair but the locks, references and tabular pairs, whose exact values are given above, is
   // within the tolerance of what's derived for it.
   claim if succeeds {
