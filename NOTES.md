@@ -29,6 +29,8 @@ below. So they're kept where they clash with it. Is that what you want in each c
 11. A refused export changes no file.
 12. Neither evening out the white space nor grouping ever moves a pair of two glyphs that I listed
     as `tabular`. It has exactly 0, unless rule 2, 3 or 4 gives it something else.
+13. With `limit 0`, an unaccented pair that needs nothing isn't moved: if it isn't locked, and is
+    clear at 0 or has no gap, it has exactly 0, whatever the tolerance.
 
 ## Other rules
 - Only neighbors are compared. In ď.¹ or across a space, the caron isn't measured against the third
@@ -36,7 +38,8 @@ below. So they're kept where they clash with it. Is that what you want in each c
 - The font and the rules are plain text, with no `end` line.
 - Every glyph is kept clear of its neighbors, so combining marks and joining letters should be left
   out of the font or locked. Figures are adjusted like letters, unless both are `tabular`.
-- A pair with no ink at nearby heights has no gap, and only grouping or its base pair can move it.
+- A pair with no ink at nearby heights has no gap. Only a lock, its base pair or, unless the limit
+  is 0, grouping can move it.
 - A pair's base pair has both accents removed, so a lock on T á doesn't affect Ť á.
 - A reference keeps an adjustment of 0, even if it's accented. If it's under the clearance, it's
   opened just enough, with a warning. A lock overrides both, but the range of good white space is

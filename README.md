@@ -128,6 +128,9 @@ sheet. A `name` line cures the first two.
    as with `limit 0`. A pair that its classes don't suit is an exception. The table is short, but
    it isn't always the shortest possible.
 
+With `limit 0`, only collisions are fixed. An unaccented pair that isn't locked, and is clear at 0
+or has no gap, gets exactly 0, whatever the tolerance. Pairs that need room are still grouped.
+
 ## Speed
 On four cores, a font of 3,000 glyphs at 128 pixels to the em (22 MB, 9 million pairs) takes about
 0.13 s and 45 MB. `bench/make_load.py` renders four such fonts, and `bench/time_load.py` times them.
@@ -159,6 +162,7 @@ Usually a pair takes 16 bits. The same code runs on 32, at about twice the time 
     clear, and is otherwise opened just enough.
   - So every tabular pair has 0, as long as none is locked or too close, and you've listed the base
     of each accented glyph that you listed.
+  - With `limit 0`, a pair has exactly 0 unless it or its base pair is locked or too close at 0.
   - Every pair but the locks, references and tabular pairs is within the tolerance of what steps 3
     and 4 derive. For an accented pair, that counts from its base pair's final adjustment, which
     grouping may already have moved.

@@ -146,7 +146,14 @@ inline fn Deriver.shape_codes<T: Lane>(
   pairs = @ruler.measure(block, second)
   evening = band.evening(pairs, @wishes.limit)
   least = least_allowed(clearance, pairs.gaps)
-  codes = codes_about(evening, least, tolerance)
+
+  // With `limit 0`, only the clearance moves a pair, so one that's clear at 0 can't be rounded.
+  codes = if @wishes.limit == 0 {
+    codes_inheriting(filled<T>(0), least)
+  } else {
+    codes_about(evening, least, tolerance)
+  }
+
   if not @wishes.tabular.has(second) { return codes }
   with_tabular(codes, is_tabular, filled<T>(0), least)
 }

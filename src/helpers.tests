@@ -207,7 +207,8 @@ pub fn any_family(glyph_count: Int, scale: Int) -> (Text, Text) {
   font_file.add("glyph l width {50 * scale} left 0 top 3\n#\n#\n")
   font_file.add("glyph ĺ width {between(0, 60) * scale} left 0 top 3\n#\n#\n#\n")
   var rules_file = "reference l l\nreference {sim.one_of(["l l", "ĺ l", "ĺ ĺ"])}\n"
-  for (name, most) in [("clearance", 40), ("depth", 40), ("limit", 40), ("tolerance", 8)] {
+  limit = sim.one_of([0, 40, 40])
+  for (name, most) in [("clearance", 40), ("depth", 40), ("limit", limit), ("tolerance", 8)] {
     rules_file.add("{name} {between(0, most) * scale}\n")
   }
 

@@ -49,6 +49,11 @@ pub fn exactly(adjustment: i32) -> Goal {
 // What a pair would get if it didn't have to keep the clearance. Only `about` may be rounded.
 pub type Wish = exactly(i32) | about(i32)
 
+// With `limit 0`, an unaccented pair that needs nothing gets exactly 0.
+fn own_wish(band: Band, pair: Measure, limit: Length) -> Wish {
+  if limit == 0 { :exactly(0) } else { :about(evening(band, pair, limit)) }
+}
+
 // A lock comes first, then the clearance, then a reference's own spacing, and last the wish. Two
 // tabular glyphs stay as near 0 as they can, unless they share their base pair's adjustment.
 pub fn choose(pair: Pair, gap: Gap?, wish: Wish, wishes: Rules) -> Goal {
@@ -78,7 +83,7 @@ pub fn solve(face: Font, measured: List<List<Measure>>, wishes: Rules) -> Table 
   by_shape = unaccented.map(first => {
     unaccented.map(second => {
       pair = measured[first][second]
-      choose((first, second), pair.gap, :about(evening(band, pair, wishes.limit)), wishes)
+      choose((first, second), pair.gap, own_wish(band, pair, wishes.limit), wishes)
     })
   })
 

@@ -153,15 +153,26 @@ for more_rules, expected in [
     ("tolerance 0", "ef847e53a93a79a9"),
     ("tolerance 63", "140d66d6dc9d59e7"),  # the most that fits in 16-bit lanes
     ("tolerance 64\nlimit 900", "b362d126133726b6"),
-    ("limit 0", "6e47ae5005aae64f"),
+    ("limit 0", "d9ab61825b608ae7"),
     ("tolerance 900", "b2e06cad58e9300e"),  # a few huge classes
 ]:
     assert digest(more_rules) == expected, more_rules
 
+# With `limit 0`, a pair only moves if it or its base pair collides or is locked.
+gaps = [int(line.split()[2]) for line in measures]
+with open("rules") as rules, open("other.rules", "w") as other:
+    other.write(rules.read() + "limit 0")
+collisions_only = read_table(run("space", "font", "other.rules"))
+for i, gap in enumerate(gaps):
+    pair = first, second = divmod(i, GLYPHS)
+    base_pair = bases[first], bases[second]
+    base_gap = gaps[bases[first] * GLYPHS + bases[second]]
+    if min(gap, base_gap) >= CLEARANCE and pair not in LOCKS and base_pair not in LOCKS:
+        assert adjustment(*pair, collisions_only) == 0, pair
+
 # Most glyphs are made tabular, in 16-bit lanes and in 32. Some are listed without their bases.
 listed = set(rng.sample(range(GLYPHS), 1200)) | {0, 1, 5}
 pinned = {*LOCKS, (2, 2), (3, 3)}
-gaps = [int(line.split()[2]) for line in measures]
 for tolerance in [63, 64]:
     with open("rules") as rules, open("other.rules", "w") as other:
         print(rules.read(), f"tolerance {tolerance}\ntabular", *listed, file=other)

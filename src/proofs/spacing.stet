@@ -41,6 +41,7 @@ spec fn is_pinned<T: Lane>(code: T, before: T, pin: Int?, tolerance: Int) -> Boo
 // The goals of the first round, before the pins and with them.
 spec fn rounded_goal(inputs: Inputs, band: Band, first: Int, second: Int) -> Range {
   if inputs.is_tabular(first, second) { return goals.only(inputs.opened(first, second, 0)) }
+  if inputs.wishes.limit == 0 and inputs.is_clear(first, second, 0) { return goals.only(0) }
   ideal = inputs.opened(first, second, inputs.evening(band, first, second))
   low = inputs.opened(first, second, ideal - inputs.wishes.tolerance)
   Range { low, ideal, high: ideal + inputs.wishes.tolerance }
