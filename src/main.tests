@@ -682,3 +682,23 @@ test "nor pairs that have no gap, though an accent still follows its base" with 
       ]
   })
 }
+
+test "glyphs with identical needs take one entry, however their bases are rounded" with scenarios {
+  with_tool(() => {
+    (limit, glyphs) = each(
+      (0, "n 210 10 1, d 80 3 1, ď 40 3 1, l 40 3 1"),
+      (20, "n 200 10 1, ť 40 3 9, ď 40 3 9, ľ 40 3 9, t 200 10 1"),
+    )
+
+    var text = "em 1000\npixel 10\n"
+    for glyph in glyphs.split(',') {
+      [name, width, left, top] = glyph.words().list() else panic("a glyph has four words")
+      text.add("glyph {name} width {width} left {left} top {top}\n#\n")
+    }
+
+    write_file("font", text)
+    write_file("rules", "clearance 50\nlimit {limit}\ntolerance 20\nreference n n\n")
+    outcome = run_command("space font rules --table out")
+    expect outcome.exit_code == 0 and outcome.stderr.ends_with("class pairs: 1, exceptions: 0\n")
+  })
+}
