@@ -240,3 +240,53 @@ test "a tabular accent that can't share it has 0, and so does one that's a refer
   expect caron_rows("tolerance 5\nlock d a -25\ntabular ď a")[1][2] == 0
   expect caron_rows("lock d a -4\nreference ď a\ntabular ď a")[1][2] == 0
 }
+
+// Specks of a few shapes, so that many glyphs have identical needs, whatever their bases are.
+fn any_specks(glyph_count: Int, scale: Int) -> Text {
+  shapes = List.filled_by(between(1, 4), _ => {
+    "width {between(2, 9) * 5 * scale} left {between(0, 2)} top {sim.one_of([1, 9])}"
+  })
+
+  var text = "em 100\npixel {10 * scale}\nglyph l width {between(20, 40) * scale} left 1 top 1\n#\n"
+  for id in 0..glyph_count {
+    base = if id > 0 and Sim.below(2) == 0 { " base g{Sim.below(id)}" } else { "" }
+    text.add("glyph g{id} {shapes[Sim.below(shapes.size)]}{base}\n#\n")
+  }
+
+  text
+}
+
+// A font, and its rules without a tolerance.
+fn any_speck_job(glyph_count: Int, scale: Int) -> (Text, Text) {
+  limit = sim.one_of([0, between(1, 20)]) * scale
+  var rules_file = "clearance {between(5, 30) * scale}\nlimit {limit}\nreference l l\n"
+  for id in 0..glyph_count {
+    if Sim.below(12) == 0 {
+      rules_file.add("lock g{id} g{Sim.below(glyph_count)} {between(-9, 9) * scale}\n")
+    }
+  }
+
+  (any_specks(glyph_count, scale), rules_file + any_tabular_lines(glyph_count).replace("ĺ", "l"))
+}
+
+// With no tolerance, every pair gets exactly what it needs. Of the glyphs whose needs are
+// identical, this keeps one on each side, and counts the pairs of those that need anything.
+fn entries_for_identical_glyphs(font_file: Str, rules_file: Str) -> Int {
+  job = Job.of(font_file, "{rules_file}tolerance 0")
+  count = job.face.glyphs.size
+  needs =
+    List.filled_by(count, first => List.filled_by(count, second => job.adjustment(first, second)))
+  rows = Set.of(needs).keys()
+  columns = Set.of(List.filled_by(count, second => rows.map(row => row[second]))).keys()
+  columns.sum(column => column.count(need => need != 0))
+}
+
+test "no table is longer than with only identical glyphs grouped" (size: u8, is_large: Bool) {
+  scale = if is_large { 100 } else { 1 }
+  (font_file, rules_file) = any_speck_job(size % 12, scale)
+  most = entries_for_identical_glyphs(font_file, rules_file)
+  for tolerance in [0, 2, 5, 10, 20] {
+    lines = Job.of(font_file, "{rules_file}tolerance {tolerance * scale}").table_text.lines()
+    expect lines.count(line => line.starts_with("class ") or line.starts_with("pair ")) <= most
+  }
+}
