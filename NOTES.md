@@ -31,6 +31,8 @@ below. So they're kept where they clash with it. Is that what you want in each c
     as `tabular`. It has exactly 0, unless rule 2, 3 or 4 gives it something else.
 13. With `limit 0`, an unaccented pair that needs nothing isn't moved: if it isn't locked, and is
     clear at 0 or has no gap, it has exactly 0, whatever the tolerance.
+14. At any limit and tolerance, no table has more entries than if every pair got exactly what it
+    needs, as it does at `tolerance 0`, and only glyphs with identical needs were grouped.
 
 ## Other rules
 - Only neighbors are compared. In ď.¹ or across a space, the caron isn't measured against the third

@@ -125,8 +125,9 @@ sheet. A `name` line cures the first two.
 4. An accented pair takes its base pair's final adjustment if that keeps the clearance, and is
    otherwise opened until it does. A tabular one is then opened from 0.
 5. Glyphs whose needs are alike within the `tolerance` are grouped, even if most pairs need nothing,
-   as with `limit 0`. A pair that its classes don't suit is an exception. The table is short, but
-   it isn't always the shortest possible.
+   as with `limit 0`. A pair that its classes don't suit is an exception. The table never has more
+   entries (`class` and `pair` lines) than if every pair got exactly what it needs, and only glyphs
+   with identical needs were grouped. But it isn't always the shortest possible.
 
 With `limit 0`, only collisions are fixed. An unaccented pair that isn't locked, and is clear at 0
 or has no gap, gets exactly 0, whatever the tolerance. Pairs that need room are still grouped.
@@ -208,10 +209,9 @@ call in src/listing.stet that hands over the text.
 - Finding the warnings, and giving them if a save fails once the new table is in place.
 - Which classes are chosen. They, and the pairs on the proof sheet, are exactly those of the plain
   version in src/plain.tests.
-- The table's length. It should never be longer than if only glyphs that need exactly the same
-  adjustments were grouped. Nor, in fonts of up to 70 glyphs, than if distinct kinds of glyphs that
-  are alike within the tolerance were. Both are tested for one round of grouping, but a run has two,
-  and its table can come out longer (see REVIEWS.md).
+- The table's length. For generated fonts, the finished table is no longer than with only identical
+  glyphs grouped. One round of grouping, on up to 70 glyphs, also does as well as grouping distinct
+  kinds of glyphs that are alike within the tolerance, but a run has two, so that isn't promised.
 - That no input makes the program panic, up to the ends of what fits in 16 and in 32 bits.
 - The built program's vector instructions. On a font of 1,500 glyphs, 16,500 pairs are measured row
   by row, every pair's adjustment is checked, and the output is compared with a recorded one. Every

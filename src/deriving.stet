@@ -31,24 +31,31 @@ fn find_pins<T: Lane>(ruler: Ruler<T>, wishes: Rules) -> Pins {
   pins
 }
 
-// Spaces each of these glyphs by its own shape. The table is indexed by position in `ids`.
-fn Deriver.solve_among<T: Lane>(self, ids: [GlyphId], band: Band) -> Table<T> {
+// Spaces each of these glyphs by its own shape, and finds the twins among them. Both are indexed by
+// position in `ids`.
+fn Deriver.solve_among<T: Lane>(self, ids: [GlyphId], band: Band) -> (Table<T>, Twins) {
   proved require rise(ids), every id in ids { id < @ruler.face.glyphs.size }
-  claim is_by_shape(@inputs(), band, result, ids)
+  claim is_by_shape(@inputs(), band, result.0, ids)
+
+  wanted = @goals_among(ids, band)
+  each_alone = first_ids(ids.size)
+  (grouping.compress(wanted, each_alone, Classes.of(each_alone)), twins.find(wanted))
+}
+
+fn Deriver.goals_among<T: Lane>(self, ids: [GlyphId], band: Band) -> Goals<T> {
+  proved require rise(ids), every id in ids { id < @ruler.face.glyphs.size }
+  claim result.codes.width == ids.size
+  claim every i in 0..ids.size {
+    every j in 0..ids.size {
+      result.range(i, j) == shape_goal(@inputs(), band, ids[i], ids[j])
+    }
+  }
 
   strips = parallel.filled_by(ids.size.ceil_div(lanes), i => {
     @by_shape(ids.chunk_up_to(i, lanes), ids, band)
   })
 
-  wanted = @goals_of(ids.size, strips)
-  prove every i in 0..ids.size {
-    every j in 0..ids.size {
-      wanted.range(i, j) == shape_goal(@inputs(), band, ids[i], ids[j])
-    }
-  }
-
-  each_alone = first_ids(ids.size)
-  grouping.compress(wanted, each_alone, Classes.of(each_alone))
+  @goals_of(ids.size, strips)
 }
 
 // Returns the goals of all pairs. `places` says where each glyph's base letter is in `base_table`.

@@ -13,6 +13,7 @@ import ./twins { Twins }
 // glyphs between the classes that it found.
 //
 // A glyph stays in the class of its entry in `bases`, unless one of its own takes fewer entries.
+// The table is never longer than the twins' would be.
 pub fn compress<T: Lane>(wanted: Goals<T>, bases: [GlyphId], seconds: Classes) -> Table<T> {
   claim packing.meets(result, wanted)
 

@@ -9,8 +9,6 @@ fn compressed(wanted: Goals<i16>) -> Table<i16> {
   compress(wanted, each_alone(wanted.codes.width), Classes.of(each_alone(wanted.codes.width)))
 }
 
-fn entry_count(packed: Table<i16>) -> Int { packed.class_pair_count() + packed.exception_count() }
-
 test "finds the classes behind noisy adjustments, and a stray pair is an exception" {
   values = [[-40, 0, 70], [30, -90, 0]]
   packed = compressed(goals_of<i16>(24, 5, (first, second) => {
@@ -41,7 +39,7 @@ test "an accented letter leaves its base's class only on the side where it diffe
 
 test "the table is never longer than a list of the pairs that need adjusting" (size: u8) {
   wanted = any_goals<i16>(1 + size % 12, 1)
-  expect entry_count(compressed(wanted))
+  expect compressed(wanted).entry_count()
     <= unpacked(wanted).sum(row => row.count(goal => not goal.allows(0)))
 }
 
@@ -74,7 +72,7 @@ test "glyphs of a few kinds take at most an entry for each pair of kinds that ne
     about(if need == 0 { between(-tolerance, tolerance) } else { need }, tolerance)
   })
 
-  expect entry_count(compress(wanted, any_bases(count), any_classes(count)))
+  expect compress(wanted, any_bases(count), any_classes(count)).entry_count()
     <= needs.sum(row => row.count(need => need != 0))
 }
 
@@ -100,7 +98,7 @@ fn noisy_kinds(firsts: Classes, seconds: Classes, rarity: Int) -> (Goals<i16>, I
 test "so do kinds whose glyphs are only alike within the tolerance" (size: u8) {
   count = 1 + size % 70
   (wanted, needed) = noisy_kinds(any_classes(count), any_classes(count), between(0, 9))
-  expect entry_count(compress(wanted, any_bases(count), any_classes(count))) <= needed
+  expect compress(wanted, any_bases(count), any_classes(count)).entry_count() <= needed
 }
 
 test "classes don't collapse in a large font, where each glyph has many needs" {
@@ -112,7 +110,7 @@ test "classes don't collapse in a large font, where each glyph has many needs" {
   })
 
   expect twins.find(wanted).entries > few_entries * wanted.codes.width
-  expect entry_count(compressed(wanted)) <= 12 * 12 / 3
+  expect compressed(wanted).entry_count() <= 12 * 12 / 3
 }
 
 test "twins stay apart if their first member made a merge look better than it is" {
@@ -151,7 +149,7 @@ test "finds the same classes whichever batch founds them" {
   }))
 
   expect packed.firsts.class_of == List.filled_by(size, id => id / 25)
-  expect entry_count(packed) == 12 * 2
+  expect packed.entry_count() == 12 * 2
 }
 
 test "a glyph in the wrong class is moved" {

@@ -155,3 +155,5 @@ pub simd fn Table.class_pair_count<T: Lane>(self) -> Int {
 }
 
 pub fn Table.exception_count<T: Lane>(self) -> Int { @exceptions.sum(row => row.size) }
+
+pub fn Table.entry_count<T: Lane>(self) -> Int { @class_pair_count() + @exception_count() }

@@ -182,6 +182,36 @@ pub fn Draft.finish<T: Lane>(take self, wanted: Goals<T>) -> Table<T> {
   packed
 }
 
+// Gives every pair exactly its ideal, with each glyph in classes of its own.
+pub fn ideal_table<T: Lane>(wanted: Goals<T>) -> Table<T> {
+  claim meets(result, wanted)
+
+  alone = Classes.of(List.filled_by(wanted.codes.width, id => id))
+  count = alone.members.size
+  strips = parallel.filled_by(count.ceil_div(lanes), i => ideals_in(wanted, i, count))
+  cells = Grid { width: count, strips }.transposed()
+  var packed = Table { firsts: alone, seconds: alone, cells, exceptions: [] }
+
+  // This finds none, but it's what the claim rests on, as in any other table.
+  packed.exceptions = all_exceptions(packed, wanted)
+  packed
+}
+
+simd fn ideals_in<T: Lane>(wanted: Goals<T>, strip: Size, height: Size) -> List<Row<T>> {
+  require 0 <= wanted.tolerance.int() <= goals.max_tolerance<T>()
+  claim result.size == height + 1
+
+  var ideals = List.filled(height + 1, filled<T>(0))
+  for second in 0..height {
+    codes = wanted.codes.strips[strip][second]
+    for k in 0..lanes {
+      ideals[second][k] = goals.decode(codes[k], wanted.tolerance).ideal
+    }
+  }
+
+  ideals
+}
+
 // Whether a first glyph's pairs before `end` all meet their goals, given these exceptions.
 spec fn mends<T: Lane>(
   row: [Exception],

@@ -90,25 +90,44 @@ pub fn solve(face: Font, measured: List<List<Measure>>, wishes: Rules) -> Table 
   each_alone = ids[..unaccented.size]
   base_table = compress(by_shape, each_alone, each_alone)
   places = face.bases.map(base => Size(unaccented.find(base) else panic("a base has a base")))
-  wanted = ids.map(first => {
+  seconds = numbered(places.map(place => base_table.seconds[place]))
+  wanted = inherit(measured, wishes, (a, b) => base_table.adjustment(places[a], places[b]))
+  packed = compress(wanted, face.bases, seconds)
+
+  // No table is longer than if every pair got what it needs, and only twins were grouped.
+  needs = inherit(measured, wishes, (a, b) => by_shape[places[a]][places[b]].ideal)
+  if packed.entry_count() <= twin_entries(needs) {
+    packed
+  } else {
+    compress(needs, face.bases, seconds)
+  }
+}
+
+// `inherited` gives the adjustment of a pair's base pair.
+fn inherit(
+  measured: List<List<Measure>>,
+  wishes: Rules,
+  inherited: fn(GlyphId, GlyphId) -> i32,
+) -> Goals {
+  ids = List.filled_by(measured.size, id => Size(id))
+  ids.map(first => {
     ids.map(second => {
-      inherited = base_table.adjustment(places[first], places[second])
-      choose((first, second), measured[first][second].gap, :exactly(inherited), wishes)
+      choose(
+        (first, second),
+        measured[first][second].gap,
+        :exactly(inherited(first, second)),
+        wishes,
+      )
     })
   })
-
-  compress(wanted, face.bases, numbered(places.map(place => base_table.seconds[place])))
 }
 
 pub fn compress(wanted: Goals, bases: [GlyphId], seconds: [Size]) -> Table {
-  columns = List.filled_by(wanted.size, second => wanted.map(row => row[second]))
+  columns = columns_of(wanted)
   found = refine(wanted, columns, bases, group(wanted, columns, bases, seconds))
 
   (first_twins, second_twins) = (twins_of(wanted), twins_of(columns))
-  needed = members_of(first_twins).sum(rows => {
-    members_of(second_twins).count(others => not wanted[rows[0]][others[0]].allows(0))
-  })
-
+  needed = twin_entries(wanted)
   cells = members_of(found.firsts).size * members_of(found.seconds).size
   has_collapsed = needed < found.entry_count() or needed < 4 * (found.entry_count() - cells)
   var start: Table? = none
@@ -121,6 +140,17 @@ pub fn compress(wanted: Goals, bases: [GlyphId], seconds: [Size]) -> Table {
 
   other = refine(wanted, columns, bases, start else return found)
   if other.entry_count() < found.entry_count() { other } else { found }
+}
+
+fn columns_of(wanted: Goals) -> Goals {
+  List.filled_by(wanted.size, second => wanted.map(row => row[second]))
+}
+
+fn twin_entries(wanted: Goals) -> Int {
+  seconds = members_of(twins_of(columns_of(wanted)))
+  members_of(twins_of(wanted)).sum(rows => {
+    seconds.count(others => not wanted[rows[0]][others[0]].allows(0))
+  })
 }
 
 fn twins_of(lines: Goals) -> Classes {

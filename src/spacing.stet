@@ -14,6 +14,7 @@ import ./measure { Block, Ruler, is_gap_in_lane }
 import ./packing { meets }
 import ./promises { Inputs }
 import ./rules { Rules }
+import ./twins { Twins }
 
 // Whether the whole job can be done in lanes of T.
 pub fn fits<T: Lane>(face: Font, wishes: Rules) -> Bool {
@@ -151,19 +152,7 @@ pub fn solve<T: Lane>(ruler: Ruler<T>, wishes: Rules) -> Solution<T> {
 
   band = find_band(ruler, wishes)
   deriver = Deriver { ruler, wishes, pins: find_pins(ruler, wishes) }
-  bases = ruler.face.bases
-  (unaccented, places) = find_unaccented(ruler.face)
-  base_table = deriver.solve_among(unaccented, band)
-  proof base_table_is_small<T>(ruler, wishes, band, base_table, unaccented)
-  (wanted, found) = deriver.inherit(base_table, places)
-  seconds = Classes.of(places.map(place => base_table.seconds.class_of[place]))
-  packed = grouping.compress(wanted, bases, seconds)
-  prove every first in 0..count {
-    every second in 0..count { is_settled(inputs, band, packed, first, second) }
-  } by {
-    both_rounds<T>(inputs, band, base_table, packed, unaccented, places, first, second)
-  }
-
+  (packed, found) = deriver.make_table(band)
   prove every first in 0..count {
     every second in 0..count {
       if inputs.is_clear(first, second, packed.value(first, second)) {
@@ -175,6 +164,38 @@ pub fn solve<T: Lane>(ruler: Ruler<T>, wishes: Rules) -> Solution<T> {
   }
 
   Solution { packed, census: found, band: proof_only(band) }
+}
+
+// The first round of grouping moves base pairs, and that can set apart accents whose needs were
+// identical. If the table then comes out longer than the twins' would, that round is left out.
+fn Deriver.make_table<T: Lane>(self, band: Band) -> (Table<T>, Census) {
+  claim are_all_settled(@inputs(), band, result.0)
+
+  (unaccented, places) = find_unaccented(@ruler.face)
+  (grouped, base_twins) = @solve_among(unaccented, band)
+  proof base_table_is_small<T>(@ruler, @wishes, band, grouped, unaccented)
+  seconds = Classes.of(places.map(place => grouped.seconds.class_of[place]))
+
+  // The goals are large, so they're dropped before any others are made.
+  (packed, found) = {
+    (wanted, counted) = @inherit(grouped, places)
+    (grouping.compress(wanted, @ruler.face.bases, seconds), counted)
+  }
+
+  proof all_pairs_settle<T>(@inputs(), band, grouped, packed, unaccented, places)
+
+  // Accents can only add to the twins' entries, so most fonts needn't be measured again. Nor is
+  // there any need if no pair could be moved.
+  if packed.entry_count() <= base_twins.entries or @wishes.tolerance == 0 { return (packed, found) }
+
+  ungrouped = packing.ideal_table(@goals_among(unaccented, band))
+  proof base_table_is_small<T>(@ruler, @wishes, band, ungrouped, unaccented)
+  (needs, recounted) = @inherit(ungrouped, places)
+  if packed.entry_count() <= twins.find(needs).entries { return (packed, found) }
+
+  shorter = grouping.compress(needs, @ruler.face.bases, seconds)
+  proof all_pairs_settle<T>(@inputs(), band, ungrouped, shorter, unaccented, places)
+  (shorter, recounted)
 }
 
 // Whether the ruler was made for these rules, and their goals fit in its lanes.

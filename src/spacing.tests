@@ -290,3 +290,12 @@ test "no table is longer than with only identical glyphs grouped" (size: u8, is_
     expect lines.count(line => line.starts_with("class ") or line.starts_with("pair ")) <= most
   }
 }
+
+test "the table for such a font is exactly the plain one too" (size: u8) {
+  (font_file, rules_file) = any_speck_job(3 + size % 9, 1)
+  for tolerance in [2, 5, 10, 20] {
+    job = Job.of(font_file, "{rules_file}tolerance {tolerance}")
+    expected = plain.solve(job.face, plain.measures(job.face, job.wishes), job.wishes)
+    expect job.table_text == plain.table_text(job.face, expected)
+  }
+}

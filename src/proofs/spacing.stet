@@ -135,6 +135,39 @@ spec fn is_settled<T: Lane>(
     and (inputs.is_accented(first, second) or shape_goal(inputs, band, first, second).has(value))
 }
 
+spec fn are_all_settled<T: Lane>(inputs: Inputs, band: Band, packed: Table<T>) -> Bool {
+  count = inputs.face.glyphs.size
+  packed.covers(count) and every first in 0..count {
+    every second in 0..count { is_settled(inputs, band, packed, first, second) }
+  }
+}
+
+proof fn all_pairs_settle<T: Lane>(
+  inputs: Inputs,
+  band: Band,
+  base_table: Table<T>,
+  packed: Table<T>,
+  unaccented: [GlyphId],
+  places: [Size],
+) {
+  require are_places(inputs.face, unaccented, places),
+    is_by_shape(inputs, band, base_table, unaccented)
+  require packed.covers(places.size)
+  require every i in 0..places.size {
+    every j in 0..places.size {
+      base_goal(inputs, base_table.value(places[i], places[j]), i, j).has(packed.value(i, j))
+    }
+  }
+
+  claim are_all_settled(inputs, band, packed)
+
+  prove every first in 0..places.size {
+    every second in 0..places.size { is_settled(inputs, band, packed, first, second) }
+  } by {
+    both_rounds<T>(inputs, band, base_table, packed, unaccented, places, first, second)
+  }
+}
+
 // The first round leaves each base pair clear or pinned, so the second can't move it.
 proof fn both_rounds<T: Lane>(
   inputs: Inputs,
