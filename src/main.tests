@@ -702,3 +702,65 @@ test "glyphs with identical needs take one entry, however their bases are rounde
     expect outcome.exit_code == 0 and outcome.stderr.ends_with("class pairs: 1, exceptions: 0\n")
   })
 }
+
+// At their own widths, the caron of ď is 100 units from a ¹ that follows a full stop.
+const footnote_file = """
+  em 1000
+  pixel 100
+  glyph n width 300 left 1 top 1\n#
+  glyph ď width 400 left 0 top 5\n#...#\n#....\n#....\n#....\n#....
+  glyph . width 200 left 1 top 1\n#
+  glyph ¹ width 200 left 0 top 5\n#
+  """
+
+// The lines before the summary.
+fn warnings_for_footnotes(more_rules: Str, options: Str) -> List<Text> {
+  write_file("font", footnote_file)
+  write_file("rules", "clearance 50\ntolerance 0\nreference n n\n{more_rules}")
+  outcome = run_command("space font rules {options}")
+  said = outcome.stderr.lines().map(line => copy line)
+  expect outcome.exit_code == 0 and said[said.size - 1].starts_with("glyphs: 4")
+  said[..said.size - 1].map(line => copy line)
+}
+
+fn first_sample_colors() -> List<Text> {
+  cards = drawn_cards(read_file("proof.svg") else panic("there's no proof sheet"))
+  cards[0][1].map(drawn => drawn.color)
+}
+
+test "a caron that's pushed into a footnote mark gets a warning, and both are red" with scenarios {
+  with_tool(() => {
+    expect warnings_for_footnotes("sample ď.¹", "--table out --proof proof.svg")
+      == ["warning: in the sample ď.¹, ď and ¹ have a gap of 0, under the clearance"]
+    expect first_sample_colors() == ["#c00", "black", "#c00"]
+  })
+}
+
+test "the warning comes even if the pairs are locked, and there's no proof sheet" with scenarios {
+  with_tool(() => {
+    expect warnings_for_footnotes(
+      "lock ď . -60\nlock . ¹ 9\nsample nn nď.¹n",
+      "--format features --table out",
+    ) == ["warning: in the sample nď.¹n, ď and ¹ have a gap of 49, under the clearance"]
+  })
+}
+
+test "a gap of exactly the clearance across a glyph is fine" with scenarios {
+  with_tool(() => {
+    expect warnings_for_footnotes("lock ď . -50\nsample ď.¹", "--table out --proof proof.svg")
+      .is_empty()
+    expect first_sample_colors() == ["black", "black", "black"]
+  })
+}
+
+test "those warnings come last, in the samples' order, from left to right" with scenarios {
+  with_tool(() => {
+    expect warnings_for_footnotes("sample ¹.¹ď.¹ n.¹\nsample ď.¹\nlock ¹ . -260\nlock ď ¹ 0", "")
+      == [
+        "warning: ď ¹ is locked at a gap of -100, under the clearance",
+        "warning: in the sample ¹.¹ď.¹, ¹ and ¹ have a gap of 40, under the clearance",
+        "warning: in the sample ¹.¹ď.¹, ď and ¹ have a gap of 0, under the clearance",
+        "warning: in the sample ď.¹, ď and ¹ have a gap of 0, under the clearance",
+      ]
+  })
+}
