@@ -21,7 +21,9 @@ below. So they're kept where they clash with it. Is that what you want in each c
 5. Grouping never moves a pair further than my tolerance from the adjustment derived for it.
 6. A mistake in my files is reported, and a run never overwrites those files.
 7. Whenever I get a whole table, saved or printed, I get its warnings and its summary line.
-8. In a sample's adjusted row, a glyph is red exactly when it's under the clearance with a neighbor.
+8. In a sample's adjusted row, a glyph is red exactly when it's under the clearance with a neighbor,
+   or with the glyph beyond a neighbor. The latter always gets a warning. Samples never change the
+   table.
 9. Every pair gets exactly the table's adjustment from the feature file, read as OpenType reads it:
    the pair's own line, or else its classes' line in the first subtable that has its first glyph, or
    else 0.
@@ -35,8 +37,10 @@ below. So they're kept where they clash with it. Is that what you want in each c
     needs, as it does at `tolerance 0`, and only glyphs with identical needs were grouped.
 
 ## Other rules
-- Only neighbors are compared. In ď.¹ or across a space, the caron isn't measured against the third
-  glyph.
+- Only samples are checked across a glyph, and only across one. In ď.)¹, the caron isn't measured
+  against the ¹.
+- A sample's two glyphs get a warning each time that they're too close, even in a repeated word, and
+  even if they were as close without the table.
 - The font and the rules are plain text, with no `end` line.
 - Every glyph is kept clear of its neighbors, so combining marks and joining letters should be left
   out of the font or locked. Figures are adjusted like letters, unless both are `tabular`.
@@ -50,8 +54,8 @@ below. So they're kept where they clash with it. Is that what you want in each c
 - A tabular pair with an accent, for which its base pair's adjustment isn't clear, has 0 if that's
   clear, and is otherwise opened just enough.
 - A tabular pair that's also a reference is treated as a reference.
-- Each other tabular pair that isn't at 0 gets a warning, unless it's locked. Those come after the
-  other warnings, in the font's order.
+- Each other tabular pair that isn't at 0 gets a warning, unless it's locked. Those come in the
+  font's order, after all the warnings but the samples'.
 - Where ink overlaps, the gap is negative, and so is that row's white space.
 - Names are compared in Unicode's composed form (NFC), and are written that way.
 - The proof sheet shows one pair from each pair of classes, for each kind of change.

@@ -15,6 +15,15 @@ default), without and with the table. With it, both glyphs of any neighboring pa
 clearance are red. `measure` prints every pair's gap, the height at which both glyphs have ink, and
 the white space between them in square font units.
 
+In each sample, every two glyphs with one between them are checked too. Their gap is their pair's,
+plus the middle glyph's width and both adjustments. If that's under the clearance, both are red, and
+there's a warning, even if a pair is locked or there's no proof sheet:
+
+    warning: in the sample ď.¹, ď and ¹ have a gap of 0, under the clearance
+
+These warnings come last, in the samples' order, from left to right. Samples never change the table,
+so lock one of the two pairs to make room.
+
 With `--format features`, the table is written as an OpenType feature file, for a font editor. The
 default is `--format table`. The warnings, the summary and the proof sheet are the same in both.
 
@@ -54,7 +63,7 @@ if the missing rows and glyphs weren't in it.
 | `tolerance 32` | How far grouping may move a pair | em / 100 |
 | `limit 200` | The largest adjustment to derive just for evenness | em / 10 |
 | `depth 400` | How far beyond a pair's gap its white space counts | em / 5 |
-| `sample loďka loď¹` | Words for the proof sheet | |
+| `sample loďka loď¹` | Words to check, and to show on the proof sheet | |
 | `name ¹ one.sups` | What this glyph is called in the feature file | see below |
 
 Any glyphs may be **tabular**, and several lines make one list. Neither evening out nor grouping
@@ -189,8 +198,8 @@ Usually a pair takes 16 bits. The same code runs on 32, at about twice the time 
 
 **Where the proofs stop.** They begin with the glyphs, bases and rules in memory, and end at the one
 call in src/listing.stet that hands over the text.
-- They're about pairs. In ď.¹, tightening the full stop can bring the caron into the footnote mark,
-  with no warning.
+- They're about pairs. In ď.¹, tightening the full stop can bring the caron into the footnote mark.
+  You only get a warning of that if it's in a sample.
 - They don't say that a run finishes, and one that panics isn't covered.
 - They take the system's word about which files are the same. Nothing protects a file that's moved
   or linked during a run, that you pipe in and also name as an output, that the shell's `>` empties
@@ -206,7 +215,8 @@ call in src/listing.stet that hands over the text.
   retyping of the table. For those and the font of 1,500 glyphs below, every pair is read back.
 - How `measure` prints its numbers, the proof sheet and its colors, and that it can't replace the
   table.
-- Finding the warnings, and giving them if a save fails once the new table is in place.
+- Finding the warnings, and giving them if a save fails once the new table is in place. For
+  generated samples, the warnings and colors are compared with where the sheet draws each pixel.
 - Which classes are chosen. They, and the pairs on the proof sheet, are exactly those of the plain
   version in src/plain.tests.
 - The table's length. For generated fonts, the finished table is no longer than with only identical

@@ -10,7 +10,7 @@ import ./rules { Pair, Rules }
 import ./spacing { Solution }
 
 // Glyphs in a row, which are drawn without and with the table. With it, those at the positions in
-// `too_close` are under the clearance with a neighbor.
+// `too_close` are under the clearance with a neighbor, or with the glyph beyond one.
 pub data Card { glyphs: List<GlyphId>, captions: List<Text>, too_close: Set<Size> }
 
 pub data Section { title: Text, cards: List<Card> }
@@ -144,6 +144,8 @@ fn Job.word_card<T: Lane>(self, glyphs: [GlyphId]) -> Card {
       too_close.extend([i - 1, i])
     }
   }
+
+  for (i, _) in report.tight_spans(@ruler, @packed, glyphs) { too_close.extend([i, i + 2]) }
 
   Card { glyphs, captions: [], too_close }
 }

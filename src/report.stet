@@ -26,8 +26,8 @@ pub fn measures_text<T: Lane>(ruler: Ruler<T>, firsts: [GlyphId]) -> Text {
   text
 }
 
-// The places where a lock or a reference conflicts with the clearance, and then the tabular pairs
-// that had to move.
+// The places where a lock or a reference conflicts with the clearance, then the tabular pairs that
+// had to move, and last the samples' glyphs that are too close across another.
 pub fn warnings<T: Lane>(ruler: Ruler<T>, wishes: Rules, packed: Table<T>) -> List<Text> {
   face = ruler.face
   var found = List<Text>()
@@ -61,6 +61,35 @@ pub fn warnings<T: Lane>(ruler: Ruler<T>, wishes: Rules, packed: Table<T>) -> Li
 
       found.push("the tabular pair {pair_name(face, pair)} is moved by {adjustment}, {reason}")
     }
+  }
+
+  for word in wishes.samples {
+    for (i, gap) in tight_spans(ruler, packed, word) {
+      names = word.map(id => face.glyphs[id].name[..])
+      found.push(
+        "in the sample {names.join("")}, {names[i]} and {names[i + 2]} have a gap of {gap}, "
+          + "under the clearance"
+      )
+    }
+  }
+
+  found
+}
+
+// The position of each glyph in the word that's under the clearance with the next but one, and
+// their gap.
+pub fn tight_spans<T: Lane>(
+  ruler: Ruler<T>,
+  packed: Table<T>,
+  word: [GlyphId],
+) -> List<(Size, Int)> {
+  var found = List<(Size, Int)>()
+  for i in 0..word.size - 2 {
+    (first, middle, last) = (word[i], word[i + 1], word[i + 2])
+    own_gap = ruler.pair(first, last).gap else continue
+    adjustments: Int = packed.adjustment(first, middle) + packed.adjustment(middle, last)
+    gap = ruler.face.glyphs[middle].width + adjustments + own_gap
+    if gap < ruler.clearance { found.push((i, gap)) }
   }
 
   found
