@@ -4,6 +4,7 @@ import io
 import parallel
 import system
 import tasks
+import unix { Stderr }
 import ./features { Export }
 import ./font { Font }
 import ./kerning { Table }
@@ -45,6 +46,7 @@ const cannot_start: u8 = 2
 const cannot_write: u8 = 3
 
 const standard_output: Path = "/dev/stdout"
+const standard_error: Path = "/dev/stderr"
 
 // The only way to change a file is `write`, and only `space` calls it.
 claim never uses files except [files.read, write]
@@ -54,10 +56,33 @@ claim never uses write except [space]
 claim never uses Stdout except [write, print_measures, cli.read, cli.report]
 claim never uses print_measures except [measure_all]
 
-// Whether the system has said that printing can't change this file.
-spec fn is_safe_from_printing(file: cli.File) -> Bool {
-  io.is_same_file(standard_output, file.path()) returned false
-    or any io.stat(path) returned found { path == file.path() and found?.kind != :file }
+// Whether the system has said that writing to the stream can't change this file.
+spec fn is_safe_from(stream: Path, file: Path) -> Bool {
+  io.is_same_file(stream, file) returned false
+    or any io.stat(path) returned found { path == file and found?.kind != :file }
+}
+
+spec fn is_safe_from_printing(file: cli.File) -> Bool { is_safe_from(standard_output, file.path()) }
+
+// The same for standard error, unless the system was asked and couldn't say.
+spec fn is_safe_from_messages(file: Path) -> Bool {
+  is_safe_from(standard_error, file)
+    or io.stat(file) failed _
+    or io.is_same_file(standard_error, file) failed _
+}
+
+spec fn are_inputs_safe_from_messages(command: Command) -> Bool {
+  match command {
+    :space(font_file, rules_file, _) | :measure(font_file, rules_file) =>
+      is_safe_from_messages(font_file.path()) and is_safe_from_messages(rules_file.path())
+  }
+}
+
+// Whether the system has said that saving this file can't replace what standard error goes to.
+// `io.save_or_print` writes to the stream itself if the name is a link that leads there.
+spec fn spares_messages(file: cli.File) -> Bool {
+  is_safe_from(standard_error, file.path())
+    or any io.stat_no_follow(path) returned found { path == file.path() and found?.kind == :link }
 }
 
 // Whether all the warnings that were found have been given, and the summary too.
@@ -68,6 +93,15 @@ spec fn has_reported<T: Lane>() -> Bool {
 }
 
 fn main() -> u8 {
+  // No command runs, and no failure is reported, if standard error goes to an input.
+  claim before run(command) { are_inputs_safe_from_messages(command) }
+  claim before io.report(_, _) { run called }
+
+  // Exit code 0 means that everything that was sent to standard error was written.
+  claim if result == 0 {
+    every Stderr.write(_) returned outcome { outcome is :done }
+  }
+
   options = cli.read<Options>("accent-spacing") catch e { return cli.report(e) }
   run(options.command) catch Failure(failure) {
     return io.report(failure.exit_code, "accent-spacing: {system.unquoted_line(failure.message)}")
@@ -93,6 +127,12 @@ fn space(font_file: cli.File, rules_file: cli.File, outputs: Outputs) {
       is_same_place(output, font_file) returned false
         and is_same_place(output, rules_file) returned false
     }
+  }
+
+  // Nor is anything written if an output would replace the warnings.
+  claim before write(_, _) {
+    (if outputs.table is some(file) { spares_messages(file) })
+      and if outputs.proof is some(file) { spares_messages(file) }
   }
 
   // The table is only printed once that's been found to spare them, and the proof sheet's file.
