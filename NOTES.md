@@ -19,8 +19,9 @@ below. So they're kept where they clash with it. Is that what you want in each c
 4. An accented pair shares its base pair's adjustment exactly, wherever that's clear, and nowhere
    else. One that I locked or gave as a reference keeps its own.
 5. Grouping never moves a pair further than my tolerance from the adjustment derived for it.
-6. A mistake in my files is reported, and a run never overwrites those files.
-7. Whenever I get a whole table, saved or printed, I get its warnings and its summary line.
+6. A mistake in my files is reported, and a run never overwrites or adds to those files.
+7. Whenever I get a whole table, saved or printed, I get its warnings and its summary line, unless
+   standard error can't be written. Exit code 0 means that every warning was written.
 8. In a sample's adjusted row, a glyph is red exactly when it's under the clearance with a neighbor,
    or with the glyph beyond a neighbor. The latter always gets a warning. Samples never change the
    table.
@@ -65,6 +66,12 @@ below. So they're kept where they clash with it. Is that what you want in each c
   error. A table that wasn't saved has neither.
 - A run that would print is refused if its standard output is redirected to an input or to the proof
   sheet's file.
+- Standard error is checked before the inputs are read, so that refusal comes before any mistake.
+- A wrong command line isn't explained if standard error goes to a file with the same name as one of
+  its words, other than the one after `--table` or `--proof`. It might be an input.
+- An output that's named as a stream, such as /dev/stdout or a link straight to that, may share
+  standard error's file. Any other link to that file is refused.
+- If the warnings are lost and the proof sheet is then refused, the exit code is the refusal's 2.
 - Every rule here about saving or printing the table covers the feature file too.
 - An export is refused for the first of these that applies: glyphs with no export name, which are
   all listed; the first two glyphs that share one; the table's first line that a font can't hold,

@@ -28,7 +28,12 @@ With `--format features`, the table is written as an OpenType feature file, for 
 default is `--format table`. The warnings, the summary and the proof sheet are the same in both.
 
 The exit code is 1 for a mistake in a file or a refused export, 2 for a wrong command line or a file
-that can't be read or isn't UTF-8, and 3 if output couldn't be written.
+that can't be read or isn't UTF-8, and 3 if output couldn't be written. That includes the warnings
+and the summary, though the table and the proof sheet are then still saved.
+
+A run is refused, with 2, if standard error is redirected to an input or to a file that the run
+would replace. It saves and prints nothing, and says why unless standard error is an input. To get
+the table and its warnings in one file, use `> out 2>&1`.
 
 ## The files
 All are UTF-8 text. In your two, a line that begins with `//` is a comment.
@@ -191,7 +196,10 @@ Usually a pair takes 16 bits. The same code runs on 32, at about twice the time 
 - Only `space` saves a file, and it first reads both inputs.
 - Once the table has been saved or printed without an error, in either format, the warnings that
   were found and the summary line are sent to standard error. That's before the proof sheet is
-  saved, and even if it can't be.
+  saved, and even if it can't be. The exit code is only 0 if the system took every line.
+- No command runs if the system says that standard error goes to an input. Nothing is saved or
+  printed until it has confirmed that each output isn't standard error's file, or is a link. Which
+  of those links are refused is only tested.
 - No table, feature file, proof sheet or measures are saved or printed until the system has
   confirmed that they won't go into either input file. The code that loads a font can only read
   (package.stet).
@@ -202,8 +210,8 @@ call in src/listing.stet that hands over the text.
   You only get a warning of that if it's in a sample.
 - They don't say that a run finishes, and one that panics isn't covered.
 - They take the system's word about which files are the same. Nothing protects a file that's moved
-  or linked during a run, that you pipe in and also name as an output, that the shell's `>` empties
-  before the run starts, or that you redirect the warnings to.
+  or linked during a run, that you pipe in and also name as an output, or that the shell's `>`
+  empties before the run starts. With `> out 2> out`, the two streams write over each other.
 
 **Only tested:**
 - Reading your files: that the pixels, locks, tabular glyphs and numbers are the ones that you
@@ -217,6 +225,8 @@ call in src/listing.stet that hands over the text.
   table.
 - Finding the warnings, and giving them if a save fails once the new table is in place. For
   generated samples, the warnings and colors are compared with where the sheet draws each pixel.
+- Escaping control characters in a warning, and keeping the message about a wrong command line out
+  of an input. That goes by the files' names, so it misses an input that you named by a link.
 - Which classes are chosen. They, and the pairs on the proof sheet, are exactly those of the plain
   version in src/plain.tests.
 - The table's length. For generated fonts, the finished table is no longer than with only identical

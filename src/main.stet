@@ -1,8 +1,9 @@
 // The command line, and the files that it names.
 import cli
+import file_details
 import io
 import parallel
-import system
+import system { Setting }
 import tasks
 import unix { Stderr }
 import ./features { Export }
@@ -39,7 +40,7 @@ Options is cli.Cli { command as "COMMAND" }
 Outputs is cli.Cli { format as "--format" }
 
 // Why a run stopped, in words for the user.
-data Failure { exit_code: u8, message: Text }
+data Failure { exit_code: u8, message: Text } where exit_code != 0
 
 const mistake_in_input: u8 = 1
 const cannot_start: u8 = 2
@@ -88,8 +89,12 @@ spec fn spares_messages(file: cli.File) -> Bool {
 // Whether all the warnings that were found have been given, and the summary too.
 spec fn has_reported<T: Lane>() -> Bool {
   (any report.warnings<T>(_, _, _) returned found {
-    every warning in found { io.print_error("warning: {warning}") called }
-  }) and any report.summary<T>(_) returned line { io.print_error(line) called }
+    every warning in found { say("warning: {warning}") called }
+  }) and any report.summary<T>(_) returned line { say(line) called }
+}
+
+spec fn is_all_written() -> Bool {
+  every Stderr.write(_) returned outcome { outcome is :done }
 }
 
 fn main() -> u8 {
@@ -98,16 +103,47 @@ fn main() -> u8 {
   claim before io.report(_, _) { run called }
 
   // Exit code 0 means that everything that was sent to standard error was written.
-  claim if result == 0 {
-    every Stderr.write(_) returned outcome { outcome is :done }
+  claim if result == 0 { is_all_written() }
+
+  options = cli.read<Options>("accent-spacing") catch e {
+    if names_message_file(Env.args()) { return cannot_start }
+    return cli.report(e)
   }
 
-  options = cli.read<Options>("accent-spacing") catch e { return cli.report(e) }
+  // Even saying why would damage the input.
+  (:space(font_file, rules_file, _) | :measure(font_file, rules_file)) = options.command
+  if gets_messages(font_file.path()) or gets_messages(rules_file.path()) { return cannot_start }
+
   run(options.command) catch Failure(failure) {
     return io.report(failure.exit_code, "accent-spacing: {system.unquoted_line(failure.message)}")
   }
 
   0
+}
+
+// In a wrong command line, any word but an output's name may have been meant as an input. The
+// limits don't let those files be looked at, so this goes by their names.
+fn names_message_file(words: [Setting]) -> Bool {
+  place = {
+    if io.stat(standard_error)?.kind != :file { return false }
+    io.real_path(standard_error)
+  } catch _ {
+    return false
+  }
+
+  for i, word in words {
+    if i > 0 and words[i - 1] is "--table" | "--proof" { continue }
+    if word.split('/').last() == place.split('/').last() { return true }
+  }
+
+  false
+}
+
+// If the system can't say, the input can't be read either, and that's reported in its turn.
+fn gets_messages(input: Path) -> Bool {
+  claim if not result { is_safe_from_messages(input) }
+
+  is_redirected(standard_error, input) catch _ { false }
 }
 
 fn run(command: Command) {
@@ -147,6 +183,8 @@ fn space(font_file: cli.File, rules_file: cli.File, outputs: Outputs) {
   // After a mistake, such as a refused export, nothing has been printed or saved.
   claim if fails Failure { exit_code: mistake_in_input, .. } { write never called }
 
+  if outputs.table is some(file) { refuse_replacing_messages(file) }
+  if outputs.proof is some(file) { refuse_replacing_messages(file) }
   (face, wishes) = read_inputs(font_file, rules_file)
   refuse_overwriting([font_file, rules_file], outputs)
   if outputs.table is none {
@@ -221,29 +259,47 @@ fn write_outputs<T: Lane>(ruler: Ruler<T>, wishes: Rules, outputs: Outputs) {
     }),
   ) catch Failure(failure) {
     // A save can still fail once the new table is in place, while it waits for the disk.
-    if identity_of(outputs.table) != earlier_table { give_report(ruler, wishes, solution.packed) }
+    if identity_of(outputs.table) != earlier_table {
+      _ = give_report(ruler, wishes, solution.packed)
+    }
+
     fail failure
   }
 
-  give_report(ruler, wishes, solution.packed)
+  is_reported = give_report(ruler, wishes, solution.packed)
   if outputs.proof is some(sheet_file) and picture is some(svg) {
     // A link to a new table can only be followed now that the table is there.
     refuse_overwriting([], outputs)
     write(sheet_file, add => add(svg))
   }
+
+  if not is_reported {
+    fail Failure { exit_code: cannot_write, message: "the warnings or the summary were lost" }
+  }
 }
 
-fn give_report<T: Lane>(ruler: Ruler<T>, wishes: Rules, packed: Table<T>) {
+// Returns whether all of it was written.
+fn give_report<T: Lane>(ruler: Ruler<T>, wishes: Rules, packed: Table<T>) -> Bool {
   claim has_reported<T>()
+  claim if result { is_all_written() }
 
   warnings = report.warnings(ruler, wishes, packed)
+  var is_whole = true
   for i, warning in warnings {
-    invariant every j in 0..i { io.print_error("warning: {warnings[j]}") called }
+    invariant every j in 0..i { say("warning: {warnings[j]}") called }
+    invariant if is_whole { is_all_written() }
 
-    io.print_error("warning: {warning}")
+    is_whole = say("warning: {warning}") and is_whole
   }
 
-  io.print_error(report.summary(packed))
+  say(report.summary(packed)) and is_whole
+}
+
+// Returns whether the line was written, which `io.print_error` wouldn't tell.
+fn say(line: Str) -> Bool {
+  claim result == (Stderr.write(report.printable(line).bytes) returned :done)
+
+  Stderr.write(report.printable(line)) is :done
 }
 
 // Saving gives a file a new identity. It has none if it can't be found.
@@ -339,13 +395,40 @@ fn is_same_place(a: cli.File, b: cli.File) -> Bool {
   }
 }
 
-// Only a regular file is refused, since a terminal can be both read and printed to.
+// Only a regular file counts, since a terminal can be both read and written to.
+fn is_redirected(stream: Path, file: Path) -> Bool {
+  io.stat(file)?.kind == :file and io.is_same_file(stream, file)
+}
+
+fn refuse_replacing_messages(output: cli.File) {
+  claim if succeeds { spares_messages(output) }
+
+  is_replaced = {
+    is_redirected(standard_error, output.path()) and not is_stream(output)
+  } catch e {
+    fail Failure { exit_code: cannot_start, message: "{e}" }
+  }
+
+  if is_replaced {
+    fail Failure {
+      exit_code: cannot_start,
+      message: "{output.text()} would overwrite the file that standard error goes to",
+    }
+  }
+}
+
+// Whether it's a name such as /dev/stdout, or a link to one, which is added to and not replaced.
+fn is_stream(output: cli.File) -> Bool {
+  if io.stat_no_follow(output.path())?.kind != :link { return false }
+  is_system_name(output.text()) or is_system_name(file_details.link_target(output.path()))
+}
+
+fn is_system_name(name: [u8]) -> Bool { name.starts_with("/dev/") or name.starts_with("/proc/") }
+
 fn refuse_printing_to(file: cli.File) {
   claim if succeeds { is_safe_from_printing(file) }
 
-  is_printed_to = {
-    io.stat(file.path())?.kind == :file and io.is_same_file(standard_output, file.path())
-  } catch e {
+  is_printed_to = is_redirected(standard_output, file.path()) catch e {
     fail Failure { exit_code: cannot_start, message: "{e}" }
   }
 

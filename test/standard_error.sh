@@ -34,13 +34,12 @@ for name in out ./out soft hard; do
   done
 done
 
-# Nothing is added to an input: not the warnings, a mistake, a wrong command line or the refusal.
+# Nothing is added to an input: not the warnings, a mistake or the refusal.
 ln -s rules soft.rules
 ln font hard.font
 for input in font rules soft.rules hard.font; do
   for arguments in "measure font rules" "space font rules" "space font rules --table new" \
-    "space font rules --proof new" "space font rules --table $input" "space rules font" \
-    "space font rules --format fea" "space --table new font rules --wrong"; do
+    "space font rules --proof new" "space font rules --table $input" "space rules font"; do
     expect_code 2 "$PROGRAM" $arguments > printed 2>> $input
     expect_code 2 "$PROGRAM" $arguments > printed 2<> $input
     expect_code 2 "$PROGRAM" $arguments >> $input 2>&1
@@ -51,7 +50,16 @@ for input in font rules soft.rules hard.font; do
   done
 done
 
-# That holds even if the other input can't be looked at.
+# Nor is a wrong command line, which goes by the files' own names.
+for input in font rules soft.rules; do
+  for arguments in "space font rules --format fea" "space --table new ./font ./rules --wrong"; do
+    expect_code 2 "$PROGRAM" $arguments 2>> $input
+    cmp font "$example/czech.font"
+    cmp rules "$example/czech.rules"
+  done
+done
+
+# Nor is the news that the other input can't be looked at.
 ln -s loop loop
 expect_code 2 "$PROGRAM" space loop rules 2>> rules
 cmp rules "$example/czech.rules"
