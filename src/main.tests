@@ -764,3 +764,17 @@ test "those warnings come last, in the samples' order, from left to right" with 
       ]
   })
 }
+
+test "a pair that only shares a lock isn't said to be moved for evenness" with scenarios {
+  with_tool(() => {
+    (units, title) =
+      each((-150, "Other pairs that were tightened"), (150, "Other pairs that were opened"))
+    write_file("font", "em 1000\npixel 10\n{dots("n T a á")}")
+    write_file("rules", "{collisions_file}lock T a {units}")
+    outcome = run_command("space font rules --table out --proof proof.svg")
+    expect outcome.exit_code == 0 and outcome.stderr.starts_with("glyphs: 4")
+    svg = read_file("proof.svg") else panic("there's no proof sheet")
+    expect not svg.contains("evenness")
+    expect svg.contains(">{title} (1 of 1)<") and svg.contains(">T á ")
+  })
+}
