@@ -55,3 +55,31 @@ test "shows the pairs that a plain search finds" (size: u8, most: u8, is_large: 
     expect_plain_pairs<i16>(size % 45, 1, most % 20)
   }
 }
+
+test "what a section's title says is true of each of its pairs" (size: u8) {
+  (font_file, rules_file) = any_family(size % 12, 1)
+  face = font.parse(font_file)
+  wishes = rules.parse(rules_file, face)
+  ruler = Ruler<i16>(face, wishes.clearance, wishes.depth)
+  solution = spacing.solve(ruler, wishes)
+  measured = plain.measures(face, wishes)
+  for section in sections(ruler, wishes, solution, 99) {
+    for card in section.cards {
+      pair = (card.glyphs[0], card.glyphs[1])
+      moved = solution.packed.adjustment(pair.0, pair.1)
+      base_moved = solution.packed.adjustment(face.bases[pair.0], face.bases[pair.1])
+      gap = measured[pair.0][pair.1].gap
+      expect match section.title.cut_text(" (").0 {
+        "Accents that need more room than their base letters" =>
+          gap is some(units) and units + base_moved < wishes.clearance and moved > base_moved
+        "Other pairs that were under the clearance" =>
+          gap is some(units) and units < wishes.clearance
+        "Opened for evenness" => moved > 0 and wishes.limit > 0
+        "Tightened for evenness" => moved < 0 and wishes.limit > 0
+        "Locked" => wishes.locks.has(pair)
+        "References" => wishes.references.has(pair)
+        else => false
+      }
+    }
+  }
+}
