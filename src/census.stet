@@ -7,8 +7,8 @@ import ./lanes { Lane, Row, filled, lanes }
 pub table Change   | title: Str {
   accent_collision | "Accents that need more room than their base letters"
   collision        | "Other pairs that were under the clearance"
-  opened           | "Opened for evenness"
-  tightened        | "Tightened for evenness"
+  opened           | "Other pairs that were opened"
+  tightened        | "Other pairs that were tightened"
 }
 
 const kinds = 4

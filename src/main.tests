@@ -588,7 +588,7 @@ test "the feature file and the proof sheet leave tabular figures alone too" with
 
     svg = read_file("proof.svg") else panic("there's no proof sheet")
     expect drawn_cards(svg)[0][1].map(drawn => drawn.x) == [0, 450, 950, 1450]
-    expect svg.contains("Tightened for evenness (2 of 18)")
+    expect svg.contains("Other pairs that were tightened (2 of 18)")
   })
 }
 

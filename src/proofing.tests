@@ -18,7 +18,7 @@ test "shows the largest change of each kind, and marks a lock that's too tight" 
     "Samples: ",
     "Accents that need more room than their base letters (1 of 3): ď ¹ +20, gap -10 → 10",
     "Other pairs that were under the clearance (1 of 1): ¹ ¹ +10, gap 0 → 10",
-    "Tightened for evenness (1 of 2): d a -4, gap 30 → 26",
+    "Other pairs that were tightened (1 of 2): d a -4, gap 30 → 26",
     "Locked: a a -25, gap 30 → 5!",
     "References: d d 0, gap 20 → 20",
   ]
@@ -74,8 +74,8 @@ test "what a section's title says is true of each of its pairs" (size: u8) {
           gap is some(units) and units + base_moved < wishes.clearance and moved > base_moved
         "Other pairs that were under the clearance" =>
           gap is some(units) and units < wishes.clearance
-        "Opened for evenness" => moved > 0 and wishes.limit > 0
-        "Tightened for evenness" => moved < 0 and wishes.limit > 0
+        "Other pairs that were opened" => moved > 0
+        "Other pairs that were tightened" => moved < 0
         "Locked" => wishes.locks.has(pair)
         "References" => wishes.references.has(pair)
         else => false

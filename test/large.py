@@ -145,16 +145,16 @@ def digest(more_rules):
         return hashlib.sha256("\n".join(lines).encode() + proof.read()).hexdigest()[:16]
 
 
-# The first two came from the program as it was before it was tuned, which went a pair at a time
-# like src/plain.tests. Only a font this large has more classes than the search has keys for. In the
-# rest, classes are merged in several batches.
+# But for the sheet's titles, the first two came from the program as it was before it was tuned,
+# which went a pair at a time like src/plain.tests. Only a font this large has more classes than the
+# search has keys for. In the rest, classes are merged in several batches.
 for more_rules, expected in [
-    ("", "f685a8bd1b761490"),
-    ("tolerance 0", "ef847e53a93a79a9"),
-    ("tolerance 63", "140d66d6dc9d59e7"),  # the most that fits in 16-bit lanes
-    ("tolerance 64\nlimit 900", "b362d126133726b6"),
+    ("", "386255f946056efb"),
+    ("tolerance 0", "e6bd2f27a2b87b0e"),
+    ("tolerance 63", "a1f7048e59f2f2ac"),  # the most that fits in 16-bit lanes
+    ("tolerance 64\nlimit 900", "2611e4478cae84d1"),
     ("limit 0", "d9ab61825b608ae7"),
-    ("tolerance 900", "b2e06cad58e9300e"),  # a few huge classes
+    ("tolerance 900", "12cfb87a01fa14e9"),  # a few huge classes
 ]:
     assert digest(more_rules) == expected, more_rules
 
