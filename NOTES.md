@@ -1,15 +1,7 @@
 # Notes
 
 ## Open questions
-The ticket for `tabular` gives every pair of two listed glyphs 0, and doesn't mention rules 2 to 4
-below. So they're kept where they clash with it. Is that what you want in each case?
-- A listed pair that's under the clearance is opened just enough, with a warning, which widens its
-  number (rule 2). To keep it at 0, lock it at 0.
-- A listed pair that's locked gets its lock (rule 3).
-- A listed pair with an accented glyph still shares its base pair's adjustment wherever that's clear
-  (rule 4), with a warning if that isn't 0. This is the least certain: if the base isn't listed, the
-  adjustment that it shares can come from evening out or grouping the base pair. To keep it at 0,
-  list the base too, or give the glyph `base none`.
+None.
 
 ## Rules that must always hold
 1. Every pair's gap, in whole font units, is exactly what a plain calculation on the bitmaps gives.

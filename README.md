@@ -54,6 +54,7 @@ All are UTF-8 text. In your two, a line that begins with `//` is a comment.
 top left corner. A name is any word, and a space is a glyph with no rows. As in OpenType,
 coordinates go up to 32,767 font units. An accented letter's base is found by Unicode, if the font
 has it. To choose one, end the line with `base l`, or with `base none` to space it by its own shape.
+A base's own base is followed, so `base ď` means d, and a lock on ď isn't shared.
 There's no `end` line, so a font that's cut short at the end of a row isn't noticed. It's spaced as
 if the missing rows and glyphs weren't in it.
 
@@ -79,6 +80,9 @@ usual. They aren't references. Three things still come first:
   rather keep the column.
 - An accented pair's base pair, whose adjustment it shares wherever that's clear, with a warning if
   that isn't 0. So list an accented glyph's base too, or give it `base none`.
+
+Listing a base affects its accents too, even if they aren't listed. With c and 7 tabular, č 7 shares
+the 0 of c 7 wherever that's clear.
 
 **The table** puts each glyph in one `first` class and one `second` class, each named after its
 first member. A pair's adjustment is on its `pair` line if it has one, or else on the `class` line
@@ -141,7 +145,8 @@ sheet. A `name` line cures the first two.
 5. Glyphs whose needs are alike within the `tolerance` are grouped, even if most pairs need nothing,
    as with `limit 0`. A pair that its classes don't suit is an exception. The table never has more
    entries (`class` and `pair` lines) than if every pair got exactly what it needs, and only glyphs
-   with identical needs were grouped. But it isn't always the shortest possible.
+   with identical needs were grouped. But it isn't always the shortest possible, and a larger
+   tolerance doesn't always shorten it.
 
 With `limit 0`, only collisions are fixed. An unaccented pair that isn't locked, and is clear at 0
 or has no gap, gets exactly 0, whatever the tolerance. Pairs that need room are still grouped.
