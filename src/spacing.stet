@@ -182,7 +182,7 @@ fn Deriver.make_table<T: Lane>(self, band: Band) -> (Table<T>, Census) {
     (grouping.compress(wanted, @ruler.face.bases, seconds), counted)
   }
 
-  proof all_pairs_settle<T>(@inputs(), band, grouped, packed, unaccented, places)
+  proof both_rounds<T>(@inputs(), band, grouped, packed, unaccented, places)
 
   // Accents can only add to the twins' entries, so most fonts needn't be measured again. Nor is
   // there any need if no pair could be moved.
@@ -194,7 +194,7 @@ fn Deriver.make_table<T: Lane>(self, band: Band) -> (Table<T>, Census) {
   if packed.entry_count() <= twins.find(needs).entries { return (packed, found) }
 
   shorter = grouping.compress(needs, @ruler.face.bases, seconds)
-  proof all_pairs_settle<T>(@inputs(), band, ungrouped, shorter, unaccented, places)
+  proof both_rounds<T>(@inputs(), band, ungrouped, shorter, unaccented, places)
   (shorter, recounted)
 }
 

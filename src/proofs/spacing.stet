@@ -142,7 +142,8 @@ spec fn are_all_settled<T: Lane>(inputs: Inputs, band: Band, packed: Table<T>) -
   }
 }
 
-proof fn all_pairs_settle<T: Lane>(
+// The first round leaves each base pair clear or pinned, so the second can't move it.
+proof fn both_rounds<T: Lane>(
   inputs: Inputs,
   band: Band,
   base_table: Table<T>,
@@ -164,36 +165,11 @@ proof fn all_pairs_settle<T: Lane>(
   prove every first in 0..places.size {
     every second in 0..places.size { is_settled(inputs, band, packed, first, second) }
   } by {
-    both_rounds<T>(inputs, band, base_table, packed, unaccented, places, first, second)
+    (a, b) = (inputs.base(first), inputs.base(second))
+    inherited = base_table.value(places[first], places[second])
+    prove shape_goal(inputs, band, a, b).has(inherited)
+
+    // So what an accent took from the first round is what its base pair has in the end.
+    prove packed.value(a, b) == inherited
   }
-}
-
-// The first round leaves each base pair clear or pinned, so the second can't move it.
-proof fn both_rounds<T: Lane>(
-  inputs: Inputs,
-  band: Band,
-  base_table: Table<T>,
-  packed: Table<T>,
-  unaccented: [GlyphId],
-  places: [Size],
-  first: Int,
-  second: Int,
-) {
-  require are_places(inputs.face, unaccented, places),
-    is_by_shape(inputs, band, base_table, unaccented)
-  require inputs.has_pair(first, second)
-  require every i in 0..places.size {
-    every j in 0..places.size {
-      base_goal(inputs, base_table.value(places[i], places[j]), i, j).has(packed.value(i, j))
-    }
-  }
-
-  claim is_settled(inputs, band, packed, first, second)
-
-  (a, b) = (inputs.base(first), inputs.base(second))
-  inherited = base_table.value(places[first], places[second])
-  prove shape_goal(inputs, band, a, b).has(inherited)
-
-  // So what an accent took from the first round is what its base pair has in the end.
-  prove packed.value(a, b) == inherited
 }
