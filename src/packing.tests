@@ -39,3 +39,12 @@ test "any classes give the plain table, in which every pair has what its goal al
 test "so do classes that fill their strips exactly" (_seed: u8) {
   expect_plain_table<i16>(each(lanes, 2 * lanes, 2 * lanes + 1), 1)
 }
+
+test "the ideal table gives every pair its ideal, in every strip" (size: u8) {
+  wanted = any_goals<i16>(1 + size % 70, 1)
+  packed = ideal_table(wanted)
+  expect packed.exception_count() == 0
+  for first, row in unpacked(wanted) {
+    for second, goal in row { expect packed.adjustment(first, second) == goal.ideal }
+  }
+}
