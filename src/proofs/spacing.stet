@@ -116,6 +116,8 @@ proof fn base_table_is_small<T: Lane>(
   } by {
     prove shape_goal(inputs, band, ids[i], ids[j]).has(packed.value(i, j))
     pin_is_small<T>(ruler, wishes, ids[i], ids[j])
+
+    // Ink can only overlap so far, which bounds what the clearance asks for.
     measure.gap_is_small<T>(ruler, ids[i], ids[j])
   }
 }
