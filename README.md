@@ -29,7 +29,8 @@ default is `--format table`. The warnings, the summary and the proof sheet are t
 
 The exit code is 1 for a mistake in a file or a refused export, 2 for a wrong command line or a file
 that can't be read or isn't UTF-8, and 3 if output couldn't be written. That includes the warnings
-and the summary, though the table and the proof sheet are then still saved.
+and the summary, though the table and the proof sheet are then still saved. If the proof sheet is
+refused after that, the code is the refusal's 2.
 
 A run is refused, with 2, if standard error is redirected to an input or to a file that the run
 would replace. It saves and prints nothing, and says why unless standard error is an input. To get
