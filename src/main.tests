@@ -778,3 +778,170 @@ test "a pair that only shares a lock isn't said to be moved for evenness" with s
     expect svg.contains(">{title} (1 of 1)<") and svg.contains(">T á ")
   })
 }
+
+// Runs `space` on a font and its rules, and expects it to succeed.
+fn spaced(font_text: Str, rules_text: Str) -> CommandResult {
+  write_file("font", font_text)
+  write_file("rules", rules_text)
+  outcome = run_command("space font rules")
+  expect outcome.exit_code == 0
+  outcome
+}
+
+test "measure gives a negative gap and white where ink overlaps, and no gap far apart"
+    with scenarios {
+  with_tool(() => {
+    write_file(
+      "font",
+      """
+        em 1000
+        pixel 100
+        glyph c width 450 left 0 top 3\n####\n#...\n###.
+        glyph l width 100 left 1 top 4\n#\n#\n#\n#
+        glyph * width 100 left 0 top 5\n#
+        """,
+    )
+    write_file("rules", "clearance 100\ndepth 200\n")
+    expect run_command("measure font rules") == CommandResult {
+      stdout: """
+        first\tsecond\tgap\theight\twhite
+        c\tc\t50\t300\t45000
+        c\tl\t150\t300\t75000
+        c\t*\tnone\t0\t0
+        l\tc\t-100\t300\t-30000
+        l\tl\t0\t400\t0
+        l\t*\t-100\t0\t0
+        *\tc\tnone\t0\t0
+        *\tl\t100\t0\t0
+        *\t*\t0\t100\t0
+
+        """,
+    }
+  })
+}
+
+// Its ď has a base, and collides with d, ď and ¹.
+const based_caron_font = """
+  em 1000
+  pixel 100
+  glyph d width 300 left 1 top 5\n#\n#\n#\n#\n#
+  glyph ď width 300 left 1 top 5\n#.#\n#..\n#..\n#..\n#..
+  glyph a width 400 left 2 top 2\n#\n#
+  glyph ¹ width 100 left 0 top 6\n#
+  """
+
+const based_caron_rules = "clearance 100\ntolerance 0\nreference d d\n"
+
+test "an accent in a class of its own still shares its base pair's adjustment" with scenarios {
+  with_tool(() => {
+    outcome = spaced(based_caron_font, based_caron_rules)
+    expect outcome.stderr.contains("glyphs: 4") and outcome.stdout == """
+      em 1000
+      first d a
+      first ď
+      first ¹
+      second d ď
+      second a
+      second ¹
+      class d a -40
+      class ď d 100
+      pair ď a -40
+      pair ď ¹ 200
+      pair ¹ ¹ 100
+
+      """
+  })
+}
+
+test "a tabular accent whose base isn't listed follows that base, with a warning" with scenarios {
+  with_tool(() => {
+    outcome = spaced(based_caron_font, "{based_caron_rules}tabular ď a\n")
+    expect outcome.stderr.contains("the tabular pair ď a is moved by -40, like its base pair d a")
+    expect outcome.stdout == """
+      em 1000
+      first d a ¹
+      first ď
+      second d ď a ¹
+      class ď d 100
+      pair d a -40
+      pair ď a -40
+      pair ď ¹ 200
+      pair ¹ ¹ 100
+
+      """
+  })
+}
+
+test "in 32 bits, a reference is opened just enough, and its accents share that" with scenarios {
+  with_tool(() => {
+    shape = "width 150 left 0 top 1\n#\n"
+    outcome = spaced(
+      "em 1000\npixel 100\nglyph l {shape}glyph ĺ {shape}",
+      "clearance 100\ntolerance 64\nlimit 300\nreference l l\n",
+    )
+    expect outcome.stdout == "em 1000\nfirst l ĺ\nsecond l ĺ\nclass l l 50\n"
+    expect outcome.stderr.contains("the reference l l has a gap of only 50, so it's opened")
+  })
+}
+
+test "a base's own base is followed, in a font with a byte-order mark and CR LF" with scenarios {
+  with_tool(() => {
+    shape = "width 500 left 1 top 1"
+    glyphs = ["n {shape}", "d {shape}", "ď {shape}", "ď.alt {shape} base ď"]
+    outcome = spaced(
+      "\u{feff}em 1000\r\npixel 100\r\n{glyphs.map(glyph => "glyph {glyph}\r\n#\r\n").join("")}",
+      """
+        // Only the locks move anything.
+        clearance 50
+        limit 0
+        reference n n
+        lock d n 30
+        lock ď n 70
+        """,
+    )
+    expect outcome.stderr.contains("glyphs: 4") and outcome.stdout == """
+      em 1000
+      first n
+      first d ď.alt
+      first ď
+      second n
+      second d ď ď.alt
+      class d n 30
+      pair ď n 70
+
+      """
+  })
+}
+
+test "the table can't be saved over the rules, under another spelling of their name"
+    with scenarios {
+  with_tool(() => {
+    write_file("font", based_caron_font)
+    write_file("rules", based_caron_rules)
+    expect run_command("space font rules --table ./rules")
+      == refusal(2, "./rules would overwrite rules")
+    expect read_file("rules") == based_caron_rules
+  })
+}
+
+test "a circle of bases is reported at its first glyph's line" with scenarios {
+  with_tool(() => {
+    shape = "width 500 left 1 top 1"
+    write_file(
+      "font",
+      "em 1000\npixel 100\nglyph n {shape}\n#\nglyph a {shape} base á\n#\nglyph á {shape}\n#\n",
+    )
+    write_file("rules", "clearance 50\nreference n n\n")
+    expect run_command("space font rules")
+      == refusal(1, "font:5: this glyph's bases go round in a circle")
+  })
+}
+
+test "a reference with no ink at the same height is reported with its line" with scenarios {
+  with_tool(() => {
+    write_file("font", based_caron_font)
+    write_file("rules", "clearance 100\nreference d d\nreference a ¹\n")
+    expect run_command("space font rules")
+      == refusal(1, "rules:3: a reference's glyphs need some ink at the same height")
+  })
+}
