@@ -178,19 +178,19 @@ fn Deriver.tabular_lanes<T: Lane>(self, firsts: [GlyphId]) -> Row<Bool> {
 inline fn with_tabular<T: Lane>(
   codes: Row<T>,
   is_tabular: Row<Bool>,
-  wishes: Row<T>,
+  kept: Row<T>,
   least: Row<T>,
 ) -> Row<T> {
   claim every k in 0..lanes {
     every tolerance: font.Length {
-      units = max(wishes[k], least[k]).int()
+      units = max(kept[k], least[k]).int()
       is_pinned(result[k], codes[k], if is_tabular[k] { units } else { none }, tolerance)
     }
   }
 
   var all = codes
   for k in 0..lanes {
-    all[k] = if is_tabular[k] { goals.exactly(max(wishes[k], least[k])) } else { codes[k] }
+    all[k] = if is_tabular[k] { goals.exactly(max(kept[k], least[k])) } else { codes[k] }
   }
 
   all
@@ -223,11 +223,11 @@ inline fn least_allowed<T: Lane>(clearance: T, gaps: Row<T>) -> Row<T> {
   least
 }
 
-inline fn codes_about<T: Lane>(wishes: Row<T>, least: Row<T>, tolerance: T) -> Row<T> {
-  claim every k in 0..lanes { result[k] == goals.about(wishes[k], least[k], tolerance) }
+inline fn codes_about<T: Lane>(evening: Row<T>, least: Row<T>, tolerance: T) -> Row<T> {
+  claim every k in 0..lanes { result[k] == goals.about(evening[k], least[k], tolerance) }
 
   var codes = filled<T>(0)
-  for k in 0..lanes { codes[k] = goals.about(wishes[k], least[k], tolerance) }
+  for k in 0..lanes { codes[k] = goals.about(evening[k], least[k], tolerance) }
   codes
 }
 

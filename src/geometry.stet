@@ -32,18 +32,18 @@ pub spec fn across(first: Glyph, second: Glyph, pixel: Int, y1: Int, y2: Int) ->
 }
 
 // The same, but only for rows that are less than the clearance apart.
-pub spec fn near_across(pair: Setting, y1: Int, y2: Int) -> Int? {
+pub spec fn near_across(pair: Neighbors, y1: Int, y2: Int) -> Int? {
   if not is_near(y1, y2, pair.pixel, pair.clearance) { return none }
   across(pair.first, pair.second, pair.pixel, y1, y2)
 }
 
 // Two glyphs side by side, at their own widths.
-pub spec data Setting { first: Glyph, second: Glyph, pixel: Int, clearance: Int }
+pub spec data Neighbors { first: Glyph, second: Glyph, pixel: Int, clearance: Int }
 
 pub spec fn lowest_row(glyph: Glyph) -> Int { glyph.top - glyph.bitmap.rows }
 
 // The shortest of those distances, or none if there aren't any.
-pub spec fn Setting.gap(self) -> Int? {
+pub spec fn Neighbors.gap(self) -> Int? {
   opaque
 
   claim is_gap(self, result)
@@ -51,7 +51,7 @@ pub spec fn Setting.gap(self) -> Int? {
   gap_below(self, @second.top)
 }
 
-pub spec fn is_gap(pair: Setting, gap: Int?) -> Bool {
+pub spec fn is_gap(pair: Neighbors, gap: Int?) -> Bool {
   (every y1 in lowest_row(pair.first)..pair.first.top {
     every y2 in lowest_row(pair.second)..pair.second.top {
       is_at_most(gap, near_across(pair, y1, y2))
@@ -72,7 +72,7 @@ spec fn shorter(a: Int?, b: Int?) -> Int? {
 }
 
 // The gap to the second glyph's rows below `end`.
-spec fn gap_below(pair: Setting, end: Int) -> Int? {
+spec fn gap_below(pair: Neighbors, end: Int) -> Int? {
   decreases end - lowest_row(pair.second)
   claim every y2 in lowest_row(pair.second)..end {
     is_at_most(result, gap_to_row(pair, y2, pair.first.top))
@@ -86,7 +86,7 @@ spec fn gap_below(pair: Setting, end: Int) -> Int? {
 }
 
 // The gap from the first glyph's rows below `end` to one row of the second.
-spec fn gap_to_row(pair: Setting, y2: Int, end: Int) -> Int? {
+spec fn gap_to_row(pair: Neighbors, y2: Int, end: Int) -> Int? {
   decreases end - lowest_row(pair.first)
   claim every y1 in lowest_row(pair.first)..end { is_at_most(result, near_across(pair, y1, y2)) }
   claim result is none
@@ -97,7 +97,7 @@ spec fn gap_to_row(pair: Setting, y2: Int, end: Int) -> Int? {
 }
 
 // How many rows have ink in both glyphs.
-pub spec fn Setting.shared_rows(self) -> Int {
+pub spec fn Neighbors.shared_rows(self) -> Int {
   opaque
 
   claim 0 <= result <= @second.bitmap.rows
@@ -106,13 +106,13 @@ pub spec fn Setting.shared_rows(self) -> Int {
 }
 
 // The sum of the distances across those rows, each up to `depth` beyond the gap.
-pub spec fn Setting.white(self, depth: Int) -> Int {
+pub spec fn Neighbors.white(self, depth: Int) -> Int {
   opaque
   gap = @gap() else return 0
   white_in(self, gap + depth, lowest_row(@second), @second.top)
 }
 
-pub spec fn shared_in(pair: Setting, low: Int, end: Int) -> Int {
+pub spec fn shared_in(pair: Neighbors, low: Int, end: Int) -> Int {
   decreases end - low
   claim 0 <= result <= max(end - low, 0)
 
@@ -120,7 +120,7 @@ pub spec fn shared_in(pair: Setting, low: Int, end: Int) -> Int {
   shared_in(pair, low, end - 1) + if pair.straight_across(end - 1) is none { 0 } else { 1 }
 }
 
-pub spec fn white_in(pair: Setting, most: Int, low: Int, end: Int) -> Int {
+pub spec fn white_in(pair: Neighbors, most: Int, low: Int, end: Int) -> Int {
   decreases end - low
 
   if end <= low { return 0 }
@@ -128,11 +128,13 @@ pub spec fn white_in(pair: Setting, most: Int, low: Int, end: Int) -> Int {
     + if pair.straight_across(end - 1) is some(units) { min(units, most) } else { 0 }
 }
 
-pub spec fn Setting.straight_across(self, y: Int) -> Int? { across(@first, @second, @pixel, y, y) }
+pub spec fn Neighbors.straight_across(self, y: Int) -> Int? {
+  across(@first, @second, @pixel, y, y)
+}
 
 // With this adjustment, no pixel of the second glyph's ink is less than the clearance to the right
 // of one of the first's, unless they're at least the clearance apart in height.
-pub spec fn keeps_ink_apart(pair: Setting, adjustment: Int) -> Bool {
+pub spec fn keeps_ink_apart(pair: Neighbors, adjustment: Int) -> Bool {
   opaque
   every x1: Int, y1: Int, x2: Int, y2: Int {
     if is_ink(pair.first, x1, y1) and is_ink(pair.second, x2, y2) {
@@ -143,7 +145,7 @@ pub spec fn keeps_ink_apart(pair: Setting, adjustment: Int) -> Bool {
   }
 }
 
-pub proof fn a_clear_gap_keeps_ink_apart(pair: Setting, adjustment: Int) {
+pub proof fn a_clear_gap_keeps_ink_apart(pair: Neighbors, adjustment: Int) {
   require pair.pixel > 0
   require if pair.gap() is some(gap) { gap + adjustment >= pair.clearance }
   claim keeps_ink_apart(pair, adjustment)

@@ -239,13 +239,13 @@ pub inline fn Band.evening<T: Lane>(self, pairs: Measured<T>, limit: Length) -> 
     }
   }
 
-  var wishes = filled<T>(0)
+  var adjustments = filled<T>(0)
   for k in 0..lanes {
     cap = i32.wrap(pairs.gaps[k].int() + pairs.depth)
-    wishes[k] = T.of(@even_out(cap, pairs.shared_rows[k], pairs.shortfalls[k], limit))
+    adjustments[k] = T.of(@even_out(cap, pairs.shared_rows[k], pairs.shortfalls[k], limit))
   }
 
-  wishes
+  adjustments
 }
 
 // The pair's white is `cap * rows - shortfall`. Nothing wraps for numbers that the claim covers.

@@ -3,7 +3,7 @@ import masks
 import ./font { Font }
 import ./kerning { Classes, Table }
 import ./lanes { Lane, Row, lanes }
-import ./wording { Line, Section, class_line, class_lines, entry, leader, name, spelled }
+import ./wording { Line, EntryKind, class_line, class_lines, entry, leader, name, spelled }
 
 // Passes the table's text to `add`, a piece at a time. README.md describes the format.
 // For proofs, it returns all that it passed.
@@ -20,9 +20,9 @@ pub fn write_table<T: Lane, E>(face: Font, packed: Table<T>, add: fn([u8]) fails
   send(heading, add, edit sent)
 
   lister = Lister(face, packed)
-  var pieces = List.filled(pieces_at_once, Piece {})
-  lister.write_rows(:classes, packed.firsts.members.size, edit pieces, add, edit sent)
-  lister.write_rows(:pairs, packed.exceptions.size, edit pieces, add, edit sent)
+  var buffers = List.filled(buffers_at_once, Buffer {})
+  lister.write_rows(:classes, packed.firsts.members.size, edit buffers, add, edit sent)
+  lister.write_rows(:pairs, packed.exceptions.size, edit buffers, add, edit sent)
   proof wording.text_in_order(face, packed)
   sent
 }
@@ -68,8 +68,8 @@ fn Lister.new<T: Lane>(face: Font, packed: Table<T>) -> Lister<T> {
   Lister { face, packed, leaders: packed.seconds.members.map(members => names[members[0]]), names }
 }
 
-spec fn Lister.text<T: Lane>(self, section: Section, start: Int, end: Int) -> [u8] {
-  spelled(@face, wording.rows(@packed, section, start, end))
+spec fn Lister.text<T: Lane>(self, kind: EntryKind, start: Int, end: Int) -> [u8] {
+  spelled(@face, wording.rows(@packed, kind, start, end))
 }
 
 // Whether every second class has a column of cells.
@@ -77,39 +77,37 @@ spec fn Lister.has_cells<T: Lane>(self) -> Bool {
   @packed.seconds.members.size <= @packed.cells.strips.size * lanes
 }
 
-// The pieces are made on all cores, and are small enough to stay in the cache until they're
+// The buffers are filled on all cores, and are small enough to stay in the cache until they're
 // written.
-const pieces_at_once = 8
-const rows_in_piece = 24
+const buffers_at_once = 8
+const rows_in_buffer = 24
 
 fn Lister.write_rows<T: Lane, E>(
   self,
-  section: Section,
+  kind: EntryKind,
   count: Size,
-  edit pieces: [Piece],
+  edit buffers: [Buffer],
   add: fn([u8]) fails E,
   edit sent: Sent,
 ) {
-  require pieces.size == pieces_at_once
-  claim if succeeds and @has_cells() { sent == old sent + @text(section, 0, count) }
+  require buffers.size == buffers_at_once
+  claim if succeeds and @has_cells() { sent == old sent + @text(kind, 0, count) }
 
-  for batch in 0..count.ceil_div(pieces_at_once * rows_in_piece) {
+  for batch in 0..count.ceil_div(buffers_at_once * rows_in_buffer) {
     invariant if @has_cells() {
-      sent == old sent + @text(section, 0, row_of(batch * pieces_at_once, count))
+      sent == old sent + @text(kind, 0, row_of(batch * buffers_at_once, count))
     }
 
-    first = batch * pieces_at_once
-    @fill_pieces(edit pieces, section, first, count)
-    for i, piece in pieces {
-      invariant if @has_cells() {
-        sent == old sent + @text(section, 0, row_of(first + i, count))
-      }
+    first = batch * buffers_at_once
+    @fill_buffers(edit buffers, kind, first, count)
+    for i, buffer in buffers {
+      invariant if @has_cells() { sent == old sent + @text(kind, 0, row_of(first + i, count)) }
 
-      if piece.size > 0 { send(piece.bytes[..piece.size], add, edit sent) }
+      if buffer.size > 0 { send(buffer.bytes[..buffer.size], add, edit sent) }
       proof wording.rows_join(
         @face,
         @packed,
-        section,
+        kind,
         row_of(first + i, count),
         row_of(first + i + 1, count),
       )
@@ -117,49 +115,49 @@ fn Lister.write_rows<T: Lane, E>(
   }
 }
 
-// The row at which a section's nth piece begins.
-spec fn row_of(n: Int, count: Int) -> Int { min(n * rows_in_piece, count) }
+// The row at which the nth buffer of one kind of entry begins.
+spec fn row_of(n: Int, count: Int) -> Int { min(n * rows_in_buffer, count) }
 
-fn Lister.fill_pieces<T: Lane>(
+fn Lister.fill_buffers<T: Lane>(
   self,
-  edit pieces: [Piece],
-  section: Section,
+  edit buffers: [Buffer],
+  kind: EntryKind,
   first: Size,
   count: Size,
 ) {
-  claim every i, piece in pieces {
+  claim every i, buffer in buffers {
     not @has_cells()
-      or piece.text() == @text(section, row_of(first + i, count), row_of(first + i + 1, count))
+      or buffer.text() == @text(kind, row_of(first + i, count), row_of(first + i + 1, count))
   }
 
-  pieces.parallel_each((i, edit piece) => {
-    start = min((first + i) * rows_in_piece, count)
-    @fill(edit piece, section, start, min(start + rows_in_piece, count))
+  buffers.parallel_each((i, edit buffer) => {
+    start = min((first + i) * rows_in_buffer, count)
+    @fill(edit buffer, kind, start, min(start + rows_in_buffer, count))
   })
 }
 
-fn Lister.fill<T: Lane>(self, edit piece: Piece, section: Section, start: Size, end: Size) {
-  claim if @has_cells() { piece.text() == @text(section, start, end) }
+fn Lister.fill<T: Lane>(self, edit buffer: Buffer, kind: EntryKind, start: Size, end: Size) {
+  claim if @has_cells() { buffer.text() == @text(kind, start, end) }
 
-  piece.size = 0
+  buffer.size = 0
   for row in start..end {
-    match section {
-      :classes => @add_class_lines(edit piece, row)
-      :pairs => @add_pair_lines(edit piece, row)
+    match kind {
+      :classes => @add_class_lines(edit buffer, row)
+      :pairs => @add_pair_lines(edit buffer, row)
     }
   }
 }
 
-fn Lister.add_class_lines<T: Lane>(self, edit piece: Piece, class: Size) {
+fn Lister.add_class_lines<T: Lane>(self, edit buffer: Buffer, class: Size) {
   claim if @has_cells() {
-    piece.text() == (old piece).text() + spelled(@face, wording.row(@packed, :classes, class))
+    buffer.text() == (old buffer).text() + spelled(@face, wording.row(@packed, :classes, class))
   }
 
   start = Word.of("class {@face.glyphs[@packed.firsts.members[class][0]].name}")
   for i, strip in @packed.cells.strips {
-    invariant piece.text() == (old piece).text() + @cell_text(class, i * lanes)
+    invariant buffer.text() == (old buffer).text() + @cell_text(class, i * lanes)
 
-    @add_cells(edit piece, start, strip[class], i * lanes, proof_only(class))
+    @add_cells(edit buffer, start, strip[class], i * lanes, proof_only(class))
   }
 }
 
@@ -171,7 +169,7 @@ spec fn Lister.cell_text<T: Lane>(self, class: Int, end: Int) -> [u8] {
 // Adds a line for each of these cells that isn't 0. The first is for the second class `column`.
 inline fn Lister.add_cells<T: Lane>(
   self,
-  edit piece: Piece,
+  edit buffer: Buffer,
   start: Word,
   cells: Row<T>,
   column: Size,
@@ -180,8 +178,8 @@ inline fn Lister.add_cells<T: Lane>(
   proved require start.spells("class ".bytes + name(@face, leader(@packed.firsts, class)))
   proved require every k in 0..lanes { cells[k] == @packed.cells.at(column + k, class) }
   claim every before: ProofOnly<List<u8>> {
-    if (old piece).text() == before + @cell_text(class, column) {
-      piece.text() == before + @cell_text(class, column + lanes)
+    if (old buffer).text() == before + @cell_text(class, column) {
+      buffer.text() == before + @cell_text(class, column + lanes)
     }
   }
 
@@ -191,11 +189,11 @@ inline fn Lister.add_cells<T: Lane>(
   while in_use != 0 {
     invariant 0 <= from <= lanes
     invariant every k in 0..64 { has_bit(in_use, k) == (from <= k < lanes and cells[k] != 0) }
-    invariant piece.text() == (old piece).text() + added
+    invariant buffer.text() == (old buffer).text() + added
     invariant @cell_text(class, column + from) == @cell_text(class, column) + added
 
     k = masks.first_set_bit(in_use)
-    piece.add_line(start, @leaders[column + k], i32(cells[k].int()))
+    buffer.add_line(start, @leaders[column + k], i32(cells[k].int()))
     in_use = masks.clear_first_set_bit(in_use)
     proof wording.zeros_have_no_lines(@packed, class, column + from, column + k)
     spec added = added + class_line(@packed, class, column + k).text(@face)
@@ -210,16 +208,16 @@ inline fn Lister.add_cells<T: Lane>(
   )
 }
 
-fn Lister.add_pair_lines<T: Lane>(self, edit piece: Piece, first: Size) {
-  claim piece.text() == (old piece).text() + spelled(@face, wording.row(@packed, :pairs, first))
+fn Lister.add_pair_lines<T: Lane>(self, edit buffer: Buffer, first: Size) {
+  claim buffer.text() == (old buffer).text() + spelled(@face, wording.row(@packed, :pairs, first))
 
   start = Word.of("pair {@face.glyphs[first].name}")
   exceptions = @packed.exceptions[first]
   for i, exception in exceptions {
-    invariant piece.text()
-      == (old piece).text() + spelled(@face, wording.pair_lines(first, exceptions[..i]))
+    invariant buffer.text()
+      == (old buffer).text() + spelled(@face, wording.pair_lines(first, exceptions[..i]))
 
-    piece.add_line(start, @names[Int(exception.second)], exception.adjustment)
+    buffer.add_line(start, @names[Int(exception.second)], exception.adjustment)
   }
 }
 
@@ -245,10 +243,10 @@ fn Word.of(text: Str) -> Word {
 }
 
 // The first `size` of the bytes are text.
-type Piece { bytes: List<u8> = [], size: Size = 0 }
+type Buffer { bytes: List<u8> = [], size: Size = 0 }
   claim @size <= @bytes.size
 
-spec fn Piece.text(self) -> [u8] { @bytes[..@size] }
+spec fn Buffer.text(self) -> [u8] { @bytes[..@size] }
 
 // Most adjustments have at most three digits. Each of those has its text and a line break in the
 // low bytes of a number, and their size in the top byte.
@@ -278,7 +276,7 @@ spec fn is_short_number(packed: u64, number: Int) -> Bool {
     and every k in 0..text.size { byte_of(packed, k) == text[k] }
 }
 
-inline fn Piece.add_line(edit self, first: Word, second: Word, number: i32) {
+inline fn Buffer.add_line(edit self, first: Word, second: Word, number: i32) {
   claim @text() == (old self).text() + entry(first.text, second.text, number)
 
   room = @size + first.size + second.size + 2 * block_size
@@ -288,7 +286,7 @@ inline fn Piece.add_line(edit self, first: Word, second: Word, number: i32) {
   @add_number(number)
 }
 
-inline fn Piece.add_number(edit self, number: i32) {
+inline fn Buffer.add_number(edit self, number: i32) {
   claim @text() == (old self).text() + signed_decimal(number) + ['\n']
 
   if -max_short <= number <= max_short {
@@ -302,7 +300,7 @@ inline fn Piece.add_number(edit self, number: i32) {
   }
 }
 
-inline fn Piece.add_word(edit self, word: Word) {
+inline fn Buffer.add_word(edit self, word: Word) {
   claim @text() == (old self).text() + word.text + [' ']
 
   for i, block in word.blocks {

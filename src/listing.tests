@@ -10,7 +10,7 @@ fn row_of(numbers: [i32]) -> [i32; lanes] {
 }
 
 test "names and numbers of any length are written as the plain version writes them" (_seed: u8) {
-  count = each(1, 5, pieces_at_once * rows_in_piece + 1)
+  count = each(1, 5, buffers_at_once * rows_in_buffer + 1)
   glyphs =
     List.filled_by(count, id => "glyph {"ď".repeat(between(0, 20))}{id} width 0 left 0 top 0")
   face = font.parse("em 1\npixel 1\n{glyphs.join("\n")}")

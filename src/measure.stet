@@ -7,7 +7,7 @@ part blocks, proofs/gaps, proofs/white
 import parallel
 import ./font { Font, Glyph, GlyphId, Length }
 import ./geometry {
-  Setting, is_at_most, is_near, lowest_row, near_across, right_edge, shared_in, white_in,
+  Neighbors, is_at_most, is_near, lowest_row, near_across, right_edge, shared_in, white_in,
 }
 import ./lanes { Lane, Row, blank_units, filled, highest, lanes, units_of }
 import ./profiles { Profile, edge_at, has_small_edges, is_left, tier_rows }
@@ -43,14 +43,14 @@ pub type Ruler<T: Lane> {
   claim every id, glyph in @face.glyphs { is_left<T>(@lefts[id], glyph, @face.pixel) }
   claim every first in @face.glyphs {
     every second in @face.glyphs {
-      is_reach(@reach, Setting { first, second, pixel: @face.pixel, clearance: @clearance })
+      is_reach(@reach, Neighbors { first, second, pixel: @face.pixel, clearance: @clearance })
     }
   }
 
-pub spec fn Ruler.setting<T: Lane>(self, first: Int, second: Int) -> Setting {
+pub spec fn Ruler.neighbors<T: Lane>(self, first: Int, second: Int) -> Neighbors {
   require 0 <= first < @face.glyphs.size, 0 <= second < @face.glyphs.size
 
-  Setting {
+  Neighbors {
     first: @face.glyphs[first],
     second: @face.glyphs[second],
     pixel: @face.pixel,
@@ -61,7 +61,7 @@ pub spec fn Ruler.setting<T: Lane>(self, first: Int, second: Int) -> Setting {
 // A pair's gap by the plain calculation.
 pub spec fn Ruler.plain_gap<T: Lane>(self, first: Int, second: Int) -> Int? {
   is_pair = 0 <= first < @face.glyphs.size and 0 <= second < @face.glyphs.size
-  if is_pair { @setting(first, second).gap() } else { none }
+  if is_pair { @neighbors(first, second).gap() } else { none }
 }
 
 pub proof fn gap_is_small<T: Lane>(ruler: Ruler<T>, first: Int, second: Int) {
@@ -135,7 +135,7 @@ pub simd fn Ruler.gaps<T: Lane>(self, block: Block<T>, second: GlyphId) -> Row<T
 
   gaps = least_sums<T>(block.spread, @lefts[second])
   prove every k, first in block.firsts { is_gap_in_lane(gaps[k], @plain_gap(first, second)) } by {
-    least_sum_is_gap<T>(@setting(first, second), block, @lefts[second], @reach, k, gaps[k])
+    least_sum_is_gap<T>(@neighbors(first, second), block, @lefts[second], @reach, k, gaps[k])
   }
 
   gaps
@@ -212,7 +212,7 @@ pub spec fn Measured.is_in_range<T: Lane>(self, k: Int) -> Bool {
 }
 
 // Whether a lane has what the plain calculation gives for this pair.
-pub spec fn Measured.is_plain<T: Lane>(self, k: Int, pair: Setting) -> Bool {
+pub spec fn Measured.is_plain<T: Lane>(self, k: Int, pair: Neighbors) -> Bool {
   @is_in_range(k)
     and is_gap_in_lane(@gaps[k], pair.gap())
     and @shared_rows[k] == pair.shared_rows()
@@ -223,7 +223,7 @@ pub simd fn Ruler.measure<T: Lane>(self, block: Block<T>, second: GlyphId) -> Me
   require @depth <= max_depth<T>()
   proved require @has_block(block)
   claim second < @face.glyphs.size, result.depth == @depth
-  claim every k, first in block.firsts { result.is_plain(k, @setting(first, second)) }
+  claim every k, first in block.firsts { result.is_plain(k, @neighbors(first, second)) }
 
   gaps = @gaps(block, second)
   (depth, widest) = (T.of(@depth), T.of(max_gap<T>()))
@@ -233,8 +233,8 @@ pub simd fn Ruler.measure<T: Lane>(self, block: Block<T>, second: GlyphId) -> Me
   (shared_rows, shortfalls) = add_up<T>(block.rights, @lefts[second], caps, @depth)
   measured = Measured { gaps, shared_rows, shortfalls, depth: @depth }
   spec job = Summing { shapes: block.rights, shape: @lefts[second], caps, depth: @depth }
-  prove every k, first in block.firsts { measured.is_plain(k, @setting(first, second)) } by {
-    sums_are_plain<T>(job, @setting(first, second), k, gaps[k])
+  prove every k, first in block.firsts { measured.is_plain(k, @neighbors(first, second)) } by {
+    sums_are_plain<T>(job, @neighbors(first, second), k, gaps[k])
   }
 
   measured
@@ -324,7 +324,7 @@ inline fn plus<T: Lane>(totals: Row<i32>, more: Row<T>) -> Row<i32> {
 }
 
 // Whether it's exactly what the plain calculation gives for this pair.
-pub spec fn Measure.is_plain(self, pair: Setting, depth: Int) -> Bool {
+pub spec fn Measure.is_plain(self, pair: Neighbors, depth: Int) -> Bool {
   @gap == pair.gap() and @shared_rows == pair.shared_rows() and @white == pair.white(depth)
 }
 
@@ -345,7 +345,7 @@ pub simd fn Ruler.rows<T: Lane>(self, firsts: [GlyphId]) -> List<List<Measure>> 
   claim result.size == firsts.size
   claim every k, row in result {
     row.size == @face.glyphs.size
-      and every second, pair in row { pair.is_plain(@setting(firsts[k], second), @depth) }
+      and every second, pair in row { pair.is_plain(@neighbors(firsts[k], second), @depth) }
   }
 
   block = @block(firsts)
@@ -353,7 +353,7 @@ pub simd fn Ruler.rows<T: Lane>(self, firsts: [GlyphId]) -> List<List<Measure>> 
   for second in 0..@lefts.size {
     invariant every k, row in rows {
       row.size == second
-        and every earlier, pair in row { pair.is_plain(@setting(firsts[k], earlier), @depth) }
+        and every earlier, pair in row { pair.is_plain(@neighbors(firsts[k], earlier), @depth) }
     }
 
     measured = @measure(block, second)
@@ -373,7 +373,7 @@ pub simd fn Ruler.gap_strip<T: Lane>(self, firsts: [GlyphId]) -> List<Row<T>> {
 
 pub simd fn Ruler.pair<T: Lane>(self, first: GlyphId, second: GlyphId) -> Measure {
   claim first < @face.glyphs.size, second < @face.glyphs.size
-  claim result.is_plain(@setting(first, second), @depth)
+  claim result.is_plain(@neighbors(first, second), @depth)
 
   @measure(@block([first]), second).in_lane(0)
 }

@@ -37,7 +37,7 @@ pub fn merge<T: Lane>(
   for percent in passes {
     for side in Side.all {
       merged = Merger { wanted, side, others }.merge_all(groups, percent, batch_size)
-      groups = turned(merged, others)
+      groups = groups_across(merged, others)
       others = merged.map(group => group.members)
     }
   }
@@ -153,7 +153,7 @@ inline fn Merger.join<T: Lane>(self, a: Cell, a_size: Size, b: Cell, b_size: Siz
 }
 
 // The same cells, as the other side's classes have them.
-fn turned(groups: [Group], others: [List<GlyphId>]) -> List<Group> {
+fn groups_across(groups: [Group], others: [List<GlyphId>]) -> List<Group> {
   var found = others.map(members => Group { members, cells: [] })
   for class, group in groups {
     for cell in group.cells { found[cell.other].cells.push(Cell { ..cell, other: class }) }

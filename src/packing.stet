@@ -75,7 +75,8 @@ fn split_by_size(pieces: [Piece]) -> ([Piece], [Piece]) {
   (pieces[..count], pieces[count..])
 }
 
-fn turned<T: Lane>(wanted: Goals<T>, seconds: [GlyphId]) -> List<Row<T>> {
+// The codes of up to 32 second glyphs, one in each lane, against each first glyph.
+fn strip_of_seconds<T: Lane>(wanted: Goals<T>, seconds: [GlyphId]) -> List<Row<T>> {
   var strip = List<Row<T>>()
   wanted.codes.turn(grid.picks_of(seconds, wanted.codes.width), edit strip)
   strip
@@ -88,7 +89,7 @@ simd fn settle_small_classes<T: Lane>(
   seconds: [Piece],
 ) -> Settled<T> {
   layers = List.filled_by(seconds[0].glyphs.size, depth => {
-    turned(wanted, seconds.filter_map(piece => piece.glyphs.get(depth)))
+    strip_of_seconds(wanted, seconds.filter_map(piece => piece.glyphs.get(depth)))
   })
 
   length = firsts.members.size.ceil_div(lanes)
@@ -118,7 +119,7 @@ simd fn settle_large_class<T: Lane>(
   firsts: Firsts,
   seconds: [GlyphId],
 ) -> Settled<T> {
-  layers = seconds.chunks(lanes).map(members => turned(wanted, members))
+  layers = seconds.chunks(lanes).map(members => strip_of_seconds(wanted, members))
   class_count = firsts.classes.members.size
   var stack = Stack(wanted.tolerance), entries = 0
   var line = List.filled(class_count.ceil_div(lanes), filled<T>(0))

@@ -52,27 +52,27 @@ pub fn right<T: Lane>(glyph: Glyph, pixel: PositiveLength) -> Profile<T.Edge> {
   extract<T>(glyph, pixel, :right)
 }
 
-type Side = left | right
+type Flank = left | right
 
-spec fn plain_edge(glyph: Glyph, pixel: Int, side: Side, y: Int) -> Int? {
-  if side is :left { left_edge(glyph, pixel, y) } else { right_edge(glyph, pixel, y) }
+spec fn plain_edge(glyph: Glyph, pixel: Int, flank: Flank, y: Int) -> Int? {
+  if flank is :left { left_edge(glyph, pixel, y) } else { right_edge(glyph, pixel, y) }
 }
 
-inline fn edge_of(glyph: Glyph, pixel: PositiveLength, side: Side, row: Size) -> Int? {
+inline fn edge_of(glyph: Glyph, pixel: PositiveLength, flank: Flank, row: Size) -> Int? {
   claim if row < glyph.bitmap.rows {
-    result == plain_edge(glyph, pixel, side, glyph.top - 1 - row)
+    result == plain_edge(glyph, pixel, flank, glyph.top - 1 - row)
   }
 
-  match side {
+  match flank {
     :left => (glyph.left + try glyph.bitmap.first_ink(row)) * pixel
     :right => glyph.width - (glyph.left + 1 + try glyph.bitmap.last_ink(row)) * pixel
   }
 }
 
-inline fn extract<T: Lane>(glyph: Glyph, pixel: PositiveLength, side: Side) -> Profile<T.Edge> {
+inline fn extract<T: Lane>(glyph: Glyph, pixel: PositiveLength, flank: Flank) -> Profile<T.Edge> {
   claim result.spans(glyph)
   claim every y: Int {
-    edge_at<T>(result, y) == (plain_edge(glyph, pixel, side, y) else blank_units<T>())
+    edge_at<T>(result, y) == (plain_edge(glyph, pixel, flank, y) else blank_units<T>())
   }
 
   bottom = (glyph.top - glyph.bitmap.rows).floor_div(tier_rows)
@@ -83,13 +83,13 @@ inline fn extract<T: Lane>(glyph: Glyph, pixel: PositiveLength, side: Side) -> P
     invariant every i in 0..tiers.size {
       every r in 0..tier_rows {
         at = (bottom + i) * tier_rows + r
-        edge = if at >= glyph.top - row { plain_edge(glyph, pixel, side, at) } else { none }
+        edge = if at >= glyph.top - row { plain_edge(glyph, pixel, flank, at) } else { none }
         units_of<T>(tiers[i][r]) == (edge else blank_units<T>())
       }
     }
 
     y = Size(height - 1 - row)
-    if edge_of(glyph, pixel, side, row) is some(units) {
+    if edge_of(glyph, pixel, flank, row) is some(units) {
       tiers[y / tier_rows][y % tier_rows] = T.edge(units)
     }
   }

@@ -2,7 +2,7 @@
 //
 // They use only the bitmaps, the rules and whole numbers, and know nothing of lanes or codes.
 import ./font { Font }
-import ./geometry { Setting }
+import ./geometry { Neighbors }
 import ./goals { Band, mean_white }
 import ./rules { Rules }
 
@@ -12,23 +12,23 @@ pub spec fn Inputs.has_pair(self, first: Int, second: Int) -> Bool {
   0 <= first < @face.glyphs.size and 0 <= second < @face.glyphs.size
 }
 
-pub spec fn Inputs.setting(self, first: Int, second: Int) -> Setting {
+pub spec fn Inputs.neighbors(self, first: Int, second: Int) -> Neighbors {
   require @has_pair(first, second)
 
   (glyphs, clearance) = (@face.glyphs, @wishes.clearance)
-  Setting { first: glyphs[first], second: glyphs[second], pixel: @face.pixel, clearance }
+  Neighbors { first: glyphs[first], second: glyphs[second], pixel: @face.pixel, clearance }
 }
 
 pub spec fn Inputs.gap(self, first: Int, second: Int) -> Int? {
-  if @has_pair(first, second) { @setting(first, second).gap() } else { none }
+  if @has_pair(first, second) { @neighbors(first, second).gap() } else { none }
 }
 
 pub spec fn Inputs.shared_rows(self, first: Int, second: Int) -> Int {
-  if @has_pair(first, second) { @setting(first, second).shared_rows() } else { 0 }
+  if @has_pair(first, second) { @neighbors(first, second).shared_rows() } else { 0 }
 }
 
 pub spec fn Inputs.white(self, first: Int, second: Int) -> Int {
-  if @has_pair(first, second) { @setting(first, second).white(@wishes.depth) } else { 0 }
+  if @has_pair(first, second) { @neighbors(first, second).white(@wishes.depth) } else { 0 }
 }
 
 // Whether the pair keeps the clearance with this adjustment.

@@ -16,7 +16,7 @@ const caption_char_width = 7
 const red = "#c00"
 
 // A row of glyphs. Positions are in font units from the row's start.
-data Setting { pens: List<Int>, left: Int, right: Int }
+data Placement { pens: List<Int>, left: Int, right: Int }
 
 // A card that has been drawn with its top left corner at the origin.
 data Drawing { picture: Html, width: Int, height: Int }
@@ -72,8 +72,8 @@ fn height_range(face: Font, cards: [Card]) -> (Int, Int) {
 }
 
 fn draw_card<T: Lane>(face: Font, packed: Table<T>, card: Card, heights: (Int, Int)) -> Drawing {
-  before = set(face, card.glyphs, (_, _) => 0)
-  after = set(face, card.glyphs, (first, second) => packed.adjustment(first, second))
+  before = place(face, card.glyphs, (_, _) => 0)
+  after = place(face, card.glyphs, (first, second) => packed.adjustment(first, second))
   left = min(before.left, after.left)
   (bottom, top) = heights
   line_pitch = top - bottom + face.em / 8
@@ -96,25 +96,26 @@ fn draw_card<T: Lane>(face: Font, packed: Table<T>, card: Card, heights: (Int, I
   Drawing { picture, width, height }
 }
 
-fn set(face: Font, ids: [GlyphId], adjustment: fn(GlyphId, GlyphId) -> Int) -> Setting {
-  var setting = Setting { pens: [], left: 0, right: 0 }, pen = 0
+fn place(face: Font, ids: [GlyphId], adjustment: fn(GlyphId, GlyphId) -> Int) -> Placement {
+  var placement = Placement { pens: [], left: 0, right: 0 }, pen = 0
   for i, id in ids {
     if i > 0 { pen += adjustment(ids[i - 1], id) }
     glyph = face.glyphs[id]
     columns = glyph.bitmap.columns
-    setting.pens.push(pen)
-    setting.left = min(setting.left, pen + glyph.left * face.pixel)
-    setting.right = max(setting.right, pen + max(glyph.width, (glyph.left + columns) * face.pixel))
+    placement.pens.push(pen)
+    placement.left = min(placement.left, pen + glyph.left * face.pixel)
+    placement.right =
+      max(placement.right, pen + max(glyph.width, (glyph.left + columns) * face.pixel))
     pen += glyph.width
   }
 
-  setting
+  placement
 }
 
 // The glyphs have the row's color, except that those at the positions in `too_close` are red.
 fn draw_row(
   ids: [GlyphId],
-  setting: Setting,
+  placement: Placement,
   x: Int,
   baseline: Int,
   color: Str,
@@ -122,7 +123,7 @@ fn draw_row(
 ) -> Html {
   var glyphs = List<Html>()
   for i, id in ids {
-    pen = x + setting.pens[i]
+    pen = x + placement.pens[i]
     if too_close.has(i) and color != red {
       glyphs.push("<use href='#g{id}' x='{pen}' y='{baseline}' fill='{red}'/>")
     } else {

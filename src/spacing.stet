@@ -57,7 +57,7 @@ pub fn solve<T: Lane>(ruler: Ruler<T>, wishes: Rules) -> Solution<T> {
         adjustment = result.packed.value(first, second)
         if not wishes.locks.has((first, second)) {
           inputs.is_clear(first, second, adjustment)
-            and keeps_ink_apart(inputs.setting(first, second), adjustment)
+            and keeps_ink_apart(inputs.neighbors(first, second), adjustment)
         }
       }
     }
@@ -156,11 +156,14 @@ pub fn solve<T: Lane>(ruler: Ruler<T>, wishes: Rules) -> Solution<T> {
   prove every first in 0..count {
     every second in 0..count {
       if inputs.is_clear(first, second, packed.value(first, second)) {
-        keeps_ink_apart(inputs.setting(first, second), packed.value(first, second))
+        keeps_ink_apart(inputs.neighbors(first, second), packed.value(first, second))
       }
     }
   } by {
-    geometry.a_clear_gap_keeps_ink_apart(inputs.setting(first, second), packed.value(first, second))
+    geometry.a_clear_gap_keeps_ink_apart(
+      inputs.neighbors(first, second),
+      packed.value(first, second),
+    )
   }
 
   Solution { packed, census: found, band: proof_only(band) }

@@ -74,17 +74,17 @@ pub spec fn lines_of<T: Lane>(packed: Table<T>) -> [Line] {
 }
 
 // The `class` lines have a row for each first class, and the `pair` lines one for each first glyph.
-pub type Section = classes | pairs
+pub type EntryKind = classes | pairs
 
-pub spec fn rows<T: Lane>(packed: Table<T>, section: Section, start: Int, end: Int) -> [Line] {
+pub spec fn rows<T: Lane>(packed: Table<T>, kind: EntryKind, start: Int, end: Int) -> [Line] {
   decreases end - start
 
   if end <= start { return [] }
-  rows(packed, section, start, end - 1) + row(packed, section, end - 1)
+  rows(packed, kind, start, end - 1) + row(packed, kind, end - 1)
 }
 
-pub spec fn row<T: Lane>(packed: Table<T>, section: Section, number: Int) -> [Line] {
-  if section is :classes {
+pub spec fn row<T: Lane>(packed: Table<T>, kind: EntryKind, number: Int) -> [Line] {
+  if kind is :classes {
     return class_lines(packed, number, packed.seconds.members.size)
   }
 

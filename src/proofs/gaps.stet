@@ -2,7 +2,7 @@
 part of measure
 
 // Whether the rows of a pair that are less than the clearance apart are just those within `reach`.
-spec fn is_reach(reach: Int, pair: Setting) -> Bool {
+spec fn is_reach(reach: Int, pair: Neighbors) -> Bool {
   every y1 in lowest_row(pair.first)..pair.first.top {
     every y2 in lowest_row(pair.second)..pair.second.top {
       is_near(y1, y2, pair.pixel, pair.clearance) == (y2 - reach <= y1 <= y2 + reach)
@@ -78,7 +78,7 @@ spec fn least_sum<T: Lane>(
 }
 
 proof fn least_sum_is_gap<T: Lane>(
-  pair: Setting,
+  pair: Neighbors,
   block: Block<T>,
   left: Profile<T.Edge>,
   reach: Int,
@@ -121,7 +121,7 @@ proof fn least_sum_is_gap<T: Lane>(
 }
 
 proof fn sum_is_distance<T: Lane>(
-  pair: Setting,
+  pair: Neighbors,
   block: Block<T>,
   left: Profile<T.Edge>,
   reach: Int,

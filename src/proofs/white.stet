@@ -148,14 +148,14 @@ proof fn shortfall_is_small<T: Lane>(job: Summing<T>, k: Int, low: Int, end: Int
 }
 
 // Whether a lane's sum at a height is the distance straight across, or else too far to count.
-spec fn is_straight<T: Lane>(pair: Setting, total: Int, y: Int) -> Bool {
+spec fn is_straight<T: Lane>(pair: Neighbors, total: Int, y: Int) -> Bool {
   match pair.straight_across(y) {
     some(units) => total == units and units <= max_gap<T>() and is_at_most(pair.gap(), units)
     none => total >= blank_units<T>() - T.max_overhang()
   }
 }
 
-proof fn sums_are_plain<T: Lane>(job: Summing<T>, pair: Setting, k: Int, gap: T) {
+proof fn sums_are_plain<T: Lane>(job: Summing<T>, pair: Neighbors, k: Int, gap: T) {
   spec low = shared_start(job.shapes, job.shape)
   spec end = shared_end(job.shapes, job.shape)
   spec cap = job.cap(k)
@@ -184,7 +184,7 @@ proof fn sums_are_plain<T: Lane>(job: Summing<T>, pair: Setting, k: Int, gap: T)
 }
 
 proof fn sum_is_straight<T: Lane>(
-  pair: Setting,
+  pair: Neighbors,
   shapes: Profile<Row<T.Edge>>,
   shape: Profile<T.Edge>,
   k: Int,
@@ -200,7 +200,7 @@ proof fn sum_is_straight<T: Lane>(
   prove near_across(pair, y, y) == pair.straight_across(y)
 }
 
-proof fn sums_agree<T: Lane>(job: Summing<T>, pair: Setting, k: Int, low: Int, end: Int) {
+proof fn sums_agree<T: Lane>(job: Summing<T>, pair: Neighbors, k: Int, low: Int, end: Int) {
   require job.cap(k) <= blank_units<T>() - T.max_overhang()
   require if pair.gap() is some(gap) { job.cap(k) == gap + job.depth }
   require every y in low..end { is_straight<T>(pair, job.across(k, y), y) }
@@ -214,7 +214,7 @@ proof fn sums_agree<T: Lane>(job: Summing<T>, pair: Setting, k: Int, low: Int, e
 }
 
 // Two ranges of heights have the same sums, if every shared row in either is in both.
-proof fn same_rows(pair: Setting, cap: Int, low: Int, end: Int, other_low: Int, other_end: Int) {
+proof fn same_rows(pair: Neighbors, cap: Int, low: Int, end: Int, other_low: Int, other_end: Int) {
   require every y in low..end {
     other_low <= y < other_end or pair.straight_across(y) is none
   }
@@ -235,7 +235,7 @@ proof fn same_rows(pair: Setting, cap: Int, low: Int, end: Int, other_low: Int, 
   }
 }
 
-proof fn no_rows(pair: Setting, cap: Int, low: Int, end: Int) {
+proof fn no_rows(pair: Neighbors, cap: Int, low: Int, end: Int) {
   require pair.pixel > 0, pair.clearance >= 0, pair.gap() is none
   decreases end - low
   claim shared_in(pair, low, end) == 0, white_in(pair, cap, low, end) == 0

@@ -32,14 +32,14 @@ proof fn class_lines_are_due<T: Lane>(packed: Table<T>, class: Int, end: Int) {
   if end > 0 { class_lines_are_due(packed, class, end - 1) }
 }
 
-proof fn rows_are_due<T: Lane>(packed: Table<T>, section: Section, end: Int) {
-  require section is :pairs or end <= packed.firsts.members.size
+proof fn rows_are_due<T: Lane>(packed: Table<T>, kind: EntryKind, end: Int) {
+  require kind is :pairs or end <= packed.firsts.members.size
   decreases end
-  claim every line in rows(packed, section, 0, end) { is_due(packed, line) }
+  claim every line in rows(packed, kind, 0, end) { is_due(packed, line) }
 
   if end > 0 {
-    rows_are_due(packed, section, end - 1)
-    if section is :classes {
+    rows_are_due(packed, kind, end - 1)
+    if kind is :classes {
       class_lines_are_due(packed, end - 1, packed.seconds.members.size)
     }
   }
@@ -51,12 +51,12 @@ proof fn lines_are_due<T: Lane>(packed: Table<T>) {
   rows_are_due(packed, :classes, packed.firsts.members.size)
 }
 
-proof fn rows_have<T: Lane>(packed: Table<T>, section: Section, number: Int, end: Int, line: Line) {
-  require 0 <= number < end, row(packed, section, number).has(line)
+proof fn rows_have<T: Lane>(packed: Table<T>, kind: EntryKind, number: Int, end: Int, line: Line) {
+  require 0 <= number < end, row(packed, kind, number).has(line)
   decreases end
-  claim rows(packed, section, 0, end).has(line)
+  claim rows(packed, kind, 0, end).has(line)
 
-  if number < end - 1 { rows_have(packed, section, number, end - 1, line) }
+  if number < end - 1 { rows_have(packed, kind, number, end - 1, line) }
 }
 
 proof fn pair_lines_agree<T: Lane>(packed: Table<T>, first: Size, second: Size) {
@@ -134,19 +134,18 @@ pub proof fn spelled_join(face: Font, a: [Line], b: [Line]) {
 pub proof fn rows_join<T: Lane>(
   face: Font,
   packed: Table<T>,
-  section: Section,
+  kind: EntryKind,
   middle: Int,
   end: Int,
 ) {
   require 0 <= middle <= end
   decreases end - middle
-  claim rows(packed, section, 0, end)
-    == rows(packed, section, 0, middle) + rows(packed, section, middle, end)
-  claim spelled(face, rows(packed, section, 0, end))
-    == spelled(face, rows(packed, section, 0, middle))
-      + spelled(face, rows(packed, section, middle, end))
+  claim rows(packed, kind, 0, end)
+    == rows(packed, kind, 0, middle) + rows(packed, kind, middle, end)
+  claim spelled(face, rows(packed, kind, 0, end))
+    == spelled(face, rows(packed, kind, 0, middle)) + spelled(face, rows(packed, kind, middle, end))
 
-  if middle < end { rows_join(face, packed, section, middle, end - 1) }
+  if middle < end { rows_join(face, packed, kind, middle, end - 1) }
 }
 
 pub proof fn zeros_have_no_lines<T: Lane>(packed: Table<T>, class: Int, start: Int, end: Int) {
