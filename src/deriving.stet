@@ -38,7 +38,7 @@ fn Deriver.solve_among<T: Lane>(self, ids: [GlyphId], band: Band) -> (Table<T>, 
   claim is_by_shape(@inputs(), band, result.0, ids)
 
   wanted = @goals_among(ids, band)
-  each_alone = first_ids(ids.size)
+  each_alone = ids_below(ids.size)
   (grouping.compress(wanted, each_alone, Classes.of(each_alone)), twins.find(wanted))
 }
 
@@ -69,7 +69,7 @@ fn Deriver.inherit<T: Lane>(self, base_table: Table<T>, places: [Size]) -> (Goal
     }
   }
 
-  ids = first_ids(places.size)
+  ids = ids_below(places.size)
   parts = parallel.filled_by(ids.size.ceil_div(lanes), i => {
     @by_base(ids.chunk_up_to(i, lanes), base_table, places)
   })
@@ -299,7 +299,7 @@ simd fn Deriver.by_base<T: Lane>(
     tally.add(wish, least)
   }
 
-  @pin(edit strip, firsts, first_ids(places.size))
+  @pin(edit strip, firsts, ids_below(places.size))
   (strip, tally.finish(firsts.size, @wishes.tolerance))
 }
 
@@ -396,5 +396,3 @@ inline fn without<T: Lane>(row: Row<T>, mask: u32) -> Row<T> {
 
   rest
 }
-
-fn first_ids(count: Size) -> List<GlyphId> { List.filled_by(count, id => id) }

@@ -1,7 +1,7 @@
 // The table as an OpenType feature file. README.md describes the format.
 part proofs/features
 
-import ./font { Font, GlyphId }
+import ./font { Font, GlyphId, ids_below }
 import ./kerning { Classes, Exception, Table, listed }
 import ./lanes { Lane }
 import ./lines { Mistake }
@@ -78,7 +78,7 @@ pub fn Export.new<T: Lane>(face: Font, chosen: Map<GlyphId, Name>, packed: Table
 
   names = naming.export_names(face, chosen)
   refuse_large_adjustments(face, packed)
-  (rows, columns) = (numbers_of(packed.firsts), numbers_of(packed.seconds))
+  (rows, columns) = (ids_below(packed.firsts.members.size), ids_below(packed.seconds.members.size))
   firsts = rows.filter(class => columns.any(other => packed.cell(class, other) != 0))
   seconds = columns.filter(other => rows.any(class => packed.cell(class, other) != 0))
   Export { em: face.em, packed, names, subtables: split(firsts, seconds.size), firsts, seconds }
@@ -114,10 +114,6 @@ fn too_large(kind: Str, face: Font, pair: Pair, units: Int) -> Mistake {
     line: none,
     message: "a font only holds adjustments from -32768 to 32767, but the table has {line}",
   }
-}
-
-fn numbers_of(classes: Classes) -> List<Size> {
-  List.filled_by(classes.members.size, class => Size(class))
 }
 
 // Divides the first classes among the subtables.

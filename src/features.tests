@@ -35,8 +35,6 @@ fn table_of(
   Table { firsts, seconds, cells: Grid { width, strips }, exceptions: rows }
 }
 
-fn singles(count: Int) -> List<Size> { List.filled_by(count, id => Size(id)) }
-
 fn exported(packed: Table<i32>) -> Text {
   var bytes = List<u8>()
   _ = Export(font_of(packed.exceptions.size), Map(), packed).write(piece => bytes.extend(piece))
@@ -79,7 +77,7 @@ test "a subtable has as many first classes as make 16,000 cells, and at least on
     (2, 16_001, [1, 1].list()),
   )
 
-  expect split(singles(first_count), second_count).map(classes => classes.size) == sizes
+  expect split(ids_below(first_count), second_count).map(classes => classes.size) == sizes
 }
 
 // The line that an export is refused for.

@@ -13,6 +13,9 @@ pub type PositiveLength = Int where 1 <= it <= max_units
 // A glyph's position in `Font.glyphs`.
 pub type GlyphId = Size
 
+// The ids of this many glyphs, or of this many classes, in order.
+pub fn ids_below(count: Size) -> List<Size> { List.filled_by(count, id => id) }
+
 pub data Glyph {
   name: Text,
   width: Length,  // how far the pen advances, in font units

@@ -1,12 +1,11 @@
+import ./font { ids_below }
 import ./helpers { about, any_goals, between, exceptions_of, goals_of, unpacked }
 import ./lanes { lanes }
 import ./plain
 import ./regrouping { batch_size }
 
-fn each_alone(glyph_count: Int) -> List<GlyphId> { List.filled_by(glyph_count, id => id) }
-
 fn compressed(wanted: Goals<i16>) -> Table<i16> {
-  compress(wanted, each_alone(wanted.codes.width), Classes.of(each_alone(wanted.codes.width)))
+  compress(wanted, ids_below(wanted.codes.width), Classes.of(ids_below(wanted.codes.width)))
 }
 
 test "finds the classes behind noisy adjustments, and a stray pair is an exception" {
@@ -29,9 +28,9 @@ test "an accented letter leaves its base's class only on the side where it diffe
     about(if collides { 80 } else { (10 - first / 8 * 20) * (1 + second / 8) }, 0)
   })
 
-  var bases = each_alone(16)
+  var bases = ids_below(16)
   (bases[1], bases[2]) = (0, 0)
-  packed = compress(wanted, bases, Classes.of(each_alone(16).map(id => id / 8)))
+  packed = compress(wanted, bases, Classes.of(ids_below(16).map(id => id / 8)))
   expect packed.firsts.class_of[..4] == [0, 0, 1, 0]
     and packed.seconds.class_of[..4] == [0, 0, 0, 0]
   expect exceptions_of(packed) == [(1, 8, 80)]
@@ -44,7 +43,7 @@ test "the table is never longer than a list of the pairs that need adjusting" (s
 }
 
 fn any_bases(glyph_count: Int) -> List<GlyphId> {
-  var bases = each_alone(glyph_count)
+  var bases = ids_below(glyph_count)
   for id in 0..glyph_count {
     base = between(0, glyph_count - 1)
     if between(0, 3) == 0 and bases.count(other => other == id) == 1 { bases[id] = bases[base] }
@@ -155,5 +154,5 @@ test "finds the same classes whichever batch founds them" {
 test "a glyph in the wrong class is moved" {
   wanted = goals_of<i16>(8, 0, (first, _) => about(if first < 4 { 10 } else { 50 }, 0))
   start = packing.draft(wanted, Classes.of([0, 0, 0, 1, 1, 1, 1, 1]), Classes.of(List.filled(8, 0)))
-  expect start.entries == 10 and improve(wanted, each_alone(8), start).entries == 2
+  expect start.entries == 10 and improve(wanted, ids_below(8), start).entries == 2
 }

@@ -1,5 +1,5 @@
 // An order for one side's glyphs in which each lane keeps to one class for several Rows running.
-import ./font { GlyphId }
+import ./font { GlyphId, ids_below }
 import ./grid { Picks }
 import ./kerning { Classes }
 import ./lanes { lanes }
@@ -39,7 +39,7 @@ pub fn Layout.of(pieces: [Piece], classes: Classes) -> Layout {
 
 // Every class as one piece, largest first.
 pub fn by_size(classes: Classes) -> List<Piece> {
-  var order = List.filled_by(classes.members.size, class => Size(class))
+  var order = ids_below(classes.members.size)
   order.sort_by_int(class => -classes.members[class].size)
   order.map(class => Piece { class, glyphs: classes.members[class] })
 }

@@ -1,3 +1,4 @@
+import ./font { ids_below }
 import ./grid { Grid }
 import ./helpers { between, table_text }
 import ./kerning { Exception }
@@ -15,7 +16,7 @@ test "names and numbers of any length are written as the plain version writes th
     List.filled_by(count, id => "glyph {"ď".repeat(between(0, 20))}{id} width 0 left 0 top 0")
   face = font.parse("em 1\npixel 1\n{glyphs.join("\n")}")
   numbers = [0, 7, -7, 999, -999, 1000, -1000, 131_068, i32.min_value()]
-  firsts = List.filled_by(count, id => Size(id))
+  firsts = ids_below(count)
   seconds = firsts.map(id => Size(id % 3))
   cells = firsts.map(_ => List.filled_by(min(count, 3), _ => numbers[between(0, 8)]))
   strays = firsts.map(_ => Exception {

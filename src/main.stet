@@ -7,7 +7,7 @@ import system { Setting }
 import tasks
 import unix { Stderr }
 import ./features { Export }
-import ./font { Font }
+import ./font { Font, ids_below }
 import ./kerning { Table }
 import ./lanes { Lane, lanes }
 import ./lines { Mistake }
@@ -336,7 +336,7 @@ fn measure_all(font_file: cli.File, rules_file: cli.File) {
 }
 
 fn print_measures<T: Lane>(ruler: Ruler<T>) {
-  ids = List.filled_by(ruler.face.glyphs.size, id => Size(id))
+  ids = ids_below(ruler.face.glyphs.size)
   io.with_stdout(add => {
     add(report.measures_heading)
     for batch in ids.chunks(lanes).list().chunks(4) {

@@ -1,7 +1,8 @@
+import ./font { ids_below }
 import ./helpers { any_font_file, between, plain_measure }
 
 fn Ruler.all_pairs<T: Lane>(self) -> List<List<Measure>> {
-  List.filled_by(@lefts.size, id => Size(id)).chunks(lanes).list().flat_map(firsts => @rows(firsts))
+  ids_below(@lefts.size).chunks(lanes).list().flat_map(firsts => @rows(firsts))
 }
 
 fn expect_plain_results(face: Font, clearance: Length, depth: Length) {

@@ -4,7 +4,7 @@
 // only make the table longer.
 import masks
 import parallel
-import ./font { GlyphId }
+import ./font { GlyphId, ids_below }
 import ./goals { Goals }
 import ./grid { Grid }
 import ./kerning { Classes, Exception, Table, is_in_order, listed }
@@ -187,7 +187,7 @@ pub fn Draft.finish<T: Lane>(take self, wanted: Goals<T>) -> Table<T> {
 pub fn ideal_table<T: Lane>(wanted: Goals<T>) -> Table<T> {
   claim meets(result, wanted)
 
-  alone = Classes.of(List.filled_by(wanted.codes.width, id => id))
+  alone = Classes.of(ids_below(wanted.codes.width))
   count = alone.members.size
   strips = parallel.filled_by(count.ceil_div(lanes), i => ideals_in(wanted, i, count))
   cells = Grid { width: count, strips }.transposed()

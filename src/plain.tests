@@ -12,6 +12,9 @@ pub type Goals = List<List<Goal>>
 // `classes[glyph]`. Classes are numbered in order of their first glyphs.
 pub type Classes = List<Size>
 
+// This is the plain version's own, so that one slip can't change both it and the program.
+fn all_ids(count: Size) -> List<GlyphId> { List.filled_by(count, id => id) }
+
 pub data Table {
   firsts: Classes,
   seconds: Classes,
@@ -77,7 +80,7 @@ pub fn choose(pair: Pair, gap: Gap?, wish: Wish, wishes: Rules) -> Goal {
 }
 
 pub fn solve(face: Font, measured: List<List<Measure>>, wishes: Rules) -> Table {
-  ids = List.filled_by(face.glyphs.size, id => Size(id))
+  ids = all_ids(face.glyphs.size)
   unaccented = ids.filter(id => face.bases[id] == id)
   band = Band.of(wishes, wishes.references.keys().map(pair => measured[pair.0][pair.1]))
   by_shape = unaccented.map(first => {
@@ -109,7 +112,7 @@ fn inherit(
   wishes: Rules,
   inherited: fn(GlyphId, GlyphId) -> i32,
 ) -> Goals {
-  ids = List.filled_by(measured.size, id => Size(id))
+  ids = all_ids(measured.size)
   ids.map(first => {
     ids.map(second => {
       choose(
@@ -285,7 +288,7 @@ pub fn regroup(
 ) -> Classes {
   var labels: List<Size> = List.filled(lines.size, 0)
   groups = members_of(others)
-  for glyph in List.filled_by(lines.size, id => id).sorted_by(id => bases[id] != id) {
+  for glyph in all_ids(lines.size).sorted_by(id => bases[id] != id) {
     line = lines[glyph]
     alone = groups.map(members => settle(members.map(other => line[other])))
     entries = alone.sum(((_, count)) => count)
@@ -350,7 +353,7 @@ pub fn numbered(labels: [Size]) -> Classes {
 }
 
 fn members_of(classes: [Size]) -> List<List<GlyphId>> {
-  List.filled_by(classes.size, id => Size(id)).group_by(id => classes[id]).values()
+  all_ids(classes.size).group_by(id => classes[id]).values()
 }
 
 pub fn table_text(face: Font, packed: Table) -> Text {

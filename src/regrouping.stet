@@ -1,7 +1,7 @@
 // Sorts the glyphs on one side of a pair into classes, given the classes of the other side.
 import parallel
 import ./applicants { Applicant, Match, Panel }
-import ./font { GlyphId }
+import ./font { GlyphId, ids_below }
 import ./goals { Goals }
 import ./grid { Side }
 import ./kerning { Classes }
@@ -62,7 +62,7 @@ data Case {
 // Each glyph in turn joins the class that gives it the fewest exceptions, or founds one if that's
 // cheaper. `known` has the classes that exist already.
 fn Round.regroup<T: Lane>(self, take known: Offers<T>) -> Regrouped {
-  ids = List.filled_by(@bases.size, id => Size(id))
+  ids = ids_below(@bases.size)
   var labels: List<Size> = List.filled(ids.size, 0), floor = 0
   var desks = parallel.filled_by(min(batch_size, ids.size.ceil_div(lanes)), _ => {
     Desk { panel: Panel(@wanted.tolerance, @plan), applicant: Applicant<T>() }

@@ -3,7 +3,7 @@ part deriving, proofs/spacing
 
 import parallel
 import ./census { Census, Tally }
-import ./font { Font, GlyphId }
+import ./font { Font, GlyphId, ids_below }
 import ./geometry { keeps_ink_apart }
 import ./goals { Band, Goals, Range, far, range_of }
 import ./grid { Grid }

@@ -1,6 +1,6 @@
 // Finds twins: glyphs that need exactly the same adjustments, on one side of a pair.
 import parallel
-import ./font { GlyphId }
+import ./font { GlyphId, ids_below }
 import ./goals { Goals }
 import ./grid { Side }
 import ./kerning { Classes }
@@ -10,7 +10,7 @@ import ./lanes { Lane, Row, lanes }
 pub data Twins { firsts: Classes, seconds: Classes, entries: Int }
 
 pub fn find<T: Lane>(wanted: Goals<T>) -> Twins {
-  everyone = List.filled_by(wanted.codes.width, id => Size(id))
+  everyone = ids_below(wanted.codes.width)
   firsts = classes_of(needs_of(wanted, :first, everyone))
 
   // Twins are alike against every glyph, so one can stand for its class.
