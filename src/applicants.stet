@@ -4,7 +4,7 @@
 // their values for the key classes already show that they'd miss too many.
 import masks
 import ./font { GlyphId }
-import ./goals { Goals }
+import ./goals { Goals, Tolerance }
 import ./grid { Side }
 import ./lanes { Lane, Row, filled, lanes, one_if }
 import ./offers { Offers, Plan, keys_of, sheaf_size, vector_size }
@@ -37,7 +37,7 @@ fn halvings(entries: Int, floor: Int) -> Int { ((entries - floor) / 255).bit_wid
 
 // Up to 32 glyphs that are looking for classes. It's reused for the next 32, to save allocations.
 pub type Panel<T: Lane> {
-  tolerance: T,
+  tolerance: Tolerance<T>,
   entries: Row<i32> = [0; lanes],   // what a class of its own would add to the table
   floors: Row<i32> = [0; lanes],    // no offer has fewer misses
   ceilings: Row<i32> = [0; lanes],  // the misses of an offer that suits nothing in the layout
@@ -50,7 +50,7 @@ pub type Panel<T: Lane> {
   stack: Stack<T>,
 }
 
-pub fn Panel.new<T: Lane>(tolerance: T, plan: Plan) -> Panel<T> {
+pub fn Panel.new<T: Lane>(tolerance: Tolerance<T>, plan: Plan) -> Panel<T> {
   Panel {
     tolerance,
     stack: Stack(tolerance),
@@ -61,8 +61,7 @@ pub fn Panel.new<T: Lane>(tolerance: T, plan: Plan) -> Panel<T> {
 
 // Takes on the glyphs from `block * lanes` onward.
 pub simd fn Panel.load<T: Lane>(edit self, wanted: Goals<T>, side: Side, block: Size, plan: Plan) {
-  tolerance = @tolerance
-  require_tolerance(tolerance)
+  tolerance = @tolerance.units
   wanted.codes.read_strip(side, block, edit @strip)
   strip = @strip[..]
 
@@ -151,8 +150,7 @@ pub type Applicant<T: Lane> {
 pub fn Applicant.new<T: Lane>() -> Applicant<T> { Applicant {} }
 
 pub simd fn Applicant.load<T: Lane>(edit self, panel: Panel<T>, lane: masks.Lane32) {
-  tolerance = panel.tolerance
-  require_tolerance(tolerance)
+  tolerance = panel.tolerance.units
   (@entries, @floor, @ceiling) = (panel.entries[lane], panel.floors[lane], panel.ceilings[lane])
   (@lane, @halvings) = (lane, halvings(@entries, @floor))
 
@@ -291,9 +289,4 @@ pub simd fn Applicant.matches<T: Lane>(
   }
 
   found
-}
-
-// Testing this once spares the vector loops a guard on every goal.
-inline fn require_tolerance<T: Lane>(tolerance: T) {
-  if not (0 <= tolerance.int() <= goals.max_tolerance<T>()) { panic("the tolerance doesn't fit") }
 }

@@ -96,7 +96,11 @@ fn Deriver.inherit<T: Lane>(self, base_table: Table<T>, places: [Size]) -> (Goal
 }
 
 fn Deriver.goals_of<T: Lane>(self, width: Size, take strips: List<List<Row<T>>>) -> Goals<T> {
-  Goals { codes: Grid { width, strips }, tolerance: T.of(@wishes.tolerance), limit: @wishes.limit }
+  Goals {
+    codes: Grid { width, strips },
+    tolerance: Tolerance<T>(@wishes.tolerance),
+    limit: @wishes.limit,
+  }
 }
 
 fn new_strip<T: Lane>(glyph_count: Size) -> List<Row<T>> {

@@ -23,7 +23,7 @@ pub spec fn only(adjustment: Int) -> Range {
 
 // The grid has a column for each first glyph, and a row for each second glyph.
 // Most adjustments are within `limit` of 0.
-pub data Goals<T> { codes: Grid<T>, tolerance: T, limit: Length }
+pub data Goals<T: Lane> { codes: Grid<T>, tolerance: Tolerance<T>, limit: Length }
 
 pub inline fn Goal.allows<T: Lane>(self, adjustment: T) -> Bool {
   (@low <= adjustment) & (adjustment <= @high)
@@ -43,6 +43,11 @@ pub inline fn far<T: Lane>() -> Int { 1 << (T.bits() - 3) }
 
 pub inline fn max_tolerance<T: Lane>() -> Int { (1 << slack_bits<T>()) - 1 }
 
+// A tolerance that fits in a code. Knowing that spares the vector loops a guard on every goal.
+pub data Tolerance<T: Lane> { units: T } where 0 <= units.int() <= max_tolerance<T>()
+
+pub fn Tolerance.new<T: Lane>(units: Int) -> Tolerance<T> { Tolerance { units: T.of(units) } }
+
 // The goal that a code stands for.
 pub spec fn range_of<T: Lane>(code: T, tolerance: Int) -> Range {
   (n, steps) = (code.int(), max_tolerance<T>() + 1)
@@ -56,7 +61,7 @@ pub spec fn range_of<T: Lane>(code: T, tolerance: Int) -> Range {
 }
 
 pub spec fn Goals.range<T: Lane>(self, first: Int, second: Int) -> Range {
-  range_of(@codes.at(first, second), @tolerance.int())
+  range_of(@codes.at(first, second), @tolerance.units.int())
 }
 
 // Whether every goal under these rules has a code in a T, if the font's edges fit in one.

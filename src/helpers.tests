@@ -2,7 +2,7 @@
 import sim
 import ./bitmaps { Bitmap }
 import ./font { Font, Glyph }
-import ./goals { Goal, Goals }
+import ./goals { Goal, Goals, Tolerance }
 import ./grid { Grid }
 import ./kerning { Table }
 import ./lanes { Lane, lanes }
@@ -106,7 +106,7 @@ pub fn goals_of<T: Lane>(glyph_count: Int, tolerance: Int, code_of: fn(Int, Int)
 
   Goals {
     codes: Grid { width: glyph_count, strips },
-    tolerance: T.of(tolerance),
+    tolerance: Tolerance<T>(tolerance),
     limit: min(10 * tolerance, font.max_units),
   }
 }
@@ -124,7 +124,7 @@ pub fn any_goals<T: Lane>(glyph_count: Int, scale: Int) -> Goals<T> {
 pub fn unpacked<T: Lane>(wanted: Goals<T>) -> List<List<Goal>> {
   List.filled_by(wanted.codes.width, first => {
     rows = wanted.codes.strips[first / lanes][..wanted.codes.width]
-    rows.map(row => goal_of(row[first % lanes], wanted.tolerance.int()))
+    rows.map(row => goal_of(row[first % lanes], wanted.tolerance.units.int()))
   })
 }
 

@@ -23,9 +23,9 @@ pub trait Lane: Number + Plain {
   of_edge(edge: Self.Edge) -> Self
   nearer(a: Self.Edge, b: Self.Edge) -> Self.Edge
 
-  bits() -> Int
+  bits() -> Int uses nothing
   of(n: Int) -> Self
-  int(self) -> Int
+  int(self) -> Int uses nothing
   wrapping_add(self, other: Self) -> Self
   shift_left(self, count: Int) -> Self
   shift_right(self, count: Int) -> Self

@@ -47,7 +47,7 @@ pub fn merge<T: Lane>(
 }
 
 // The merging of one side's classes, given the members of the other side's.
-data Merger<T> { wanted: read Goals<T>, side: Side, others: [List<GlyphId>] }
+data Merger<T: Lane> { wanted: read Goals<T>, side: Side, others: [List<GlyphId>] }
 
 fn Merger.group_of<T: Lane>(self, members: [GlyphId]) -> Group {
   var cells = List<Cell>()
@@ -63,7 +63,8 @@ fn Merger.group_of<T: Lane>(self, members: [GlyphId]) -> Group {
 inline fn Merger.cell_of<T: Lane>(self, members: [GlyphId], other: Size) -> Cell {
   (own, theirs) = (members[0], @others[other][0])
   (first, second) = if @side is :first { (own, theirs) } else { (theirs, own) }
-  goal = goals.decode(@wanted.codes.strips[first / lanes][second][first % lanes], @wanted.tolerance)
+  code = @wanted.codes.strips[first / lanes][second][first % lanes]
+  goal = goals.decode(code, @wanted.tolerance.units)
   needs = if goal.allows(0) { 0 } else { members.size * @others[other].size }
   Cell { other, needs, misses: 0, low: i32(goal.low.int()), high: i32(goal.high.int()) }
 }

@@ -199,14 +199,13 @@ pub fn ideal_table<T: Lane>(wanted: Goals<T>) -> Table<T> {
 }
 
 simd fn ideals_in<T: Lane>(wanted: Goals<T>, strip: Size, height: Size) -> List<Row<T>> {
-  require 0 <= wanted.tolerance.int() <= goals.max_tolerance<T>()
   claim result.size == height + 1
 
   var ideals = List.filled(height + 1, filled<T>(0))
   for second in 0..height {
     codes = wanted.codes.strips[strip][second]
     for k in 0..lanes {
-      ideals[second][k] = goals.decode(codes[k], wanted.tolerance).ideal
+      ideals[second][k] = goals.decode(codes[k], wanted.tolerance.units).ideal
     }
   }
 
@@ -251,7 +250,6 @@ simd fn find_exceptions<T: Lane>(
   wanted: Goals<T>,
   strip: Size,
 ) -> List<List<Exception>> {
-  require 0 <= wanted.tolerance.int() <= goals.max_tolerance<T>()
   proved require packed.cells.has_shape(packed.seconds.members.size, packed.firsts.members.size)
   claim result.size == min(packed.firsts.class_of.size - strip * lanes, lanes)
   claim every k, row in result {
@@ -266,7 +264,7 @@ simd fn find_exceptions<T: Lane>(
 
     (codes, values) = (wanted.codes.strips[strip][second], cells[class])
 
-    add_exceptions(edit found, u32(second), codes, values, wanted.tolerance)
+    add_exceptions(edit found, u32(second), codes, values, wanted.tolerance.units)
   }
 
   for edit row in found { row.shrink_to_fit() }

@@ -44,7 +44,7 @@ pub fn move_glyphs<T: Lane>(
 }
 
 // The grouping of one side, given the classes of the other.
-data Round<T> { wanted: read Goals<T>, side: Side, bases: [GlyphId], plan: read Plan }
+data Round<T: Lane> { wanted: read Goals<T>, side: Side, bases: [GlyphId], plan: read Plan }
 
 // This many panels search the known classes at once, on all cores.
 pub const batch_size = 8

@@ -3,20 +3,20 @@
 // That's the value that takes the fewest entries in the table. Among equals it prefers 0, and then
 // one in the lowest range that suits the most pairs, near the mean of what those would like.
 import masks
-import ./goals { filler, nowhere }
+import ./goals { Tolerance, filler, nowhere }
 import ./grid
 import ./lanes { Lane, Row, filled, greatest_of, highest, lanes, least_of, one_if, widened }
 
 // Codes of goals, where any may be a filler. It's cleared and reused, to save allocations.
 pub type Stack<T: Lane> {
-  tolerance: T,
+  tolerance: Tolerance<T>,
   codes: List<Row<T>> = [],
   lines: List<Row<T>> = [],  // this and the rest are scratch space
   lows: List<Row<T>> = [],
   highs: List<Row<T>> = [],
 }
 
-pub fn Stack.new<T: Lane>(tolerance: T) -> Stack<T> { Stack { tolerance } }
+pub fn Stack.new<T: Lane>(tolerance: Tolerance<T>) -> Stack<T> { Stack { tolerance } }
 
 pub inline fn Stack.clear<T: Lane>(edit self) { @codes.clear() }
 
@@ -51,11 +51,11 @@ pub fn Stack.settle_together<T: Lane>(edit self) -> Settlement<T, Int> {
 
 simd fn settle_small<T: Lane>(
   codes: [Row<T>],
-  tolerance: T,
+  tolerance: Tolerance<T>,
   edit low_space: List<Row<T>>,
   edit high_space: List<Row<T>>,
 ) -> Settlements<T> {
-  require codes.size <= small_cell, 0 <= tolerance.int() <= goals.max_tolerance<T>()
+  require codes.size <= small_cell
 
   low_space.grow_to(small_cell + 1, filled<T>(0))
   high_space.grow_to(small_cell + 1, filled<T>(0))
@@ -65,7 +65,7 @@ simd fn settle_small<T: Lane>(
   for i, row in codes {
     var row_lows = filled<T>(0), row_highs = filled<T>(0)
     for k in 0..lanes {
-      goal = goals.decode(row[k], tolerance)
+      goal = goals.decode(row[k], tolerance.units)
       is_pair = row[k] != filler<T>()
       row_lows[k] = if is_pair { goal.low } else { highest<T>() }
       row_highs[k] = if is_pair { goal.high } else { highest<T>() }
@@ -88,7 +88,7 @@ simd fn settle_small<T: Lane>(
   if masks.bitmask_x32(k => pairs[k] - zeros[k] > T.of(1)) != 0 {
     (lows[codes.size], highs[codes.size]) = ([highest<T>(); lanes], [highest<T>(); lanes])
     (starts, counts) = most_allowed(lows, highs, (codes.size + 1) / 2, top, pairs)
-    best = choose(lows[..codes.size], highs[..codes.size], tolerance, starts, counts)
+    best = choose(lows[..codes.size], highs[..codes.size], tolerance.units, starts, counts)
   }
 
   var values = filled<T>(0), entries = filled<T>(0)
@@ -222,12 +222,10 @@ inline fn count_lanes(is_set: fn(masks.Lane32) -> Bool) -> Int {
 
 simd fn settle_large<T: Lane>(
   codes: [Row<T>],
-  tolerance: T,
+  tolerance: Tolerance<T>,
   edit low_space: List<Row<T>>,
   edit high_space: List<Row<T>>,
 ) -> Settlement<T, Int> {
-  require 0 <= tolerance.int() <= goals.max_tolerance<T>()
-
   low_space.grow_to(codes.size, filled<T>(0))
   high_space.grow_to(codes.size, filled<T>(0))
   edit lows = low_space[..codes.size]
@@ -237,7 +235,7 @@ simd fn settle_large<T: Lane>(
   for i, row in codes {
     var row_lows = filled<T>(0), row_highs = filled<T>(0)
     for k in 0..lanes {
-      goal = goals.decode(row[k], tolerance)
+      goal = goals.decode(row[k], tolerance.units)
       (row_lows[k], row_highs[k]) = (goal.low, goal.high)
       lowests[k] = min(lowests[k], if row[k] != filler<T>() { goal.low } else { highest<T>() })
       tops[k] = max(tops[k], goal.high)
@@ -260,7 +258,12 @@ simd fn settle_large<T: Lane>(
   for i, row in lows {
     for k in 0..lanes {
       is_suited = (row[k] <= start) & (start <= highs[i][k])
-      totals[k] += (if is_suited { ideal_of(row[k], highs[i][k], tolerance) } else { 0 }).int()
+      totals[k] += (if is_suited {
+        ideal_of(row[k], highs[i][k], tolerance.units)
+      } else {
+        0
+      }).int()
+
       ends[k] = min(ends[k], if is_suited { highs[i][k] } else { highest<T>() })
       bottoms[k] = min(bottoms[k], if is_suited { row[k] } else { start })
       ceilings[k] = max(ceilings[k], if is_suited { highs[i][k] } else { start })

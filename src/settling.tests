@@ -4,7 +4,7 @@ import ./plain
 
 // The other lanes have fillers.
 fn settled(codes: [i16], tolerance: i16) -> (Int, Int) {
-  var stack = Stack(tolerance)
+  var stack = Stack(Tolerance<i16>(tolerance))
   for code in codes {
     var row = [filler<i16>(); lanes]
     row[3] = code
@@ -36,7 +36,7 @@ test "no other value would take fewer entries" (size: u8) {
 
 fn expect_plain_cells<T: Lane>(size: Int, scale: Int) {
   tolerance = between(0, 6) * scale
-  var stack = Stack(T.of(tolerance)), cells = List.filled(lanes, List<Goal>())
+  var stack = Stack(Tolerance<T>(tolerance)), cells = List.filled(lanes, List<Goal>())
   kinds = List.filled_by(lanes, _ => (between(-20, 20) * scale, between(0, 20) * scale))
   for _ in 0..size {
     var row = [filler<T>(); lanes]

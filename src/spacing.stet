@@ -5,7 +5,7 @@ import parallel
 import ./census { Census, Tally }
 import ./font { Font, GlyphId, ids_below }
 import ./geometry { keeps_ink_apart }
-import ./goals { Band, Goals, Range, far, range_of }
+import ./goals { Band, Goals, Range, Tolerance, far, range_of }
 import ./grid { Grid }
 import ./grouping
 import ./kerning { Classes, Exception, Table, listed }

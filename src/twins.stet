@@ -1,7 +1,7 @@
 // Finds twins: glyphs that need exactly the same adjustments, on one side of a pair.
 import parallel
 import ./font { GlyphId, ids_below }
-import ./goals { Goals }
+import ./goals { Goals, Tolerance }
 import ./grid { Side }
 import ./kerning { Classes }
 import ./lanes { Lane, Row, lanes }
@@ -40,14 +40,16 @@ fn needs_of<T: Lane>(wanted: Goals<T>, side: Side, others: [GlyphId]) -> List<Ne
 // An odd number whose bits have no pattern.
 const mixer: u64 = 0x9e37_79b9_7f4a_7c15
 
-simd fn needs_in_lanes<T: Lane>(strip: [Row<T>], others: [GlyphId], tolerance: T) -> List<Needs> {
-  require 0 <= tolerance.int() <= goals.max_tolerance<T>()
-
+simd fn needs_in_lanes<T: Lane>(
+  strip: [Row<T>],
+  others: [GlyphId],
+  tolerance: Tolerance<T>,
+) -> List<Needs> {
   var counts = [u32(0); lanes], hashes = [mixer; lanes]
   for other in others {
     codes = strip[other]
     for k in 0..lanes {
-      goal = goals.decode(codes[k], tolerance)
+      goal = goals.decode(codes[k], tolerance.units)
       need = if goal.allows(0) { 0 } else { goal.ideal }
       counts[k] += u32(need != 0)
       hashes[k] = (hashes[k] ^ (hashes[k] >> 32) ^ u64.wrap(need.int())) *% mixer
