@@ -8,8 +8,7 @@ import ./lines { Mistake }
 import ./listing { Sent, send }
 import ./naming { Name }
 import ./opentype { File, Pos, class_text, is_member, pair_text }
-import ./report { pair_name }
-import ./rules { Pair }
+import ./rules { Pair, pair_name }
 import ./wording { leader }
 
 // A table that's ready to be written. All that can refuse an export happens as this is made.

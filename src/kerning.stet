@@ -157,3 +157,10 @@ pub simd fn Table.class_pair_count<T: Lane>(self) -> Int {
 pub fn Table.exception_count<T: Lane>(self) -> Int { @exceptions.sum(row => row.size) }
 
 pub fn Table.entry_count<T: Lane>(self) -> Int { @class_pair_count() + @exception_count() }
+
+// The line that follows the warnings.
+pub fn Table.summary<T: Lane>(self) -> Text {
+  "glyphs: {@firsts.class_of.size}, "
+    + "classes: {@firsts.members.size} by {@seconds.members.size}, "
+    + "class pairs: {@class_pair_count()}, exceptions: {@exception_count()}"
+}

@@ -6,6 +6,7 @@ import parallel
 import system { Setting }
 import tasks
 import unix { Stderr }
+import ./escaping { printable }
 import ./features { Export }
 import ./font { Font, ids_below }
 import ./kerning { Table }
@@ -14,11 +15,12 @@ import ./lines { Mistake }
 import ./listing
 import ./loading
 import ./measure { Ruler }
+import ./measure_listing
 import ./proofing
-import ./report
 import ./rules { Rules }
 import ./sheet
 import ./spacing { Solution }
+import ./warnings
 
 // Fixes accent collisions in a font, and compresses the adjustments into classes.
 data Options { command: Command }
@@ -88,9 +90,9 @@ spec fn spares_messages(file: cli.File) -> Bool {
 
 // Whether all the warnings that were found have been given, and the summary too.
 spec fn has_reported<T: Lane>() -> Bool {
-  (any report.warnings<T>(_, _, _) returned found {
+  (any warnings.find<T>(_, _, _) returned found {
     every warning in found { say("warning: {warning}") called }
-  }) and any report.summary<T>(_) returned line { say(line) called }
+  }) and any Table<T>.summary(_) returned line { say(line) called }
 }
 
 spec fn is_all_written() -> Bool {
@@ -283,23 +285,23 @@ fn give_report<T: Lane>(ruler: Ruler<T>, wishes: Rules, packed: Table<T>) -> Boo
   claim has_reported<T>()
   claim if result { is_all_written() }
 
-  warnings = report.warnings(ruler, wishes, packed)
+  found = warnings.find(ruler, wishes, packed)
   var is_whole = true
-  for i, warning in warnings {
-    invariant every j in 0..i { say("warning: {warnings[j]}") called }
+  for i, warning in found {
+    invariant every j in 0..i { say("warning: {found[j]}") called }
     invariant if is_whole { is_all_written() }
 
     is_whole = say("warning: {warning}") and is_whole
   }
 
-  say(report.summary(packed)) and is_whole
+  say(packed.summary()) and is_whole
 }
 
 // Returns whether the line was written, which `io.print_error` wouldn't tell.
 fn say(line: Str) -> Bool {
-  claim result == (Stderr.write(report.printable(line).bytes) returned :done)
+  claim result == (Stderr.write(printable(line).bytes) returned :done)
 
-  Stderr.write(report.printable(line)) is :done
+  Stderr.write(printable(line)) is :done
 }
 
 // Saving gives a file a new identity. It has none if it can't be found.
@@ -338,9 +340,11 @@ fn measure_all(font_file: cli.File, rules_file: cli.File) {
 fn print_measures<T: Lane>(ruler: Ruler<T>) {
   ids = ids_below(ruler.face.glyphs.size)
   io.with_stdout(add => {
-    add(report.measures_heading)
+    add(measure_listing.heading)
     for batch in ids.chunks(lanes).list().chunks(4) {
-      for text in parallel.map(batch, firsts => report.measures_text(ruler, firsts)) { add(text) }
+      for text in parallel.map(batch, firsts => measure_listing.text_of(ruler, firsts)) {
+        add(text)
+      }
     }
   }) catch e {
     fail Failure { exit_code: cannot_write, message: "{e}" }

@@ -5,9 +5,9 @@ import ./font { GlyphId }
 import ./kerning { Table }
 import ./lanes { Lane, lanes }
 import ./measure { Gap, Ruler }
-import ./report
-import ./rules { Pair, Rules }
+import ./rules { Pair, Rules, pair_name }
 import ./spacing { Solution }
+import ./warnings
 
 // Glyphs in a row, which are drawn without and with the table. With it, those at the positions in
 // `too_close` are under the clearance with a neighbor, or with the glyph beyond one.
@@ -145,7 +145,7 @@ fn Job.word_card<T: Lane>(self, glyphs: [GlyphId]) -> Card {
     }
   }
 
-  for (i, _) in report.tight_spans(@ruler, @packed, glyphs) { too_close.extend([i, i + 2]) }
+  for (i, _) in warnings.tight_spans(@ruler, @packed, glyphs) { too_close.extend([i, i + 2]) }
 
   Card { glyphs, captions: [], too_close }
 }
@@ -154,7 +154,7 @@ fn Job.card<T: Lane>(self, pair: Pair) -> Card {
   adjustment = Int(@packed.adjustment(pair.0, pair.1))
   sign = if adjustment > 0 { "+" } else { "" }
   var card = @word_card([pair.0, pair.1])
-  card.captions.push("{report.pair_name(@ruler.face, pair)} {sign}{adjustment}")
+  card.captions.push("{pair_name(@ruler.face, pair)} {sign}{adjustment}")
   if @ruler.pair(pair.0, pair.1).gap is some(gap) {
     card.captions.push("gap {gap} → {adjustment + gap}")
   }

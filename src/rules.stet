@@ -6,6 +6,10 @@ import ./naming { Name, max_name_size }
 
 pub type Pair = (GlyphId, GlyphId)
 
+pub fn pair_name(face: Font, pair: Pair) -> Text {
+  "{face.glyphs[pair.0].name} {face.glyphs[pair.1].name}"
+}
+
 pub data Rules {
   clearance: Length,             // the least gap that a pair may have
   depth: Length,                 // how far beyond a pair's gap its white space counts

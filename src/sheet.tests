@@ -3,9 +3,9 @@ import ./helpers {
   table_text,
 }
 import ./measure { Ruler }
-import ./report
 import ./rules { Rules }
 import ./spacing
+import ./warnings
 
 fn drawn(font_file: Str, cards: List<Card>) -> Text {
   face = font.parse(font_file)
@@ -102,7 +102,7 @@ test "samples only add a warning for each two glyphs that are drawn too close ac
   packed = solved<i16>(face, wishes)
   expect table_text(face, packed) == table_text(face, solved<i16>(face, without))
 
-  var expected = report.warnings(ruler, without, packed)
+  var expected = warnings.find(ruler, without, packed)
   for rows in cards_of(ruler, wishes)[..4] {
     names = rows[1].map(one => face.glyphs[one.glyph].name)
     for j in 2..names.size {
@@ -114,5 +114,5 @@ test "samples only add a warning for each two glyphs that are drawn too close ac
     }
   }
 
-  expect report.warnings(ruler, wishes, packed) == expected
+  expect warnings.find(ruler, wishes, packed) == expected
 }
