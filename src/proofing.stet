@@ -7,7 +7,7 @@ import ./lanes { Lane, lanes }
 import ./measure { Gap, Ruler }
 import ./rules { Pair, Rules, pair_name }
 import ./spacing { Solution }
-import ./warnings
+import ./tightness
 
 // Glyphs in a row, which are drawn without and with the table. With it, those at the positions in
 // `too_close` are under the clearance with a neighbor, or with the glyph beyond one.
@@ -137,17 +137,7 @@ inline fn classify(adjustment: Int, inherited: Int, least: Int) -> (Change, Int)
 }
 
 fn Job.word_card<T: Lane>(self, glyphs: [GlyphId]) -> Card {
-  var too_close = Set<Size>()
-  for i in 1..glyphs.size {
-    (first, second) = (glyphs[i - 1], glyphs[i])
-    if @packed.adjustment(first, second) < @least(@ruler.pair(first, second).gap) {
-      too_close.extend([i - 1, i])
-    }
-  }
-
-  for (i, _) in warnings.tight_spans(@ruler, @packed, glyphs) { too_close.extend([i, i + 2]) }
-
-  Card { glyphs, captions: [], too_close }
+  Card { glyphs, captions: [], too_close: tightness.too_close(@ruler, @packed, glyphs) }
 }
 
 fn Job.card<T: Lane>(self, pair: Pair) -> Card {

@@ -4,6 +4,7 @@ import ./kerning { Table }
 import ./lanes { Lane }
 import ./measure { Ruler }
 import ./rules { Rules, pair_name }
+import ./tightness
 
 // They're given in this order.
 pub fn find<T: Lane>(ruler: Ruler<T>, wishes: Rules, packed: Table<T>) -> List<Text> {
@@ -55,28 +56,9 @@ fn moved_tabular_pairs<T: Lane>(face: Font, wishes: Rules, packed: Table<T>) -> 
 }
 
 fn tight_across_a_glyph<T: Lane>(ruler: Ruler<T>, packed: Table<T>, word: [GlyphId]) -> List<Text> {
-  tight_spans(ruler, packed, word).map(((i, gap)) => {
+  tightness.squeezes(ruler, packed, word, between: 1).map(squeeze => {
     names = word.map(id => ruler.face.glyphs[id].name[..])
-    "in the sample {names.join("")}, {names[i]} and {names[i + 2]} have a gap of {gap}, "
-      + "under the clearance"
+    "in the sample {names.join("")}, {names[squeeze.left]} and {names[squeeze.right]} "
+      + "have a gap of {squeeze.gap}, under the clearance"
   })
-}
-
-// The position of each glyph in the word that's under the clearance with the next but one, and
-// their gap.
-pub fn tight_spans<T: Lane>(
-  ruler: Ruler<T>,
-  packed: Table<T>,
-  word: [GlyphId],
-) -> List<(Size, Int)> {
-  var found = List<(Size, Int)>()
-  for i in 0..word.size - 2 {
-    (first, middle, last) = (word[i], word[i + 1], word[i + 2])
-    own_gap = ruler.pair(first, last).gap else continue
-    adjustments: Int = packed.adjustment(first, middle) + packed.adjustment(middle, last)
-    gap = ruler.face.glyphs[middle].width + adjustments + own_gap
-    if gap < ruler.clearance { found.push((i, gap)) }
-  }
-
-  found
 }
