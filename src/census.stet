@@ -11,7 +11,35 @@ pub table Change   | title: Str {
   tightened        | "Other pairs that were tightened"
 }
 
-const kinds = 4
+// Returns what the table does to a pair that isn't locked, and by how much, which is more than 0.
+// `inherited` is its base pair's adjustment, which is its own if it has no accent.
+pub inline fn classify(adjustment: Int, inherited: Int, least: Int) -> (Change, Int)? {
+  if inherited < least { return (:accent_collision, adjustment - inherited) }
+  if least > 0 { return (:collision, adjustment) }
+  if adjustment == 0 { return none }
+  (if adjustment > 0 { Change.opened } else { Change.tightened }, adjustment.abs())
+}
+
+// The same for vector code, which asks about one kind of change at a time. It's for a pair that has
+// its base pair's adjustment if that's clear, and is otherwise opened.
+inline fn amount_of<T: Lane>(change: Change, adjustment: T, inherited: T, least: T) -> T {
+  claim if (if inherited >= least { adjustment == inherited } else { adjustment >= least }) {
+    match classify(adjustment.int(), inherited.int(), least.int()) {
+      some((kind, amount)) if kind == change => result.int() == amount and amount > 0
+      else => result <= 0
+    }
+  }
+
+  is_kept = inherited >= least
+  match change {
+    :accent_collision => adjustment - inherited
+    :collision => if is_kept & (least > 0) { inherited } else { 0 }
+    :opened => if least <= 0 { inherited } else { 0 }
+    :tightened => if is_kept { T.of(0) - inherited } else { 0 }
+  }
+}
+
+const kinds = Change.all.size
 
 // Both are by `Int(change)`. They leave out the locks and the references.
 pub data Census {
@@ -33,18 +61,15 @@ pub inline fn Tally.new<T: Lane>() -> Tally<T> {
 
 // Takes each pair's base pair's adjustment, and the least that the clearance allows it.
 pub inline fn Tally.add<T: Lane>(edit self, inherited: Row<T>, least: Row<T>) {
-  var amounts = [filled<T>(0); kinds]
-  for k in 0..lanes {
-    (units, is_kept) = (inherited[k], inherited[k] >= least[k])
-    amounts[0][k] = max(least[k], units) - units
-    amounts[1][k] = if is_kept & (least[k] > 0) { units } else { 0 }
-    amounts[2][k] = if least[k] <= 0 { units } else { 0 }
-    amounts[3][k] = if is_kept { T.of(0) - units } else { 0 }
-  }
+  for change in Change.all {
+    var amounts = filled<T>(0)
+    for k in 0..lanes {
+      amounts[k] = amount_of(change, max(inherited[k], least[k]), inherited[k], least[k])
+    }
 
-  for kind in 0..kinds {
-    @counts[kind] += masks.bitmask_x32(k => amounts[kind][k] > 0).count_ones()
-    for k in 0..lanes { @largest[kind][k] = max(@largest[kind][k], amounts[kind][k]) }
+    edit largest = @largest[Int(change)]
+    for k in 0..lanes { largest[k] = max(largest[k], amounts[k]) }
+    @counts[Int(change)] += masks.bitmask_x32(k => amounts[k] > 0).count_ones()
   }
 }
 
@@ -53,7 +78,8 @@ pub fn Tally.finish<T: Lane>(self, glyph_count: Size, tolerance: Int) -> Census 
   ceilings = List.filled_by(glyph_count, lane => {
     var sizes = [0; kinds]
     for kind in 0..kinds { sizes[kind] = @largest[kind][lane].int() }
-    if sizes[0] > 0 { sizes[0] += tolerance }
+    edit opening = sizes[Int(Change.accent_collision)]
+    if opening > 0 { opening += tolerance }
     sizes
   })
 

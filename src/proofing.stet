@@ -1,6 +1,6 @@
 // Chooses what the proof sheet shows. A font has far too many pairs to look at them all.
 import parallel
-import ./census { Census, Change }
+import ./census { Census, Change, classify }
 import ./font { GlyphId }
 import ./kerning { Table }
 import ./lanes { Lane, lanes }
@@ -125,15 +125,6 @@ fn Job.examples<T: Lane>(self, change: Change, members: [GlyphId]) -> List<Examp
 // The least adjustment that keeps the clearance.
 fn Job.least<T: Lane>(self, gap: Gap?) -> Int {
   if gap is some(units) { @wishes.clearance - units } else { Int.min_value() }
-}
-
-// Returns what the table does to a pair that isn't locked, and by how much, which is more than 0.
-// `inherited` is its base pair's adjustment, which is its own if it has no accent.
-inline fn classify(adjustment: Int, inherited: Int, least: Int) -> (Change, Int)? {
-  if inherited < least { return (:accent_collision, adjustment - inherited) }
-  if least > 0 { return (:collision, adjustment) }
-  if adjustment == 0 { return none }
-  (if adjustment > 0 { Change.opened } else { Change.tightened }, adjustment.abs())
 }
 
 fn Job.word_card<T: Lane>(self, glyphs: [GlyphId]) -> Card {
