@@ -47,7 +47,7 @@ fn Deriver.goals_among<T: Lane>(self, ids: [GlyphId], band: Band) -> Goals<T> {
   claim result.codes.width == ids.size
   claim every i in 0..ids.size {
     every j in 0..ids.size {
-      result.range(i, j) == shape_goal(@inputs(), band, ids[i], ids[j])
+      result.range(i, j) == shape_goal_with_pins(@inputs(), band, ids[i], ids[j])
     }
   }
 
@@ -65,7 +65,7 @@ fn Deriver.inherit<T: Lane>(self, base_table: Table<T>, places: [Size]) -> (Goal
   claim every first in 0..places.size {
     every second in 0..places.size {
       inherited = base_table.value(places[first], places[second])
-      result.0.range(first, second) == base_goal(@inputs(), inherited, first, second)
+      result.0.range(first, second) == base_goal_with_pins(@inputs(), inherited, first, second)
     }
   }
 
@@ -80,7 +80,7 @@ fn Deriver.inherit<T: Lane>(self, base_table: Table<T>, places: [Size]) -> (Goal
       inherited = base_table.value(places[first], places[second])
       all[first / lanes].0.size == places.size + 1
         and @range(all[first / lanes].0[second][first % lanes])
-          == base_goal(@inputs(), inherited, first, second)
+          == base_goal_with_pins(@inputs(), inherited, first, second)
     }
   }
 
@@ -119,7 +119,7 @@ simd fn Deriver.by_shape<T: Lane>(
   claim result.size == seconds.size + 1, firsts.size <= lanes
   claim every i, second in seconds {
     every k, first in firsts {
-      @range(result[i][k]) == shape_goal(inputs, band, first, second)
+      @range(result[i][k]) == shape_goal_with_pins(inputs, band, first, second)
     }
   }
 
@@ -129,7 +129,7 @@ simd fn Deriver.by_shape<T: Lane>(
   for i, second in seconds {
     invariant every j in 0..i {
       every k, first in firsts {
-        @range(strip[j][k]) == rounded_goal(inputs, band, first, seconds[j])
+        @range(strip[j][k]) == shape_goal_before_pins(inputs, band, first, seconds[j])
       }
     }
 
@@ -150,7 +150,7 @@ inline fn Deriver.shape_codes<T: Lane>(
   proved require @ruler.has_block(block)
   proved require every k, first in block.firsts { is_tabular[k] == @wishes.tabular.has(first) }
   claim every k, first in block.firsts {
-    @range(result[k]) == rounded_goal(@inputs(), band, first, second)
+    @range(result[k]) == shape_goal_before_pins(@inputs(), band, first, second)
   }
 
   (clearance, tolerance) = (T.of(@wishes.clearance), T.of(@wishes.tolerance))
@@ -160,7 +160,7 @@ inline fn Deriver.shape_codes<T: Lane>(
 
   // With `limit 0`, only the clearance moves a pair, so one that's clear at 0 can't be rounded.
   codes = if @wishes.limit == 0 {
-    codes_inheriting(filled<T>(0), least)
+    codes_keeping(filled<T>(0), least)
   } else {
     codes_about(evening, least, tolerance)
   }
@@ -235,18 +235,18 @@ inline fn codes_about<T: Lane>(evening: Row<T>, least: Row<T>, tolerance: T) -> 
   codes
 }
 
-inline fn codes_inheriting<T: Lane>(inherited: Row<T>, least: Row<T>) -> Row<T> {
+inline fn codes_keeping<T: Lane>(kept: Row<T>, least: Row<T>) -> Row<T> {
   claim every k in 0..lanes {
     every tolerance: font.Length {
-      if max(inherited[k], least[k]).int() < far<T>() {
+      if max(kept[k], least[k]).int() < far<T>() {
         range_of(result[k], tolerance)
-          == goals.following(inherited[k].int(), least[k].int(), tolerance)
+          == goals.kept_if_clear(kept[k].int(), least[k].int(), tolerance)
       }
     }
   }
 
   var codes = filled<T>(0)
-  for k in 0..lanes { codes[k] = goals.inheriting(inherited[k], least[k]) }
+  for k in 0..lanes { codes[k] = goals.keeping(kept[k], least[k]) }
   codes
 }
 
@@ -263,7 +263,7 @@ simd fn Deriver.by_base<T: Lane>(
   claim every second, place in places {
     every k, first in firsts {
       @range(result.0[second][k])
-        == base_goal(inputs, base_table.value(places[first], place), first, second)
+        == base_goal_with_pins(inputs, base_table.value(places[first], place), first, second)
     }
   }
 
@@ -275,13 +275,17 @@ simd fn Deriver.by_base<T: Lane>(
   for second, place in places {
     invariant every earlier in 0..second {
       every k, first in firsts {
-        @range(strip[earlier][k])
-          == followed_goal(inputs, base_table.value(places[first], places[earlier]), first, earlier)
+        @range(strip[earlier][k]) == base_goal_before_pins(
+          inputs,
+          base_table.value(places[first], places[earlier]),
+          first,
+          earlier,
+        )
       }
     }
 
     var wish = inherited[place], least = least_allowed(clearance, @ruler.gaps(block, second))
-    var codes = codes_inheriting(wish, least)
+    var codes = codes_keeping(wish, least)
     if @wishes.tabular.has(second) {
       least = tabular_least(is_tabular, wish, least)
       codes = with_tabular(codes, is_tabular, wish, least)
@@ -289,7 +293,7 @@ simd fn Deriver.by_base<T: Lane>(
 
     prove every k, first in firsts {
       @range(codes[k])
-        == followed_goal(inputs, base_table.value(places[first], place), first, second)
+        == base_goal_before_pins(inputs, base_table.value(places[first], place), first, second)
     } by {
       prove wish[k].int() == base_table.value(places[first], place)
       prove is_small<T>(inputs, wish[k].int())

@@ -131,20 +131,21 @@ pub inline fn about<T: Lane>(wish: T, least: T, tolerance: T) -> T {
   if wish >= least { rounded } else { opened(max(wish, least)) }
 }
 
-// The goal of a pair that takes its base pair's adjustment, unless the clearance asks for more.
-pub spec fn following(inherited: Int, least: Int, tolerance: Int) -> Range {
-  if inherited >= least { return only(inherited) }
+// The goal of a pair that has exactly `wish`, unless the clearance asks for more. That's its base
+// pair's adjustment if it has an accent, and otherwise the 0 of `limit 0`.
+pub spec fn kept_if_clear(wish: Int, least: Int, tolerance: Int) -> Range {
+  if wish >= least { return only(wish) }
   Range { low: least, ideal: least, high: least + tolerance }
 }
 
-pub inline fn inheriting<T: Lane>(inherited: T, least: T) -> T {
+pub inline fn keeping<T: Lane>(wish: T, least: T) -> T {
   claim every tolerance: Length {
-    if max(inherited, least).int() < far<T>() {
-      range_of(result, tolerance) == following(inherited.int(), least.int(), tolerance)
+    if max(wish, least).int() < far<T>() {
+      range_of(result, tolerance) == kept_if_clear(wish.int(), least.int(), tolerance)
     }
   }
 
-  exactly(max(inherited, least)) + if inherited >= least { 0 } else { T.of(1) }
+  exactly(max(wish, least)) + if wish >= least { 0 } else { T.of(1) }
 }
 
 // The adjustment of a pair that the rules name. A lock comes first, and a reference is only opened.

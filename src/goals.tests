@@ -63,8 +63,8 @@ test "the clearance cuts into the tolerance, and overrides a wish" {
   expect decode(about<i16>(-20, -13_000, 5), 5) == goal(-25, -20, -15)
   expect decode(about<i16>(-20, -22, 5), 5) == goal(-22, -20, -15)
   expect decode(about<i16>(-20, 100, 5), 5) == goal(100, 100, 105)
-  expect decode(inheriting<i16>(-20, -20), 5) == goal(-20, -20, -20)
-  expect decode(inheriting<i16>(-20, -19), 5) == goal(-19, -19, -14)
+  expect decode(keeping<i16>(-20, -20), 5) == goal(-20, -20, -20)
+  expect decode(keeping<i16>(-20, -19), 5) == goal(-19, -19, -14)
 }
 
 test "a reference stays as it is if that's clear, and a lock always stays" {
@@ -76,7 +76,7 @@ test "a reference stays as it is if that's clear, and a lock always stays" {
 
 fn expect_plain_goals<T: Lane>(given: Rules, wish: Int, inherited: Int, gap: Int) {
   (least, tolerance) = (T.of(given.clearance - gap), T.of(given.tolerance))
-  codes = [about(T.of(wish), least, tolerance), inheriting(T.of(inherited), least)]
+  codes = [about(T.of(wish), least, tolerance), keeping(T.of(inherited), least)]
   for i, wanted in [plain.Wish.about(i32(wish)), :exactly(i32(inherited))] {
     actual = decode(codes[i], tolerance)
     expected = plain.choose((1, 1), i32(gap), wanted, given)

@@ -80,7 +80,7 @@ pub fn exceptions_of<T: Lane>(packed: Table<T>) -> List<(Int, Int, Int)> {
 pub fn any_code<T: Lane>(middle: Int, spread: Int, tolerance: Int) -> T {
   (wish, least) = (middle + between(-spread, spread), middle + between(-4 * spread, spread))
   if Sim.below(4) == 0 {
-    goals.inheriting(T.of(wish), T.of(least))
+    goals.keeping(T.of(wish), T.of(least))
   } else {
     goals.about(T.of(wish), T.of(least), T.of(tolerance))
   }

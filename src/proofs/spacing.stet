@@ -38,8 +38,9 @@ spec fn is_pinned<T: Lane>(code: T, before: T, pin: Int?, tolerance: Int) -> Boo
   }
 }
 
-// The goals of the first round, before the pins and with them.
-spec fn rounded_goal(inputs: Inputs, band: Band, first: Int, second: Int) -> Range {
+// In the first round, a pair's goal comes from its own shape. The pins are the locks and
+// references.
+spec fn shape_goal_before_pins(inputs: Inputs, band: Band, first: Int, second: Int) -> Range {
   if inputs.is_tabular(first, second) { return goals.only(inputs.opened(first, second, 0)) }
   if inputs.wishes.limit == 0 and inputs.is_clear(first, second, 0) { return goals.only(0) }
   ideal = inputs.opened(first, second, inputs.evening(band, first, second))
@@ -47,27 +48,27 @@ spec fn rounded_goal(inputs: Inputs, band: Band, first: Int, second: Int) -> Ran
   Range { low, ideal, high: ideal + inputs.wishes.tolerance }
 }
 
-spec fn shape_goal(inputs: Inputs, band: Band, first: Int, second: Int) -> Range {
-  unless_pinned(inputs.pin(first, second), rounded_goal(inputs, band, first, second))
+spec fn shape_goal_with_pins(inputs: Inputs, band: Band, first: Int, second: Int) -> Range {
+  unless_pinned(inputs.pin(first, second), shape_goal_before_pins(inputs, band, first, second))
 }
 
-// Those of the second round.
-spec fn followed_goal(inputs: Inputs, inherited: Int, first: Int, second: Int) -> Range {
+// In the second round, it comes from its base pair's adjustment.
+spec fn base_goal_before_pins(inputs: Inputs, inherited: Int, first: Int, second: Int) -> Range {
   if inputs.is_tabular(first, second) and not inputs.is_clear(first, second, inherited) {
     return goals.only(inputs.opened(first, second, 0))
   }
 
-  goals.following(inherited, inputs.opened(first, second, inherited), inputs.wishes.tolerance)
+  goals.kept_if_clear(inherited, inputs.opened(first, second, inherited), inputs.wishes.tolerance)
 }
 
-spec fn base_goal(inputs: Inputs, inherited: Int, first: Int, second: Int) -> Range {
-  unless_pinned(inputs.pin(first, second), followed_goal(inputs, inherited, first, second))
+spec fn base_goal_with_pins(inputs: Inputs, inherited: Int, first: Int, second: Int) -> Range {
+  unless_pinned(inputs.pin(first, second), base_goal_before_pins(inputs, inherited, first, second))
 }
 
 spec fn is_by_shape<T: Lane>(inputs: Inputs, band: Band, packed: Table<T>, ids: [GlyphId]) -> Bool {
   packed.covers(ids.size) and every i in 0..ids.size {
     every j in 0..ids.size {
-      shape_goal(inputs, band, ids[i], ids[j]).has(packed.value(i, j))
+      shape_goal_with_pins(inputs, band, ids[i], ids[j]).has(packed.value(i, j))
     }
   }
 }
@@ -114,7 +115,7 @@ proof fn base_table_is_small<T: Lane>(
   prove every i in 0..ids.size {
     every j in 0..ids.size { is_small<T>(inputs, packed.value(i, j)) }
   } by {
-    prove shape_goal(inputs, band, ids[i], ids[j]).has(packed.value(i, j))
+    prove shape_goal_with_pins(inputs, band, ids[i], ids[j]).has(packed.value(i, j))
     pin_is_small<T>(ruler, wishes, ids[i], ids[j])
 
     // Ink can only overlap so far, which bounds what the clearance asks for.
@@ -133,8 +134,9 @@ spec fn is_settled<T: Lane>(
 ) -> Bool {
   (value, inherited) =
     (packed.value(first, second), packed.value(inputs.base(first), inputs.base(second)))
-  base_goal(inputs, inherited, first, second).has(value)
-    and (inputs.is_accented(first, second) or shape_goal(inputs, band, first, second).has(value))
+  base_goal_with_pins(inputs, inherited, first, second).has(value)
+    and (inputs.is_accented(first, second)
+      or shape_goal_with_pins(inputs, band, first, second).has(value))
 }
 
 spec fn are_all_settled<T: Lane>(inputs: Inputs, band: Band, packed: Table<T>) -> Bool {
@@ -158,7 +160,8 @@ proof fn both_rounds<T: Lane>(
   require packed.covers(places.size)
   require every i in 0..places.size {
     every j in 0..places.size {
-      base_goal(inputs, base_table.value(places[i], places[j]), i, j).has(packed.value(i, j))
+      base_goal_with_pins(inputs, base_table.value(places[i], places[j]), i, j)
+        .has(packed.value(i, j))
     }
   }
 
@@ -169,7 +172,7 @@ proof fn both_rounds<T: Lane>(
   } by {
     (a, b) = (inputs.base(first), inputs.base(second))
     inherited = base_table.value(places[first], places[second])
-    prove shape_goal(inputs, band, a, b).has(inherited)
+    prove shape_goal_with_pins(inputs, band, a, b).has(inherited)
 
     // So what an accent took from the first round is what its base pair has in the end.
     prove packed.value(a, b) == inherited
