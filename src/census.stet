@@ -1,6 +1,8 @@
 // Counts the pairs with each kind of change while their gaps are at hand, so that the proof sheet
 // only has to look again at the few glyphs with the largest changes.
 import masks
+import ./font { GlyphId }
+import ./goals { Tolerance }
 import ./lanes { Lane, Row, filled, lanes }
 
 // The kinds of change that a typesetter should look at, in the order that they're shown.
@@ -53,19 +55,37 @@ pub fn Census.append(edit self, take later: Census) {
 }
 
 // A census of the first glyphs in one block.
-pub type Tally<T: Lane> { counts: [Int; kinds], largest: [Row<T>; kinds] }
-
-pub inline fn Tally.new<T: Lane>() -> Tally<T> {
-  Tally { counts: [0; kinds], largest: [filled<T>(0); kinds] }
+pub type Tally<T: Lane> {
+  left_out: List<u32>,  // for each second glyph, a bit for each lane whose pair isn't counted
+  tolerance: Tolerance<T>,
+  counts: [Int; kinds],
+  largest: [Row<T>; kinds],
 }
 
-// Takes each pair's base pair's adjustment, and the least that the clearance allows it.
-pub inline fn Tally.add<T: Lane>(edit self, inherited: Row<T>, least: Row<T>) {
+pub inline fn Tally.new<T: Lane>(take left_out: List<u32>, tolerance: Tolerance<T>) -> Tally<T> {
+  Tally { left_out, tolerance, counts: [0; kinds], largest: [filled<T>(0); kinds] }
+}
+
+// Counts the pairs with one second glyph. It takes each pair's goal, its base pair's adjustment,
+// and the least that the clearance allows it.
+pub inline fn Tally.add<T: Lane>(
+  edit self,
+  second: GlyphId,
+  codes: Row<T>,
+  inherited: Row<T>,
+  least: Row<T>,
+) {
+  var ideals = filled<T>(0)
+  for k in 0..lanes { ideals[k] = goals.decode(codes[k], @tolerance.units).ideal }
+
+  left_out = @left_out[second]
   for change in Change.all {
     var amounts = filled<T>(0)
     for k in 0..lanes {
-      amounts[k] = amount_of(change, max(inherited[k], least[k]), inherited[k], least[k])
+      amounts[k] = amount_of(change, ideals[k], inherited[k], least[k])
     }
+
+    if left_out != 0 { amounts = without(amounts, left_out) }
 
     edit largest = @largest[Int(change)]
     for k in 0..lanes { largest[k] = max(largest[k], amounts[k]) }
@@ -73,13 +93,24 @@ pub inline fn Tally.add<T: Lane>(edit self, inherited: Row<T>, least: Row<T>) {
   }
 }
 
-// Grouping may open a colliding accent by up to `tolerance` more.
-pub fn Tally.finish<T: Lane>(self, glyph_count: Size, tolerance: Int) -> Census {
+// Sets each lane that has a bit in the mask to 0.
+inline fn without<T: Lane>(row: Row<T>, mask: u32) -> Row<T> {
+  var rest = filled<T>(0)
+  for k in 0..lanes {
+    rest[k] = if (mask >> k) & 1 == 0 { row[k] } else { 0 }
+  }
+
+  rest
+}
+
+pub fn Tally.finish<T: Lane>(self, glyph_count: Size) -> Census {
   ceilings = List.filled_by(glyph_count, lane => {
     var sizes = [0; kinds]
     for kind in 0..kinds { sizes[kind] = @largest[kind][lane].int() }
+
+    // Grouping may open a colliding accent by up to the tolerance more.
     edit opening = sizes[Int(Change.accent_collision)]
-    if opening > 0 { opening += tolerance }
+    if opening > 0 { opening += @tolerance.units.int() }
     sizes
   })
 

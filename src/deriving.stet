@@ -155,18 +155,16 @@ inline fn Deriver.shape_codes<T: Lane>(
 
   (clearance, tolerance) = (T.of(@wishes.clearance), T.of(@wishes.tolerance))
   pairs = @ruler.measure(block, second)
-  evening = band.evening(pairs, @wishes.limit)
-  least = least_allowed(clearance, pairs.gaps)
+  (unmoved, least) = (filled<T>(0), least_allowed(clearance, pairs.gaps))
 
   // With `limit 0`, only the clearance moves a pair, so one that's clear at 0 can't be rounded.
-  codes = if @wishes.limit == 0 {
-    codes_keeping(filled<T>(0), least)
+  usual = if @wishes.limit == 0 {
+    codes_keeping(unmoved, least)
   } else {
-    codes_about(evening, least, tolerance)
+    codes_about(band.evening(pairs, @wishes.limit), least, tolerance)
   }
 
-  if not @wishes.tabular.has(second) { return codes }
-  with_tabular(codes, is_tabular, filled<T>(0), least)
+  @unless_tabular(usual, is_tabular, second, unmoved, least)
 }
 
 // Whether each of these first glyphs is on a `tabular` line.
@@ -178,45 +176,30 @@ fn Deriver.tabular_lanes<T: Lane>(self, firsts: [GlyphId]) -> Row<Bool> {
   is_tabular
 }
 
-// Gives each tabular pair a single value, which grouping can't round.
-inline fn with_tabular<T: Lane>(
-  codes: Row<T>,
+// Both rounds give the tabular pairs their goals here, and any other pair keeps its `usual` one.
+// `kept` is what a tabular pair has if that's clear.
+inline fn Deriver.unless_tabular<T: Lane>(
+  self,
+  usual: Row<T>,
   is_tabular: Row<Bool>,
+  second: GlyphId,
   kept: Row<T>,
   least: Row<T>,
 ) -> Row<T> {
   claim every k in 0..lanes {
-    every tolerance: font.Length {
-      units = max(kept[k], least[k]).int()
-      is_pinned(result[k], codes[k], if is_tabular[k] { units } else { none }, tolerance)
-    }
+    units = if kept[k] >= least[k] { kept[k].int() } else { max(least[k].int(), 0) }
+    pin = if is_tabular[k] and @wishes.tabular.has(second) { units } else { none }
+    is_pinned(result[k], usual[k], pin, @wishes.tolerance)
   }
 
-  var all = codes
+  if not @wishes.tabular.has(second) { return usual }
+
+  var codes = usual
   for k in 0..lanes {
-    all[k] = if is_tabular[k] { goals.exactly(max(kept[k], least[k])) } else { codes[k] }
+    codes[k] = if is_tabular[k] { goals.tabular(kept[k], least[k]) } else { usual[k] }
   }
 
-  all
-}
-
-// A tabular pair that can't follow its base pair is left at 0, so it's never given less than that.
-inline fn tabular_least<T: Lane>(
-  is_tabular: Row<Bool>,
-  inherited: Row<T>,
-  least: Row<T>,
-) -> Row<T> {
-  claim every k in 0..lanes {
-    is_raised = is_tabular[k] and inherited[k] < least[k]
-    result[k].int() == if is_raised { max(least[k].int(), 0) } else { least[k].int() }
-  }
-
-  var raised = least
-  for k in 0..lanes {
-    raised[k] = if is_tabular[k] & (inherited[k] < least[k]) { max(least[k], 0) } else { least[k] }
-  }
-
-  raised
+  codes
 }
 
 inline fn least_allowed<T: Lane>(clearance: T, gaps: Row<T>) -> Row<T> {
@@ -250,7 +233,8 @@ inline fn codes_keeping<T: Lane>(kept: Row<T>, least: Row<T>) -> Row<T> {
   codes
 }
 
-// The goals of pairs that each follow their base pair.
+// The goals of pairs that each follow their base pair. They're passed to a tally as they're made,
+// since the proof sheet would otherwise have to measure every pair again.
 simd fn Deriver.by_base<T: Lane>(
   self,
   firsts: [GlyphId],
@@ -270,8 +254,9 @@ simd fn Deriver.by_base<T: Lane>(
   clearance = T.of(@wishes.clearance)
   block = @ruler.block(firsts)
   inherited = base_table.strip(firsts.map(first => places[first]))
-  (pinned_lanes, is_tabular) = (@pinned_lanes(firsts), @tabular_lanes(firsts))
-  var strip = new_strip<T>(places.size), tally = Tally<T>()
+  is_tabular = @tabular_lanes(firsts)
+  var strip = new_strip<T>(places.size)
+  var tally = Tally(@pinned_lanes(firsts), Tolerance<T>(@wishes.tolerance))
   for second, place in places {
     invariant every earlier in 0..second {
       every k, first in firsts {
@@ -284,31 +269,22 @@ simd fn Deriver.by_base<T: Lane>(
       }
     }
 
-    var wish = inherited[place], least = least_allowed(clearance, @ruler.gaps(block, second))
-    var codes = codes_keeping(wish, least)
-    if @wishes.tabular.has(second) {
-      least = tabular_least(is_tabular, wish, least)
-      codes = with_tabular(codes, is_tabular, wish, least)
-    }
-
+    (kept, least) = (inherited[place], least_allowed(clearance, @ruler.gaps(block, second)))
+    codes = @unless_tabular(codes_keeping(kept, least), is_tabular, second, kept, least)
     prove every k, first in firsts {
       @range(codes[k])
         == base_goal_before_pins(inputs, base_table.value(places[first], place), first, second)
     } by {
-      prove wish[k].int() == base_table.value(places[first], place)
-      prove is_small<T>(inputs, wish[k].int())
+      prove kept[k].int() == base_table.value(places[first], place)
+      prove is_small<T>(inputs, kept[k].int())
     }
 
     strip[second] = codes
-    if pinned_lanes[second] != 0 {
-      (wish, least) = (without(wish, pinned_lanes[second]), without(least, pinned_lanes[second]))
-    }
-
-    tally.add(wish, least)
+    tally.add(second, codes, kept, least)
   }
 
   @pin(edit strip, firsts, ids_below(places.size))
-  (strip, tally.finish(firsts.size, @wishes.tolerance))
+  (strip, tally.finish(firsts.size))
 }
 
 // For each second glyph, a bit for each of these first glyphs whose pair with it is pinned.
@@ -393,14 +369,4 @@ fn position(ids: [GlyphId], id: GlyphId) -> Int? {
 
   i = ids.partition_point(other => other < id)
   if ids.get(i) == id { i } else { none }
-}
-
-// Sets each lane that has a bit in the mask to 0.
-inline fn without<T: Lane>(row: Row<T>, mask: u32) -> Row<T> {
-  var rest = filled<T>(0)
-  for k in 0..lanes {
-    rest[k] = if (mask >> k) & 1 == 0 { row[k] } else { 0 }
-  }
-
-  rest
 }

@@ -148,6 +148,12 @@ pub inline fn keeping<T: Lane>(wish: T, least: T) -> T {
   exactly(max(wish, least)) + if wish >= least { 0 } else { T.of(1) }
 }
 
+// A tabular pair has a single value, which grouping can't round. That's `wish` if it's clear, and
+// otherwise the nearest to 0 that is.
+pub inline fn tabular<T: Lane>(wish: T, least: T) -> T {
+  exactly(if wish >= least { wish } else { max(least, 0) })
+}
+
 // The adjustment of a pair that the rules name. A lock comes first, and a reference is only opened.
 //
 // A reference's goal is a single value even if it's opened, so that its accents can rely on it.
