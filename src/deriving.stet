@@ -1,11 +1,43 @@
-// Works out every pair's goal, 32 first glyphs at a time, for each of `solve`'s two rounds.
+// Works out every pair's goal, 32 first glyphs at a time, for each of the two rounds.
 part of spacing
 
 // For each first glyph, the second glyphs of its locks and references, and their adjustments.
 type Pins = List<List<Exception>>
 
-type Deriver<T: Lane> { ruler: read Ruler<T>, wishes: read Rules, pins: Pins }
+type Deriver<T: Lane> {
+  ruler: read Ruler<T>,
+  wishes: read Rules,
+  band: Band,
+  pins: Pins,
+  unaccented: List<GlyphId>,  // the glyphs that are their own bases
+  places: List<Size>,         // where each glyph's base is among those
+}
   claim is_ready(@ruler, @wishes), are_pins(Inputs { face: @ruler.face, wishes: @wishes }, @pins)
+  claim are_places(@ruler.face, @unaccented, @places)
+
+fn Deriver.new<T: Lane>(ruler: Ruler<T>, wishes: Rules, band: Band) -> Deriver<T> {
+  proved require is_ready(ruler, wishes)
+
+  (unaccented, places) = find_unaccented(ruler.face)
+  Deriver { ruler, wishes, band, pins: find_pins(ruler, wishes), unaccented, places }
+}
+
+fn find_unaccented(face: Font) -> (List<GlyphId>, List<Size>) {
+  claim are_places(face, result.0, result.1)
+
+  var unaccented = List<GlyphId>(), own_places = List<Size>()
+  for id, base in face.bases {
+    invariant own_places.size == id, rise(unaccented)
+    invariant every earlier in 0..id {
+      if face.bases[earlier] == earlier { unaccented.get(own_places[earlier]) == earlier }
+    }
+
+    own_places.push(unaccented.size)
+    if base == id { unaccented.push(id) }
+  }
+
+  (unaccented, face.bases.map(base => own_places[base]))
+}
 
 fn find_pins<T: Lane>(ruler: Ruler<T>, wishes: Rules) -> Pins {
   spec inputs = Inputs { face: ruler.face, wishes }
@@ -31,44 +63,33 @@ fn find_pins<T: Lane>(ruler: Ruler<T>, wishes: Rules) -> Pins {
   pins
 }
 
-// Spaces each of these glyphs by its own shape, and finds the twins among them. Both are indexed by
-// position in `ids`.
-fn Deriver.solve_among<T: Lane>(self, ids: [GlyphId], band: Band) -> (Table<T>, Twins) {
-  proved require rise(ids), every id in ids { id < @ruler.face.glyphs.size }
-  claim is_by_shape(@inputs(), band, result.0, ids)
-
-  wanted = @goals_among(ids, band)
-  each_alone = ids_below(ids.size)
-  (grouping.compress(wanted, each_alone, Classes.of(each_alone)), twins.find(wanted))
-}
-
-fn Deriver.goals_among<T: Lane>(self, ids: [GlyphId], band: Band) -> Goals<T> {
-  proved require rise(ids), every id in ids { id < @ruler.face.glyphs.size }
-  claim result.codes.width == ids.size
-  claim every i in 0..ids.size {
-    every j in 0..ids.size {
-      result.range(i, j) == shape_goal_with_pins(@inputs(), band, ids[i], ids[j])
+// The first round's goals, in which each unaccented glyph is spaced by its own shape. They're
+// indexed by position in `unaccented`.
+fn Deriver.shape_goals<T: Lane>(self) -> Goals<T> {
+  claim result.codes.width == @unaccented.size
+  claim every i, first in @unaccented {
+    every j, second in @unaccented {
+      result.range(i, j) == shape_goal_with_pins(@inputs(), @band, first, second)
     }
   }
 
+  ids = @unaccented
   strips = parallel.filled_by(ids.size.ceil_div(lanes), i => {
-    @by_shape(ids.chunk_up_to(i, lanes), ids, band)
+    @by_shape(ids.chunk_up_to(i, lanes), ids, @band)
   })
 
   @goals_of(ids.size, strips)
 }
 
-// Returns the goals of all pairs. `places` says where each glyph's base letter is in `base_table`.
-fn Deriver.inherit<T: Lane>(self, base_table: Table<T>, places: [Size]) -> (Goals<T>, Census) {
-  proved require @can_inherit(base_table, places)
-  claim result.0.codes.width == places.size
-  claim every first in 0..places.size {
-    every second in 0..places.size {
-      inherited = base_table.value(places[first], places[second])
-      result.0.range(first, second) == base_goal_with_pins(@inputs(), inherited, first, second)
-    }
-  }
+// The second round's goals, their census, and the table of base pairs that they follow.
+data BaseGoals<T: Lane> { wanted: Goals<T>, census: Census, base_table: ProofOnly<Table<T>> }
 
+fn Deriver.base_goals<T: Lane>(self, base_table: Table<T>) -> BaseGoals<T> {
+  proved require is_by_shape(@inputs(), @band, base_table, @unaccented)
+  claim @are_base_goals(result)
+
+  proof base_table_is_small<T>(@ruler, @wishes, @band, base_table, @unaccented)
+  places = @places
   ids = ids_below(places.size)
   parts = parallel.filled_by(ids.size.ceil_div(lanes), i => {
     @by_base(ids.chunk_up_to(i, lanes), base_table, places)
@@ -92,7 +113,11 @@ fn Deriver.inherit<T: Lane>(self, base_table: Table<T>, places: [Size]) -> (Goal
     found.append(counted)
   }
 
-  (@goals_of(ids.size, strips), found)
+  BaseGoals {
+    wanted: @goals_of(ids.size, strips),
+    census: found,
+    base_table: proof_only(base_table),
+  }
 }
 
 fn Deriver.goals_of<T: Lane>(self, width: Size, take strips: List<List<Row<T>>>) -> Goals<T> {

@@ -1,5 +1,5 @@
 // From the glyphs' edges to the finished table.
-part deriving, proofs/spacing
+part rounds, deriving, proofs/spacing
 
 import parallel
 import ./census { Census, Tally }
@@ -14,7 +14,7 @@ import ./measure { Block, Ruler, is_gap_in_lane }
 import ./packing { meets }
 import ./promises { Inputs }
 import ./rules { Rules }
-import ./twins { Twins }
+import ./twins
 
 // Whether the whole job can be done in lanes of T.
 pub fn fits<T: Lane>(face: Font, wishes: Rules) -> Bool {
@@ -28,8 +28,7 @@ pub proof fn any_job_fits(face: Font, wishes: Rules) { claim fits<i32>(face, wis
 
 pub data Solution<T> { packed: Table<T>, census: Census, band: ProofOnly<Band> }
 
-// The unaccented glyphs are settled first, so that an accented letter can take exactly the value
-// that its base letter ends up with, and be tested against the clearance at that value.
+// The claims here are the rules that every table keeps. rounds.stet says how it's made.
 pub fn solve<T: Lane>(ruler: Ruler<T>, wishes: Rules) -> Solution<T> {
   spec inputs = Inputs { face: ruler.face, wishes }
   spec count = ruler.face.glyphs.size
@@ -150,9 +149,8 @@ pub fn solve<T: Lane>(ruler: Ruler<T>, wishes: Rules) -> Solution<T> {
     }
   }
 
-  band = find_band(ruler, wishes)
-  deriver = Deriver { ruler, wishes, pins: find_pins(ruler, wishes) }
-  (packed, found) = deriver.make_table(band)
+  solution = make_table(ruler, wishes, find_band(ruler, wishes))
+  spec packed = solution.packed
   prove every first in 0..count {
     every second in 0..count {
       if inputs.is_clear(first, second, packed.value(first, second)) {
@@ -166,39 +164,7 @@ pub fn solve<T: Lane>(ruler: Ruler<T>, wishes: Rules) -> Solution<T> {
     )
   }
 
-  Solution { packed, census: found, band: proof_only(band) }
-}
-
-// The first round of grouping moves base pairs, and that can set apart accents whose needs were
-// identical. If the table then comes out longer than the twins' would, that round is left out.
-fn Deriver.make_table<T: Lane>(self, band: Band) -> (Table<T>, Census) {
-  claim are_all_settled(@inputs(), band, result.0)
-
-  (unaccented, places) = find_unaccented(@ruler.face)
-  (grouped, base_twins) = @solve_among(unaccented, band)
-  proof base_table_is_small<T>(@ruler, @wishes, band, grouped, unaccented)
-  seconds = Classes.of(places.map(place => grouped.seconds.class_of[place]))
-
-  // The goals are large, so they're dropped before any others are made.
-  (packed, found) = {
-    (wanted, counted) = @inherit(grouped, places)
-    (grouping.compress(wanted, @ruler.face.bases, seconds), counted)
-  }
-
-  proof both_rounds<T>(@inputs(), band, grouped, packed, unaccented, places)
-
-  // Accents can only add to the twins' entries, so most fonts needn't be measured again. Nor is
-  // there any need if no pair could be moved.
-  if packed.entry_count() <= base_twins.entries or @wishes.tolerance == 0 { return (packed, found) }
-
-  ungrouped = packing.ideal_table(@goals_among(unaccented, band))
-  proof base_table_is_small<T>(@ruler, @wishes, band, ungrouped, unaccented)
-  (needs, recounted) = @inherit(ungrouped, places)
-  if packed.entry_count() <= twins.find(needs).entries { return (packed, found) }
-
-  shorter = grouping.compress(needs, @ruler.face.bases, seconds)
-  proof both_rounds<T>(@inputs(), band, ungrouped, shorter, unaccented, places)
-  (shorter, recounted)
+  solution
 }
 
 // Whether the ruler was made for these rules, and their goals fit in its lanes.
@@ -220,22 +186,4 @@ fn find_band<T: Lane>(ruler: Ruler<T>, wishes: Rules) -> Band {
   }
 
   Band.of(wishes, measures)
-}
-
-// Returns the glyphs that are their own bases, and where each glyph's base is among them.
-fn find_unaccented(face: Font) -> (List<GlyphId>, List<Size>) {
-  claim are_places(face, result.0, result.1)
-
-  var unaccented = List<GlyphId>(), own_places = List<Size>()
-  for id, base in face.bases {
-    invariant own_places.size == id, rise(unaccented)
-    invariant every earlier in 0..id {
-      if face.bases[earlier] == earlier { unaccented.get(own_places[earlier]) == earlier }
-    }
-
-    own_places.push(unaccented.size)
-    if base == id { unaccented.push(id) }
-  }
-
-  (unaccented, face.bases.map(base => own_places[base]))
 }

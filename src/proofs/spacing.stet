@@ -73,6 +73,18 @@ spec fn is_by_shape<T: Lane>(inputs: Inputs, band: Band, packed: Table<T>, ids: 
   }
 }
 
+spec fn Deriver.are_base_goals<T: Lane>(self, by_base: BaseGoals<T>) -> Bool {
+  is_by_shape(@inputs(), @band, by_base.base_table, @unaccented)
+    and by_base.wanted.codes.width == @places.size
+    and every first in 0..@places.size {
+      every second in 0..@places.size {
+        inherited = by_base.base_table.value(@places[first], @places[second])
+        by_base.wanted.range(first, second)
+          == base_goal_with_pins(@inputs(), inherited, first, second)
+      }
+    }
+}
+
 // Whether an adjustment has a code, and is clear by a lane that stands for no gap.
 spec fn is_small<T: Lane>(inputs: Inputs, adjustment: Int) -> Bool {
   inputs.wishes.clearance - (blank_units<T>() - T.max_overhang()) <= adjustment < far<T>()
