@@ -1,4 +1,6 @@
 // The command line, and the files that it names.
+part clashes
+
 import cli
 import file_details
 import io
@@ -48,8 +50,7 @@ const mistake_in_input: u8 = 1
 const cannot_start: u8 = 2
 const cannot_write: u8 = 3
 
-const standard_output: Path = "/dev/stdout"
-const standard_error: Path = "/dev/stderr"
+fn refused(message: Str) -> Failure { Failure { exit_code: cannot_start, message } }
 
 // The only way to change a file is `write`, and only `space` calls it.
 claim never uses files except [files.read, write]
@@ -58,35 +59,6 @@ claim never uses write except [space]
 // Printing changes a file too, if it's redirected there.
 claim never uses Stdout except [write, print_measures, cli.read, cli.report]
 claim never uses print_measures except [measure_all]
-
-// Whether the system has said that writing to the stream can't change this file.
-spec fn is_safe_from(stream: Path, file: Path) -> Bool {
-  io.is_same_file(stream, file) returned false
-    or any io.stat(path) returned found { path == file and found?.kind != :file }
-}
-
-spec fn is_safe_from_printing(file: cli.File) -> Bool { is_safe_from(standard_output, file.path()) }
-
-// The same for standard error, unless the system was asked and couldn't say.
-spec fn is_safe_from_messages(file: Path) -> Bool {
-  is_safe_from(standard_error, file)
-    or io.stat(file) failed _
-    or io.is_same_file(standard_error, file) failed _
-}
-
-spec fn are_inputs_safe_from_messages(command: Command) -> Bool {
-  match command {
-    :space(font_file, rules_file, _) | :measure(font_file, rules_file) =>
-      is_safe_from_messages(font_file.path()) and is_safe_from_messages(rules_file.path())
-  }
-}
-
-// Whether the system has said that saving this file can't replace what standard error goes to.
-// `io.save_or_print` writes to the stream itself if the name is a link that leads there.
-spec fn spares_messages(file: cli.File) -> Bool {
-  is_safe_from(standard_error, file.path())
-    or any io.stat_no_follow(path) returned found { path == file.path() and found?.kind == :link }
-}
 
 // Whether all the warnings that were found have been given, and the summary too.
 spec fn has_reported<T: Lane>() -> Bool {
@@ -108,13 +80,12 @@ fn main() -> u8 {
   claim if result == 0 { is_all_written() }
 
   options = cli.read<Options>("accent-spacing") catch e {
-    if names_message_file(Env.args()) { return cannot_start }
+    if messages_may_go_to_a_word(Env.args()) { return cannot_start }
     return cli.report(e)
   }
 
   // Even saying why would damage the input.
-  (:space(font_file, rules_file, _) | :measure(font_file, rules_file)) = options.command
-  if gets_messages(font_file.path()) or gets_messages(rules_file.path()) { return cannot_start }
+  if messages_go_to_an_input(options.command) { return cannot_start }
 
   run(options.command) catch Failure(failure) {
     return io.report(failure.exit_code, "accent-spacing: {system.unquoted_line(failure.message)}")
@@ -123,35 +94,16 @@ fn main() -> u8 {
   0
 }
 
-// In a wrong command line, any word but an output's name may have been meant as an input. The
-// limits don't let those files be looked at, so this goes by their names.
-fn names_message_file(words: [Setting]) -> Bool {
-  place = {
-    if io.stat(standard_error)?.kind != :file { return false }
-    io.real_path(standard_error)
-  } catch _ {
-    return false
-  }
-
-  for i, word in words {
-    if i > 0 and words[i - 1] is "--table" | "--proof" { continue }
-    if word.split('/').last() == place.split('/').last() { return true }
-  }
-
-  false
-}
-
-// If the system can't say, the input can't be read either, and that's reported in its turn.
-fn gets_messages(input: Path) -> Bool {
-  claim if not result { is_safe_from_messages(input) }
-
-  is_redirected(standard_error, input) catch _ { false }
-}
-
+// A failure to write has its own exit code, so any `io.Error` is from reading a file or looking at
+// it.
 fn run(command: Command) {
-  match command {
-    :space(font_file, rules_file, outputs) => space(font_file, rules_file, outputs)
-    :measure(font_file, rules_file) => measure_all(font_file, rules_file)
+  {
+    match command {
+      :space(font_file, rules_file, outputs) => space(font_file, rules_file, outputs)
+      :measure(font_file, rules_file) => measure_all(font_file, rules_file)
+    }
+  } catch io.Error(e) {
+    fail refused("{e}")
   }
 }
 
@@ -185,16 +137,10 @@ fn space(font_file: cli.File, rules_file: cli.File, outputs: Outputs) {
   // After a mistake, such as a refused export, nothing has been printed or saved.
   claim if fails Failure { exit_code: mistake_in_input, .. } { write never called }
 
-  if outputs.table is some(file) { refuse_replacing_messages(file) }
-  if outputs.proof is some(file) { refuse_replacing_messages(file) }
+  if outputs.table is some(file) { refuse_saving_over_messages(file) }
+  if outputs.proof is some(file) { refuse_saving_over_messages(file) }
   (face, wishes) = read_inputs(font_file, rules_file)
-  refuse_overwriting([font_file, rules_file], outputs)
-  if outputs.table is none {
-    refuse_printing_to(font_file)
-    refuse_printing_to(rules_file)
-    if outputs.proof is some(sheet_file) { refuse_printing_to(sheet_file) }
-  }
-
+  refuse_clashing_outputs(font_file, rules_file, outputs)
   {
     if spacing.fits<i16>(face, wishes) {
       write_outputs(Ruler<i16>(face, wishes.clearance, wishes.depth), wishes, outputs)
@@ -271,7 +217,7 @@ fn write_outputs<T: Lane>(ruler: Ruler<T>, wishes: Rules, outputs: Outputs) {
   is_reported = give_report(ruler, wishes, solution.packed)
   if outputs.proof is some(sheet_file) and picture is some(svg) {
     // A link to a new table can only be followed now that the table is there.
-    refuse_overwriting([], outputs)
+    refuse_saving_proof_over_table(outputs)
     write(sheet_file, add => add(svg))
   }
 
@@ -353,95 +299,14 @@ fn print_measures<T: Lane>(ruler: Ruler<T>) {
 
 fn read_inputs(font_file: cli.File, rules_file: cli.File) -> (Font, Rules) {
   face = read_font(font_file)
-  wishes = rules.parse(read_text(rules_file), face) catch Mistake(e) { fail blame(rules_file, e) }
+  text = io.read_text(rules_file.path())
+  wishes = rules.parse(text, face) catch Mistake(e) { fail blame(rules_file, e) }
   (face, wishes)
 }
 
 fn read_font(file: cli.File) -> Font {
   if loading.try_read(file.path()) is some(face) { return face }
-  font.parse(read_text(file)) catch Mistake(e) { fail blame(file, e) }
-}
-
-fn read_text(file: cli.File) -> Text {
-  io.read_text(file.path()) catch e { fail Failure { exit_code: cannot_start, message: "{e}" } }
-}
-
-fn refuse_overwriting(inputs: [cli.File], outputs: Outputs) {
-  claim never fails Failure { exit_code: mistake_in_input, .. }
-
-  var taken = copy inputs
-  for output in [outputs.table, outputs.proof] {
-    file = output else continue
-    for other in taken {
-      if is_same_place(file, other) {
-        fail Failure {
-          exit_code: cannot_start,
-          message: "{file.text()} would overwrite {other.text()}",
-        }
-      }
-    }
-
-    taken.push(file)
-  }
-}
-
-// Only a file that doesn't exist yet is compared by its path, since a pipe has none to resolve.
-fn is_same_place(a: cli.File, b: cli.File) -> Bool {
-  claim if succeeds and not result {
-    io.exists(b.path()) returned false or io.is_same_file(a.path(), b.path()) returned false
-  }
-
-  {
-    are_new = not io.exists(a.path()) and not io.exists(b.path())
-    if are_new { io.is_within(a.path(), b.path()) } else { io.is_same_file(a.path(), b.path()) }
-  } catch e {
-    fail Failure { exit_code: cannot_start, message: "{e}" }
-  }
-}
-
-// Only a regular file counts, since a terminal can be both read and written to.
-fn is_redirected(stream: Path, file: Path) -> Bool {
-  io.stat(file)?.kind == :file and io.is_same_file(stream, file)
-}
-
-fn refuse_replacing_messages(output: cli.File) {
-  claim if succeeds { spares_messages(output) }
-
-  is_replaced = {
-    is_redirected(standard_error, output.path()) and not is_stream(output)
-  } catch e {
-    fail Failure { exit_code: cannot_start, message: "{e}" }
-  }
-
-  if is_replaced {
-    fail Failure {
-      exit_code: cannot_start,
-      message: "{output.text()} would overwrite the file that standard error goes to",
-    }
-  }
-}
-
-// Whether it's a name such as /dev/stdout, or a link to one, which is added to and not replaced.
-fn is_stream(output: cli.File) -> Bool {
-  if io.stat_no_follow(output.path())?.kind != :link { return false }
-  is_system_name(output.text()) or is_system_name(file_details.link_target(output.path()))
-}
-
-fn is_system_name(name: [u8]) -> Bool { name.starts_with("/dev/") or name.starts_with("/proc/") }
-
-fn refuse_printing_to(file: cli.File) {
-  claim if succeeds { is_safe_from_printing(file) }
-
-  is_printed_to = is_redirected(standard_output, file.path()) catch e {
-    fail Failure { exit_code: cannot_start, message: "{e}" }
-  }
-
-  if is_printed_to {
-    fail Failure {
-      exit_code: cannot_start,
-      message: "what's printed can't go to the same file as {file.text()}",
-    }
-  }
+  font.parse(io.read_text(file.path())) catch Mistake(e) { fail blame(file, e) }
 }
 
 // Prints the text if there's no file.
