@@ -1,5 +1,5 @@
-// The command line, and the files that it names.
-part clashes
+// The command line, and its two commands: `space` and `measure`.
+part clashes, writing
 
 import cli
 import file_details
@@ -60,17 +60,6 @@ claim never uses write except [space]
 claim never uses Stdout except [write, print_measures, cli.read, cli.report]
 claim never uses print_measures except [measure_all]
 
-// Whether all the warnings that were found have been given, and the summary too.
-spec fn has_reported<T: Lane>() -> Bool {
-  (any warnings.find<T>(_, _, _) returned found {
-    every warning in found { say("warning: {warning}") called }
-  }) and any Table<T>.summary(_) returned line { say(line) called }
-}
-
-spec fn is_all_written() -> Bool {
-  every Stderr.write(_) returned outcome { outcome is :done }
-}
-
 fn main() -> u8 {
   // No command runs, and no failure is reported, if standard error goes to an input.
   claim before run(command) { are_inputs_safe_from_messages(command) }
@@ -94,8 +83,7 @@ fn main() -> u8 {
   0
 }
 
-// A failure to write has its own exit code, so any `io.Error` is from reading a file or looking at
-// it.
+// A failed write has its own exit code, so any `io.Error` here is from a read or a look at a file.
 fn run(command: Command) {
   {
     match command {
@@ -125,7 +113,8 @@ fn space(font_file: cli.File, rules_file: cli.File, outputs: Outputs) {
       and if outputs.proof is some(file) { spares_messages(file) }
   }
 
-  // The table is only printed once that's been found to spare them, and the proof sheet's file.
+  // The table is only printed once that's been found to spare the inputs and the proof sheet's
+  // file.
   claim before write(file, _) {
     if file is none {
       is_safe_from_printing(font_file)
@@ -143,16 +132,39 @@ fn space(font_file: cli.File, rules_file: cli.File, outputs: Outputs) {
   refuse_clashing_outputs(font_file, rules_file, outputs)
   {
     if spacing.fits<i16>(face, wishes) {
-      write_outputs(Ruler<i16>(face, wishes.clearance, wishes.depth), wishes, outputs)
+      solve_and_write(Ruler<i16>(face, wishes.clearance, wishes.depth), wishes, outputs)
     } else {
-      write_outputs(Ruler<i32>(face, wishes.clearance, wishes.depth), wishes, outputs)
+      solve_and_write(Ruler<i32>(face, wishes.clearance, wishes.depth), wishes, outputs)
     }
   } catch Mistake(e) {
     fail blame(rules_file, e)
   }
 }
 
-fn write_outputs<T: Lane>(ruler: Ruler<T>, wishes: Rules, outputs: Outputs) {
+fn measure_all(font_file: cli.File, rules_file: cli.File) {
+  claim before print_measures(_) {
+    is_safe_from_printing(font_file) and is_safe_from_printing(rules_file)
+  }
+
+  // The pairs are measured with the clearance and the depth that were read.
+  claim before Ruler.new(_, clearance, depth) {
+    any read_inputs(_, _) returned (_, given) {
+      clearance == given.clearance and depth == given.depth
+    }
+  }
+
+  (face, wishes) = read_inputs(font_file, rules_file)
+  refuse_printing_to(font_file)
+  refuse_printing_to(rules_file)
+  if measure.fits<i16>(face, wishes.depth) {
+    print_measures(Ruler<i16>(face, wishes.clearance, wishes.depth))
+  } else {
+    print_measures(Ruler<i32>(face, wishes.clearance, wishes.depth))
+  }
+}
+
+// The rest of `space`, in 16-bit lanes or in 32.
+fn solve_and_write<T: Lane>(ruler: Ruler<T>, wishes: Rules, outputs: Outputs) {
   proved require spacing.is_ready(ruler, wishes)
 
   // The table that's written is the one that was solved, for this font and these rules.
@@ -189,111 +201,10 @@ fn write_outputs<T: Lane>(ruler: Ruler<T>, wishes: Rules, outputs: Outputs) {
   }
 
   solution = spacing.solve(ruler, wishes)
-  feature_file: Export<T>? = match outputs.format {
-    :table => none
-    :features => Export(ruler.face, wishes.names, solution.packed)
-  }
-
-  earlier_table = identity_of(outputs.table)
-
-  // The last task starts first, so the proof sheet is drawn while the table waits for the disk.
-  (picture, _) = tasks.all(
-    () => outputs.proof.map(_ => draw_proof(ruler, wishes, solution, outputs.proof_pairs)),
-    () => write(outputs.table, add => {
-      _ = match feature_file {
-        some(file) => file.write(add)
-        none => listing.write_table(ruler.face, solution.packed, add)
-      }
-    }),
-  ) catch Failure(failure) {
-    // A save can still fail once the new table is in place, while it waits for the disk.
-    if identity_of(outputs.table) != earlier_table {
-      _ = give_report(ruler, wishes, solution.packed)
-    }
-
-    fail failure
-  }
-
-  is_reported = give_report(ruler, wishes, solution.packed)
-  if outputs.proof is some(sheet_file) and picture is some(svg) {
-    // A link to a new table can only be followed now that the table is there.
-    refuse_saving_proof_over_table(outputs)
-    write(sheet_file, add => add(svg))
-  }
-
-  if not is_reported {
-    fail Failure { exit_code: cannot_write, message: "the warnings or the summary were lost" }
-  }
-}
-
-// Returns whether all of it was written.
-fn give_report<T: Lane>(ruler: Ruler<T>, wishes: Rules, packed: Table<T>) -> Bool {
-  claim has_reported<T>()
-  claim if result { is_all_written() }
-
-  found = warnings.find(ruler, wishes, packed)
-  var is_whole = true
-  for i, warning in found {
-    invariant every j in 0..i { say("warning: {found[j]}") called }
-    invariant if is_whole { is_all_written() }
-
-    is_whole = say("warning: {warning}") and is_whole
-  }
-
-  say(packed.summary()) and is_whole
-}
-
-// Returns whether the line was written, which `io.print_error` wouldn't tell.
-fn say(line: Str) -> Bool {
-  claim result == (Stderr.write(printable(line).bytes) returned :done)
-
-  Stderr.write(printable(line)) is :done
-}
-
-// Saving gives a file a new identity. It has none if it can't be found.
-fn identity_of(file: cli.File?) -> (Int, Int)? {
-  found = try (io.stat((try file).path()) catch _ { none })
-  (found.device, found.inode)
-}
-
-fn draw_proof<T: Lane>(ruler: Ruler<T>, wishes: Rules, solution: Solution<T>, most: Size) -> Text {
-  sections = proofing.sections(ruler, wishes, solution, most)
-  sheet.draw(ruler.face, solution.packed, wishes.clearance, sections)
-}
-
-fn measure_all(font_file: cli.File, rules_file: cli.File) {
-  claim before print_measures(_) {
-    is_safe_from_printing(font_file) and is_safe_from_printing(rules_file)
-  }
-
-  // The pairs are measured with the clearance and the depth that were read.
-  claim before Ruler.new(_, clearance, depth) {
-    any read_inputs(_, _) returned (_, given) {
-      clearance == given.clearance and depth == given.depth
-    }
-  }
-
-  (face, wishes) = read_inputs(font_file, rules_file)
-  refuse_printing_to(font_file)
-  refuse_printing_to(rules_file)
-  if measure.fits<i16>(face, wishes.depth) {
-    print_measures(Ruler<i16>(face, wishes.clearance, wishes.depth))
-  } else {
-    print_measures(Ruler<i32>(face, wishes.clearance, wishes.depth))
-  }
-}
-
-fn print_measures<T: Lane>(ruler: Ruler<T>) {
-  ids = ids_below(ruler.face.glyphs.size)
-  io.with_stdout(add => {
-    add(measure_listing.heading)
-    for batch in ids.chunks(lanes).list().chunks(4) {
-      for text in parallel.map(batch, firsts => measure_listing.text_of(ruler, firsts)) {
-        add(text)
-      }
-    }
-  }) catch e {
-    fail Failure { exit_code: cannot_write, message: "{e}" }
+  spaced = Spaced { ruler, wishes, solution }
+  match outputs.format {
+    :table => spaced.write_outputs(none, outputs)
+    :features => spaced.write_outputs(Export(ruler.face, wishes.names, solution.packed), outputs)
   }
 }
 
@@ -307,16 +218,6 @@ fn read_inputs(font_file: cli.File, rules_file: cli.File) -> (Font, Rules) {
 fn read_font(file: cli.File) -> Font {
   if loading.try_read(file.path()) is some(face) { return face }
   font.parse(io.read_text(file.path())) catch Mistake(e) { fail blame(file, e) }
-}
-
-// Prints the text if there's no file.
-fn write(file: cli.File?, fill: fn(fn([u8]) fails io.Error) fails io.Error) {
-  claim never uses files except [io.save_or_print, fill]
-  claim before io.save_or_print(path, _) { path == file?.path() }
-
-  io.save_or_print(file?.path(), fill) catch e {
-    fail Failure { exit_code: cannot_write, message: "{e}" }
-  }
 }
 
 fn blame(file: cli.File, mistake: Mistake) -> Failure {
