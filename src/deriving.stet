@@ -149,7 +149,7 @@ simd fn Deriver.by_shape<T: Lane>(
   }
 
   block = @ruler.block(firsts)
-  is_tabular = @tabular_lanes(firsts)
+  tabular = @tabular_lanes(firsts)
   var strip = new_strip<T>(seconds.size)
   for i, second in seconds {
     invariant every j in 0..i {
@@ -158,7 +158,7 @@ simd fn Deriver.by_shape<T: Lane>(
       }
     }
 
-    strip[i] = @shape_codes(block, is_tabular, second, band)
+    strip[i] = @shape_codes(block, tabular, second, band)
   }
 
   @pin(edit strip, firsts, seconds)
@@ -168,12 +168,12 @@ simd fn Deriver.by_shape<T: Lane>(
 inline fn Deriver.shape_codes<T: Lane>(
   self,
   block: Block<T>,
-  is_tabular: Row<Bool>,
+  tabular: Row<T>,
   second: GlyphId,
   band: Band,
 ) -> Row<T> {
   proved require @ruler.has_block(block)
-  proved require every k, first in block.firsts { is_tabular[k] == @wishes.tabular.has(first) }
+  proved require every k, first in block.firsts { (tabular[k] != 0) == @wishes.tabular.has(first) }
   claim every k, first in block.firsts {
     @range(result[k]) == shape_goal_before_pins(@inputs(), band, first, second)
   }
@@ -189,16 +189,17 @@ inline fn Deriver.shape_codes<T: Lane>(
     codes_about(band.evening(pairs, @wishes.limit), least, tolerance)
   }
 
-  @unless_tabular(usual, is_tabular, second, unmoved, least)
+  @unless_tabular(usual, tabular, second, unmoved, least)
 }
 
-// Whether each of these first glyphs is on a `tabular` line.
-fn Deriver.tabular_lanes<T: Lane>(self, firsts: [GlyphId]) -> Row<Bool> {
-  claim every k, first in firsts { result[k] == @wishes.tabular.has(first) }
+// 1 for each of these first glyphs that's on a `tabular` line, and otherwise 0. A Row of Bools
+// would keep `unless_tabular` from being vector code.
+fn Deriver.tabular_lanes<T: Lane>(self, firsts: [GlyphId]) -> Row<T> {
+  claim every k, first in firsts { (result[k] != 0) == @wishes.tabular.has(first) }
 
-  var is_tabular = [false; lanes]
-  for lane, first in firsts { is_tabular[lane] = @wishes.tabular.has(first) }
-  is_tabular
+  var tabular = filled<T>(0)
+  for lane, first in firsts { tabular[lane] = one_if<T>(@wishes.tabular.has(first)) }
+  tabular
 }
 
 // Both rounds give the tabular pairs their goals here, and any other pair keeps its `usual` one.
@@ -206,14 +207,14 @@ fn Deriver.tabular_lanes<T: Lane>(self, firsts: [GlyphId]) -> Row<Bool> {
 inline fn Deriver.unless_tabular<T: Lane>(
   self,
   usual: Row<T>,
-  is_tabular: Row<Bool>,
+  tabular: Row<T>,
   second: GlyphId,
   kept: Row<T>,
   least: Row<T>,
 ) -> Row<T> {
   claim every k in 0..lanes {
     units = if kept[k] >= least[k] { kept[k].int() } else { max(least[k].int(), 0) }
-    pin = if is_tabular[k] and @wishes.tabular.has(second) { units } else { none }
+    pin = if tabular[k] != 0 and @wishes.tabular.has(second) { units } else { none }
     is_pinned(result[k], usual[k], pin, @wishes.tolerance)
   }
 
@@ -221,7 +222,7 @@ inline fn Deriver.unless_tabular<T: Lane>(
 
   var codes = usual
   for k in 0..lanes {
-    codes[k] = if is_tabular[k] { goals.tabular(kept[k], least[k]) } else { usual[k] }
+    codes[k] = if tabular[k] != 0 { goals.tabular(kept[k], least[k]) } else { usual[k] }
   }
 
   codes
@@ -279,7 +280,7 @@ simd fn Deriver.by_base<T: Lane>(
   clearance = T.of(@wishes.clearance)
   block = @ruler.block(firsts)
   inherited = base_table.strip(firsts.map(first => places[first]))
-  is_tabular = @tabular_lanes(firsts)
+  tabular = @tabular_lanes(firsts)
   var strip = new_strip<T>(places.size)
   var tally = Tally(@pinned_lanes(firsts), Tolerance<T>(@wishes.tolerance))
   for second, place in places {
@@ -295,7 +296,7 @@ simd fn Deriver.by_base<T: Lane>(
     }
 
     (kept, least) = (inherited[place], least_allowed(clearance, @ruler.gaps(block, second)))
-    codes = @unless_tabular(codes_keeping(kept, least), is_tabular, second, kept, least)
+    codes = @unless_tabular(codes_keeping(kept, least), tabular, second, kept, least)
     prove every k, first in firsts {
       @range(codes[k])
         == base_goal_before_pins(inputs, base_table.value(places[first], place), first, second)

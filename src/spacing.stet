@@ -9,7 +9,7 @@ import ./goals { Band, Goals, Range, Tolerance, far, range_of }
 import ./grid { Grid }
 import ./grouping
 import ./kerning { Classes, Exception, Table, listed }
-import ./lanes { Lane, Row, blank_units, filled, lanes }
+import ./lanes { Lane, Row, blank_units, filled, lanes, one_if }
 import ./measure { Block, Ruler, is_gap_in_lane }
 import ./packing { meets }
 import ./promises { Inputs }
