@@ -13,15 +13,20 @@ import ./twins { Twins }
 // glyphs between the classes that it found.
 //
 // A glyph stays in the class of its entry in `bases`, unless one of its own takes fewer entries.
-// The table is never longer than the twins' would be.
-pub fn compress<T: Lane>(wanted: Goals<T>, bases: [GlyphId], seconds: Classes) -> Table<T> {
+// The table is never longer than it would be with the twins, `alike`, as its classes.
+pub fn compress<T: Lane>(
+  wanted: Goals<T>,
+  alike: Twins,
+  bases: [GlyphId],
+  seconds: Classes,
+) -> Table<T> {
   claim packing.meets(result, wanted)
 
   found = refine(wanted, bases, group_afresh(wanted, bases, seconds))
 
   // Where most pairs can stay at 0, so can every cell of a few huge classes, and then no single
   // glyph gains by leaving its class. Merging small classes into larger ones gets past that.
-  start = from_twins(wanted, twins.find(wanted), found) else return found.finish(wanted)
+  start = from_twins(wanted, alike, found) else return found.finish(wanted)
   other = refine(wanted, bases, start)
   best = if other.entries < found.entries { other } else { found }
   best.finish(wanted)

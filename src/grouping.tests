@@ -5,7 +5,12 @@ import ./plain
 import ./regrouping { batch_size }
 
 fn compressed(wanted: Goals<i16>) -> Table<i16> {
-  compress(wanted, ids_below(wanted.codes.width), Classes.of(ids_below(wanted.codes.width)))
+  compress(
+    wanted,
+    twins.find(wanted),
+    ids_below(wanted.codes.width),
+    Classes.of(ids_below(wanted.codes.width)),
+  )
 }
 
 test "finds the classes behind noisy adjustments, and a stray pair is an exception" {
@@ -30,7 +35,7 @@ test "an accented letter leaves its base's class only on the side where it diffe
 
   var bases = ids_below(16)
   (bases[1], bases[2]) = (0, 0)
-  packed = compress(wanted, bases, Classes.of(ids_below(16).map(id => id / 8)))
+  packed = compress(wanted, twins.find(wanted), bases, Classes.of(ids_below(16).map(id => id / 8)))
   expect packed.firsts.class_of[..4] == [0, 0, 1, 0]
     and packed.seconds.class_of[..4] == [0, 0, 0, 0]
   expect exceptions_of(packed) == [(1, 8, 80)]
@@ -71,7 +76,7 @@ test "glyphs of a few kinds take at most an entry for each pair of kinds that ne
     about(if need == 0 { between(-tolerance, tolerance) } else { need }, tolerance)
   })
 
-  expect compress(wanted, any_bases(count), any_classes(count)).entry_count()
+  expect compress(wanted, twins.find(wanted), any_bases(count), any_classes(count)).entry_count()
     <= needs.sum(row => row.count(need => need != 0))
 }
 
@@ -97,7 +102,8 @@ fn noisy_kinds(firsts: Classes, seconds: Classes, rarity: Int) -> (Goals<i16>, I
 test "so do kinds whose glyphs are only alike within the tolerance" (size: u8) {
   count = 1 + size % 70
   (wanted, needed) = noisy_kinds(any_classes(count), any_classes(count), between(0, 9))
-  expect compress(wanted, any_bases(count), any_classes(count)).entry_count() <= needed
+  expect compress(wanted, twins.find(wanted), any_bases(count), any_classes(count)).entry_count()
+    <= needed
 }
 
 test "classes don't collapse in a large font, where each glyph has many needs" {
@@ -131,7 +137,7 @@ fn expect_plain_classes<T: Lane>(glyph_count: Int, scale: Int) {
   wanted = any_goals<T>(glyph_count, scale)
   (bases, seconds) = (any_bases(glyph_count), any_classes(glyph_count))
   expected = plain.compress(unpacked(wanted), bases, seconds.class_of)
-  packed = compress(wanted, bases, seconds)
+  packed = compress(wanted, twins.find(wanted), bases, seconds)
   expect packed.firsts.class_of == expected.firsts and packed.seconds.class_of == expected.seconds
 }
 

@@ -12,22 +12,22 @@ fn make_table<T: Lane>(ruler: Ruler<T>, wishes: Rules, band: Band) -> Solution<T
 
   deriver = Deriver(ruler, wishes, band)
   by_shape = deriver.shape_goals()
-  base_bound = twins.find(by_shape).entries
-  base_table = first_round(by_shape)
+  base_twins = twins.find(by_shape)
+  base_table = first_round(by_shape, base_twins)
   seconds = Classes.of(deriver.places.map(place => base_table.seconds.class_of[place]))
   usual = deriver.second_round(deriver.base_goals(base_table), seconds)
-  match deriver.goals_if_too_long(usual.packed, base_bound) {
+  match deriver.goals_if_too_long(usual.packed, base_twins.entries) {
     none => usual
     some(ungrouped) => deriver.second_round(ungrouped, seconds)
   }
 }
 
 // Groups the unaccented glyphs among themselves.
-fn first_round<T: Lane>(take wanted: Goals<T>) -> Table<T> {
+fn first_round<T: Lane>(take wanted: Goals<T>, alike: Twins) -> Table<T> {
   claim meets(result, old wanted)
 
   each_alone = ids_below(wanted.codes.width)
-  grouping.compress(wanted, each_alone, Classes.of(each_alone))
+  grouping.compress(wanted, alike, each_alone, Classes.of(each_alone))
 }
 
 // Groups all the glyphs, beginning from these second classes.
@@ -39,7 +39,7 @@ fn Deriver.second_round<T: Lane>(
   proved require @are_base_goals(by_base)
   claim result.band == @band, are_all_settled(@inputs(), @band, result.packed)
 
-  packed = grouping.compress(by_base.wanted, @ruler.face.bases, seconds)
+  packed = grouping.compress(by_base.wanted, twins.find(by_base.wanted), @ruler.face.bases, seconds)
   proof both_rounds<T>(@inputs(), @band, by_base.base_table, packed, @unaccented, @places)
   Solution { packed, census: take by_base.census, band: proof_only(@band) }
 }

@@ -14,7 +14,7 @@ import ./measure { Block, Ruler, is_gap_in_lane }
 import ./packing { meets }
 import ./promises { Inputs }
 import ./rules { Rules }
-import ./twins
+import ./twins { Twins }
 
 // Whether the whole job can be done in lanes of T.
 pub fn fits<T: Lane>(face: Font, wishes: Rules) -> Bool {
