@@ -1,5 +1,5 @@
 import ./font { ids_below }
-import ./helpers { about, any_goals, between, exceptions_of, goals_of, unpacked }
+import ./helpers { about, any_classes, any_goals, between, exceptions_of, goals_of, unpacked }
 import ./lanes { lanes }
 import ./plain
 import ./regrouping { batch_size }
@@ -55,11 +55,6 @@ fn any_bases(glyph_count: Int) -> List<GlyphId> {
   }
 
   bases
-}
-
-fn any_classes(glyph_count: Int) -> Classes {
-  most = between(0, glyph_count)
-  Classes.of(List.filled_by(glyph_count, _ => Size(between(0, most))))
 }
 
 test "glyphs of a few kinds take at most an entry for each pair of kinds that needs one" (

@@ -4,7 +4,7 @@ import ./bitmaps { Bitmap }
 import ./font { Font, Glyph }
 import ./goals { Goal, Goals, Tolerance }
 import ./grid { Grid }
-import ./kerning { Table }
+import ./kerning { Classes, Table }
 import ./lanes { Lane, lanes }
 import ./listing
 import ./measure { Measure, Ruler }
@@ -121,6 +121,14 @@ pub fn any_goals<T: Lane>(glyph_count: Int, scale: Int) -> Goals<T> {
   })
 }
 
+// With `is_uneven`, some classes are far larger than others.
+pub fn any_classes(glyph_count: Int, is_uneven: Bool = false) -> Classes {
+  most = between(0, glyph_count)
+  Classes.of(List.filled_by(glyph_count, _ => {
+    Size(between(0, if is_uneven { between(0, most) } else { most }))
+  }))
+}
+
 pub fn unpacked<T: Lane>(wanted: Goals<T>) -> List<List<Goal>> {
   List.filled_by(wanted.codes.width, first => {
     rows = wanted.codes.strips[first / lanes][..wanted.codes.width]
@@ -165,27 +173,20 @@ pub fn plain_measure(
 }
 
 // The caron of ď hangs over its width, one row below the footnote mark.
-pub const carons = """
-  em 100
-  pixel 10
-  glyph d width 30 left 1 top 5
-  #
-  #
-  #
-  #
-  #
-  glyph ď width 30 left 1 top 5
-  #.#
-  #..
-  #..
-  #..
-  #..
-  glyph a width 40 left 2 top 2
-  #
-  #
-  glyph ¹ width 10 left 0 top 6
-  #
+pub fn d_caron_font(scale: Int = 1) -> Text {
   """
+    em {100 * scale}
+    pixel {10 * scale}
+    glyph d width {30 * scale} left 1 top 5\n#\n#\n#\n#\n#
+    glyph ď width {30 * scale} left 1 top 5\n#.#\n#..\n#..\n#..\n#..
+    glyph a width {40 * scale} left 2 top 2\n#\n#
+    glyph ¹ width {10 * scale} left 0 top 6\n#
+    """
+}
+
+pub fn d_caron_rules(scale: Int = 1) -> Text {
+  "clearance {10 * scale}\ntolerance 0\nreference d d\n"
+}
 
 // A font and its rules. The glyphs are near copies of a few shapes, so classes of all sizes form.
 // At a `scale` of 100, the numbers are too large for 16 bits.

@@ -1,8 +1,8 @@
 // These tests run the real main on a simulated machine.
 import server/scenarios { CommandResult, read_file, run_command, write_file }
-import ./helpers { carons, drawn_cards }
+import ./helpers { d_caron_font, d_caron_rules, drawn_cards }
 
-const font_file = """
+const tiny_font = """
   em 100
   pixel 10
   glyph l width 30 left 1 top 2
@@ -12,15 +12,48 @@ const font_file = """
   #
   """
 
-const rules_file = "clearance 5\nreference l l\n"
+const tiny_rules = "clearance 5\nreference l l\n"
 
 fn with_tool(scene: fn()) {
-  files: [(Str, [u8]); 2] = [("font", font_file), ("rules", rules_file)]
+  files: [(Str, [u8]); 2] = [("font", tiny_font), ("rules", tiny_rules)]
   scenarios.run(main, autostart: false, files: files, scene)
 }
 
 fn refusal(exit_code: Int, message: Str) -> CommandResult {
   CommandResult { exit_code, stderr: "accent-spacing: {message}\n" }
+}
+
+fn write_inputs(font_text: Str, rules_text: Str) {
+  write_file("font", font_text)
+  write_file("rules", rules_text)
+}
+
+// Runs `space` on a font and its rules, and expects it to succeed.
+fn spaced(font_text: Str, rules_text: Str, options: Str = "") -> CommandResult {
+  write_inputs(font_text, rules_text)
+  outcome = run_command("space font rules {options}")
+  expect outcome.exit_code == 0
+  outcome
+}
+
+// What each warning says. They have to be all that comes before the summary.
+fn warnings_for(font_text: Str, rules_text: Str, options: Str = "") -> List<Text> {
+  said = spaced(font_text, rules_text, options).stderr.lines().map(line => copy line)
+  expect said[said.size - 1].starts_with("glyphs: {font_text.count("glyph ")},")
+  said[..said.size - 1].map(line => {
+    expect line.starts_with("warning: ")
+    copy line.trim_prefix("warning: ")
+  })
+}
+
+const with_proof_sheet = "--table out --proof proof.svg"
+
+fn proof_sheet() -> Text { read_file("proof.svg") else panic("there's no proof sheet") }
+
+// The colors of each row of the first `count` cards on the proof sheet, which are the samples.
+fn sample_colors(count: Size) -> List<List<Text>> {
+  cards = drawn_cards(proof_sheet())
+  cards[..count].map(rows => rows.map(row => row.map(drawn => drawn.color).join(" ")))
 }
 
 test "measure prints every pair" with scenarios {
@@ -41,7 +74,7 @@ test "measure prints every pair" with scenarios {
 test "measure prints the same gaps when it needs 32 bits" with scenarios {
   with_tool(() => {
     narrow = run_command("measure font rules")
-    write_file("rules", "{rules_file}depth 1001")
+    write_file("rules", "{tiny_rules}depth 1001")
     expect narrow.exit_code == 0 and run_command("measure font rules") == narrow
   })
 }
@@ -74,7 +107,7 @@ test "space prints the table, or saves it" with scenarios {
 }
 
 // Four carons meet four tall letters, and need from 101 to 110 units. No two are exactly alike.
-const carons_file = """
+const tall_letters_font = """
   em 1000
   pixel 2
   glyph n width 500 left 100 top 100\n#
@@ -89,7 +122,7 @@ const carons_file = """
 
   """
 
-const collisions_file = "clearance 50\nlimit 0\ntolerance 20\nreference n n\n"
+const collision_rules = "clearance 50\nlimit 0\ntolerance 20\nreference n n\n"
 
 test "collisions that are alike within the tolerance share a class line" with scenarios {
   var more = ""
@@ -108,10 +141,9 @@ test "collisions that are alike within the tolerance share a class line" with sc
       ("", "lock ď b 70", "class pairs: 1, exceptions: 1"),
     )
 
-    write_file("font", "{carons_file}{more_glyphs}")
-    write_file("rules", "{collisions_file}{more_rules}")
-    outcome = run_command("space font rules --table out")
-    expect outcome.exit_code == 0 and outcome.stderr.ends_with("{counts}\n")
+    outcome =
+      spaced("{tall_letters_font}{more_glyphs}", "{collision_rules}{more_rules}", "--table out")
+    expect outcome.stderr.ends_with("{counts}\n")
   })
 }
 
@@ -124,24 +156,20 @@ test "space saves a proof sheet if it's asked to" with scenarios {
   })
 }
 
-// The colors of each row of the first `count` cards on the proof sheet, which are the samples.
-fn sample_colors(more_rules: Str, count: Size) -> List<List<Text>> {
-  write_file("font", carons_file)
-  write_file("rules", "{collisions_file}{more_rules}")
-  expect run_command("space font rules --table out --proof proof.svg").exit_code == 0
-  cards = drawn_cards(read_file("proof.svg") else panic("there's no proof sheet"))
-  cards[..count].map(rows => rows.map(row => row.map(drawn => drawn.color).join(" ")))
-}
-
 test "in a sample, just the glyphs of a pair that's under the clearance are red" with scenarios {
   with_tool(() => {
     gray = "#999 #999 #999 #999"
-    expect sample_colors("lock ď b 70\nsample nďbn nďkn", 2)
-      == [[gray, "black #c00 #c00 black"], [gray, "black black black black"]]
+    _ = spaced(
+      tall_letters_font,
+      "{collision_rules}lock ď b 70\nsample nďbn nďkn",
+      with_proof_sheet,
+    )
+    expect sample_colors(2) == [[gray, "black #c00 #c00 black"], [gray, "black black black black"]]
 
     // This leaves a gap of exactly the clearance.
-    expect sample_colors("lock ď b 110\nsample nďbn", 1) == [[gray, "black black black black"]]
-    expect read_file("proof.svg") is some(svg) and not svg.contains("#c00")
+    _ = spaced(tall_letters_font, "{collision_rules}lock ď b 110\nsample nďbn", with_proof_sheet)
+    expect sample_colors(1) == [[gray, "black black black black"]]
+    expect not proof_sheet().contains("#c00")
   })
 }
 
@@ -185,8 +213,7 @@ const tight_lock_report = """
 
 test "a table comes with its warnings if the proof sheet can't be saved" with scenarios {
   with_tool(() => {
-    write_file("font", carons_file)
-    write_file("rules", "{collisions_file}lock ď b 70")
+    write_inputs(tall_letters_font, "{collision_rules}lock ď b 70")
     outcome = run_command("{in_each_format()} {each("--table out ", "")}--proof missing/a.svg")
     expect outcome.exit_code == 3
     expect outcome.stderr
@@ -196,8 +223,7 @@ test "a table comes with its warnings if the proof sheet can't be saved" with sc
 
 test "wherever the disk fails, the warnings are given just if the table is there" with scenarios {
   with_tool(() => {
-    write_file("font", carons_file)
-    write_file("rules", "{collisions_file}lock ď b 70")
+    write_inputs(tall_letters_font, "{collision_rules}lock ď b 70")
     command = in_each_format()
     text = run_command(command).stdout
     if each(false, true) { write_file("out", "old table") }
@@ -220,7 +246,7 @@ test "an input is never overwritten, and a failed save is reported" with scenari
       == refusal(2, "./{input} would overwrite {input}")
     expect run_command("{command} --table out --proof ./out")
       == refusal(2, "./out would overwrite out")
-    expect read_file("font") == font_file and read_file("rules") == rules_file
+    expect read_file("font") == tiny_font and read_file("rules") == tiny_rules
     expect run_command("{command} {option} no/out").exit_code == 3
   })
 }
@@ -241,9 +267,9 @@ test "every command reports a wrong name line, and right ones change nothing" wi
   with_tool(() => {
     command = "{each("space", "measure")} font rules"
     usual = run_command(command)
-    write_file("rules", "{rules_file}name ¹ x\nname l x")
+    write_file("rules", "{tiny_rules}name ¹ x\nname l x")
     expect usual.exit_code == 0 and run_command(command) == usual
-    write_file("rules", "{rules_file}name ¹ x\nname ¹ y")
+    write_file("rules", "{tiny_rules}name ¹ x\nname ¹ y")
     expect run_command(command) == refusal(1, "rules:4: ¹ is named twice")
   })
 }
@@ -253,8 +279,8 @@ test "after a mistake, the last run's table and proof sheet are still there" wit
     write_file("table", "old table")
     write_file("proof", "old proof")
     (name, text) = each(
-      ("font", "{font_file}\n##"),
-      ("rules", "{rules_file}lock l x 1"),
+      ("font", "{tiny_font}\n##"),
+      ("rules", "{tiny_rules}lock l x 1"),
       ("rules", "clearance 5\nreference l ¹"),  // This one is only found by measuring.
     )
 
@@ -271,9 +297,9 @@ test "a damaged file is used or refused, and never crashes the program" (
   new_byte: u8?,
 ) with scenarios {
   var bytes = if is_font {
-    copy font_file.bytes
+    copy tiny_font.bytes
   } else {
-    copy "{rules_file}lock l ¹ -3\nsample l¹\nname ¹ l1\ntabular l ¹".bytes
+    copy "{tiny_rules}lock l ¹ -3\nsample l¹\nname ¹ l1\ntabular l ¹".bytes
   }
 
   index = Int(position) % bytes.size
@@ -319,8 +345,7 @@ test "numbers at the ends of their ranges don't overflow" with scenarios {
 
 test "space prints a feature file, or saves it, with the same report and sheet" with scenarios {
   with_tool(() => {
-    write_file("font", carons_file)
-    write_file("rules", "{collisions_file}lock ď b 70\nsample nďb")
+    write_inputs(tall_letters_font, "{collision_rules}lock ď b 70\nsample nďb")
     text = """
       # em 1000
       @first.dcaron = [\\dcaron \\tcaron \\lcaron \\Lcaron];
@@ -351,7 +376,7 @@ fn write_mixed_font(name_lines: Str) {
   }
 
   write_file("font", "{text}glyph 1 width 500 left 100 top -100\n#\n")
-  write_file("rules", "{collisions_file}lock ť ? 0\nlock 1 1 -40\n{name_lines}")
+  write_file("rules", "{collision_rules}lock ť ? 0\nlock 1 1 -40\n{name_lines}")
 }
 
 test "a feature file has export names, and the warnings have my own" with scenarios {
@@ -396,8 +421,7 @@ test "the plain table keeps my own names, and needs no others" with scenarios {
 test "a font that needs no adjustments gives only the em line" with scenarios {
   with_tool(() => {
     shape = "width 500 left 100 top 100\n#\n"
-    write_file("font", "em 1000\npixel 2\nglyph n {shape}glyph o {shape}")
-    write_file("rules", collisions_file)
+    write_inputs("em 1000\npixel 2\nglyph n {shape}glyph o {shape}", collision_rules)
     outcome = run_command(export_command)
     expect outcome.exit_code == 0 and outcome.stdout == "# em 1000\n"
   })
@@ -417,8 +441,7 @@ test "127 classes on each side take two subtables" with scenarios {
   }
 
   with_tool(() => {
-    write_file("font", glyphs)
-    write_file("rules", "clearance 10\nlimit 0\ntolerance 0\nreference n n\n")
+    write_inputs(glyphs, "clearance 10\nlimit 0\ntolerance 0\nreference n n\n")
     outcome = run_command(export_command)
     expect outcome.exit_code == 0
     expect outcome.stdout
@@ -452,8 +475,7 @@ test "a glyph with no export name stops an export, and no file changes" with sce
 
 test "so do two glyphs with one name, even if one is in no line" with scenarios {
   with_tool(() => {
-    write_file("font", "{carons_file}glyph dcaron width 500 left 100 top 100\n#\n")
-    write_file("rules", collisions_file)
+    write_inputs("{tall_letters_font}glyph dcaron width 500 left 100 top 100\n#\n", collision_rules)
     expect_refused_export("ď and dcaron have the same export name, dcaron")
   })
 }
@@ -484,14 +506,13 @@ fn bars(names: Str, margin: Int) -> Text {
 }
 
 // Left to themselves, the figures are tightened by 50 beside a letter, and by 100 beside a figure.
-const figures_file = "em 1000\npixel 50\n{bars("n m u", 1)}{bars("1 4 7", 2)}"
+const figures_font = "em 1000\npixel 50\n{bars("n m u", 1)}{bars("1 4 7", 2)}"
 const figures_rules = "clearance 50\ntolerance 0\nreference n n\n"
 
 test "every command reports a wrong tabular line" with scenarios {
   with_tool(() => {
     command = each("space font rules", export_command, "measure font rules")
-    write_file("font", figures_file)
-    write_file("rules", "{figures_rules}tabular 1 4\ntabular 7 9\n")
+    write_inputs(figures_font, "{figures_rules}tabular 1 4\ntabular 7 9\n")
     expect run_command(command) == refusal(1, "rules:5: the font has no glyph 9")
     write_file("rules", "{figures_rules}tabular 1 4 7\ntabular\n")
     expect run_command(command) == refusal(1, "rules:5: expected: tabular GLYPH...")
@@ -500,16 +521,14 @@ test "every command reports a wrong tabular line" with scenarios {
 
 test "tabular pairs aren't references" with scenarios {
   with_tool(() => {
-    write_file("font", figures_file)
-    write_file("rules", "clearance 50\ntabular 1 4 7\n")
+    write_inputs(figures_font, "clearance 50\ntabular 1 4 7\n")
     expect run_command("space font rules") == refusal(1, "rules: there's no reference line")
   })
 }
 
 test "a tabular line doesn't change what's measured" with scenarios {
   with_tool(() => {
-    write_file("font", "em 1000\npixel 50\n{bars("n", 1)}{bars("1", 2)}")
-    write_file("rules", "{figures_rules}tabular 1\n")
+    write_inputs("em 1000\npixel 50\n{bars("n", 1)}{bars("1", 2)}", "{figures_rules}tabular 1\n")
     expect run_command("measure font rules") == CommandResult {
       stdout: """
         first\tsecond\tgap\theight\twhite
@@ -525,10 +544,8 @@ test "a tabular line doesn't change what's measured" with scenarios {
 
 test "tabular figures are left alone beside each other, but not beside others" with scenarios {
   with_tool(() => {
-    write_file("font", figures_file)
-    write_file("rules", "{figures_rules}tabular 1 4 7\n")
-    outcome = run_command("space font rules")
-    expect outcome.exit_code == 0 and outcome.stdout == """
+    outcome = spaced(figures_font, "{figures_rules}tabular 1 4 7\n")
+    expect outcome.stdout == """
       em 1000
       first n m u
       first 1 4 7
@@ -543,10 +560,8 @@ test "tabular figures are left alone beside each other, but not beside others" w
 
 test "glyphs of the same shape that aren't tabular are still spaced" with scenarios {
   with_tool(() => {
-    write_file("font", "{figures_file}{bars("¹ ² ³", 2)}")
-    write_file("rules", "{figures_rules}tabular 1 4 7\n")
-    outcome = run_command("space font rules")
-    expect outcome.exit_code == 0 and outcome.stdout == """
+    outcome = spaced("{figures_font}{bars("¹ ² ³", 2)}", "{figures_rules}tabular 1 4 7\n")
+    expect outcome.stdout == """
       em 1000
       first n m u
       first 1 4 7
@@ -568,8 +583,7 @@ test "glyphs of the same shape that aren't tabular are still spaced" with scenar
 
 test "the feature file and the proof sheet leave tabular figures alone too" with scenarios {
   with_tool(() => {
-    write_file("font", figures_file)
-    write_file("rules", "tabular 7 1\n{figures_rules}tabular 4 7 4\nsample n147")
+    write_inputs(figures_font, "tabular 7 1\n{figures_rules}tabular 4 7 4\nsample n147")
     outcome = run_command("{export_command} --proof proof.svg")
     expect outcome.exit_code == 0
       and outcome.stdout.lines() == [
@@ -586,7 +600,7 @@ test "the feature file and the proof sheet leave tabular figures alone too" with
         "} kern;",
       ]
 
-    svg = read_file("proof.svg") else panic("there's no proof sheet")
+    svg = proof_sheet()
     expect drawn_cards(svg)[0][1].map(drawn => drawn.x) == [0, 450, 950, 1450]
     expect svg.contains("Other pairs that were tightened (2 of 18)")
   })
@@ -595,25 +609,19 @@ test "the feature file and the proof sheet leave tabular figures alone too" with
 test "a comma and a space can be tabular, with widths of their own" with scenarios {
   with_tool(() => {
     others = "glyph , width 250 left 2 top 0\n#\nglyph space width 250 left 0 top 0\n"
-    write_file("font", "em 1000\npixel 50\n{bars("0", 2)}{bars("1", 4)}{bars("8", 1)}{others}")
-    write_file("rules", "clearance 50\nreference 0 0\ntabular 0 1 8 , space\n")
+    write_inputs(
+      "em 1000\npixel 50\n{bars("0", 2)}{bars("1", 4)}{bars("8", 1)}{others}",
+      "clearance 50\nreference 0 0\ntabular 0 1 8 , space\n",
+    )
     outcome = run_command(export_command)
     expect outcome.exit_code == 0 and outcome.stdout == "# em 1000\n"
   })
 }
 
-fn warnings_for_carons(more_rules: Str) -> List<Text> {
-  write_file("font", carons)
-  write_file("rules", "clearance 10\ntolerance 0\nreference d d\n{more_rules}")
-  outcome = run_command("space font rules")
-  expect outcome.exit_code == 0
-  outcome.stderr.lines().filter_map(line => line.strip_prefix("warning: ").map(rest => copy rest))
-}
-
 test "a tabular pair that has to move gets a warning that says why" with scenarios {
   with_tool(() => {
-    expect warnings_for_carons("tabular d a").is_empty()
-    expect warnings_for_carons("tabular ¹ a ď") == [
+    expect warnings_for(d_caron_font(), "{d_caron_rules()}tabular d a").is_empty()
+    expect warnings_for(d_caron_font(), "{d_caron_rules()}tabular ¹ a ď") == [
       "the tabular pair ď ď is moved by 10, to keep the clearance",
       "the tabular pair ď a is moved by -4, like its base pair d a",
       "the tabular pair ď ¹ is moved by 20, to keep the clearance",
@@ -624,10 +632,10 @@ test "a tabular pair that has to move gets a warning that says why" with scenari
 
 test "one that's locked or a reference only gets the warning for that" with scenarios {
   with_tool(() => {
-    expect warnings_for_carons("tabular ¹\nlock ¹ ¹ 15").is_empty()
-    expect warnings_for_carons("tabular ¹\nlock ¹ ¹ 0")
+    expect warnings_for(d_caron_font(), "{d_caron_rules()}tabular ¹\nlock ¹ ¹ 15").is_empty()
+    expect warnings_for(d_caron_font(), "{d_caron_rules()}tabular ¹\nlock ¹ ¹ 0")
       == ["¹ ¹ is locked at a gap of 0, under the clearance"]
-    expect warnings_for_carons("tabular ¹\nreference ¹ ¹")
+    expect warnings_for(d_caron_font(), "{d_caron_rules()}tabular ¹\nreference ¹ ¹")
       == ["the reference ¹ ¹ has a gap of only 0, so it's opened"]
   })
 }
@@ -644,8 +652,10 @@ fn locks_among(names: [Text]) -> Text {
 
 test "with limit 0, a class line doesn't take in pairs that need nothing" with scenarios {
   with_tool(() => {
-    write_file("font", "em 1000\npixel 10\n{dots("n o u W w")}")
-    write_file("rules", "{collisions_file}{locks_among(["W", "w"])}")
+    write_inputs(
+      "em 1000\npixel 10\n{dots("n o u W w")}",
+      "{collision_rules}{locks_among(["W", "w"])}",
+    )
     outcome = run_command(export_command)
     expect outcome.exit_code == 0
       and outcome.stdout.lines() == [
@@ -667,7 +677,7 @@ test "nor pairs that have no gap, though an accent still follows its base" with 
       "font",
       "em 1000\npixel 10\n{dots("n o d l ď")}glyph space width 500 left 10 top 0\n",
     )
-    write_file("rules", "{collisions_file}{locks_among(["d", "l"])}")
+    write_file("rules", "{collision_rules}{locks_among(["d", "l"])}")
     outcome = run_command(export_command)
     expect outcome.exit_code == 0
       and outcome.stdout.lines() == [
@@ -696,15 +706,14 @@ test "glyphs with identical needs take one entry, however their bases are rounde
       text.add("glyph {name} width {width} left {left} top {top}\n#\n")
     }
 
-    write_file("font", text)
-    write_file("rules", "clearance 50\nlimit {limit}\ntolerance 20\nreference n n\n")
-    outcome = run_command("space font rules --table out")
-    expect outcome.exit_code == 0 and outcome.stderr.ends_with("class pairs: 1, exceptions: 0\n")
+    outcome =
+      spaced(text, "clearance 50\nlimit {limit}\ntolerance 20\nreference n n\n", "--table out")
+    expect outcome.stderr.ends_with("class pairs: 1, exceptions: 0\n")
   })
 }
 
 // At their own widths, the caron of ď is 100 units from a ¹ that follows a full stop.
-const footnote_file = """
+const full_stop_font = """
   em 1000
   pixel 100
   glyph n width 300 left 1 top 1\n#
@@ -713,54 +722,48 @@ const footnote_file = """
   glyph ¹ width 200 left 0 top 5\n#
   """
 
-// The lines before the summary.
-fn warnings_for_footnotes(more_rules: Str, options: Str) -> List<Text> {
-  write_file("font", footnote_file)
-  write_file("rules", "clearance 50\ntolerance 0\nreference n n\n{more_rules}")
-  outcome = run_command("space font rules {options}")
-  said = outcome.stderr.lines().map(line => copy line)
-  expect outcome.exit_code == 0 and said[said.size - 1].starts_with("glyphs: 4")
-  said[..said.size - 1].map(line => copy line)
-}
-
-fn first_sample_colors() -> List<Text> {
-  cards = drawn_cards(read_file("proof.svg") else panic("there's no proof sheet"))
-  cards[0][1].map(drawn => drawn.color)
-}
+const full_stop_rules = "clearance 50\ntolerance 0\nreference n n\n"
 
 test "a caron that's pushed into a footnote mark gets a warning, and both are red" with scenarios {
   with_tool(() => {
-    expect warnings_for_footnotes("sample ď.¹", "--table out --proof proof.svg")
-      == ["warning: in the sample ď.¹, ď and ¹ have a gap of 0, under the clearance"]
-    expect first_sample_colors() == ["#c00", "black", "#c00"]
+    expect warnings_for(full_stop_font, "{full_stop_rules}sample ď.¹", with_proof_sheet)
+      == ["in the sample ď.¹, ď and ¹ have a gap of 0, under the clearance"]
+    expect sample_colors(1) == [["#999 #999 #999", "#c00 black #c00"]]
   })
 }
 
 test "the warning comes even if the pairs are locked, and there's no proof sheet" with scenarios {
   with_tool(() => {
-    expect warnings_for_footnotes(
-      "lock ď . -60\nlock . ¹ 9\nsample nn nď.¹n",
+    expect warnings_for(
+      full_stop_font,
+      "{full_stop_rules}lock ď . -60\nlock . ¹ 9\nsample nn nď.¹n",
       "--format features --table out",
-    ) == ["warning: in the sample nď.¹n, ď and ¹ have a gap of 49, under the clearance"]
+    ) == ["in the sample nď.¹n, ď and ¹ have a gap of 49, under the clearance"]
   })
 }
 
 test "a gap of exactly the clearance across a glyph is fine" with scenarios {
   with_tool(() => {
-    expect warnings_for_footnotes("lock ď . -50\nsample ď.¹", "--table out --proof proof.svg")
-      .is_empty()
-    expect first_sample_colors() == ["black", "black", "black"]
+    expect warnings_for(
+      full_stop_font,
+      "{full_stop_rules}lock ď . -50\nsample ď.¹",
+      with_proof_sheet,
+    ).is_empty()
+    expect sample_colors(1) == [["#999 #999 #999", "black black black"]]
   })
 }
 
 test "those warnings come last, in the samples' order, from left to right" with scenarios {
   with_tool(() => {
-    expect warnings_for_footnotes("sample ¹.¹ď.¹ n.¹\nsample ď.¹\nlock ¹ . -260\nlock ď ¹ 0", "")
+    expect warnings_for(
+      full_stop_font,
+      "{full_stop_rules}sample ¹.¹ď.¹ n.¹\nsample ď.¹\nlock ¹ . -260\nlock ď ¹ 0",
+    )
       == [
-        "warning: ď ¹ is locked at a gap of -100, under the clearance",
-        "warning: in the sample ¹.¹ď.¹, ¹ and ¹ have a gap of 40, under the clearance",
-        "warning: in the sample ¹.¹ď.¹, ď and ¹ have a gap of 0, under the clearance",
-        "warning: in the sample ď.¹, ď and ¹ have a gap of 0, under the clearance",
+        "ď ¹ is locked at a gap of -100, under the clearance",
+        "in the sample ¹.¹ď.¹, ¹ and ¹ have a gap of 40, under the clearance",
+        "in the sample ¹.¹ď.¹, ď and ¹ have a gap of 0, under the clearance",
+        "in the sample ď.¹, ď and ¹ have a gap of 0, under the clearance",
       ]
   })
 }
@@ -769,23 +772,16 @@ test "a pair that only shares a lock isn't said to be moved for evenness" with s
   with_tool(() => {
     (units, title) =
       each((-150, "Other pairs that were tightened"), (150, "Other pairs that were opened"))
-    write_file("font", "em 1000\npixel 10\n{dots("n T a á")}")
-    write_file("rules", "{collisions_file}lock T a {units}")
-    outcome = run_command("space font rules --table out --proof proof.svg")
-    expect outcome.exit_code == 0 and outcome.stderr.starts_with("glyphs: 4")
-    svg = read_file("proof.svg") else panic("there's no proof sheet")
+    outcome = spaced(
+      "em 1000\npixel 10\n{dots("n T a á")}",
+      "{collision_rules}lock T a {units}",
+      with_proof_sheet,
+    )
+    expect outcome.stderr.starts_with("glyphs: 4")
+    svg = proof_sheet()
     expect not svg.contains("evenness")
     expect svg.contains(">{title} (1 of 1)<") and svg.contains(">T á ")
   })
-}
-
-// Runs `space` on a font and its rules, and expects it to succeed.
-fn spaced(font_text: Str, rules_text: Str) -> CommandResult {
-  write_file("font", font_text)
-  write_file("rules", rules_text)
-  outcome = run_command("space font rules")
-  expect outcome.exit_code == 0
-  outcome
 }
 
 test "measure gives a negative gap and white where ink overlaps, and no gap far apart"
@@ -820,21 +816,9 @@ test "measure gives a negative gap and white where ink overlaps, and no gap far 
   })
 }
 
-// Its ď has a base, and collides with d, ď and ¹.
-const based_caron_font = """
-  em 1000
-  pixel 100
-  glyph d width 300 left 1 top 5\n#\n#\n#\n#\n#
-  glyph ď width 300 left 1 top 5\n#.#\n#..\n#..\n#..\n#..
-  glyph a width 400 left 2 top 2\n#\n#
-  glyph ¹ width 100 left 0 top 6\n#
-  """
-
-const based_caron_rules = "clearance 100\ntolerance 0\nreference d d\n"
-
 test "an accent in a class of its own still shares its base pair's adjustment" with scenarios {
   with_tool(() => {
-    outcome = spaced(based_caron_font, based_caron_rules)
+    outcome = spaced(d_caron_font(scale: 10), d_caron_rules(scale: 10))
     expect outcome.stderr.contains("glyphs: 4") and outcome.stdout == """
       em 1000
       first d a
@@ -855,7 +839,7 @@ test "an accent in a class of its own still shares its base pair's adjustment" w
 
 test "a tabular accent whose base isn't listed follows that base, with a warning" with scenarios {
   with_tool(() => {
-    outcome = spaced(based_caron_font, "{based_caron_rules}tabular ď a\n")
+    outcome = spaced(d_caron_font(scale: 10), "{d_caron_rules(scale: 10)}tabular ď a\n")
     expect outcome.stderr.contains("the tabular pair ď a is moved by -40, like its base pair d a")
     expect outcome.stdout == """
       em 1000
@@ -916,11 +900,10 @@ test "a base's own base is followed, in a font with a byte-order mark and CR LF"
 test "the table can't be saved over the rules, under another spelling of their name"
     with scenarios {
   with_tool(() => {
-    write_file("font", based_caron_font)
-    write_file("rules", based_caron_rules)
+    write_inputs(d_caron_font(scale: 10), d_caron_rules(scale: 10))
     expect run_command("space font rules --table ./rules")
       == refusal(2, "./rules would overwrite rules")
-    expect read_file("rules") == based_caron_rules
+    expect read_file("rules") == d_caron_rules(scale: 10)
   })
 }
 
@@ -939,8 +922,7 @@ test "a circle of bases is reported at its first glyph's line" with scenarios {
 
 test "a reference with no ink at the same height is reported with its line" with scenarios {
   with_tool(() => {
-    write_file("font", based_caron_font)
-    write_file("rules", "clearance 100\nreference d d\nreference a ¹\n")
+    write_inputs(d_caron_font(scale: 10), "clearance 100\nreference d d\nreference a ¹\n")
     expect run_command("space font rules")
       == refusal(1, "rules:3: a reference's glyphs need some ink at the same height")
   })

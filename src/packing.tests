@@ -1,15 +1,10 @@
-import ./helpers { any_goals, between, exceptions_of, unpacked }
+import ./helpers { any_classes, any_goals, exceptions_of, unpacked }
 import ./plain
-
-// Some classes are far larger than others.
-fn any_classes(glyph_count: Int) -> Classes {
-  most = between(0, glyph_count)
-  Classes.of(List.filled_by(glyph_count, _ => Size(between(0, between(0, most)))))
-}
 
 fn expect_plain_table<T: Lane>(glyph_count: Int, scale: Int) {
   wanted = any_goals<T>(glyph_count, scale)
-  (firsts, seconds) = (any_classes(glyph_count), any_classes(glyph_count))
+  (firsts, seconds) =
+    (any_classes(glyph_count, is_uneven: true), any_classes(glyph_count, is_uneven: true))
   rows = unpacked(wanted)
   expected = plain.pack(rows, firsts.class_of, seconds.class_of)
 

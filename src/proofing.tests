@@ -1,9 +1,9 @@
-import ./helpers { any_family, carons }
+import ./helpers { any_family, d_caron_font, d_caron_rules }
 import ./plain
 
 fn outline(rules_file: Str, most: Size) -> List<Text> {
-  face = font.parse(carons)
-  wishes = rules.parse("clearance 10\ntolerance 0\nreference d d\n{rules_file}", face)
+  face = font.parse(d_caron_font())
+  wishes = rules.parse("{d_caron_rules()}{rules_file}", face)
   ruler = Ruler<i16>(face, wishes.clearance, wishes.depth)
   sections(ruler, wishes, spacing.solve(ruler, wishes), most).map(section => {
     cards = section.cards.map(

@@ -1,6 +1,6 @@
 import ./helpers {
-  Drawn, any_family, any_font_file, between, bitmap_of, carons, drawn_cards, plain_measure, solved,
-  table_text,
+  Drawn, any_family, any_font_file, between, bitmap_of, d_caron_font, d_caron_rules, drawn_cards,
+  plain_measure, solved, table_text,
 }
 import ./measure { Ruler }
 import ./rules { Rules }
@@ -9,7 +9,7 @@ import ./warnings
 
 fn drawn(font_file: Str, cards: List<Card>) -> Text {
   face = font.parse(font_file)
-  wishes = rules.parse("clearance 10\ntolerance 0\nreference d d", face)
+  wishes = rules.parse(d_caron_rules(), face)
   packed = solved<i16>(face, wishes)
   draw(face, packed, wishes.clearance, [Section { title: "Title", cards }])
 }
@@ -27,13 +27,14 @@ test "an outline has a rectangle for each run of ink" {
 }
 
 test "a pair is drawn at its widths, and then with its adjustment" {
-  svg = drawn(carons, [Card { glyphs: [1, 3], captions: [], too_close: Set() }]).replace("\"", "'")
+  svg = drawn(d_caron_font(), [Card { glyphs: [1, 3], captions: [], too_close: Set() }])
+    .replace("\"", "'")
   expect svg.contains("href='#g3' x='30' y='60'") and svg.contains("href='#g3' x='50' y='132'")
   expect svg.count("<path") == 2
 }
 
 test "a glyph's name can't become markup" {
-  svg = drawn(carons, [Card { glyphs: [0], captions: ["<b> &"], too_close: Set() }])
+  svg = drawn(d_caron_font(), [Card { glyphs: [0], captions: ["<b> &"], too_close: Set() }])
   expect svg.contains("&lt;b&gt; &amp;") and not svg.contains("<b>")
 }
 

@@ -1,8 +1,8 @@
 // These tests judge the table as it's written, and work out what they expect from the bitmaps.
 import sim
 import ./helpers {
-  any_family, any_font_file, any_tabular_lines, between, carons, ink_corners, plain_measure, solved,
-  table_text,
+  any_family, any_font_file, any_tabular_lines, between, d_caron_font, d_caron_rules, ink_corners,
+  plain_measure, solved, table_text,
 }
 import ./plain
 
@@ -50,6 +50,11 @@ fn Job.plain(self, first: GlyphId, second: GlyphId) -> measure.Measure {
     @wishes.clearance,
     @wishes.depth,
   )
+}
+
+fn Job.expect_plain_table(self) {
+  expected = plain.solve(@face, plain.measures(@face, @wishes), @wishes)
+  expect @table_text == plain.table_text(@face, expected)
 }
 
 fn any_job(glyph_count: Int) -> Job {
@@ -132,9 +137,7 @@ test "every pair gets what a plain model says, to within the tolerance" (size: u
 
 test "the table is exactly the plain one" (size: u8, is_large: Bool) {
   (font_file, rules_file) = any_family(size % 70, if is_large { 100 } else { 1 })
-  job = Job.of(font_file, rules_file)
-  expected = plain.solve(job.face, plain.measures(job.face, job.wishes), job.wishes)
-  expect job.table_text == plain.table_text(job.face, expected)
+  Job.of(font_file, rules_file).expect_plain_table()
 }
 
 // The claims don't cover a run that panics, and an overflow is likeliest where 16 bits run out.
@@ -163,18 +166,17 @@ test "so it is at the ends of what fits in 16 bits, and just beyond them" (size:
 
   job = Job.of(font_file, rules_file + any_tabular_lines(size % 12).replace("ĺ", "l"))
   expect fits<i16>(job.face, job.wishes) == (beyond % 10 >= most.size)
-  expected = plain.solve(job.face, plain.measures(job.face, job.wishes), job.wishes)
-  expect job.table_text == plain.table_text(job.face, expected)
+  job.expect_plain_table()
 }
 
 test "ď shares d's adjustment before a, but not before a tall letter or a footnote mark" {
-  job = Job.of(carons, "clearance 10\ntolerance 0\nreference d d")
+  job = Job.of(d_caron_font(), d_caron_rules())
   expect [0, 2, 3].map(second => job.adjustment(0, second)) == [0, -4, 0]
   expect [0, 2, 3].map(second => job.adjustment(1, second)) == [10, -4, 20]
 }
 
 test "a lock on a base pair doesn't free its accented pairs from the clearance" {
-  job = Job.of(carons, "clearance 10\ntolerance 0\nreference d d\nlock d ¹ -30\nlock d a -15")
+  job = Job.of(d_caron_font(), "{d_caron_rules()}lock d ¹ -30\nlock d a -15")
   expect (job.adjustment(0, 3), job.adjustment(1, 3)) == (-30, 20)
   expect (job.adjustment(0, 2), job.adjustment(1, 2)) == (-15, -15)
 }
@@ -214,9 +216,9 @@ test "carons that collide with tall letters share a class, in a font that's othe
     == ["class ľ0 l0 5"]
 }
 
-// In `carons`, these are d, ď, a and ¹.
+// In `d_caron_font`, these are d, ď, a and ¹.
 fn caron_rows(more_rules: Str) -> List<List<Int>> {
-  job = Job.of(carons, "clearance 10\nreference d d\n{more_rules}")
+  job = Job.of(d_caron_font(), "clearance 10\nreference d d\n{more_rules}")
   [0, 1, 2, 3].map(first => [0, 1, 2, 3].map(second => job.adjustment(first, second)))
 }
 
@@ -294,8 +296,6 @@ test "no table is longer than with only identical glyphs grouped" (size: u8, is_
 test "the table for such a font is exactly the plain one too" (size: u8) {
   (font_file, rules_file) = any_speck_job(3 + size % 9, 1)
   for tolerance in [2, 5, 10, 20] {
-    job = Job.of(font_file, "{rules_file}tolerance {tolerance}")
-    expected = plain.solve(job.face, plain.measures(job.face, job.wishes), job.wishes)
-    expect job.table_text == plain.table_text(job.face, expected)
+    Job.of(font_file, "{rules_file}tolerance {tolerance}").expect_plain_table()
   }
 }
