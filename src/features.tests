@@ -202,4 +202,6 @@ test "any small table is exported as the plain version does it, and reads back" 
   _ = check_export(any_table(count, between(1, count), between(1, 4)))
 }
 
-test "so is one that needs several subtables" { expect check_export(any_table(230, 210, 20)) >= 2 }
+test "a table with several subtables is exported as the plain version does it, and reads back" {
+  expect check_export(any_table(230, 210, 20)) >= 2
+}

@@ -7,7 +7,7 @@ fn mistake_in(text: Str) -> Text {
   "none"
 }
 
-test "reads glyphs, past comments, blank lines and CR LF" {
+test "a font's glyphs are read, past comments, blank lines and CR LF" {
   font = parse(
     "\u{feff}// A sample\r\n{header}\nglyph # width 40 left -1 top 2\r\n.#\r\n#.\r\n"
       + "glyph space width 25 left 0 top 0"
@@ -25,7 +25,7 @@ test "a name is the same however its accent is typed" {
     == "4: there's already a glyph ď"
 }
 
-test "each mistake is reported with its line" {
+test "each mistake in a font is reported with its line" {
   a = "glyph a width 5 left 0 top 1\n"
   expect mistake_in("") == "0: there's no glyph line"
   expect mistake_in("pixel 1\n{a}") == "0: there's no em line"

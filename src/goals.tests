@@ -92,7 +92,7 @@ test "a code holds any goal, up to the ends of what fits in 16 bits" {
   expect_plain_goals<i16>(given, each(-255, 0, 255), each(-8191, 0, 8191), gap)
 }
 
-test "any more takes 32 bits, which hold every goal" {
+test "rules that don't fit in 16 bits take 32, which hold every goal" {
   for given in [
     Rules { ..wishes, clearance: 2187 },
     Rules { ..wishes, limit: 256 },

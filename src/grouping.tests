@@ -13,7 +13,7 @@ fn compressed(wanted: Goals<i16>) -> Table<i16> {
   )
 }
 
-test "finds the classes behind noisy adjustments, and a stray pair is an exception" {
+test "grouping finds the classes behind noisy adjustments, and a stray pair is an exception" {
   values = [[-40, 0, 70], [30, -90, 0]]
   packed = compressed(goals_of<i16>(24, 5, (first, second) => {
     usual = values[first % 2][second % 3] + (first * second) % 5 - 2
@@ -94,7 +94,9 @@ fn noisy_kinds(firsts: Classes, seconds: Classes, rarity: Int) -> (Goals<i16>, I
   (wanted, needs.sum(row => row.count(need => need != 0)))
 }
 
-test "so do kinds whose glyphs are only alike within the tolerance" (size: u8) {
+test "kinds that are only alike within the tolerance take at most an entry for each pair" (
+  size: u8,
+) {
   count = 1 + size % 70
   (wanted, needed) = noisy_kinds(any_classes(count), any_classes(count), between(0, 9))
   expect compress(wanted, twins.find(wanted), any_bases(count), any_classes(count)).entry_count()
@@ -136,12 +138,12 @@ fn expect_plain_classes<T: Lane>(glyph_count: Int, scale: Int) {
   expect packed.firsts.class_of == expected.firsts and packed.seconds.class_of == expected.seconds
 }
 
-test "finds exactly the classes that the plain version does" (size: u8) {
+test "grouping finds exactly the classes that the plain version does" (size: u8) {
   expect_plain_classes<i16>(1 + size % 80, 1)
   expect_plain_classes<i32>(1 + size % 20, 800)
 }
 
-test "finds the same classes whichever batch founds them" {
+test "grouping finds the same classes whichever batch founds them" {
   // A new class begins every 25 glyphs, so some have members on both sides of a batch's end.
   size = batch_size * lanes + 30
   packed = compressed(goals_of<i16>(size, 0, (first, second) => {

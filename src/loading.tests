@@ -15,7 +15,7 @@ test "a font that's read in parts is the same as one that's read whole" (size: u
   expect_as_whole(any_font_file(1 + size % 20).trim_end(), between(8, 200))
 }
 
-test "the parts have to agree with each other" {
+test "the parts of a font's file have to agree with each other" {
   (a, b) = ("glyph a width 1 left 0 top 1\n#\n", "glyph á width 1 left 0 top 1\n#\n")
   text = each(
     "pixel 1\n{a}{b}em 9",

@@ -16,7 +16,7 @@ fn expect_plain_results(face: Font, clearance: Length, depth: Length) {
   }
 }
 
-test "a pair, worked by hand" {
+test "a pair's gap and white are those worked out by hand" {
   face = font.parse("""
     em 100
     pixel 10
@@ -45,12 +45,12 @@ test "every pair equals the plain calculation" (size: u8) {
   expect_plain_results(font.parse(any_font_file(1 + size % 8)), between(0, 30), between(0, 30))
 }
 
-test "so does every lane, on both sides of a block's end" (_seed: u8) {
+test "every lane equals the plain calculation, on both sides of a block's end" (_seed: u8) {
   glyph_count = each(lanes - 1, lanes, lanes + 1, 2 * lanes + 1)
   expect_plain_results(font.parse(any_font_file(glyph_count)), between(0, 30), between(0, 30))
 }
 
-test "so do glyphs at the ends of the coordinates" {
+test "glyphs at the ends of the coordinates equal the plain calculation" {
   var text = "em 1\npixel 1\n"
   for width in [0, 32_767] {
     for left in [-32_767, 32_766] {
@@ -63,7 +63,7 @@ test "so do glyphs at the ends of the coordinates" {
   expect_plain_results(font.parse(text), each(0, 32_767), each(0, 32_767))
 }
 
-test "so do glyphs at the ends of what fits in 16 bits" {
+test "glyphs at the ends of what fits in 16 bits equal the plain calculation" {
   var text = "em 1\npixel 1\n"
   for (width, left) in [(0, -3000), (0, 2999), (3000, -3000), (3000, 5999), (6000, 0)] {
     for top in [1, 2, 4] {
@@ -89,7 +89,7 @@ test "an edge spreads to the rows that are less than the clearance away" {
 }
 
 // The most rows, all at the gap, fall furthest short of the depth.
-test "the largest sums fit in a lane" {
+test "the largest sums of white fit in a lane" {
   face = font.parse("em 1\npixel 1\nglyph a width 1 left 0 top 32767\n{"#\n".repeat(65_534)}")
   expected = Measure { gap: 0, shared_rows: 65_534, white: 0 }
   expect Ruler<i32>(face, 0, 32_767).pair(0, 0) == expected

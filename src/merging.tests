@@ -31,7 +31,7 @@ fn expect_plain_classes<T: Lane>(glyph_count: Int, scale: Int) {
     == plain.merge(unpacked(wanted), alike.firsts.class_of, alike.seconds.class_of, batch_size)
 }
 
-test "finds exactly the classes that the plain version does, in batches of any size" (size: u8) {
+test "merging finds exactly the plain version's classes, in batches of any size" (size: u8) {
   expect_plain_classes<i16>(1 + size % 40, 1)
   expect_plain_classes<i32>(1 + size % 20, 800)
 }

@@ -31,7 +31,7 @@ test "any classes give the plain table, in which every pair has what its goal al
   expect_plain_table<i32>(1 + size % 40, 800)
 }
 
-test "so do classes that fill their strips exactly" (_seed: u8) {
+test "classes that fill their strips exactly give the plain table" (_seed: u8) {
   expect_plain_table<i16>(each(lanes, 2 * lanes, 2 * lanes + 1), 1)
 }
 

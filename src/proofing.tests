@@ -13,7 +13,7 @@ fn outline(rules_file: Str, most: Size) -> List<Text> {
   })
 }
 
-test "shows the largest change of each kind, and marks a lock that's too tight" {
+test "the sheet shows the largest change of each kind, and marks a lock that's too tight" {
   expect outline("lock a a -25\nsample ďa", 1) == [
     "Samples: ",
     "Accents that need more room than their base letters (1 of 3): ď ¹ +20, gap -10 → 10",
@@ -48,7 +48,7 @@ fn expect_plain_pairs<T: Lane>(glyph_count: Int, scale: Int, most: Size) {
   }
 }
 
-test "shows the pairs that a plain search finds" (size: u8, most: u8, is_large: Bool) {
+test "the sheet shows the pairs that a plain search finds" (size: u8, most: u8, is_large: Bool) {
   if is_large {
     expect_plain_pairs<i32>(size % 45, 100, most % 20)
   } else {

@@ -51,7 +51,7 @@ test "a wrong name line is reported with its line" {
       + "periods that begin with a letter or an underscore, not 1a"
 }
 
-test "each mistake is reported with its line" {
+test "each mistake in the rules is reported with its line" {
   expect mistake_in("clearance 1\nclearance 1") == "2: clearance is given twice"
   expect mistake_in("clearence 1") == "1: there's no rule called clearence"
   expect mistake_in("reference a") == "1: expected: reference FIRST SECOND"

@@ -23,7 +23,7 @@ test "a cell takes the mean of its pairs, as far as they allow it" {
   expect settled([about(-20, 9), about(-23, 9)], 9) == (-21, 1)
 }
 
-test "no other value would take fewer entries" (size: u8) {
+test "no value would take fewer entries than the one that a cell settles on" (size: u8) {
   tolerance = between(0, 3)
   codes = List.filled_by(size % 12, _ => any_code<i16>(0, 9, tolerance))
   entries = List.filled_by(27, i => {
@@ -74,7 +74,7 @@ test "every lane is settled as the plain version settles it" (_seed: u8) {
   expect_plain_cells<i32>(size, 800)
 }
 
-test "the largest sum fits in a lane" {
+test "the largest sum of a cell's ideals fits in a lane" {
   codes = [goals.exactly<i16>(192)].list() + List.filled(small_cell - 1, about(255, 63))
   expect settled(codes, 63) == (192, 1)
 }

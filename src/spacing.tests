@@ -141,7 +141,10 @@ test "the table is exactly the plain one" (size: u8, is_large: Bool) {
 }
 
 // The claims don't cover a run that panics, and an overflow is likeliest where 16 bits run out.
-test "so it is at the ends of what fits in 16 bits, and just beyond them" (size: u8, beyond: u8) {
+test "the table is the plain one at the ends of what fits in 16 bits, and just beyond" (
+  size: u8,
+  beyond: u8,
+) {
   var font_file = "em 2048\npixel 1000\nglyph l width 1000 left 0 top 1\n#\n"
   for id in 0..size % 12 {
     (width, left) = sim.one_of([(0, -3), (0, 2), (3000, -3), (3000, 5), (6000, 0), (1001, 0)])
@@ -167,6 +170,41 @@ test "so it is at the ends of what fits in 16 bits, and just beyond them" (size:
   job = Job.of(font_file, rules_file + any_tabular_lines(size % 12).replace("ĺ", "l"))
   expect fits<i16>(job.face, job.wishes) == (beyond % 10 >= most.size)
   job.expect_plain_table()
+}
+
+// Specks of a few shapes, so that many glyphs have identical needs, whatever their bases are.
+fn any_specks(glyph_count: Int, scale: Int) -> Text {
+  shapes = List.filled_by(between(1, 4), _ => {
+    "width {between(2, 9) * 5 * scale} left {between(0, 2)} top {sim.one_of([1, 9])}"
+  })
+
+  var text = "em 100\npixel {10 * scale}\nglyph l width {between(20, 40) * scale} left 1 top 1\n#\n"
+  for id in 0..glyph_count {
+    base = if id > 0 and Sim.below(2) == 0 { " base g{Sim.below(id)}" } else { "" }
+    text.add("glyph g{id} {shapes[Sim.below(shapes.size)]}{base}\n#\n")
+  }
+
+  text
+}
+
+// A font, and its rules without a tolerance.
+fn any_speck_job(glyph_count: Int, scale: Int) -> (Text, Text) {
+  limit = sim.one_of([0, between(1, 20)]) * scale
+  var rules_file = "clearance {between(5, 30) * scale}\nlimit {limit}\nreference l l\n"
+  for id in 0..glyph_count {
+    if Sim.below(12) == 0 {
+      rules_file.add("lock g{id} g{Sim.below(glyph_count)} {between(-9, 9) * scale}\n")
+    }
+  }
+
+  (any_specks(glyph_count, scale), rules_file + any_tabular_lines(glyph_count).replace("ĺ", "l"))
+}
+
+test "the table is exactly the plain one where many glyphs have identical needs" (size: u8) {
+  (font_file, rules_file) = any_speck_job(3 + size % 9, 1)
+  for tolerance in [2, 5, 10, 20] {
+    Job.of(font_file, "{rules_file}tolerance {tolerance}").expect_plain_table()
+  }
 }
 
 test "ď shares d's adjustment before a, but not before a tall letter or a footnote mark" {
@@ -237,38 +275,10 @@ test "an accent shares its base pair's adjustment, whichever of them is tabular"
   expect caron_rows("tolerance 0\ntabular ď a").map(row => row[2])[..2] == [-4, -4]
 }
 
-test "a tabular accent that can't share it has 0, and so does one that's a reference" {
+test "a tabular accent has 0 if its base pair's adjustment isn't clear, or it's a reference" {
   expect caron_rows("tolerance 5\nlock d a -25")[1][2] == -20
   expect caron_rows("tolerance 5\nlock d a -25\ntabular ď a")[1][2] == 0
   expect caron_rows("lock d a -4\nreference ď a\ntabular ď a")[1][2] == 0
-}
-
-// Specks of a few shapes, so that many glyphs have identical needs, whatever their bases are.
-fn any_specks(glyph_count: Int, scale: Int) -> Text {
-  shapes = List.filled_by(between(1, 4), _ => {
-    "width {between(2, 9) * 5 * scale} left {between(0, 2)} top {sim.one_of([1, 9])}"
-  })
-
-  var text = "em 100\npixel {10 * scale}\nglyph l width {between(20, 40) * scale} left 1 top 1\n#\n"
-  for id in 0..glyph_count {
-    base = if id > 0 and Sim.below(2) == 0 { " base g{Sim.below(id)}" } else { "" }
-    text.add("glyph g{id} {shapes[Sim.below(shapes.size)]}{base}\n#\n")
-  }
-
-  text
-}
-
-// A font, and its rules without a tolerance.
-fn any_speck_job(glyph_count: Int, scale: Int) -> (Text, Text) {
-  limit = sim.one_of([0, between(1, 20)]) * scale
-  var rules_file = "clearance {between(5, 30) * scale}\nlimit {limit}\nreference l l\n"
-  for id in 0..glyph_count {
-    if Sim.below(12) == 0 {
-      rules_file.add("lock g{id} g{Sim.below(glyph_count)} {between(-9, 9) * scale}\n")
-    }
-  }
-
-  (any_specks(glyph_count, scale), rules_file + any_tabular_lines(glyph_count).replace("ĺ", "l"))
 }
 
 // With no tolerance, every pair gets exactly what it needs. Of the glyphs whose needs are
@@ -290,12 +300,5 @@ test "no table is longer than with only identical glyphs grouped" (size: u8, is_
   for tolerance in [0, 2, 5, 10, 20] {
     lines = Job.of(font_file, "{rules_file}tolerance {tolerance * scale}").table_text.lines()
     expect lines.count(line => line.starts_with("class ") or line.starts_with("pair ")) <= most
-  }
-}
-
-test "the table for such a font is exactly the plain one too" (size: u8) {
-  (font_file, rules_file) = any_speck_job(3 + size % 9, 1)
-  for tolerance in [2, 5, 10, 20] {
-    Job.of(font_file, "{rules_file}tolerance {tolerance}").expect_plain_table()
   }
 }
