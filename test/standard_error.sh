@@ -1,22 +1,8 @@
 #!/bin/sh
 # Runs the built program, $PROGRAM, with standard error redirected where it could do harm or be lost.
-set -eu
+. "$(dirname "$0")/helpers.sh"
+copy_example
 
-example=$(dirname "$0")/../example
-cp "$example/czech.font" font
-cp "$example/czech.rules" rules
-
-# It says nothing on standard error, since that's being redirected.
-expect_code() {
-  expected=$1
-  shift
-  code=0
-  "$@" || code=$?
-  [ $code = "$expected" ] || { echo "expected exit code $expected, but got $code: $*" >&9; exit 1; }
-}
-
-exec 9>&2
-space() { "$PROGRAM" space font rules "$@"; }
 space --table table --proof sheet 2> report
 grep -q '^warning: ' report
 
@@ -45,8 +31,7 @@ for input in font rules soft.rules hard.font; do
     expect_code 2 "$PROGRAM" $arguments >> $input 2>&1
     [ ! -s printed ]
     [ ! -e new ]
-    cmp font "$example/czech.font"
-    cmp rules "$example/czech.rules"
+    expect_inputs_unchanged
   done
 done
 
@@ -54,15 +39,14 @@ done
 for input in font rules soft.rules; do
   for arguments in "space font rules --format fea" "space --table new ./font ./rules --wrong"; do
     expect_code 2 "$PROGRAM" $arguments 2>> $input
-    cmp font "$example/czech.font"
-    cmp rules "$example/czech.rules"
+    expect_inputs_unchanged
   done
 done
 
 # Nor is the news that the other input can't be looked at.
 ln -s loop loop
 expect_code 2 "$PROGRAM" space loop rules 2>> rules
-cmp rules "$example/czech.rules"
+expect_inputs_unchanged
 
 # In any other file, what's wrong is still said.
 expect_code 2 "$PROGRAM" space loop rules 2> out
@@ -101,3 +85,8 @@ expect_lost_report 2>&-
 # This pipe's reader has gone.
 mkfifo pipe
 expect_lost_report 3<> pipe 2> pipe 3>&-
+
+# A proof sheet that's refused after that gives the refusal's code.
+ln -s late.table early
+expect_code 2 space --table late.table --proof early 2>&-
+cmp table late.table
