@@ -1,43 +1,58 @@
 # accent-spacing
 
 Czech letters with a side accent, such as ď and ť, can collide with the next letter or a footnote
-mark. This command measures every pair of glyphs in a font, works out how much to move each, and
-writes the adjustments as a table of classes and exceptions, with a proof sheet.
+mark. This command is for a typesetter who has a font's glyphs as bitmaps. It measures every pair of
+glyphs, and works out how much to move each pair so that none collides and all are evenly spaced. It
+writes those adjustments as a short table, or as an OpenType feature file, and draws a proof sheet.
+
+## An example
+The command takes a font and your rules for it. example/czech.font has 17 glyphs, with 2,048 font
+units to the em. Without its comments, example/czech.rules says this:
+
+    clearance 64
+    tolerance 32
+    reference n n
+    reference n o
+    reference o o
+    lock ď ? 64
+    sample loďka lať Ťava loď¹ teď? Tak.
+
+So no pair may be closer than 64 units, three pairs look right as they are, and ď before ? gets
+exactly 64 more units. From the top of this project, build the command and run it:
 
     stet build -o tmp/accent-spacing
-    tmp/accent-spacing space example/czech.font example/czech.rules --table tmp/czech.table --proof tmp/proof.svg
-    tmp/accent-spacing space example/czech.font example/czech.rules --format features --table tmp/czech.fea
-    tmp/accent-spacing measure example/czech.font example/czech.rules
+    tmp/accent-spacing space example/czech.font example/czech.rules --proof tmp/proof.svg
 
-`space` writes the table, to standard output if there's no `--table`. The proof sheet shows your
-samples, locks and references, and the largest changes of each kind (`--proof-pairs N`, 16 by
-default), without and with the table. With it, both glyphs of any neighboring pair that's under the
-clearance are red. `measure` prints every pair's gap, the height at which both glyphs have ink, and
-the white space between them in square font units.
+It prints a table of 76 lines, and then a warning and a summary on standard error. Each `...` here
+stands for lines that are left out.
 
-In each sample, every two glyphs with one between them are checked too. Their gap is their pair's,
-plus the middle glyph's width and both adjustments. If that's under the clearance, both are red, and
-there's a warning, even if a pair is locked or there's no proof sheet:
+    em 2048
+    first T Ť
+    first a á d ď l n o .
+    ...
+    second T Ť ?
+    second a á d ď e k l o
+    ...
+    class T T 42
+    class T a -204
+    ...
+    pair ď k 161
+    pair ď l 161
+    ...
+    warning: ď ? is locked at a gap of 31, under the clearance
+    glyphs: 17, classes: 5 by 6, class pairs: 15, exceptions: 49
 
-    warning: in the sample ď.¹, ď and ¹ have a gap of 0, under the clearance
+The line `pair ď k 161` says to add 161 units between ď and a k that follows it. Without that, the
+caron overlaps the k by 97 units, and with it they have the clearance of 64. Open tmp/proof.svg in a
+browser to see the word loďka without and with the table.
 
-These warnings come last, in the samples' order, from left to right. Samples never change the table,
-so lock one of the two pairs to make room.
-
-With `--format features`, the table is written as an OpenType feature file, for a font editor. The
-default is `--format table`. The warnings, the summary and the proof sheet are the same in both.
-
-The exit code is 1 for a mistake in a file or a refused export, 2 for a wrong command line or a file
-that can't be read or isn't UTF-8, and 3 if output couldn't be written. That includes the warnings
-and the summary, though the table and the proof sheet are then still saved. If the proof sheet is
-refused after that, the code is the refusal's 2.
-
-A run is refused, with 2, if standard error is redirected to an input or to a file that the run
-would replace. It saves and prints nothing, and says why unless standard error is an input. To get
-the table and its warnings in one file, use `> out 2>&1`.
+It's proved that the gaps are measured exactly, and that in the table every pair keeps the clearance
+unless you locked it. Reading your files, choosing the classes, finding the warnings and drawing the
+proof sheet are only tested. The last section has the details.
 
 ## The files
-All are UTF-8 text. In your two, a line that begins with `//` is a comment.
+The font, the rules and the table are UTF-8 text. In the font and the rules, a line that begins with
+`//` is a comment.
 
 **The font** gives the font units in an em and in a pixel, and then each glyph:
 
@@ -56,8 +71,6 @@ top left corner. A name is any word, and a space is a glyph with no rows. As in 
 coordinates go up to 32,767 font units. An accented letter's base is found by Unicode, if the font
 has it. To choose one, end the line with `base l`, or with `base none` to space it by its own shape.
 A base's own base is followed, so `base ď` means d, and a lock on ď isn't shared.
-There's no `end` line, so a font that's cut short at the end of a row isn't noticed. It's spaced as
-if the missing rows and glyphs weren't in it.
 
 **The rules** have a line for each of these. Numbers are in font units.
 
@@ -87,24 +100,57 @@ the 0 of c 7 wherever that's clear.
 
 **The table** puts each glyph in one `first` class and one `second` class, each named after its
 first member. A pair's adjustment is on its `pair` line if it has one, or else on the `class` line
-of its two classes, or else it's 0. A positive one adds room.
+of its two classes, or else it's 0. A positive one adds room. In the example, `class T a -204` moves
+a, á or d closer to a T or a Ť before it, by 204 units.
 
-    em 2048
-    first T Ť
-    second a á d ď e k l o
-    class T a -204
-    pair ď k 161
+## The commands
+    accent-spacing space FONT RULES [--table FILE] [--format features] [--proof FILE]
+    accent-spacing measure FONT RULES
+
+`space` saves the table in the file that `--table` names, or else prints it.
+
+**The proof sheet** is only drawn if you give `--proof`. It shows your samples, locks and
+references, and the largest changes of each kind, without and with the table. `--proof-pairs N` sets
+how many of each kind, and is 16 by default. With the table, both glyphs of any neighboring pair
+that's under the clearance are red.
+
+**Warnings** go to standard error, and don't stop a run. You get one for each lock or reference
+that's under the clearance, and for each tabular pair that has to move.
+
+In each sample, every two glyphs with one between them are checked too. Their gap is their pair's,
+plus the middle glyph's width and both adjustments. If that's under the clearance, both are red, and
+there's a warning, even if a pair is locked or there's no proof sheet. In another font, you might
+get this one:
+
+    warning: in the sample ď.¹, ď and ¹ have a gap of 0, under the clearance
+
+These warnings come last, in the samples' order, from left to right. Samples never change the table,
+so lock one of the two pairs to make room.
+
+`measure` prints every pair's gap, the height at which both glyphs have ink, and the white space
+between them in square font units. It makes no table.
 
 ## Exporting to a font
-`--format features` gives the same adjustments as a feature file:
+With `--format features`, the same adjustments are written as an OpenType feature file, for a font
+editor. The warnings, the summary and the proof sheet are the same as with the default, which is
+`--format table`.
 
-    # em 1000
-    @first.dcaron = [\dcaron \tcaron];
-    @second.b = [\b \k];
+    tmp/accent-spacing space example/czech.font example/czech.rules --format features --table tmp/czech.fea
+
+That saves this file, in which `pos \dcaron \k 161;` is the table's `pair ď k 161`:
+
+    # em 2048
+    @first.T = [\T \Tcaron];
+    ...
+    @second.a = [\a \aacute \d \dcaron \e \k \l \o];
+    ...
     feature kern {
     lookup spacing useExtension {
-    pos \dcaron \b 70;
-    pos @first.dcaron @second.b 109;
+    ...
+    pos \dcaron \k 161;
+    ...
+    pos @first.T @second.a -204;
+    ...
     } spacing;
     } kern;
 
@@ -130,8 +176,8 @@ OpenType limits a subtable's size, so a `subtable;` line comes after as many fir
 at most 16,000 pairs with the second classes, or after each one if there are more than that.
 
 An export is **refused** if any glyph in the font has no export name, if two have the same one, or
-if an adjustment is outside -32,768 to 32,767. Then nothing is printed or saved, not even the proof
-sheet. A `name` line cures the first two.
+if an adjustment is outside -32,768 to 32,767. Then you only get the reason, and nothing is printed
+or saved, not even the proof sheet. A `name` line cures the first two.
 
 ## How pairs are spaced
 1. The **gap** is the shortest distance across from one glyph's ink to the next one's, among rows
@@ -152,6 +198,28 @@ sheet. A `name` line cures the first two.
 With `limit 0`, only collisions are fixed. An unaccented pair that isn't locked, and is clear at 0
 or has no gap, gets exactly 0, whatever the tolerance. Pairs that need room are still grouped.
 
+## Exit codes and redirection
+The exit code is 1 for a mistake in a file or a refused export, 2 for a wrong command line or a file
+that can't be read or isn't UTF-8, and 3 if output couldn't be written. That includes the warnings
+and the summary, though the table and the proof sheet are then still saved.
+
+A run is refused, with 2, if one of its outputs would go to an input or replace another. It's also
+refused if standard error is redirected to an input or to a file that the run would replace. Then it
+saves and prints nothing, and says why unless standard error is an input. To get the table and its
+warnings in one file, use `> out 2>&1`.
+
+## Known limits
+- The table is about pairs. In ď.¹, tightening the full stop can bring the caron into the footnote
+  mark. You only get a warning of that if it's in a sample.
+- A font has no `end` line, so one that's cut short at the end of a row isn't noticed. It's spaced
+  as if the missing rows and glyphs weren't in it.
+- Nothing protects a file that's moved or linked during a run, that you pipe in and also name as an
+  output, or that the shell's `>` empties before the run starts.
+- With `> out 2> out`, the two streams write over each other, and the exit code is still 0.
+- The message about a wrong command line is kept out of an input by comparing the files' names. So
+  if you name an input by a link, and redirect standard error to it, the message goes into it.
+- If the warnings are lost and the proof sheet is then refused, the exit code is 2 and not 3.
+
 ## Speed
 On four cores, a font of 3,000 glyphs at 128 pixels to the em (22 MB, 9 million pairs) takes about
 0.13 s and 45 MB. `bench/make_load.py` renders four such fonts, and `bench/time_load.py` times them.
@@ -168,7 +236,9 @@ Usually a pair takes 16 bits. The same code runs on 32, at about twice the time 
 2,560 units to the em. So it does if a glyph, a lock or the clearance runs to thousands of units.
 
 ## What's proved, and what's tested
-**Proved,** for any font and rules as they were read, in 16 bits and in 32:
+`stet prove` checks the proofs, and `stet test --scripts` runs the tests.
+
+**These are proved,** for any font and rules as they were read, in 16 bits and in 32:
 - Every pair's gap, shared height and white space are exactly those of the plain calculation on the
   bitmaps in src/geometry.stet. No sum wraps around.
 - In the finished table (`solve`, in src/spacing.stet):
@@ -210,38 +280,36 @@ Usually a pair takes 16 bits. The same code runs on 32, at about twice the time 
   confirmed that they won't go into either input file. The code that loads a font can only read
   (package.stet).
 
-**Where the proofs stop.** They begin with the glyphs, bases and rules in memory, and end at the one
-call in src/listing.stet that hands over the text.
-- They're about pairs. In ď.¹, tightening the full stop can bring the caron into the footnote mark.
-  You only get a warning of that if it's in a sample.
-- They don't say that a run finishes, and one that panics isn't covered.
-- They take the system's word about which files are the same. Nothing protects a file that's moved
-  or linked during a run, that you pipe in and also name as an output, or that the shell's `>`
-  empties before the run starts. With `> out 2> out`, the two streams write over each other.
+**The proofs stop there.** They begin with the glyphs, bases and rules in memory, and end at the one
+call in src/listing.stet that hands over the text. They don't say that a run finishes, and one that
+panics isn't covered. They take the system's word about which files are the same, and say nothing
+about the known limits above.
 
-**Only tested:**
-- Reading your files: that the pixels, locks, tabular glyphs and numbers are the ones that you
-  wrote, finding each letter's base, and reporting each mistake with its line.
-- Saving the text, and that it splits back into its lines and names. The tests read it as a
-  typesetter would.
-- The feature file's layout: the names, the order of its lines, which classes are left out, where
-  subtables end, and what a refusal says. For generated tables, its text is compared with a plain
-  retyping of the table. For those and the font of 1,500 glyphs below, every pair is read back.
-- How `measure` prints its numbers, the proof sheet and its colors, and that it can't replace the
-  table.
-- Finding the warnings, and giving them if a save fails once the new table is in place. For
+**These are only tested:**
+- Your files are read correctly. The pixels, locks, tabular glyphs and numbers are the ones that you
+  wrote, each letter's base is found, and each mistake is reported with its line.
+- The text is saved, and splits back into its lines and names. The tests read it as a typesetter
+  would.
+- The feature file is laid out as described. That covers the names, the order of its lines, which
+  classes are left out, where subtables end, and what a refusal says. For generated tables, its text
+  is compared with a plain retyping of the table. For those and the font of 1,500 glyphs below,
+  every pair is read back.
+- `measure` prints its numbers correctly. The proof sheet shows the right pairs in the right colors,
+  and can't replace the table.
+- The warnings are found, and are given if a save fails once the new table is in place. For
   generated samples, the warnings and colors are compared with where the sheet draws each pixel.
-- Escaping control characters in a warning, and keeping the message about a wrong command line out
-  of an input. That goes by the files' names, so it misses an input that you named by a link.
-- Which classes are chosen. They, and the pairs on the proof sheet, are exactly those of the plain
-  version in src/plain.tests.
-- The table's length. For generated fonts, the finished table is no longer than with only identical
-  glyphs grouped. One round of grouping, on up to 70 glyphs, also does as well as grouping distinct
-  kinds of glyphs that are alike within the tolerance, but a run has two, so that isn't promised.
-- That no input makes the program panic, up to the ends of what fits in 16 and in 32 bits.
-- The built program's vector instructions. On a font of 1,500 glyphs, 16,500 pairs are measured row
-  by row, every pair's adjustment is checked, and the output is compared with a recorded one. Every
-  pair is checked again with most of the glyphs tabular.
+- Control characters in a warning are escaped, and the message about a wrong command line is kept
+  out of an input.
+- The classes, and the pairs on the proof sheet, are exactly those that the plain version in
+  src/plain.tests chooses.
+- For generated fonts, the finished table is no longer than with only identical glyphs grouped. One
+  round of grouping, on up to 70 glyphs, also does as well as grouping distinct kinds of glyphs that
+  are alike within the tolerance, but a run has two, so that isn't promised.
+- No input makes the program panic, up to the ends of what fits in 16 and in 32 bits.
+- The built program's vector instructions give the right answers. On a font of 1,500 glyphs, 16,500
+  pairs are measured row by row, every pair's adjustment is checked, and the output is compared with
+  a recorded one. Every pair is checked again with most of the glyphs tabular.
 
-**Checked at run time:** that the classes cover the font, that each export name is valid, and any
-index or arithmetic that isn't proved safe. If one of those fails, the program stops with a panic.
+**A few things are checked at run time.** Those are that the classes cover the font, that each
+export name is valid, and any index or arithmetic that isn't proved safe. If one of those fails, the
+program stops with a panic.

@@ -16,4 +16,11 @@ cmp report messages
 "$PROGRAM" measure font rules | cut -f 1-3 | tr '\t' ' ' > gaps
 expect_line gaps 'ď k -97'
 
+# Each line that README.md shows of the example's rules and outputs is real.
+cat rules table report czech.fea > real
+sed -n '/^## An example/,/^## The files/p; /^## Exporting/,/^Include it/p' "$example/../README.md" |
+  sed -n 's/^    //p' | grep -v -e '^\.\.\.$' -e accent-spacing > shown
+[ -s shown ]
+while read -r line; do expect_line real "$line"; done < shown
+
 expect_inputs_unchanged
