@@ -128,6 +128,8 @@ proof fn base_table_is_small<T: Lane>(
     every j in 0..ids.size { is_small<T>(inputs, packed.value(i, j)) }
   } by {
     prove shape_goal_with_pins(inputs, band, ids[i], ids[j]).has(packed.value(i, j))
+
+    // A pinned pair has just its pin.
     pin_is_small<T>(ruler, wishes, ids[i], ids[j])
 
     // Ink can only overlap so far, which bounds what the clearance asks for.
