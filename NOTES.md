@@ -60,8 +60,6 @@
 - The table is saved first, then come its warnings and summary, and then the proof sheet. The table
   stays if the sheet can't be saved, or would replace it. If the table's own save fails, the
   warnings and the summary come before the error if the new table is in place, and otherwise never.
-- A run that would print is refused if its standard output is redirected to an input or to the proof
-  sheet's file.
 - Standard error is checked before the inputs are read, so that refusal comes before any mistake. An
   output that's named as a stream, such as /dev/stdout or a link straight to that, may share its
   file, but no other link may. A wrong command line isn't explained if that file has the same name

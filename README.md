@@ -203,10 +203,10 @@ The exit code is 1 for a mistake in a file or a refused export, 2 for a wrong co
 that can't be read or isn't UTF-8, and 3 if output couldn't be written. That includes the warnings
 and the summary, though the table and the proof sheet are then still saved.
 
-A run is refused, with 2, if one of its outputs would go to an input or replace another. It's also
-refused if standard error is redirected to an input or to a file that the run would replace. Then it
-saves and prints nothing, and says why unless standard error is an input. To get the table and its
-warnings in one file, use `> out 2>&1`.
+A run is refused, with 2, if anything that it saves or prints would go to an input, or if the proof
+sheet would go to the table's file. It's also refused if standard error is redirected to an input or
+to a file that the run would replace. In that case it saves and prints nothing, and says why unless
+standard error is an input. To get the table and its warnings in one file, use `> out 2>&1`.
 
 ## Known limits
 - The table is about pairs. In ď.¹, tightening the full stop can bring the caron into the footnote
